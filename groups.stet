@@ -31,6 +31,12 @@ pub fn Grouping.new<GroupKey: Key + Copy + Owned>(keys: [GroupKey?]) -> Grouping
 // `examples` says, for the number of each label in the group, how many of its records have it.
 pub data Group { size: Size, examples: Map<Size, Size> }
 
+// A group weighs as much as its examples of the label that's being placed, or if there's no such
+// label, as much as its records.
+pub fn Group.weight(self, label: Size?) -> Size {
+  if label is some(number) { @examples[number] } else { @size }
+}
+
 // All that placement needs to know of the records. `label_totals` has each label's examples.
 pub data Dataset { groups: List<Group>, label_totals: List<Size>, record_count: Size }
 
