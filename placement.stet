@@ -1,0 +1,105 @@
+// Sends each group, in its turn, to the fold that needs it most.
+
+import random { Rng }
+import ./groups { Dataset }
+import ./order
+import ./shares { Shares }
+
+// Returns the fold of each group.
+pub fn place(dataset: Dataset, shares: Shares, edit rng: Rng) -> List<Size> {
+  claim result.size == dataset.groups.size
+  claim every fold in result { fold < shares.fold_count() }
+
+  var records = Tally.new(dataset.record_count, shares)
+  var examples = dataset.label_totals.map(total => Tally.new(total, shares))
+  var fold_of = List<Size?>.filled(dataset.groups.size, none)
+  for turn in order.turns(dataset, edit rng) {
+    group = dataset.groups[turn.group]
+    tally = if turn.label is some(label) { examples[label] } else { records }
+    weight = group.weight(turn.label)
+    needs = List.filled_by(shares.fold_count(), fold => Need {
+      share: shares.of_fold[fold],
+      examples: tally.room(shares, fold, weight),
+      records: records.room(shares, fold, group.size),
+    })
+
+    fold = neediest(needs, edit rng)
+    fold_of[turn.group] = fold
+    records.placed[fold] += group.size
+    for label, count in group.examples { examples[label].placed[fold] += count }
+  }
+
+  fold_of.map(fold => fold else panic("every group has a turn"))
+}
+
+// How many there are of something, and how many of them each fold has been given so far.
+type Tally { total: Size, placed: List<Size> }
+
+fn Tally.new(total: Size, shares: Shares) -> Tally {
+  Tally { total, placed: List.filled(shares.fold_count(), 0) }
+}
+
+// Where one fold stands in a tally. `shortfall` is how many more it wants, multiplied by the total
+// of the shares to keep it exact, and `whole_shortfall` is how many more it wants, rounded
+// toward 0.
+type Room { held: Size, shortfall: i128, whole_shortfall: i128, fits: Bool }
+
+fn Tally.room(self, shares: Shares, fold: Size, offered: Size) -> Room {
+  held = @placed[fold]
+  shortfall = i128(@total) * shares.of_fold[fold] - i128(held) * shares.total
+  whole_shortfall = shortfall / shares.total
+  Room { held, shortfall, whole_shortfall, fits: offered <= whole_shortfall }
+}
+
+// How much one fold needs one group. `examples` is about the label that's being placed.
+type Need { share: Int, examples: Room, records: Room }
+
+fn Need.fits(self) -> Bool { @examples.fits and @records.fits }
+
+fn Need.wants_label(self) -> Bool { @examples.shortfall > 0 }
+
+fn Need.exceeds(self, other: Need) -> Bool {
+  if @wants_label() != other.wants_label() { return @wants_label() }
+  if @fits() != other.fits() { return @fits() }
+
+  if @fits() {
+    // The fold that holds less for its share wins. Going by the shortfall alone would give the
+    // largest fold all the heavy groups, since they come first.
+    mine = i128(@examples.held) * other.share
+    theirs = i128(other.examples.held) * @share
+    if mine != theirs { return mine < theirs }
+  } else {
+    // A fraction of an example counts for less than room for the records. Otherwise the largest
+    // fold would win every rare label's fraction, and could end up with all the records.
+    mine = (@examples.whole_shortfall, @records.fits)
+    theirs = (other.examples.whole_shortfall, other.records.fits)
+    if mine != theirs { return mine > theirs }
+  }
+
+  (@examples.shortfall, @records.shortfall) > (other.examples.shortfall, other.records.shortfall)
+}
+
+fn neediest(needs: [Need], edit rng: Rng) -> Size {
+  claim result < needs.size
+  claim if needs.any(need => need.wants_label()) { needs[result].wants_label() }
+
+  var tied = List<Size>()
+  for fold, need in needs {
+    invariant (fold == 0) == tied.is_empty()
+    invariant every best in tied { best < fold }
+    invariant every best in tied {
+      every seen in 0..fold {
+        if needs[seen].wants_label() { needs[best].wants_label() }
+      }
+    }
+
+    if tied.first() is some(best) {
+      if needs[best].exceeds(need) { continue }
+      if need.exceeds(needs[best]) { tied.clear() }
+    }
+
+    tied.push(fold)
+  }
+
+  tied[rng.below(tied.size)]
+}
