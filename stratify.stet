@@ -1,7 +1,104 @@
 // Divides records that have several labels into folds, for training, testing or cross-validation.
+// It spreads the rarest labels first, and keeps related records together.
+//
+//     var rng = random.new(2027)
+//     split = stratify.split_grouped(scans, scan => scan.findings, scan => scan.patient, [80, 20], edit rng)
+//     training = split.folds[0].map(position => scans[position])
 
 pub module
 
-import ./shares
+import random { Rng }
+import ./groups { Dataset, Grouping }
+import ./placement
+import ./shares { Shares, are_usable }
 
 pub type BadShares = shares.BadShares
+
+// Records are known by their positions in the list that was split, and folds by the positions of
+// their shares.
+pub type Split {
+  // The fold of each record.
+  pub readonly fold_of: List<Size>,
+
+  // The records of each fold, in their original order.
+  pub readonly folds: List<List<Size>>,
+}
+  claim is_partition(@folds, @fold_of)
+
+// Each record is listed once in its own fold and in no other, and the folds list nothing else.
+pub spec fn is_partition(folds: [List<Size>], fold_of: [Size]) -> Bool {
+  (every fold in fold_of { fold < folds.size })
+    and (every members in folds {
+      every record in members { record < fold_of.size }
+    })
+    and every fold, members in folds {
+      every record in 0..fold_of.size {
+        members.count(member => member == record) == if fold_of[record] == fold { 1 } else { 0 }
+      }
+    }
+}
+
+// Makes a fold for each of `shares`, which give their proportions, such as [80, 20] or [1, 1, 1].
+// `labels_of` is called once for each record, and a label that it repeats counts once. `rng` only
+// breaks ties.
+pub fn split<Record, Label: Key + Copy + Owned>(
+  records: [Record],
+  labels_of: fn(Record) -> List<Label>,
+  shares: [Int],
+  edit rng: Rng,
+) -> Split fails BadShares {
+  claim succeeds == are_usable(shares)
+  claim if succeeds {
+    result.fold_of.size == records.size and result.folds.size == shares.size
+  }
+
+  split_grouped<Record, Label, Int>(records, labels_of, _ => none, shares, edit rng)
+}
+
+// Like `split`, but records that have the same group land in the same fold. One whose group is none
+// is placed on its own. `group_of` is called once for each record.
+pub fn split_grouped<Record, Label: Key + Copy + Owned, Group: Key + Copy + Owned>(
+  records: [Record],
+  labels_of: fn(Record) -> List<Label>,
+  group_of: fn(Record) -> Group?,
+  shares: [Int],
+  edit rng: Rng,
+) -> Split fails BadShares {
+  claim succeeds == are_usable(shares)
+  claim if succeeds {
+    result.fold_of.size == records.size and result.folds.size == shares.size
+  }
+
+  claim if succeeds {
+    every a in 0..records.size {
+      every b in 0..records.size {
+        if group_of(records[a]) is not none and group_of(records[a]) == group_of(records[b]) {
+          result.fold_of[a] == result.fold_of[b]
+        }
+      }
+    }
+  }
+
+  proportions = Shares.new(shares)
+  label_sets = records.map(record => Set.of(labels_of(record)))
+  grouping = Grouping.new(records.map(group_of))
+
+  fold_of_group = placement.place(Dataset.new(grouping, label_sets), proportions, edit rng)
+  fold_of = grouping.group_of.map(group => fold_of_group[group])
+  Split { folds: list_members(fold_of, shares.size), fold_of }
+}
+
+fn list_members(fold_of: [Size], fold_count: Size) -> List<List<Size>> {
+  require every fold in fold_of { fold < fold_count }
+
+  claim result.size == fold_count and is_partition(result, fold_of)
+
+  var folds = List.filled(fold_count, List<Size>())
+  for record, fold in fold_of {
+    invariant folds.size == fold_count and is_partition(folds, fold_of[..record])
+
+    folds[fold].push(record)
+  }
+
+  folds
+}

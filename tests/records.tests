@@ -1,0 +1,16 @@
+// Inputs for generated tests. They have few labels and groups, so that records often share them.
+
+import random
+import stratify { Split }
+
+pub type Topic = art | law | math | war
+pub type Author = ann | bob | cy
+pub data Essay { topics: List<Topic>, author: Author? }
+
+type Share = Int where 0 <= it <= 9
+pub type ShareList = List<Share> where 1 <= it.size <= 5 and it.any(share => share > 0)
+
+pub fn split_essays(essays: [Essay], shares: [Int], seed: Int) -> Split {
+  var rng = random.new(seed)
+  stratify.split_grouped(essays, essay => essay.topics, essay => essay.author, shares, edit rng)
+}

@@ -1,0 +1,79 @@
+import random
+import stratify
+import ./records { Essay, ShareList, split_essays }
+
+test "every record lands in exactly one fold" (essays: List<Essay>, shares: ShareList, seed: Int) {
+  split = split_essays(essays, shares, seed)
+  expect split.folds.size == shares.size
+  expect split.folds.flat_map(members => members).sorted() == List.filled_by(essays.size, i => i)
+  for fold, members in split.folds {
+    expect members.is_sorted() and members.all(record => split.fold_of[record] == fold)
+  }
+}
+
+test "a group is never divided" (essays: List<Essay>, shares: ShareList, seed: Int) {
+  fold_of = split_essays(essays, shares, seed).fold_of
+  for a, essay in essays {
+    for b in 0..a {
+      if essay.author is not none and essay.author == essays[b].author {
+        expect fold_of[a] == fold_of[b]
+      }
+    }
+  }
+}
+
+test "the same input and seed give the same split" (
+  essays: List<Essay>,
+  shares: ShareList,
+  seed: Int,
+) {
+  expect split_essays(essays, shares, seed).folds == split_essays(essays, shares, seed).folds
+}
+
+test "a fold whose share is 0 stays empty" (essays: List<Essay>, shares: ShareList, seed: Int) {
+  for fold, members in split_essays(essays, shares, seed).folds {
+    if shares[fold] == 0 { expect members.is_empty() }
+  }
+}
+
+test "equal folds are all used if there are enough groups" (essays: List<Essay>, seed: Int) {
+  authors = Set.of(essays.filter_map(essay => essay.author))
+  group_count = authors.size + essays.count(essay => essay.author is none)
+  folds = split_essays(essays, [1, 1, 1, 1], seed).folds
+  expect folds.count(members => not members.is_empty()) == min(group_count, 4)
+}
+
+test "another seed gives another split" {
+  essays = List.filled(40, Essay { topics: [:art], author: none })
+  expect split_essays(essays, [1, 1], 1).folds != split_essays(essays, [1, 1], 2).folds
+}
+
+test "no records give empty folds" { expect split_essays([], [80, 20], 1).folds == [[], []] }
+
+test "bad shares are refused" {
+  expect split_essays([], [], 1) fails :no_folds
+  expect split_essays([], [1, -1], 1) fails :negative(1)
+}
+
+unique type Ticket { number: Int }
+
+test "records needn't be copyable, and each function is asked about each of them once" {
+  tickets = List.filled_by(6, number => Ticket { number })
+  var rng = random.new(1), label_calls = 0, group_calls = 0
+  split = stratify.split_grouped(
+    tickets,
+    ticket => {
+      label_calls += 1
+      [ticket.number % 2].list()
+    },
+    ticket => {
+      group_calls += 1
+      some(ticket.number / 2)
+    },
+    [1, 1, 1],
+    edit rng,
+  )
+
+  expect split.folds.sorted() == [[0, 1], [2, 3], [4, 5]]
+  expect label_calls == 6 and group_calls == 6
+}
