@@ -1,0 +1,92 @@
+// A slow version of the method, which recounts everything at each step. It takes every way of
+// breaking a tie, and a real split has to be one of its outcomes.
+
+import ./records { Essay, ShareList, Topic, split_essays }
+
+// `fold_of` has none for a record that isn't placed yet.
+type State { essays: List<Essay>, shares: List<Int>, fold_of: List<Int?> }
+
+// With no topic, every record counts.
+fn State.is_example(self, record: Int, topic: Topic?) -> Bool {
+  if topic is some(wanted) { @essays[record].topics.has(wanted) } else { true }
+}
+
+fn State.records(self) -> List<Int> { List.filled_by(@essays.size, record => record) }
+
+fn State.examples_in(self, fold: Int?, topic: Topic?) -> List<Int> {
+  @records().filter(record => @fold_of[record] == fold and @is_example(record, topic))
+}
+
+fn State.group_of(self, record: Int) -> List<Int> {
+  author = @essays[record].author else return [record]
+  @records().filter(other => @essays[other].author == author)
+}
+
+// The counts here are so small that equal fractions give equal floats, and others differ.
+fn State.lack(self, fold: Int, topic: Topic?) -> F64 {
+  total = @records().count(record => @is_example(record, topic))
+  held = @examples_in(fold, topic).size
+  F64(total * @shares[fold] - held * @shares.sum()) / F64(@shares.sum())
+}
+
+fn State.need(self, fold: Int, group: [Int], topic: Topic?) -> (Bool, F64, Bool, F64, F64) {
+  lack = @lack(fold, topic)
+  has_room = @lack(fold, none) >= F64(group.size)
+  fits = has_room and lack >= F64(group.count(record => @is_example(record, topic)))
+  fullness = F64(@examples_in(fold, topic).size) / F64(@shares[fold])
+  (fits, if fits { -fullness } else { lack.floor() }, has_room, lack, @lack(fold, none))
+}
+
+fn all_greatest<T: Copy + Owned, K: Ordered + Equal>(items: [T], key: fn(T) -> K) -> List<T> {
+  items.filter(item => items.all(other => key(other) <= key(item)))
+}
+
+// Whether the method can go on from here to `goal`, beginning with the rarest topic.
+fn State.can_reach(self, goal: [Size]) -> Bool {
+  if @examples_in(none, none).is_empty() { return true }
+
+  topics = Topic.all.filter(topic => not @examples_in(none, topic).is_empty())
+  if topics.is_empty() { return @can_reach_by(none, goal) }
+
+  rarest = all_greatest(topics, topic => -@examples_in(none, topic).size)
+  rarest.any(topic => @can_reach_by(topic, goal))
+}
+
+fn State.can_reach_by(self, topic: Topic?, goal: [Size]) -> Bool {
+  groups = Set.of(@examples_in(none, topic).map(record => @group_of(record))).keys()
+  if groups.is_empty() { return @can_reach(goal) }
+
+  heaviest = all_greatest(groups, group => {
+    (group.count(record => @is_example(record, topic)), group.size)
+  })
+
+  wanting = List.filled_by(@shares.size, fold => fold).filter(fold => @lack(fold, topic) > 0.0)
+  heaviest.any(group => {
+    fold = goal[group[0]]
+    if not all_greatest(wanting, candidate => @need(candidate, group, topic)).has(fold) {
+      return false
+    }
+
+    var next = copy self
+    for record in group { next.fold_of[record] = fold }
+    next.can_reach_by(topic, goal)
+  })
+}
+
+fn is_allowed(essays: [Essay], shares: [Int], fold_of: [Size]) -> Bool {
+  State { essays, shares, fold_of: List<Int?>.filled(essays.size, none) }.can_reach(fold_of)
+}
+
+// The model tries orders of the groups, so it can only take a few records.
+type FewEssays = List<Essay> where it.size <= 9
+
+test "a split is one that the method allows" (essays: FewEssays, shares: ShareList, seed: Int) {
+  expect is_allowed(essays, shares, split_essays(essays, shares, seed).fold_of)
+}
+
+test "the model refuses a split that keeps a label from a fold" {
+  art = Essay { topics: [:art], author: none }
+  law = Essay { topics: [:law], author: none }
+  expect is_allowed([art, art, law, law], [1, 1], [0, 1, 1, 0])
+  expect not is_allowed([art, art, law, law], [1, 1], [0, 0, 1, 1])
+}
