@@ -6,10 +6,10 @@ import ./stratify { Split }
 
 pub data Record { labels: List<Text>, group: Text? }
 
-pub fn split_records(records: [Record], shares: [Int], edit rng: Rng) -> Split {
+pub fn split_records(records: [Record], shares: [Int], edit rng: Rng) -> Split<Text> {
   stratify.split(records, record => record.labels, shares, edit rng)
 }
 
-pub fn split_groups(records: [Record], shares: [Int], edit rng: Rng) -> Split {
+pub fn split_groups(records: [Record], shares: [Int], edit rng: Rng) -> Split<Text> {
   stratify.split_grouped(records, record => record.labels, record => record.group, shares, edit rng)
 }

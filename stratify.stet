@@ -8,20 +8,26 @@
 pub module
 
 import random { Rng }
+import ./balance
 import ./groups { Dataset, Grouping }
 import ./placement
 import ./shares { Shares, are_usable }
 
 pub type BadShares = shares.BadShares
+pub type Balance<Label: Key + Copy + Owned> = balance.Balance<Label>
+pub type Count = balance.Count
 
 // Records are known by their positions in the list that was split, and folds by the positions of
 // their shares.
-pub type Split {
+pub type Split<Label: Key + Copy + Owned> {
   // The fold of each record.
   pub readonly fold_of: List<Size>,
 
   // The records of each fold, in their original order.
   pub readonly folds: List<List<Size>>,
+
+  // What each fold wanted and what it got.
+  pub readonly balance: Balance<Label>,
 }
   claim is_partition(@folds, @fold_of)
 
@@ -46,10 +52,19 @@ pub fn split<Record, Label: Key + Copy + Owned>(
   labels_of: fn(Record) -> List<Label>,
   shares: [Int],
   edit rng: Rng,
-) -> Split fails BadShares {
+) -> Split<Label> fails BadShares {
   claim succeeds == are_usable(shares)
   claim if succeeds {
     result.fold_of.size == records.size and result.folds.size == shares.size
+  }
+
+  claim if succeeds {
+    balance.is_recount(
+      result.balance,
+      result.folds,
+      records.map(record => Set.of(labels_of(record))),
+      shares,
+    )
   }
 
   split_grouped<Record, Label, Int>(records, labels_of, _ => none, shares, edit rng)
@@ -63,7 +78,7 @@ pub fn split_grouped<Record, Label: Key + Copy + Owned, Group: Key + Copy + Owne
   group_of: fn(Record) -> Group?,
   shares: [Int],
   edit rng: Rng,
-) -> Split fails BadShares {
+) -> Split<Label> fails BadShares {
   claim succeeds == are_usable(shares)
   claim if succeeds {
     result.fold_of.size == records.size and result.folds.size == shares.size
@@ -79,13 +94,23 @@ pub fn split_grouped<Record, Label: Key + Copy + Owned, Group: Key + Copy + Owne
     }
   }
 
+  claim if succeeds {
+    balance.is_recount(
+      result.balance,
+      result.folds,
+      records.map(record => Set.of(labels_of(record))),
+      shares,
+    )
+  }
+
   proportions = Shares.new(shares)
   label_sets = records.map(record => Set.of(labels_of(record)))
   grouping = Grouping.new(records.map(group_of))
 
   fold_of_group = placement.place(Dataset.new(grouping, label_sets), proportions, edit rng)
   fold_of = grouping.group_of.map(group => fold_of_group[group])
-  Split { folds: list_members(fold_of, shares.size), fold_of }
+  folds = list_members(fold_of, shares.size)
+  Split { balance: balance.recount(folds, label_sets, proportions), fold_of, folds }
 }
 
 fn list_members(fold_of: [Size], fold_count: Size) -> List<List<Size>> {

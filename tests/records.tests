@@ -10,7 +10,7 @@ pub data Essay { topics: List<Topic>, author: Author? }
 type Share = Int where 0 <= it <= 9
 pub type ShareList = List<Share> where 1 <= it.size <= 5 and it.any(share => share > 0)
 
-pub fn split_essays(essays: [Essay], shares: [Int], seed: Int) -> Split {
+pub fn split_essays(essays: [Essay], shares: [Int], seed: Int) -> Split<Topic> {
   var rng = random.new(seed)
   stratify.split_grouped(essays, essay => essay.topics, essay => essay.author, shares, edit rng)
 }

@@ -1,0 +1,135 @@
+// What each fold wanted and what it got. It's counted afresh from the finished folds, so it doesn't
+// depend on the tallies that guided placement.
+
+import ./shares { Shares }
+
+// `wanted` is the fold's share of the whole, which is seldom a whole number.
+pub data Count { wanted: F64, actual: Size }
+
+// Each list has a Count for each fold.
+pub type Balance<Label: Key + Copy + Owned> {
+  // The folds' records.
+  pub readonly sizes: List<Count>,
+
+  // The folds' examples of each label that any record has, in the order that the labels first
+  // appear.
+  pub readonly labels: Map<Label, List<Count>>,
+}
+
+// Every label that's in use is shown, and no other, and each count is what counting by hand gives.
+pub spec fn is_recount<Label: Key + Copy + Owned>(
+  balance: Balance<Label>,
+  folds: [List<Size>],
+  label_sets: [Set<Label>],
+  shares: [Int],
+) -> Bool {
+  balance.sizes.size == folds.size
+    and (every fold, count in balance.sizes {
+      count.actual == folds[fold].size and is_share(count.wanted, label_sets.size, shares, fold)
+    })
+    and (every label: Label {
+      balance.labels.has(label) == (total_of(label, label_sets) > 0)
+    })
+    and every label, counts in balance.labels {
+      is_label_recount(counts, label, folds, label_sets, shares)
+    }
+}
+
+spec fn is_label_recount<Label: Key + Copy + Owned>(
+  counts: [Count],
+  label: Label,
+  folds: [List<Size>],
+  label_sets: [Set<Label>],
+  shares: [Int],
+) -> Bool {
+  counts.size == folds.size and every fold, count in counts {
+    count.actual == folds[fold].count(record => label_sets[record].has(label))
+      and is_share(count.wanted, total_of(label, label_sets), shares, fold)
+  }
+}
+
+spec fn total_of<Label: Key + Copy + Owned>(label: Label, label_sets: [Set<Label>]) -> Int {
+  label_sets.count(labels => labels.has(label))
+}
+
+spec fn is_share(wanted: F64, total: Int, shares: [Int], fold: Int) -> Bool {
+  identical(wanted, F64(total) * F64(shares[fold]) / F64(shares.sum()))
+}
+
+// `folds` has the positions of each fold's records, and `label_sets` has each record's labels.
+pub fn recount<Label: Key + Copy + Owned>(
+  folds: [List<Size>],
+  label_sets: [Set<Label>],
+  shares: Shares,
+) -> Balance<Label> {
+  require folds.size == shares.fold_count()
+  proved require every members in folds {
+    every record in members { record < label_sets.size }
+  }
+
+  claim is_recount(result, folds, label_sets, shares.of_fold)
+
+  sizes = List.filled_by(folds.size, fold => {
+    Count { wanted: shares.wanted(fold, label_sets.size), actual: folds[fold].size }
+  })
+
+  totals = count_totals(label_sets)
+  in_fold = folds.map(members => count_examples(members, label_sets))
+  var labels = Map<Label, List<Count>>()
+  for label, total in totals {
+    invariant every done, counts in labels {
+      is_label_recount(counts, done, folds, label_sets, shares.of_fold)
+    }
+
+    counts = List.filled_by(folds.size, fold => {
+      Count { wanted: shares.wanted(fold, total), actual: in_fold[fold].get(label) else 0 }
+    })
+
+    prove total == total_of(label, label_sets)
+    prove every fold, count in counts {
+      count.actual == folds[fold].count(record => label_sets[record].has(label))
+    }
+
+    prove is_label_recount(counts, label, folds, label_sets, shares.of_fold)
+    labels[label] = counts
+  }
+
+  Balance { sizes, labels }
+}
+
+fn count_totals<Label: Key + Copy + Owned>(label_sets: [Set<Label>]) -> Map<Label, Size> {
+  claim every label: Label { (result.get(label) else 0) == total_of(label, label_sets) }
+  claim every _, total in result { total > 0 }
+
+  var totals = Map<Label, Size>()
+  for labels in label_sets { add_examples(edit totals, labels) }
+
+  totals
+}
+
+fn count_examples<Label: Key + Copy + Owned>(
+  records: [Size],
+  label_sets: [Set<Label>],
+) -> Map<Label, Size> {
+  claim every label: Label {
+    (result.get(label) else 0) == records.count(record => label_sets[record].has(label))
+  }
+
+  var examples = Map<Label, Size>()
+  for record in records { add_examples(edit examples, label_sets[record]) }
+
+  examples
+}
+
+fn add_examples<Label: Key + Copy + Owned>(edit examples: Map<Label, Size>, labels: Set<Label>) {
+  claim every label: Label {
+    examples.get(label)
+      == if labels.has(label) {
+        some(((old examples).get(label) else 0) + 1)
+      } else {
+        (old examples).get(label)
+      }
+  }
+
+  for label in labels { examples.get_or_insert(label, 0) += 1 }
+}
