@@ -1,10 +1,14 @@
 // What each fold wanted and what it got. It's counted afresh from the finished folds, so it doesn't
 // depend on the tallies that guided placement.
 
+import unicode
 import ./shares { Shares }
 
 // `wanted` is the fold's share of the whole, which is seldom a whole number.
 pub data Count { wanted: F64, actual: Size }
+
+// How far over (positive) or under (negative) the fold is.
+pub fn Count.excess(self) -> F64 { F64(@actual) - @wanted }
 
 // Each list has a Count for each fold.
 pub type Balance<Label: Key + Copy + Owned> {
@@ -14,6 +18,45 @@ pub type Balance<Label: Key + Copy + Owned> {
   // The folds' examples of each label that any record has, in the order that the labels first
   // appear.
   pub readonly labels: Map<Label, List<Count>>,
+}
+
+// One label's count in one fold.
+pub data Gap<Label: Key + Copy + Owned> { label: Label, fold: Size, count: Count }
+
+// The count of a label that's furthest from what was wanted, or the first of several such. It's
+// none if no record has a label.
+pub fn Balance.largest_gap(self) -> Gap<Label>? {
+  @gaps_where(_ => true).min_by(gap => -gap.count.excess().abs())
+}
+
+// The folds that have no example of a label, apart from those whose share is 0.
+pub fn Balance.missing(self) -> List<Gap<Label>> {
+  @gaps_where(count => count.actual == 0 and count.wanted > 0.0)
+}
+
+fn Balance.gaps_where(self, is_included: fn(Count) -> Bool) -> List<Gap<Label>> {
+  var gaps = List<Gap<Label>>()
+  for label, counts in @labels {
+    for fold, count in counts {
+      if is_included(count) { gaps.push(Gap { label, fold, count }) }
+    }
+  }
+
+  gaps
+}
+
+// A table for people to read, with a column for each fold and a row for each label.
+pub fn Balance.table(self, name_of: fn(Label) -> Text) -> Text {
+  heading: List<Text> = ["actual (wanted)"]
+  var rows = [heading + List.filled_by(@sizes.size, fold => "fold {fold}")].list()
+  rows.push(table_row("all records", @sizes))
+  for label, counts in @labels { rows.push(table_row(name_of(label), counts)) }
+
+  unicode.format_table(rows, [unicode.Align.left] + List.filled(@sizes.size, unicode.Align.right))
+}
+
+fn table_row(take name: Text, counts: [Count]) -> List<Text> {
+  [name] + counts.map(count => "{count.actual} ({count.wanted.to_fixed(1)})")
 }
 
 // Every label that's in use is shown, and no other, and each count is what counting by hand gives.

@@ -16,6 +16,7 @@ import ./shares { Shares, are_usable }
 pub type BadShares = shares.BadShares
 pub type Balance<Label: Key + Copy + Owned> = balance.Balance<Label>
 pub type Count = balance.Count
+pub type Gap<Label: Key + Copy + Owned> = balance.Gap<Label>
 
 // Records are known by their positions in the list that was split, and folds by the positions of
 // their shares.

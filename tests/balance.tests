@@ -1,4 +1,4 @@
-import stratify { Count }
+import stratify { Balance, Count, Gap }
 import ./records { Essay, ShareList, Topic, split_essays }
 
 test "the counts match a direct recount" (essays: List<Essay>, shares: ShareList, seed: Int) {
@@ -34,4 +34,46 @@ test "a label that a record repeats counts once" {
   balance = split_essays([Essay { topics: [:law, :art, :law], author: none }], [1], 1).balance
   expect balance.labels.keys() == [:law, :art]
   expect balance.labels[:law] == [Count { wanted: 1.0, actual: 1 }]
+}
+
+// Ann's six essays go to fold 0, and Bob's two to fold 1.
+fn lopsided() -> Balance<Topic> {
+  by_ann = List.filled(5, Essay { topics: [:art], author: :ann })
+    + [Essay { topics: [:art, :law], author: :ann }]
+  by_bob = List.filled(2, Essay { topics: [:art], author: :bob })
+  split_essays(by_ann + by_bob, [3, 2, 0], 1).balance
+}
+
+test "the largest gap is the count that's furthest from what was wanted" (
+  essays: List<Essay>,
+  shares: ShareList,
+  seed: Int,
+) {
+  balance = split_essays(essays, shares, seed).balance
+  if balance.largest_gap() is some(gap) {
+    expect balance.labels[gap.label][gap.fold] == gap.count
+    distance = (gap.count.wanted - F64(gap.count.actual)).abs()
+    expect balance.labels.all((_, counts) => counts.all(count => count.excess().abs() <= distance))
+  } else {
+    expect essays.all(essay => essay.topics.is_empty())
+  }
+}
+
+test "a fold that's short has a negative excess" {
+  expect Count { wanted: 2.5, actual: 1 }.excess() == -1.5
+}
+
+test "a fold's missing labels are listed, unless its share is 0" {
+  expect lopsided().missing()
+    == [Gap { label: Topic.law, fold: 1, count: Count { wanted: 0.4, actual: 0 } }]
+}
+
+test "the table has every count" {
+  expect lopsided().table(topic => topic.name) == """
+    actual (wanted)   fold 0   fold 1   fold 2
+    all records      6 (4.8)  2 (3.2)  0 (0.0)
+    art              6 (4.8)  2 (3.2)  0 (0.0)
+    law              1 (0.6)  0 (0.4)  0 (0.0)
+
+    """
 }
