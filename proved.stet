@@ -2,7 +2,7 @@
 // calls leave the labels and groups of every record open, and exist only for that purpose.
 
 import random { Rng }
-import ./stratify { Split }
+import ./stratify { Round, Split }
 
 pub data Record { labels: List<Text>, group: Text? }
 
@@ -13,3 +13,5 @@ pub fn split_records(records: [Record], shares: [Int], edit rng: Rng) -> Split<T
 pub fn split_groups(records: [Record], shares: [Int], edit rng: Rng) -> Split<Text> {
   stratify.split_grouped(records, record => record.labels, record => record.group, shares, edit rng)
 }
+
+pub fn round_of(split: Split<Text>, fold: Size) -> Round { split.round(fold) }

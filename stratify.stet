@@ -128,3 +128,33 @@ fn list_members(fold_of: [Size], fold_count: Size) -> List<List<Size>> {
 
   folds
 }
+
+// One round of cross-validation. Each list has records' positions, in their original order.
+pub data Round { training: List<Size>, testing: List<Size> }
+
+// The round that tests on this fold and trains on all the others. Rounds are made one at a time,
+// since each is as large as the whole split.
+pub fn Split.round(self, fold: Size) -> Round {
+  require fold < @folds.size
+
+  claim result.testing == @folds[fold]
+  claim every record in result.training {
+    record < @fold_of.size and not result.testing.has(record)
+  }
+
+  claim every record in 0..@fold_of.size {
+    (result.training + result.testing).count(used => used == record) == 1
+  }
+
+  var training = List<Size>()
+  for record, home in @fold_of {
+    invariant every used in training { used < record and @fold_of[used] != fold }
+    invariant every earlier in 0..record {
+      training.count(used => used == earlier) == if @fold_of[earlier] == fold { 0 } else { 1 }
+    }
+
+    if home != fold { training.push(record) }
+  }
+
+  Round { training, testing: @folds[fold] }
+}
