@@ -3,6 +3,7 @@
 ## Open questions about the spec
 - **Should every fold get an example of a rare label, even if it wants less than one?** We assume not, since the spec asks for the desired proportions. In an 80:20 split, a label with two examples is wanted 1.6 and 0.4 times, so both usually go to the first fold. The result names the labels that each fold lacks.
 - **What does "need it most" mean when the folds differ in size?** Read as "lacks the most examples", it sends all the largest groups to the largest fold, and leaves the test fold empty if every label is rare. So we measure need against each fold's share, and a full fold passes up a fraction of an example that another fold can use.
+- **Which is worse, a fold with too much of a label or a fold with none?** We assume none. If a fold wants at least one whole example, it gets one of the label's last groups, even if that's more than it wants.
 
 ## Rules that must always hold
 1. Every record lands in exactly one fold, even if it has no labels.

@@ -5,7 +5,8 @@ import sorted { SortedSet }
 import ./groups { Dataset }
 
 // A group, and the label that it's placed for. That's none only if its records have no labels.
-pub data Turn { group: Size, label: Size? }
+// `groups_left` counts the groups that are still to be placed for that label, including this one.
+pub data Turn { group: Size, label: Size?, groups_left: Size }
 
 // Gives each group one turn. The label with the fewest unplaced examples goes next, and takes all
 // the waiting groups that have it. Groups with no labels come last, to even out the folds' sizes.
@@ -21,24 +22,29 @@ pub fn turns(dataset: Dataset, edit rng: Rng) -> List<Turn> {
   var is_waiting = List.filled(dataset.groups.size, true), order = List<Turn>()
   while queue.pop_rarest() is some(rarest) {
     waiting = holders[rarest].filter(group => is_waiting[group])
-    for group in heaviest_first(dataset, waiting, rarest) {
-      order.push(Turn { group, label: rarest })
+    order.append(heaviest_first(dataset, waiting, rarest))
+    for group in waiting {
       is_waiting[group] = false
       for label, count in dataset.groups[group].examples { queue.note_placed(label, count) }
     }
   }
 
   unlabelled = shuffled.filter(group => is_waiting[group])
-  for group in heaviest_first(dataset, unlabelled, none) { order.push(Turn { group, label: none }) }
-
+  order.append(heaviest_first(dataset, unlabelled, none))
   order
 }
 
 // Heavy groups go while the folds still have room, and light ones then fill the gaps.
-fn heaviest_first(dataset: Dataset, numbers: [Size], label: Size?) -> List<Size> {
-  numbers.sorted_by(number => {
+fn heaviest_first(dataset: Dataset, numbers: [Size], label: Size?) -> List<Turn> {
+  ranked = numbers.sorted_by(number => {
     group = dataset.groups[number]
     (-group.weight(label), -group.size)
+  })
+
+  List.filled_by(ranked.size, at => Turn {
+    group: ranked[at],
+    label,
+    groups_left: ranked.size - at,
   })
 }
 

@@ -12,8 +12,11 @@ fn possible_orders(groups: [Str]) -> Set<List<Size>> {
 
 test "a group is placed for its rarest label, and one with no labels is placed last" {
   var rng = random.new(each(0..10))
-  expect turns(dataset_of(["-", "a a", "ab"]), edit rng)
-    == [Turn { group: 2, label: 1 }, Turn { group: 1, label: 0 }, Turn { group: 0, label: none }]
+  expect turns(dataset_of(["-", "a a", "ab"]), edit rng) == [
+    Turn { group: 2, label: 1, groups_left: 1 },
+    Turn { group: 1, label: 0, groups_left: 1 },
+    Turn { group: 0, label: none, groups_left: 1 },
+  ]
 }
 
 test "a label's rarity counts only the examples that are still unplaced" {

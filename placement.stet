@@ -23,7 +23,7 @@ pub fn place(dataset: Dataset, shares: Shares, edit rng: Rng) -> List<Size> {
       records: records.room(shares, fold, group.size),
     })
 
-    fold = neediest(needs, edit rng)
+    fold = neediest(needs, turn.groups_left, edit rng)
     fold_of[turn.group] = fold
     records.placed[fold] += group.size
     for label, count in group.examples { examples[label].placed[fold] += count }
@@ -58,8 +58,13 @@ fn Need.fits(self) -> Bool { @examples.fits and @records.fits }
 
 fn Need.wants_label(self) -> Bool { @examples.shortfall > 0 }
 
-fn Need.exceeds(self, other: Need) -> Bool {
+// Whether the fold wants at least one whole example, and has none.
+fn Need.is_left_out(self) -> Bool { @examples.held == 0 and @examples.whole_shortfall >= 1 }
+
+// `is_last_chance` says that the label has no groups to spare for folds that aren't left out.
+fn Need.exceeds(self, other: Need, is_last_chance: Bool) -> Bool {
   if @wants_label() != other.wants_label() { return @wants_label() }
+  if is_last_chance and @is_left_out() != other.is_left_out() { return @is_left_out() }
   if @fits() != other.fits() { return @fits() }
 
   if @fits() {
@@ -79,10 +84,11 @@ fn Need.exceeds(self, other: Need) -> Bool {
   (@examples.shortfall, @records.shortfall) > (other.examples.shortfall, other.records.shortfall)
 }
 
-fn neediest(needs: [Need], edit rng: Rng) -> Size {
+fn neediest(needs: [Need], groups_left: Size, edit rng: Rng) -> Size {
   claim result < needs.size
   claim if needs.any(need => need.wants_label()) { needs[result].wants_label() }
 
+  is_last_chance = groups_left <= needs.count(need => need.is_left_out())
   var tied = List<Size>()
   for fold, need in needs {
     invariant (fold == 0) == tied.is_empty()
@@ -94,8 +100,8 @@ fn neediest(needs: [Need], edit rng: Rng) -> Size {
     }
 
     if tied.first() is some(best) {
-      if needs[best].exceeds(need) { continue }
-      if need.exceeds(needs[best]) { tied.clear() }
+      if needs[best].exceeds(need, is_last_chance) { continue }
+      if need.exceeds(needs[best], is_last_chance) { tied.clear() }
     }
 
     tied.push(fold)

@@ -15,6 +15,18 @@ test "a rare label reaches every fold that wants an example of it" {
   expect [0, 1, 2].map(fold => count_in(folds, fold)) == [60, 20, 20]
 }
 
+test "a label's last groups go to the folds that would be left without it" {
+  others = List<Str>.filled(50, "-")
+  expect folds_of(["a a a a", "a a a"].list() + others, [80, 20], each(0..10))[..2] == [0, 1]
+  three = folds_of(List<Str>.filled(3, "a a a a") + others, [70, 15, 15], each(0..10))
+  expect three[..3].sorted() == [0, 1, 2]
+}
+
+test "a fold isn't given a heavy group while a lighter one can still reach it" {
+  groups: List<Str> = ["a a a a a", "a a a a", "a"]
+  expect folds_of(groups, [80, 20], each(0..10)) == [0, 0, 1]
+}
+
 test "the last example goes to the fold that wants most of one" {
   groups = List<Str>.filled(3, "a") + List<Str>.filled(17, "-")
   expect folds_of(groups, [80, 20], each(0..20))[..3].sorted() == [0, 0, 1]

@@ -61,9 +61,12 @@ fn State.can_reach_by(self, topic: Topic?, goal: [Size]) -> Bool {
   })
 
   wanting = List.filled_by(@shares.size, fold => fold).filter(fold => @lack(fold, topic) > 0.0)
+  left_out =
+    wanting.filter(fold => @examples_in(fold, topic).is_empty() and @lack(fold, topic) >= 1.0)
+  candidates = if groups.size <= left_out.size { left_out } else { wanting }
   heaviest.any(group => {
     fold = goal[group[0]]
-    if not all_greatest(wanting, candidate => @need(candidate, group, topic)).has(fold) {
+    if not all_greatest(candidates, candidate => @need(candidate, group, topic)).has(fold) {
       return false
     }
 

@@ -37,10 +37,8 @@ test "a fold whose share is 0 stays empty" (essays: List<Essay>, shares: ShareLi
 }
 
 test "equal folds are all used if there are enough groups" (essays: List<Essay>, seed: Int) {
-  authors = Set.of(essays.filter_map(essay => essay.author))
-  group_count = authors.size + essays.count(essay => essay.author is none)
   folds = split_essays(essays, [1, 1, 1, 1], seed).folds
-  expect folds.count(members => not members.is_empty()) == min(group_count, 4)
+  expect folds.count(members => not members.is_empty()) == min(count_groups(essays), 4)
 }
 
 test "another seed gives another split" {
@@ -106,4 +104,30 @@ test "with no groups or labels, every size is its share rounded up or down" (
   for fold, members in split_essays(essays, shares, seed).folds {
     expect is_rounded_share(members.size, count, shares, fold)
   }
+}
+
+test "no fold that wants an example of the rarest label is left out, if enough groups have it" (
+  essays: List<Essay>,
+  shares: ShareList,
+  seed: Int,
+) {
+  topics = Topic.all.filter(topic => not examples_of(topic, essays).is_empty())
+  rarest = topics.min_by(topic => examples_of(topic, essays).size) else return
+  examples = examples_of(rarest, essays)
+
+  // If several labels are equally rare, any of them may go first.
+  if topics.count(topic => examples_of(topic, essays).size == examples.size) > 1 { return }
+
+  counts = split_essays(essays, shares, seed).balance.labels[rarest]
+  wanting = counts.filter(count => count.wanted >= 1.0)
+  expect wanting.count(count => count.actual > 0) == min(wanting.size, count_groups(examples))
+}
+
+fn count_groups(essays: [Essay]) -> Int {
+  Set.of(essays.filter_map(essay => essay.author)).size
+    + essays.count(essay => essay.author is none)
+}
+
+fn examples_of(topic: Topic, essays: [Essay]) -> List<Essay> {
+  essays.filter(essay => essay.topics.has(topic))
 }
