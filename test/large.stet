@@ -1,0 +1,73 @@
+// Splits large datasets of several shapes, and checks each result against a count of its own.
+
+import random
+import stratify { Split }
+
+data Sample { labels: List<Int>, group: Int? }
+data Shape { records: Size, labels: Size, group_size: Size, folds: Size }
+type Fault = lost_record | divided_group | wrong_count | uneven_sizes | label_left_out
+
+const shapes: List<Shape> = [
+  Shape { records: 1_000_000, labels: 1000, group_size: 1, folds: 10 },
+  Shape { records: 1_000_000, labels: 1000, group_size: 5, folds: 10 },
+  Shape { records: 300_000, labels: 300_000, group_size: 1, folds: 5 },
+  Shape { records: 300_000, labels: 300_000, group_size: 300_000, folds: 5 },
+  Shape { records: 5000, labels: 20, group_size: 1, folds: 5000 },
+]
+
+// Each record has up to three labels, and low numbers are the commonest.
+fn samples_of(shape: Shape) -> List<Sample> {
+  var rng = random.new(7)
+  List.filled_by(shape.records, record => Sample {
+    labels: List.filled_by(rng.below(4), _ => rng.below(1 + rng.below(shape.labels))),
+    group: if shape.group_size > 1 { record / shape.group_size } else { none },
+  })
+}
+
+fn check_rules(shape: Shape, samples: [Sample], split: Split<Int>) {
+  if split.folds.sum(members => members.size) != samples.size { fail Fault.lost_record }
+
+  var examples = Map<(Int, Int), Int>()
+  for record, sample in samples {
+    fold = split.fold_of[record]
+    if fold != split.fold_of[record - record % shape.group_size] { fail Fault.divided_group }
+    for label in Set.of(sample.labels) { examples.increment((label, fold)) }
+  }
+
+  for label, counts in split.balance.labels {
+    for fold, count in counts {
+      if count.actual != (examples.get((label, fold)) else 0) { fail Fault.wrong_count }
+    }
+  }
+}
+
+fn check_balance(shape: Shape, samples: [Sample], split: Split<Int>) {
+  // The method doesn't promise this for every dataset, but these have many unlabelled records.
+  if split.balance.sizes.any(count => count.excess().abs() > F64(3 * shape.group_size)) {
+    fail Fault.uneven_sizes
+  }
+
+  // A rarer label may take any other example, but these are still unplaced in their label's turn.
+  var lone_examples = Map<Int, Int>()
+  for sample in samples {
+    if sample.group is none and sample.labels is [label] { lone_examples.increment(label) }
+  }
+
+  if split.balance.missing().any(gap => (lone_examples.get(gap.label) else 0) >= shape.folds) {
+    fail Fault.label_left_out
+  }
+}
+
+fn main() {
+  for shape in shapes {
+    samples = samples_of(shape)
+    shares = List.filled(shape.folds, 1)
+    var rng = random.new(1)
+    start = Clock.monotonic()
+    split = stratify.split_grouped(samples, it => it.labels, it => it.group, shares, edit rng)
+    Console.print("{shape} took {Clock.monotonic() - start}")
+
+    check_rules(shape, samples, split)
+    check_balance(shape, samples, split)
+  }
+}
