@@ -1,2 +1,85 @@
 # stratify
-Divides labelled records into training, testing or cross-validation folds, as SPEC.md describes.
+Divides records that have several labels into training, testing or cross-validation folds. It spreads the rarest labels first, keeps related records together, and reports the imbalance that remains.
+
+Add it to your project with `stet add DIR lab/stratify`, where DIR is this folder.
+
+```stet
+import random
+import lab/stratify
+
+data Scan { patient: Text, findings: List<Text> }
+
+fn main() {
+  scans = [
+    Scan { patient: "Ann", findings: ["nodule", "hernia"] },
+    Scan { patient: "Ann", findings: ["nodule"] },
+    Scan { patient: "Bob", findings: ["hernia"] },
+    Scan { patient: "Cy", findings: ["nodule"] },
+    Scan { patient: "Di", findings: [] },
+    Scan { patient: "Ed", findings: [] },
+  ]
+
+  // Two parts for training to one for testing, with each patient's scans kept together.
+  var rng = random.new(2027)
+  split = stratify.split_grouped(scans, it => it.findings, it => it.patient, [2, 1], edit rng)
+
+  testing = split.folds[1].map(position => scans[position])
+  Console.print("Testing on {testing.map(scan => scan.patient).join(" and ")}")
+  Console.print(split.balance.table(finding => finding))
+}
+```
+```text
+Testing on Bob and Cy
+actual (wanted)   fold 0   fold 1
+all records      4 (4.0)  2 (2.0)
+nodule           2 (2.0)  1 (1.0)
+hernia           1 (1.3)  1 (0.7)
+```
+demo/main.stet is a longer program, which also does cross-validation.
+
+## Calls
+`split(records, labels_of, shares, edit rng)` and `split_grouped(records, labels_of, group_of, shares, edit rng)` both return a `Split`.
+- Records can be of any type. Labels and groups can be of any type that can be a Map's key. A record whose group is `none` is placed on its own.
+- `shares` has a whole number for each fold, such as `[70, 15, 15]`, or `[1; 5]` for five equal folds. The call fails with `BadShares` if there are none, one is negative, all are 0, or their sum doesn't fit in an Int.
+- `rng` only breaks ties. The same records in the same order, with the same shares and seed, give the same split.
+
+A Split knows each record by its position in your list, and each fold by the position of its share.
+
+| In a Split | What it is |
+|-|-|
+| `folds[fold]` | The fold's records, in their original order. |
+| `fold_of[position]` | The record's fold. |
+| `round(fold)` | A round of cross-validation. `testing` is that fold, and `training` is all the other records. |
+| `balance.sizes[fold]` | The fold's `wanted` and `actual` number of records. `excess()` is the difference. |
+| `balance.labels[label][fold]` | The same for a label's examples, which are the records that have it. |
+| `balance.missing()` | Each `label` and `fold` with no example, apart from folds whose share is 0. |
+| `balance.largest_gap()` | The `label`, `fold` and `count` that's furthest from what was wanted. |
+| `balance.table(name_of)` | All the counts, as text. |
+
+**Look at `missing()` before you trust a test score.** The method is greedy, and a fold can lack a label that's too rare, that's held by too few groups, or whose records were already placed for rarer labels. Large groups can also leave the folds' sizes uneven, or a fold empty.
+
+## How groups are placed
+The label with the fewest unplaced examples goes next. Its groups are placed whole, beginning with those that have the most examples of it, and then the most records. Each goes to a fold that still wants some of that label:
+1. If the label has no more groups left than there are folds that want a whole example and have none, only those folds are considered.
+2. If some folds have room for both the group's examples and its records, it goes to the one that has the fewest examples for its share.
+3. Otherwise it goes to the fold that lacks the most whole examples, and of those, to one that has room for its records.
+4. A tie goes to the fold that's furthest short of examples, counting fractions, and then of records. The random numbers settle any other tie, here and in the order of labels and groups.
+
+Groups with no labels come last, and are placed in the same way with their records as the examples.
+
+The time grows with the number of examples, and with the number of groups and of labels times the number of folds. A million records with 1,000 labels take about a second to split ten ways.
+
+## What's proved
+These hold for every call that returns. The proofs are checked for labels and groups of Text, with functions that read them from the record (proved.stet).
+- Every record is in exactly one fold, and `folds` and `fold_of` agree.
+- Records that have the same group are in the same fold.
+- `balance.sizes` and `balance.labels` match a direct recount of your records. They show every label that's in use, and each wanted count is the fold's share of the total, worked out in F64.
+- A round uses each record exactly once, tests on its own fold, and trains on none of that fold's records.
+- Shares are refused in the cases listed above, and in no others.
+
+That placement reaches every group is checked on every call. That no call panics is only tested, and so are these:
+- The order of placement and the choice of fold, against a slow model.
+- The same input and seed give the same split, and a fold whose share is 0 stays empty.
+- With no groups and one label on each record, every label's count is its share rounded up or down.
+- The rarest label reaches every fold that wants a whole example, if enough groups have it.
+- `missing`, `largest_gap`, `excess`, `table`, and the order of records in a fold or a round.
