@@ -20,7 +20,8 @@ pub fn turns(dataset: Dataset, edit rng: Rng) -> List<Turn> {
 
   var queue = LabelQueue.new(dataset.label_totals, edit rng)
   var is_waiting = List.filled(dataset.groups.size, true), order = List<Turn>()
-  while queue.pop_rarest() is some(rarest) {
+  for _ in 0..dataset.label_totals.size {
+    rarest = queue.pop_rarest() else panic("each label stays in the queue until it's taken")
     waiting = holders[rarest].filter(group => is_waiting[group])
     order.append(heaviest_first(dataset, waiting, rarest))
     for group in waiting {
