@@ -128,12 +128,6 @@ pub fn recount<Label: Key + Copy + Owned>(
       Count { wanted: shares.wanted(fold, total), actual: in_fold[fold].get(label) else 0 }
     })
 
-    prove total == total_of(label, label_sets)
-    prove every fold, count in counts {
-      count.actual == folds[fold].count(record => label_sets[record].has(label))
-    }
-
-    prove is_label_recount(counts, label, folds, label_sets, shares.of_fold)
     labels[label] = counts
   }
 

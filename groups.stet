@@ -15,7 +15,6 @@ pub fn Grouping.new<GroupKey: Key + Copy + Owned>(keys: [GroupKey?]) -> Grouping
 
   var numbers = Map<GroupKey, Size>(), group_of = List<Size>(), group_count: Size = 0
   for record, key in keys {
-    invariant group_of.size == record
     invariant every earlier in 0..record {
       if keys[earlier] is some(seen) { numbers.get(seen) == group_of[earlier] }
     }

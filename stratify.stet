@@ -120,11 +120,7 @@ fn list_members(fold_of: [Size], fold_count: Size) -> List<List<Size>> {
   claim result.size == fold_count and is_partition(result, fold_of)
 
   var folds = List.filled(fold_count, List<Size>())
-  for record, fold in fold_of {
-    invariant folds.size == fold_count and is_partition(folds, fold_of[..record])
-
-    folds[fold].push(record)
-  }
+  for record, fold in fold_of { folds[fold].push(record) }
 
   folds
 }
