@@ -41,6 +41,13 @@ test "equal folds are all used if there are enough groups" (essays: List<Essay>,
   expect folds.count(members => not members.is_empty()) == min(count_groups(essays), 4)
 }
 
+test "`split` places every record on its own" (essays: List<Essay>, shares: ShareList, seed: Int) {
+  var rng = random.new(seed)
+  split = stratify.split(essays, essay => essay.topics, shares, edit rng)
+  unsigned = essays.map(essay => Essay { ..essay, author: none })
+  expect split.folds == split_essays(unsigned, shares, seed).folds
+}
+
 test "another seed gives another split" {
   essays = List.filled(40, Essay { topics: [:art], author: none })
   expect split_essays(essays, [1, 1], 1).folds != split_essays(essays, [1, 1], 2).folds
