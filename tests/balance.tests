@@ -59,6 +59,30 @@ test "the largest gap is the count that's furthest from what was wanted" (
   }
 }
 
+test "the largest gap of two folds is in the first, since theirs are equal" {
+  essays = List.filled(each(7, 11), Essay { topics: [:art], author: none })
+  expect split_essays(essays, [80, 20], each(0..10)).balance.largest_gap()?.fold == 0
+}
+
+test "of labels with equal gaps, the one that appears first has the largest" {
+  essays = [Essay { topics: [:war], author: :ann }].list()
+    + List.filled(5, Essay { topics: [:art], author: :ann })
+    + [Essay { topics: [:art], author: :bob }]
+  split = split_essays(essays, [80, 20], each(0..10))
+  expect split.folds == [[0, 1, 2, 3, 4, 5], [6]]
+  expect split.balance.largest_gap()
+    == Gap { label: Topic.war, fold: 0, count: Count { wanted: 0.8, actual: 1 } }
+}
+
+test "a gap that's larger by less than a float can show is still the largest" {
+  // Every fold is off by about half an example. Only fold 3 is off by as much as a half.
+  big = 1_000_000_000_000_000_000
+  essays = List.filled(2, Essay { topics: [:art], author: none })
+  split = split_essays(essays, [big + 3, big + 3, big, big + 2], each(0..10))
+  expect split.folds.map(members => members.size) == [1, 1, 0, 0]
+  expect split.balance.largest_gap()?.fold == 3
+}
+
 test "a fold that's short has a negative excess" {
   expect Count { wanted: 2.5, actual: 1 }.excess() == -1.5
 }
