@@ -99,6 +99,39 @@ spec fn is_share(wanted: F64, total: Int, shares: [Int], fold: Int) -> Bool {
   identical(wanted, F64(total) * F64(shares[fold]) / F64(shares.sum()))
 }
 
+// `found` is the first of the gaps that are exactly the largest, going by label and then by fold.
+pub spec fn is_largest_gap<Label: Key + Copy + Owned>(
+  found: Gap<Label>?,
+  labels: Map<Label, List<Count>>,
+  label_sets: [Set<Label>],
+  shares: [Int],
+) -> Bool {
+  gap = found else return labels.is_empty()
+  row = labels.position(gap.label) else return false
+  gap.fold < shares.size
+    and identical(gap.count, labels.value_at(row)[gap.fold])
+    and every other_row in 0..labels.size {
+      every fold in 0..shares.size {
+        largest = exact_gap(labels, row, gap.fold, label_sets, shares)
+        other = exact_gap(labels, other_row, fold, label_sets, shares)
+        is_earlier = other_row < row or (other_row == row and fold < gap.fold)
+        if is_earlier { other < largest } else { other <= largest }
+      }
+    }
+}
+
+// How far a fold is from its share of the label in `row`, multiplied by the total of the shares.
+spec fn exact_gap<Label: Key + Copy + Owned>(
+  labels: Map<Label, List<Count>>,
+  row: Int,
+  fold: Int,
+  label_sets: [Set<Label>],
+  shares: [Int],
+) -> Int {
+  total = total_of(labels.key_at(row), label_sets)
+  (labels.value_at(row)[fold].actual * shares.sum() - total * shares[fold]).abs()
+}
+
 // `folds` has the positions of each fold's records, and `label_sets` has each record's labels.
 pub fn recount<Label: Key + Copy + Owned>(
   folds: [List<Size>],
@@ -111,6 +144,7 @@ pub fn recount<Label: Key + Copy + Owned>(
   }
 
   claim is_recount(result, folds, label_sets, shares.of_fold)
+  claim is_largest_gap(result.largest_gap(), result.labels, label_sets, shares.of_fold)
 
   sizes = List.filled_by(folds.size, fold => {
     Count { wanted: shares.wanted(fold, label_sets.size), actual: folds[fold].size }

@@ -68,6 +68,15 @@ pub fn split<Record, Label: Key + Copy + Owned>(
     )
   }
 
+  claim if succeeds {
+    balance.is_largest_gap(
+      result.balance.largest_gap(),
+      result.balance.labels,
+      records.map(record => Set.of(labels_of(record))),
+      shares,
+    )
+  }
+
   split_grouped<Record, Label, Int>(records, labels_of, _ => none, shares, edit rng)
 }
 
@@ -99,6 +108,15 @@ pub fn split_grouped<Record, Label: Key + Copy + Owned, Group: Key + Copy + Owne
     balance.is_recount(
       result.balance,
       result.folds,
+      records.map(record => Set.of(labels_of(record))),
+      shares,
+    )
+  }
+
+  claim if succeeds {
+    balance.is_largest_gap(
+      result.balance.largest_gap(),
+      result.balance.labels,
       records.map(record => Set.of(labels_of(record))),
       shares,
     )

@@ -44,19 +44,26 @@ fn lopsided() -> Balance<Topic> {
   split_essays(by_ann + by_bob, [3, 2, 0], 1).balance
 }
 
-test "the largest gap is the count that's furthest from what was wanted" (
+test "the largest gap is the first of those that are exactly the largest" (
   essays: List<Essay>,
   shares: ShareList,
   seed: Int,
 ) {
-  balance = split_essays(essays, shares, seed).balance
-  if balance.largest_gap() is some(gap) {
-    expect balance.labels[gap.label][gap.fold] == gap.count
-    distance = (gap.count.wanted - F64(gap.count.actual)).abs()
-    expect balance.labels.all((_, counts) => counts.all(count => count.excess().abs() <= distance))
-  } else {
-    expect essays.all(essay => essay.topics.is_empty())
+  split = split_essays(essays, shares, seed)
+  var expected: Gap<Topic>? = none, largest = -1
+  for topic in Set.of(essays.flat_map(essay => essay.topics)) {
+    total = essays.count(essay => essay.topics.has(topic))
+    for fold, members in split.folds {
+      actual = members.count(record => essays[record].topics.has(topic))
+      distance = (actual * shares.sum() - total * shares[fold]).abs()
+      if distance > largest {
+        expected = Gap { label: topic, fold, count: split.balance.labels[topic][fold] }
+        largest = distance
+      }
+    }
   }
+
+  expect split.balance.largest_gap() == expected
 }
 
 test "the largest gap of two folds is in the first, since theirs are equal" {
