@@ -12,10 +12,11 @@
 4. The wanted and actual counts that I'm shown match a direct recount.
 5. The label with the fewest unplaced examples goes next, and its records go to the folds that need it most.
 6. A cross-validation round never trains on a record that it tests, and each record is tested in exactly one round.
+7. The largest gap is the first of those that are exactly the largest: the one whose label appears first in the records, and then the one with the lower fold.
 
 ## Other rules
 - A label that a record lists twice counts once.
 - Having no records, or more folds than groups, isn't an error. Some folds are then empty.
 - `labels_of` and `group_of` are each called once for each record, and not at all if the shares are refused.
-- The balance lists labels in the order that they first appear, and `largest_gap` returns the first of several equal gaps.
+- The balance lists labels in the order that they first appear.
 - Asking for the round of a fold that doesn't exist is the caller's mistake, and panics.

@@ -53,7 +53,7 @@ A Split knows each record by its position in your list, and each fold by the pos
 | `balance.sizes[fold]` | The fold's `wanted` and `actual` number of records. `excess()` is the difference. |
 | `balance.labels[label][fold]` | The same for a label's examples, which are the records that have it. |
 | `balance.missing()` | Each `label` and `fold` with no example, apart from folds whose share is 0. |
-| `balance.largest_gap()` | The `label`, `fold` and `count` that's furthest from what was wanted. |
+| `balance.largest_gap()` | The `label`, `fold` and `count` that's furthest from what was wanted. Of gaps that are exactly equal, it's the first label's, and then the lowest fold's. |
 | `balance.table(name_of)` | All the counts, as text. |
 
 **Look at `missing()` before you trust a test score.** The method is greedy, and a fold can lack a label that's too rare, that's held by too few groups, or whose records were already placed for rarer labels. Large groups can also leave the folds' sizes uneven, or a fold empty.
@@ -74,6 +74,7 @@ These hold for every call that returns. The proofs are checked for labels and gr
 - Every record is in exactly one fold, and `folds` and `fold_of` agree.
 - Records that have the same group are in the same fold.
 - `balance.sizes` and `balance.labels` match a direct recount of your records. They show every label that's in use, and each wanted count is the fold's share of the total, worked out in F64.
+- `largest_gap()` is exactly the largest, worked out in whole numbers, and the first such in `balance.labels`.
 - A round uses each record exactly once, tests on its own fold, and trains on none of that fold's records.
 - Shares are refused in the cases listed above, and in no others.
 
@@ -82,4 +83,4 @@ That placement reaches every group is checked on every call. That no call panics
 - The same input and seed give the same split, and a fold whose share is 0 stays empty.
 - With no groups and one label on each record, every label's count is its share rounded up or down.
 - The rarest label reaches every fold that wants a whole example, if enough groups have it.
-- `missing`, `largest_gap`, `excess`, `table`, and the order of records in a fold or a round.
+- `missing`, `excess`, `table`, the order of `balance.labels`, and the order of records in a fold or a round.

@@ -18,27 +18,26 @@ pub type Balance<Label: Key + Copy + Owned> {
   // The folds' examples of each label that any record has, in the order that the labels first
   // appear.
   pub readonly labels: Map<Label, List<Count>>,
+
+  // It's found while the shares are at hand, since a Count's float can't tell which gaps are equal.
+  largest: Gap<Label>?,
 }
+
+Balance is Equal
 
 // One label's count in one fold.
 pub data Gap<Label: Key + Copy + Owned> { label: Label, fold: Size, count: Count }
 
-// The count of a label that's furthest from what was wanted, or the first of several such. It's
-// none if no record has a label.
-pub fn Balance.largest_gap(self) -> Gap<Label>? {
-  @gaps_where(_ => true).min_by(gap => -gap.count.excess().abs())
-}
+// The count of a label that's furthest from what was wanted. Of several that are exactly as far,
+// it's the first label's, and then the lowest fold's. It's none if no record has a label.
+pub fn Balance.largest_gap(self) -> Gap<Label>? { @largest }
 
 // The folds that have no example of a label, apart from those whose share is 0.
 pub fn Balance.missing(self) -> List<Gap<Label>> {
-  @gaps_where(count => count.actual == 0 and count.wanted > 0.0)
-}
-
-fn Balance.gaps_where(self, is_included: fn(Count) -> Bool) -> List<Gap<Label>> {
   var gaps = List<Gap<Label>>()
   for label, counts in @labels {
     for fold, count in counts {
-      if is_included(count) { gaps.push(Gap { label, fold, count }) }
+      if count.actual == 0 and count.wanted > 0.0 { gaps.push(Gap { label, fold, count }) }
     }
   }
 
@@ -165,7 +164,34 @@ pub fn recount<Label: Key + Copy + Owned>(
     labels[label] = counts
   }
 
-  Balance { sizes, labels }
+  Balance { largest: find_largest_gap(labels, totals, shares), sizes, labels }
+}
+
+fn find_largest_gap<Label: Key + Copy + Owned>(
+  labels: Map<Label, List<Count>>,
+  totals: Map<Label, Size>,
+  shares: Shares,
+) -> Gap<Label>? {
+  furthest = List.filled_by(labels.size, row => {
+    furthest_fold(labels.value_at(row), totals[labels.key_at(row)], shares)
+  })
+
+  row = try furthest.find_max_by(found => found.distance)
+  fold = furthest[row].fold
+  Gap { label: labels.key_at(row), fold, count: labels.value_at(row)[fold] }
+}
+
+// `distance` is multiplied by the total of the shares, to keep it exact.
+type Furthest { fold: Size, distance: i128 }
+
+// The first of the folds that are furthest from their share of one label.
+fn furthest_fold(counts: [Count], total: Size, shares: Shares) -> Furthest {
+  distances = List.filled_by(counts.size, fold => {
+    shares.shortfall(fold, total, counts[fold].actual).abs()
+  })
+
+  fold = distances.find_max_by(distance => distance) else panic("there's always a fold")
+  Furthest { fold, distance: distances[fold] }
 }
 
 fn count_totals<Label: Key + Copy + Owned>(label_sets: [Set<Label>]) -> Map<Label, Size> {

@@ -46,7 +46,7 @@ type Room { held: Size, shortfall: i128, whole_shortfall: i128, fits: Bool }
 
 fn Tally.room(self, shares: Shares, fold: Size, offered: Size) -> Room {
   held = @placed[fold]
-  shortfall = i128(@total) * shares.of_fold[fold] - i128(held) * shares.total
+  shortfall = shares.shortfall(fold, @total, held)
   whole_shortfall = shortfall / shares.total
   Room { held, shortfall, whole_shortfall, fits: offered <= whole_shortfall }
 }

@@ -27,7 +27,7 @@ test "the same input and seed give the same split" (
   shares: ShareList,
   seed: Int,
 ) {
-  expect split_essays(essays, shares, seed).folds == split_essays(essays, shares, seed).folds
+  expect split_essays(essays, shares, seed) == split_essays(essays, shares, seed)
 }
 
 test "a fold whose share is 0 stays empty" (essays: List<Essay>, shares: ShareList, seed: Int) {
