@@ -52,3 +52,94 @@ test "a long tail of classes gives a tenth of its records to testing" {
   expect scans.size == 1398
   expect 139 <= split_scans(scans, [90, 10], each(0..5)).folds[1].size <= 140
 }
+
+// Whether `actual` is fewer than `limit` away from a fold's share of `total`.
+fn is_within(limit: Int, actual: Int, total: Int, shares: [Int], fold: Int) -> Bool {
+  (actual * shares.sum() - total * shares[fold]).abs() < limit * shares.sum()
+}
+
+// Labels of one size all round the same way, so each size that's drawn is used many times.
+type ClassSize = Int where 1 <= it <= 25
+type Repeats = Int where 1 <= it <= 40
+type ClassSizes = List<(ClassSize, Repeats)> where it.size <= 5
+type Percent = Int where 0 <= it <= 100
+type Percents = List<Percent> where 1 <= it.size <= 8 and it.any(share => share > 0)
+
+test "with no groups and one label each, labels and sizes are close to their shares" (
+  drawn: ClassSizes,
+  shares: Percents,
+  seed: Int,
+) {
+  sizes = drawn.flat_map(((size, repeats)) => List<Int>.filled(repeats, size))
+  scans = classes(sizes)
+  limit = if shares.size == 2 { 1 } else { shares.size }
+  for fold, members in split_scans(scans, shares, seed).folds {
+    expect is_within(limit, members.size, scans.size, shares, fold)
+
+    var examples = List.filled(sizes.size, 0)
+    for record in members { examples[scans[record].labels[0]] += 1 }
+    for label, size in sizes { expect is_within(1, examples[label], size, shares, fold) }
+  }
+}
+
+// A patient has `examples` scans that show the diagnosis, and `others` that show nothing.
+data Patient { examples: Examples, others: Others }
+
+type Examples = Int where 1 <= it <= 3
+type Others = Int where 0 <= it <= 3
+type Patients = List<Patient> where 1 <= it.size <= 5
+type Share = Int where 1 <= it <= 9
+
+fn Patient.size(self) -> Int { @examples + @others }
+
+// Each diagnosis has patients of its own, who are like `patients`.
+fn diagnoses(count: Int, patients: [Patient]) -> List<Scan> {
+  var scans = List<Scan>()
+  for label in 0..count {
+    for at, each_patient in patients {
+      patient = label * patients.size + at
+      scans.grow_by(each_patient.examples, Scan { labels: [label], patient })
+      scans.grow_by(each_patient.others, Scan { labels: [], patient })
+    }
+  }
+
+  scans
+}
+
+// Whether fold 1 may have `held` of a diagnosis's examples, and fold 0 the rest.
+fn is_fair(held: Int, patients: [Patient], shares: [Int]) -> Bool {
+  total = patients.sum(patient => patient.examples)
+  heaviest = patients.map(patient => patient.examples).max() else 0
+  (held * shares.sum() - total * shares[1]).abs() <= heaviest * shares.sum()
+    and (held > 0 or total * shares[1] < shares.sum())
+    and (held < total or total * shares[0] < shares.sum())
+}
+
+// Tries every fair way to divide one diagnosis. If one gives fold 1 too little and another too
+// much, a mix of the two gives it its share.
+fn can_be_even(patients: [Patient], shares: [Int]) -> Bool {
+  var subsets: List<List<Patient>> = [[]]
+  for patient in patients { subsets.append(subsets.map(subset => subset + [patient])) }
+
+  fair =
+    subsets.filter(subset => is_fair(subset.sum(patient => patient.examples), patients, shares))
+  sizes = fair.map(subset => subset.sum(patient => patient.size()) * shares.sum())
+  wanted = patients.sum(patient => patient.size()) * shares[1]
+  sizes.any(size => size <= wanted) and sizes.any(size => size >= wanted)
+}
+
+test "small groups don't make the sizes drift, if the labels leave any way to avoid it" (
+  patients: Patients,
+  first: Share,
+  second: Share,
+  seed: Int,
+) {
+  shares = [first, second].map(share => Int(share))
+  if not can_be_even(patients, shares) { return }
+
+  scans = diagnoses(60, patients)
+  split = split_scans(scans, shares, seed)
+  largest = patients.map(patient => patient.size()).max() else 0
+  expect is_within(2 * largest, split.folds[1].size, scans.size, shares, 1)
+  expect split.balance.labels.all((_, counts) => is_fair(counts[1].actual, patients, shares))
+}
