@@ -2,41 +2,45 @@
 
 import random { Rng }
 import ./groups { Dataset }
-import ./order
+import ./order { Turn }
 import ./shares { Shares }
+import ./tallies { Tallies, Tally }
 
 // Returns the fold of each group.
 pub fn place(dataset: Dataset, shares: Shares, edit rng: Rng) -> List<Size> {
   claim result.size == dataset.groups.size
   claim every fold in result { fold < shares.fold_count() }
 
-  var records = Tally.new(dataset.record_count, shares)
-  var examples = dataset.label_totals.map(total => Tally.new(total, shares))
+  turns = order.turns(dataset, edit rng)
+  var tallies = Tallies.new(dataset, shares)
+  place_in_turn(dataset, turns, shares, edit tallies, edit rng)
+}
+
+// Returns the fold that each group is first sent to, and adds it to `tallies`.
+pub fn place_in_turn(
+  dataset: Dataset,
+  turns: [Turn],
+  shares: Shares,
+  edit tallies: Tallies,
+  edit rng: Rng,
+) -> List<Size> {
   var fold_of = List<Size?>.filled(dataset.groups.size, none)
-  for turn in order.turns(dataset, edit rng) {
+  for turn in turns {
     group = dataset.groups[turn.group]
-    tally = if turn.label is some(label) { examples[label] } else { records }
+    tally = if turn.label is some(label) { tallies.examples[label] } else { tallies.records }
     weight = group.weight(turn.label)
     needs = List.filled_by(shares.fold_count(), fold => Need {
       share: shares.of_fold[fold],
-      examples: tally.room(shares, fold, weight),
-      records: records.room(shares, fold, group.size),
+      examples: Room.new(tally, shares, fold, weight),
+      records: Room.new(tallies.records, shares, fold, group.size),
     })
 
     fold = neediest(needs, turn.groups_left, edit rng)
     fold_of[turn.group] = fold
-    records.placed[fold] += group.size
-    for label, count in group.examples { examples[label].placed[fold] += count }
+    tallies.add(group, fold)
   }
 
   fold_of.map(fold => fold else panic("every group has a turn"))
-}
-
-// How many there are of something, and how many of them each fold has been given so far.
-type Tally { total: Size, placed: List<Size> }
-
-fn Tally.new(total: Size, shares: Shares) -> Tally {
-  Tally { total, placed: List.filled(shares.fold_count(), 0) }
 }
 
 // Where one fold stands in a tally. `shortfall` is how many more it wants, multiplied by the total
@@ -44,9 +48,9 @@ fn Tally.new(total: Size, shares: Shares) -> Tally {
 // toward 0.
 type Room { held: Size, shortfall: i128, whole_shortfall: i128, fits: Bool }
 
-fn Tally.room(self, shares: Shares, fold: Size, offered: Size) -> Room {
-  held = @placed[fold]
-  shortfall = shares.shortfall(fold, @total, held)
+fn Room.new(tally: Tally, shares: Shares, fold: Size, offered: Size) -> Room {
+  held = tally.placed[fold]
+  shortfall = tally.shortfall(shares, fold)
   whole_shortfall = shortfall / shares.total
   Room { held, shortfall, whole_shortfall, fits: offered <= whole_shortfall }
 }
