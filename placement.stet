@@ -1,6 +1,7 @@
-// Sends each group, in its turn, to the fold that needs it most.
+// Sends each group, in its turn, to the fold that needs it most, and then evens out the sizes.
 
 import random { Rng }
+import ./evening
 import ./groups { Dataset }
 import ./order { Turn }
 import ./shares { Shares }
@@ -13,7 +14,8 @@ pub fn place(dataset: Dataset, shares: Shares, edit rng: Rng) -> List<Size> {
 
   turns = order.turns(dataset, edit rng)
   var tallies = Tallies.new(dataset, shares)
-  place_in_turn(dataset, turns, shares, edit tallies, edit rng)
+  fold_of = place_in_turn(dataset, turns, shares, edit tallies, edit rng)
+  evening.even_out(dataset, turns, shares, tallies, fold_of)
 }
 
 // Returns the fold that each group is first sent to, and adds it to `tallies`.

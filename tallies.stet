@@ -29,3 +29,8 @@ pub fn Tallies.add(edit self, group: Group, fold: Size) {
   @records.placed[fold] += group.size
   for label, count in group.examples { @examples[label].placed[fold] += count }
 }
+
+pub fn Tallies.remove(edit self, group: Group, fold: Size) {
+  @records.placed[fold] -= group.size
+  for label, count in group.examples { @examples[label].placed[fold] -= count }
+}

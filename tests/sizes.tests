@@ -53,6 +53,35 @@ test "a long tail of classes gives a tenth of its records to testing" {
   expect 139 <= split_scans(scans, [90, 10], each(0..5)).folds[1].size <= 140
 }
 
+test "the seed chooses which classes are tested on" {
+  scans = classes([4; 250])
+  tested = [1, 2].map(seed => split_scans(scans, [90, 10], seed).folds[1].map(scan => scan / 4))
+  expect tested[0] != tested[1]
+}
+
+test "having a label comes before the sizes" {
+  // Fold 1 wants one scan of each diagnosis, and can only have a patient's two.
+  scans = diagnoses(100, List.filled(5, Patient { examples: 2, others: 0 }))
+  split = split_scans(scans, [90, 10], each(0..5))
+  expect split.balance.missing().is_empty() and sizes_of(split) == [800, 200]
+}
+
+test "patients of differing sizes don't make three folds drift" {
+  count = each(100, 800)
+  patients = List.filled_by(10, at => Patient { examples: 1, others: at % 4 })
+  split = split_scans(diagnoses(count, patients), [80, 10, 10], 1)
+  expect split.balance.sizes.all(size => size.excess().abs() < 4.0)
+  expect split.balance.labels.all((_, counts) => counts.all(examples => examples.excess() == 0.0))
+}
+
+test "records with two rare labels each don't make the sizes drift" {
+  count = each(400, 4000)
+  var rng = random.new(each(0..3)), second = List.filled_by(count, scan => count + scan / 4)
+  rng.shuffle(edit second)
+  scans = List.filled_by(count, scan => Scan { labels: [scan / 4, second[scan]], patient: none })
+  expect split_scans(scans, [90, 10], 1).folds[1].size == count / 10
+}
+
 // Whether `actual` is fewer than `limit` away from a fold's share of `total`.
 fn is_within(limit: Int, actual: Int, total: Int, shares: [Int], fold: Int) -> Bool {
   (actual * shares.sum() - total * shares[fold]).abs() < limit * shares.sum()

@@ -1,7 +1,14 @@
-// A slow version of the method, which recounts everything at each step. It takes every way of
-// breaking a tie, and a real split has to be one of its outcomes.
+// A slow version of placement, which recounts everything at each step. It takes every way of
+// breaking a tie, and a real placement has to be one of its outcomes. The finished split is then
+// held to what evening out the sizes may change.
 
-import ./records { Essay, ShareList, Topic, split_essays }
+import random
+import ./groups { Dataset, Grouping }
+import ./order
+import ./placement
+import ./shares { Shares }
+import ./tallies { Tallies }
+import ./tests/records { Essay, ShareList, Topic, split_essays }
 
 // `fold_of` has none for a record that isn't placed yet.
 type State { essays: List<Essay>, shares: List<Int>, fold_of: List<Int?> }
@@ -80,11 +87,23 @@ fn is_allowed(essays: [Essay], shares: [Int], fold_of: [Size]) -> Bool {
   State { essays, shares, fold_of: List<Int?>.filled(essays.size, none) }.can_reach(fold_of)
 }
 
+// The fold that `split_essays` first gives each record, before the sizes are evened out.
+fn first_folds(essays: [Essay], shares: [Int], seed: Int) -> List<Size> {
+  var rng = random.new(seed)
+  proportions = Shares.new(shares)
+  grouping = Grouping.new(essays.map(essay => essay.author))
+  dataset = Dataset.new(grouping, essays.map(essay => Set.of(essay.topics)))
+  turns = order.turns(dataset, edit rng)
+  var tallies = Tallies.new(dataset, proportions)
+  fold_of = placement.place_in_turn(dataset, turns, proportions, edit tallies, edit rng)
+  grouping.group_of.map(group => fold_of[group])
+}
+
 // The model tries orders of the groups, so it can only take a few records.
 type FewEssays = List<Essay> where it.size <= 9
 
-test "a split is one that the method allows" (essays: FewEssays, shares: ShareList, seed: Int) {
-  expect is_allowed(essays, shares, split_essays(essays, shares, seed).fold_of)
+test "a placement is one that the method allows" (essays: FewEssays, shares: ShareList, seed: Int) {
+  expect is_allowed(essays, shares, first_folds(essays, shares, seed))
 }
 
 test "the model refuses a split that keeps a label from a fold" {
@@ -92,4 +111,48 @@ test "the model refuses a split that keeps a label from a fold" {
   law = Essay { topics: [:law], author: none }
   expect is_allowed([art, art, law, law], [1, 1], [0, 1, 1, 0])
   expect not is_allowed([art, art, law, law], [1, 1], [0, 0, 1, 1])
+}
+
+fn finished(essays: [Essay], shares: [Int], fold_of: [Size]) -> State {
+  State { essays, shares, fold_of: fold_of.map(fold => some(Int(fold))) }
+}
+
+fn State.lacks(self, topic: Topic?) -> List<F64> {
+  List.filled_by(@shares.size, fold => @lack(fold, topic))
+}
+
+fn State.furthest(self, topic: Topic?) -> F64 {
+  @lacks(topic).map(lack => lack.abs()).max() else panic("there's always a fold")
+}
+
+// The sum of the squares of the sizes' errors, each multiplied by the total of the shares.
+fn State.unevenness(self) -> Int {
+  List
+    .filled_by(@shares.size, fold => {
+      (@examples_in(fold, none).size * @shares.sum() - @essays.size * @shares[fold]).pow(2)
+    })
+    .sum()
+}
+
+test "evening out only brings sizes closer, and costs a label no more than one of its groups" (
+  essays: List<Essay>,
+  shares: ShareList,
+  seed: Int,
+) {
+  first = finished(essays, shares, first_folds(essays, shares, seed))
+  last = finished(essays, shares, split_essays(essays, shares, seed).fold_of)
+  expect last.fold_of == first.fold_of or last.unevenness() < first.unevenness()
+  expect last.furthest(none) <= first.furthest(none)
+
+  for topic in Topic.all {
+    weights = first.records().map(record => {
+      first.group_of(record).count(member => first.is_example(member, topic))
+    })
+
+    expect last.furthest(topic) <= max(first.furthest(topic), F64(weights.max() else 0))
+    for fold in 0..shares.size {
+      is_left_out = last.examples_in(fold, topic).is_empty() and last.lack(fold, topic) >= 1.0
+      if is_left_out { expect first.examples_in(fold, topic).is_empty() }
+    }
+  }
 }
