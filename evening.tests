@@ -1,5 +1,7 @@
-import random
+import random { Rng }
+import ./groups { Grouping }
 import ./order
+import ./placement
 import ./samples { dataset_of }
 
 // Evens out groups that start in the folds `start`, and returns where they end.
@@ -36,4 +38,68 @@ test "a fold that wants a whole example keeps its only one" {
 
 test "a fold whose share is 0 takes nothing, however full the others are" {
   expect evened(["a a a a a a", "-"], [0, 0], [1, 0, 1]) == [0, 2]
+}
+
+// Low numbers are the commonest labels.
+fn draw_label(labels: Size, edit rng: Rng) -> Int { rng.below(1 + rng.below(labels)) }
+
+// In each group, a record has the group's own label with the chance `purity`.
+fn few_large_groups(purity: F64, edit rng: Rng) -> Dataset {
+  var keys = List<Int?>(), label_sets = List<Set<Int>>()
+  for group in 0..rng.between(4, 20) {
+    own = draw_label(5, edit rng)
+    for _ in 0..rng.between(5, 80) {
+      keys.push(group)
+      label_sets.push(Set.of([if rng.chance(purity) { own } else { draw_label(5, edit rng) }]))
+    }
+  }
+
+  Dataset.new(Grouping.new(keys), label_sets)
+}
+
+fn many_labels_each(edit rng: Rng) -> Dataset {
+  label_sets = List.filled_by(200, _ => {
+    Set.of(List.filled_by(rng.between(3, 10), _ => draw_label(30, edit rng)))
+  })
+
+  Dataset.new(Grouping.new(List<Int?>.filled(200, none)), label_sets)
+}
+
+// How far off the counts are in all, multiplied by the total of the shares.
+type Errors { sizes: i128 = 0, labels: i128 = 0 }
+
+fn Errors.add(edit self, dataset: Dataset, shares: Shares, fold_of: [Size]) {
+  var tallies = Tallies.new(dataset, shares)
+  for group, fold in fold_of { tallies.add(dataset.groups[group], fold) }
+  for fold in 0..shares.fold_count() {
+    @sizes += tallies.records.shortfall(shares, fold).abs()
+    for tally in tallies.examples { @labels += tally.shortfall(shares, fold).abs() }
+  }
+}
+
+type Shape = mixed_groups | skewed_groups | pure_groups | many_labels
+
+test "large groups, and records with many labels, are split no worse on the whole" {
+  shape = each(Shape.all)
+  var rng = random.new(1), before = Errors {}, after = Errors {}
+  for _ in 0..40 {
+    dataset = match shape {
+      :mixed_groups => few_large_groups(0.0, edit rng)
+      :skewed_groups => few_large_groups(0.7, edit rng)
+      :pure_groups => few_large_groups(1.0, edit rng)
+      :many_labels => many_labels_each(edit rng)
+    }
+
+    share_lists: List<List<Int>> = [[90, 10], [50, 50], [70, 15, 15], [20, 20, 20, 20, 20]]
+    for of_fold in share_lists {
+      shares = Shares.new(of_fold)
+      turns = order.turns(dataset, edit rng)
+      var tallies = Tallies.new(dataset, shares)
+      fold_of = placement.place_in_turn(dataset, turns, shares, edit tallies, edit rng)
+      before.add(dataset, shares, fold_of)
+      after.add(dataset, shares, even_out(dataset, turns, shares, tallies, fold_of))
+    }
+  }
+
+  expect after.sizes <= before.sizes and after.labels <= before.labels
 }
