@@ -47,6 +47,7 @@ pub fn even_out(
     run.map(turn => turn.group).sorted_by(group => -dataset.groups[group].size)
   })
 
+  usual = usual_largest(dataset)
   var layout = Layout { dataset, shares, heaviest: heaviest_groups(dataset), tallies, fold_of }
   for leeway in Leeway.all {
     // Each exchange brings two sizes closer, so this ends.
@@ -54,7 +55,8 @@ pub fn even_out(
     while has_changed and not is_even(layout.tallies.records, shares) {
       has_changed = false
       for batch in batches {
-        if layout.improve(batch, leeway) { has_changed = true }
+        least = least_gap(leeway, max(usual, dataset.groups[batch[0]].size), shares)
+        if layout.improve(batch, least, leeway) { has_changed = true }
       }
     }
   }
@@ -68,6 +70,25 @@ fn is_even(records: Tally, shares: Shares) -> Bool {
   shortfalls[shortfalls.size - 1] - shortfalls[0] <= shares.total
 }
 
+// How many more records one fold must lack than another, before a label pays to bring them closer.
+// It's measured in the largest group, so that labels don't pay for what a few large groups do.
+fn least_gap(leeway: Leeway, largest: Size, shares: Shares) -> Int {
+  match leeway {
+    :nothing => 0
+    :rounding => 2 * largest
+    // With no groups and one label each, `rounding` leaves less than two records between each fold
+    // and the next shortest. So this gap is never reached, and every label stays rounded.
+    :one_group => 2 * largest * shares.fold_count()
+  }
+}
+
+// The largest group's size, but at most three times the average. Otherwise one giant would stop a
+// long tail of small groups from being evened out.
+fn usual_largest(dataset: Dataset) -> Int {
+  largest = dataset.groups.map(group => group.size).max() else return 0
+  min(largest, 3 * dataset.record_count / dataset.groups.size)
+}
+
 fn heaviest_groups(dataset: Dataset) -> List<Size> {
   var heaviest = List<Size>.filled(dataset.label_totals.size, 0)
   for group in dataset.groups {
@@ -78,33 +99,19 @@ fn heaviest_groups(dataset: Dataset) -> List<Size> {
 }
 
 // Offers each of the batch's groups to the other folds, and returns whether any was taken.
-fn Layout.improve(edit self, batch: [Size], leeway: Leeway) -> Bool {
-  largest = @dataset.groups[batch[0]].size
+fn Layout.improve(edit self, batch: [Size], least: Int, leeway: Leeway) -> Bool {
   var smallest_in = List<Size?>.filled(@shares.fold_count(), none)
   for group in batch { smallest_in[@fold_of[group]] = group }
 
   var has_changed = false
   for group in batch {
-    exchange =
-      @best_exchange(group, smallest_in, least_gap(leeway, largest, @shares), leeway) else continue
+    exchange = @best_exchange(group, smallest_in, least, leeway) else continue
     if exchange.partner is some(partner) { @move(partner, @fold_of[group]) }
     @move(group, exchange.taker)
     has_changed = true
   }
 
   has_changed
-}
-
-// How many more records one fold must lack than another, before a label pays to bring them closer.
-// It's measured in the batch's largest group, so that a few large groups stay as they were placed.
-fn least_gap(leeway: Leeway, largest: Size, shares: Shares) -> Int {
-  match leeway {
-    :nothing => 0
-    :rounding => 2 * largest
-    // With no groups and one label each, `rounding` leaves less than two records between each fold
-    // and the next shortest. So this gap is never reached, and every label stays rounded.
-    :one_group => 2 * largest * shares.fold_count()
-  }
 }
 
 // Finds the shortest fold that can take the group, either outright or for its smallest of the

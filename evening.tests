@@ -32,6 +32,11 @@ test "a label doesn't pay for a gap that's less than two of its groups" {
   expect evened(["a - -", "b - -"], [0, 0], [2, 1]) == [0, 0]
 }
 
+test "a label doesn't pay for a gap that's small beside another label's group" {
+  groups: List<Str> = ["a - - - - - - - - -", "b - - - - -", "c", "d"]
+  expect evened(groups, [0, 1, 0, 0], [3, 2])[2..] == [0, 0]
+}
+
 test "a fold that wants a whole example keeps its only one" {
   expect evened(["a a", "b b", "c c", "d d"], [0; 4], [1, 1]) == [0, 0, 0, 0]
 }

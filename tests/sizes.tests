@@ -74,6 +74,13 @@ test "patients of differing sizes don't make three folds drift" {
   expect split.balance.labels.all((_, counts) => counts.all(examples => examples.excess() == 0.0))
 }
 
+test "one giant group doesn't keep a long tail out of the test fold" {
+  scans = List.filled(600, Scan { labels: [-1], patient: 0 }) + classes([4; 100])
+
+  // Three average groups come to seven records.
+  expect (split_scans(scans, [90, 10], each(0..5)).folds[1].size - 100).abs() < 7
+}
+
 test "records with two rare labels each don't make the sizes drift" {
   count = each(400, 4000)
   var rng = random.new(each(0..3)), second = List.filled_by(count, scan => count + scan / 4)
