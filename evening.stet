@@ -29,6 +29,8 @@ type Layout {
   tallies: Tallies,
   fold_of: List<Size>,
 }
+  claim @fold_of.size == @dataset.groups.size
+  claim every fold in @fold_of { fold < @shares.fold_count() }
 
 // `fold_of` has the fold of each group, and `tallies` has counted them. Returns the groups' new
 // folds.
@@ -39,6 +41,12 @@ pub fn even_out(
   take tallies: Tallies,
   take fold_of: List<Size>,
 ) -> List<Size> {
+  proved require fold_of.size == dataset.groups.size
+  proved require every fold in fold_of { fold < shares.fold_count() }
+
+  claim result.size == dataset.groups.size
+  claim every fold in result { fold < shares.fold_count() }
+
   if is_even(tallies.records, shares) { return fold_of }
 
   // A batch has the groups that were placed for one label, largest first. The rarest label's comes
@@ -185,6 +193,8 @@ fn Layout.can_spare(
 }
 
 fn Layout.move(edit self, group: Size, fold: Size) {
+  require fold < @shares.fold_count()
+
   @tallies.remove(@dataset.groups[group], @fold_of[group])
   @tallies.add(@dataset.groups[group], fold)
   @fold_of[group] = fold

@@ -26,6 +26,9 @@ pub fn place_in_turn(
   edit tallies: Tallies,
   edit rng: Rng,
 ) -> List<Size> {
+  claim result.size == dataset.groups.size
+  claim every fold in result { fold < shares.fold_count() }
+
   var fold_of = List<Size?>.filled(dataset.groups.size, none)
   for turn in turns {
     group = dataset.groups[turn.group]
