@@ -8,6 +8,7 @@ import ./groups { Dataset, Group }
 import ./order { Turn }
 import ./shares { Shares }
 import ./tallies { Tallies, Tally }
+import ./unevenness { lack, passing_evens, unevenness }
 
 // What an exchange may cost each label. The cheaper kinds are used up first.
 type Leeway =
@@ -32,6 +33,9 @@ type Layout {
   claim @fold_of.size == @dataset.groups.size
   claim every fold in @fold_of { fold < @shares.fold_count() }
 
+// It's lowered by every exchange, which is why they come to an end.
+spec fn Layout.unevenness(self) -> Int { unevenness(@tallies.records, @shares) }
+
 // `fold_of` has the fold of each group, and `tallies` has counted them. Returns the groups' new
 // folds.
 pub fn even_out(
@@ -44,6 +48,7 @@ pub fn even_out(
   proved require fold_of.size == dataset.groups.size
   proved require every fold in fold_of { fold < shares.fold_count() }
 
+  claim terminates
   claim result.size == dataset.groups.size
   claim every fold in result { fold < shares.fold_count() }
 
@@ -58,11 +63,15 @@ pub fn even_out(
   usual = usual_largest(dataset)
   var layout = Layout { dataset, shares, heaviest: heaviest_groups(dataset), tallies, fold_of }
   for leeway in Leeway.all {
-    // Each exchange brings two sizes closer, so this ends.
     var has_changed = true
     while has_changed and not is_even(layout.tallies.records, shares) {
+      decreases layout.unevenness() + Int(has_changed)
+
+      spec before = layout.unevenness()
       has_changed = false
       for batch in batches {
+        invariant layout.unevenness() + Int(has_changed) <= before
+
         least = least_gap(leeway, max(usual, dataset.groups[batch[0]].size), shares)
         if layout.improve(batch, least, leeway) { has_changed = true }
       }
@@ -108,14 +117,17 @@ fn heaviest_groups(dataset: Dataset) -> List<Size> {
 
 // Offers each of the batch's groups to the other folds, and returns whether any was taken.
 fn Layout.improve(edit self, batch: [Size], least: Int, leeway: Leeway) -> Bool {
+  claim @unevenness() + Int(result) <= (old self).unevenness()
+
   var smallest_in = List<Size?>.filled(@shares.fold_count(), none)
   for group in batch { smallest_in[@fold_of[group]] = group }
 
   var has_changed = false
   for group in batch {
+    invariant @unevenness() + Int(has_changed) <= (old self).unevenness()
+
     exchange = @best_exchange(group, smallest_in, least, leeway) else continue
-    if exchange.partner is some(partner) { @move(partner, @fold_of[group]) }
-    @move(group, exchange.taker)
+    @make(group, exchange)
     has_changed = true
   }
 
@@ -131,14 +143,20 @@ fn Layout.best_exchange(
   least: Int,
   leeway: Leeway,
 ) -> Exchange? {
+  claim if result is some(exchange) { @narrows_gap(group, exchange) }
+
   giver = @fold_of[group]
   giver_shortfall = @tallies.records.shortfall(@shares, giver)
   var best: Exchange? = none, widest: i128 = 0
   for taker, share in @shares.of_fold {
+    invariant if best is some(exchange) { @narrows_gap(group, exchange) }
+
     gap = @tallies.records.shortfall(@shares, taker) - giver_shortfall
     if share == 0 or gap <= widest or gap < i128(least) * @shares.total { continue }
 
     for partner in [none, smallest_in[taker]] {
+      invariant if best is some(exchange) { @narrows_gap(group, exchange) }
+
       if @is_allowed(group, Exchange { taker, partner }, gap, leeway) {
         best = Exchange { taker, partner }
         widest = gap
@@ -183,13 +201,34 @@ fn Layout.can_spare(
     }
 
     surplus = -tally.shortfall(@shares, giver)
-    lack = tally.shortfall(@shares, taker)
+    shortfall = tally.shortfall(@shares, taker)
     match leeway {
-      :nothing => surplus + lack >= i128(lost) * @shares.total
-      :rounding => surplus > 0 and lack > 0
-      :one_group => min(surplus, lack) >= i128(lost - @heaviest[label]) * @shares.total
+      :nothing => surplus + shortfall >= i128(lost) * @shares.total
+      :rounding => surplus > 0 and shortfall > 0
+      :one_group => min(surplus, shortfall) >= i128(lost - @heaviest[label]) * @shares.total
     }
   })
+}
+
+spec fn Layout.narrows_gap(self, group: Int, exchange: Exchange) -> Bool {
+  giver = @fold_of.get(group) else return false
+  if exchange.partner is some(partner) and @fold_of.get(partner) != exchange.taker { return false }
+
+  returned = if exchange.partner is some(partner) { @dataset.groups[partner].size } else { 0 }
+  gap = lack(@tallies.records, @shares, exchange.taker) - lack(@tallies.records, @shares, giver)
+  0 < (@dataset.groups[group].size - returned) * @shares.total < gap
+}
+
+fn Layout.make(edit self, group: Size, exchange: Exchange) {
+  proved require @narrows_gap(group, exchange)
+
+  claim @unevenness() < (old self).unevenness()
+
+  giver = @fold_of[group]
+  spec before = @tallies.records
+  if exchange.partner is some(partner) { @move(partner, giver) }
+  @move(group, exchange.taker)
+  proof passing_evens(before, @tallies.records, @shares, giver, exchange.taker)
 }
 
 fn Layout.move(edit self, group: Size, fold: Size) {
