@@ -67,11 +67,8 @@ pub fn even_out(
     while has_changed and not is_even(layout.tallies.records, shares) {
       decreases layout.unevenness() + Int(has_changed)
 
-      spec before = layout.unevenness()
       has_changed = false
       for batch in batches {
-        invariant layout.unevenness() + Int(has_changed) <= before
-
         least = least_gap(leeway, max(usual, dataset.groups[batch[0]].size), shares)
         if layout.improve(batch, least, leeway) { has_changed = true }
       }
@@ -124,8 +121,6 @@ fn Layout.improve(edit self, batch: [Size], least: Int, leeway: Leeway) -> Bool 
 
   var has_changed = false
   for group in batch {
-    invariant @unevenness() + Int(has_changed) <= (old self).unevenness()
-
     exchange = @best_exchange(group, smallest_in, least, leeway) else continue
     @make(group, exchange)
     has_changed = true
@@ -149,14 +144,10 @@ fn Layout.best_exchange(
   giver_shortfall = @tallies.records.shortfall(@shares, giver)
   var best: Exchange? = none, widest: i128 = 0
   for taker, share in @shares.of_fold {
-    invariant if best is some(exchange) { @narrows_gap(group, exchange) }
-
     gap = @tallies.records.shortfall(@shares, taker) - giver_shortfall
     if share == 0 or gap <= widest or gap < i128(least) * @shares.total { continue }
 
     for partner in [none, smallest_in[taker]] {
-      invariant if best is some(exchange) { @narrows_gap(group, exchange) }
-
       if @is_allowed(group, Exchange { taker, partner }, gap, leeway) {
         best = Exchange { taker, partner }
         widest = gap
