@@ -24,13 +24,13 @@ fn samples_of(shape: Shape) -> List<Sample> {
   })
 }
 
-fn check_rules(shape: Shape, samples: [Sample], split: Split<Int>) {
+fn check_rules(group_size: Size, samples: [Sample], split: Split<Int>) {
   if split.folds.sum(members => members.size) != samples.size { fail Fault.lost_record }
 
   var examples = Map<(Int, Int), Int>()
   for record, sample in samples {
     fold = split.fold_of[record]
-    if fold != split.fold_of[record - record % shape.group_size] { fail Fault.divided_group }
+    if fold != split.fold_of[record - record % group_size] { fail Fault.divided_group }
     for label in Set.of(sample.labels) { examples.increment((label, fold)) }
   }
 
@@ -58,7 +58,29 @@ fn check_balance(shape: Shape, samples: [Sample], split: Split<Int>) {
   }
 }
 
+// A million records in classes of four groups. Every label rounds the same way, so much of each
+// small fold has to be made up after placement.
+fn check_long_tail(group_size: Size, shares: [Int]) {
+  samples = List.filled_by(1_000_000, record => Sample {
+    labels: [record / (4 * group_size)],
+    group: record / group_size,
+  })
+
+  var rng = random.new(1)
+  start = Clock.monotonic()
+  split = stratify.split_grouped(samples, it => it.labels, it => it.group, shares, edit rng)
+  Console.print("A long tail in groups of {group_size} took {Clock.monotonic() - start}")
+
+  check_rules(group_size, samples, split)
+  if split.balance.sizes.any(count => count.excess().abs() >= F64(group_size * (shares.size - 1))) {
+    fail Fault.uneven_sizes
+  }
+}
+
 fn main() {
+  check_long_tail(1, [46, 6, 6, 6, 6, 6, 6, 6, 6, 6])
+  check_long_tail(2, [90, 10])
+
   for shape in shapes {
     samples = samples_of(shape)
     shares = List.filled(shape.folds, 1)
@@ -67,7 +89,7 @@ fn main() {
     split = stratify.split_grouped(samples, it => it.labels, it => it.group, shares, edit rng)
     Console.print("{shape} took {Clock.monotonic() - start}")
 
-    check_rules(shape, samples, split)
+    check_rules(shape.group_size, samples, split)
     check_balance(shape, samples, split)
   }
 }
