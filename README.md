@@ -56,7 +56,16 @@ A Split knows each record by its position in your list, and each fold by the pos
 | `balance.largest_gap()` | The `label`, `fold` and `count` that's furthest from what was wanted. Of gaps that are exactly equal, it's the first label's, and then the lowest fold's. |
 | `balance.table(name_of)` | All the counts, as text. |
 
-**Look at `missing()` before you trust a test score.** The method is greedy, and a fold can lack a label that's too rare, that's held by too few groups, or whose records were already placed for rarer labels. Large groups can also leave the folds' sizes uneven, or a fold empty.
+**Look at `missing()` before you trust a test score.** The method is greedy, and a fold can lack a label that's too rare, that's held by too few groups, or whose records were already placed for rarer labels. A fold that wants less than one example of a label isn't promised any.
+
+## How close the sizes are
+With no groups and one label on each record, each label's count in each fold is its share rounded up or down. With two folds, so is each fold's size. With more, each size is off by fewer records than there are folds, however many labels there are.
+
+With small groups or several labels, the sizes usually end within a few groups of their shares, and a label may be put off by up to one of its groups to get them there. **Look at `balance.sizes`** if any of these applies, since they can still leave the sizes uneven, or a fold empty:
+- **A fold that wants a whole example gets one, whatever comes with it.** Take diagnoses that each have five patients with two scans, split 90:10. The test fold wants one scan of each and has to take two, so it's twice its size. And if each diagnosis has just one such patient, training wants 1.8 of the scans and takes both, so the test fold is empty. The same happens when records have several labels and each of those has to reach a small fold.
+- **Groups are large.** A group can be more than a fold wants, and labels aren't spoiled for a gap of only a group or two.
+- **Records or groups have many labels each.** A group only moves if every one of its labels can spare it.
+- **Only a more elaborate exchange would help,** such as two groups for one.
 
 ## How groups are placed
 The label with the fewest unplaced examples goes next. Its groups are placed whole, beginning with those that have the most examples of it, and then the most records. Each goes to a fold that still wants some of that label:
@@ -67,7 +76,12 @@ The label with the fewest unplaced examples goes next. Its groups are placed who
 
 Groups with no labels come last, and are placed in the same way with their records as the examples.
 
-The time grows with the number of examples, and with the number of groups and of labels times the number of folds. A million records with 1,000 labels take about a second to split ten ways.
+That rounds each label by itself, and the errors add up, so the sizes are then evened out. A group moves to a fold that's further short of records, either outright or in exchange for a smaller group that was placed for the same label. The labels that were placed last are tried first. A move has to bring the two sizes closer, and never takes the last example of a label from a fold that wants a whole one. There are three kinds, and each is used up before the next:
+1. Moves that leave every label spread no worse.
+2. Moves that take examples from a fold that has too many to one that has too few, if one fold lacks two of the largest groups more than the other. A group that's over three times the average only counts as the largest for the label that it was placed for.
+3. Moves that put a label off by up to its heaviest group, if the gap is that much times the number of folds.
+
+The time grows with the number of examples, and with the number of groups and of labels times the number of folds. A million records with 1,000 labels take about a second to split ten ways, and a long tail of small classes can take two or three.
 
 ## What's proved
 These hold for every call that returns. The proofs are checked for labels and groups of Text, with functions that read them from the record (proved.stet).
@@ -78,9 +92,13 @@ These hold for every call that returns. The proofs are checked for labels and gr
 - A round uses each record exactly once, tests on its own fold, and trains on none of that fold's records.
 - Shares are refused in the cases listed above, and in no others.
 
+Evening out the sizes is also proved to end.
+
 That placement reaches every group is checked on every call. That no call panics is only tested, and so are these:
-- The order of placement and the choice of fold, against a slow model.
+- The order of placement and the first choice of fold, against a slow model.
+- Evening out never leaves the sizes further off, puts a label's largest gap past one of its groups, or takes a label from a fold that wants a whole example.
 - The same input and seed give the same split, and a fold whose share is 0 stays empty.
-- With no groups and one label on each record, every label's count is its share rounded up or down.
+- The bounds on labels and sizes with no groups and one label on each record, and that small groups and rare labels don't make the sizes drift.
+- Evening out makes samples of large groups, and of records with many labels, no worse on the whole.
 - The rarest label reaches every fold that wants a whole example, if enough groups have it.
 - `missing`, `excess`, `table`, the order of `balance.labels`, and the order of records in a fold or a round.
