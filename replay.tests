@@ -1,0 +1,279 @@
+// A slow model of the whole split, which recounts the records at each step. It's told how ties were
+// broken, and checks that each choice was one of the best. So unlike model.tests it has nothing to
+// search for, and can take inputs that are large enough to need evening out.
+
+import random { Rng }
+import ./stratify
+import ./groups { Dataset, Grouping }
+import ./order { Turn }
+import ./placement
+import ./shares { Shares }
+import ./tallies { Tallies }
+
+data Record { labels: List<Int>, group: Int? }
+
+// `groups` has each group's records, and `fold_of` has none for a group that isn't placed yet.
+type Model { groups: List<List<Record>>, labels: List<Int>, shares: List<Int>, fold_of: List<Int?> }
+
+// The positions of each group's records, in the order that the groups first appear.
+fn members_of(records: [Record]) -> List<List<Int>> {
+  var members = List<List<Int>>()
+  for at, record in records {
+    known = members.find_where(group => records[group[0]].group == record.group)
+    if record.group is not none and known is some(group) {
+      members[group].push(at)
+    } else {
+      members.push([at])
+    }
+  }
+
+  members
+}
+
+fn Model.new(records: [Record], shares: [Int]) -> Model {
+  groups = members_of(records).map(members => members.map(at => records[at]))
+  labels = Set.of(records.flat_map(record => record.labels)).keys()
+  Model { fold_of: List<Int?>.filled(groups.size, none), groups, labels, shares }
+}
+
+fn upto(count: Int) -> List<Int> { List.filled_by(count, at => at) }
+
+// With no label, every record counts.
+fn Model.weight(self, group: Int, label: Int?) -> Int {
+  wanted = label else return @groups[group].size
+  @groups[group].count(record => record.labels.has(wanted))
+}
+
+fn Model.held(self, fold: Int?, label: Int?) -> Int {
+  var held = 0
+  for group, home in @fold_of {
+    if home == fold { held += @weight(group, label) }
+  }
+
+  held
+}
+
+// Amounts that may be fractions are multiplied by the total of the shares, so this is one record.
+fn Model.one(self) -> Int { @shares.sum() }
+
+fn Model.wanted(self, fold: Int, label: Int?) -> Int {
+  upto(@groups.size).sum(group => @weight(group, label)) * @shares[fold]
+}
+
+fn Model.lack(self, fold: Int, label: Int?) -> Int {
+  @wanted(fold, label) - @held(fold, label) * @one()
+}
+
+fn Model.is_left_out(self, fold: Int, label: Int?) -> Bool {
+  @held(fold, label) == 0 and @wanted(fold, label) >= @one()
+}
+
+fn Model.waiting(self, label: Int?) -> List<Int> {
+  upto(@groups.size).filter(group => @fold_of[group] is none and @weight(group, label) > 0)
+}
+
+// The counts here are so small that equal fractions give equal floats, and others differ.
+fn Model.need(self, fold: Int, group: Int, label: Int?) -> (Bool, F64, Bool, Int, Int) {
+  lack = @lack(fold, label)
+  has_room = @lack(fold, none) >= @weight(group, none) * @one()
+  fits = has_room and lack >= @weight(group, label) * @one()
+  fullness = F64(@held(fold, label)) / F64(@shares[fold])
+  (fits, if fits { -fullness } else { F64(lack / @one()) }, has_room, lack, @lack(fold, none))
+}
+
+// Places one label's groups in the folds `first`, and expects each choice to be allowed.
+fn Model.place_batch(edit self, batch: [Turn], first: [Size]) {
+  label = batch[0].label.map(number => @labels[number])
+  unplaced = @labels.map(other => @held(none, other)).filter(count => count > 0)
+  expect unplaced.min() == label.map(rarest => @held(none, rarest))
+
+  for turn in batch {
+    waiting = @waiting(label)
+    weights = waiting.map(group => (@weight(group, label), @weight(group, none)))
+    expect waiting.has(turn.group)
+    expect weights.max() == (@weight(turn.group, label), @weight(turn.group, none))
+
+    left_out = upto(@shares.size).filter(fold => @is_left_out(fold, label))
+    wanting = upto(@shares.size).filter(fold => @lack(fold, label) > 0)
+    candidates = if waiting.size <= left_out.size { left_out } else { wanting }
+    chosen = first[turn.group]
+    need = @need(chosen, turn.group, label)
+    expect candidates.has(chosen)
+    expect candidates.all(fold => @need(fold, turn.group, label) <= need)
+    @fold_of[turn.group] = chosen
+  }
+
+  expect @waiting(label).is_empty()
+}
+
+// The kinds of move that README.md lists, in their order.
+type Kind = no_worse | too_many_to_too_few | within_heaviest
+data Move { kind: Kind, is_swap: Bool }
+
+fn Model.home(self, group: Int) -> Int { @fold_of[group] else panic("it's been placed") }
+
+fn Model.squared_error(self, folds: [Int], label: Int?) -> Int {
+  folds.sum(fold => @lack(fold, label).pow(2))
+}
+
+// Whether a label may go from how it's spread here to how it is in `next`, which differs in the
+// folds `pair`.
+fn Model.can_pay(self, next: Model, pair: [Int], label: Int, kind: Kind) -> Bool {
+  loser = pair.first_where(fold => next.held(fold, label) < @held(fold, label)) else return true
+  gainer = pair.sum() - loser
+  heaviest = (upto(@groups.size).map(group => @weight(group, label)).max() else 0) * @one()
+  not next.is_left_out(loser, label) and match kind {
+    :no_worse => next.squared_error(pair, label) <= @squared_error(pair, label)
+    :too_many_to_too_few => @lack(loser, label) < 0 and @lack(gainer, label) > 0
+    :within_heaviest => max(next.lack(loser, label), -next.lack(gainer, label)) <= heaviest
+  }
+}
+
+// How many more records one fold must lack than another, for a move of one of `batch`.
+fn Model.least_gap(self, batch: [Int], kind: Kind) -> Int {
+  sizes = @groups.map(group => group.size)
+  usual = min(sizes.max() else 0, 3 * sizes.sum() / sizes.size)
+  largest = max(usual, batch.map(group => sizes[group]).max() else 0)
+  match kind {
+    :no_worse => 0
+    :too_many_to_too_few => 2 * largest
+    :within_heaviest => 2 * largest * @shares.size
+  }
+}
+
+// Moves the group to the shortest fold that can take it, outright or else for its `smallest`.
+fn Model.offer(edit self, group: Int, batch: [Int], smallest: [Int?], kind: Kind) -> Move? {
+  giver = @home(group)
+  for taker in upto(@shares.size).sorted_by(fold => -@lack(fold, none)) {
+    gap = @lack(taker, none) - @lack(giver, none)
+    if @shares[taker] == 0 or gap <= 0 or gap < @least_gap(batch, kind) * @one() { continue }
+
+    for partner in [none, smallest[taker]] {
+      var next = copy self
+      next.fold_of[group] = taker
+      if partner is some(other) {
+        if @home(other) != taker { continue }
+        next.fold_of[other] = giver
+      }
+
+      pair = [giver, taker]
+      if next.squared_error(pair, none) < @squared_error(pair, none)
+          and @labels.all(label => @can_pay(next, pair, label, kind)) {
+        @fold_of = next.fold_of
+        return Move { kind, is_swap: partner is not none }
+      }
+    }
+  }
+
+  none
+}
+
+// `batches` has the groups that were placed for each label, in the order that they're tried.
+fn Model.even_out(edit self, batches: [List<Int>]) -> List<Move> {
+  var moves = List<Move>()
+  for kind in Kind.all {
+    loop {
+      before = moves.size
+      for batch in batches {
+        smallest = upto(@shares.size).map(fold => batch.last_where(group => @home(group) == fold))
+        for group in batch {
+          if @offer(group, batch, smallest, kind) is some(move) { moves.push(move) }
+        }
+      }
+
+      if moves.size == before { break }
+    }
+  }
+
+  moves
+}
+
+// Expects the finished split to be exactly the model's, and returns the moves that evened it out.
+fn replay(records: [Record], shares: [Int], seed: Int) -> List<Move> {
+  var rng = random.new(seed)
+  split = stratify.split_grouped(records, it => it.labels, it => it.group, shares, edit rng)
+
+  // The same seed shows how that call broke its ties.
+  rng = random.new(seed)
+  proportions = Shares.new(shares)
+  grouping = Grouping.new(records.map(record => record.group))
+  dataset = Dataset.new(grouping, records.map(record => Set.of(record.labels)))
+  turns = order.turns(dataset, edit rng)
+  var tallies = Tallies.new(dataset, proportions)
+  first = placement.place_in_turn(dataset, turns, proportions, edit tallies, edit rng)
+
+  var model = Model.new(records, shares)
+  batches = turns.chunks_by(turn => turn.label)
+  for batch in batches { model.place_batch(batch, first) }
+  expect model.waiting(none).is_empty()
+
+  largest_first = batches.reversed().map(batch => {
+    batch.map(turn => Int(turn.group)).sorted_by(group => -model.weight(group, none))
+  })
+
+  moves = model.even_out(largest_first)
+  for group, members in members_of(records) {
+    expect members.all(record => split.fold_of[record] == model.home(group))
+  }
+
+  moves
+}
+
+// Up to 40 classes whose groups are alike, so that they round the same way and the sizes drift.
+// Some records may have no label or a second one, and there may be a giant group.
+fn draw_records(edit rng: Rng) -> List<Record> {
+  (most_examples, most_others) = (rng.between(1, 3), rng.below(4))
+  pattern = List.filled_by(rng.between(1, 5), _ => {
+    (rng.between(Int(rng.chance(0.9)), most_examples), rng.between(0, most_others))
+  })
+
+  classes = rng.between(1, 40)
+  shared = [0.0, 0.0, 0.05, 0.5][rng.below(4)]
+  var records = List<Record>()
+  for label in 0..classes {
+    for (examples, others) in pattern {
+      group: Int? = if examples + others > 1 { records.size } else { none }
+      for at in 0..examples + others {
+        var labels: List<Int> = if at < examples { [label] } else { [] }
+        if rng.chance(shared) { labels.push(rng.below(classes)) }
+        records.push(Record { labels, group })
+      }
+    }
+  }
+
+  if rng.chance(0.2) {
+    records.grow_by(20, Record { labels: [rng.below(classes)], group: -1 })
+  }
+
+  // Classes of one group can't leave a fold that wants them, so the others pay as much as they may.
+  if rng.chance(0.3) {
+    for label in classes..classes + rng.between(10, 40) {
+      records.grow_by(3, Record { labels: [label], group: records.size })
+    }
+  }
+
+  rng.shuffle(edit records)
+  records
+}
+
+fn draw_shares(edit rng: Rng) -> List<Int> {
+  var shares = List.filled_by(rng.between(1, 3), _ => rng.below(5))
+  shares.insert(rng.between(0, shares.size), rng.between(1, 12))
+  shares
+}
+
+fn replay_sample(seed: Int) -> List<Move> {
+  var rng = random.new(seed)
+  replay(draw_records(edit rng), draw_shares(edit rng), seed)
+}
+
+test "the finished split is exactly the slow model's" (seed: Int) {
+  set_time_limit(120s)
+  _ = replay_sample(seed)
+}
+
+// Some moves are rare, so these seeds make sure that they're compared on every run.
+test "the model agrees on samples that need every kind of move, both outright and as a swap" {
+  set_time_limit(120s)
+  expect Set.of(upto(150).flat_map(replay_sample)).size == 2 * Kind.all.size
+}
