@@ -2,13 +2,15 @@
 // depend on the tallies that guided placement.
 
 import unicode
-import ./shares { Shares }
+import ./shares { Shares, are_usable }
 
 // `wanted` is the fold's share of the whole, which is seldom a whole number.
 pub data Count { wanted: F64, actual: Size }
 
 // How far over (positive) or under (negative) the fold is.
 pub fn Count.excess(self) -> F64 { F64(@actual) - @wanted }
+
+spec fn Count.is_missing(self) -> Bool { @actual == 0 and @wanted > 0.0 }
 
 // Each list has a Count for each fold.
 pub type Balance<Label: Key + Copy + Owned> {
@@ -34,9 +36,34 @@ pub fn Balance.largest_gap(self) -> Gap<Label>? { @largest }
 
 // The folds that have no example of a label, apart from those whose share is 0.
 pub fn Balance.missing(self) -> List<Gap<Label>> {
+  claim every gap in result { is_shown(gap, @labels) }
+  claim every label, counts in @labels {
+    every fold, count in counts { times_listed(result, label, fold) == Int(count.is_missing()) }
+  }
+
   var gaps = List<Gap<Label>>()
   for label, counts in @labels {
+    invariant every gap in gaps { not _rest.has(gap.label) }
+    invariant every done, row in @labels {
+      every fold, count in row {
+        times_listed(gaps, done, fold) == Int(not _rest.has(done) and count.is_missing())
+      }
+    }
+
+    spec earlier = gaps
     for fold, count in counts {
+      invariant every gap in gaps {
+        gap.label == label or any other in earlier { other.label == gap.label }
+      }
+
+      invariant every done, row in @labels {
+        every at, seen in row {
+          times_listed(gaps, done, at)
+            == times_listed(earlier, done, at)
+              + Int(done == label and at < fold and seen.is_missing())
+        }
+      }
+
       if count.actual == 0 and count.wanted > 0.0 { gaps.push(Gap { label, fold, count }) }
     }
   }
@@ -96,6 +123,72 @@ spec fn total_of<Label: Key + Copy + Owned>(label: Label, label_sets: [Set<Label
 
 spec fn is_share(wanted: F64, total: Int, shares: [Int], fold: Int) -> Bool {
   identical(wanted, F64(total) * F64(shares[fold]) / F64(shares.sum()))
+}
+
+// `gaps` has each label that's in use and each fold that has a share but none of that label, once,
+// and has nothing else.
+pub spec fn is_all_missing<Label: Key + Copy + Owned>(
+  gaps: [Gap<Label>],
+  labels: Map<Label, List<Count>>,
+  folds: [List<Size>],
+  label_sets: [Set<Label>],
+  shares: [Int],
+) -> Bool {
+  (every gap in gaps { is_shown(gap, labels) }) and every label: Label {
+    every fold, members in folds {
+      is_missing = total_of(label, label_sets) > 0
+        and shares[fold] > 0
+        and members.count(record => label_sets[record].has(label)) == 0
+      times_listed(gaps, label, fold) == Int(is_missing)
+    }
+  }
+}
+
+spec fn is_shown<Label: Key + Copy + Owned>(
+  gap: Gap<Label>,
+  labels: Map<Label, List<Count>>,
+) -> Bool {
+  labels.get(gap.label) is some(counts)
+    and gap.fold < counts.size
+    and identical(gap.count, counts[gap.fold])
+}
+
+spec fn times_listed<Label: Key + Copy + Owned>(
+  gaps: [Gap<Label>],
+  label: Label,
+  fold: Int,
+) -> Int {
+  gaps.count(gap => gap.label == label and gap.fold == fold)
+}
+
+// A Count only has a float for what's wanted, and this ties that to the shares.
+pub proof fn lists_all_missing<Label: Key + Copy + Owned>(
+  balance: Balance<Label>,
+  folds: [List<Size>],
+  label_sets: [Set<Label>],
+  shares: [Int],
+) {
+  require are_usable(shares), folds.size == shares.size
+  require every members in folds {
+    every record in members { record < label_sets.size }
+  }
+
+  require is_recount(balance, folds, label_sets, shares)
+
+  claim is_all_missing(balance.missing(), balance.labels, folds, label_sets, shares)
+
+  prove every label, counts in balance.labels {
+    every fold, count in counts { (count.wanted > 0.0) == (shares[fold] > 0) }
+  } by {
+    wanted_is_positive(total_of(label, label_sets), shares[fold], shares.sum())
+  }
+}
+
+// Rounding can't hide a share, however small it is beside the others.
+proof fn wanted_is_positive(total: Size, share: Int, all_shares: Int) {
+  require total > 0, 0 <= share <= Int.max_value(), 0 < all_shares <= Int.max_value()
+
+  claim (F64(total) * F64(share) / F64(all_shares) > 0.0) == (share > 0)
 }
 
 // `found` is the first of the gaps that are exactly the largest, going by label and then by fold.

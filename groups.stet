@@ -7,16 +7,42 @@ pub type Grouping { pub readonly group_of: List<Size>, pub readonly group_count:
 // `keys` has each record's group key.
 pub fn Grouping.new<GroupKey: Key + Copy + Owned>(keys: [GroupKey?]) -> Grouping {
   claim result.group_of.size == keys.size
+
+  // Two records are in one group exactly when they have a key, and it's the same.
   claim every a, key in keys {
     every b in 0..keys.size {
-      if key is not none and key == keys[b] { result.group_of[a] == result.group_of[b] }
+      (result.group_of[a] == result.group_of[b]) == (a == b or (key is not none and key == keys[b]))
     }
   }
 
+  // No group is empty.
+  claim every group in 0..result.group_count { result.group_of.has(group) }
+
   var numbers = Map<GroupKey, Size>(), group_of = List<Size>(), group_count: Size = 0
   for record, key in keys {
+    invariant every _, group in numbers { group < group_count }
+    invariant every group in group_of { group < group_count }
+    invariant every group in 0..group_count { group_of.has(group) }
     invariant every earlier in 0..record {
       if keys[earlier] is some(seen) { numbers.get(seen) == group_of[earlier] }
+    }
+
+    invariant every earlier in 0..record {
+      every seen, group in numbers {
+        if group == group_of[earlier] { keys[earlier] == some(seen) }
+      }
+    }
+
+    invariant every first, a in numbers {
+      every second, b in numbers {
+        if a == b { first == second }
+      }
+    }
+
+    invariant every a in 0..record {
+      every b in 0..record {
+        if group_of[a] == group_of[b] { a == b or (keys[a] is not none and keys[a] == keys[b]) }
+      }
     }
 
     group = if key is some(known) { numbers.get_or_insert(known, group_count) } else { group_count }

@@ -31,6 +31,7 @@ pub type Split<Label: Key + Copy + Owned> {
   pub readonly balance: Balance<Label>,
 }
   claim is_partition(@folds, @fold_of)
+  claim every members in @folds { members.is_sorted() }
 
 // Each record is listed once in its own fold and in no other, and the folds list nothing else.
 pub spec fn is_partition(folds: [List<Size>], fold_of: [Size]) -> Bool {
@@ -62,6 +63,16 @@ pub fn split<Record, Label: Key + Copy + Owned>(
   claim if succeeds {
     balance.is_recount(
       result.balance,
+      result.folds,
+      records.map(record => Set.of(labels_of(record))),
+      shares,
+    )
+  }
+
+  claim if succeeds {
+    balance.is_all_missing(
+      result.balance.missing(),
+      result.balance.labels,
       result.folds,
       records.map(record => Set.of(labels_of(record))),
       shares,
@@ -114,6 +125,16 @@ pub fn split_grouped<Record, Label: Key + Copy + Owned, Group: Key + Copy + Owne
   }
 
   claim if succeeds {
+    balance.is_all_missing(
+      result.balance.missing(),
+      result.balance.labels,
+      result.folds,
+      records.map(record => Set.of(labels_of(record))),
+      shares,
+    )
+  }
+
+  claim if succeeds {
     balance.is_largest_gap(
       result.balance.largest_gap(),
       result.balance.labels,
@@ -129,13 +150,16 @@ pub fn split_grouped<Record, Label: Key + Copy + Owned, Group: Key + Copy + Owne
   fold_of_group = placement.place(Dataset.new(grouping, label_sets), proportions, edit rng)
   fold_of = grouping.group_of.map(group => fold_of_group[group])
   folds = list_members(fold_of, shares.size)
-  Split { balance: balance.recount(folds, label_sets, proportions), fold_of, folds }
+  counts = balance.recount(folds, label_sets, proportions)
+  proof balance.lists_all_missing(counts, folds, label_sets, shares)
+  Split { balance: counts, fold_of, folds }
 }
 
 fn list_members(fold_of: [Size], fold_count: Size) -> List<List<Size>> {
   require every fold in fold_of { fold < fold_count }
 
   claim result.size == fold_count and is_partition(result, fold_of)
+  claim every members in result { members.is_sorted() }
 
   var folds = List.filled(fold_count, List<Size>())
   for record, fold in fold_of { folds[fold].push(record) }
@@ -152,6 +176,7 @@ pub fn Split.round(self, fold: Size) -> Round {
   require fold < @folds.size
 
   claim result.testing == @folds[fold]
+  claim result.training.is_sorted() and result.testing.is_sorted()
   claim every record in result.training {
     record < @fold_of.size and not result.testing.has(record)
   }

@@ -99,6 +99,12 @@ test "a fold's missing labels are listed, unless its share is 0" {
     == [Gap { label: Topic.law, fold: 1, count: Count { wanted: 0.4, actual: 0 } }]
 }
 
+test "a fold with the smallest of shares is still listed as missing a label" {
+  essays = [Essay { topics: [:art], author: none }]
+  missing = split_essays(essays, [Int.max_value() - 1, 0, 1], 1).balance.missing()
+  expect missing.map(gap => gap.fold) == [2]
+}
+
 test "the table has every count" {
   expect lopsided().table(topic => topic.name) == """
     actual (wanted)   fold 0   fold 1   fold 2
