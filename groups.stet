@@ -1,8 +1,11 @@
 // Gathers records into groups, which are what gets placed. A record that has no group key is a
 // group of one. Groups and labels are numbered from 0, in the order that they first appear.
 
+import ./counting { adds_up_by_group, amount, examples_in, is_example, total_in }
+
 pub type Grouping { pub readonly group_of: List<Size>, pub readonly group_count: Size }
   claim every group in @group_of { group < @group_count }
+  claim every group in 0..@group_count { @group_of.has(group) }
 
 // `keys` has each record's group key.
 pub fn Grouping.new<GroupKey: Key + Copy + Owned>(keys: [GroupKey?]) -> Grouping {
@@ -14,9 +17,6 @@ pub fn Grouping.new<GroupKey: Key + Copy + Owned>(keys: [GroupKey?]) -> Grouping
       (result.group_of[a] == result.group_of[b]) == (a == b or (key is not none and key == keys[b]))
     }
   }
-
-  // No group is empty.
-  claim every group in 0..result.group_count { result.group_of.has(group) }
 
   var numbers = Map<GroupKey, Size>(), group_of = List<Size>(), group_count: Size = 0
   for record, key in keys {
@@ -63,7 +63,42 @@ pub fn Group.weight(self, label: Size?) -> Size {
 }
 
 // All that placement needs to know of the records. `label_totals` has each label's examples.
-pub data Dataset { groups: List<Group>, label_totals: List<Size>, record_count: Size }
+pub type Dataset {
+  pub readonly groups: List<Group>,
+  pub readonly label_totals: List<Size>,
+  pub readonly record_count: Size,
+}
+  claim every group in @groups {
+    group.size > 0 and group.has_labels_below(@label_totals.size)
+  }
+  claim @record_count == total_in(@groups, none)
+  claim every label, total in @label_totals { total == total_in(@groups, label) }
+
+pub spec fn Group.has_labels_below(self, limit: Int) -> Bool {
+  every label, count in @examples { label < limit and count > 0 }
+}
+
+// The groups have just what their records have, if `names` says which label each number stands for.
+pub spec fn Dataset.describes<Label: Key + Copy + Owned>(
+  self,
+  group_of: [Size],
+  label_sets: [Set<Label>],
+  names: [Label],
+) -> Bool {
+  names.size == @label_totals.size
+    and names.all_distinct(name => name)
+    and (every labels in label_sets {
+      every label in labels { names.has(label) }
+    })
+    and every group in 0..@groups.size {
+      amount(@groups, group, none)
+          == examples_in(group_of, label_sets, label_sets.size, group, none)
+        and every number, name in names {
+          amount(@groups, group, number)
+            == examples_in(group_of, label_sets, label_sets.size, group, name)
+        }
+    }
+}
 
 // `label_sets` has each record's labels.
 pub fn Dataset.new<Label: Key + Copy + Owned>(
@@ -72,19 +107,132 @@ pub fn Dataset.new<Label: Key + Copy + Owned>(
 ) -> Dataset {
   require label_sets.size == grouping.group_of.size
 
-  claim result.groups.size == grouping.group_count
+  claim never panics
+  claim result.groups.size == grouping.group_count and result.record_count == label_sets.size
+  claim any names: List<Label> { result.describes(grouping.group_of, label_sets, names) }
 
   var groups = List.filled(grouping.group_count, Group { size: 0, examples: Map() })
   var totals = Map<Label, Size>()
   for record, labels in label_sets {
-    edit group = groups[grouping.group_of[record]]
-    group.size += 1
-    for label in labels {
-      number = totals.position_or_insert(label, 0)
-      totals.value_at(number) += 1
-      group.examples.get_or_insert(number, 0) += 1
+    invariant groups.size == grouping.group_count
+    invariant every group in groups { group.has_labels_below(totals.size) }
+    invariant every earlier in 0..record {
+      every label in label_sets[earlier] { totals.has(label) }
+    }
+
+    invariant every label: Label {
+      (totals.get(label) else 0)
+        == range_list(0, record).count(at => is_example(label_sets, at, label))
+    }
+
+    invariant every number, group in groups {
+      group.size == examples_in(grouping.group_of, label_sets, record, number, none)
+    }
+
+    invariant every number, group in groups {
+      every label: Label {
+        group.examples_of(label, totals)
+          == examples_in(grouping.group_of, label_sets, record, number, label)
+      }
+    }
+
+    groups[grouping.group_of[record]].add_record(labels, edit totals)
+  }
+
+  proof {
+    adds_up_by_group(
+      grouping.group_of,
+      label_sets,
+      label_sets.size,
+      groups.size,
+      none,
+      _ => true,
+      group => amount(groups, group, none),
+    )
+    prove every number in 0..totals.size {
+      totals.value_at(number) == total_in(groups, number)
+    } by {
+      adds_up_by_group(
+        grouping.group_of,
+        label_sets,
+        label_sets.size,
+        groups.size,
+        totals.key_at(number),
+        _ => true,
+        group => amount(groups, group, number),
+      )
+    }
+
+    prove every number, group in groups { group.size > 0 } by {
+      if grouping.group_of.find(number) is some(record) {
+        prove is_example(label_sets, record, none)
+          and range_list(0, label_sets.size)[record] == record
+      }
     }
   }
 
-  Dataset { groups, label_totals: totals.values(), record_count: label_sets.size }
+  prove every label: Label { totals.has(label) == totals.keys().has(label) }
+  prove every number, name in totals.keys() { totals.position(name) == number }
+  dataset = Dataset { groups, label_totals: totals.values(), record_count: label_sets.size }
+  prove dataset.describes(grouping.group_of, label_sets, totals.keys())
+  dataset
+}
+
+// A label's number is its position in `totals`.
+spec fn Group.examples_of<Label: Key + Copy + Owned>(
+  self,
+  label: Label,
+  totals: Map<Label, Size>,
+) -> Int {
+  if totals.position(label) is some(number) { @examples.get(number) else 0 } else { 0 }
+}
+
+fn Group.add_record<Label: Key + Copy + Owned>(
+  edit self,
+  labels: Set<Label>,
+  edit totals: Map<Label, Size>,
+) {
+  proved require @has_labels_below(totals.size) and @size < 1 << 48
+  proved require every label: Label {
+    (totals.get(label) else 0) < 1 << 48 and @examples_of(label, totals) < 1 << 48
+  }
+
+  claim never panics
+  claim @size == old @size + 1 and @has_labels_below(totals.size)
+  claim totals.size >= old totals.size
+  claim every label: Label {
+    if (old totals).has(label) { totals.position(label) == (old totals).position(label) }
+  }
+
+  claim every label: Label {
+    (totals.get(label) else 0) == ((old totals).get(label) else 0) + Int(labels.has(label))
+  }
+
+  claim every label: Label {
+    @examples_of(label, totals)
+      == (old self).examples_of(label, old totals) + Int(labels.has(label))
+  }
+
+  @size += 1
+  for label in labels {
+    invariant @has_labels_below(totals.size) and totals.size >= old totals.size
+    invariant every other: Label {
+      if (old totals).has(other) { totals.position(other) == (old totals).position(other) }
+    }
+
+    invariant every other: Label {
+      (totals.get(other) else 0)
+        == ((old totals).get(other) else 0) + Int(labels.has(other) and not _rest.has(other))
+    }
+
+    invariant every other: Label {
+      @examples_of(other, totals)
+        == (old self).examples_of(other, old totals)
+          + Int(labels.has(other) and not _rest.has(other))
+    }
+
+    number = totals.position_or_insert(label, 0)
+    totals.value_at(number) += 1
+    @examples.get_or_insert(number, 0) += 1
+  }
 }
