@@ -168,7 +168,7 @@ pub proof fn lists_all_missing<Label: Key + Copy + Owned>(
   label_sets: [Set<Label>],
   shares: [Int],
 ) {
-  require are_usable(shares), folds.size == shares.size
+  require are_usable(shares), folds.size == shares.size, label_sets.size <= 1 << 48
   require every members in folds {
     every record in members { record < label_sets.size }
   }
@@ -177,6 +177,9 @@ pub proof fn lists_all_missing<Label: Key + Copy + Owned>(
 
   claim is_all_missing(balance.missing(), balance.labels, folds, label_sets, shares)
 
+  // The facts that `wanted_is_positive` needs are slow to find from inside the last step.
+  prove every share in shares { share <= shares.sum() }
+  prove every label, _ in balance.labels { 0 < total_of(label, label_sets) <= 1 << 48 }
   prove every label, counts in balance.labels {
     every fold, count in counts { (count.wanted > 0.0) == (shares[fold] > 0) }
   } by {

@@ -17,6 +17,54 @@ pub spec fn total_in(groups: [Group], label: Int?) -> Int {
   range_list(0, groups.size).sum(group => amount(groups, group, label))
 }
 
+// How much of a label is in `place`, where `places` says where each group is.
+pub spec fn held<Place: Exact + Equal>(
+  groups: [Group],
+  places: [Place],
+  place: Place,
+  label: Int?,
+) -> Int {
+  claim 0 <= result <= total_in(groups, label)
+
+  range_list(0, groups.size).sum(group => amount_at(groups, places, place, group, label))
+}
+
+spec fn amount_at<Place: Exact + Equal>(
+  groups: [Group],
+  places: [Place],
+  place: Place,
+  group: Int,
+  label: Int?,
+) -> Int {
+  if 0 <= group < places.size and places[group] == place { amount(groups, group, label) } else { 0 }
+}
+
+// Moving a group takes its amounts from one place to another, and changes nothing else.
+pub proof fn moving<Place: Exact + Equal>(
+  groups: [Group],
+  before: [Place],
+  after: [Place],
+  group: Int,
+  place: Place,
+) {
+  require 0 <= group < groups.size, before.size == groups.size, after.size == groups.size
+  require every other in 0..groups.size { other == group or identical(before[other], after[other]) }
+
+  claim every label: Int? {
+    held(groups, after, place, label)
+      == held(groups, before, place, label)
+        + amount_at(groups, after, place, group, label)
+        - amount_at(groups, before, place, group, label)
+  } by {
+    sum_differs_at(
+      range_list(0, groups.size),
+      group,
+      other => amount_at(groups, before, place, other, label),
+      other => amount_at(groups, after, place, other, label),
+    )
+  }
+}
+
 // How many of the first `count` records are in `group` and have `label`.
 pub spec fn examples_in<Label: Key + Copy + Owned>(
   group_of: [Size],

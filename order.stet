@@ -1,84 +1,242 @@
 // Decides the order in which the groups are placed. That doesn't depend on where any of them goes.
 
+must not panic
+
 import random { Rng }
-import sorted { SortedSet }
-import ./groups { Dataset }
+import ./counting { amount, held, moving }
+import ./groups { Dataset, Group }
+import ./label_queue { LabelQueue }
 
 // A group, and the label that it's placed for. That's none only if its records have no labels.
 // `groups_left` counts the groups that are still to be placed for that label, including this one.
 pub data Turn { group: Size, label: Size?, groups_left: Size }
 
+// Each group has exactly one turn, which is for one of its own labels if it has any.
+pub spec fn are_turns(turns: [Turn], groups: [Group]) -> Bool {
+  (every turn in turns { can_place_for(groups, turn.group, turn.label) })
+    and (every group in 0..groups.size { turns_of(turns, group) == 1 })
+    and counts_down(turns)
+}
+
+pub spec fn can_place_for(groups: [Group], number: Int, label: Size?) -> Bool {
+  group = groups.get(number) else return false
+  if label is some(own) { group.examples.has(own) } else { group.examples.is_empty() }
+}
+
+pub spec fn turns_of(turns: [Turn], group: Int) -> Int { turns.count(turn => turn.group == group) }
+
+pub spec fn turns_for(turns: [Turn], label: Size?) -> Int {
+  turns.count(turn => turn.label == label)
+}
+
+pub spec fn counts_down(turns: [Turn]) -> Bool {
+  every at, turn in turns { turn.groups_left == turns_for(turns[at..], turn.label) }
+}
+
 // Gives each group one turn. The label with the fewest unplaced examples goes next, and takes all
 // the waiting groups that have it. Groups with no labels come last, to even out the folds' sizes.
 pub fn turns(dataset: Dataset, edit rng: Rng) -> List<Turn> {
+  claim are_turns(result, dataset.groups)
+
   // The sorts below are stable, so this breaks their ties.
   shuffled = shuffled_numbers(dataset.groups.size, edit rng)
-  var holders = List.filled(dataset.label_totals.size, List<Size>())
-  for group in shuffled {
-    for label, _ in dataset.groups[group].examples { holders[label].push(group) }
+  holders = list_holders(dataset, shuffled)
+  var queue =
+    LabelQueue.new(dataset.label_totals, shuffled_numbers(dataset.label_totals.size, edit rng))
+  var is_waiting = List.filled(dataset.groups.size, true), order = List<Turn>()
+  for taken in 0..dataset.label_totals.size {
+    invariant queue.size() == dataset.label_totals.size - taken
+    invariant is_up_to_date(queue, dataset, is_waiting)
+    invariant every turn in order { can_place_for(dataset.groups, turn.group, turn.label) }
+    invariant every turn in order { turn.label is some(label) and not queue.has(label) }
+    invariant every group in 0..dataset.groups.size {
+      turns_of(order, group) == Int(not is_waiting[group])
+    }
+
+    invariant every group in 0..dataset.groups.size {
+      every label in 0..dataset.label_totals.size {
+        if is_waiting[group] and amount(dataset.groups, group, label) > 0 { queue.has(label) }
+      }
+    }
+
+    invariant counts_down(order)
+
+    rarest = queue.pop_rarest() else never
+    waiting = still_waiting(holders[rarest], is_waiting)
+    prove every group in 0..dataset.groups.size {
+      waiting.count_of(group)
+        == Int(is_waiting[group] and amount(dataset.groups, group, rarest) > 0)
+    }
+
+    batch = heaviest_first(dataset, waiting, rarest)
+    proof counts_down_joined(order, batch, rarest)
+    order.append(batch)
+    stop_waiting(dataset, waiting, edit is_waiting, edit queue)
   }
 
-  var queue = LabelQueue.new(dataset.label_totals, edit rng)
-  var is_waiting = List.filled(dataset.groups.size, true), order = List<Turn>()
-  for _ in 0..dataset.label_totals.size {
-    rarest = queue.pop_rarest() else panic("each label stays in the queue until it's taken")
-    waiting = holders[rarest].filter(group => is_waiting[group])
-    order.append(heaviest_first(dataset, waiting, rarest))
-    for group in waiting {
-      is_waiting[group] = false
-      for label, count in dataset.groups[group].examples { queue.note_placed(label, count) }
+  prove every number, group in dataset.groups {
+    if is_waiting[number] { group.examples.is_empty() }
+  } by {
+    if not group.examples.is_empty() {
+      prove amount(dataset.groups, number, group.examples.key_at(0)) > 0
     }
   }
 
-  unlabelled = shuffled.filter(group => is_waiting[group])
-  order.append(heaviest_first(dataset, unlabelled, none))
+  unlabelled = still_waiting(shuffled, is_waiting)
+  prove every group in 0..dataset.groups.size {
+    unlabelled.count_of(group) == Int(is_waiting[group])
+  }
+
+  batch = heaviest_first(dataset, unlabelled, none)
+  proof counts_down_joined(order, batch, none)
+  order.append(batch)
   order
 }
 
+// Each label in the queue is ranked by its examples in the groups that are still waiting.
+spec fn is_up_to_date(queue: LabelQueue, dataset: Dataset, is_waiting: [Bool]) -> Bool {
+  queue.ranks.size == dataset.label_totals.size
+    and is_waiting.size == dataset.groups.size
+    and every label, rank in queue.ranks {
+      if queue.has(label) {
+        rank.unplaced == held(dataset.groups, is_waiting, true, label)
+      }
+    }
+}
+
+fn still_waiting(numbers: [Size], is_waiting: [Bool]) -> List<Size> {
+  proved require every group in numbers { group < is_waiting.size }
+
+  numbers.filter(group => is_waiting[group])
+}
+
+proof fn counts_down_joined(earlier: [Turn], batch: [Turn], label: Size?) {
+  require counts_down(earlier), counts_down(batch)
+  require every turn in earlier { turn.label != label }
+  require every turn in batch { turn.label == label }
+
+  claim counts_down(earlier + batch)
+
+  prove every at in 0..earlier.size {
+    (earlier + batch)[at..] == earlier[at..] + batch and turns_for(batch, earlier[at].label) == 0
+  }
+}
+
+// Lists the groups that have each label, in the order of `shuffled`.
+fn list_holders(dataset: Dataset, shuffled: [Size]) -> List<List<Size>> {
+  proved require every group in shuffled { group < dataset.groups.size }
+
+  claim result.size == dataset.label_totals.size
+  claim every listed in result {
+    every group in listed { group < dataset.groups.size }
+  }
+
+  claim every label in 0..result.size {
+    result[label] == shuffled.filter(group => amount(dataset.groups, group, label) > 0)
+  }
+
+  var holders = List.filled(dataset.label_totals.size, List<Size>())
+  for at, group in shuffled {
+    invariant holders.size == dataset.label_totals.size
+    invariant every label in 0..holders.size {
+      holders[label] == shuffled[..at].filter(earlier => amount(dataset.groups, earlier, label) > 0)
+    }
+
+    spec before = holders
+    examples = dataset.groups[group].examples
+    for label, _ in examples {
+      invariant holders.size == before.size
+      invariant every other in 0..holders.size {
+        holders[other]
+          == if examples.has(other) and not _rest.has(other) {
+            before[other] + [group]
+          } else {
+            before[other]
+          }
+      }
+
+      holders[label].push(group)
+    }
+  }
+
+  holders
+}
+
+fn stop_waiting(
+  dataset: Dataset,
+  numbers: [Size],
+  edit is_waiting: List<Bool>,
+  edit queue: LabelQueue,
+) {
+  proved require is_up_to_date(queue, dataset, is_waiting)
+  proved require every group in numbers {
+    group < is_waiting.size and is_waiting[group] and numbers.count_of(group) == 1
+  }
+
+  claim is_up_to_date(queue, dataset, is_waiting) and queue.size() == (old queue).size()
+  claim every label: Int { queue.has(label) == (old queue).has(label) }
+  claim every group in 0..is_waiting.size {
+    is_waiting[group] == ((old is_waiting)[group] and numbers.count_of(group) == 0)
+  }
+
+  for at, group in numbers {
+    invariant is_up_to_date(queue, dataset, is_waiting) and queue.size() == (old queue).size()
+    invariant every label: Int { queue.has(label) == (old queue).has(label) }
+    invariant every other in 0..is_waiting.size {
+      is_waiting[other] == ((old is_waiting)[other] and numbers[..at].count_of(other) == 0)
+    }
+
+    prove is_waiting[group] by { prove numbers == numbers[..at] + [group] + numbers[at + 1..] }
+    spec before = is_waiting
+    is_waiting[group] = false
+    proof moving(dataset.groups, before, is_waiting, group, true)
+    prove every label in 0..dataset.label_totals.size {
+      held(dataset.groups, is_waiting, true, label)
+        == held(dataset.groups, before, true, label) - amount(dataset.groups, group, label)
+    }
+
+    queue.note_placed(dataset.groups[group])
+  }
+}
+
+type Weighed { group: Size, weight: Size, size: Size }
+
 // Heavy groups go while the folds still have room, and light ones then fill the gaps.
 fn heaviest_first(dataset: Dataset, numbers: [Size], label: Size?) -> List<Turn> {
-  ranked = numbers.sorted_by(number => {
+  proved require every group in numbers { can_place_for(dataset.groups, group, label) }
+
+  claim every turn in result {
+    turn.label == label and can_place_for(dataset.groups, turn.group, turn.label)
+  }
+
+  claim every group in 0..dataset.groups.size { turns_of(result, group) == numbers.count_of(group) }
+  claim counts_down(result)
+
+  var ranked = numbers.map(number => {
     group = dataset.groups[number]
-    (-group.weight(label), -group.size)
+    Weighed { group: number, weight: group.weight(label), size: group.size }
   })
 
+  spec unsorted = ranked
+  ranked.sort_by(it => (-it.weight, -it.size))
+  prove every group in 0..dataset.groups.size {
+    ranked.count(it => it.group == group) == numbers.count_of(group)
+  } by {
+    prove unsorted.count(it => it.group == group) == numbers.count_of(group)
+  }
+
   List.filled_by(ranked.size, at => Turn {
-    group: ranked[at],
+    group: ranked[at].group,
     label,
     groups_left: ranked.size - at,
   })
 }
 
 fn shuffled_numbers(count: Size, edit rng: Rng) -> List<Size> {
+  claim result.size == count and every number in result { number < count }
+  claim every number in 0..count { result.count_of(number) == 1 }
+
   var numbers = List.filled_by(count, number => Size(number))
   rng.shuffle(edit numbers)
   numbers
-}
-
-// The labels that haven't been taken yet, rarest first. `ranks` has each label's place in the
-// queue, or the last one that it had.
-type LabelQueue { ranks: List<Rank>, waiting: SortedSet<Rank> }
-
-// Ranks are compared field by field, and no two have the same `tie_break`.
-type Rank { unplaced: Size, tie_break: Size, label: Size }
-
-Rank is Ordered
-
-fn LabelQueue.new(totals: [Size], edit rng: Rng) -> LabelQueue {
-  tie_breaks = shuffled_numbers(totals.size, edit rng)
-  ranks = List.filled_by(totals.size, label => {
-    Rank { unplaced: totals[label], tie_break: tie_breaks[label], label }
-  })
-
-  LabelQueue { waiting: SortedSet.of(ranks), ranks }
-}
-
-fn LabelQueue.pop_rarest(edit self) -> Size? { @waiting.pop_first()?.label }
-
-fn LabelQueue.note_placed(edit self, label: Size, count: Size) {
-  edit rank = @ranks[label]
-  if @waiting.remove(rank) {
-    rank.unplaced -= count
-    _ = @waiting.add(rank)
-  }
 }

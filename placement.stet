@@ -3,7 +3,7 @@
 import random { Rng }
 import ./evening
 import ./groups { Dataset }
-import ./order { Turn }
+import ./order { Turn, are_turns }
 import ./shares { Shares }
 import ./tallies { Tallies, Tally }
 
@@ -26,6 +26,8 @@ pub fn place_in_turn(
   edit tallies: Tallies,
   edit rng: Rng,
 ) -> List<Size> {
+  proved require are_turns(turns, dataset.groups)
+
   claim result.size == dataset.groups.size
   claim every fold in result { fold < shares.fold_count() }
 
