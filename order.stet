@@ -1,7 +1,5 @@
 // Decides the order in which the groups are placed. That doesn't depend on where any of them goes.
 
-must not panic
-
 import random { Rng }
 import ./counting { amount, held, moving }
 import ./groups { Dataset, Group }
