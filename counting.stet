@@ -29,7 +29,7 @@ pub spec fn held<Place: Exact + Equal>(
   range_list(0, groups.size).sum(group => amount_at(groups, places, place, group, label))
 }
 
-spec fn amount_at<Place: Exact + Equal>(
+pub spec fn amount_at<Place: Exact + Equal>(
   groups: [Group],
   places: [Place],
   place: Place,

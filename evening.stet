@@ -5,10 +5,11 @@
 // later labels often cancel them.
 
 import ./groups { Dataset, Group }
-import ./order { Turn }
+import ./order { Turn, are_turns }
 import ./shares { Shares }
+import ./spread { is_complete, moving_to }
 import ./tallies { Tallies, Tally }
-import ./unevenness { lack, passing_evens, unevenness }
+import ./unevenness { passing_evens, unevenness }
 
 // What an exchange may cost each label. The cheaper kinds are used up first.
 type Leeway =
@@ -30,8 +31,9 @@ type Layout {
   tallies: Tallies,
   fold_of: List<Size>,
 }
-  claim @fold_of.size == @dataset.groups.size
-  claim every fold in @fold_of { fold < @shares.fold_count() }
+  claim is_complete(@dataset.groups, @shares, @fold_of)
+  claim @tallies.are_recounts(@dataset, @shares, @fold_of)
+  claim @heaviest.size == @dataset.label_totals.size
 
 // It's lowered by every exchange, which is why they come to an end.
 spec fn Layout.unevenness(self) -> Int { unevenness(@tallies.records, @shares) }
@@ -45,21 +47,16 @@ pub fn even_out(
   take tallies: Tallies,
   take fold_of: List<Size>,
 ) -> List<Size> {
-  proved require fold_of.size == dataset.groups.size
-  proved require every fold in fold_of { fold < shares.fold_count() }
+  proved require are_turns(turns, dataset.groups)
+  proved require is_complete(dataset.groups, shares, fold_of)
+  proved require tallies.are_recounts(dataset, shares, fold_of)
 
   claim terminates
-  claim result.size == dataset.groups.size
-  claim every fold in result { fold < shares.fold_count() }
+  claim is_complete(dataset.groups, shares, result)
 
   if is_even(tallies.records, shares) { return fold_of }
 
-  // A batch has the groups that were placed for one label, largest first. The rarest label's comes
-  // last, so that it's only disturbed if the others aren't enough.
-  batches = turns.chunks_by(turn => turn.label).reversed().map(run => {
-    run.map(turn => turn.group).sorted_by(group => -dataset.groups[group].size)
-  })
-
+  batches = batches_of(dataset, turns)
   usual = usual_largest(dataset)
   var layout = Layout { dataset, shares, heaviest: heaviest_groups(dataset), tallies, fold_of }
   for leeway in Leeway.all {
@@ -78,8 +75,52 @@ pub fn even_out(
   take layout.fold_of
 }
 
+// A batch has the groups that were placed for one label, largest first. The rarest label's comes
+// last, so that it's only disturbed if the others aren't enough.
+fn batches_of(dataset: Dataset, turns: [Turn]) -> List<List<Size>> {
+  proved require every turn in turns { turn.group < dataset.groups.size }
+
+  claim every batch in result {
+    batch.size > 0 and every group in batch { group < dataset.groups.size }
+  }
+
+  claim every turn in turns {
+    any batch in result { batch.has(turn.group) }
+  }
+
+  runs = turns.chunks_by(turn => turn.label).reversed()
+  proof runs_cover(turns)
+  runs.map(run => largest_first(dataset, run))
+}
+
+proof fn runs_cover(turns: [Turn]) {
+  decreases turns.size
+  claim every turn in turns {
+    any run in turns.chunks_by(it => it.label) { run.has(turn) }
+  }
+
+  claim every run in turns.chunks_by(it => it.label) {
+    every turn in run { turns.has(turn) }
+  }
+
+  if turns.size > 0 { runs_cover(turns[turns.chunks_by(it => it.label)[0].size..]) }
+}
+
+fn largest_first(dataset: Dataset, run: [Turn]) -> List<Size> {
+  proved require every turn in run { turn.group < dataset.groups.size }
+
+  claim result.size == run.size and every group in result { group < dataset.groups.size }
+  claim every turn in run { result.has(turn.group) }
+
+  var sized = run.map(turn => (turn.group, dataset.groups[turn.group].size))
+  sized.sort_by(((_, size)) => -size)
+  sized.map(((group, _)) => group)
+}
+
 // Whether the sizes are so close that moving one record couldn't help.
 fn is_even(records: Tally, shares: Shares) -> Bool {
+  proved require records.placed.size == shares.of_fold.size
+
   shortfalls = List.filled_by(shares.fold_count(), fold => records.shortfall(shares, fold)).sorted()
   shortfalls[shortfalls.size - 1] - shortfalls[0] <= shares.total
 }
@@ -104,6 +145,8 @@ fn usual_largest(dataset: Dataset) -> Int {
 }
 
 fn heaviest_groups(dataset: Dataset) -> List<Size> {
+  claim result.size == dataset.label_totals.size
+
   var heaviest = List<Size>.filled(dataset.label_totals.size, 0)
   for group in dataset.groups {
     for label, count in group.examples { heaviest[label] = max(heaviest[label], count) }
@@ -114,6 +157,8 @@ fn heaviest_groups(dataset: Dataset) -> List<Size> {
 
 // Offers each of the batch's groups to the other folds, and returns whether any was taken.
 fn Layout.improve(edit self, batch: [Size], least: Int, leeway: Leeway) -> Bool {
+  proved require every group in batch { group < @fold_of.size }
+
   claim @unevenness() + Int(result) <= (old self).unevenness()
 
   var smallest_in = List<Size?>.filled(@shares.fold_count(), none)
@@ -138,6 +183,11 @@ fn Layout.best_exchange(
   least: Int,
   leeway: Leeway,
 ) -> Exchange? {
+  proved require group < @fold_of.size and smallest_in.size == @shares.of_fold.size
+  proved require every smallest in smallest_in {
+    if smallest is some(partner) { partner < @fold_of.size }
+  }
+
   claim if result is some(exchange) { @narrows_gap(group, exchange) }
 
   giver = @fold_of[group]
@@ -163,6 +213,9 @@ const no_group = Group { size: 0, examples: Map() }
 
 // Whether the exchange narrows the `gap` between the two folds' sizes, at a cost that's allowed.
 fn Layout.is_allowed(self, group: Size, exchange: Exchange, gap: i128, leeway: Leeway) -> Bool {
+  proved require group < @fold_of.size and exchange.taker < @shares.of_fold.size
+  proved require if exchange.partner is some(partner) { partner < @fold_of.size }
+
   if exchange.partner is some(partner) and @fold_of[partner] != exchange.taker { return false }
 
   sent = @dataset.groups[group]
@@ -181,6 +234,9 @@ fn Layout.can_spare(
   taker: Size,
   leeway: Leeway,
 ) -> Bool {
+  proved require giver < @shares.of_fold.size and taker < @shares.of_fold.size
+  proved require sent.has_labels_below(@dataset.label_totals.size)
+
   sent.examples.all((label, count) => {
     lost = count - (returned.examples.get(label) else 0)
     if lost <= 0 { return true }
@@ -203,10 +259,11 @@ fn Layout.can_spare(
 
 spec fn Layout.narrows_gap(self, group: Int, exchange: Exchange) -> Bool {
   giver = @fold_of.get(group) else return false
+  if (@shares.of_fold.get(exchange.taker) else 0) == 0 { return false }
   if exchange.partner is some(partner) and @fold_of.get(partner) != exchange.taker { return false }
 
   returned = if exchange.partner is some(partner) { @dataset.groups[partner].size } else { 0 }
-  gap = lack(@tallies.records, @shares, exchange.taker) - lack(@tallies.records, @shares, giver)
+  gap = @tallies.records.lack(@shares, exchange.taker) - @tallies.records.lack(@shares, giver)
   0 < (@dataset.groups[group].size - returned) * @shares.total < gap
 }
 
@@ -223,9 +280,18 @@ fn Layout.make(edit self, group: Size, exchange: Exchange) {
 }
 
 fn Layout.move(edit self, group: Size, fold: Size) {
-  require fold < @shares.fold_count()
+  proved require group < @fold_of.size and fold != @fold_of[group]
+  proved require fold < @shares.of_fold.size and @shares.of_fold[fold] > 0
 
-  @tallies.remove(@dataset.groups[group], @fold_of[group])
-  @tallies.add(@dataset.groups[group], fold)
-  @fold_of[group] = fold
+  claim @fold_of == (old @fold_of).with_item_at(group, fold)
+  claim every other in 0..@shares.of_fold.size {
+    passed = @dataset.groups[group].size * @shares.total
+    @tallies.records.lack(@shares, other)
+      == (old @tallies).records.lack(@shares, other)
+        + (if other == (old @fold_of)[group] { passed } else { 0 })
+        - (if other == fold { passed } else { 0 })
+  }
+
+  @tallies.move(@dataset, @shares, edit @fold_of, group, fold)
+  proof moving_to(@dataset.groups, old @fold_of, @fold_of, group, fold)
 }

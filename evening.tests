@@ -3,13 +3,20 @@ import ./groups { Grouping }
 import ./order
 import ./placement
 import ./samples { dataset_of }
+import ./tallies { unplaced }
+
+fn tallies_of(dataset: Dataset, shares: Shares, fold_of: [Size]) -> Tallies {
+  var tallies = Tallies.new(dataset, shares), placed = unplaced(dataset, shares)
+  for group, fold in fold_of { tallies.move(dataset, shares, edit placed, group, fold) }
+  tallies
+}
 
 // Evens out groups that start in the folds `start`, and returns where they end.
 fn evened(groups: [Str], start: [Size], of_fold: [Int]) -> List<Size> {
   dataset = dataset_of(groups)
   shares = Shares.new(of_fold)
-  var tallies = Tallies.new(dataset, shares), rng = random.new(each(0..10))
-  for group, fold in start { tallies.add(dataset.groups[group], fold) }
+  tallies = tallies_of(dataset, shares, start)
+  var rng = random.new(each(0..10))
   even_out(dataset, order.turns(dataset, edit rng), shares, tallies, start)
 }
 
@@ -74,8 +81,7 @@ fn many_labels_each(edit rng: Rng) -> Dataset {
 type Errors { sizes: i128 = 0, labels: i128 = 0 }
 
 fn Errors.add(edit self, dataset: Dataset, shares: Shares, fold_of: [Size]) {
-  var tallies = Tallies.new(dataset, shares)
-  for group, fold in fold_of { tallies.add(dataset.groups[group], fold) }
+  tallies = tallies_of(dataset, shares, fold_of)
   for fold in 0..shares.fold_count() {
     @sizes += tallies.records.shortfall(shares, fold).abs()
     for tally in tallies.examples { @labels += tally.shortfall(shares, fold).abs() }
@@ -99,8 +105,7 @@ test "large groups, and records with many labels, are split no worse on the whol
     for of_fold in share_lists {
       shares = Shares.new(of_fold)
       turns = order.turns(dataset, edit rng)
-      var tallies = Tallies.new(dataset, shares)
-      fold_of = placement.place_in_turn(dataset, turns, shares, edit tallies, edit rng)
+      (fold_of, tallies) = placement.place_in_turn(dataset, turns, shares, edit rng)
       before.add(dataset, shares, fold_of)
       after.add(dataset, shares, even_out(dataset, turns, shares, tallies, fold_of))
     }

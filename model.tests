@@ -7,7 +7,6 @@ import ./groups { Dataset, Grouping }
 import ./order
 import ./placement
 import ./shares { Shares }
-import ./tallies { Tallies }
 import ./tests/records { Essay, ShareList, Topic, split_essays }
 
 // `fold_of` has none for a record that isn't placed yet.
@@ -94,8 +93,7 @@ fn first_folds(essays: [Essay], shares: [Int], seed: Int) -> List<Size> {
   grouping = Grouping.new(essays.map(essay => essay.author))
   dataset = Dataset.new(grouping, essays.map(essay => Set.of(essay.topics)))
   turns = order.turns(dataset, edit rng)
-  var tallies = Tallies.new(dataset, proportions)
-  fold_of = placement.place_in_turn(dataset, turns, proportions, edit tallies, edit rng)
+  (fold_of, _) = placement.place_in_turn(dataset, turns, proportions, edit rng)
   grouping.group_of.map(group => fold_of[group])
 }
 

@@ -2,52 +2,98 @@
 
 import random { Rng }
 import ./evening
-import ./groups { Dataset }
-import ./order { Turn, are_turns }
+import ./groups { Dataset, Group }
+import ./order { Turn, are_turns, turns_of }
 import ./shares { Shares }
-import ./tallies { Tallies, Tally }
+import ./spread { is_complete, lack_of, some_fold_lacks }
+import ./tallies { Tallies, Tally, unplaced }
 
 // Returns the fold of each group.
 pub fn place(dataset: Dataset, shares: Shares, edit rng: Rng) -> List<Size> {
-  claim result.size == dataset.groups.size
-  claim every fold in result { fold < shares.fold_count() }
+  claim is_complete(dataset.groups, shares, result)
 
   turns = order.turns(dataset, edit rng)
-  var tallies = Tallies.new(dataset, shares)
-  fold_of = place_in_turn(dataset, turns, shares, edit tallies, edit rng)
+  (fold_of, tallies) = place_in_turn(dataset, turns, shares, edit rng)
   evening.even_out(dataset, turns, shares, tallies, fold_of)
 }
 
-// Returns the fold that each group is first sent to, and adds it to `tallies`.
+// Returns the fold that each group is first sent to, and what that gives each fold.
 pub fn place_in_turn(
   dataset: Dataset,
   turns: [Turn],
   shares: Shares,
-  edit tallies: Tallies,
   edit rng: Rng,
-) -> List<Size> {
+) -> (List<Size>, Tallies) {
   proved require are_turns(turns, dataset.groups)
 
-  claim result.size == dataset.groups.size
-  claim every fold in result { fold < shares.fold_count() }
+  claim is_complete(dataset.groups, shares, result.0)
+  claim result.1.are_recounts(dataset, shares, result.0)
 
-  var fold_of = List<Size?>.filled(dataset.groups.size, none)
-  for turn in turns {
+  var fold_of = unplaced(dataset, shares), tallies = Tallies.new(dataset, shares)
+  for at, turn in turns {
+    invariant tallies.are_recounts(dataset, shares, fold_of)
+    invariant every group, fold in fold_of {
+      if turns_of(turns[..at], group) == 0 {
+        fold == shares.of_fold.size
+      } else {
+        fold < shares.of_fold.size and shares.of_fold[fold] > 0
+      }
+    }
+
+    prove turns_of(turns[..at], turn.group) == 0 by {
+      prove turns == turns[..at] + [turn] + turns[at + 1..]
+    }
+
+    proof some_fold_lacks(dataset.groups, shares, fold_of, turn.group, turn.label)
     group = dataset.groups[turn.group]
     tally = if turn.label is some(label) { tallies.examples[label] } else { tallies.records }
-    weight = group.weight(turn.label)
-    needs = List.filled_by(shares.fold_count(), fold => Need {
-      share: shares.of_fold[fold],
-      examples: Room.new(tally, shares, fold, weight),
-      records: Room.new(tallies.records, shares, fold, group.size),
-    })
+    prove tally.is_recount(dataset.groups, shares, fold_of, turn.label)
+    prove every fold in 0..shares.of_fold.size {
+      tally.lack(shares, fold) == lack_of(dataset.groups, shares, fold_of, fold, turn.label)
+    }
 
-    fold = neediest(needs, turn.groups_left, edit rng)
-    fold_of[turn.group] = fold
-    tallies.add(group, fold)
+    fold = choose_fold(group, turn, tally, tallies.records, shares, edit rng)
+    tallies.move(dataset, shares, edit fold_of, turn.group, fold)
   }
 
-  fold_of.map(fold => fold else panic("every group has a turn"))
+  (fold_of, tallies)
+}
+
+// `examples` is the tally of the label that the group is placed for.
+fn choose_fold(
+  group: Group,
+  turn: Turn,
+  examples: Tally,
+  records: Tally,
+  shares: Shares,
+  edit rng: Rng,
+) -> Size {
+  proved require examples.placed.size == shares.of_fold.size
+    and records.placed.size == shares.of_fold.size
+  proved require if turn.label is some(label) {
+    (group.examples.get(label) else 0) > 0
+  } else {
+    group.size > 0
+  }
+
+  proved require any fold in 0..shares.of_fold.size { examples.lack(shares, fold) > 0 }
+
+  claim result < shares.of_fold.size
+    and examples.lack(shares, result) > 0
+    and shares.of_fold[result] > 0
+
+  weight = group.weight(turn.label)
+  needs = List.filled_by(shares.fold_count(), fold => Need {
+    share: shares.of_fold[fold],
+    examples: Room.new(examples, shares, fold, weight),
+    records: Room.new(records, shares, fold, group.size),
+  })
+
+  prove every fold in 0..shares.of_fold.size {
+    needs[fold].wants_label() == (examples.lack(shares, fold) > 0)
+  }
+
+  neediest(needs, turn.groups_left, edit rng)
 }
 
 // Where one fold stands in a tally. `shortfall` is how many more it wants, multiplied by the total
@@ -56,6 +102,8 @@ pub fn place_in_turn(
 type Room { held: Size, shortfall: i128, whole_shortfall: i128, fits: Bool }
 
 fn Room.new(tally: Tally, shares: Shares, fold: Size, offered: Size) -> Room {
+  proved require fold < tally.placed.size and fold < shares.of_fold.size
+
   held = tally.placed[fold]
   shortfall = tally.shortfall(shares, fold)
   whole_shortfall = shortfall / shares.total
@@ -96,6 +144,8 @@ fn Need.exceeds(self, other: Need, is_last_chance: Bool) -> Bool {
 }
 
 fn neediest(needs: [Need], groups_left: Size, edit rng: Rng) -> Size {
+  proved require not needs.is_empty()
+
   claim result < needs.size
   claim if needs.any(need => need.wants_label()) { needs[result].wants_label() }
 

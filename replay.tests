@@ -8,7 +8,6 @@ import ./groups { Dataset, Grouping }
 import ./order { Turn }
 import ./placement
 import ./shares { Shares }
-import ./tallies { Tallies }
 
 data Record { labels: List<Int>, group: Int? }
 
@@ -199,8 +198,7 @@ fn replay(records: [Record], shares: [Int], seed: Int) -> List<Move> {
   grouping = Grouping.new(records.map(record => record.group))
   dataset = Dataset.new(grouping, records.map(record => Set.of(record.labels)))
   turns = order.turns(dataset, edit rng)
-  var tallies = Tallies.new(dataset, proportions)
-  first = placement.place_in_turn(dataset, turns, proportions, edit tallies, edit rng)
+  (first, _) = placement.place_in_turn(dataset, turns, proportions, edit rng)
 
   var model = Model.new(records, shares)
   batches = turns.chunks_by(turn => turn.label)

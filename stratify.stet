@@ -60,6 +60,11 @@ pub fn split<Record, Label: Key + Copy + Owned>(
     result.fold_of.size == records.size and result.folds.size == shares.size
   }
 
+  // A fold whose share is 0 stays empty.
+  claim if succeeds {
+    every fold in result.fold_of { shares[fold] > 0 }
+  }
+
   claim if succeeds {
     balance.is_recount(
       result.balance,
@@ -103,6 +108,11 @@ pub fn split_grouped<Record, Label: Key + Copy + Owned, Group: Key + Copy + Owne
   claim succeeds == are_usable(shares)
   claim if succeeds {
     result.fold_of.size == records.size and result.folds.size == shares.size
+  }
+
+  // A fold whose share is 0 stays empty.
+  claim if succeeds {
+    every fold in result.fold_of { shares[fold] > 0 }
   }
 
   claim if succeeds {

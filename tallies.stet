@@ -1,7 +1,9 @@
 // Running counts of what each fold has been given.
 
+import ./counting { amount, held, total_in }
 import ./groups { Dataset, Group }
 import ./shares { Shares }
+import ./spread { moving_to }
 
 // How many there are of something, and how many of them each fold has been given so far.
 pub type Tally { pub readonly total: Size, pub readonly placed: List<Size> }
@@ -12,25 +14,102 @@ fn Tally.new(total: Size, shares: Shares) -> Tally {
 
 // How many more the fold wants, multiplied by the total of the shares.
 pub fn Tally.shortfall(self, shares: Shares, fold: Size) -> i128 {
+  proved require fold < @placed.size and fold < shares.of_fold.size
+
   shares.shortfall(fold, @total, @placed[fold])
+}
+
+// Like `shortfall`, but it has a value for any fold, as a measure must.
+pub spec fn Tally.lack(self, shares: Shares, fold: Int) -> Int {
+  @total * (shares.of_fold.get(fold) else 0) - (@placed.get(fold) else 0) * shares.total
+}
+
+pub spec fn Tally.is_recount(
+  self,
+  groups: [Group],
+  shares: Shares,
+  fold_of: [Int],
+  label: Int?,
+) -> Bool {
+  @total == total_in(groups, label)
+    and @placed.size == shares.of_fold.size
+    and every fold, count in @placed { count == held(groups, fold_of, fold, label) }
 }
 
 // `examples` has a Tally for each label.
 pub type Tallies { pub readonly records: Tally, pub readonly examples: List<Tally> }
 
+// Every count is that of the groups which are really in the fold.
+pub spec fn Tallies.are_recounts(self, dataset: Dataset, shares: Shares, fold_of: [Int]) -> Bool {
+  fold_of.size == dataset.groups.size
+    and @records.is_recount(dataset.groups, shares, fold_of, none)
+    and @examples.size == dataset.label_totals.size
+    and every label, tally in @examples { tally.is_recount(dataset.groups, shares, fold_of, label) }
+}
+
 pub fn Tallies.new(dataset: Dataset, shares: Shares) -> Tallies {
+  claim result.are_recounts(dataset, shares, unplaced(dataset, shares))
+
   Tallies {
     records: Tally.new(dataset.record_count, shares),
     examples: dataset.label_totals.map(total => Tally.new(total, shares)),
   }
 }
 
-pub fn Tallies.add(edit self, group: Group, fold: Size) {
-  @records.placed[fold] += group.size
-  for label, count in group.examples { @examples[label].placed[fold] += count }
+// The fold of each group before any is placed, which is the number after the last real fold's.
+pub fn unplaced(dataset: Dataset, shares: Shares) -> List<Size> {
+  List.filled(dataset.groups.size, shares.fold_count())
 }
 
-pub fn Tallies.remove(edit self, group: Group, fold: Size) {
-  @records.placed[fold] -= group.size
-  for label, count in group.examples { @examples[label].placed[fold] -= count }
+// Sends a group to `fold`, whether or not it had one.
+pub fn Tallies.move(
+  edit self,
+  dataset: Dataset,
+  shares: Shares,
+  edit fold_of: List<Size>,
+  number: Size,
+  fold: Size,
+) {
+  proved require @are_recounts(dataset, shares, fold_of)
+  proved require number < fold_of.size and fold < shares.of_fold.size and fold != fold_of[number]
+
+  claim fold_of == (old fold_of).with_item_at(number, fold)
+  claim @are_recounts(dataset, shares, fold_of)
+
+  group = dataset.groups[number]
+  giver = fold_of[number]
+  fold_of[number] = fold
+  proof moving_to(dataset.groups, old fold_of, fold_of, number, fold)
+  prove every label, count in group.examples { count == amount(dataset.groups, number, label) }
+  prove group.size == amount(dataset.groups, number, none)
+  @records.pass(group.size, giver, fold)
+  for label, count in group.examples {
+    invariant @records.is_recount(dataset.groups, shares, fold_of, none)
+    invariant @examples.size == dataset.label_totals.size
+    invariant every other, tally in @examples {
+      if _rest.has(other) {
+        tally.is_recount(dataset.groups, shares, old fold_of, other)
+      } else {
+        tally.is_recount(dataset.groups, shares, fold_of, other)
+      }
+    }
+
+    @examples[label].pass(count, giver, fold)
+  }
+}
+
+fn Tally.pass(edit self, count: Size, giver: Size, taker: Size) {
+  proved require giver != taker and taker < @placed.size and @placed[taker] + count <= @total
+  proved require if giver < @placed.size { count <= @placed[giver] }
+
+  claim @total == old @total and @placed.size == old @placed.size
+  claim every fold, now in @placed {
+    now
+      == (old @placed)[fold]
+        + (if fold == taker { count } else { 0 })
+        - (if fold == giver { count } else { 0 })
+  }
+
+  if giver < @placed.size { @placed[giver] -= count }
+  @placed[taker] += count
 }

@@ -7,12 +7,7 @@ import ./tallies { Tally }
 pub spec fn unevenness(tally: Tally, shares: Shares) -> Int {
   claim result >= 0
 
-  range_list(0, shares.of_fold.size).sum(fold => square(lack(tally, shares, fold)))
-}
-
-// Like `Tally.shortfall`, but it has a value for any fold, as a measure must.
-pub spec fn lack(tally: Tally, shares: Shares, fold: Int) -> Int {
-  tally.total * (shares.of_fold.get(fold) else 0) - (tally.placed.get(fold) else 0) * shares.total
+  range_list(0, shares.of_fold.size).sum(fold => square(tally.lack(shares, fold)))
 }
 
 spec fn square(n: Int) -> Int {
@@ -24,30 +19,30 @@ spec fn square(n: Int) -> Int {
 // Passing less than the gap between two folds, to the one that lacks more, makes them more even.
 pub proof fn passing_evens(before: Tally, after: Tally, shares: Shares, giver: Int, taker: Int) {
   spec folds = range_list(0, shares.of_fold.size)
-  spec passed = lack(after, shares, giver) - lack(before, shares, giver)
+  spec passed = after.lack(shares, giver) - before.lack(shares, giver)
 
   require 0 <= giver < shares.of_fold.size, 0 <= taker < shares.of_fold.size
-  require 0 < passed < lack(before, shares, taker) - lack(before, shares, giver)
-  require lack(after, shares, taker) == lack(before, shares, taker) - passed
+  require 0 < passed < before.lack(shares, taker) - before.lack(shares, giver)
+  require after.lack(shares, taker) == before.lack(shares, taker) - passed
   require every fold in 0..shares.of_fold.size {
-    fold == giver or fold == taker or lack(after, shares, fold) == lack(before, shares, fold)
+    fold == giver or fold == taker or after.lack(shares, fold) == before.lack(shares, fold)
   }
 
   claim unevenness(after, shares) < unevenness(before, shares)
 
-  closer_squares(lack(before, shares, giver), lack(before, shares, taker), passed)
+  closer_squares(before.lack(shares, giver), before.lack(shares, taker), passed)
   sum_differs_at(
     folds,
     giver,
-    fold => square(lack(before, shares, fold)),
-    fold => square(lack(if fold == giver { after } else { before }, shares, fold)),
+    fold => square(before.lack(shares, fold)),
+    fold => square((if fold == giver { after } else { before }).lack(shares, fold)),
   )
 
   sum_differs_at(
     folds,
     taker,
-    fold => square(lack(after, shares, fold)),
-    fold => square(lack(if fold == giver { after } else { before }, shares, fold)),
+    fold => square(after.lack(shares, fold)),
+    fold => square((if fold == giver { after } else { before }).lack(shares, fold)),
   )
 }
 
