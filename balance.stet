@@ -2,6 +2,7 @@
 // depend on the tallies that guided placement.
 
 import unicode
+import ./bounds { count_one, in_range }
 import ./shares { Shares, are_usable }
 
 // `wanted` is the fold's share of the whole, which is seldom a whole number.
@@ -247,47 +248,116 @@ pub fn recount<Label: Key + Copy + Owned>(
 
   totals = count_totals(label_sets)
   in_fold = folds.map(members => count_examples(members, label_sets))
-  var labels = Map<Label, List<Count>>()
-  for label, total in totals {
-    invariant every done, counts in labels {
-      is_label_recount(counts, done, folds, label_sets, shares.of_fold)
-    }
+  rows = List.filled_by(totals.size, row => List.filled_by(folds.size, fold => Count {
+    wanted: shares.wanted(fold, totals.value_at(row)),
+    actual: in_fold[fold].get(totals.key_at(row)) else 0,
+  }))
 
-    counts = List.filled_by(folds.size, fold => {
-      Count { wanted: shares.wanted(fold, total), actual: in_fold[fold].get(label) else 0 }
-    })
-
-    labels[label] = counts
+  prove every row, counts in rows {
+    is_label_recount(counts, totals.key_at(row), folds, label_sets, shares.of_fold)
   }
 
-  Balance { largest: find_largest_gap(labels, totals, shares), sizes, labels }
+  largest = find_largest_gap(totals, rows, shares)
+  labels = name_rows(totals, rows)
+  prove every row in 0..labels.size {
+    every fold in 0..folds.size {
+      exact_gap(labels, row, fold, label_sets, shares.of_fold)
+        == distance(labels.value_at(row), totals.value_at(row), shares, fold)
+    }
+  }
+
+  Balance { largest, sizes, labels }
+}
+
+// `rows` has the counts of each label in `totals`.
+fn name_rows<Label: Key + Copy + Owned>(
+  totals: Map<Label, Size>,
+  take rows: List<List<Count>>,
+) -> Map<Label, List<Count>> {
+  require rows.size == totals.size
+
+  claim result.size == totals.size
+  claim every row in 0..totals.size {
+    result.key_at(row) == totals.key_at(row) and identical(result.value_at(row), rows[row])
+  }
+
+  claim every label: Label { result.position(label) == totals.position(label) }
+
+  var labels = Map<Label, List<Count>>()
+  for row, counts in take rows {
+    invariant labels.size == row
+    invariant every done in 0..row {
+      labels.key_at(done) == totals.key_at(done)
+        and identical(labels.value_at(done), (old rows)[done])
+    }
+
+    labels[totals.key_at(row)] = counts
+  }
+
+  labels
 }
 
 fn find_largest_gap<Label: Key + Copy + Owned>(
-  labels: Map<Label, List<Count>>,
   totals: Map<Label, Size>,
+  rows: [List<Count>],
   shares: Shares,
 ) -> Gap<Label>? {
-  furthest = List.filled_by(labels.size, row => {
-    furthest_fold(labels.value_at(row), totals[labels.key_at(row)], shares)
-  })
+  require rows.size == totals.size
+  proved require every counts in rows { counts.size == shares.of_fold.size }
 
+  claim (result is none) == rows.is_empty()
+  claim if result is some(gap) {
+    totals.position(gap.label) is some(row)
+      and gap.fold < shares.of_fold.size
+      and identical(gap.count, rows[row][gap.fold])
+      and every other_row in 0..rows.size {
+        every fold in 0..shares.of_fold.size {
+          largest = distance(rows[row], totals.value_at(row), shares, gap.fold)
+          other = distance(rows[other_row], totals.value_at(other_row), shares, fold)
+          if other_row < row or (other_row == row and fold < gap.fold) {
+            other < largest
+          } else {
+            other <= largest
+          }
+        }
+      }
+  }
+
+  furthest =
+    List.filled_by(rows.size, row => furthest_fold(rows[row], totals.value_at(row), shares))
   row = try furthest.find_max_by(found => found.distance)
-  fold = furthest[row].fold
-  Gap { label: labels.key_at(row), fold, count: labels.value_at(row)[fold] }
+  Gap { label: totals.key_at(row), fold: furthest[row].fold, count: furthest[row].count }
 }
 
 // `distance` is multiplied by the total of the shares, to keep it exact.
-type Furthest { fold: Size, distance: i128 }
+type Furthest { fold: Size, count: Count, distance: i128 }
+
+spec fn distance(counts: [Count], total: Int, shares: Shares, fold: Int) -> Int {
+  (
+    (counts.get(fold)?.actual else 0) * shares.total - total * (shares.of_fold.get(fold) else 0)
+  ).abs()
+}
 
 // The first of the folds that are furthest from their share of one label.
 fn furthest_fold(counts: [Count], total: Size, shares: Shares) -> Furthest {
+  proved require counts.size == shares.of_fold.size
+
+  claim result.fold < counts.size and identical(result.count, counts[result.fold])
+  claim result.distance == distance(counts, total, shares, result.fold)
+  claim every fold in 0..counts.size {
+    if fold < result.fold {
+      distance(counts, total, shares, fold) < result.distance
+    } else {
+      distance(counts, total, shares, fold) <= result.distance
+    }
+  }
+
   distances = List.filled_by(counts.size, fold => {
     shares.shortfall(fold, total, counts[fold].actual).abs()
   })
 
-  fold = distances.find_max_by(distance => distance) else panic("there's always a fold")
-  Furthest { fold, distance: distances[fold] }
+  fold = distances.find_max_by(it => it) else never
+  Furthest { fold, count: counts[fold], distance: distances[fold] }
 }
 
 fn count_totals<Label: Key + Copy + Owned>(label_sets: [Set<Label>]) -> Map<Label, Size> {
@@ -304,17 +374,23 @@ fn count_examples<Label: Key + Copy + Owned>(
   records: [Size],
   label_sets: [Set<Label>],
 ) -> Map<Label, Size> {
+  proved require every record in records { record < label_sets.size }
+
   claim every label: Label {
     (result.get(label) else 0) == records.count(record => label_sets[record].has(label))
   }
 
   var examples = Map<Label, Size>()
-  for record in records { add_examples(edit examples, label_sets[record]) }
+  for record in records {
+    add_examples(edit examples, label_sets[in_range(record, label_sets.size)])
+  }
 
   examples
 }
 
 fn add_examples<Label: Key + Copy + Owned>(edit examples: Map<Label, Size>, labels: Set<Label>) {
+  proved require every label: Label { (examples.get(label) else 0) < 1 << 48 }
+
   claim every label: Label {
     examples.get(label)
       == if labels.has(label) {
@@ -324,5 +400,5 @@ fn add_examples<Label: Key + Copy + Owned>(edit examples: Map<Label, Size>, labe
       }
   }
 
-  for label in labels { examples.get_or_insert(label, 0) += 1 }
+  for label in labels { count_one(edit examples.get_or_insert(label, 0)) }
 }

@@ -133,7 +133,8 @@ fn least_gap(leeway: Leeway, largest: Size, shares: Shares) -> Int {
     :rounding => 2 * largest
     // With no groups and one label each, `rounding` leaves less than two records between each fold
     // and the next shortest. So this gap is never reached, and every label stays rounded.
-    :one_group => 2 * largest * shares.fold_count()
+    // Nor is one that's too large for an Int, so it does no harm to saturate.
+    :one_group => (2 * largest).saturating_mul(shares.fold_count())
   }
 }
 

@@ -1,6 +1,7 @@
 // Gathers records into groups, which are what gets placed. A record that has no group key is a
 // group of one. Groups and labels are numbered from 0, in the order that they first appear.
 
+import ./bounds { count_one, in_range }
 import ./counting { adds_up_by_group, amount, examples_in, is_example, total_in }
 
 pub type Grouping { pub readonly group_of: List<Size>, pub readonly group_count: Size }
@@ -20,6 +21,7 @@ pub fn Grouping.new<GroupKey: Key + Copy + Owned>(keys: [GroupKey?]) -> Grouping
 
   var numbers = Map<GroupKey, Size>(), group_of = List<Size>(), group_count: Size = 0
   for record, key in keys {
+    invariant group_count <= record
     invariant every _, group in numbers { group < group_count }
     invariant every group in group_of { group < group_count }
     invariant every group in 0..group_count { group_of.has(group) }
@@ -138,7 +140,14 @@ pub fn Dataset.new<Label: Key + Copy + Owned>(
       }
     }
 
-    groups[grouping.group_of[record]].add_record(labels, edit totals)
+    spec before = groups
+    spec known = totals
+    groups[in_range(grouping.group_of[record], groups.size)].add_record(labels, edit totals)
+    prove every group in before {
+      every label: Label {
+        group.examples_of(label, totals) == group.examples_of(label, known)
+      }
+    }
   }
 
   proof {
@@ -215,7 +224,7 @@ fn Group.add_record<Label: Key + Copy + Owned>(
       == (old self).examples_of(label, old totals) + Int(labels.has(label))
   }
 
-  @size += 1
+  count_one(edit @size)
   for label in labels {
     invariant @has_labels_below(totals.size) and totals.size >= old totals.size
     invariant every other: Label {
@@ -234,7 +243,7 @@ fn Group.add_record<Label: Key + Copy + Owned>(
     }
 
     number = totals.position_or_insert(label, 0)
-    totals.value_at(number) += 1
-    @examples.get_or_insert(number, 0) += 1
+    count_one(edit totals.value_at(number))
+    count_one(edit @examples.get_or_insert(number, 0))
   }
 }

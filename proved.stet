@@ -14,4 +14,8 @@ pub fn split_groups(records: [Record], shares: [Int], edit rng: Rng) -> Split<Te
   stratify.split_grouped(records, record => record.labels, record => record.group, shares, edit rng)
 }
 
-pub fn round_of(split: Split<Text>, fold: Size) -> Round { split.round(fold) }
+pub fn round_of(split: Split<Text>, fold: Size) -> Round {
+  require fold < split.folds.size
+
+  split.round(fold)
+}

@@ -40,11 +40,15 @@ pub fn Shares.fold_count(self) -> Size { @of_fold.size }
 
 // How many of `count` things a fold would hold if they could be cut into pieces.
 pub fn Shares.wanted(self, fold: Size, count: Size) -> F64 {
+  require fold < @of_fold.size
+
   F64(count) * F64(@of_fold[fold]) / F64(@total)
 }
 
 // How many more of `count` things a fold wants, if it has `held`. It's multiplied by the total of
 // the shares to keep it exact, so compare these, and not what `wanted` returns.
 pub fn Shares.shortfall(self, fold: Size, count: Size, held: Size) -> i128 {
+  require fold < @of_fold.size
+
   i128(count) * @of_fold[fold] - i128(held) * @total
 }

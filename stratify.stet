@@ -7,6 +7,9 @@
 
 pub module
 
+must not panic
+must terminate
+
 import random { Rng }
 import ./balance
 import ./groups { Dataset, Grouping }
@@ -158,17 +161,26 @@ pub fn split_grouped<Record, Label: Key + Copy + Owned, Group: Key + Copy + Owne
   grouping = Grouping.new(records.map(group_of))
 
   fold_of_group = placement.place(Dataset.new(grouping, label_sets), proportions, edit rng)
-  fold_of = grouping.group_of.map(group => fold_of_group[group])
+  fold_of = folds_of_records(grouping, fold_of_group)
   folds = list_members(fold_of, shares.size)
   counts = balance.recount(folds, label_sets, proportions)
   proof balance.lists_all_missing(counts, folds, label_sets, shares)
   Split { balance: counts, fold_of, folds }
 }
 
-fn list_members(fold_of: [Size], fold_count: Size) -> List<List<Size>> {
-  require every fold in fold_of { fold < fold_count }
+fn folds_of_records(grouping: Grouping, fold_of_group: [Size]) -> List<Size> {
+  proved require fold_of_group.size == grouping.group_count
 
-  claim result.size == fold_count and is_partition(result, fold_of)
+  claim result.size == grouping.group_of.size
+
+  grouping.group_of.map(group => fold_of_group[group])
+}
+
+fn list_members(fold_of: [Size], fold_count: Size) -> List<List<Size>> {
+  proved require every fold in fold_of { fold < fold_count }
+
+  claim result.size == fold_count
+  claim is_partition(result, fold_of)
   claim every members in result { members.is_sorted() }
 
   var folds = List.filled(fold_count, List<Size>())
