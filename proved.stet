@@ -2,20 +2,51 @@
 // calls leave the labels and groups of every record open, and exist only for that purpose.
 
 import random { Rng }
-import ./stratify { Round, Split }
+import ./stratify { Round }
 
-pub data Record { labels: List<Text>, group: Text? }
+pub data Record<Label: Owned, Group: Owned> { labels: List<Label>, group: Group? }
 
-pub fn split_records(records: [Record], shares: [Int], edit rng: Rng) -> Split<Text> {
-  stratify.split(records, record => record.labels, shares, edit rng)
+// These stand for a caller's own types. Between them they have a variant, a record, a tuple, a list
+// and an optional.
+pub type Finding = none_seen | code(u16) | path(List<Text>)
+pub data Patient { clinic: (Char, Bool), number: Int, name: Text? }
+
+pub fn with_text(
+  records: [Record<Text, Text>],
+  shares: [Int],
+  fold: Size,
+  edit rng: Rng,
+) -> Round? {
+  make_every_call(records, shares, fold, edit rng)
 }
 
-pub fn split_groups(records: [Record], shares: [Int], edit rng: Rng) -> Split<Text> {
-  stratify.split_grouped(records, record => record.labels, record => record.group, shares, edit rng)
+pub fn with_ints(records: [Record<Int, Int>], shares: [Int], fold: Size, edit rng: Rng) -> Round? {
+  make_every_call(records, shares, fold, edit rng)
 }
 
-pub fn round_of(split: Split<Text>, fold: Size) -> Round {
-  require fold < split.folds.size
+pub fn with_own_types(
+  records: [Record<Finding, Patient>],
+  shares: [Int],
+  fold: Size,
+  edit rng: Rng,
+) -> Round? {
+  make_every_call(records, shares, fold, edit rng)
+}
 
-  split.round(fold)
+fn make_every_call<Label: Key + Copy + Owned, Group: Key + Copy + Owned>(
+  records: [Record<Label, Group>],
+  shares: [Int],
+  fold: Size,
+  edit rng: Rng,
+) -> Round? {
+  _ = stratify.split(records, record => record.labels, shares, edit rng)
+  split = stratify.split_grouped(
+    records,
+    record => record.labels,
+    record => record.group,
+    shares,
+    edit rng,
+  )
+  _ = split.balance.missing()
+  if fold < split.folds.size { split.round(fold) } else { none }
 }
