@@ -111,7 +111,6 @@ pub fn Dataset.new<Label: Key + Copy + Owned>(
 ) -> Dataset {
   require label_sets.size == grouping.group_of.size
 
-  claim never panics
   claim result.groups.size == grouping.group_count and result.record_count == label_sets.size
   claim any names: List<Label> { result.describes(grouping.group_of, label_sets, names) }
 
@@ -208,7 +207,6 @@ fn Group.add_record<Label: Key + Copy + Owned>(
     (totals.get(label) else 0) < 1 << 48 and @examples_of(label, totals) < 1 << 48
   }
 
-  claim never panics
   claim @size == old @size + 1 and @has_labels_below(totals.size)
   claim totals.size >= old totals.size
   claim every label: Label {

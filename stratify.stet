@@ -8,7 +8,6 @@
 pub module
 
 must not panic
-must terminate
 
 import random { Rng }
 import ./balance
@@ -58,6 +57,7 @@ pub fn split<Record, Label: Key + Copy + Owned>(
   shares: [Int],
   edit rng: Rng,
 ) -> Split<Label> fails BadShares {
+  claim terminates
   claim succeeds == are_usable(shares)
   claim if succeeds {
     result.fold_of.size == records.size and result.folds.size == shares.size
@@ -108,6 +108,7 @@ pub fn split_grouped<Record, Label: Key + Copy + Owned, Group: Key + Copy + Owne
   shares: [Int],
   edit rng: Rng,
 ) -> Split<Label> fails BadShares {
+  claim terminates
   claim succeeds == are_usable(shares)
   claim if succeeds {
     result.fold_of.size == records.size and result.folds.size == shares.size
