@@ -4,7 +4,9 @@
 // the errors add up. They can't be made up as they arise without spoiling labels for nothing, since
 // later labels often cancel them.
 
+import ./counting { amount, held }
 import ./groups { Dataset, Group }
+import ./left_out { keeps_examples, wants_whole }
 import ./order { Turn, are_turns }
 import ./shares { Shares }
 import ./spread { is_complete, moving_to }
@@ -53,19 +55,26 @@ pub fn even_out(
 
   claim terminates
   claim is_complete(dataset.groups, shares, result)
+  claim keeps_examples(dataset.groups, shares, fold_of, result)
 
   if is_even(tallies.records, shares) { return fold_of }
 
   batches = batches_of(dataset, turns)
   usual = usual_largest(dataset)
+  spec first = fold_of
   var layout = Layout { dataset, shares, heaviest: heaviest_groups(dataset), tallies, fold_of }
   for leeway in Leeway.all {
+    invariant keeps_examples(dataset.groups, shares, first, layout.fold_of)
+
     var has_changed = true
     while has_changed and not is_even(layout.tallies.records, shares) {
       decreases layout.unevenness() + Int(has_changed)
+      invariant keeps_examples(dataset.groups, shares, first, layout.fold_of)
 
       has_changed = false
       for batch in batches {
+        invariant keeps_examples(dataset.groups, shares, first, layout.fold_of)
+
         least = least_gap(leeway, max(usual, dataset.groups[batch[0]].size), shares)
         if layout.improve(batch, least, leeway) { has_changed = true }
       }
@@ -161,12 +170,15 @@ fn Layout.improve(edit self, batch: [Size], least: Int, leeway: Leeway) -> Bool 
   proved require every group in batch { group < @fold_of.size }
 
   claim @unevenness() + Int(result) <= (old self).unevenness()
+  claim keeps_examples(@dataset.groups, @shares, old @fold_of, @fold_of)
 
   var smallest_in = List<Size?>.filled(@shares.fold_count(), none)
   for group in batch { smallest_in[@fold_of[group]] = group }
 
   var has_changed = false
   for group in batch {
+    invariant keeps_examples(@dataset.groups, @shares, old @fold_of, @fold_of)
+
     exchange = @best_exchange(group, smallest_in, least, leeway) else continue
     @make(group, exchange)
     has_changed = true
@@ -189,12 +201,18 @@ fn Layout.best_exchange(
     if smallest is some(partner) { partner < @fold_of.size }
   }
 
-  claim if result is some(exchange) { @narrows_gap(group, exchange) }
+  claim if result is some(exchange) {
+    @narrows_gap(group, exchange) and @leaves_examples(group, exchange)
+  }
 
   giver = @fold_of[group]
   giver_shortfall = @tallies.records.shortfall(@shares, giver)
   var best: Exchange? = none, widest: i128 = 0
   for taker, share in @shares.of_fold {
+    invariant if best is some(exchange) {
+      @narrows_gap(group, exchange) and @leaves_examples(group, exchange)
+    }
+
     gap = @tallies.records.shortfall(@shares, taker) - giver_shortfall
     if share == 0 or gap <= widest or gap < i128(least) * @shares.total { continue }
 
@@ -217,6 +235,8 @@ fn Layout.is_allowed(self, group: Size, exchange: Exchange, gap: i128, leeway: L
   proved require group < @fold_of.size and exchange.taker < @shares.of_fold.size
   proved require if exchange.partner is some(partner) { partner < @fold_of.size }
 
+  claim if result { @leaves_examples(group, exchange) }
+
   if exchange.partner is some(partner) and @fold_of[partner] != exchange.taker { return false }
 
   sent = @dataset.groups[group]
@@ -238,24 +258,85 @@ fn Layout.can_spare(
   proved require giver < @shares.of_fold.size and taker < @shares.of_fold.size
   proved require sent.has_labels_below(@dataset.label_totals.size)
 
-  sent.examples.all((label, count) => {
+  claim if result {
+    every label: Int {
+      @can_lose(
+        giver,
+        label,
+        (sent.examples.get(label) else 0) - (returned.examples.get(label) else 0),
+      )
+    }
+  }
+
+  for label, count in sent.examples {
+    invariant every done: Int {
+      _rest.has(done)
+        or @can_lose(
+          giver,
+          done,
+          (sent.examples.get(done) else 0) - (returned.examples.get(done) else 0),
+        )
+    }
+
     lost = count - (returned.examples.get(label) else 0)
-    if lost <= 0 { return true }
+    if lost > 0 and not @can_pass(label, lost, giver, taker, leeway) { return false }
+  }
 
-    // A fold that wants a whole example keeps one, whatever that does to the sizes.
-    tally = @tallies.examples[label]
-    if tally.placed[giver] == lost and @shares.shortfall(giver, tally.total, 1) >= 0 {
-      return false
-    }
+  true
+}
 
-    surplus = -tally.shortfall(@shares, giver)
-    shortfall = tally.shortfall(@shares, taker)
-    match leeway {
-      :nothing => surplus + shortfall >= i128(lost) * @shares.total
-      :rounding => surplus > 0 and shortfall > 0
-      :one_group => min(surplus, shortfall) >= i128(lost - @heaviest[label]) * @shares.total
-    }
-  })
+// Whether `lost` examples of the label may go from `giver` to `taker`.
+fn Layout.can_pass(
+  self,
+  label: Size,
+  lost: Size,
+  giver: Size,
+  taker: Size,
+  leeway: Leeway,
+) -> Bool {
+  proved require giver < @shares.of_fold.size and taker < @shares.of_fold.size
+  proved require label < @dataset.label_totals.size
+
+  claim if result { @can_lose(giver, label, lost) }
+
+  // A fold that wants a whole example keeps one, whatever that does to the sizes.
+  tally = @tallies.examples[label]
+  prove tally.is_recount(@dataset.groups, @shares, @fold_of, label)
+  if tally.placed[giver] == lost and @shares.shortfall(giver, tally.total, 1) >= 0 { return false }
+
+  surplus = -tally.shortfall(@shares, giver)
+  shortfall = tally.shortfall(@shares, taker)
+  match leeway {
+    :nothing => surplus + shortfall >= i128(lost) * @shares.total
+    :rounding => surplus > 0 and shortfall > 0
+    :one_group => min(surplus, shortfall) >= i128(lost - @heaviest[label]) * @shares.total
+  }
+}
+
+// Whether the fold would still have an example if it lost this many, or doesn't want a whole one.
+spec fn Layout.can_lose(self, fold: Int, label: Int, lost: Int) -> Bool {
+  lost <= 0
+    or lost != held(@dataset.groups, @fold_of, fold, label)
+    or not wants_whole(@dataset.groups, @shares, fold, label)
+}
+
+// How many more examples of the label the exchange sends than it returns.
+spec fn Layout.passed(self, group: Int, exchange: Exchange, label: Int?) -> Int {
+  returned = if exchange.partner is some(partner) {
+    amount(@dataset.groups, partner, label)
+  } else {
+    0
+  }
+
+  amount(@dataset.groups, group, label) - returned
+}
+
+spec fn Layout.leaves_examples(self, group: Int, exchange: Exchange) -> Bool {
+  giver = @fold_of.get(group) else return false
+  every label: Int {
+    @can_lose(giver, label, @passed(group, exchange, label))
+      and @can_lose(exchange.taker, label, -@passed(group, exchange, label))
+  }
 }
 
 spec fn Layout.narrows_gap(self, group: Int, exchange: Exchange) -> Bool {
@@ -269,14 +350,34 @@ spec fn Layout.narrows_gap(self, group: Int, exchange: Exchange) -> Bool {
 }
 
 fn Layout.make(edit self, group: Size, exchange: Exchange) {
-  proved require @narrows_gap(group, exchange)
+  proved require @narrows_gap(group, exchange) and @leaves_examples(group, exchange)
 
   claim @unevenness() < (old self).unevenness()
+  claim keeps_examples(@dataset.groups, @shares, old @fold_of, @fold_of)
 
   giver = @fold_of[group]
   spec before = @tallies.records
   if exchange.partner is some(partner) { @move(partner, giver) }
   @move(group, exchange.taker)
+  prove every fold in 0..@shares.of_fold.size {
+    every label: Int {
+      passed = (old self).passed(group, exchange, label)
+      held(@dataset.groups, @fold_of, fold, label)
+        == held(@dataset.groups, old @fold_of, fold, label)
+          + (if fold == exchange.taker { passed } else { 0 })
+          - (if fold == giver { passed } else { 0 })
+    }
+  }
+
+  prove every fold in 0..@shares.of_fold.size {
+    every label: Int {
+      if wants_whole(@dataset.groups, @shares, fold, label)
+          and held(@dataset.groups, old @fold_of, fold, label) > 0 {
+        held(@dataset.groups, @fold_of, fold, label) > 0
+      }
+    }
+  }
+
   proof passing_evens(before, @tallies.records, @shares, giver, exchange.taker)
 }
 
@@ -285,6 +386,16 @@ fn Layout.move(edit self, group: Size, fold: Size) {
   proved require fold < @shares.of_fold.size and @shares.of_fold[fold] > 0
 
   claim @fold_of == (old @fold_of).with_item_at(group, fold)
+  claim every other in 0..@shares.of_fold.size {
+    every label: Int {
+      passed = amount(@dataset.groups, group, label)
+      held(@dataset.groups, @fold_of, other, label)
+        == held(@dataset.groups, old @fold_of, other, label)
+          + (if other == fold { passed } else { 0 })
+          - (if other == (old @fold_of)[group] { passed } else { 0 })
+    }
+  }
+
   claim every other in 0..@shares.of_fold.size {
     passed = @dataset.groups[group].size * @shares.total
     @tallies.records.lack(@shares, other)

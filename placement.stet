@@ -3,7 +3,11 @@
 import random { Rng }
 import ./evening
 import ./groups { Dataset, Group }
-import ./order { Turn, are_turns, turns_of }
+import ./left_out {
+  count_left_out, count_wanting, is_left_out, placing_lets_in, reaches_folds, sole_holders,
+  sole_holders_have_turns,
+}
+import ./order { Turn, are_turns, can_place_for, turns_for, turns_of }
 import ./shares { Shares }
 import ./spread { is_complete, lack_of, some_fold_lacks }
 import ./tallies { Tallies, Tally, unplaced }
@@ -11,10 +15,24 @@ import ./tallies { Tallies, Tally, unplaced }
 // Returns the fold of each group.
 pub fn place(dataset: Dataset, shares: Shares, edit rng: Rng) -> List<Size> {
   claim is_complete(dataset.groups, shares, result)
+  claim reaches_folds(dataset, shares, result)
 
   turns = order.turns(dataset, edit rng)
-  (fold_of, tallies) = place_in_turn(dataset, turns, shares, edit rng)
-  evening.even_out(dataset, turns, shares, tallies, fold_of)
+  (first, tallies) = place_in_turn(dataset, turns, shares, edit rng)
+  spec before = first
+  fold_of = evening.even_out(dataset, turns, shares, tallies, first)
+  prove every label in 0..dataset.label_totals.size {
+    count_left_out(dataset.groups, shares, fold_of, label)
+      <= count_left_out(dataset.groups, shares, before, label)
+  }
+
+  prove every label in 0..dataset.label_totals.size {
+    sole_holders(dataset.groups, label).size <= turns_for(turns, label)
+  } by {
+    sole_holders_have_turns(dataset.groups, turns, label)
+  }
+
+  fold_of
 }
 
 // Returns the fold that each group is first sent to, and what that gives each fold.
@@ -29,6 +47,13 @@ pub fn place_in_turn(
   claim is_complete(dataset.groups, shares, result.0)
   claim result.1.are_recounts(dataset, shares, result.0)
 
+  // The folds that want a whole example of a label all get one, if that many groups are placed for
+  // it. If not, only as many folds go without as there are groups too few.
+  claim every label in 0..dataset.label_totals.size {
+    count_left_out(dataset.groups, shares, result.0, label)
+      <= max(0, count_wanting(dataset.groups, shares, label) - turns_for(turns, label))
+  }
+
   var fold_of = unplaced(dataset, shares), tallies = Tallies.new(dataset, shares)
   for at, turn in turns {
     invariant tallies.are_recounts(dataset, shares, fold_of)
@@ -40,23 +65,73 @@ pub fn place_in_turn(
       }
     }
 
+    invariant every label in 0..dataset.label_totals.size {
+      count_left_out(dataset.groups, shares, fold_of, label)
+        <= turns_for(turns[at..], label)
+          + max(0, count_wanting(dataset.groups, shares, label) - turns_for(turns, label))
+    }
+
     prove turns_of(turns[..at], turn.group) == 0 by {
       prove turns == turns[..at] + [turn] + turns[at + 1..]
     }
 
-    proof some_fold_lacks(dataset.groups, shares, fold_of, turn.group, turn.label)
-    group = dataset.groups[turn.group]
-    tally = if turn.label is some(label) { tallies.examples[label] } else { tallies.records }
-    prove tally.is_recount(dataset.groups, shares, fold_of, turn.label)
-    prove every fold in 0..shares.of_fold.size {
-      tally.lack(shares, fold) == lack_of(dataset.groups, shares, fold_of, fold, turn.label)
-    }
-
-    fold = choose_fold(group, turn, tally, tallies.records, shares, edit rng)
-    tallies.move(dataset, shares, edit fold_of, turn.group, fold)
+    take_turn(dataset, turn, shares, edit fold_of, edit tallies, edit rng)
   }
 
   (fold_of, tallies)
+}
+
+fn take_turn(
+  dataset: Dataset,
+  turn: Turn,
+  shares: Shares,
+  edit fold_of: List<Size>,
+  edit tallies: Tallies,
+  edit rng: Rng,
+) {
+  proved require tallies.are_recounts(dataset, shares, fold_of)
+    and every fold in fold_of { fold <= shares.of_fold.size }
+  proved require can_place_for(dataset.groups, turn.group, turn.label)
+    and fold_of[turn.group] == shares.of_fold.size
+  proved require turn.groups_left > 0
+
+  claim tallies.are_recounts(dataset, shares, fold_of)
+  claim every group, fold in fold_of {
+    if group == turn.group {
+      fold < shares.of_fold.size and shares.of_fold[fold] > 0
+    } else {
+      fold == (old fold_of)[group]
+    }
+  }
+
+  claim every label in 0..dataset.label_totals.size {
+    before = count_left_out(dataset.groups, shares, old fold_of, label)
+    is_last_chance = turn.label == label and turn.groups_left <= before
+    count_left_out(dataset.groups, shares, fold_of, label) <= before - Int(is_last_chance)
+  }
+
+  proof some_fold_lacks(dataset.groups, shares, fold_of, turn.group, turn.label)
+  group = dataset.groups[turn.group]
+  tally = if turn.label is some(label) { tallies.examples[label] } else { tallies.records }
+  prove tally.is_recount(dataset.groups, shares, fold_of, turn.label)
+  prove every fold in 0..shares.of_fold.size {
+    tally.lack(shares, fold) == lack_of(dataset.groups, shares, fold_of, fold, turn.label)
+  }
+
+  prove every fold in 0..shares.of_fold.size {
+    tally.is_left_out(shares, fold)
+      == is_left_out(dataset.groups, shares, fold_of, fold, turn.label)
+  }
+
+  prove tally.count_left_out(shares) == count_left_out(dataset.groups, shares, fold_of, turn.label)
+
+  fold = choose_fold(group, turn, tally, tallies.records, shares, edit rng)
+  prove if turn.groups_left <= count_left_out(dataset.groups, shares, fold_of, turn.label) {
+    is_left_out(dataset.groups, shares, fold_of, fold, turn.label)
+  }
+
+  tallies.move(dataset, shares, edit fold_of, turn.group, fold)
+  proof placing_lets_in(dataset.groups, shares, old fold_of, fold_of, turn.group, fold)
 }
 
 // `examples` is the tally of the label that the group is placed for.
@@ -81,6 +156,9 @@ fn choose_fold(
   claim result < shares.of_fold.size
     and examples.lack(shares, result) > 0
     and shares.of_fold[result] > 0
+  claim if 0 < turn.groups_left <= examples.count_left_out(shares) {
+    examples.is_left_out(shares, result)
+  }
 
   weight = group.weight(turn.label)
   needs = List.filled_by(shares.fold_count(), fold => Need {
@@ -93,6 +171,11 @@ fn choose_fold(
     needs[fold].wants_label() == (examples.lack(shares, fold) > 0)
   }
 
+  prove every fold in 0..shares.of_fold.size {
+    needs[fold].is_left_out() == examples.is_left_out(shares, fold)
+  }
+
+  prove needs.count(need => need.is_left_out()) == examples.count_left_out(shares)
   neediest(needs, turn.groups_left, edit rng)
 }
 
@@ -100,9 +183,13 @@ fn choose_fold(
 // of the shares to keep it exact, and `whole_shortfall` is how many more it wants, rounded
 // toward 0.
 type Room { held: Size, shortfall: i128, whole_shortfall: i128, fits: Bool }
+  claim if @whole_shortfall >= 1 { @shortfall > 0 }
 
 fn Room.new(tally: Tally, shares: Shares, fold: Size, offered: Size) -> Room {
   proved require fold < tally.placed.size and fold < shares.of_fold.size
+
+  claim result.held == tally.placed[fold] and result.shortfall == tally.lack(shares, fold)
+  claim (result.whole_shortfall >= 1) == (result.shortfall >= shares.total)
 
   held = tally.placed[fold]
   shortfall = tally.shortfall(shares, fold)
@@ -148,6 +235,9 @@ fn neediest(needs: [Need], groups_left: Size, edit rng: Rng) -> Size {
 
   claim result < needs.size
   claim if needs.any(need => need.wants_label()) { needs[result].wants_label() }
+  claim if 0 < groups_left <= needs.count(need => need.is_left_out()) {
+    needs[result].is_left_out()
+  }
 
   is_last_chance = groups_left <= needs.count(need => need.is_left_out())
   var tied = List<Size>()
@@ -157,6 +247,12 @@ fn neediest(needs: [Need], groups_left: Size, edit rng: Rng) -> Size {
     invariant every best in tied {
       every seen in 0..fold {
         if needs[seen].wants_label() { needs[best].wants_label() }
+      }
+    }
+
+    invariant every best in tied {
+      every seen in 0..fold {
+        if is_last_chance and needs[seen].is_left_out() { needs[best].is_left_out() }
       }
     }
 

@@ -13,6 +13,7 @@ import random { Rng }
 import ./balance
 import ./groups { Dataset, Grouping }
 import ./placement
+import ./promises
 import ./shares { Shares, are_usable }
 
 pub type BadShares = shares.BadShares
@@ -69,6 +70,15 @@ pub fn split<Record, Label: Key + Copy + Owned>(
   }
 
   claim if succeeds {
+    promises.has_whole_examples(
+      records.map(record => Set.of(labels_of(record))),
+      records.map(_ => no_key),
+      shares,
+      result.fold_of,
+    )
+  }
+
+  claim if succeeds {
     balance.is_recount(
       result.balance,
       result.folds,
@@ -96,8 +106,10 @@ pub fn split<Record, Label: Key + Copy + Owned>(
     )
   }
 
-  split_grouped<Record, Label, Int>(records, labels_of, _ => none, shares, edit rng)
+  split_grouped<Record, Label, Int>(records, labels_of, _ => no_key, shares, edit rng)
 }
+
+const no_key: Int? = none
 
 // Like `split`, but records that have the same group land in the same fold. One whose group is none
 // is placed on its own. `group_of` is called once for each record.
@@ -130,6 +142,15 @@ pub fn split_grouped<Record, Label: Key + Copy + Owned, Group: Key + Copy + Owne
   }
 
   claim if succeeds {
+    promises.has_whole_examples(
+      records.map(record => Set.of(labels_of(record))),
+      records.map(group_of),
+      shares,
+      result.fold_of,
+    )
+  }
+
+  claim if succeeds {
     balance.is_recount(
       result.balance,
       result.folds,
@@ -159,10 +180,22 @@ pub fn split_grouped<Record, Label: Key + Copy + Owned, Group: Key + Copy + Owne
 
   proportions = Shares.new(shares)
   label_sets = records.map(record => Set.of(labels_of(record)))
-  grouping = Grouping.new(records.map(group_of))
+  keys = records.map(group_of)
+  grouping = Grouping.new(keys)
 
-  fold_of_group = placement.place(Dataset.new(grouping, label_sets), proportions, edit rng)
+  dataset = Dataset.new(grouping, label_sets)
+  fold_of_group = placement.place(dataset, proportions, edit rng)
   fold_of = folds_of_records(grouping, fold_of_group)
+  prove every names: List<Label> {
+    if dataset.describes(grouping.group_of, label_sets, names) {
+      promises.has_whole_examples(label_sets, keys, shares, fold_of)
+    }
+  } by {
+    promises.gives_whole_examples(
+      dataset, names, label_sets, keys, grouping.group_of, proportions, fold_of_group, fold_of,
+    )
+  }
+
   folds = list_members(fold_of, shares.size)
   counts = balance.recount(folds, label_sets, proportions)
   proof balance.lists_all_missing(counts, folds, label_sets, shares)

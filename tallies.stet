@@ -24,6 +24,14 @@ pub spec fn Tally.lack(self, shares: Shares, fold: Int) -> Int {
   @total * (shares.of_fold.get(fold) else 0) - (@placed.get(fold) else 0) * shares.total
 }
 
+pub spec fn Tally.is_left_out(self, shares: Shares, fold: Int) -> Bool {
+  (@placed.get(fold) else 0) == 0 and @lack(shares, fold) >= shares.total
+}
+
+pub spec fn Tally.count_left_out(self, shares: Shares) -> Int {
+  range_list(0, shares.of_fold.size).count(fold => @is_left_out(shares, fold))
+}
+
 pub spec fn Tally.is_recount(
   self,
   groups: [Group],

@@ -1,0 +1,103 @@
+// Words and lemmas for the rule that a fold which wants a whole example gets one. None of it runs.
+
+import ./counting { amount, held, total_in }
+import ./groups { Dataset, Group }
+import ./order { Turn, are_turns, turns_for, turns_of }
+import ./shares { Shares }
+import ./spread { moving_to }
+
+pub spec fn wants_whole(groups: [Group], shares: Shares, fold: Int, label: Int?) -> Bool {
+  total_in(groups, label) * (shares.of_fold.get(fold) else 0) >= shares.total
+}
+
+pub spec fn is_left_out(
+  groups: [Group],
+  shares: Shares,
+  fold_of: [Int],
+  fold: Int,
+  label: Int?,
+) -> Bool {
+  wants_whole(groups, shares, fold, label) and held(groups, fold_of, fold, label) == 0
+}
+
+pub spec fn count_wanting(groups: [Group], shares: Shares, label: Int?) -> Int {
+  range_list(0, shares.of_fold.size).count(fold => wants_whole(groups, shares, fold, label))
+}
+
+pub spec fn count_left_out(groups: [Group], shares: Shares, fold_of: [Int], label: Int?) -> Int {
+  range_list(0, shares.of_fold.size)
+    .count(fold => is_left_out(groups, shares, fold_of, fold, label))
+}
+
+// No fold has lost its last example of a label, if it wants a whole one.
+pub spec fn keeps_examples(groups: [Group], shares: Shares, before: [Int], after: [Int]) -> Bool {
+  every fold in 0..shares.of_fold.size {
+    every label: Int {
+      if is_left_out(groups, shares, after, fold, label) {
+        is_left_out(groups, shares, before, fold, label)
+      }
+    }
+  }
+}
+
+// Each group that has only one label has reached another fold that wants a whole example of it,
+// unless they all have one.
+pub spec fn reaches_folds(dataset: Dataset, shares: Shares, fold_of: [Int]) -> Bool {
+  every label in 0..dataset.label_totals.size {
+    count_left_out(dataset.groups, shares, fold_of, label) <= max(
+      0,
+      count_wanting(dataset.groups, shares, label) - sole_holders(dataset.groups, label).size,
+    )
+  }
+}
+
+// The groups that have this label and no other, and so can only be placed for it.
+pub spec fn sole_holders(groups: [Group], label: Int) -> [Int] {
+  range_list(0, groups.size).filter(group => is_sole_holder(groups, group, label))
+}
+
+pub spec fn is_sole_holder(groups: [Group], number: Int, label: Int) -> Bool {
+  group = groups.get(number) else return false
+  group.examples.has(label) and every other, _ in group.examples { other == label }
+}
+
+// Placing a group leaves no more folds out, and one fewer if it goes to one that was.
+pub proof fn placing_lets_in(
+  groups: [Group],
+  shares: Shares,
+  before: [Int],
+  after: [Int],
+  group: Int,
+  fold: Int,
+) {
+  require 0 <= group < groups.size, before.size == groups.size, before[group] == shares.of_fold.size
+  require 0 <= fold < shares.of_fold.size, after == before.with_item_at(group, fold)
+
+  claim every label: Int {
+    count_left_out(groups, shares, after, label)
+      == count_left_out(groups, shares, before, label)
+        - Int(amount(groups, group, label) > 0 and is_left_out(groups, shares, before, fold, label))
+  } by {
+    moving_to(groups, before, after, group, fold)
+    count_differs_at(
+      range_list(0, shares.of_fold.size),
+      fold,
+      other => is_left_out(groups, shares, before, other, label),
+      other => is_left_out(groups, shares, after, other, label),
+    )
+  }
+}
+
+pub proof fn sole_holders_have_turns(groups: [Group], turns: [Turn], label: Size) {
+  require are_turns(turns, groups)
+
+  claim sole_holders(groups, label).size <= turns_for(turns, label)
+
+  own = turns.filter(turn => turn.label == label).map(turn => Int(turn.group))
+  prove every group in sole_holders(groups, label) { own.has(group) } by {
+    prove turns_of(turns, group) == 1
+    if turns.first_where(turn => turn.group == group) is some(found) { prove found.label == label }
+  }
+
+  pigeonhole(sole_holders(groups, label), group => group, own)
+}

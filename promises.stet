@@ -1,0 +1,285 @@
+// What a split promises about the balance, in terms of the caller's own records, and the lemmas
+// that carry it over from the groups. `label_sets` has each record's labels, `keys` has its group
+// key and `fold_of` has its fold. None of this runs.
+
+import ./counting { adds_up_by_group, amount, amount_at, examples_in, held, is_example, total_in }
+import ./groups { Dataset, Group }
+import ./left_out { count_left_out, count_wanting, is_sole_holder, reaches_folds, sole_holders }
+import ./shares { Shares }
+
+// With no label, these two count every record.
+spec fn total<Label: Key + Copy + Owned>(label_sets: [Set<Label>], label: Label?) -> Int {
+  range_list(0, label_sets.size).count(record => is_example(label_sets, record, label))
+}
+
+spec fn in_fold<Label: Key + Copy + Owned>(
+  label_sets: [Set<Label>],
+  fold_of: [Size],
+  fold: Int,
+  label: Label?,
+) -> Int {
+  examples_in(fold_of, label_sets, label_sets.size, fold, label)
+}
+
+// The folds that want a whole example of a label all have one, if that many groups have this label
+// and no other. With fewer such groups, only as many folds go without as there are groups too few.
+pub spec fn has_whole_examples<Label: Key + Copy + Owned, GroupKey: Key + Copy + Owned>(
+  label_sets: [Set<Label>],
+  keys: [GroupKey?],
+  shares: [Int],
+  fold_of: [Size],
+) -> Bool {
+  every label: Label { is_reached(label_sets, keys, shares, fold_of, label) }
+}
+
+spec fn is_reached<Label: Key + Copy + Owned, GroupKey: Key + Copy + Owned>(
+  label_sets: [Set<Label>],
+  keys: [GroupKey?],
+  shares: [Int],
+  fold_of: [Size],
+  label: Label,
+) -> Bool {
+  folds = range_list(0, shares.size)
+  wanting = folds.count(fold => total(label_sets, label) * shares[fold] >= shares.sum())
+  without = folds.count(fold => {
+    total(label_sets, label) * shares[fold] >= shares.sum()
+      and in_fold(label_sets, fold_of, fold, label) == 0
+  })
+
+  without <= max(0, wanting - leaders(label_sets, keys, label).size)
+}
+
+// The first example in each of the groups that have this label and no other.
+spec fn leaders<Label: Key + Copy + Owned, GroupKey: Key + Copy + Owned>(
+  label_sets: [Set<Label>],
+  keys: [GroupKey?],
+  label: Label,
+) -> [Int] {
+  range_list(0, label_sets.size).filter(record => is_leader(label_sets, keys, record, label))
+}
+
+spec fn is_leader<Label: Key + Copy + Owned, GroupKey: Key + Copy + Owned>(
+  label_sets: [Set<Label>],
+  keys: [GroupKey?],
+  record: Int,
+  label: Label,
+) -> Bool {
+  is_example(label_sets, record, label) and every other, labels in label_sets {
+    if are_together(keys, record, other) {
+      every own in labels { own == label and record <= other }
+    }
+  }
+}
+
+spec fn are_together<GroupKey: Key + Copy + Owned>(keys: [GroupKey?], a: Int, b: Int) -> Bool {
+  a == b
+    or (0 <= a < keys.size and 0 <= b < keys.size and keys[a] is not none and keys[a] == keys[b])
+}
+
+// The records are in their groups' folds, and `dataset` describes them.
+pub spec fn are_linked<Label: Key + Copy + Owned>(
+  dataset: Dataset,
+  names: [Label],
+  label_sets: [Set<Label>],
+  group_of: [Size],
+  fold_of_group: [Size],
+  fold_of: [Size],
+) -> Bool {
+  group_of.size == label_sets.size
+    and fold_of.size == label_sets.size
+    and fold_of_group.size == dataset.groups.size
+    and (every record, group in group_of {
+      group < dataset.groups.size and fold_of[record] == fold_of_group[group]
+    })
+    and dataset.describes(group_of, label_sets, names)
+}
+
+// Counting a label by its number in the groups gives the same as counting it in the records.
+proof fn counts_agree<Label: Key + Copy + Owned>(
+  dataset: Dataset,
+  names: [Label],
+  label_sets: [Set<Label>],
+  group_of: [Size],
+  fold_of_group: [Size],
+  fold_of: [Size],
+  number: Int?,
+  label: Label?,
+) {
+  require are_linked(dataset, names, label_sets, group_of, fold_of_group, fold_of)
+  require if number is some(at) {
+    0 <= at < names.size and identical(label, some(names[at]))
+  } else {
+    label is none
+  }
+
+  claim total_in(dataset.groups, number) == total(label_sets, label)
+  claim every fold: Int {
+    held<Int>(dataset.groups, fold_of_group, fold, number)
+      == in_fold(label_sets, fold_of, fold, label)
+  }
+
+  adds_up_by_group(
+    group_of,
+    label_sets,
+    label_sets.size,
+    dataset.groups.size,
+    label,
+    _ => true,
+    group => amount(dataset.groups, group, number),
+  )
+  prove every fold: Int {
+    held<Int>(dataset.groups, fold_of_group, fold, number)
+      == in_fold(label_sets, fold_of, fold, label)
+  } by {
+    adds_up_by_group(
+      group_of,
+      label_sets,
+      label_sets.size,
+      dataset.groups.size,
+      label,
+      group => 0 <= group < fold_of_group.size and fold_of_group[group] == fold,
+      group => amount_at<Int>(dataset.groups, fold_of_group, fold, group, number),
+    )
+  }
+}
+
+proof fn leaders_are_sole_holders<Label: Key + Copy + Owned, GroupKey: Key + Copy + Owned>(
+  dataset: Dataset,
+  names: [Label],
+  label_sets: [Set<Label>],
+  keys: [GroupKey?],
+  group_of: [Size],
+  number: Int,
+) {
+  require group_of.size == label_sets.size, every group in group_of { group < dataset.groups.size }
+  require dataset.describes(group_of, label_sets, names), 0 <= number < names.size
+  require every a in 0..group_of.size {
+    every b in 0..group_of.size { (group_of[a] == group_of[b]) == are_together(keys, a, b) }
+  }
+
+  claim leaders(label_sets, keys, names[number]).size <= sole_holders(dataset.groups, number).size
+
+  found = leaders(label_sets, keys, names[number])
+  prove every record in found {
+    0 <= record < group_of.size and is_leader(label_sets, keys, record, names[number])
+  }
+
+  prove every record in found { is_sole_holder(dataset.groups, group_of[record], number) } by {
+    prove every other, labels in label_sets {
+      if group_of[other] == group_of[record] {
+        every own in labels { own == names[number] }
+      }
+    }
+
+    holds_solely(dataset, names, label_sets, group_of, record, number)
+  }
+
+  prove every a in found {
+    every b in found {
+      if group_of[a] == group_of[b] { a <= b }
+    }
+  } by {
+    prove are_together(keys, a, b) and label_sets[b].has(names[number])
+  }
+
+  prove found.all_distinct(record => record)
+  one_for_each_group(dataset.groups, group_of, found, number)
+}
+
+proof fn one_for_each_group(groups: [Group], group_of: [Size], records: [Int], label: Int) {
+  require records.all_distinct(record => record)
+  require every record in records {
+    0 <= record < group_of.size and is_sole_holder(groups, group_of[record], label)
+  }
+
+  require every a in records {
+    every b in records {
+      if group_of[a] == group_of[b] { a <= b }
+    }
+  }
+
+  claim records.size <= sole_holders(groups, label).size
+
+  homes = records.map(record => Int(group_of[record]))
+  prove every j in 0..records.size {
+    every i in 0..j { homes[i] != homes[j] }
+  } by {
+    prove records[i] != records[j]
+  }
+
+  prove every home in homes { sole_holders(groups, label).has(home) } by {
+    prove range_list(0, groups.size)[home] == home
+  }
+
+  pigeonhole(homes, home => home, sole_holders(groups, label))
+}
+
+proof fn holds_solely<Label: Key + Copy + Owned>(
+  dataset: Dataset,
+  names: [Label],
+  label_sets: [Set<Label>],
+  group_of: [Size],
+  record: Int,
+  number: Int,
+) {
+  require group_of.size == label_sets.size,
+    0 <= record < group_of.size,
+    group_of[record] < dataset.groups.size
+  require dataset.describes(group_of, label_sets, names), 0 <= number < names.size
+  require is_example(label_sets, record, names[number])
+  require every other, labels in label_sets {
+    if group_of[other] == group_of[record] {
+      every own in labels { own == names[number] }
+    }
+  }
+
+  claim is_sole_holder(dataset.groups, group_of[record], number)
+
+  group = group_of[record]
+  prove examples_in(group_of, label_sets, label_sets.size, group, names[number]) > 0 by {
+    prove range_list(0, label_sets.size)[record] == record
+  }
+
+  prove amount(dataset.groups, group, number) > 0
+  prove every other, _ in dataset.groups[group].examples { other == number } by {
+    prove other < names.size and amount(dataset.groups, group, other) > 0
+    prove examples_in(group_of, label_sets, label_sets.size, group, names[other]) > 0
+    prove names[other] == names[number]
+  }
+}
+
+pub proof fn gives_whole_examples<Label: Key + Copy + Owned, GroupKey: Key + Copy + Owned>(
+  dataset: Dataset,
+  names: [Label],
+  label_sets: [Set<Label>],
+  keys: [GroupKey?],
+  group_of: [Size],
+  shares: Shares,
+  fold_of_group: [Size],
+  fold_of: [Size],
+) {
+  require are_linked(dataset, names, label_sets, group_of, fold_of_group, fold_of)
+  require every a in 0..group_of.size {
+    every b in 0..group_of.size { (group_of[a] == group_of[b]) == are_together(keys, a, b) }
+  }
+
+  require reaches_folds(dataset, shares, fold_of_group)
+
+  claim has_whole_examples(label_sets, keys, shares.of_fold, fold_of)
+
+  prove every number, name in names {
+    is_reached(label_sets, keys, shares.of_fold, fold_of, name)
+  } by {
+    counts_agree(dataset, names, label_sets, group_of, fold_of_group, fold_of, number, name)
+    leaders_are_sole_holders(dataset, names, label_sets, keys, group_of, number)
+    prove count_wanting(dataset.groups, shares, number) == range_list(0, shares.of_fold.size)
+      .count(fold => total(label_sets, name) * shares.of_fold[fold] >= shares.of_fold.sum())
+    prove count_left_out(dataset.groups, shares, fold_of_group, number)
+      == range_list(0, shares.of_fold.size).count(
+        fold => total(label_sets, name) * shares.of_fold[fold] >= shares.of_fold.sum()
+          and in_fold(label_sets, fold_of, fold, name) == 0
+      )
+  }
+
+  prove every label: Label { names.has(label) or total(label_sets, label) == 0 }
+}
