@@ -1,6 +1,7 @@
 // Sends each group, in its turn, to the fold that needs it most, and then evens out the sizes.
 
 import random { Rng }
+import ./counting { amount }
 import ./evening
 import ./groups { Dataset, Group }
 import ./left_out {
@@ -8,6 +9,9 @@ import ./left_out {
   sole_holders_have_turns,
 }
 import ./order { Turn, are_turns, can_place_for, turns_for, turns_of }
+import ./rounding {
+  are_being_rounded, are_rounded, is_simple, own_label, placing_all_rounds, placing_keeps_rounding,
+}
 import ./shares { Shares }
 import ./spread { is_complete, lack_of, some_fold_lacks }
 import ./tallies { Tallies, Tally, unplaced }
@@ -54,9 +58,12 @@ pub fn place_in_turn(
       <= max(0, count_wanting(dataset.groups, shares, label) - turns_for(turns, label))
   }
 
+  claim if is_simple(dataset) { are_rounded(dataset, shares, result.0) }
+
   var fold_of = unplaced(dataset, shares), tallies = Tallies.new(dataset, shares)
   for at, turn in turns {
     invariant tallies.are_recounts(dataset, shares, fold_of)
+    invariant if is_simple(dataset) { are_being_rounded(dataset, shares, fold_of) }
     invariant every group, fold in fold_of {
       if turns_of(turns[..at], group) == 0 {
         fold == shares.of_fold.size
@@ -78,6 +85,7 @@ pub fn place_in_turn(
     take_turn(dataset, turn, shares, edit fold_of, edit tallies, edit rng)
   }
 
+  proof placing_all_rounds(dataset, shares, fold_of)
   (fold_of, tallies)
 }
 
@@ -110,6 +118,10 @@ fn take_turn(
     count_left_out(dataset.groups, shares, fold_of, label) <= before - Int(is_last_chance)
   }
 
+  claim if is_simple(dataset) and are_being_rounded(dataset, shares, old fold_of) {
+    are_being_rounded(dataset, shares, fold_of)
+  }
+
   proof some_fold_lacks(dataset.groups, shares, fold_of, turn.group, turn.label)
   group = dataset.groups[turn.group]
   tally = if turn.label is some(label) { tallies.examples[label] } else { tallies.records }
@@ -132,6 +144,14 @@ fn take_turn(
 
   tallies.move(dataset, shares, edit fold_of, turn.group, fold)
   proof placing_lets_in(dataset.groups, shares, old fold_of, fold_of, turn.group, fold)
+  proof if is_simple(dataset) and are_being_rounded(dataset, shares, old fold_of) {
+    prove turn.label == own_label(dataset.groups, turn.group) by {
+      prove amount(dataset.groups, turn.group, own_label(dataset.groups, turn.group)) == 1
+        and amount(dataset.groups, turn.group, turn.label) > 0
+    }
+
+    placing_keeps_rounding(dataset, shares, old fold_of, fold_of, turn.group, fold)
+  }
 }
 
 // `examples` is the tally of the label that the group is placed for.
@@ -145,11 +165,8 @@ fn choose_fold(
 ) -> Size {
   proved require examples.placed.size == shares.of_fold.size
     and records.placed.size == shares.of_fold.size
-  proved require if turn.label is some(label) {
-    (group.examples.get(label) else 0) > 0
-  } else {
-    group.size > 0
-  }
+  proved require group.size > 0
+  proved require if turn.label is some(label) { (group.examples.get(label) else 0) > 0 }
 
   proved require any fold in 0..shares.of_fold.size { examples.lack(shares, fold) > 0 }
 
@@ -158,6 +175,10 @@ fn choose_fold(
     and shares.of_fold[result] > 0
   claim if 0 < turn.groups_left <= examples.count_left_out(shares) {
     examples.is_left_out(shares, result)
+  }
+
+  claim every fold in 0..shares.of_fold.size {
+    if examples.lack(shares, fold) >= shares.total { examples.lack(shares, result) >= shares.total }
   }
 
   weight = group.weight(turn.label)
@@ -176,6 +197,10 @@ fn choose_fold(
   }
 
   prove needs.count(need => need.is_left_out()) == examples.count_left_out(shares)
+  prove every fold in 0..shares.of_fold.size {
+    needs[fold].lacks_whole() == (examples.lack(shares, fold) >= shares.total)
+  }
+
   neediest(needs, turn.groups_left, edit rng)
 }
 
@@ -183,10 +208,10 @@ fn choose_fold(
 // of the shares to keep it exact, and `whole_shortfall` is how many more it wants, rounded
 // toward 0.
 type Room { held: Size, shortfall: i128, whole_shortfall: i128, fits: Bool }
-  claim if @whole_shortfall >= 1 { @shortfall > 0 }
+  claim if @whole_shortfall >= 1 { @shortfall > 0 } else { not @fits }
 
 fn Room.new(tally: Tally, shares: Shares, fold: Size, offered: Size) -> Room {
-  proved require fold < tally.placed.size and fold < shares.of_fold.size
+  proved require fold < tally.placed.size and fold < shares.of_fold.size and offered > 0
 
   claim result.held == tally.placed[fold] and result.shortfall == tally.lack(shares, fold)
   claim (result.whole_shortfall >= 1) == (result.shortfall >= shares.total)
@@ -203,6 +228,8 @@ type Need { share: Int, examples: Room, records: Room }
 fn Need.fits(self) -> Bool { @examples.fits and @records.fits }
 
 fn Need.wants_label(self) -> Bool { @examples.shortfall > 0 }
+
+spec fn Need.lacks_whole(self) -> Bool { @examples.whole_shortfall >= 1 }
 
 // Whether the fold wants at least one whole example, and has none.
 fn Need.is_left_out(self) -> Bool { @examples.held == 0 and @examples.whole_shortfall >= 1 }
@@ -235,6 +262,7 @@ fn neediest(needs: [Need], groups_left: Size, edit rng: Rng) -> Size {
 
   claim result < needs.size
   claim if needs.any(need => need.wants_label()) { needs[result].wants_label() }
+  claim if needs.any(need => need.lacks_whole()) { needs[result].lacks_whole() }
   claim if 0 < groups_left <= needs.count(need => need.is_left_out()) {
     needs[result].is_left_out()
   }
@@ -247,6 +275,12 @@ fn neediest(needs: [Need], groups_left: Size, edit rng: Rng) -> Size {
     invariant every best in tied {
       every seen in 0..fold {
         if needs[seen].wants_label() { needs[best].wants_label() }
+      }
+    }
+
+    invariant every best in tied {
+      every seen in 0..fold {
+        if needs[seen].lacks_whole() { needs[best].lacks_whole() }
       }
     }
 
