@@ -4,12 +4,14 @@
 // the errors add up. They can't be made up as they arise without spoiling labels for nothing, since
 // later labels often cancel them.
 
+import ./closeness { are_close, is_settled, is_stuck, settled_is_close, size_limit }
 import ./counting { amount, held }
 import ./groups { Dataset, Group }
 import ./left_out { keeps_examples, wants_whole }
-import ./order { Turn, are_turns }
+import ./order { Turn, are_turns, turns_of }
+import ./rounding { are_rounded, is_simple, moving_one, own_label, rounds_other_way }
 import ./shares { Shares }
-import ./spread { is_complete, moving_to }
+import ./spread { is_complete, lack_of, moving_to }
 import ./tallies { Tallies, Tally }
 import ./unevenness { passing_evens, unevenness }
 
@@ -56,32 +58,153 @@ pub fn even_out(
   claim terminates
   claim is_complete(dataset.groups, shares, result)
   claim keeps_examples(dataset.groups, shares, fold_of, result)
+  claim if is_simple(dataset) and are_rounded(dataset, shares, fold_of) {
+    are_rounded(dataset, shares, result) and are_close(dataset.groups, shares, result)
+  }
 
-  if is_even(tallies.records, shares) { return fold_of }
+  if is_even(tallies.records, shares) {
+    proof even_is_close(dataset, shares, tallies, fold_of)
+    return fold_of
+  }
 
   batches = batches_of(dataset, turns)
+  prove every group in 0..dataset.groups.size {
+    any batch in batches { batch.has(group) }
+  } by {
+    prove turns_of(turns, group) == 1
+  }
+
   usual = usual_largest(dataset)
   spec first = fold_of
   var layout = Layout { dataset, shares, heaviest: heaviest_groups(dataset), tallies, fold_of }
-  for leeway in Leeway.all {
+  for stage, leeway in Leeway.all {
     invariant keeps_examples(dataset.groups, shares, first, layout.fold_of)
-
-    var has_changed = true
-    while has_changed and not is_even(layout.tallies.records, shares) {
-      decreases layout.unevenness() + Int(has_changed)
-      invariant keeps_examples(dataset.groups, shares, first, layout.fold_of)
-
-      has_changed = false
-      for batch in batches {
-        invariant keeps_examples(dataset.groups, shares, first, layout.fold_of)
-
-        least = least_gap(leeway, max(usual, dataset.groups[batch[0]].size), shares)
-        if layout.improve(batch, least, leeway) { has_changed = true }
-      }
+    invariant if is_simple(dataset) and are_rounded(dataset, shares, first) {
+      layout.is_rounded() and if stage >= 2 { layout.is_close() }
     }
+
+    layout.use_up(batches, usual, leeway)
   }
 
   take layout.fold_of
+}
+
+// There are no groups, each record has one label, and each label's counts are its shares rounded.
+spec fn Layout.is_rounded(self) -> Bool {
+  is_simple(@dataset) and are_rounded(@dataset, @shares, @fold_of)
+}
+
+spec fn Layout.is_close(self) -> Bool { are_close(@dataset.groups, @shares, @fold_of) }
+
+spec fn Layout.is_stuck(self, group: Int) -> Bool {
+  is_stuck(@dataset.groups, @shares, @fold_of, group)
+}
+
+// Makes exchanges of one kind, until there are none left or the sizes are even.
+fn Layout.use_up(edit self, batches: [List<Size>], usual: Size, leeway: Leeway) {
+  proved require are_batches(batches, @dataset) and if is_simple(@dataset) { usual <= 1 }
+  proved require every group in 0..@dataset.groups.size {
+    any batch in batches { batch.has(group) }
+  }
+
+  claim keeps_examples(@dataset.groups, @shares, old @fold_of, @fold_of)
+  claim if (old self).is_rounded() and leeway != :one_group { @is_rounded() }
+  claim if (old self).is_rounded() and leeway == :rounding { @is_close() }
+  claim if (old self).is_rounded() and leeway == :one_group and (old self).is_close() {
+    @fold_of == old @fold_of
+  }
+
+  var has_changed = true
+  while has_changed and not is_even(@tallies.records, @shares) {
+    decreases @unevenness() + Int(has_changed)
+    invariant keeps_examples(@dataset.groups, @shares, old @fold_of, @fold_of)
+    invariant if (old self).is_rounded() and leeway != :one_group { @is_rounded() }
+    invariant if (old self).is_rounded() and leeway == :rounding and not has_changed {
+      is_settled(@dataset.groups, @shares, @fold_of)
+    }
+
+    invariant if (old self).is_rounded() and leeway == :one_group and (old self).is_close() {
+      @fold_of == old @fold_of
+    }
+
+    has_changed = @sweep(batches, usual, leeway)
+  }
+
+  proof if (old self).is_rounded() and leeway == :rounding {
+    if has_changed {
+      even_is_close(@dataset, @shares, @tallies, @fold_of)
+    } else {
+      settled_is_close(@dataset, @shares, @fold_of)
+    }
+  }
+}
+
+// Offers every group once, and returns whether any was taken.
+fn Layout.sweep(edit self, batches: [List<Size>], usual: Size, leeway: Leeway) -> Bool {
+  proved require are_batches(batches, @dataset) and if is_simple(@dataset) { usual <= 1 }
+
+  claim @unevenness() + Int(result) <= (old self).unevenness()
+  claim keeps_examples(@dataset.groups, @shares, old @fold_of, @fold_of)
+  claim result or @fold_of == old @fold_of
+  claim if (old self).is_rounded() and leeway != :one_group { @is_rounded() }
+  claim if (old self).is_rounded() and leeway == :rounding and not result {
+    every batch in batches {
+      every group in batch { @is_stuck(group) }
+    }
+  }
+
+  claim if (old self).is_rounded() and leeway == :one_group and (old self).is_close() { not result }
+
+  var has_changed = false
+  for at, batch in batches {
+    invariant @unevenness() + Int(has_changed) <= (old self).unevenness()
+    invariant keeps_examples(@dataset.groups, @shares, old @fold_of, @fold_of)
+    invariant has_changed or @fold_of == old @fold_of
+    invariant if (old self).is_rounded() and leeway != :one_group { @is_rounded() }
+    invariant if (old self).is_rounded() and leeway == :rounding and not has_changed {
+      every done in 0..at {
+        every group in batches[done] { (old self).is_stuck(group) }
+      }
+    }
+
+    invariant if (old self).is_rounded() and leeway == :one_group and (old self).is_close() {
+      not has_changed
+    }
+
+    prove if is_simple(@dataset) { amount(@dataset.groups, batch[0], none) == 1 }
+    least = least_gap(leeway, max(usual, @dataset.groups[batch[0]].size), @shares)
+    if @improve(batch, least, leeway) { has_changed = true }
+  }
+
+  has_changed
+}
+
+spec fn are_batches(batches: [List<Size>], dataset: Dataset) -> Bool {
+  every batch in batches {
+    batch.size > 0 and every group in batch { group < dataset.groups.size }
+  }
+}
+
+spec fn are_within_one(records: Tally, shares: Shares) -> Bool {
+  every a in 0..shares.of_fold.size {
+    every b in 0..shares.of_fold.size {
+      records.lack(shares, a) - records.lack(shares, b) <= shares.total
+    }
+  }
+}
+
+proof fn even_is_close(dataset: Dataset, shares: Shares, tallies: Tallies, fold_of: [Int]) {
+  require is_complete(dataset.groups, shares, fold_of),
+    tallies.are_recounts(dataset, shares, fold_of)
+  require are_within_one(tallies.records, shares)
+
+  claim if is_simple(dataset) { are_close(dataset.groups, shares, fold_of) }
+
+  prove every fold in 0..shares.of_fold.size {
+    lack_of(dataset.groups, shares, fold_of, fold, none) == tallies.records.lack(shares, fold)
+  }
+
+  if is_simple(dataset) { settled_is_close(dataset, shares, fold_of) }
 }
 
 // A batch has the groups that were placed for one label, largest first. The rarest label's comes
@@ -89,10 +212,7 @@ pub fn even_out(
 fn batches_of(dataset: Dataset, turns: [Turn]) -> List<List<Size>> {
   proved require every turn in turns { turn.group < dataset.groups.size }
 
-  claim every batch in result {
-    batch.size > 0 and every group in batch { group < dataset.groups.size }
-  }
-
+  claim are_batches(result, dataset)
   claim every turn in turns {
     any batch in result { batch.has(turn.group) }
   }
@@ -130,8 +250,11 @@ fn largest_first(dataset: Dataset, run: [Turn]) -> List<Size> {
 fn is_even(records: Tally, shares: Shares) -> Bool {
   proved require records.placed.size == shares.of_fold.size
 
-  shortfalls = List.filled_by(shares.fold_count(), fold => records.shortfall(shares, fold)).sorted()
-  shortfalls[shortfalls.size - 1] - shortfalls[0] <= shares.total
+  claim if result { are_within_one(records, shares) }
+
+  shortfalls = List.filled_by(shares.fold_count(), fold => records.shortfall(shares, fold))
+  prove every fold in 0..shares.of_fold.size { shortfalls[fold] == records.lack(shares, fold) }
+  (shortfalls.max() else never) - (shortfalls.min() else never) <= shares.total
 }
 
 // How many more records one fold must lack than another, before a label pays to bring them closer.
@@ -149,7 +272,13 @@ fn least_gap(leeway: Leeway, largest: Size, shares: Shares) -> Int {
 
 // The largest group's size, but at most three times the average. Otherwise one giant would stop a
 // long tail of small groups from being evened out.
-fn usual_largest(dataset: Dataset) -> Int {
+fn usual_largest(dataset: Dataset) -> Size {
+  claim if is_simple(dataset) { result <= 1 }
+
+  prove if is_simple(dataset) {
+    every number, group in dataset.groups { group.size == amount(dataset.groups, number, none) }
+  }
+
   largest = dataset.groups.map(group => group.size).max() else return 0
   min(largest, 3 * dataset.record_count / dataset.groups.size)
 }
@@ -171,13 +300,30 @@ fn Layout.improve(edit self, batch: [Size], least: Int, leeway: Leeway) -> Bool 
 
   claim @unevenness() + Int(result) <= (old self).unevenness()
   claim keeps_examples(@dataset.groups, @shares, old @fold_of, @fold_of)
+  claim result or @fold_of == old @fold_of
+  claim if (old self).is_rounded() and leeway != :one_group { @is_rounded() }
+  claim if (old self).is_rounded() and leeway == :rounding and least <= 2 and not result {
+    every group in batch { @is_stuck(group) }
+  }
+
+  claim if (old self).is_close() and least >= 2 * @shares.of_fold.size { not result }
 
   var smallest_in = List<Size?>.filled(@shares.fold_count(), none)
   for group in batch { smallest_in[@fold_of[group]] = group }
 
   var has_changed = false
-  for group in batch {
+  for at, group in batch {
     invariant keeps_examples(@dataset.groups, @shares, old @fold_of, @fold_of)
+    invariant has_changed or @fold_of == old @fold_of
+    invariant if (old self).is_rounded() and leeway != :one_group { @is_rounded() }
+    invariant if (old self).is_rounded()
+        and leeway == :rounding
+        and least <= 2
+        and not has_changed {
+      every done in 0..at { (old self).is_stuck(batch[done]) }
+    }
+
+    invariant if (old self).is_close() and least >= 2 * @shares.of_fold.size { not has_changed }
 
     exchange = @best_exchange(group, smallest_in, least, leeway) else continue
     @make(group, exchange)
@@ -205,6 +351,25 @@ fn Layout.best_exchange(
     @narrows_gap(group, exchange) and @leaves_examples(group, exchange)
   }
 
+  claim if result is some(exchange) and @is_rounded() and leeway != :one_group {
+    @keeps_rounded(group, exchange)
+  }
+
+  claim if result is none and @is_rounded() and leeway == :rounding and least <= 2 {
+    @is_stuck(group)
+  }
+
+  claim if @is_close() and least >= 2 * @shares.of_fold.size { result is none }
+
+  prove every fold in 0..@shares.of_fold.size {
+    @tallies.records.lack(@shares, fold) == @lack(fold, none)
+  }
+
+  prove if least <= 2 { least * @shares.total <= 2 * @shares.total }
+  prove if least >= 2 * @shares.of_fold.size {
+    least * @shares.total >= 2 * (size_limit(@shares.of_fold.size) * @shares.total)
+  }
+
   giver = @fold_of[group]
   giver_shortfall = @tallies.records.shortfall(@shares, giver)
   var best: Exchange? = none, widest: i128 = 0
@@ -212,6 +377,21 @@ fn Layout.best_exchange(
     invariant if best is some(exchange) {
       @narrows_gap(group, exchange) and @leaves_examples(group, exchange)
     }
+
+    invariant if best is some(exchange) and @is_rounded() and leeway != :one_group {
+      @keeps_rounded(group, exchange)
+    }
+
+    invariant if best is none { widest == 0 }
+    invariant if best is none and @is_rounded() and leeway == :rounding and least <= 2 {
+      every seen in 0..taker {
+        if rounds_other_way(@dataset.groups, @shares, @fold_of, group, seen) {
+          @lack(seen, none) - @lack(giver, none) < 2 * @shares.total
+        }
+      }
+    }
+
+    invariant if @is_close() and least >= 2 * @shares.of_fold.size { best is none }
 
     gap = @tallies.records.shortfall(@shares, taker) - giver_shortfall
     if share == 0 or gap <= widest or gap < i128(least) * @shares.total { continue }
@@ -236,11 +416,32 @@ fn Layout.is_allowed(self, group: Size, exchange: Exchange, gap: i128, leeway: L
   proved require if exchange.partner is some(partner) { partner < @fold_of.size }
 
   claim if result { @leaves_examples(group, exchange) }
+  claim if result and @is_rounded() and leeway != :one_group { @keeps_rounded(group, exchange) }
+  claim if @is_rounded()
+      and leeway == :rounding
+      and gap > @shares.total
+      and @keeps_rounded(group, exchange) {
+    result
+  }
 
   if exchange.partner is some(partner) and @fold_of[partner] != exchange.taker { return false }
 
   sent = @dataset.groups[group]
   returned = if exchange.partner is some(partner) { @dataset.groups[partner] } else { no_group }
+  prove if is_simple(@dataset) {
+    sent.size == 1 and every label: Int {
+      (sent.examples.get(label) else 0) == Int(label == own_label(@dataset.groups, group))
+    }
+  } by {
+    prove sent.size == amount(@dataset.groups, group, none) and every label: Int {
+      (sent.examples.get(label) else 0) == amount(@dataset.groups, group, label)
+    }
+  }
+
+  prove if is_simple(@dataset) and exchange.partner is some(partner) {
+    returned.size == amount(@dataset.groups, partner, none)
+  }
+
   0 < i128(sent.size - returned.size) * @shares.total < gap
     and @can_spare(sent, returned, @fold_of[group], exchange.taker, leeway)
     and @can_spare(returned, sent, exchange.taker, @fold_of[group], leeway)
@@ -268,7 +469,22 @@ fn Layout.can_spare(
     }
   }
 
+  claim if @is_rounded() and leeway != :one_group and result and returned.examples.is_empty() {
+    every label, _ in sent.examples { @goes_to_shorter(label, giver, taker) }
+  }
+
+  claim if leeway == :rounding
+      and (every label, count in sent.examples {
+        count == 1 and @goes_to_shorter(label, giver, taker)
+      }) {
+    result
+  }
+
   for label, count in sent.examples {
+    invariant if @is_rounded() and leeway != :one_group and returned.examples.is_empty() {
+      every done, _ in sent.examples { _rest.has(done) or @goes_to_shorter(done, giver, taker) }
+    }
+
     invariant every done: Int {
       _rest.has(done)
         or @can_lose(
@@ -298,6 +514,11 @@ fn Layout.can_pass(
   proved require label < @dataset.label_totals.size
 
   claim if result { @can_lose(giver, label, lost) }
+  claim if result and @is_rounded() and leeway != :one_group and lost > 0 {
+    @goes_to_shorter(label, giver, taker)
+  }
+
+  claim if leeway == :rounding and lost == 1 and @goes_to_shorter(label, giver, taker) { result }
 
   // A fold that wants a whole example keeps one, whatever that does to the sizes.
   tally = @tallies.examples[label]
@@ -306,11 +527,26 @@ fn Layout.can_pass(
 
   surplus = -tally.shortfall(@shares, giver)
   shortfall = tally.shortfall(@shares, taker)
+  prove surplus == -@lack(giver, label) and shortfall == @lack(taker, label)
   match leeway {
     :nothing => surplus + shortfall >= i128(lost) * @shares.total
     :rounding => surplus > 0 and shortfall > 0
     :one_group => min(surplus, shortfall) >= i128(lost - @heaviest[label]) * @shares.total
   }
+}
+
+spec fn Layout.lack(self, fold: Int, label: Int?) -> Int {
+  lack_of(@dataset.groups, @shares, @fold_of, fold, label)
+}
+
+// Whether `giver` has too much of the label, and `taker` too little.
+spec fn Layout.goes_to_shorter(self, label: Int, giver: Int, taker: Int) -> Bool {
+  @lack(giver, label) < 0 and @lack(taker, label) > 0
+}
+
+spec fn Layout.keeps_rounded(self, group: Int, exchange: Exchange) -> Bool {
+  exchange.partner is none
+    and rounds_other_way(@dataset.groups, @shares, @fold_of, group, exchange.taker)
 }
 
 // Whether the fold would still have an example if it lost this many, or doesn't want a whole one.
@@ -354,6 +590,7 @@ fn Layout.make(edit self, group: Size, exchange: Exchange) {
 
   claim @unevenness() < (old self).unevenness()
   claim keeps_examples(@dataset.groups, @shares, old @fold_of, @fold_of)
+  claim if (old self).is_rounded() and (old self).keeps_rounded(group, exchange) { @is_rounded() }
 
   giver = @fold_of[group]
   spec before = @tallies.records
@@ -376,6 +613,10 @@ fn Layout.make(edit self, group: Size, exchange: Exchange) {
         held(@dataset.groups, @fold_of, fold, label) > 0
       }
     }
+  }
+
+  proof if exchange.partner is none {
+    moving_one(@dataset, @shares, old @fold_of, @fold_of, group, exchange.taker)
   }
 
   proof passing_evens(before, @tallies.records, @shares, giver, exchange.taker)

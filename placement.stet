@@ -1,6 +1,7 @@
 // Sends each group, in its turn, to the fold that needs it most, and then evens out the sizes.
 
 import random { Rng }
+import ./closeness { are_close }
 import ./counting { amount }
 import ./evening
 import ./groups { Dataset, Group }
@@ -20,6 +21,9 @@ import ./tallies { Tallies, Tally, unplaced }
 pub fn place(dataset: Dataset, shares: Shares, edit rng: Rng) -> List<Size> {
   claim is_complete(dataset.groups, shares, result)
   claim reaches_folds(dataset, shares, result)
+  claim if is_simple(dataset) {
+    are_rounded(dataset, shares, result) and are_close(dataset.groups, shares, result)
+  }
 
   turns = order.turns(dataset, edit rng)
   (first, tallies) = place_in_turn(dataset, turns, shares, edit rng)

@@ -2,10 +2,13 @@
 // that carry it over from the groups. `label_sets` has each record's labels, `keys` has its group
 // key and `fold_of` has its fold. None of this runs.
 
+import ./closeness { are_close, size_limit }
 import ./counting { adds_up_by_group, amount, amount_at, examples_in, held, is_example, total_in }
 import ./groups { Dataset, Group }
 import ./left_out { count_left_out, count_wanting, is_sole_holder, reaches_folds, sole_holders }
+import ./rounding { are_rounded, is_simple, own_label }
 import ./shares { Shares }
+import ./spread { lack_of }
 
 // With no label, these two count every record.
 spec fn total<Label: Key + Copy + Owned>(label_sets: [Set<Label>], label: Label?) -> Int {
@@ -19,6 +22,53 @@ spec fn in_fold<Label: Key + Copy + Owned>(
   label: Label?,
 ) -> Int {
   examples_in(fold_of, label_sets, label_sets.size, fold, label)
+}
+
+// With no groups and one label on each record, each label's count in each fold is its share rounded
+// up or down. With two folds, so is each fold's size. With more, each size is off by fewer records
+// than there are folds.
+pub spec fn keeps_bounds<Label: Key + Copy + Owned, GroupKey: Key + Copy + Owned>(
+  label_sets: [Set<Label>],
+  keys: [GroupKey?],
+  shares: [Int],
+  fold_of: [Size],
+) -> Bool {
+  if not are_lone(label_sets, keys) { return true }
+
+  every fold in 0..shares.size {
+    is_within(
+      if shares.size == 2 { 1 } else { shares.size },
+      label_sets,
+      shares,
+      fold_of,
+      fold,
+      none,
+    ) and every label: Label { is_within(1, label_sets, shares, fold_of, fold, label) }
+  }
+}
+
+spec fn are_lone<Label: Key + Copy + Owned, GroupKey: Key + Copy + Owned>(
+  label_sets: [Set<Label>],
+  keys: [GroupKey?],
+) -> Bool {
+  (every labels in label_sets { labels.size == 1 }) and every a in 0..label_sets.size {
+    every b in 0..label_sets.size { are_together(keys, a, b) == (a == b) }
+  }
+}
+
+// Whether the fold is fewer than `limit` away from its share.
+spec fn is_within<Label: Key + Copy + Owned>(
+  limit: Int,
+  label_sets: [Set<Label>],
+  shares: [Int],
+  fold_of: [Size],
+  fold: Int,
+  label: Label?,
+) -> Bool {
+  (
+    total(label_sets, label) * (shares.get(fold) else 0)
+      - in_fold(label_sets, fold_of, fold, label) * shares.sum()
+  ).abs() < limit * shares.sum()
 }
 
 // The folds that want a whole example of a label all have one, if that many groups have this label
@@ -282,4 +332,153 @@ pub proof fn gives_whole_examples<Label: Key + Copy + Owned, GroupKey: Key + Cop
   }
 
   prove every label: Label { names.has(label) or total(label_sets, label) == 0 }
+}
+
+proof fn lone_record<Label: Key + Copy + Owned>(
+  dataset: Dataset,
+  names: [Label],
+  label_sets: [Set<Label>],
+  group_of: [Size],
+  record: Int,
+) {
+  spec group = group_of[record]
+  spec own = own_label(dataset.groups, group)
+
+  require group_of.size == label_sets.size, 0 <= record < group_of.size, group < dataset.groups.size
+  require dataset.describes(group_of, label_sets, names), label_sets[record].size == 1
+  require every other in 0..group_of.size { (group_of[other] == group) == (other == record) }
+
+  claim amount(dataset.groups, group, none) == 1 and 0 <= own < names.size
+  claim every number: Int { amount(dataset.groups, group, number) == Int(number == own) }
+
+  prove every label: Label? {
+    examples_in(group_of, label_sets, label_sets.size, group, label)
+      == Int(is_example(label_sets, record, label))
+  } by {
+    count_differs_at(
+      range_list(0, label_sets.size),
+      record,
+      other => group_of.get(other) is some(home)
+        and home == group
+        and is_example(label_sets, other, label),
+      _ => false,
+    )
+  }
+
+  prove every number, name in names {
+    amount(dataset.groups, group, number) == Int(label_sets[record].has(name))
+  }
+
+  only = label_sets[record].keys()[0]
+  prove names.has(only) and every label in label_sets[record] { label == only }
+  if names.find(only) is some(found) {
+    prove every number in 0..names.size {
+      amount(dataset.groups, group, number) == Int(number == found)
+    }
+
+    prove every number: Int {
+      amount(dataset.groups, group, number) == Int(number == found)
+    }
+
+    prove amount(dataset.groups, group, found) > 0
+    prove amount(dataset.groups, group, own) > 0
+  }
+}
+
+pub proof fn gives_bounds<Label: Key + Copy + Owned, GroupKey: Key + Copy + Owned>(
+  dataset: Dataset,
+  names: [Label],
+  label_sets: [Set<Label>],
+  keys: [GroupKey?],
+  group_of: [Size],
+  shares: Shares,
+  fold_of_group: [Size],
+  fold_of: [Size],
+) {
+  require are_linked(dataset, names, label_sets, group_of, fold_of_group, fold_of)
+  require every a in 0..group_of.size {
+    every b in 0..group_of.size { (group_of[a] == group_of[b]) == are_together(keys, a, b) }
+  }
+
+  require if is_simple(dataset) {
+    are_rounded(dataset, shares, fold_of_group) and are_close(dataset.groups, shares, fold_of_group)
+  }
+
+  claim keeps_bounds(label_sets, keys, shares.of_fold, fold_of)
+
+  if not are_lone(label_sets, keys) { return }
+
+  prove is_simple(dataset) by { lone_records(dataset, names, label_sets, group_of) }
+  counts_agree(dataset, names, label_sets, group_of, fold_of_group, fold_of, none, none)
+  prove every number, name in names {
+    every fold in 0..shares.of_fold.size {
+      is_within(1, label_sets, shares.of_fold, fold_of, fold, name)
+    }
+  } by {
+    counts_agree(dataset, names, label_sets, group_of, fold_of_group, fold_of, number, name)
+    prove lack_of(dataset.groups, shares, fold_of_group, fold, number).abs() < shares.total
+  }
+
+  prove every label: Label {
+    every fold in 0..shares.of_fold.size {
+      is_within(1, label_sets, shares.of_fold, fold_of, fold, label)
+    }
+  } by {
+    if names.find(label) is some(number) {
+      prove identical(names[number], label)
+    } else {
+      unused_label(label_sets, fold_of, fold, label)
+    }
+  }
+
+  prove every fold in 0..shares.of_fold.size {
+    is_within(size_limit(shares.of_fold.size), label_sets, shares.of_fold, fold_of, fold, none)
+  } by {
+    prove lack_of(dataset.groups, shares, fold_of_group, fold, none).abs()
+      < size_limit(shares.of_fold.size) * shares.total
+  }
+}
+
+proof fn lone_records<Label: Key + Copy + Owned>(
+  dataset: Dataset,
+  names: [Label],
+  label_sets: [Set<Label>],
+  group_of: [Size],
+) {
+  require group_of.size == label_sets.size, dataset.describes(group_of, label_sets, names)
+  require every labels in label_sets { labels.size == 1 }
+  require every a in 0..group_of.size {
+    every b in 0..group_of.size { (group_of[a] == group_of[b]) == (a == b) }
+  }
+
+  claim is_simple(dataset)
+
+  prove every group in 0..dataset.groups.size {
+    any record in 0..group_of.size { group_of[record] == group }
+  } by {
+    prove amount(dataset.groups, group, none) > 0
+    prove examples_in(group_of, label_sets, label_sets.size, group, none) > 0
+  }
+
+  prove every record, group in group_of {
+    if group < dataset.groups.size {
+      own = own_label(dataset.groups, group)
+      amount(dataset.groups, group, none) == 1
+        and 0 <= own < names.size
+        and every number: Int { amount(dataset.groups, group, number) == Int(number == own) }
+    }
+  } by {
+    lone_record(dataset, names, label_sets, group_of, record)
+  }
+}
+
+proof fn unused_label<Label: Key + Copy + Owned>(
+  label_sets: [Set<Label>],
+  fold_of: [Size],
+  fold: Int,
+  label: Label,
+) {
+  require every labels in label_sets { not labels.has(label) }
+
+  claim total(label_sets, label) == 0 and in_fold(label_sets, fold_of, fold, label) == 0
 }

@@ -70,6 +70,15 @@ pub fn split<Record, Label: Key + Copy + Owned>(
   }
 
   claim if succeeds {
+    promises.keeps_bounds(
+      records.map(record => Set.of(labels_of(record))),
+      records.map(_ => no_key),
+      shares,
+      result.fold_of,
+    )
+  }
+
+  claim if succeeds {
     promises.has_whole_examples(
       records.map(record => Set.of(labels_of(record))),
       records.map(_ => no_key),
@@ -142,6 +151,15 @@ pub fn split_grouped<Record, Label: Key + Copy + Owned, Group: Key + Copy + Owne
   }
 
   claim if succeeds {
+    promises.keeps_bounds(
+      records.map(record => Set.of(labels_of(record))),
+      records.map(group_of),
+      shares,
+      result.fold_of,
+    )
+  }
+
+  claim if succeeds {
     promises.has_whole_examples(
       records.map(record => Set.of(labels_of(record))),
       records.map(group_of),
@@ -188,9 +206,13 @@ pub fn split_grouped<Record, Label: Key + Copy + Owned, Group: Key + Copy + Owne
   fold_of = folds_of_records(grouping, fold_of_group)
   prove every names: List<Label> {
     if dataset.describes(grouping.group_of, label_sets, names) {
-      promises.has_whole_examples(label_sets, keys, shares, fold_of)
+      promises.keeps_bounds(label_sets, keys, shares, fold_of)
+        and promises.has_whole_examples(label_sets, keys, shares, fold_of)
     }
   } by {
+    promises.gives_bounds(
+      dataset, names, label_sets, keys, grouping.group_of, proportions, fold_of_group, fold_of,
+    )
     promises.gives_whole_examples(
       dataset, names, label_sets, keys, grouping.group_of, proportions, fold_of_group, fold_of,
     )
