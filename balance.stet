@@ -229,7 +229,7 @@ spec fn exact_gap<Label: Key + Copy + Owned>(
 }
 
 // `folds` has the positions of each fold's records, and `label_sets` has each record's labels.
-pub fn recount<Label: Key + Copy + Owned>(
+internal fn recount<Label: Key + Copy + Owned>(
   folds: [List<Size>],
   label_sets: [Set<Label>],
   shares: Shares,

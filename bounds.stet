@@ -1,7 +1,7 @@
 // `must not panic` can only rely on claims in code that isn't generic. So where generic code needs
 // one to show that a count or an index is in range, it calls these, and proves what they require.
 
-pub fn count_one(edit count: Size) {
+internal fn count_one(edit count: Size) {
   proved require count < 1 << 48
 
   claim count == old count + 1
@@ -9,7 +9,7 @@ pub fn count_one(edit count: Size) {
   count += 1
 }
 
-pub fn in_range(index: Size, size: Size) -> Size {
+internal fn in_range(index: Size, size: Size) -> Size {
   proved require index < size
 
   claim result == index and result < size

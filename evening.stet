@@ -44,7 +44,7 @@ spec fn Layout.unevenness(self) -> Int { unevenness(@tallies.records, @shares) }
 
 // `fold_of` has the fold of each group, and `tallies` has counted them. Returns the groups' new
 // folds.
-pub fn even_out(
+internal fn even_out(
   dataset: Dataset,
   turns: [Turn],
   shares: Shares,

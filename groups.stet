@@ -60,7 +60,7 @@ pub data Group { size: Size, examples: Map<Size, Size> }
 
 // A group weighs as much as its examples of the label that's being placed, or if there's no such
 // label, as much as its records.
-pub fn Group.weight(self, label: Size?) -> Size {
+internal fn Group.weight(self, label: Size?) -> Size {
   proved require if label is some(number) { @examples.has(number) }
 
   if label is some(number) { @examples[number] } else { @size }

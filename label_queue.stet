@@ -61,7 +61,7 @@ pub fn LabelQueue.pop_rarest(edit self) -> Size? {
   none
 }
 
-pub fn LabelQueue.note_placed(edit self, group: Group) {
+internal fn LabelQueue.note_placed(edit self, group: Group) {
   proved require every label, count in group.examples {
     label < @ranks.size and if @has(label) { count <= @ranks[label].unplaced }
   }

@@ -44,7 +44,7 @@ pub fn place(dataset: Dataset, shares: Shares, edit rng: Rng) -> List<Size> {
 }
 
 // Returns the fold that each group is first sent to, and what that gives each fold.
-pub fn place_in_turn(
+internal fn place_in_turn(
   dataset: Dataset,
   turns: [Turn],
   shares: Shares,

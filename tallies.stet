@@ -13,7 +13,7 @@ fn Tally.new(total: Size, shares: Shares) -> Tally {
 }
 
 // How many more the fold wants, multiplied by the total of the shares.
-pub fn Tally.shortfall(self, shares: Shares, fold: Size) -> i128 {
+internal fn Tally.shortfall(self, shares: Shares, fold: Size) -> i128 {
   proved require fold < @placed.size and fold < shares.of_fold.size
 
   shares.shortfall(fold, @total, @placed[fold])
@@ -70,7 +70,7 @@ pub fn unplaced(dataset: Dataset, shares: Shares) -> List<Size> {
 }
 
 // Sends a group to `fold`, whether or not it had one.
-pub fn Tallies.move(
+internal fn Tallies.move(
   edit self,
   dataset: Dataset,
   shares: Shares,

@@ -1,0 +1,35 @@
+#!/bin/sh
+# Adds the package to a new program, and releases that with labels and groups of its own types.
+set -eu
+
+package=$(pwd)
+program=$(mktemp -d)
+trap 'rm -rf "$program"' EXIT
+cd "$program"
+
+stet new . tool empty > /dev/null 2>&1
+rm -rf src/*.tests test
+stet add "$package" lab/stratify > added.txt 2>&1 || { cat added.txt; exit 1; }
+if grep panic added.txt; then exit 1; fi
+
+cat > src/main.stet <<'END'
+import random
+import lab/stratify
+
+type Finding = nodule | other(Text)
+data Scan { patient: (u8, Int), findings: List<Finding> }
+
+fn main() {
+  scans = List.filled_by(12, scan => Scan { patient: (1, scan / 2), findings: [:nodule] })
+  var rng = random.new(2027)
+  split = stratify.split_grouped(scans, it => it.findings, it => it.patient, [2, 1], edit rng)
+  Console.print("{split.folds.map(members => members.size)}")
+}
+END
+
+stet release > released.txt 2>&1 || { cat released.txt; exit 1; }
+test "$(out/main)" = "[8, 4]"
+
+# A `proved require` on a function that's `pub`, and not `internal`, would have every importer's
+# release prove most of the package again, which takes minutes.
+if grep '^Proved' released.txt; then exit 1; fi
