@@ -4,16 +4,18 @@
 // the errors add up. They can't be made up as they arise without spoiling labels for nothing, since
 // later labels often cancel them.
 
-import ./closeness { are_close, is_settled, is_stuck, settled_is_close, size_limit }
-import ./counting { amount, held }
+part specs/evening
+
+import ./specs/closeness { are_close, is_settled, is_stuck, settled_is_close, size_limit }
+import ./specs/counting { amount, held }
 import ./groups { Dataset, Group }
-import ./left_out { keeps_examples, wants_whole }
+import ./specs/left_out { is_left_out, keeps_examples, wants_whole }
 import ./order { Turn, are_turns, turns_of }
-import ./rounding { are_rounded, is_simple, moving_one, own_label, rounds_other_way }
+import ./specs/rounding { are_rounded, is_simple, moving_one, own_label, rounds_other_way }
 import ./shares { Shares }
-import ./spread { is_complete, lack_of, moving_to }
+import ./specs/spread { is_complete, lack_of, moving_to }
 import ./tallies { Tallies, Tally }
-import ./unevenness { passing_evens, unevenness }
+import ./specs/unevenness { passing_evens, unevenness }
 
 // What an exchange may cost each label. The cheaper kinds are used up first.
 type Leeway =
@@ -38,9 +40,6 @@ type Layout {
   claim is_complete(@dataset.groups, @shares, @fold_of)
   claim @tallies.are_recounts(@dataset, @shares, @fold_of)
   claim @heaviest.size == @dataset.label_totals.size
-
-// It's lowered by every exchange, which is why they come to an end.
-spec fn Layout.unevenness(self) -> Int { unevenness(@tallies.records, @shares) }
 
 // `fold_of` has the fold of each group, and `tallies` has counted them. Returns the groups' new
 // folds.
@@ -87,17 +86,6 @@ internal fn even_out(
   }
 
   take layout.fold_of
-}
-
-// There are no groups, each record has one label, and each label's counts are its shares rounded.
-spec fn Layout.is_rounded(self) -> Bool {
-  is_simple(@dataset) and are_rounded(@dataset, @shares, @fold_of)
-}
-
-spec fn Layout.is_close(self) -> Bool { are_close(@dataset.groups, @shares, @fold_of) }
-
-spec fn Layout.is_stuck(self, group: Int) -> Bool {
-  is_stuck(@dataset.groups, @shares, @fold_of, group)
 }
 
 // Makes exchanges of one kind, until there are none left or the sizes are even.
@@ -179,34 +167,6 @@ fn Layout.sweep(edit self, batches: [List<Size>], usual: Size, leeway: Leeway) -
   has_changed
 }
 
-spec fn are_batches(batches: [List<Size>], dataset: Dataset) -> Bool {
-  every batch in batches {
-    batch.size > 0 and every group in batch { group < dataset.groups.size }
-  }
-}
-
-spec fn are_within_one(records: Tally, shares: Shares) -> Bool {
-  every a in 0..shares.of_fold.size {
-    every b in 0..shares.of_fold.size {
-      records.lack(shares, a) - records.lack(shares, b) <= shares.total
-    }
-  }
-}
-
-proof fn even_is_close(dataset: Dataset, shares: Shares, tallies: Tallies, fold_of: [Int]) {
-  require is_complete(dataset.groups, shares, fold_of),
-    tallies.are_recounts(dataset, shares, fold_of)
-  require are_within_one(tallies.records, shares)
-
-  claim if is_simple(dataset) { are_close(dataset.groups, shares, fold_of) }
-
-  prove every fold in 0..shares.of_fold.size {
-    lack_of(dataset.groups, shares, fold_of, fold, none) == tallies.records.lack(shares, fold)
-  }
-
-  if is_simple(dataset) { settled_is_close(dataset, shares, fold_of) }
-}
-
 // A batch has the groups that were placed for one label, largest first. The rarest label's comes
 // last, so that it's only disturbed if the others aren't enough.
 fn batches_of(dataset: Dataset, turns: [Turn]) -> List<List<Size>> {
@@ -219,20 +179,17 @@ fn batches_of(dataset: Dataset, turns: [Turn]) -> List<List<Size>> {
 
   runs = turns.chunks_by(turn => turn.label).reversed()
   proof runs_cover(turns)
-  runs.map(run => largest_first(dataset, run))
-}
+  batches = runs.map(run => largest_first(dataset, run))
 
-proof fn runs_cover(turns: [Turn]) {
-  decreases turns.size
-  claim every turn in turns {
-    any run in turns.chunks_by(it => it.label) { run.has(turn) }
+  // The search seldom finds the batch by itself.
+  prove every turn in turns {
+    any batch in batches { batch.has(turn.group) }
+  } by {
+    prove any run in runs { run.has(turn) }
+    if runs.find_where(run => run.has(turn)) is some(at) { prove batches[at].has(turn.group) }
   }
 
-  claim every run in turns.chunks_by(it => it.label) {
-    every turn in run { turns.has(turn) }
-  }
-
-  if turns.size > 0 { runs_cover(turns[turns.chunks_by(it => it.label)[0].size..]) }
+  batches
 }
 
 fn largest_first(dataset: Dataset, run: [Turn]) -> List<Size> {
@@ -535,56 +492,6 @@ fn Layout.can_pass(
   }
 }
 
-spec fn Layout.lack(self, fold: Int, label: Int?) -> Int {
-  lack_of(@dataset.groups, @shares, @fold_of, fold, label)
-}
-
-// Whether `giver` has too much of the label, and `taker` too little.
-spec fn Layout.goes_to_shorter(self, label: Int, giver: Int, taker: Int) -> Bool {
-  @lack(giver, label) < 0 and @lack(taker, label) > 0
-}
-
-spec fn Layout.keeps_rounded(self, group: Int, exchange: Exchange) -> Bool {
-  exchange.partner is none
-    and rounds_other_way(@dataset.groups, @shares, @fold_of, group, exchange.taker)
-}
-
-// Whether the fold would still have an example if it lost this many, or doesn't want a whole one.
-spec fn Layout.can_lose(self, fold: Int, label: Int, lost: Int) -> Bool {
-  lost <= 0
-    or lost != held(@dataset.groups, @fold_of, fold, label)
-    or not wants_whole(@dataset.groups, @shares, fold, label)
-}
-
-// How many more examples of the label the exchange sends than it returns.
-spec fn Layout.passed(self, group: Int, exchange: Exchange, label: Int?) -> Int {
-  returned = if exchange.partner is some(partner) {
-    amount(@dataset.groups, partner, label)
-  } else {
-    0
-  }
-
-  amount(@dataset.groups, group, label) - returned
-}
-
-spec fn Layout.leaves_examples(self, group: Int, exchange: Exchange) -> Bool {
-  giver = @fold_of.get(group) else return false
-  every label: Int {
-    @can_lose(giver, label, @passed(group, exchange, label))
-      and @can_lose(exchange.taker, label, -@passed(group, exchange, label))
-  }
-}
-
-spec fn Layout.narrows_gap(self, group: Int, exchange: Exchange) -> Bool {
-  giver = @fold_of.get(group) else return false
-  if (@shares.of_fold.get(exchange.taker) else 0) == 0 { return false }
-  if exchange.partner is some(partner) and @fold_of.get(partner) != exchange.taker { return false }
-
-  returned = if exchange.partner is some(partner) { @dataset.groups[partner].size } else { 0 }
-  gap = @tallies.records.lack(@shares, exchange.taker) - @tallies.records.lack(@shares, giver)
-  0 < (@dataset.groups[group].size - returned) * @shares.total < gap
-}
-
 fn Layout.make(edit self, group: Size, exchange: Exchange) {
   proved require @narrows_gap(group, exchange) and @leaves_examples(group, exchange)
 
@@ -596,25 +503,7 @@ fn Layout.make(edit self, group: Size, exchange: Exchange) {
   spec before = @tallies.records
   if exchange.partner is some(partner) { @move(partner, giver) }
   @move(group, exchange.taker)
-  prove every fold in 0..@shares.of_fold.size {
-    every label: Int {
-      passed = (old self).passed(group, exchange, label)
-      held(@dataset.groups, @fold_of, fold, label)
-        == held(@dataset.groups, old @fold_of, fold, label)
-          + (if fold == exchange.taker { passed } else { 0 })
-          - (if fold == giver { passed } else { 0 })
-    }
-  }
-
-  prove every fold in 0..@shares.of_fold.size {
-    every label: Int {
-      if wants_whole(@dataset.groups, @shares, fold, label)
-          and held(@dataset.groups, old @fold_of, fold, label) > 0 {
-        held(@dataset.groups, @fold_of, fold, label) > 0
-      }
-    }
-  }
-
+  proof exchanging_keeps_examples(old self, @fold_of, group, exchange)
   proof if exchange.partner is none {
     moving_one(@dataset, @shares, old @fold_of, @fold_of, group, exchange.taker)
   }
@@ -627,16 +516,6 @@ fn Layout.move(edit self, group: Size, fold: Size) {
   proved require fold < @shares.of_fold.size and @shares.of_fold[fold] > 0
 
   claim @fold_of == (old @fold_of).with_item_at(group, fold)
-  claim every other in 0..@shares.of_fold.size {
-    every label: Int {
-      passed = amount(@dataset.groups, group, label)
-      held(@dataset.groups, @fold_of, other, label)
-        == held(@dataset.groups, old @fold_of, other, label)
-          + (if other == fold { passed } else { 0 })
-          - (if other == (old @fold_of)[group] { passed } else { 0 })
-    }
-  }
-
   claim every other in 0..@shares.of_fold.size {
     passed = @dataset.groups[group].size * @shares.total
     @tallies.records.lack(@shares, other)

@@ -2,7 +2,7 @@
 // group of one. Groups and labels are numbered from 0, in the order that they first appear.
 
 import ./bounds { count_one, in_range }
-import ./counting { adds_up_by_group, amount, examples_in, is_example, total_in }
+import ./specs/counting { adds_up_by_group, amount, examples_in, is_example, total_in }
 
 pub type Grouping { pub readonly group_of: List<Size>, pub readonly group_count: Size }
   claim every group in @group_of { group < @group_count }

@@ -1,7 +1,7 @@
 // Decides the order in which the groups are placed. That doesn't depend on where any of them goes.
 
 import random { Rng }
-import ./counting { amount, held, moving }
+import ./specs/counting { amount, held, moving }
 import ./groups { Dataset, Group }
 import ./label_queue { LabelQueue }
 

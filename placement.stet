@@ -1,20 +1,20 @@
 // Sends each group, in its turn, to the fold that needs it most, and then evens out the sizes.
 
 import random { Rng }
-import ./closeness { are_close }
-import ./counting { amount }
+import ./specs/closeness { are_close }
+import ./specs/counting { amount }
 import ./evening
 import ./groups { Dataset, Group }
-import ./left_out {
+import ./specs/left_out {
   count_left_out, count_wanting, is_left_out, placing_lets_in, reaches_folds, sole_holders,
   sole_holders_have_turns,
 }
 import ./order { Turn, are_turns, can_place_for, turns_for, turns_of }
-import ./rounding {
+import ./specs/rounding {
   are_being_rounded, are_rounded, is_simple, own_label, placing_all_rounds, placing_keeps_rounding,
 }
 import ./shares { Shares }
-import ./spread { is_complete, lack_of, some_fold_lacks }
+import ./specs/spread { is_complete, lack_of, some_fold_lacks }
 import ./tallies { Tallies, Tally, unplaced }
 
 // Returns the fold of each group.

@@ -13,7 +13,7 @@ import random { Rng }
 import ./balance
 import ./groups { Dataset, Grouping }
 import ./placement
-import ./promises
+import ./specs/promises
 import ./shares { Shares, are_usable }
 
 pub type BadShares = shares.BadShares

@@ -1,9 +1,9 @@
 // Running counts of what each fold has been given.
 
-import ./counting { amount, held, total_in }
+import ./specs/counting { amount, held, total_in }
 import ./groups { Dataset, Group }
 import ./shares { Shares }
-import ./spread { moving_to }
+import ./specs/spread { moving_to }
 
 // How many there are of something, and how many of them each fold has been given so far.
 pub type Tally { pub readonly total: Size, pub readonly placed: List<Size> }

@@ -4,10 +4,10 @@
 
 import ./closeness { are_close, size_limit }
 import ./counting { adds_up_by_group, amount, amount_at, examples_in, held, is_example, total_in }
-import ./groups { Dataset, Group }
+import ../groups { Dataset, Group }
 import ./left_out { count_left_out, count_wanting, is_sole_holder, reaches_folds, sole_holders }
 import ./rounding { are_rounded, is_simple, own_label }
-import ./shares { Shares }
+import ../shares { Shares }
 import ./spread { lack_of }
 
 // With no label, these two count every record.

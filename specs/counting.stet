@@ -1,6 +1,6 @@
 // Words for the claims about how many records and examples some groups have. None of this runs.
 
-import ./groups { Group }
+import ../groups { Group }
 
 // Like `Group.weight`, but it's 0 for a label that the group lacks. Here and in every claim that
 // takes a label that's optional, none stands for all the records.

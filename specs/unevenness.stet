@@ -1,7 +1,7 @@
 // A measure of how far the folds are from their shares, for the proof that evening them out ends.
 
-import ./shares { Shares }
-import ./tallies { Tally }
+import ../shares { Shares }
+import ../tallies { Tally }
 
 // The sum of the squares of the folds' shortfalls.
 pub spec fn unevenness(tally: Tally, shares: Shares) -> Int {

@@ -7,9 +7,9 @@
 // none of them is large.
 
 import ./counting { amount, amount_at, held, total_in }
-import ./groups { Dataset, Group }
+import ../groups { Dataset, Group }
 import ./rounding { is_simple, lacks_cancel, own_label, rounds_other_way, some_is_negative }
-import ./shares { Shares }
+import ../shares { Shares }
 import ./spread { is_complete, lack_of }
 
 // With two folds, each size is its share rounded up or down. With more, each is off by fewer

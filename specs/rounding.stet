@@ -2,8 +2,8 @@
 // this runs.
 
 import ./counting { amount, amount_at, held, total_in }
-import ./groups { Dataset, Group }
-import ./shares { Shares }
+import ../groups { Dataset, Group }
+import ../shares { Shares }
 import ./spread { is_complete, lack_of, lacks_add_up, moving_to }
 
 // Each group is one record, with one label.

@@ -1,9 +1,9 @@
 // Words and lemmas for the rule that a fold which wants a whole example gets one. None of it runs.
 
 import ./counting { amount, held, total_in }
-import ./groups { Dataset, Group }
-import ./order { Turn, are_turns, turns_for, turns_of }
-import ./shares { Shares }
+import ../groups { Dataset, Group }
+import ../order { Turn, are_turns, turns_for, turns_of }
+import ../shares { Shares }
 import ./spread { moving_to }
 
 pub spec fn wants_whole(groups: [Group], shares: Shares, fold: Int, label: Int?) -> Bool {

@@ -2,8 +2,8 @@
 // afresh from `fold_of`, which has each group's fold, and not from the tallies. None of it runs.
 
 import ./counting { amount, amount_at, held, moving, total_in }
-import ./groups { Group }
-import ./shares { Shares }
+import ../groups { Group }
+import ../shares { Shares }
 
 // How much more of a label the fold wants, multiplied by the total of the shares.
 pub spec fn lack_of(
