@@ -77,7 +77,6 @@ internal fn even_out(
   spec first = fold_of
   var layout = Layout { dataset, shares, heaviest: heaviest_groups(dataset), tallies, fold_of }
   for stage, leeway in Leeway.all {
-    invariant keeps_examples(dataset.groups, shares, first, layout.fold_of)
     invariant if is_simple(dataset) and are_rounded(dataset, shares, first) {
       layout.is_rounded() and if stage >= 2 { layout.is_close() }
     }
@@ -105,14 +104,9 @@ fn Layout.use_up(edit self, batches: [List<Size>], usual: Size, leeway: Leeway) 
   var has_changed = true
   while has_changed and not is_even(@tallies.records, @shares) {
     decreases @unevenness() + Int(has_changed)
-    invariant keeps_examples(@dataset.groups, @shares, old @fold_of, @fold_of)
     invariant if (old self).is_rounded() and leeway != :one_group { @is_rounded() }
     invariant if (old self).is_rounded() and leeway == :rounding and not has_changed {
       is_settled(@dataset.groups, @shares, @fold_of)
-    }
-
-    invariant if (old self).is_rounded() and leeway == :one_group and (old self).is_close() {
-      @fold_of == old @fold_of
     }
 
     has_changed = @sweep(batches, usual, leeway)
@@ -145,21 +139,15 @@ fn Layout.sweep(edit self, batches: [List<Size>], usual: Size, leeway: Leeway) -
 
   var has_changed = false
   for at, batch in batches {
+    // Each exchange lowers a whole number that's never negative, which is why the sweeps end.
     invariant @unevenness() + Int(has_changed) <= (old self).unevenness()
-    invariant keeps_examples(@dataset.groups, @shares, old @fold_of, @fold_of)
     invariant has_changed or @fold_of == old @fold_of
-    invariant if (old self).is_rounded() and leeway != :one_group { @is_rounded() }
     invariant if (old self).is_rounded() and leeway == :rounding and not has_changed {
       every done in 0..at {
         every group in batches[done] { (old self).is_stuck(group) }
       }
     }
 
-    invariant if (old self).is_rounded() and leeway == :one_group and (old self).is_close() {
-      not has_changed
-    }
-
-    prove if is_simple(@dataset) { amount(@dataset.groups, batch[0], none) == 1 }
     least = least_gap(leeway, max(usual, @dataset.groups[batch[0]].size), @shares)
     if @improve(batch, least, leeway) { has_changed = true }
   }
@@ -232,10 +220,6 @@ fn least_gap(leeway: Leeway, largest: Size, shares: Shares) -> Int {
 fn usual_largest(dataset: Dataset) -> Size {
   claim if is_simple(dataset) { result <= 1 }
 
-  prove if is_simple(dataset) {
-    every number, group in dataset.groups { group.size == amount(dataset.groups, number, none) }
-  }
-
   largest = dataset.groups.map(group => group.size).max() else return 0
   min(largest, 3 * dataset.record_count / dataset.groups.size)
 }
@@ -270,17 +254,13 @@ fn Layout.improve(edit self, batch: [Size], least: Int, leeway: Leeway) -> Bool 
 
   var has_changed = false
   for at, group in batch {
-    invariant keeps_examples(@dataset.groups, @shares, old @fold_of, @fold_of)
     invariant has_changed or @fold_of == old @fold_of
-    invariant if (old self).is_rounded() and leeway != :one_group { @is_rounded() }
     invariant if (old self).is_rounded()
         and leeway == :rounding
         and least <= 2
         and not has_changed {
       every done in 0..at { (old self).is_stuck(batch[done]) }
     }
-
-    invariant if (old self).is_close() and least >= 2 * @shares.of_fold.size { not has_changed }
 
     exchange = @best_exchange(group, smallest_in, least, leeway) else continue
     @make(group, exchange)
@@ -318,10 +298,6 @@ fn Layout.best_exchange(
 
   claim if @is_close() and least >= 2 * @shares.of_fold.size { result is none }
 
-  prove every fold in 0..@shares.of_fold.size {
-    @tallies.records.lack(@shares, fold) == @lack(fold, none)
-  }
-
   prove if least <= 2 { least * @shares.total <= 2 * @shares.total }
   prove if least >= 2 * @shares.of_fold.size {
     least * @shares.total >= 2 * (size_limit(@shares.of_fold.size) * @shares.total)
@@ -331,24 +307,7 @@ fn Layout.best_exchange(
   giver_shortfall = @tallies.records.shortfall(@shares, giver)
   var best: Exchange? = none, widest: i128 = 0
   for taker, share in @shares.of_fold {
-    invariant if best is some(exchange) {
-      @narrows_gap(group, exchange) and @leaves_examples(group, exchange)
-    }
-
-    invariant if best is some(exchange) and @is_rounded() and leeway != :one_group {
-      @keeps_rounded(group, exchange)
-    }
-
     invariant if best is none { widest == 0 }
-    invariant if best is none and @is_rounded() and leeway == :rounding and least <= 2 {
-      every seen in 0..taker {
-        if rounds_other_way(@dataset.groups, @shares, @fold_of, group, seen) {
-          @lack(seen, none) - @lack(giver, none) < 2 * @shares.total
-        }
-      }
-    }
-
-    invariant if @is_close() and least >= 2 * @shares.of_fold.size { best is none }
 
     gap = @tallies.records.shortfall(@shares, taker) - giver_shortfall
     if share == 0 or gap <= widest or gap < i128(least) * @shares.total { continue }
@@ -389,14 +348,6 @@ fn Layout.is_allowed(self, group: Size, exchange: Exchange, gap: i128, leeway: L
     sent.size == 1 and every label: Int {
       (sent.examples.get(label) else 0) == Int(label == own_label(@dataset.groups, group))
     }
-  } by {
-    prove sent.size == amount(@dataset.groups, group, none) and every label: Int {
-      (sent.examples.get(label) else 0) == amount(@dataset.groups, group, label)
-    }
-  }
-
-  prove if is_simple(@dataset) and exchange.partner is some(partner) {
-    returned.size == amount(@dataset.groups, partner, none)
   }
 
   0 < i128(sent.size - returned.size) * @shares.total < gap
@@ -438,10 +389,6 @@ fn Layout.can_spare(
   }
 
   for label, count in sent.examples {
-    invariant if @is_rounded() and leeway != :one_group and returned.examples.is_empty() {
-      every done, _ in sent.examples { _rest.has(done) or @goes_to_shorter(done, giver, taker) }
-    }
-
     invariant every done: Int {
       _rest.has(done)
         or @can_lose(

@@ -21,7 +21,6 @@ pub fn Grouping.new<GroupKey: Key + Copy + Owned>(keys: [GroupKey?]) -> Grouping
 
   var numbers = Map<GroupKey, Size>(), group_of = List<Size>(), group_count: Size = 0
   for record, key in keys {
-    invariant group_count <= record
     invariant every _, group in numbers { group < group_count }
     invariant every group in group_of { group < group_count }
     invariant every group in 0..group_count { group_of.has(group) }
@@ -35,6 +34,7 @@ pub fn Grouping.new<GroupKey: Key + Copy + Owned>(keys: [GroupKey?]) -> Grouping
       }
     }
 
+    // No two keys share a number, which is what keeps unrelated records apart.
     invariant every first, a in numbers {
       every second, b in numbers {
         if a == b { first == second }

@@ -114,10 +114,6 @@ proof fn counts_down_joined(earlier: [Turn], batch: [Turn], label: Size?) {
   require every turn in batch { turn.label == label }
 
   claim counts_down(earlier + batch)
-
-  prove every at in 0..earlier.size {
-    (earlier + batch)[at..] == earlier[at..] + batch and turns_for(batch, earlier[at].label) == 0
-  }
 }
 
 // Lists the groups that have each label, in the order of `shuffled`.
@@ -215,12 +211,9 @@ fn heaviest_first(dataset: Dataset, numbers: [Size], label: Size?) -> List<Turn>
     Weighed { group: number, weight: group.weight(label), size: group.size }
   })
 
-  spec unsorted = ranked
   ranked.sort_by(it => (-it.weight, -it.size))
   prove every group in 0..dataset.groups.size {
     ranked.count(it => it.group == group) == numbers.count_of(group)
-  } by {
-    prove unsorted.count(it => it.group == group) == numbers.count_of(group)
   }
 
   List.filled_by(ranked.size, at => Turn {

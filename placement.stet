@@ -139,8 +139,6 @@ fn take_turn(
       == is_left_out(dataset.groups, shares, fold_of, fold, turn.label)
   }
 
-  prove tally.count_left_out(shares) == count_left_out(dataset.groups, shares, fold_of, turn.label)
-
   fold = choose_fold(group, turn, tally, tallies.records, shares, edit rng)
   prove if turn.groups_left <= count_left_out(dataset.groups, shares, fold_of, turn.label) {
     is_left_out(dataset.groups, shares, fold_of, fold, turn.label)
@@ -149,11 +147,6 @@ fn take_turn(
   tallies.move(dataset, shares, edit fold_of, turn.group, fold)
   proof placing_lets_in(dataset.groups, shares, old fold_of, fold_of, turn.group, fold)
   proof if is_simple(dataset) and are_being_rounded(dataset, shares, old fold_of) {
-    prove turn.label == own_label(dataset.groups, turn.group) by {
-      prove amount(dataset.groups, turn.group, own_label(dataset.groups, turn.group)) == 1
-        and amount(dataset.groups, turn.group, turn.label) > 0
-    }
-
     placing_keeps_rounding(dataset, shares, old fold_of, fold_of, turn.group, fold)
   }
 }
@@ -194,15 +187,6 @@ fn choose_fold(
 
   prove every fold in 0..shares.of_fold.size {
     needs[fold].wants_label() == (examples.lack(shares, fold) > 0)
-  }
-
-  prove every fold in 0..shares.of_fold.size {
-    needs[fold].is_left_out() == examples.is_left_out(shares, fold)
-  }
-
-  prove needs.count(need => need.is_left_out()) == examples.count_left_out(shares)
-  prove every fold in 0..shares.of_fold.size {
-    needs[fold].lacks_whole() == (examples.lack(shares, fold) >= shares.total)
   }
 
   neediest(needs, turn.groups_left, edit rng)

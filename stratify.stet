@@ -265,11 +265,6 @@ pub fn Split.round(self, fold: Size) -> Round {
 
   var training = List<Size>()
   for record, home in @fold_of {
-    invariant every used in training { used < record and @fold_of[used] != fold }
-    invariant every earlier in 0..record {
-      training.count(used => used == earlier) == if @fold_of[earlier] == fold { 0 } else { 1 }
-    }
-
     if home != fold { training.push(record) }
   }
 

@@ -67,11 +67,11 @@ pub proof fn settled_is_close(dataset: Dataset, shares: Shares, fold_of: [Int]) 
     }
   } by {
     crossing(dataset, shares, fold_of, lacks, low, high, lacks[high] - 1)
-    prove every at in 0..count { surpluses[at] == -lacks[at] }
   }
 
   prove is_chain(lacks, step) and is_chain(surpluses, step)
   prove every fold in 0..count { 2 * lacks[fold].abs() <= step * (count - 1) } by {
+    // One bounds how far over its share the fold is, and the other how far under.
     chain_is_short(lacks, step, fold)
     chain_is_short(surpluses, step, fold)
   }
@@ -180,8 +180,6 @@ proof fn sum_is_less(count: Int, less: fn(Int) -> Int, more: fn(Int) -> Int, at:
   } else {
     less(other)
   })
-
-  sum_le(range_list(0, count), other => if other == at { more(other) } else { less(other) }, more)
 }
 
 proof fn some_label_is_over(dataset: Dataset, shares: Shares, fold_of: [Int], level: Int) {
@@ -348,9 +346,6 @@ proof fn chain_is_short(numbers: [Int], step: Int, at: Int) {
   heights_are_bounded(numbers, step, base)
   prove above < numbers.size
   heights_cover(numbers, base)
-  prove above * (above + 1) <= (numbers.size - 1) * numbers.size
-  prove step * (above * (above + 1)) <= step * ((numbers.size - 1) * numbers.size)
-  scaling_keeps_order(-2 * base, step * (numbers.size - 1), numbers.size)
 }
 
 spec fn heights(numbers: [Int], base: Int) -> Int { numbers.sum(number => max(number - base, 0)) }
@@ -368,13 +363,8 @@ proof fn heights_are_bounded(numbers: [Int], step: Int, base: Int) {
   claim 2 * heights(numbers, base) <= step * (above * (above + 1))
 
   if numbers.first_where(number => base < number <= base + step) is some(next) {
-    higher = numbers.count(number => number > next)
     raising_the_base(numbers, step, base, next)
     heights_are_bounded(numbers, step, next)
-    prove higher * (higher + 1) <= (above - 1) * above
-    prove step * (higher * (higher + 1)) <= step * ((above - 1) * above)
-  } else {
-    prove every number in numbers { number <= base }
   }
 }
 

@@ -55,13 +55,6 @@ pub proof fn moving<Place: Exact + Equal>(
       == held(groups, before, place, label)
         + amount_at(groups, after, place, group, label)
         - amount_at(groups, before, place, group, label)
-  } by {
-    sum_differs_at(
-      range_list(0, groups.size),
-      group,
-      other => amount_at(groups, before, place, other, label),
-      other => amount_at(groups, after, place, other, label),
-    )
   }
 }
 

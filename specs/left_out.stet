@@ -96,7 +96,6 @@ pub proof fn sole_holders_have_turns(groups: [Group], turns: [Turn], label: Size
   own = turns.filter(turn => turn.label == label).map(turn => Int(turn.group))
   prove every group in sole_holders(groups, label) { own.has(group) } by {
     prove turns_of(turns, group) == 1
-    if turns.first_where(turn => turn.group == group) is some(found) { prove found.label == label }
   }
 
   pigeonhole(sole_holders(groups, label), group => group, own)

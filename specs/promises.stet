@@ -215,12 +215,6 @@ proof fn leaders_are_sole_holders<Label: Key + Copy + Owned, GroupKey: Key + Cop
   }
 
   prove every record in found { is_sole_holder(dataset.groups, group_of[record], number) } by {
-    prove every other, labels in label_sets {
-      if group_of[other] == group_of[record] {
-        every own in labels { own == names[number] }
-      }
-    }
-
     holds_solely(dataset, names, label_sets, group_of, record, number)
   }
 
@@ -228,11 +222,8 @@ proof fn leaders_are_sole_holders<Label: Key + Copy + Owned, GroupKey: Key + Cop
     every b in found {
       if group_of[a] == group_of[b] { a <= b }
     }
-  } by {
-    prove are_together(keys, a, b) and label_sets[b].has(names[number])
   }
 
-  prove found.all_distinct(record => record)
   one_for_each_group(dataset.groups, group_of, found, number)
 }
 
@@ -251,6 +242,8 @@ proof fn one_for_each_group(groups: [Group], group_of: [Size], records: [Int], l
   claim records.size <= sole_holders(groups, label).size
 
   homes = records.map(record => Int(group_of[record]))
+
+  // No two of the records are in one group, so there are at least as many groups as records.
   prove every j in 0..records.size {
     every i in 0..j { homes[i] != homes[j] }
   } by {
@@ -292,7 +285,6 @@ proof fn holds_solely<Label: Key + Copy + Owned>(
 
   prove amount(dataset.groups, group, number) > 0
   prove every other, _ in dataset.groups[group].examples { other == number } by {
-    prove other < names.size and amount(dataset.groups, group, other) > 0
     prove examples_in(group_of, label_sets, label_sets.size, group, names[other]) > 0
     prove names[other] == names[number]
   }
@@ -354,15 +346,6 @@ proof fn lone_record<Label: Key + Copy + Owned>(
   prove every label: Label? {
     examples_in(group_of, label_sets, label_sets.size, group, label)
       == Int(is_example(label_sets, record, label))
-  } by {
-    count_differs_at(
-      range_list(0, label_sets.size),
-      record,
-      other => group_of.get(other) is some(home)
-        and home == group
-        and is_example(label_sets, other, label),
-      _ => false,
-    )
   }
 
   prove every number, name in names {
@@ -424,18 +407,12 @@ pub proof fn gives_bounds<Label: Key + Copy + Owned, GroupKey: Key + Copy + Owne
       is_within(1, label_sets, shares.of_fold, fold_of, fold, label)
     }
   } by {
+    // A label is either one of those above, or one that no record has and no fold wants.
     if names.find(label) is some(number) {
       prove identical(names[number], label)
     } else {
       unused_label(label_sets, fold_of, fold, label)
     }
-  }
-
-  prove every fold in 0..shares.of_fold.size {
-    is_within(size_limit(shares.of_fold.size), label_sets, shares.of_fold, fold_of, fold, none)
-  } by {
-    prove lack_of(dataset.groups, shares, fold_of_group, fold, none).abs()
-      < size_limit(shares.of_fold.size) * shares.total
   }
 }
 
@@ -452,13 +429,6 @@ proof fn lone_records<Label: Key + Copy + Owned>(
   }
 
   claim is_simple(dataset)
-
-  prove every group in 0..dataset.groups.size {
-    any record in 0..group_of.size { group_of[record] == group }
-  } by {
-    prove amount(dataset.groups, group, none) > 0
-    prove examples_in(group_of, label_sets, label_sets.size, group, none) > 0
-  }
 
   prove every record, group in group_of {
     if group < dataset.groups.size {

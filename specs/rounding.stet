@@ -114,7 +114,6 @@ pub proof fn lacks_cancel(groups: [Group], shares: Shares, fold_of: [Int], label
     == 0
 
   lacks_add_up(groups, shares, fold_of, label)
-  prove held(groups, fold_of, shares.of_fold.size, label) == 0
 }
 
 pub proof fn placing_all_rounds(dataset: Dataset, shares: Shares, fold_of: [Int]) {
@@ -144,8 +143,6 @@ pub proof fn some_is_negative(count: Int, term: fn(Int) -> Int, at: Int) {
   require 0 <= at < count, range_list(0, count).sum(term) < term(at)
 
   claim any other in 0..count { term(other) < 0 }
-
-  sum_differs_at(range_list(0, count), at, term, other => if other == at { 0 } else { term(other) })
 }
 
 // Whether the move takes an example from a fold that has too many to one that has too few.
