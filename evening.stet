@@ -165,16 +165,20 @@ fn batches_of(dataset: Dataset, turns: [Turn]) -> List<List<Size>> {
     any batch in result { batch.has(turn.group) }
   }
 
-  runs = turns.chunks_by(turn => turn.label).reversed()
+  runs = turns.chunks_by(turn => turn.label)
   proof runs_cover(turns)
-  batches = runs.map(run => largest_first(dataset, run))
 
-  // The search seldom finds the batch by itself.
-  prove every turn in turns {
-    any batch in batches { batch.has(turn.group) }
-  } by {
-    prove any run in runs { run.has(turn) }
-    if runs.find_where(run => run.has(turn)) is some(at) { prove batches[at].has(turn.group) }
+  // These spell the proof out, since an importer's release has to find it without proofs/found.
+  var batches = List<List<Size>>()
+  for at, run in reverse runs {
+    invariant are_batches(batches, dataset)
+    invariant every done in at..runs.size {
+      every turn in runs[done] {
+        any batch in batches { batch.has(turn.group) }
+      }
+    }
+
+    batches.push(largest_first(dataset, run))
   }
 
   batches
