@@ -1,5 +1,6 @@
 #!/bin/sh
 # Adds the package to a new program, and releases that with labels and groups of its own types.
+# Run it from the package's folder. With nothing cached, it takes a few minutes.
 set -eu
 
 package=$(pwd)
@@ -33,3 +34,6 @@ test "$(out/main)" = "[8, 4]"
 # A `proved require` on a function that's `pub`, and not `internal`, would have every importer's
 # release prove most of the package again, which takes minutes.
 if grep '^Proved' released.txt; then exit 1; fi
+
+# An importer doesn't get proofs/found, so each proof has to be found again without it.
+stet prove deps > proved.txt 2>&1 || { cat proved.txt; exit 1; }
