@@ -1,4 +1,6 @@
+import sim
 import stratify { Round }
+import tasks
 import ./records { Essay, ShareList, split_essays }
 
 test "each record is tested in one round, and trained on in all the others" (
@@ -25,4 +27,12 @@ test "an author is never on both sides of a round" (essays: List<Essay>, seed: I
 test "with one fold there's nothing to train on" {
   essays = List.filled(2, Essay { topics: [], author: none })
   expect split_essays(essays, [1], 1).round(0) == Round { training: [], testing: [0, 1] }
+}
+
+test "asking for the round of a fold that doesn't exist panics" {
+  split = split_essays([Essay { topics: [], author: none }], [1, 0], 1)
+  expect split.round(1) == Round { training: [0], testing: [] }
+
+  sim.allow_panics(1)
+  expect tasks.isolated(() => split.round(2)) fails tasks.StopReport { .. }
 }

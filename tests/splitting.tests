@@ -60,6 +60,18 @@ test "bad shares are refused" {
   expect split_essays([], [1, -1], 1) fails :negative(1)
 }
 
+test "neither function is called if the shares are refused" {
+  shares: List<Int> = each([], [1, -1], [0, 0], [Int.max_value(), 1])
+  var rng = random.new(1)
+  expect stratify.split_grouped<Int, Int, Int>(
+    [1, 2, 3],
+    _ => panic("labels_of was called"),
+    _ => panic("group_of was called"),
+    shares,
+    edit rng,
+  ) fails _
+}
+
 unique type Ticket { number: Int }
 
 test "records needn't be copyable, and each function is asked about each of them once" {
