@@ -84,21 +84,41 @@ That rounds each label by itself, and the errors add up, so the sizes are then e
 The time grows with the number of examples, and with the number of groups and of labels times the number of folds. A million records with 1,000 labels take about a second to split ten ways, and a long tail of small classes can take two or three.
 
 ## What's proved
-These hold for every call that returns. The proofs are checked for labels and groups of Text, with functions that read them from the record (proved.stet).
-- Every record is in exactly one fold, and `folds` and `fold_of` agree.
+These hold for any records, shares and random numbers:
+- Every record is in exactly one fold, `folds` and `fold_of` agree, and each fold's records are in their original order.
 - Records that have the same group are in the same fold.
+- A fold whose share is 0 stays empty.
+- With no groups and one label on each record, each label's count in each fold is its share rounded up or down. With two folds, so is each fold's size. With more, each size is off by fewer records than there are folds.
+- The folds that want a whole example of a label all end with one, if at least that many groups have that label and no other. With fewer such groups, only as many folds go without as there are groups too few. A record with no group counts as a group here.
 - `balance.sizes` and `balance.labels` match a direct recount of your records. They show every label that's in use, and each wanted count is the fold's share of the total, worked out in F64.
+- `missing()` lists, once each, every label in use and fold with a share that has none of it, and lists nothing else.
 - `largest_gap()` is exactly the largest, worked out in whole numbers, and the first such in `balance.labels`.
-- A round uses each record exactly once, tests on its own fold, and trains on none of that fold's records.
+- A round uses each record exactly once, tests on its own fold, trains on none of that fold's records, and keeps their order.
 - Shares are refused in the cases listed above, and in no others.
+- A split always ends, and no call panics, except as the next section says.
 
-Evening out the sizes is also proved to end.
+So do these, about the steps on the way:
+- Records with different groups, or with none, are never treated as one group. They can still land in the same fold.
+- Each group is placed exactly once, and for one of its own labels if it has any.
+- The counts that guide placement and evening out are always those of the groups that are really in each fold.
+- Placement gives an example to every fold that wants a whole one, if that many groups are placed for the label.
+- Evening out never leaves such a fold without a label that it had, and each of its moves lowers the sum of the squares of the sizes' errors.
 
-That placement reaches every group is checked on every call. That no call panics is only tested, and so are these:
-- The order of placement and the first choice of fold, against a slow model.
-- Evening out never leaves the sizes further off, puts a label's largest gap past one of its groups, or takes a label from a fold that wants a whole example.
-- The same input and seed give the same split, and a fold whose share is 0 stays empty.
-- The bounds on labels and sizes with no groups and one label on each record, and that small groups and rare labels don't make the sizes drift.
+### Where the proofs stop
+- **Types.** The proofs are checked for labels and groups of Text, of Int, and of a variant and a record, with functions that read them from the record (proved.stet). The code is the same for other types, but isn't proved for each.
+- **Panics.** `round` checks on every call that its fold exists, and panics if it doesn't. Your own `labels_of`, `group_of` and `name_of` aren't covered, and nor is running out of memory.
+- **Labels that share their groups.** A group with several labels is placed for only one of them, so the others aren't promised to any fold. That's what `missing()` is for.
+- **Stet's own libraries.** The proofs rely on the claims of std and random.
+- **In your program.** `stet add` checks that the package can't panic, which takes a minute or two the first time, and `stet prove deps` proves its claims again. Stet doesn't use those claims for its other reports. So `stet add` still mentions one loop that may not terminate, which is the evening out that's proved to end, and a release still counts the package's run-time checks. Your own `must not panic` or `must terminate` will reject a call to `split` or `split_grouped`.
+
+## What's only tested
+- The order of placement, each choice of fold, and evening out's three kinds of move and their order. A slow model checks each choice and must reach exactly the same finished split, on up to hundreds of records (replay.tests). Another tries every way of breaking placement's ties, on up to nine (model.tests).
+- Evening out never makes the sizes' largest gap wider, or widens a label's largest gap past one of its groups.
+- The same input and seed give the same split.
+- Small groups and rare labels don't make the sizes drift.
 - Evening out makes samples of large groups, and of records with many labels, no worse on the whole.
-- The rarest label reaches every fold that wants a whole example, if enough groups have it.
-- `missing`, `excess`, `table`, the order of `balance.labels`, and the order of records in a fold or a round.
+- The rarest label reaches every fold that wants a whole example, if enough groups have it, even when they have other labels too.
+- How often `labels_of` and `group_of` are called, and which `BadShares` a refusal gives.
+- `excess`, `table`, and the order of `balance.labels`.
+
+`stet prove --thorough` checks the proofs, and `stet test --thorough --scripts` runs the tests, including splits of a million records. `sh slow/importer.sh` adds the package to a new program and releases that, which takes a few minutes.
