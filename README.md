@@ -89,7 +89,7 @@ These hold for any records, shares and random numbers:
 - Records that have the same group are in the same fold.
 - A fold whose share is 0 stays empty.
 - With no groups and one label on each record, each label's count in each fold is its share rounded up or down. With two folds, so is each fold's size. With more, each size is off by fewer records than there are folds.
-- The folds that want a whole example of a label all end with one, if at least that many groups have that label and no other. With fewer such groups, only as many folds go without as there are groups too few. A record with no group counts as a group here.
+- The folds that want a whole example of a label all end with one, if at least that many groups have that label and no other. With fewer such groups, at most as many folds go without as there are groups too few. A record with no group counts as a group here.
 - `balance.sizes` and `balance.labels` match a direct recount of your records. They show every label that's in use, and each wanted count is the fold's share of the total, worked out in F64.
 - `missing()` lists, once each, every label in use and fold with a share that has none of it, and lists nothing else.
 - `largest_gap()` is exactly the largest, worked out in whole numbers, and the first such in `balance.labels`.
