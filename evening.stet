@@ -168,10 +168,12 @@ fn batches_of(dataset: Dataset, turns: [Turn]) -> List<List<Size>> {
   runs = turns.chunks_by(turn => turn.label)
   proof runs_cover(turns)
 
-  // These spell the proof out, since an importer's release has to find it without proofs/found.
   var batches = List<List<Size>>()
   for at, run in reverse runs {
+    // An importer has to find this proof without proofs/found, so it's spelled out.
     invariant are_batches(batches, dataset)
+
+    // Each run that's done has all of its groups in a batch.
     invariant every done in at..runs.size {
       every turn in runs[done] {
         any batch in batches { batch.has(turn.group) }
@@ -393,15 +395,6 @@ fn Layout.can_spare(
   }
 
   for label, count in sent.examples {
-    invariant every done: Int {
-      _rest.has(done)
-        or @can_lose(
-          giver,
-          done,
-          (sent.examples.get(done) else 0) - (returned.examples.get(done) else 0),
-        )
-    }
-
     lost = count - (returned.examples.get(label) else 0)
     if lost > 0 and not @can_pass(label, lost, giver, taker, leeway) { return false }
   }

@@ -23,7 +23,6 @@ pub fn Grouping.new<GroupKey: Key + Copy + Owned>(keys: [GroupKey?]) -> Grouping
   for record, key in keys {
     invariant every _, group in numbers { group < group_count }
     invariant every group in group_of { group < group_count }
-    invariant every group in 0..group_count { group_of.has(group) }
     invariant every earlier in 0..record {
       if keys[earlier] is some(seen) { numbers.get(seen) == group_of[earlier] }
     }

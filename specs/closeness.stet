@@ -52,7 +52,6 @@ pub proof fn settled_is_close(dataset: Dataset, shares: Shares, fold_of: [Int]) 
   lacks = range_list(0, count).map(fold => lack_of(dataset.groups, shares, fold_of, fold, none))
   surpluses = lacks.map(lack => -lack)
   lacks_cancel(dataset.groups, shares, fold_of, none)
-  prove lacks.sum() == 0 and surpluses.sum() == 0
   prove every low in 0..count {
     every high in 0..count {
       if lacks[low] < lacks[high] { has_next(lacks, lacks[low], step) }

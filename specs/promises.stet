@@ -246,8 +246,6 @@ proof fn one_for_each_group(groups: [Group], group_of: [Size], records: [Int], l
   // No two of the records are in one group, so there are at least as many groups as records.
   prove every j in 0..records.size {
     every i in 0..j { homes[i] != homes[j] }
-  } by {
-    prove records[i] != records[j]
   }
 
   prove every home in homes { sole_holders(groups, label).has(home) } by {
@@ -355,10 +353,6 @@ proof fn lone_record<Label: Key + Copy + Owned>(
   only = label_sets[record].keys()[0]
   prove names.has(only) and every label in label_sets[record] { label == only }
   if names.find(only) is some(found) {
-    prove every number in 0..names.size {
-      amount(dataset.groups, group, number) == Int(number == found)
-    }
-
     prove every number: Int {
       amount(dataset.groups, group, number) == Int(number == found)
     }
