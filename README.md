@@ -56,7 +56,7 @@ A Split knows each record by its position in your list, and each fold by the pos
 | `balance.largest_gap()` | The `label`, `fold` and `count` that's furthest from what was wanted. Of gaps that are exactly equal, it's the first label's, and then the lowest fold's. |
 | `balance.table(name_of)` | All the counts, as text. |
 
-**Look at `missing()` before you trust a test score.** The method is greedy, and a fold can lack a label that's too rare, that's held by too few groups, or whose records were already placed for rarer labels. A fold that wants less than one example of a label isn't promised any.
+**Look at `missing()` before you trust a test score.** The method is greedy, and a fold can lack a label that's too rare, that's held by too few groups, or whose last groups were needed in another fold for their other labels. A fold that wants less than one example of a label isn't promised any.
 
 ## How close the sizes are
 With no groups and one label on each record, each label's count in each fold is its share rounded up or down. With two folds, so is each fold's size. With more, each size is off by fewer records than there are folds, however many labels there are.
@@ -68,11 +68,12 @@ With small groups or several labels, the sizes usually end within a few groups o
 - **Only a more elaborate exchange would help,** such as two groups for one.
 
 ## How groups are placed
-The label with the fewest unplaced examples goes next. Its groups are placed whole, beginning with those that have the most examples of it, and then the most records. Each goes to a fold that still wants some of that label:
+The label with the fewest unplaced examples goes next. Its groups are placed whole, beginning with those that have the most examples of it, and then the most records. Each group's fold is chosen like this:
 1. If the label has no more groups left than there are folds that want a whole example and have none, only those folds are considered.
-2. If some folds have room for both the group's examples and its records, it goes to the one that has the fewest examples for its share.
-3. Otherwise it goes to the fold that lacks the most whole examples, and of those, to one that has room for its records.
-4. A tie goes to the fold that's furthest short of examples, counting fractions, and then of records. The random numbers settle any other tie, here and in the order of labels and groups.
+2. If that's so of any of the group's other labels, only the folds that lack the most of those labels are considered. Of the folds that remain, those that still want some of the label that's being placed come first.
+3. If some folds have room for both the group's examples and its records, it goes to the one that has the fewest examples for its share.
+4. Otherwise it goes to the fold that lacks the most whole examples, and of those, to one that has room for its records.
+5. A tie goes to the fold that's furthest short of examples, counting fractions, and then of records. The random numbers settle any other tie, here and in the order of labels and groups.
 
 Groups with no labels come last, and are placed in the same way with their records as the examples.
 
@@ -81,7 +82,7 @@ That rounds each label by itself, and the errors add up, so the sizes are then e
 2. Moves that take examples from a fold that has too many to one that has too few, if one fold lacks two of the largest groups more than the other. A group that's over three times the average only counts as the largest for the label that it was placed for.
 3. Moves that put a label off by up to its heaviest group, if the gap is that much times the number of folds.
 
-The time grows with the number of examples, and with the number of groups and of labels times the number of folds. A million records with 1,000 labels take about a second to split ten ways, and a long tail of small classes can take two or three.
+The time grows with the number of records and examples, times the number of folds. A million records with 1,000 labels take about a second to split ten ways, and a long tail of small classes can take two or three.
 
 ## What's proved
 These hold for any records, shares and random numbers:
@@ -107,7 +108,7 @@ So do these, about the steps on the way:
 ### Where the proofs stop
 - **Types.** The proofs are checked for labels and groups of Text, of Int, and of a variant and a record, with functions that read them from the record (proved.stet). The code is the same for other types, but isn't proved for each.
 - **Panics.** `round` checks on every call that its fold exists, and panics if it doesn't. Your own `labels_of`, `group_of` and `name_of` aren't covered, and nor is running out of memory.
-- **Labels that share their groups.** A group with several labels is placed for only one of them, so the others aren't promised to any fold. That's what `missing()` is for.
+- **Labels that share their groups.** A group with several labels can be the last chance of two folds, and only goes to one. So nothing is proved of which folds get such labels. That's what `missing()` is for.
 - **Stet's own libraries.** The proofs rely on the claims of std and random.
 - **In your program.** `stet add` checks that the package can't panic, which takes a minute or two the first time, and `stet prove deps` proves its claims again. Stet doesn't use those claims for its other reports. So `stet add` still mentions one loop that may not terminate, which is the evening out that's proved to end, and a release still counts the package's run-time checks. Your own `must not panic` or `must terminate` will reject a call to `split` or `split_grouped`.
 
@@ -118,6 +119,7 @@ So do these, about the steps on the way:
 - Small groups and rare labels don't make the sizes drift.
 - Evening out makes samples of large groups, and of records with many labels, no worse on the whole.
 - The rarest label reaches every fold that wants a whole example, if enough groups have it, even when they have other labels too.
+- With two folds, no groups, and labels that form a tree, such as species and genus, each fold gets every label that it wants a whole example of.
 - How often `labels_of` and `group_of` are called, and which `BadShares` a refusal gives.
 - `excess`, `table`, and the order of `balance.labels`.
 

@@ -58,20 +58,38 @@ fn State.can_reach(self, goal: [Size]) -> Bool {
   rarest.any(topic => @can_reach_by(topic, goal))
 }
 
+fn State.waiting(self, topic: Topic?) -> List<List<Int>> {
+  Set.of(@examples_in(none, topic).map(record => @group_of(record))).keys()
+}
+
+fn State.folds(self) -> List<Int> { List.filled_by(@shares.size, fold => fold) }
+
+// The folds that are left out of the topic, if they need every group that it has left.
+fn State.claimants(self, topic: Topic?) -> List<Int> {
+  left_out =
+    @folds().filter(fold => @examples_in(fold, topic).is_empty() and @lack(fold, topic) >= 1.0)
+  if @waiting(topic).size <= left_out.size { left_out } else { [] }
+}
+
+fn State.candidates(self, group: [Int], topic: Topic?) -> List<Int> {
+  topics = Topic.all.filter(other => group.any(record => @is_example(record, other)))
+  all_greatest(@folds(), fold => {
+    claims = topics.count(other => @claimants(other).has(fold))
+    (@claimants(topic).has(fold), claims, @lack(fold, topic) > 0.0)
+  })
+}
+
 fn State.can_reach_by(self, topic: Topic?, goal: [Size]) -> Bool {
-  groups = Set.of(@examples_in(none, topic).map(record => @group_of(record))).keys()
+  groups = @waiting(topic)
   if groups.is_empty() { return @can_reach(goal) }
 
   heaviest = all_greatest(groups, group => {
     (group.count(record => @is_example(record, topic)), group.size)
   })
 
-  wanting = List.filled_by(@shares.size, fold => fold).filter(fold => @lack(fold, topic) > 0.0)
-  left_out =
-    wanting.filter(fold => @examples_in(fold, topic).is_empty() and @lack(fold, topic) >= 1.0)
-  candidates = if groups.size <= left_out.size { left_out } else { wanting }
   heaviest.any(group => {
     fold = goal[group[0]]
+    candidates = @candidates(group, topic)
     if not all_greatest(candidates, candidate => @need(candidate, group, topic)).has(fold) {
       return false
     }

@@ -116,9 +116,9 @@ proof fn counts_down_joined(earlier: [Turn], batch: [Turn], label: Size?) {
   claim counts_down(earlier + batch)
 }
 
-// Lists the groups that have each label, in the order of `shuffled`.
-fn list_holders(dataset: Dataset, shuffled: [Size]) -> List<List<Size>> {
-  proved require every group in shuffled { group < dataset.groups.size }
+// Lists the groups that have each label, in the order of `numbers`.
+internal fn list_holders(dataset: Dataset, numbers: [Size]) -> List<List<Size>> {
+  proved require every group in numbers { group < dataset.groups.size }
 
   claim result.size == dataset.label_totals.size
   claim every listed in result {
@@ -126,14 +126,14 @@ fn list_holders(dataset: Dataset, shuffled: [Size]) -> List<List<Size>> {
   }
 
   claim every label in 0..result.size {
-    result[label] == shuffled.filter(group => amount(dataset.groups, group, label) > 0)
+    result[label] == numbers.filter(group => amount(dataset.groups, group, label) > 0)
   }
 
   var holders = List.filled(dataset.label_totals.size, List<Size>())
-  for at, group in shuffled {
+  for at, group in numbers {
     invariant holders.size == dataset.label_totals.size
     invariant every label in 0..holders.size {
-      holders[label] == shuffled[..at].filter(earlier => amount(dataset.groups, earlier, label) > 0)
+      holders[label] == numbers[..at].filter(earlier => amount(dataset.groups, earlier, label) > 0)
     }
 
     spec before = holders

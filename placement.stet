@@ -64,6 +64,7 @@ internal fn place_in_turn(
 
   claim if is_simple(dataset) { are_rounded(dataset, shares, result.0) }
 
+  holders = order.list_holders(dataset, turns.map(turn => turn.group))
   var fold_of = unplaced(dataset, shares), tallies = Tallies.new(dataset, shares)
   for at, turn in turns {
     invariant tallies.are_recounts(dataset, shares, fold_of)
@@ -86,16 +87,18 @@ internal fn place_in_turn(
       prove turns == turns[..at] + [turn] + turns[at + 1..]
     }
 
-    take_turn(dataset, turn, shares, edit fold_of, edit tallies, edit rng)
+    take_turn(dataset, turn, holders, shares, edit fold_of, edit tallies, edit rng)
   }
 
   proof placing_all_rounds(dataset, shares, fold_of)
   (fold_of, tallies)
 }
 
+// `holders` has the groups that have each label, in the order of their turns.
 fn take_turn(
   dataset: Dataset,
   turn: Turn,
+  holders: [List<Size>],
   shares: Shares,
   edit fold_of: List<Size>,
   edit tallies: Tallies,
@@ -105,7 +108,7 @@ fn take_turn(
     and every fold in fold_of { fold <= shares.of_fold.size }
   proved require can_place_for(dataset.groups, turn.group, turn.label)
     and fold_of[turn.group] == shares.of_fold.size
-  proved require turn.groups_left > 0
+  proved require turn.groups_left > 0 and holders.size == dataset.label_totals.size
 
   claim tallies.are_recounts(dataset, shares, fold_of)
   claim every group, fold in fold_of {
@@ -139,7 +142,8 @@ fn take_turn(
       == is_left_out(dataset.groups, shares, fold_of, fold, turn.label)
   }
 
-  fold = choose_fold(group, turn, tally, tallies.records, shares, edit rng)
+  rescues = count_rescues(group, turn, holders, tallies.examples, shares)
+  fold = choose_fold(group, turn, rescues, tally, tallies.records, shares, edit rng)
   prove if turn.groups_left <= count_left_out(dataset.groups, shares, fold_of, turn.label) {
     is_left_out(dataset.groups, shares, fold_of, fold, turn.label)
   }
@@ -151,10 +155,59 @@ fn take_turn(
   }
 }
 
+// A group takes its other labels along, and may be a fold's last chance of those too. This counts,
+// for each fold, the other labels that it's left out of and that have no groups to spare.
+fn count_rescues(
+  group: Group,
+  turn: Turn,
+  holders: [List<Size>],
+  tallies: [Tally],
+  shares: Shares,
+) -> List<Size> {
+  proved require group.has_labels_below(tallies.size) and holders.size == tallies.size
+  proved require every tally in tallies { tally.placed.size == shares.of_fold.size }
+
+  claim result.size == shares.of_fold.size
+  claim every fold, count in result {
+    if count > 0 {
+      shares.of_fold[fold] > 0 and any label, _ in group.examples { turn.label != label }
+    }
+  }
+
+  scarce = group.examples.keys().filter(label => {
+    turn.label != label and is_among_last(turn.group, holders[label], tallies[label], shares)
+  })
+
+  prove every label in scarce { group.examples.has(label) and turn.label != label }
+  List.filled_by(shares.fold_count(), fold => count_awaited(scarce, tallies, shares, fold))
+}
+
+fn count_awaited(labels: [Size], tallies: [Tally], shares: Shares, fold: Size) -> Size {
+  proved require fold < shares.of_fold.size and every label in labels { label < tallies.size }
+  proved require every tally in tallies { tally.placed.size == shares.of_fold.size }
+
+  claim if result > 0 { shares.of_fold[fold] > 0 and labels.size > 0 }
+
+  labels.count(label => tallies[label].awaits_first(shares, fold))
+}
+
+// Whether the group is one of a label's last `holders`, which are needed by the folds left out.
+fn is_among_last(group: Size, holders: [Size], tally: Tally, shares: Shares) -> Bool {
+  proved require tally.placed.size == shares.of_fold.size
+
+  var left_out: Size = 0
+  for fold in 0..shares.fold_count() {
+    if tally.awaits_first(shares, fold) { left_out += 1 }
+  }
+
+  holders.last_items(left_out).has(group)
+}
+
 // `examples` is the tally of the label that the group is placed for.
 fn choose_fold(
   group: Group,
   turn: Turn,
+  rescues: [Size],
   examples: Tally,
   records: Tally,
   shares: Shares,
@@ -162,25 +215,27 @@ fn choose_fold(
 ) -> Size {
   proved require examples.placed.size == shares.of_fold.size
     and records.placed.size == shares.of_fold.size
-  proved require group.size > 0
+  proved require group.size > 0 and rescues.size == shares.of_fold.size
   proved require if turn.label is some(label) { (group.examples.get(label) else 0) > 0 }
 
   proved require any fold in 0..shares.of_fold.size { examples.lack(shares, fold) > 0 }
 
   claim result < shares.of_fold.size
-    and examples.lack(shares, result) > 0
-    and shares.of_fold[result] > 0
+  claim rescues[result] > 0 or (examples.lack(shares, result) > 0 and shares.of_fold[result] > 0)
   claim if 0 < turn.groups_left <= examples.count_left_out(shares) {
     examples.is_left_out(shares, result)
   }
 
   claim every fold in 0..shares.of_fold.size {
-    if examples.lack(shares, fold) >= shares.total { examples.lack(shares, result) >= shares.total }
+    if examples.lack(shares, fold) >= shares.total {
+      rescues[result] > 0 or examples.lack(shares, result) >= shares.total
+    }
   }
 
   weight = group.weight(turn.label)
   needs = List.filled_by(shares.fold_count(), fold => Need {
     share: shares.of_fold[fold],
+    rescues: rescues[fold],
     examples: Room.new(examples, shares, fold, weight),
     records: Room.new(records, shares, fold, group.size),
   })
@@ -210,8 +265,9 @@ fn Room.new(tally: Tally, shares: Shares, fold: Size, offered: Size) -> Room {
   Room { held, shortfall, whole_shortfall, fits: offered <= whole_shortfall }
 }
 
-// How much one fold needs one group. `examples` is about the label that's being placed.
-type Need { share: Int, examples: Room, records: Room }
+// How much one fold needs one group. `examples` is about the label that's being placed, and
+// `rescues` counts the group's other labels that the fold might otherwise never get.
+type Need { share: Int, rescues: Size, examples: Room, records: Room }
 
 fn Need.fits(self) -> Bool { @examples.fits and @records.fits }
 
@@ -224,8 +280,9 @@ fn Need.is_left_out(self) -> Bool { @examples.held == 0 and @examples.whole_shor
 
 // `is_last_chance` says that the label has no groups to spare for folds that aren't left out.
 fn Need.exceeds(self, other: Need, is_last_chance: Bool) -> Bool {
-  if @wants_label() != other.wants_label() { return @wants_label() }
   if is_last_chance and @is_left_out() != other.is_left_out() { return @is_left_out() }
+  if @rescues != other.rescues { return @rescues > other.rescues }
+  if @wants_label() != other.wants_label() { return @wants_label() }
   if @fits() != other.fits() { return @fits() }
 
   if @fits() {
@@ -249,8 +306,14 @@ fn neediest(needs: [Need], groups_left: Size, edit rng: Rng) -> Size {
   proved require not needs.is_empty()
 
   claim result < needs.size
-  claim if needs.any(need => need.wants_label()) { needs[result].wants_label() }
-  claim if needs.any(need => need.lacks_whole()) { needs[result].lacks_whole() }
+  claim if needs[result].rescues == 0 and needs.any(need => need.wants_label()) {
+    needs[result].wants_label()
+  }
+
+  claim if needs[result].rescues == 0 and needs.any(need => need.lacks_whole()) {
+    needs[result].lacks_whole()
+  }
+
   claim if 0 < groups_left <= needs.count(need => need.is_left_out()) {
     needs[result].is_left_out()
   }
@@ -259,16 +322,19 @@ fn neediest(needs: [Need], groups_left: Size, edit rng: Rng) -> Size {
   var tied = List<Size>()
   for fold, need in needs {
     invariant (fold == 0) == tied.is_empty()
-    invariant every best in tied { best < fold }
+    invariant every best in tied {
+      best < fold and needs[best].rescues == needs[tied[0]].rescues
+    }
+
     invariant every best in tied {
       every seen in 0..fold {
-        if needs[seen].wants_label() { needs[best].wants_label() }
+        if needs[best].rescues == 0 and needs[seen].wants_label() { needs[best].wants_label() }
       }
     }
 
     invariant every best in tied {
       every seen in 0..fold {
-        if needs[seen].lacks_whole() { needs[best].lacks_whole() }
+        if needs[best].rescues == 0 and needs[seen].lacks_whole() { needs[best].lacks_whole() }
       }
     }
 

@@ -22,6 +22,19 @@ test "a label's last groups go to the folds that would be left without it" {
   expect three[..3].sorted() == [0, 1, 2]
 }
 
+test "a label's last group goes to the fold that lacks it, even in another label's turn" {
+  groups: List<Str> = ["az", "bz", "cz", "dz", "ez"]
+  others = List<Str>.filled(50, "-")
+  expect count_in(folds_of(groups + others, [80, 20], each(0..10))[..5], 1) == 1
+}
+
+test "when two labels need one group in different folds, the one whose turn it is decides" {
+  // The lone b goes first, to fold 0. Then fold 0 lacks the a, and fold 1 lacks the z.
+  others = List<Str>.filled(50, "-")
+  expect folds_of(["b z z z z", "a a z z z"].list() + others, [80, 20], each(0..10))[..2] == [0, 0]
+  expect folds_of(["b z z z z", "a a z"].list() + others, [80, 20], each(0..10))[..2] == [0, 1]
+}
+
 test "a fold isn't given a heavy group while a lighter one can still reach it" {
   groups: List<Str> = ["a a a a a", "a a a a", "a"]
   expect folds_of(groups, [80, 20], each(0..10)) == [0, 0, 1]

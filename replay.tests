@@ -80,6 +80,22 @@ fn Model.need(self, fold: Int, group: Int, label: Int?) -> (Bool, F64, Bool, Int
   (fits, if fits { -fullness } else { F64(lack / @one()) }, has_room, lack, @lack(fold, none))
 }
 
+// The folds that are left out of the label, if they need every group that it has left.
+fn Model.claimants(self, label: Int?) -> List<Int> {
+  left_out = upto(@shares.size).filter(fold => @is_left_out(fold, label))
+  if @waiting(label).size <= left_out.size { left_out } else { [] }
+}
+
+fn Model.candidates(self, group: Int, label: Int?) -> List<Int> {
+  own = @claimants(label)
+  all = @labels.filter(other => @weight(group, other) > 0).flat_map(other => @claimants(other))
+  ranks = upto(@shares.size).map(fold => {
+    (own.has(fold), all.count(claimant => claimant == fold), @lack(fold, label) > 0)
+  })
+
+  upto(@shares.size).filter(fold => ranks[fold] == ranks.max())
+}
+
 // Places one label's groups in the folds `first`, and expects each choice to be allowed.
 fn Model.place_batch(edit self, batch: [Turn], first: [Size]) {
   label = batch[0].label.map(number => @labels[number])
@@ -92,9 +108,7 @@ fn Model.place_batch(edit self, batch: [Turn], first: [Size]) {
     expect waiting.has(turn.group)
     expect weights.max() == (@weight(turn.group, label), @weight(turn.group, none))
 
-    left_out = upto(@shares.size).filter(fold => @is_left_out(fold, label))
-    wanting = upto(@shares.size).filter(fold => @lack(fold, label) > 0)
-    candidates = if waiting.size <= left_out.size { left_out } else { wanting }
+    candidates = @candidates(turn.group, label)
     chosen = first[turn.group]
     need = @need(chosen, turn.group, label)
     expect candidates.has(chosen)

@@ -28,6 +28,16 @@ pub spec fn Tally.is_left_out(self, shares: Shares, fold: Int) -> Bool {
   (@placed.get(fold) else 0) == 0 and @lack(shares, fold) >= shares.total
 }
 
+// Whether the fold wants at least one whole example, and has none.
+internal fn Tally.awaits_first(self, shares: Shares, fold: Size) -> Bool {
+  proved require fold < @placed.size and fold < shares.of_fold.size
+
+  claim result == @is_left_out(shares, fold)
+  claim if result { shares.of_fold[fold] > 0 }
+
+  @placed[fold] == 0 and @shortfall(shares, fold) >= shares.total
+}
+
 pub spec fn Tally.count_left_out(self, shares: Shares) -> Int {
   range_list(0, shares.of_fold.size).count(fold => @is_left_out(shares, fold))
 }
