@@ -1,0 +1,67 @@
+// Checks that the time grows with the records, and not with their square, when the sizes need a lot
+// of evening out. So as not to depend on the machine, it compares each split with one that puts the
+// same records in a single fold, and has nothing to even out.
+
+import random
+import stratify
+
+data Scan { labels: List<Int>, patient: Int }
+
+// A patient has `examples` scans that show the diagnosis, and `others` that show nothing.
+data Patient { examples: Size, others: Size }
+
+// These patients come again and again. They all have one diagnosis if it's common, and otherwise
+// each time they have a new one.
+data Cohort { is_common: Bool, patients: List<Patient> }
+
+data Case { cohorts: List<Cohort>, shares: List<Int> }
+data TooSlow { case: Case, times_slower: F64 }
+
+const record_count = 150_000
+
+// A split takes a few times as long as its single fold. One that's quadratic takes hundreds.
+const most_times_slower = 30.0
+
+fn scans_of(cohorts: [Cohort]) -> List<Scan> {
+  var scans = List<Scan>()
+  while scans.size < record_count {
+    for number, cohort in cohorts {
+      diagnosis = if cohort.is_common { number } else { cohorts.size + scans.size }
+      for each_patient in cohort.patients {
+        patient = scans.size
+        scans.grow_by(each_patient.examples, Scan { labels: [diagnosis], patient })
+        scans.grow_by(each_patient.others, Scan { labels: [], patient })
+      }
+    }
+  }
+
+  scans
+}
+
+fn seconds_to_split(scans: [Scan], shares: [Int]) -> F64 {
+  var rng = random.new(1)
+  start = Clock.monotonic()
+  _ = stratify.split_grouped(scans, it => it.labels, it => it.patient, shares, edit rng)
+  (Clock.monotonic() - start).float_seconds()
+}
+
+fn check_time(case: Case) {
+  scans = scans_of(case.cohorts)
+  times_slower = seconds_to_split(scans, case.shares) / seconds_to_split(scans, [1])
+  Console.print("{times_slower.to_fixed(1)} times as long as a single fold: {case}")
+  if times_slower > most_times_slower { fail TooSlow { case, times_slower } }
+}
+
+// Training takes each rare diagnosis whole, and the common one makes that up by swapping patients.
+const many_swaps = Case {
+  cohorts: [
+    Cohort {
+      is_common: true,
+      patients: List.filled_by(4, others => Patient { examples: 1, others }),
+    },
+    Cohort { is_common: false, patients: [Patient { examples: 2, others: 0 }] },
+  ],
+  shares: [90, 10],
+}
+
+fn main() { check_time(many_swaps) }
