@@ -2,7 +2,7 @@
 // of evening out. So as not to depend on the machine, it compares each split with one that puts the
 // same records in a single fold, and has nothing to even out.
 
-import random
+import random { Rng }
 import stratify
 
 data Scan { labels: List<Int>, patient: Int }
@@ -64,4 +64,26 @@ const many_swaps = Case {
   shares: [90, 10],
 }
 
-fn main() { check_time(many_swaps) }
+fn draw_cohort(is_common: Bool, edit rng: Rng) -> Cohort {
+  patients = List.filled_by(rng.between(1, 4), _ => {
+    Patient { examples: rng.between(1, 3), others: rng.below(4) }
+  })
+
+  Cohort { is_common, patients }
+}
+
+const share_lists: List<List<Int>> = [[90, 10], [80, 20], [60, 40], [80, 10, 10], [70, 20, 10]]
+
+// Rare diagnoses make the sizes drift, and a common one has many groups to make that up with.
+fn draw_case(seed: Int) -> Case {
+  var rng = random.new(seed)
+  Case {
+    cohorts: List.filled_by(rng.between(2, 3), number => draw_cohort(number == 0, edit rng)),
+    shares: share_lists[rng.below(share_lists.size)],
+  }
+}
+
+fn main() {
+  check_time(many_swaps)
+  for seed in 0..40 { check_time(draw_case(seed)) }
+}
