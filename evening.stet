@@ -255,8 +255,9 @@ fn Layout.improve(edit self, batch: [Size], least: Int, leeway: Leeway) -> Bool 
 
   claim if (old self).is_close() and least >= 2 * @shares.of_fold.size { not result }
 
-  var smallest_in = List<Size?>.filled(@shares.fold_count(), none)
-  for group in batch { smallest_in[@fold_of[group]] = group }
+  // Each fold's groups of the batch that it hasn't yet given in exchange, with the smallest last.
+  var partners = List.filled(@shares.fold_count(), List<Size>())
+  for group in batch { partners[@fold_of[group]].push(group) }
 
   var has_changed = false
   for at, group in batch {
@@ -268,8 +269,9 @@ fn Layout.improve(edit self, batch: [Size], least: Int, leeway: Leeway) -> Bool 
       every done in 0..at { (old self).is_stuck(batch[done]) }
     }
 
-    exchange = @best_exchange(group, smallest_in, least, leeway) else continue
+    exchange = @best_exchange(group, partners, least, leeway) else continue
     @make(group, exchange)
+    if exchange.partner is not none { _ = partners[exchange.taker].pop() }
     has_changed = true
   }
 
@@ -281,13 +283,13 @@ fn Layout.improve(edit self, batch: [Size], least: Int, leeway: Leeway) -> Bool 
 fn Layout.best_exchange(
   self,
   group: Size,
-  smallest_in: [Size?],
+  partners: [List<Size>],
   least: Int,
   leeway: Leeway,
 ) -> Exchange? {
-  proved require group < @fold_of.size and smallest_in.size == @shares.of_fold.size
-  proved require every smallest in smallest_in {
-    if smallest is some(partner) { partner < @fold_of.size }
+  proved require group < @fold_of.size and partners.size == @shares.of_fold.size
+  proved require every listed in partners {
+    every partner in listed { partner < @fold_of.size }
   }
 
   claim if result is some(exchange) {
@@ -318,7 +320,7 @@ fn Layout.best_exchange(
     gap = @tallies.records.shortfall(@shares, taker) - giver_shortfall
     if share == 0 or gap <= widest or gap < i128(least) * @shares.total { continue }
 
-    for partner in [none, smallest_in[taker]] {
+    for partner in [none, partners[taker].last()] {
       if @is_allowed(group, Exchange { taker, partner }, gap, leeway) {
         best = Exchange { taker, partner }
         widest = gap

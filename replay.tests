@@ -154,14 +154,21 @@ fn Model.least_gap(self, batch: [Int], kind: Kind) -> Int {
   }
 }
 
-// Moves the group to the shortest fold that can take it, outright or else for its `smallest`.
-fn Model.offer(edit self, group: Int, batch: [Int], smallest: [Int?], kind: Kind) -> Move? {
+// Moves the group to the shortest fold that can take it, outright or else for the last of its
+// `partners`.
+fn Model.offer(
+  edit self,
+  group: Int,
+  batch: [Int],
+  edit partners: List<List<Int>>,
+  kind: Kind,
+) -> Move? {
   giver = @home(group)
   for taker in upto(@shares.size).sorted_by(fold => -@lack(fold, none)) {
     gap = @lack(taker, none) - @lack(giver, none)
     if @shares[taker] == 0 or gap <= 0 or gap < @least_gap(batch, kind) * @one() { continue }
 
-    for partner in [none, smallest[taker]] {
+    for partner in [none, partners[taker].last()] {
       var next = copy self
       next.fold_of[group] = taker
       if partner is some(other) {
@@ -173,6 +180,7 @@ fn Model.offer(edit self, group: Int, batch: [Int], smallest: [Int?], kind: Kind
       if next.squared_error(pair, none) < @squared_error(pair, none)
           and @labels.all(label => @can_pay(next, pair, label, kind)) {
         @fold_of = next.fold_of
+        partners[taker].retain(other => partner != other)
         return Move { kind, is_swap: partner is not none }
       }
     }
@@ -188,9 +196,9 @@ fn Model.even_out(edit self, batches: [List<Int>]) -> List<Move> {
     loop {
       before = moves.size
       for batch in batches {
-        smallest = upto(@shares.size).map(fold => batch.last_where(group => @home(group) == fold))
+        var partners = upto(@shares.size).map(fold => batch.filter(group => @home(group) == fold))
         for group in batch {
-          if @offer(group, batch, smallest, kind) is some(move) { moves.push(move) }
+          if @offer(group, batch, edit partners, kind) is some(move) { moves.push(move) }
         }
       }
 
