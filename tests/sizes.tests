@@ -183,3 +183,23 @@ test "small groups don't make the sizes drift, if the labels leave any way to av
   expect is_within(2 * largest, split.folds[1].size, scans.size, shares, 1)
   expect split.balance.labels.all((_, counts) => is_fair(counts[1].actual, patients, shares))
 }
+
+// One diagnosis that's common, with `patients` many times over, and as many that are like `rare`.
+fn common_and_rare(count: Int, patients: [Patient], rare: [Patient]) -> List<Scan> {
+  common = diagnoses(count, patients).map(scan => Scan {
+    labels: scan.labels.map(_ => -1),
+    patient: scan.patient.map(patient => -1 - patient),
+  })
+
+  common + diagnoses(count, rare)
+}
+
+test "a fold's smallest patient doesn't stop its others from being swapped for larger ones" {
+  // Training takes every rare diagnosis whole. Testing can make that up at no cost to the common
+  // one, by swapping its patients with three scans for those with six.
+  patients = [(1, 0), (3, 0), (3, 3)].map(((examples, others)) => Patient { examples, others })
+  scans = common_and_rare(each(100, 800), patients, [Patient { examples: 2, others: 0 }])
+  split = split_scans(scans, [80, 20], each(0..3))
+  expect split.balance.sizes.all(size => size.excess().abs() < 3.0)
+  expect split.balance.labels[-1].all(examples => examples.excess().abs() < 3.0)
+}
