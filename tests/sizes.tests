@@ -203,3 +203,34 @@ test "a fold's smallest patient doesn't stop its others from being swapped for l
   expect split.balance.sizes.all(size => size.excess().abs() < 3.0)
   expect split.balance.labels[-1].all(examples => examples.excess().abs() < 3.0)
 }
+
+type FewPercents = List<Percent> where 2 <= it.size <= 3 and it.all(share => share > 0)
+
+test "the sizes don't drift while patients with the same examples could be swapped to even them" (
+  patients: Patients,
+  rare: Patients,
+  shares: FewPercents,
+  seed: Int,
+) {
+  scans = common_and_rare(100, patients, rare)
+  split = split_scans(scans, shares, seed)
+  largest = (patients + rare).map(patient => patient.size()).max() else 0
+
+  // The common diagnosis's patients in each fold, with one of each sort.
+  sorts_in = split.folds.map(members => {
+    numbers = members.filter_map(scan => scans[scan].patient).filter(number => number < 0)
+    Set.of(numbers.map(number => patients[(-1 - number) % patients.size])).keys()
+  })
+
+  for giver, over in split.balance.sizes {
+    for taker, under in split.balance.sizes {
+      if over.excess() - under.excess() <= F64(2 * largest * shares.size) { continue }
+
+      for sent in sorts_in[giver] {
+        expect not sorts_in[taker].any(
+          it => it.examples == sent.examples and it.size() < sent.size()
+        )
+      }
+    }
+  }
+}
