@@ -65,7 +65,7 @@ With small groups or several labels, the sizes usually end within a few groups o
 - **A fold that wants a whole example gets one, whatever comes with it.** Take diagnoses that each have five patients with two scans, split 90:10. The test fold wants one scan of each and has to take two, so it's twice its size. And if each diagnosis has just one such patient, training wants 1.8 of the scans and takes both, so the test fold is empty. The same happens when records have several labels and each of those has to reach a small fold.
 - **Groups are large.** A group can be more than a fold wants, and labels aren't spoiled for a gap of only a group or two.
 - **Records or groups have many labels each.** A group only moves if every one of its labels can spare it.
-- **Only a more elaborate exchange would help,** such as two groups for one.
+- **Only a more elaborate exchange would help,** such as two groups for one, or a swap for a group that has other examples and isn't the fold's smallest.
 
 ## How groups are placed
 The label with the fewest unplaced examples goes next. Its groups are placed whole, beginning with those that have the most examples of it, and then the most records. Each group's fold is chosen like this:
@@ -77,7 +77,7 @@ The label with the fewest unplaced examples goes next. Its groups are placed who
 
 Groups with no labels come last, and are placed in the same way with their records as the examples.
 
-That rounds each label by itself, and the errors add up, so the sizes are then evened out. A group moves to a fold that's further short of records, either outright or in exchange for a smaller group that was placed for the same label. The labels that were placed last are tried first. A move has to bring the two sizes closer, and never takes the last example of a label from a fold that wants a whole one. There are three kinds, and each is used up before the next:
+That rounds each label by itself, and the errors add up, so the sizes are then evened out. A group moves to a fold that's further short of records, either outright or in exchange for a smaller group that was placed for the same label. That's the fold's smallest, or else its smallest with just the same examples. The labels that were placed last are tried first. A move has to bring the two sizes closer, and never takes the last example of a label from a fold that wants a whole one. There are three kinds, and each is used up before the next:
 1. Moves that leave every label spread no worse.
 2. Moves that take examples from a fold that has too many to one that has too few, if one fold lacks two of the largest groups more than the other. A group that's over three times the average only counts as the largest for the label that it was placed for.
 3. Moves that put a label off by up to its heaviest group, if the gap is that much times the number of folds.
@@ -116,7 +116,7 @@ So do these, about the steps on the way:
 - The order of placement, each choice of fold, and evening out's three kinds of move and their order. A slow model checks each choice and must reach exactly the same finished split, on up to hundreds of records (replay.tests). Another tries every way of breaking placement's ties, on up to nine (model.tests).
 - Evening out never makes the sizes' largest gap wider, or widens a label's largest gap past one of its groups.
 - The same input and seed give the same split.
-- Small groups and rare labels don't make the sizes drift.
+- Small groups and rare labels don't make the sizes drift, and a wide gap isn't left while two groups with the same examples could be swapped to narrow it.
 - Evening out makes samples of large groups, and of records with many labels, no worse on the whole.
 - The rarest label reaches every fold that wants a whole example, if enough groups have it, even when they have other labels too.
 - With two folds, no groups, and labels that form a tree, such as species and genus, each fold gets every label that it wants a whole example of.

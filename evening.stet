@@ -29,6 +29,11 @@ type Leeway =
 // A group goes to `taker`, and `partner`, if there is one, goes from there to the group's old fold.
 type Exchange { taker: Size, partner: Size? }
 
+// Groups that were placed for one label and may be swapped for one another, largest first. A gap
+// between two folds is measured in groups of `unit` records, to see if it's worth a cost to a
+// label.
+type Batch { groups: List<Size>, unit: Size }
+
 // `heaviest` has, for each label, the most examples of it that any one group has.
 type Layout {
   dataset: read Dataset,
@@ -68,12 +73,11 @@ internal fn even_out(
 
   batches = batches_of(dataset, turns)
   prove every group in 0..dataset.groups.size {
-    any batch in batches { batch.has(group) }
+    any batch in batches { batch.groups.has(group) }
   } by {
     prove turns_of(turns, group) == 1
   }
 
-  usual = usual_largest(dataset)
   spec first = fold_of
   var layout = Layout { dataset, shares, heaviest: heaviest_groups(dataset), tallies, fold_of }
   for stage, leeway in Leeway.all {
@@ -81,17 +85,17 @@ internal fn even_out(
       layout.is_rounded() and if stage >= 2 { layout.is_close() }
     }
 
-    layout.use_up(batches, usual, leeway)
+    layout.use_up(batches, leeway)
   }
 
   take layout.fold_of
 }
 
 // Makes exchanges of one kind, until there are none left or the sizes are even.
-fn Layout.use_up(edit self, batches: [List<Size>], usual: Size, leeway: Leeway) {
-  proved require are_batches(batches, @dataset) and if is_simple(@dataset) { usual <= 1 }
+fn Layout.use_up(edit self, batches: [Batch], leeway: Leeway) {
+  proved require are_batches(batches, @dataset)
   proved require every group in 0..@dataset.groups.size {
-    any batch in batches { batch.has(group) }
+    any batch in batches { batch.groups.has(group) }
   }
 
   claim keeps_examples(@dataset.groups, @shares, old @fold_of, @fold_of)
@@ -109,7 +113,7 @@ fn Layout.use_up(edit self, batches: [List<Size>], usual: Size, leeway: Leeway) 
       is_settled(@dataset.groups, @shares, @fold_of)
     }
 
-    has_changed = @sweep(batches, usual, leeway)
+    has_changed = @sweep(batches, leeway)
   }
 
   proof if (old self).is_rounded() and leeway == :rounding {
@@ -122,8 +126,8 @@ fn Layout.use_up(edit self, batches: [List<Size>], usual: Size, leeway: Leeway) 
 }
 
 // Offers every group once, and returns whether any was taken.
-fn Layout.sweep(edit self, batches: [List<Size>], usual: Size, leeway: Leeway) -> Bool {
-  proved require are_batches(batches, @dataset) and if is_simple(@dataset) { usual <= 1 }
+fn Layout.sweep(edit self, batches: [Batch], leeway: Leeway) -> Bool {
+  proved require are_batches(batches, @dataset)
 
   claim @unevenness() + Int(result) <= (old self).unevenness()
   claim keeps_examples(@dataset.groups, @shares, old @fold_of, @fold_of)
@@ -131,7 +135,7 @@ fn Layout.sweep(edit self, batches: [List<Size>], usual: Size, leeway: Leeway) -
   claim if (old self).is_rounded() and leeway != :one_group { @is_rounded() }
   claim if (old self).is_rounded() and leeway == :rounding and not result {
     every batch in batches {
-      every group in batch { @is_stuck(group) }
+      every group in batch.groups { @is_stuck(group) }
     }
   }
 
@@ -144,31 +148,31 @@ fn Layout.sweep(edit self, batches: [List<Size>], usual: Size, leeway: Leeway) -
     invariant has_changed or @fold_of == old @fold_of
     invariant if (old self).is_rounded() and leeway == :rounding and not has_changed {
       every done in 0..at {
-        every group in batches[done] { (old self).is_stuck(group) }
+        every group in batches[done].groups { (old self).is_stuck(group) }
       }
     }
 
-    least = least_gap(leeway, max(usual, @dataset.groups[batch[0]].size), @shares)
-    if @improve(batch, least, leeway) { has_changed = true }
+    if @improve(batch.groups, least_gap(leeway, batch.unit, @shares), leeway) { has_changed = true }
   }
 
   has_changed
 }
 
-// A batch has the groups that were placed for one label, largest first. The rarest label's comes
-// last, so that it's only disturbed if the others aren't enough.
-fn batches_of(dataset: Dataset, turns: [Turn]) -> List<List<Size>> {
+// Each label has a batch of all the groups that were placed for it, and then its twins. The rarest
+// label comes last, so that it's only disturbed if the others aren't enough.
+fn batches_of(dataset: Dataset, turns: [Turn]) -> List<Batch> {
   proved require every turn in turns { turn.group < dataset.groups.size }
 
   claim are_batches(result, dataset)
   claim every turn in turns {
-    any batch in result { batch.has(turn.group) }
+    any batch in result { batch.groups.has(turn.group) }
   }
 
   runs = turns.chunks_by(turn => turn.label)
   proof runs_cover(turns)
 
-  var batches = List<List<Size>>()
+  usual = usual_largest(dataset)
+  var batches = List<Batch>()
   for at, run in reverse runs {
     // An importer has to find this proof without proofs/found, so it's spelled out.
     invariant are_batches(batches, dataset)
@@ -176,14 +180,47 @@ fn batches_of(dataset: Dataset, turns: [Turn]) -> List<List<Size>> {
     // Each run that's done has all of its groups in a batch.
     invariant every done in at..runs.size {
       every turn in runs[done] {
-        any batch in batches { batch.has(turn.group) }
+        any batch in batches { batch.groups.has(turn.group) }
       }
     }
 
-    batches.push(largest_first(dataset, run))
+    groups = largest_first(dataset, run)
+    whole = Batch { unit: max(usual, dataset.groups[groups[0]].size), groups }
+    twins = twins_in(dataset, whole)
+    batches.push(whole)
+    batches.append(twins)
   }
 
   batches
+}
+
+// Twins have just the same examples, so swapping them costs no label anything. They get batches of
+// their own because a fold only offers its smallest group of a batch, which may not be a twin.
+fn twins_in(dataset: Dataset, whole: Batch) -> List<Batch> {
+  proved require is_batch(whole, dataset)
+
+  claim are_batches(result, dataset)
+
+  var twins = List<Batch>()
+  if not differ_in_size(dataset, whole.groups) { return twins }
+
+  for _, groups in whole.groups.group_by(group => sorted_examples(dataset.groups[group])) {
+    if groups.size < whole.groups.size and differ_in_size(dataset, groups) {
+      twins.push(Batch { groups, unit: whole.unit })
+    }
+  }
+
+  twins
+}
+
+fn sorted_examples(group: Group) -> List<(Size, Size)> {
+  group.examples.map((label, count) => (label, count)).sorted()
+}
+
+fn differ_in_size(dataset: Dataset, groups: [Size]) -> Bool {
+  proved require every group in groups { group < dataset.groups.size }
+
+  groups.any(group => dataset.groups[group].size != dataset.groups[groups[0]].size)
 }
 
 fn largest_first(dataset: Dataset, run: [Turn]) -> List<Size> {

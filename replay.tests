@@ -189,16 +189,31 @@ fn Model.offer(
   none
 }
 
+// `groups` are offered in exchange for one another, and are some or all of one label's `batch`.
+data Pool { groups: List<Int>, batch: List<Int> }
+
+// The whole batch, and then each smaller set of its groups that differ in nothing but size.
+fn Model.pools(self, batch: List<Int>) -> List<Pool> {
+  alike = batch.group_by(group => @labels.map(label => @weight(group, label))).values()
+  twins = alike.filter(groups => {
+    groups != batch and Set.of(groups.map(group => @weight(group, none))).size > 1
+  })
+
+  ([batch].list() + twins).map(groups => Pool { groups, batch })
+}
+
 // `batches` has the groups that were placed for each label, in the order that they're tried.
 fn Model.even_out(edit self, batches: [List<Int>]) -> List<Move> {
+  pools = batches.flat_map(batch => @pools(batch))
   var moves = List<Move>()
   for kind in Kind.all {
     loop {
       before = moves.size
-      for batch in batches {
-        var partners = upto(@shares.size).map(fold => batch.filter(group => @home(group) == fold))
-        for group in batch {
-          if @offer(group, batch, edit partners, kind) is some(move) { moves.push(move) }
+      for pool in pools {
+        var partners =
+          upto(@shares.size).map(fold => pool.groups.filter(group => @home(group) == fold))
+        for group in pool.groups {
+          if @offer(group, pool.batch, edit partners, kind) is some(move) { moves.push(move) }
         }
       }
 

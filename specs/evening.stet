@@ -16,10 +16,13 @@ spec fn Layout.is_stuck(self, group: Int) -> Bool {
   is_stuck(@dataset.groups, @shares, @fold_of, group)
 }
 
-spec fn are_batches(batches: [List<Size>], dataset: Dataset) -> Bool {
-  every batch in batches {
-    batch.size > 0 and every group in batch { group < dataset.groups.size }
-  }
+spec fn are_batches(batches: [Batch], dataset: Dataset) -> Bool {
+  every batch in batches { is_batch(batch, dataset) }
+}
+
+spec fn is_batch(batch: Batch, dataset: Dataset) -> Bool {
+  (every group in batch.groups { group < dataset.groups.size })
+    and if is_simple(dataset) { batch.unit == 1 }
 }
 
 spec fn are_within_one(records: Tally, shares: Shares) -> Bool {
