@@ -7,8 +7,9 @@ import stratify
 
 data Scan { labels: List<Int>, patient: Int }
 
-// A patient has `examples` scans that show the diagnosis, and `others` that show nothing.
-data Patient { examples: Size, others: Size }
+// A patient has `examples` scans that show the diagnosis, and `others` that show nothing. The
+// examples may `also` show other common diagnoses, which are numbered as the cohorts are.
+data Patient { examples: Size, others: Size, also: List<Int> = [] }
 
 // These patients come again and again. They all have one diagnosis if it's common, and otherwise
 // each time they have a new one.
@@ -29,7 +30,8 @@ fn scans_of(cohorts: [Cohort]) -> List<Scan> {
       diagnosis = if cohort.is_common { number } else { cohorts.size + scans.size }
       for each_patient in cohort.patients {
         patient = scans.size
-        scans.grow_by(each_patient.examples, Scan { labels: [diagnosis], patient })
+        labels = each_patient.also + [diagnosis]
+        scans.grow_by(each_patient.examples, Scan { labels, patient })
         scans.grow_by(each_patient.others, Scan { labels: [], patient })
       }
     }
@@ -64,6 +66,18 @@ const many_swaps = Case {
   shares: [90, 10],
 }
 
+// Each cohort's moves use up what the common diagnosis can spare, and the other's give it back.
+const taking_turns = Case {
+  cohorts: [
+    Cohort { is_common: true, patients: [Patient { examples: 3, others: 0 }] },
+    Cohort {
+      is_common: false,
+      patients: [Patient { examples: 2, others: 0, also: [0] }, Patient { examples: 3, others: 1 }],
+    },
+  ],
+  shares: [60, 40],
+}
+
 fn draw_cohort(is_common: Bool, edit rng: Rng) -> Cohort {
   patients = List.filled_by(rng.between(1, 4), _ => {
     Patient { examples: rng.between(1, 3), others: rng.below(4) }
@@ -85,5 +99,6 @@ fn draw_case(seed: Int) -> Case {
 
 fn main() {
   check_time(many_swaps)
+  check_time(taking_turns)
   for seed in 0..40 { check_time(draw_case(seed)) }
 }
