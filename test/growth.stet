@@ -78,9 +78,13 @@ const taking_turns = Case {
   shares: [60, 40],
 }
 
-fn draw_cohort(is_common: Bool, edit rng: Rng) -> Cohort {
+fn draw_cohort(is_common: Bool, may_overlap: Bool, edit rng: Rng) -> Cohort {
   patients = List.filled_by(rng.between(1, 4), _ => {
-    Patient { examples: rng.between(1, 3), others: rng.below(4) }
+    Patient {
+      examples: rng.between(1, 3),
+      others: rng.below(4),
+      also: if may_overlap and rng.chance(0.5) { [rng.below(2)] } else { [] },
+    }
   })
 
   Cohort { is_common, patients }
@@ -89,10 +93,13 @@ fn draw_cohort(is_common: Bool, edit rng: Rng) -> Cohort {
 const share_lists: List<List<Int>> = [[90, 10], [80, 20], [60, 40], [80, 10, 10], [70, 20, 10]]
 
 // Rare diagnoses make the sizes drift, and a common one has many groups to make that up with.
-fn draw_case(seed: Int) -> Case {
+fn draw_case(seed: Int, may_overlap: Bool) -> Case {
   var rng = random.new(seed)
   Case {
-    cohorts: List.filled_by(rng.between(2, 3), number => draw_cohort(number == 0, edit rng)),
+    cohorts: List.filled_by(
+      rng.between(2, 3),
+      number => draw_cohort(number == 0, may_overlap, edit rng),
+    ),
     shares: share_lists[rng.below(share_lists.size)],
   }
 }
@@ -100,5 +107,7 @@ fn draw_case(seed: Int) -> Case {
 fn main() {
   check_time(many_swaps)
   check_time(taking_turns)
-  for seed in 0..40 { check_time(draw_case(seed)) }
+  for seed in 0..50 {
+    for may_overlap in [false, true] { check_time(draw_case(seed, may_overlap)) }
+  }
 }
