@@ -77,7 +77,7 @@ The label with the fewest unplaced examples goes next. Its groups are placed who
 
 Groups with no labels come last, and are placed in the same way with their records as the examples.
 
-That rounds each label by itself, and the errors add up, so the sizes are then evened out. A group moves to a fold that's further short of records, either outright or in exchange for a smaller group that was placed for the same label. That's the fold's smallest, or else its smallest with just the same examples. The labels that were placed last are tried first. A move has to bring the two sizes closer, and never takes the last example of a label from a fold that wants a whole one. There are three kinds, and each is used up before the next:
+That rounds each label by itself, and the errors add up, so the sizes are then evened out. A group moves to a fold that's further short of records, either outright or in exchange for a smaller group that was placed for the same label. That's the fold's smallest, or else its smallest with just the same examples. The labels that were placed last are tried first, and after each such pass all the groups are tried again in a mixed order. A move has to bring the two sizes closer, and never takes the last example of a label from a fold that wants a whole one. There are three kinds, and each is used up before the next:
 1. Moves that leave every label spread no worse.
 2. Moves that take examples from a fold that has too many to one that has too few, if one fold lacks two of the largest groups more than the other. A group that's over three times the average only counts as the largest for the label that it was placed for.
 3. Moves that put a label off by up to its heaviest group, if the gap is that much times the number of folds.
@@ -120,6 +120,7 @@ So do these, about the steps on the way:
 - Evening out makes samples of large groups, and of records with many labels, no worse on the whole.
 - The rarest label reaches every fold that wants a whole example, if enough groups have it, even when they have other labels too.
 - With two folds, no groups, and labels that form a tree, such as species and genus, each fold gets every label that it wants a whole example of.
+- The time doesn't grow with the square of the records, on a hundred mixes of common and rare labels (test/growth.stet).
 - How often `labels_of` and `group_of` are called, and which `BadShares` a refusal gives.
 - `excess`, `table`, and the order of `balance.labels`.
 

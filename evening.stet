@@ -6,6 +6,7 @@
 
 part specs/evening
 
+import random
 import ./specs/closeness { are_close, is_settled, is_stuck, settled_is_close, size_limit }
 import ./specs/counting { amount, held }
 import ./groups { Dataset, Group }
@@ -78,6 +79,7 @@ internal fn even_out(
     prove turns_of(turns, group) == 1
   }
 
+  pieces = mixed_pieces(dataset, batches)
   spec first = fold_of
   var layout = Layout { dataset, shares, heaviest: heaviest_groups(dataset), tallies, fold_of }
   for stage, leeway in Leeway.all {
@@ -85,15 +87,15 @@ internal fn even_out(
       layout.is_rounded() and if stage >= 2 { layout.is_close() }
     }
 
-    layout.use_up(batches, leeway)
+    layout.use_up(batches, pieces, leeway)
   }
 
   take layout.fold_of
 }
 
 // Makes exchanges of one kind, until there are none left or the sizes are even.
-fn Layout.use_up(edit self, batches: [Batch], leeway: Leeway) {
-  proved require are_batches(batches, @dataset)
+fn Layout.use_up(edit self, batches: [Batch], pieces: [Batch], leeway: Leeway) {
+  proved require are_batches(batches, @dataset) and are_batches(pieces, @dataset)
   proved require every group in 0..@dataset.groups.size {
     any batch in batches { batch.groups.has(group) }
   }
@@ -114,6 +116,7 @@ fn Layout.use_up(edit self, batches: [Batch], leeway: Leeway) {
     }
 
     has_changed = @sweep(batches, leeway)
+    if has_changed { _ = @sweep(pieces, leeway) }
   }
 
   proof if (old self).is_rounded() and leeway == :rounding {
@@ -221,6 +224,31 @@ fn differ_in_size(dataset: Dataset, groups: [Size]) -> Bool {
   proved require every group in groups { group < dataset.groups.size }
 
   groups.any(group => dataset.groups[group].size != dataset.groups[groups[0]].size)
+}
+
+// It's enough for most folds to have a group to swap. Larger pieces take more sweeps.
+const piece_size = 32
+
+// Two batches may have to take turns, when one's exchanges use up what a label can spare and the
+// other's give it back. A sweep of whole batches gives each just one turn, so the sweeps would grow
+// in number with the groups. A sweep of these gives them a turn for every few pieces.
+fn mixed_pieces(dataset: Dataset, batches: [Batch]) -> List<Batch> {
+  proved require are_batches(batches, dataset)
+
+  claim are_batches(result, dataset)
+
+  var pieces = List<Batch>()
+  for batch in batches {
+    // Dealing the groups out gives each piece some of every size.
+    var dealt = List.filled(batch.groups.size.ceil_div(piece_size), List<Size>())
+    for at, group in batch.groups { dealt[at % dealt.size].push(group) }
+    for groups in take dealt { pieces.push(Batch { groups, unit: batch.unit }) }
+  }
+
+  // Any thorough mix will do, so it doesn't need the caller's random numbers.
+  var rng = random.new(0)
+  rng.shuffle(edit pieces)
+  pieces
 }
 
 fn largest_first(dataset: Dataset, run: [Turn]) -> List<Size> {

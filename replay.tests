@@ -205,19 +205,36 @@ fn Model.pools(self, batch: List<Int>) -> List<Pool> {
 // `batches` has the groups that were placed for each label, in the order that they're tried.
 fn Model.even_out(edit self, batches: [List<Int>]) -> List<Move> {
   pools = batches.flat_map(batch => @pools(batch))
+  var pieces = pools.flat_map(pool => pool.pieces()), rng = random.new(0)
+  rng.shuffle(edit pieces)
+
   var moves = List<Move>()
   for kind in Kind.all {
     loop {
-      before = moves.size
-      for pool in pools {
-        var partners =
-          upto(@shares.size).map(fold => pool.groups.filter(group => @home(group) == fold))
-        for group in pool.groups {
-          if @offer(group, pool.batch, edit partners, kind) is some(move) { moves.push(move) }
-        }
-      }
+      made = @sweep(pools, kind)
+      if made.is_empty() { break }
 
-      if moves.size == before { break }
+      moves.append(made + @sweep(pieces, kind))
+    }
+  }
+
+  moves
+}
+
+fn Pool.pieces(self) -> List<Pool> {
+  count = @groups.size.ceil_div(32)
+  upto(count).map(piece => Pool {
+    groups: upto(@groups.size).filter(at => at % count == piece).map(at => @groups[at]),
+    batch: @batch,
+  })
+}
+
+fn Model.sweep(edit self, pools: [Pool], kind: Kind) -> List<Move> {
+  var moves = List<Move>()
+  for pool in pools {
+    var partners = upto(@shares.size).map(fold => pool.groups.filter(group => @home(group) == fold))
+    for group in pool.groups {
+      if @offer(group, pool.batch, edit partners, kind) is some(move) { moves.push(move) }
     }
   }
 
