@@ -226,8 +226,8 @@ fn differ_in_size(dataset: Dataset, groups: [Size]) -> Bool {
   groups.any(group => dataset.groups[group].size != dataset.groups[groups[0]].size)
 }
 
-// It's enough for most folds to have a group to swap. Larger pieces take more sweeps.
-const piece_size = 32
+// Smaller pieces give more turns, but a swap needs both of its groups in one piece.
+const piece_size = 4
 
 // Two batches may have to take turns, when one's exchanges use up what a label can spare and the
 // other's give it back. A sweep of whole batches gives each just one turn, so the sweeps would grow

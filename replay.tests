@@ -222,7 +222,7 @@ fn Model.even_out(edit self, batches: [List<Int>]) -> List<Move> {
 }
 
 fn Pool.pieces(self) -> List<Pool> {
-  count = @groups.size.ceil_div(32)
+  count = @groups.size.ceil_div(4)
   upto(count).map(piece => Pool {
     groups: upto(@groups.size).filter(at => at % count == piece).map(at => @groups[at]),
     batch: @batch,
