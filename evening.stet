@@ -238,17 +238,30 @@ fn mixed_pieces(dataset: Dataset, batches: [Batch]) -> List<Batch> {
   claim are_batches(result, dataset)
 
   var pieces = List<Batch>()
-  for batch in batches {
-    // Dealing the groups out gives each piece some of every size.
-    var dealt = List.filled(batch.groups.size.ceil_div(piece_size), List<Size>())
-    for at, group in batch.groups { dealt[at % dealt.size].push(group) }
-    for groups in take dealt { pieces.push(Batch { groups, unit: batch.unit }) }
-  }
+  for batch in batches { pieces.append(pieces_of(dataset, batch)) }
 
   // Any thorough mix will do, so it doesn't need the caller's random numbers.
   var rng = random.new(0)
   rng.shuffle(edit pieces)
   pieces
+}
+
+// Dealing the groups out gives each piece a range of sizes.
+fn pieces_of(dataset: Dataset, batch: Batch) -> List<Batch> {
+  proved require is_batch(batch, dataset)
+
+  claim are_batches(result, dataset)
+
+  var dealt = List.filled(batch.groups.size.ceil_div(piece_size), List<Size>())
+  for at, group in batch.groups {
+    invariant every groups in dealt {
+      every number in groups { number < dataset.groups.size }
+    }
+
+    dealt[at % dealt.size].push(group)
+  }
+
+  dealt.map(groups => Batch { groups, unit: batch.unit })
 }
 
 fn largest_first(dataset: Dataset, run: [Turn]) -> List<Size> {
