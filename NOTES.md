@@ -1,7 +1,10 @@
 # Notes
 
 ## Open questions about the spec
-None.
+- **Should a fold be left empty when each label is held by one group?** Twenty patients with ten scans and a diagnosis of their own, split 60:40 or even 51:49, give 200 and 0. Both folds want each diagnosis and only one can have it, so rule 10 gives every one to the larger. The alternative is to let the sizes decide when a label is left out of some fold either way. That suits examiners, but tests a model on labels that it never saw.
+- **Should a common label count for more when rarer ones take all its records?** Five genera of 100 species, with two photos of each species and 2,000 of nothing, split 80:20, can give testing one photo of a genus where it wants 40. Each species is best kept whole in training, and the rarest label goes first. The alternative is to round some species the other way for their genus's sake.
+- **Does rule 10 come before the sizes even for large groups with many labels?** We assume so. Keeping the last groups of all their labels for the folds that lack them leaves out 10 to 30% fewer labels, and puts the sizes up to 45% further off, in samples of 4 to 20 groups. The alternative is to do it only for the label whose turn it is, when a group is large.
+- **Is it worth exchanging several groups for one?** Without that, the sizes can still drift with each rare label. Take 1,000 rare diagnoses of one patient with three scans, and a common one whose 2,000 patients show it in one scan of four or three of five. At 80:20, testing gets about 1,800 scans of the 2,400 that it could have. The alternative is a wider and slower search.
 
 ## Rules that must always hold
 1. Every record lands in exactly one fold, even if it has no labels.

@@ -39,7 +39,7 @@ demo/main.stet is a longer program, which also does cross-validation.
 
 ## Calls
 `split(records, labels_of, shares, edit rng)` and `split_grouped(records, labels_of, group_of, shares, edit rng)` both return a `Split`.
-- Records can be of any type. Labels and groups can be of any type that can be a Map's key. A record whose group is `none` is placed on its own.
+- Records can be of any type. Labels and groups can be of any type that can be a Map's key and owns its data, such as a Text but not a Str. A record whose group is `none` is placed on its own.
 - `shares` has a whole number for each fold, such as `[70, 15, 15]`, or `[1; 5]` for five equal folds. The call fails with `BadShares` if there are none, one is negative, all are 0, or their sum doesn't fit in an Int.
 - `rng` only breaks ties. The same records in the same order, with the same shares and seed, give the same split.
 
@@ -56,7 +56,7 @@ A Split knows each record by its position in your list, and each fold by the pos
 | `balance.largest_gap()` | The `label`, `fold` and `count` that's furthest from what was wanted. Of gaps that are exactly equal, it's the first label's, and then the lowest fold's. |
 | `balance.table(name_of)` | All the counts, as text. |
 
-**Look at `missing()` before you trust a test score.** The method is greedy, and a fold can lack a label that's too rare, that's held by too few groups, or whose last groups were needed in another fold for their other labels. A fold that wants less than one example of a label isn't promised any.
+**Look at `missing()` and `largest_gap()` before you trust a test score.** The method is greedy, and a fold can lack a label that's too rare, that's held by too few groups, or whose last groups were needed in another fold for their other labels. A fold that wants less than one example of a label isn't promised any. And a common label whose records all have rarer ones is placed for those, so a small fold may get just one example of it.
 
 ## How close the sizes are
 With no groups and one label on each record, each label's count in each fold is its share rounded up or down. With two folds, so is each fold's size. With more, each size is off by fewer records than there are folds, however many labels there are.
@@ -82,7 +82,7 @@ That rounds each label by itself, and the errors add up, so the sizes are then e
 2. Moves that take examples from a fold that has too many to one that has too few, if one fold lacks two of the largest groups more than the other. A group that's over three times the average only counts as the largest for the label that it was placed for.
 3. Moves that put a label off by up to its heaviest group, if the gap is that much times the number of folds.
 
-The time grows with the number of records and examples, times the number of folds. A million records with 1,000 labels take about a second to split ten ways, and a long tail of small classes can take two or three.
+The time grows with the number of records and examples, times the number of folds. A million records with 1,000 labels take a second or two to split ten ways. A long tail of small classes can take three, and small groups whose labels overlap can take several times that.
 
 ## What's proved
 These hold for any records, shares and random numbers:
@@ -118,6 +118,7 @@ So do these, about the steps on the way:
 - The same input and seed give the same split.
 - Small groups and rare labels don't make the sizes drift, and a wide gap isn't left while two groups with the same examples could be swapped to narrow it.
 - Evening out makes samples of large groups, and of records with many labels, no worse on the whole.
+- A label's last groups are kept for the folds that lack it even when they're placed for another label, as the two models check.
 - The rarest label reaches every fold that wants a whole example, if enough groups have it, even when they have other labels too.
 - With two folds, no groups, and labels that form a tree, such as species and genus, each fold gets every label that it wants a whole example of.
 - The time doesn't grow with the square of the records, on a hundred mixes of common and rare labels (test/growth.stet).
