@@ -14,3 +14,11 @@ pub fn split_essays(essays: [Essay], shares: [Int], seed: Int) -> Split<Topic> {
   var rng = random.new(seed)
   stratify.split_grouped(essays, essay => essay.topics, essay => essay.author, shares, edit rng)
 }
+
+// For inputs that a test builds itself, with as many labels and groups as it needs.
+pub data Scan { labels: List<Int>, patient: Int? }
+
+pub fn split_scans(scans: [Scan], shares: [Int], seed: Int) -> Split<Int> {
+  var rng = random.new(seed)
+  stratify.split_grouped(scans, scan => scan.labels, scan => scan.patient, shares, edit rng)
+}

@@ -2,13 +2,7 @@
 
 import random
 import stratify { Split }
-
-data Scan { labels: List<Int>, patient: Int? }
-
-fn split_scans(scans: [Scan], shares: [Int], seed: Int) -> Split<Int> {
-  var rng = random.new(seed)
-  stratify.split_grouped(scans, scan => scan.labels, scan => scan.patient, shares, edit rng)
-}
+import ./records { Scan, split_scans }
 
 fn sizes_of(split: Split<Int>) -> List<Int> { split.folds.map(members => members.size) }
 
