@@ -79,6 +79,15 @@ pub fn split<Record, Label: Key + Copy + Owned>(
   }
 
   claim if succeeds {
+    promises.rounds_trees(
+      records.map(record => Set.of(labels_of(record))),
+      records.map(_ => no_key),
+      shares,
+      result.fold_of,
+    )
+  }
+
+  claim if succeeds {
     promises.has_whole_examples(
       records.map(record => Set.of(labels_of(record))),
       records.map(_ => no_key),
@@ -152,6 +161,15 @@ pub fn split_grouped<Record, Label: Key + Copy + Owned, Group: Key + Copy + Owne
 
   claim if succeeds {
     promises.keeps_bounds(
+      records.map(record => Set.of(labels_of(record))),
+      records.map(group_of),
+      shares,
+      result.fold_of,
+    )
+  }
+
+  claim if succeeds {
+    promises.rounds_trees(
       records.map(record => Set.of(labels_of(record))),
       records.map(group_of),
       shares,

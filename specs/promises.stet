@@ -51,8 +51,49 @@ spec fn are_lone<Label: Key + Copy + Owned, GroupKey: Key + Copy + Owned>(
   label_sets: [Set<Label>],
   keys: [GroupKey?],
 ) -> Bool {
-  (every labels in label_sets { labels.size == 1 }) and every a in 0..label_sets.size {
-    every b in 0..label_sets.size { are_together(keys, a, b) == (a == b) }
+  (every labels in label_sets { labels.size == 1 }) and are_ungrouped(keys, label_sets.size)
+}
+
+spec fn are_ungrouped<GroupKey: Key + Copy + Owned>(keys: [GroupKey?], count: Int) -> Bool {
+  every a in 0..count {
+    every b in 0..count { are_together(keys, a, b) == (a == b) }
+  }
+}
+
+// With two folds, no groups and a tree of labels, each label's count in each fold is its share
+// rounded up or down, and so is each fold's size.
+pub spec fn rounds_trees<Label: Key + Copy + Owned, GroupKey: Key + Copy + Owned>(
+  label_sets: [Set<Label>],
+  keys: [GroupKey?],
+  shares: [Int],
+  fold_of: [Size],
+) -> Bool {
+  if shares.size != 2 or not are_ungrouped(keys, label_sets.size) or not form_tree(label_sets) {
+    return true
+  }
+
+  every fold in 0..shares.size {
+    is_within(1, label_sets, shares, fold_of, fold, none)
+      and every label: Label { is_within(1, label_sets, shares, fold_of, fold, label) }
+  }
+}
+
+// If two labels share a record, all the records of one have the other too.
+spec fn form_tree<Label: Key + Copy + Owned>(label_sets: [Set<Label>]) -> Bool {
+  every labels in label_sets {
+    every a in labels {
+      every b in labels { comes_with(label_sets, a, b) or comes_with(label_sets, b, a) }
+    }
+  }
+}
+
+spec fn comes_with<Label: Key + Copy + Owned>(
+  label_sets: [Set<Label>],
+  inner: Label,
+  outer: Label,
+) -> Bool {
+  every labels in label_sets {
+    if labels.has(inner) { labels.has(outer) }
   }
 }
 

@@ -1,6 +1,7 @@
 // Common labels whose records have rarer ones too, and so are placed in those labels' turns. The
 // common labels are the negative numbers.
 
+import random { Rng }
 import stratify { Count, Split }
 import ./records { Scan, split_scans }
 
@@ -72,4 +73,94 @@ test "a chapter gets its share when its diagnoses are grouped by patient" {
   split = split_scans(scans, [80, 20], each(0..10))
   expect has_common_within(4, split) and are_within(4, split.balance.sizes)
   expect trains_on_every_label(split)
+}
+
+// Adds the photos of a branch whose labels are `path`. Some stop there, and the rest go further.
+// Twigs of one size all round the same way, so there may be many of them.
+fn grow_branch(path: List<Int>, edit photos: List<Scan>, edit last_label: Int, edit rng: Rng) {
+  photos.grow_by(rng.below([1, 4, 60][rng.below(3)]), photo(path))
+
+  twig_size = rng.between(1, 7)
+  for _ in 0..rng.below([1, 4, 30][rng.below(3)]) {
+    last_label += 1
+    photos.grow_by(twig_size, photo(path + [last_label]))
+  }
+
+  for _ in 0..rng.below(5 - path.size) {
+    last_label += 1
+    grow_branch(path + [last_label], edit photos, edit last_label, edit rng)
+  }
+}
+
+type Percent = Int where 0 <= it <= 100
+
+test "with two folds and a tree of labels, every count is its share rounded up or down" (
+  percent: Percent,
+  seed: Int,
+) {
+  var rng = random.new(seed), photos = List<Scan>(), last_label = 0
+  grow_branch([], edit photos, edit last_label, edit rng)
+  rng.shuffle(edit photos)
+  for edit each_photo in photos { rng.shuffle(edit each_photo.labels) }
+
+  // How far the first fold is over its share, in hundredths. None stands for all the records.
+  var excess = Map<Int?, Int>()
+  for record, fold in split_scans(photos, [percent, 100 - percent], seed).fold_of {
+    over = 100 * Int(fold == 0) - percent
+    excess.get_or_insert(none, 0) += over
+    for label in photos[record].labels { excess.get_or_insert(label, 0) += over }
+  }
+
+  expect excess.all((_, over) => over.abs() < 100)
+}
+
+// Each rare diagnosis has patients like these. Their `examples` scans show it and the `common`
+// labels, and their `others` show nothing.
+data Patient { examples: Size, others: Size, common: List<Int> }
+
+fn draw_patients(edit rng: Rng) -> List<Patient> {
+  (examples, most_others) = (rng.between(1, 2), rng.below(2))
+  List.filled_by(rng.between(1, 7), _ => Patient {
+    examples,
+    others: rng.between(0, most_others),
+    common: [-1, -2].filter(_ => rng.chance(0.5)),
+  })
+}
+
+// Whether a fold wants a whole example but not a whole patient, and so has to take too much.
+fn is_overfilled(patients: [Patient], shares: [Int]) -> Bool {
+  examples = patients.sum(patient => patient.examples)
+  shares.any(share => patients.size * share < shares.sum() <= examples * share)
+}
+
+const share_lists: List<List<Int>> = [
+  [90, 10],
+  [80, 20],
+  [60, 40],
+  [50, 50],
+  [80, 10, 10],
+  [70, 20, 10],
+  [1, 1, 1, 1, 1],
+]
+
+test "common labels don't drift with the rare ones, whatever the groups and folds" {
+  var rng = random.new(each(0..150))
+  patients = draw_patients(edit rng)
+  shares = share_lists[rng.below(share_lists.size)]
+  if is_overfilled(patients, shares) { return }
+
+  var scans = blanks(3000)
+  for diagnosis in 0..1000 {
+    for each_patient in patients {
+      patient = scans.size
+      labels = each_patient.common + [diagnosis]
+      scans.grow_by(each_patient.examples, Scan { labels, patient })
+      scans.grow_by(each_patient.others, Scan { labels: [], patient })
+    }
+  }
+
+  split = split_scans(scans, shares, 1)
+  largest = patients.map(patient => patient.examples + patient.others).max() else 0
+  expect has_common_within(2 * largest * shares.size, split)
+  expect are_within(largest, split.balance.sizes)
 }
