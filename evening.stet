@@ -1,10 +1,11 @@
-// Evens out the folds' sizes, once every group has a fold.
+// Evens out the folds once every group has one. This file has the exchanges that are made for the
+// sizes, and label_evening.stet has those that are made for a label.
 //
 // Placement rounds each label by itself, so labels that are alike round toward the same fold, and
 // the errors add up. They can't be made up as they arise without spoiling labels for nothing, since
 // later labels often cancel them.
 
-part specs/evening
+part label_evening, specs/evening
 
 import random
 import ./specs/closeness { are_close, is_settled, is_stuck, settled_is_close, size_limit }
@@ -47,6 +48,15 @@ type Layout {
   claim @tallies.are_recounts(@dataset, @shares, @fold_of)
   claim @heaviest.size == @dataset.label_totals.size
 
+fn Layout.new(
+  dataset: Dataset,
+  shares: Shares,
+  take tallies: Tallies,
+  take fold_of: List<Size>,
+) -> Layout {
+  Layout { dataset, shares, heaviest: heaviest_groups(dataset), tallies, fold_of }
+}
+
 // `fold_of` has the fold of each group, and `tallies` has counted them. Returns the groups' new
 // folds.
 internal fn even_out(
@@ -67,9 +77,10 @@ internal fn even_out(
     are_rounded(dataset, shares, result) and are_close(dataset.groups, shares, result)
   }
 
-  if is_even(tallies.records, shares) {
-    proof even_is_close(dataset, shares, tallies, fold_of)
-    return fold_of
+  var layout = Layout.new(dataset, shares, tallies, fold_of)
+  if is_even(layout.tallies.records, shares) and layout.are_labels_even() {
+    proof even_is_close(dataset, shares, layout.tallies, layout.fold_of)
+    return take layout.fold_of
   }
 
   batches = batches_of(dataset, turns)
@@ -80,17 +91,21 @@ internal fn even_out(
   }
 
   pieces = mixed_pieces(dataset, batches)
-  spec first = fold_of
-  var layout = Layout { dataset, shares, heaviest: heaviest_groups(dataset), tallies, fold_of }
-  for stage, leeway in Leeway.all {
-    invariant if is_simple(dataset) and are_rounded(dataset, shares, first) {
-      layout.is_rounded() and if stage >= 2 { layout.is_close() }
-    }
 
-    layout.use_up(batches, pieces, leeway)
+  // The sizes go first, since labels that are even have little to spare for them.
+  layout.even_sizes(batches, pieces)
+  if not layout.are_labels_even() {
+    layout.even_labels(turns)
+    layout.even_sizes(batches, pieces)
   }
 
   take layout.fold_of
+}
+
+fn Layout.even_sizes(edit self, batches: [Batch], pieces: [Batch]) {
+  @use_up(batches, pieces, :nothing)
+  @use_up(batches, pieces, :rounding)
+  @use_up(batches, pieces, :one_group)
 }
 
 // Makes exchanges of one kind, until there are none left or the sizes are even.
@@ -281,9 +296,15 @@ fn is_even(records: Tally, shares: Shares) -> Bool {
 
   claim if result { are_within_one(records, shares) }
 
-  shortfalls = List.filled_by(shares.fold_count(), fold => records.shortfall(shares, fold))
-  prove every fold in 0..shares.of_fold.size { shortfalls[fold] == records.lack(shares, fold) }
-  (shortfalls.max() else never) - (shortfalls.min() else never) <= shares.total
+  widest_gap(records, shares) <= shares.total
+}
+
+fn widest_gap(tally: Tally, shares: Shares) -> i128 {
+  proved require tally.placed.size == shares.of_fold.size
+
+  shortfalls = List.filled_by(shares.fold_count(), fold => tally.shortfall(shares, fold))
+  prove every fold in 0..shares.of_fold.size { shortfalls[fold] == tally.lack(shares, fold) }
+  (shortfalls.max() else never) - (shortfalls.min() else never)
 }
 
 // How many more records one fold must lack than another, before a label pays to bring them closer.
@@ -502,10 +523,10 @@ fn Layout.can_pass(
   claim if leeway == :rounding and lost == 1 and @goes_to_shorter(label, giver, taker) { result }
 
   // A fold that wants a whole example keeps one, whatever that does to the sizes.
+  if @would_leave_out(label, lost, giver) { return false }
+
   tally = @tallies.examples[label]
   prove tally.is_recount(@dataset.groups, @shares, @fold_of, label)
-  if tally.placed[giver] == lost and @shares.shortfall(giver, tally.total, 1) >= 0 { return false }
-
   surplus = -tally.shortfall(@shares, giver)
   shortfall = tally.shortfall(@shares, taker)
   prove surplus == -@lack(giver, label) and shortfall == @lack(taker, label)
@@ -514,6 +535,12 @@ fn Layout.can_pass(
     :rounding => surplus > 0 and shortfall > 0
     :one_group => min(surplus, shortfall) >= i128(lost - @heaviest[label]) * @shares.total
   }
+}
+
+// Whether the fold wants a whole example of the label, and has none but those that it would lose.
+fn Layout.would_leave_out(self, label: Size, lost: Size, fold: Size) -> Bool {
+  tally = @tallies.examples[label]
+  tally.placed[fold] == lost and @shares.shortfall(fold, tally.total, 1) >= 0
 }
 
 fn Layout.make(edit self, group: Size, exchange: Exchange) {

@@ -4,6 +4,7 @@ import ./order
 import ./placement
 import ./samples { dataset_of }
 import ./tallies { unplaced }
+import ./tests/records { Essay, ShareList }
 
 fn tallies_of(dataset: Dataset, shares: Shares, fold_of: [Size]) -> Tallies {
   var tallies = Tallies.new(dataset, shares), placed = unplaced(dataset, shares)
@@ -50,6 +51,41 @@ test "a fold that wants a whole example keeps its only one" {
 
 test "a fold whose share is 0 takes nothing, however full the others are" {
   expect evened(["a a a a a a", "-"], [0, 0], [1, 0, 1]) == [0, 2]
+}
+
+fn errors_of(tally: Tally, shares: Shares) -> List<Int> {
+  List.filled_by(shares.fold_count(), fold => Int(tally.shortfall(shares, fold).abs()))
+}
+
+fn furthest(tally: Tally, shares: Shares) -> Int {
+  errors_of(tally, shares).max() else panic("there's always a fold")
+}
+
+test "moves for the sizes only bring them closer, and cost a label no more than one of its groups" (
+  essays: List<Essay>,
+  of_fold: ShareList,
+  seed: Int,
+) {
+  var rng = random.new(seed)
+  shares = Shares.new(of_fold)
+  grouping = Grouping.new(essays.map(essay => essay.author))
+  dataset = Dataset.new(grouping, essays.map(essay => Set.of(essay.topics)))
+  turns = order.turns(dataset, edit rng)
+  (start, first) = placement.place_in_turn(dataset, turns, shares, edit rng)
+
+  var layout = Layout.new(dataset, shares, first, start)
+  batches = batches_of(dataset, turns)
+  layout.even_sizes(batches, mixed_pieces(dataset, batches))
+  last = tallies_of(dataset, shares, layout.fold_of)
+
+  squares = [first, last].map(it => errors_of(it.records, shares).sum(error => error * error))
+  expect layout.fold_of == start or squares[1] < squares[0]
+  expect furthest(last.records, shares) <= furthest(first.records, shares)
+  for label, tally in last.examples {
+    heaviest = dataset.groups.filter_map(group => group.examples.get(label)).max() else 0
+    expect furthest(tally, shares)
+      <= max(furthest(first.examples[label], shares), heaviest * shares.total)
+  }
 }
 
 // Low numbers are the commonest labels.

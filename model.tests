@@ -1,6 +1,6 @@
 // A slow version of placement, which recounts everything at each step. It takes every way of
 // breaking a tie, and a real placement has to be one of its outcomes. The finished split is then
-// held to what evening out the sizes may change.
+// held to what evening out may change.
 
 import random
 import ./groups { Dataset, Grouping }
@@ -104,7 +104,7 @@ fn is_allowed(essays: [Essay], shares: [Int], fold_of: [Size]) -> Bool {
   State { essays, shares, fold_of: List<Int?>.filled(essays.size, none) }.can_reach(fold_of)
 }
 
-// The fold that `split_essays` first gives each record, before the sizes are evened out.
+// The fold that `split_essays` first gives each record, before the folds are evened out.
 fn first_folds(essays: [Essay], shares: [Int], seed: Int) -> List<Size> {
   var rng = random.new(seed)
   proportions = Shares.new(shares)
@@ -133,39 +133,14 @@ fn finished(essays: [Essay], shares: [Int], fold_of: [Size]) -> State {
   State { essays, shares, fold_of: fold_of.map(fold => some(Int(fold))) }
 }
 
-fn State.lacks(self, topic: Topic?) -> List<F64> {
-  List.filled_by(@shares.size, fold => @lack(fold, topic))
-}
-
-fn State.furthest(self, topic: Topic?) -> F64 {
-  @lacks(topic).map(lack => lack.abs()).max() else panic("there's always a fold")
-}
-
-// The sum of the squares of the sizes' errors, each multiplied by the total of the shares.
-fn State.unevenness(self) -> Int {
-  List
-    .filled_by(@shares.size, fold => {
-      (@examples_in(fold, none).size * @shares.sum() - @essays.size * @shares[fold]).pow(2)
-    })
-    .sum()
-}
-
-test "evening out only brings sizes closer, and costs a label no more than one of its groups" (
+test "evening out never leaves a fold without a label that it wants a whole example of" (
   essays: List<Essay>,
   shares: ShareList,
   seed: Int,
 ) {
   first = finished(essays, shares, first_folds(essays, shares, seed))
   last = finished(essays, shares, split_essays(essays, shares, seed).fold_of)
-  expect last.fold_of == first.fold_of or last.unevenness() < first.unevenness()
-  expect last.furthest(none) <= first.furthest(none)
-
   for topic in Topic.all {
-    weights = first.records().map(record => {
-      first.group_of(record).count(member => first.is_example(member, topic))
-    })
-
-    expect last.furthest(topic) <= max(first.furthest(topic), F64(weights.max() else 0))
     for fold in 0..shares.size {
       is_left_out = last.examples_in(fold, topic).is_empty() and last.lack(fold, topic) >= 1.0
       if is_left_out { expect first.examples_in(fold, topic).is_empty() }

@@ -223,7 +223,7 @@ fn heaviest_first(dataset: Dataset, numbers: [Size], label: Size?) -> List<Turn>
   })
 }
 
-fn shuffled_numbers(count: Size, edit rng: Rng) -> List<Size> {
+internal fn shuffled_numbers(count: Size, edit rng: Rng) -> List<Size> {
   claim result.size == count and every number in result { number < count }
   claim every number in 0..count { result.count_of(number) == 1 }
 

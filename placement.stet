@@ -1,4 +1,4 @@
-// Sends each group, in its turn, to the fold that needs it most, and then evens out the sizes.
+// Sends each group, in its turn, to the fold that needs it most, and then evens the folds out.
 
 import random { Rng }
 import ./specs/closeness { are_close }

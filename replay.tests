@@ -119,9 +119,12 @@ fn Model.place_batch(edit self, batch: [Turn], first: [Size]) {
   expect @waiting(label).is_empty()
 }
 
-// The kinds of move that README.md lists, in their order.
+// The kinds of move that README.md lists for the sizes, in their order.
 type Kind = no_worse | too_many_to_too_few | within_heaviest
-data Move { kind: Kind, is_swap: Bool }
+
+// A move for a label has the number that README.md gives its kind.
+type Reason = sizes(Kind) | label(Int)
+data Move { reason: Reason, is_swap: Bool }
 
 fn Model.home(self, group: Int) -> Int { @fold_of[group] else panic("it's been placed") }
 
@@ -181,7 +184,7 @@ fn Model.offer(
           and @labels.all(label => @can_pay(next, pair, label, kind)) {
         @fold_of = next.fold_of
         partners[taker].retain(other => partner != other)
-        return Move { kind, is_swap: partner is not none }
+        return Move { reason: :sizes(kind), is_swap: partner is not none }
       }
     }
   }
@@ -209,16 +212,23 @@ fn Model.even_out(edit self, batches: [List<Int>]) -> List<Move> {
   rng.shuffle(edit pieces)
 
   var moves = List<Move>()
-  for kind in Kind.all {
-    loop {
-      made = @sweep(pools, kind)
-      if made.is_empty() { break }
-
-      moves.append(made + @sweep(pieces, kind))
-    }
+  for kind in Kind.all { moves.append(@use_up(pools, pieces, kind)) }
+  if not @labels.all(label => @is_even(label)) {
+    moves.append(@even_labels(batches))
+    for kind in Kind.all { moves.append(@use_up(pools, pieces, kind)) }
   }
 
   moves
+}
+
+fn Model.use_up(edit self, pools: [Pool], pieces: [Pool], kind: Kind) -> List<Move> {
+  var moves = List<Move>()
+  loop {
+    made = @sweep(pools, kind)
+    if made.is_empty() { return moves }
+
+    moves.append(made + @sweep(pieces, kind))
+  }
 }
 
 fn Pool.pieces(self) -> List<Pool> {
@@ -239,6 +249,111 @@ fn Model.sweep(edit self, pools: [Pool], kind: Kind) -> List<Move> {
   }
 
   moves
+}
+
+fn Model.is_even(self, label: Int) -> Bool {
+  lacks = upto(@shares.size).map(fold => @lack(fold, label))
+  lacks.all(a => lacks.all(b => a - b < 2 * @one()))
+}
+
+// What's known before any label is evened. `ranked` has the labels, rarest first.
+data Plan { ranked: List<Int>, tangles: List<Int>, row: List<Int> }
+
+fn Model.plan(self, batches: [List<Int>]) -> Plan {
+  var row = upto(@groups.size), rng = random.new(0)
+  rng.shuffle(edit row)
+  row.sort_by(group => batches.find_where(batch => batch.has(group)) else panic("it had a turn"))
+
+  ranked = @labels.sorted_by(label => row.sum(group => @weight(group, label)))
+  tangles = upto(ranked.size).filter(rank => {
+    holders = row.filter(group => @weight(group, ranked[rank]) > 0)
+    next = holders.map(group => ranked[rank + 1..].find_where(label => @weight(group, label) > 0))
+    Set.of(next).size > 1
+  })
+
+  Plan { tangles: tangles.map(rank => ranked[rank]), ranked, row }
+}
+
+fn Model.even_labels(edit self, batches: [List<Int>]) -> List<Move> {
+  plan = @plan(batches)
+  var moves = List<Move>()
+  for label in plan.ranked {
+    for _ in 0..20 {
+      made = @round(label, plan)
+      moves.extend(made)
+      if not made.any(move => move.reason is :label(3..=5)) { break }
+    }
+  }
+
+  moves
+}
+
+fn Model.round(edit self, label: Int, plan: Plan) -> List<Move> {
+  var moves = List<Move>()
+  for step in 1..=5 {
+    for place, group in plan.row {
+      if @weight(group, label) == 0 { continue }
+      if @is_even(label) { return moves }
+
+      neighbors = plan.row.first_items(place + 5).last_items(if step == 4 { 0 } else { 9 })
+      if @offer_for(label, step, group, neighbors, plan) is some(move) { moves.push(move) }
+    }
+  }
+
+  moves
+}
+
+// Moves the group to the fold that lacks most of the label and can take it, outright or else for
+// one of its `neighbors`.
+fn Model.offer_for(
+  edit self,
+  label: Int,
+  step: Int,
+  group: Int,
+  neighbors: [Int],
+  plan: Plan,
+) -> Move? {
+  kind: Kind = match step {
+    1 => :no_worse
+    5 => :within_heaviest
+    else => :too_many_to_too_few
+  }
+
+  rank = plan.ranked.find(label) else panic("every label is ranked")
+  spared = if step is 1 | 3 { plan.ranked[..] } else { plan.ranked[..rank] }
+  tangles = if step <= 2 { 0 } else { plan.tangles.count(other => @weight(group, other) > 0) }
+  least = @least_gap([group], kind) * (1 + tangles) * @one()
+
+  giver = @home(group)
+  lacks = upto(@shares.size).map(fold => @lack(fold, label))
+  outright = upto(@shares.size).map(fold => (fold, List<Int>()))
+  swaps = neighbors.map(other => (@home(other), [other].list()))
+  for (taker, returned) in (outright + swaps).sorted_by(((fold, _)) => -lacks[fold]) {
+    gap = lacks[taker] - lacks[giver]
+    if @shares[taker] == 0 or gap <= 0 or gap < least { continue }
+
+    var next = copy self
+    next.fold_of[group] = taker
+    for other in returned { next.fold_of[other] = giver }
+
+    pair = [giver, taker]
+    if next.squared_error(pair, label) < @squared_error(pair, label)
+        and (step > 2 or next.squared_error(pair, none) <= @squared_error(pair, none))
+        and @labels.all(
+          other => @can_bear(next, pair, other, kind, other != label and spared.has(other))
+        ) {
+      @fold_of = next.fold_of
+      return Move { reason: :label(step), is_swap: not returned.is_empty() }
+    }
+  }
+
+  none
+}
+
+fn Model.can_bear(self, next: Model, pair: [Int], label: Int, kind: Kind, is_spared: Bool) -> Bool {
+  if is_spared { return @can_pay(next, pair, label, kind) }
+
+  pair.all(fold => not next.is_left_out(fold, label) or @is_left_out(fold, label))
 }
 
 // Expects the finished split to be exactly the model's, and returns the moves that evened it out.
@@ -327,5 +442,45 @@ test "the finished split is exactly the slow model's" (seed: Int) {
 // Some moves are rare, so these seeds make sure that they're compared on every run.
 test "the model agrees on samples that need every kind of move, both outright and as a swap" {
   set_time_limit(120s)
-  expect Set.of(upto(150).flat_map(replay_sample)).size == 2 * Kind.all.size
+  moves = Set.of(upto(150).flat_map(replay_sample))
+  expect moves.count(move => move.reason is :sizes(_)) == 2 * Kind.all.size
+}
+
+// Classes whose groups are alike, and have common labels that the classes take along.
+fn draw_overlapping(edit rng: Rng) -> List<Record> {
+  (most_examples, most_others) = (rng.between(1, 2), rng.below(2))
+  pattern = List.filled_by(rng.between(1, 4), _ => {
+    common = [-1, -2, -3].filter(_ => rng.chance(0.5))
+    (rng.between(1, most_examples), rng.between(0, most_others), common)
+  })
+
+  var records = List.filled(rng.below(20), Record { labels: [], group: none })
+  for label in 0..rng.between(1, 25) {
+    for (examples, others, common) in pattern {
+      group = records.size
+      records.grow_by(examples, Record { labels: common + [label], group })
+      records.grow_by(others, Record { labels: common, group })
+    }
+  }
+
+  rng.shuffle(edit records)
+  records
+}
+
+fn replay_overlapping(seed: Int) -> List<Move> {
+  var rng = random.new(seed)
+  replay(draw_overlapping(edit rng), draw_shares(edit rng), seed)
+}
+
+test "the finished split is exactly the slow model's when labels need evening out" (seed: Int) {
+  set_time_limit(120s)
+  _ = replay_overlapping(seed)
+}
+
+test "the model agrees on samples that need every kind of move for a label" {
+  set_time_limit(120s)
+  moves = Set.of(upto(150).flat_map(replay_overlapping))
+
+  // One of the five kinds is never a swap.
+  expect moves.count(move => move.reason is :label(_)) == 9
 }

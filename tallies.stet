@@ -19,6 +19,15 @@ internal fn Tally.shortfall(self, shares: Shares, fold: Size) -> i128 {
   shares.shortfall(fold, @total, @placed[fold])
 }
 
+// How many more `taker` wants than `giver` does, in the same units.
+internal fn Tally.gap(self, shares: Shares, giver: Size, taker: Size) -> i128 {
+  proved require @placed.size == shares.of_fold.size
+    and giver < @placed.size
+    and taker < @placed.size
+
+  @shortfall(shares, taker) - @shortfall(shares, giver)
+}
+
 // Like `shortfall`, but it has a value for any fold, as a measure must.
 pub spec fn Tally.lack(self, shares: Shares, fold: Int) -> Int {
   @total * (shares.of_fold.get(fold) else 0) - (@placed.get(fold) else 0) * shares.total
