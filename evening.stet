@@ -27,6 +27,8 @@ type Leeway =
   | rounding
   // Neither fold is put further off than the label's heaviest group.
   | one_group
+  // Or else the fold's count goes back toward what it was before the labels were evened.
+  | undoing
 
 // A group goes to `taker`, and `partner`, if there is one, goes from there to the group's old fold.
 type Exchange { taker: Size, partner: Size? }
@@ -36,11 +38,13 @@ type Exchange { taker: Size, partner: Size? }
 // label.
 type Batch { groups: List<Size>, unit: Size }
 
-// `heaviest` has, for each label, the most examples of it that any one group has.
+// `heaviest` has, for each label, the most examples of it that any one group has. `earlier` has
+// each label's counts from before the labels were evened, and is empty until then.
 type Layout {
   dataset: read Dataset,
   shares: read Shares,
   heaviest: List<Size>,
+  earlier: List<Tally>,
   tallies: Tallies,
   fold_of: List<Size>,
 }
@@ -54,7 +58,7 @@ fn Layout.new(
   take tallies: Tallies,
   take fold_of: List<Size>,
 ) -> Layout {
-  Layout { dataset, shares, heaviest: heaviest_groups(dataset), tallies, fold_of }
+  Layout { dataset, shares, heaviest: heaviest_groups(dataset), earlier: [], tallies, fold_of }
 }
 
 // `fold_of` has the fold of each group, and `tallies` has counted them. Returns the groups' new
@@ -97,6 +101,7 @@ internal fn even_out(
   if not layout.are_labels_even() {
     layout.even_labels(turns)
     layout.even_sizes(batches, pieces)
+    layout.use_up(batches, pieces, :undoing)
   }
 
   take layout.fold_of
@@ -316,7 +321,7 @@ fn least_gap(leeway: Leeway, largest: Size, shares: Shares) -> Int {
     // With no groups and one label each, `rounding` leaves less than two records between each fold
     // and the next shortest. So this gap is never reached, and every label stays rounded.
     // Nor is one that's too large for an Int, so it does no harm to saturate.
-    :one_group => (2 * largest).saturating_mul(shares.fold_count())
+    :one_group | :undoing => (2 * largest).saturating_mul(shares.fold_count())
   }
 }
 
@@ -530,10 +535,16 @@ fn Layout.can_pass(
   surplus = -tally.shortfall(@shares, giver)
   shortfall = tally.shortfall(@shares, taker)
   prove surplus == -@lack(giver, label) and shortfall == @lack(taker, label)
+  least = i128(lost - @heaviest[label]) * @shares.total
   match leeway {
     :nothing => surplus + shortfall >= i128(lost) * @shares.total
     :rounding => surplus > 0 and shortfall > 0
-    :one_group => min(surplus, shortfall) >= i128(lost - @heaviest[label]) * @shares.total
+    :one_group => min(surplus, shortfall) >= least
+    :undoing => {
+      was = @earlier.get(label) else tally
+      (surplus >= least or tally.placed[giver] - lost >= was.placed[giver])
+        and (shortfall >= least or tally.placed[taker] + lost <= was.placed[taker])
+    }
   }
 }
 

@@ -46,6 +46,7 @@ fn Layout.even_labels(edit self, turns: [Turn]) {
     usual: usual_largest(@dataset),
   }
 
+  @earlier = @tallies.examples
   for label in labels { @even_label(label, holders[label], search) }
 }
 

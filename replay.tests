@@ -12,7 +12,14 @@ import ./shares { Shares }
 data Record { labels: List<Int>, group: Int? }
 
 // `groups` has each group's records, and `fold_of` has none for a group that isn't placed yet.
-type Model { groups: List<List<Record>>, labels: List<Int>, shares: List<Int>, fold_of: List<Int?> }
+// `earlier` is what `fold_of` was before the labels were evened.
+type Model {
+  groups: List<List<Record>>,
+  labels: List<Int>,
+  shares: List<Int>,
+  fold_of: List<Int?>,
+  earlier: List<Int?> = [],
+}
 
 // The positions of each group's records, in the order that the groups first appear.
 fn members_of(records: [Record]) -> List<List<Int>> {
@@ -120,7 +127,7 @@ fn Model.place_batch(edit self, batch: [Turn], first: [Size]) {
 }
 
 // The kinds of move that README.md lists for the sizes, in their order.
-type Kind = no_worse | too_many_to_too_few | within_heaviest
+type Kind = no_worse | too_many_to_too_few | within_heaviest | as_earlier
 
 // A move for a label has the number that README.md gives its kind.
 type Reason = sizes(Kind) | label(Int)
@@ -142,6 +149,11 @@ fn Model.can_pay(self, next: Model, pair: [Int], label: Int, kind: Kind) -> Bool
     :no_worse => next.squared_error(pair, label) <= @squared_error(pair, label)
     :too_many_to_too_few => @lack(loser, label) < 0 and @lack(gainer, label) > 0
     :within_heaviest => max(next.lack(loser, label), -next.lack(gainer, label)) <= heaviest
+    :as_earlier => {
+      was = Model { ..self, fold_of: @earlier }
+      next.lack(loser, label) <= max(heaviest, was.lack(loser, label))
+        and -next.lack(gainer, label) <= max(heaviest, -was.lack(gainer, label))
+    }
   }
 }
 
@@ -153,7 +165,7 @@ fn Model.least_gap(self, batch: [Int], kind: Kind) -> Int {
   match kind {
     :no_worse => 0
     :too_many_to_too_few => 2 * largest
-    :within_heaviest => 2 * largest * @shares.size
+    :within_heaviest | :as_earlier => 2 * largest * @shares.size
   }
 }
 
@@ -212,8 +224,9 @@ fn Model.even_out(edit self, batches: [List<Int>]) -> List<Move> {
   rng.shuffle(edit pieces)
 
   var moves = List<Move>()
-  for kind in Kind.all { moves.append(@use_up(pools, pieces, kind)) }
+  for kind in Kind.all[..3] { moves.append(@use_up(pools, pieces, kind)) }
   if not @labels.all(label => @is_even(label)) {
+    @earlier = @fold_of
     moves.append(@even_labels(batches))
     for kind in Kind.all { moves.append(@use_up(pools, pieces, kind)) }
   }
@@ -443,7 +456,7 @@ test "the finished split is exactly the slow model's" (seed: Int) {
 test "the model agrees on samples that need every kind of move, both outright and as a swap" {
   set_time_limit(120s)
   moves = Set.of(upto(150).flat_map(replay_sample))
-  expect moves.count(move => move.reason is :sizes(_)) == 2 * Kind.all.size
+  for kind in Kind.all[..3] { expect moves.count(move => move.reason == :sizes(kind)) == 2 }
 }
 
 // Classes whose groups are alike, and have common labels that the classes take along.
@@ -483,4 +496,12 @@ test "the model agrees on samples that need every kind of move for a label" {
 
   // One of the five kinds is never a swap.
   expect moves.count(move => move.reason is :label(_)) == 9
+  expect moves.has(Move { reason: :sizes(:as_earlier), is_swap: true })
+}
+
+test "the model agrees when a label's moves are undone for the sizes" {
+  patients = List.filled_by(100, at => Record { labels: [100 + at / 10], group: at / 2 })
+  pairs = List.filled_by(100, at => Record { labels: [at / 2, -1], group: none })
+  expect replay(patients + pairs, [9, 1], 1)
+    .has(Move { reason: :sizes(:as_earlier), is_swap: false })
 }

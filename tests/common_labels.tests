@@ -75,6 +75,15 @@ test "a chapter gets its share when its diagnoses are grouped by patient" {
   expect trains_on_every_label(split)
 }
 
+test "a label isn't evened out if the sizes would drift for it" {
+  // The test fold has to take one patient of every five, which fills it.
+  count = each(1, 10)
+  patients = List.filled_by(200 * count, at => Scan { labels: [10_000 + at / 10], patient: at / 2 })
+  genus = List.filled_by(200 * count, at => photo([at / 2, -1]))
+  split = split_scans(patients + genus, [90, 10], each(0..3))
+  expect are_within(4, split.balance.sizes)
+}
+
 // Adds the photos of a branch whose labels are `path`. Some stop there, and the rest go further.
 // Twigs of one size all round the same way, so there may be many of them.
 fn grow_branch(path: List<Int>, edit photos: List<Scan>, edit last_label: Int, edit rng: Rng) {
