@@ -3,7 +3,7 @@
 
 import random { Rng }
 import stratify { Count, Split }
-import ./records { Scan, split_scans }
+import ./records { Scan, blanks, split_scans }
 
 fn actuals(counts: [Count]) -> List<Int> { counts.map(count => count.actual) }
 
@@ -25,8 +25,6 @@ fn photo(labels: [Int]) -> Scan { Scan { labels, patient: none } }
 fn genera(count: Size) -> List<Scan> {
   List.filled_by(200 * count, at => photo([at / 2, -1 - at / 200]))
 }
-
-fn blanks(count: Size) -> List<Scan> { List.filled(count, photo([])) }
 
 test "a genus's commonest species doesn't make up for all its rare ones" {
   split = split_scans(genera(1) + List.filled(50, photo([100, -1])), [80, 20], each(0..100))

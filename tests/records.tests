@@ -18,6 +18,8 @@ pub fn split_essays(essays: [Essay], shares: [Int], seed: Int) -> Split<Topic> {
 // For inputs that a test builds itself, with as many labels and groups as it needs.
 pub data Scan { labels: List<Int>, patient: Int? }
 
+pub fn blanks(count: Size) -> List<Scan> { List.filled(count, Scan { labels: [], patient: none }) }
+
 pub fn split_scans(scans: [Scan], shares: [Int], seed: Int) -> Split<Int> {
   var rng = random.new(seed)
   stratify.split_grouped(scans, scan => scan.labels, scan => scan.patient, shares, edit rng)
