@@ -21,3 +21,37 @@ test "a label's only group stays in training if other records can fill the test 
   expect split.folds.map(members => members.size) == [800, 200]
   expect split.fold_of[..200].all(fold => fold == 0)
 }
+
+type Patients = Int where 1 <= it <= 40
+type Share = Int where 1 <= it <= 9
+type ShareList = List<Share> where 2 <= it.size <= 5
+
+// In these tests a patient has enough scans for every fold to want a whole one.
+test "labels with one group each leave every fold within a group of its share" (
+  count: Patients,
+  shares: ShareList,
+  seed: Int,
+) {
+  scans_each = shares.sum()
+  split = split_scans(lone_patients(count, scans_each), shares, seed)
+  expect split.balance.sizes.all(size => size.excess().abs() <= F64(scans_each))
+}
+
+test "a label's only group doesn't move while other groups could, even at a cost to their labels" (
+  count: Patients,
+  training: Share,
+  seed: Int,
+) {
+  // Each of the other diagnoses can give testing two patients, where it wants one.
+  shares = [training + 1, 1]
+  scans_each = shares.sum()
+  others = List.filled_by(count * scans_each * scans_each, at => Scan {
+    labels: [-1 - at / (scans_each * scans_each)],
+    patient: -1 - at / scans_each,
+  })
+
+  lone = lone_patients(count, scans_each)
+  split = split_scans(lone + others, shares, seed)
+  expect split.fold_of[..lone.size].all(fold => fold == 0)
+  expect split.balance.sizes.all(size => size.excess().abs() <= F64(scans_each))
+}
