@@ -29,6 +29,10 @@ type Leeway =
   | one_group
   // Or else the fold's count goes back toward what it was before the labels were evened.
   | undoing
+  // Like `one_group`, but for a gap of any size. It's only used to avoid the last resort.
+  | any_gap
+  // Like `one_group`, but a scarce label may also leave one fold for another that's left out of it.
+  | last_resort
 
 // A group goes to `taker`, and `partner`, if there is one, goes from there to the group's old fold.
 type Exchange { taker: Size, partner: Size? }
@@ -44,6 +48,7 @@ type Layout {
   dataset: read Dataset,
   shares: read Shares,
   heaviest: List<Size>,
+  is_scarce: List<Bool>,
   earlier: List<Tally>,
   tallies: Tallies,
   fold_of: List<Size>,
@@ -58,7 +63,15 @@ fn Layout.new(
   take tallies: Tallies,
   take fold_of: List<Size>,
 ) -> Layout {
-  Layout { dataset, shares, heaviest: heaviest_groups(dataset), earlier: [], tallies, fold_of }
+  Layout {
+    dataset,
+    shares,
+    heaviest: heaviest_groups(dataset),
+    is_scarce: scarce_labels(dataset, shares),
+    earlier: [],
+    tallies,
+    fold_of,
+  }
 }
 
 // `fold_of` has the fold of each group, and `tallies` has counted them. Returns the groups' new
@@ -104,7 +117,30 @@ internal fn even_out(
     layout.use_up(batches, pieces, :undoing)
   }
 
+  if layout.needs_last_resort(batches) {
+    layout.use_up(batches, pieces, :any_gap)
+    layout.use_up(batches, pieces, :last_resort)
+  }
+
   take layout.fold_of
+}
+
+// Whether a scarce label would now be sent to a fold that's left out of it.
+fn Layout.needs_last_resort(self, batches: [Batch]) -> Bool {
+  if is_even(@tallies.records, @shares) { return false }
+
+  no_partners = List.filled(@shares.fold_count(), List<Size>())
+  for batch in batches {
+    least = least_gap(:last_resort, batch.unit, @shares)
+    for group in batch.groups {
+      exchange = @best_exchange(group, no_partners, least, :last_resort) else continue
+      for label, _ in @dataset.groups[group].examples {
+        if @can_take_over(label, exchange.taker) { return true }
+      }
+    }
+  }
+
+  false
 }
 
 fn Layout.even_sizes(edit self, batches: [Batch], pieces: [Batch]) {
@@ -316,8 +352,8 @@ fn widest_gap(tally: Tally, shares: Shares) -> i128 {
 // It's measured in the largest group, so that labels don't pay for what a few large groups do.
 fn least_gap(leeway: Leeway, largest: Size, shares: Shares) -> Int {
   match leeway {
-    :nothing => 0
-    :rounding => 2 * largest
+    :nothing | :any_gap => 0
+    :rounding | :last_resort => 2 * largest
     // With no groups and one label each, `rounding` leaves less than two records between each fold
     // and the next shortest. So this gap is never reached, and every label stays rounded.
     // Nor is one that's too large for an Int, so it does no harm to saturate.
@@ -343,6 +379,19 @@ fn heaviest_groups(dataset: Dataset) -> List<Size> {
   }
 
   heaviest
+}
+
+// A label is scarce if it has too few groups for all the folds that want a whole example of it.
+fn scarce_labels(dataset: Dataset, shares: Shares) -> List<Bool> {
+  var group_counts = List<Size>.filled(dataset.label_totals.size, 0)
+  for group in dataset.groups {
+    for label, _ in group.examples { group_counts[label] += 1 }
+  }
+
+  List.filled_by(group_counts.size, label => {
+    total = i128(dataset.label_totals[label])
+    group_counts[label] < shares.of_fold.count(share => total * share >= shares.total)
+  })
 }
 
 // Offers each of the batch's groups to the other folds, and returns whether any was taken.
@@ -421,8 +470,13 @@ fn Layout.best_exchange(
   for taker, share in @shares.of_fold {
     invariant if best is none { widest == 0 }
 
-    gap = @tallies.records.shortfall(@shares, taker) - giver_shortfall
-    if share == 0 or gap <= widest or gap < i128(least) * @shares.total { continue }
+    shortfall = @tallies.records.shortfall(@shares, taker)
+    gap = shortfall - giver_shortfall
+
+    // The last resort goes by the fold that's further off, which may be empty while several others
+    // are each only a little too full.
+    urgency = if leeway == :last_resort { 2 * max(shortfall, -giver_shortfall) } else { gap }
+    if share == 0 or gap <= widest or urgency < i128(least) * @shares.total { continue }
 
     for partner in [none, partners[taker].last()] {
       if @is_allowed(group, Exchange { taker, partner }, gap, leeway) {
@@ -527,8 +581,10 @@ fn Layout.can_pass(
 
   claim if leeway == :rounding and lost == 1 and @goes_to_shorter(label, giver, taker) { result }
 
-  // A fold that wants a whole example keeps one, whatever that does to the sizes.
-  if @would_leave_out(label, lost, giver) { return false }
+  // A fold that wants a whole example keeps one, unless some fold goes without either way.
+  if @would_leave_out(label, lost, giver) {
+    return leeway == :last_resort and @can_take_over(label, taker)
+  }
 
   tally = @tallies.examples[label]
   prove tally.is_recount(@dataset.groups, @shares, @fold_of, label)
@@ -539,7 +595,7 @@ fn Layout.can_pass(
   match leeway {
     :nothing => surplus + shortfall >= i128(lost) * @shares.total
     :rounding => surplus > 0 and shortfall > 0
-    :one_group => min(surplus, shortfall) >= least
+    :one_group | :any_gap | :last_resort => min(surplus, shortfall) >= least
     :undoing => {
       was = @earlier.get(label) else tally
       (surplus >= least or tally.placed[giver] - lost >= was.placed[giver])
@@ -552,6 +608,10 @@ fn Layout.can_pass(
 fn Layout.would_leave_out(self, label: Size, lost: Size, fold: Size) -> Bool {
   tally = @tallies.examples[label]
   tally.placed[fold] == lost and @shares.shortfall(fold, tally.total, 1) >= 0
+}
+
+fn Layout.can_take_over(self, label: Size, fold: Size) -> Bool {
+  @is_scarce[label] and @tallies.examples[label].awaits_first(@shares, fold)
 }
 
 fn Layout.make(edit self, group: Size, exchange: Exchange) {

@@ -45,8 +45,10 @@ test "a label doesn't pay for a gap that's small beside another label's group" {
   expect evened(groups, [0, 1, 0, 0], [3, 2])[2..] == [0, 0]
 }
 
-test "a fold that wants a whole example keeps its only one" {
-  expect evened(["a a", "b b", "c c", "d d"], [0; 4], [1, 1]) == [0, 0, 0, 0]
+test "a fold that wants a whole example keeps its only one, unless another goes without it" {
+  groups: List<Str> = ["a a", "b b", "c c", "d d"]
+  expect evened(groups, [0; 4], [51, 49]) == [0, 0, 0, 0]
+  expect evened(groups, [0; 4], [1, 1]).sorted() == [0, 0, 1, 1]
 }
 
 test "a fold whose share is 0 takes nothing, however full the others are" {

@@ -133,17 +133,22 @@ fn finished(essays: [Essay], shares: [Int], fold_of: [Size]) -> State {
   State { essays, shares, fold_of: fold_of.map(fold => some(Int(fold))) }
 }
 
-test "evening out never leaves a fold without a label that it wants a whole example of" (
+fn State.left_out(self, topic: Topic) -> List<Int> {
+  @folds().filter(fold => @examples_in(fold, topic).is_empty() and @lack(fold, topic) >= 1.0)
+}
+
+test "evening out leaves no more folds without a label, and no others if it has groups enough" (
   essays: List<Essay>,
   shares: ShareList,
   seed: Int,
 ) {
+  start = State { essays, shares, fold_of: List<Int?>.filled(essays.size, none) }
   first = finished(essays, shares, first_folds(essays, shares, seed))
   last = finished(essays, shares, split_essays(essays, shares, seed).fold_of)
   for topic in Topic.all {
-    for fold in 0..shares.size {
-      is_left_out = last.examples_in(fold, topic).is_empty() and last.lack(fold, topic) >= 1.0
-      if is_left_out { expect first.examples_in(fold, topic).is_empty() }
+    expect last.left_out(topic).size <= first.left_out(topic).size
+    if start.waiting(topic).size >= start.left_out(topic).size {
+      expect last.left_out(topic).all(fold => first.left_out(topic).has(fold))
     }
   }
 }

@@ -127,7 +127,13 @@ fn Model.place_batch(edit self, batch: [Turn], first: [Size]) {
 }
 
 // The kinds of move that README.md lists for the sizes, in their order.
-type Kind = no_worse | too_many_to_too_few | within_heaviest | as_earlier
+type Kind =
+  | no_worse
+  | too_many_to_too_few
+  | within_heaviest
+  | as_earlier
+  | however_narrow
+  | handing_over
 
 // A move for a label has the number that README.md gives its kind.
 type Reason = sizes(Kind) | label(Int)
@@ -139,16 +145,26 @@ fn Model.squared_error(self, folds: [Int], label: Int?) -> Int {
   folds.sum(fold => @lack(fold, label).pow(2))
 }
 
+// Whether the fold is left out of a label that has too few groups for the folds that want it.
+fn Model.may_take(self, fold: Int, label: Int) -> Bool {
+  @is_left_out(fold, label)
+    and upto(@groups.size).count(group => @weight(group, label) > 0)
+      < upto(@shares.size).count(other => @wanted(other, label) >= @one())
+}
+
 // Whether a label may go from how it's spread here to how it is in `next`, which differs in the
 // folds `pair`.
 fn Model.can_pay(self, next: Model, pair: [Int], label: Int, kind: Kind) -> Bool {
   loser = pair.first_where(fold => next.held(fold, label) < @held(fold, label)) else return true
   gainer = pair.sum() - loser
   heaviest = (upto(@groups.size).map(group => @weight(group, label)).max() else 0) * @one()
-  not next.is_left_out(loser, label) and match kind {
+  if next.is_left_out(loser, label) { return kind == :handing_over and @may_take(gainer, label) }
+
+  match kind {
     :no_worse => next.squared_error(pair, label) <= @squared_error(pair, label)
     :too_many_to_too_few => @lack(loser, label) < 0 and @lack(gainer, label) > 0
-    :within_heaviest => max(next.lack(loser, label), -next.lack(gainer, label)) <= heaviest
+    :within_heaviest | :however_narrow | :handing_over =>
+      max(next.lack(loser, label), -next.lack(gainer, label)) <= heaviest
     :as_earlier => {
       was = Model { ..self, fold_of: @earlier }
       next.lack(loser, label) <= max(heaviest, was.lack(loser, label))
@@ -157,13 +173,15 @@ fn Model.can_pay(self, next: Model, pair: [Int], label: Int, kind: Kind) -> Bool
   }
 }
 
-// How many more records one fold must lack than another, for a move of one of `batch`.
+// How many more records one fold must lack than another, for a move of one of `batch`. For
+// `:handing_over`, it's how far one of them must be from its share.
 fn Model.least_gap(self, batch: [Int], kind: Kind) -> Int {
   sizes = @groups.map(group => group.size)
   usual = min(sizes.max() else 0, 3 * sizes.sum() / sizes.size)
   largest = max(usual, batch.map(group => sizes[group]).max() else 0)
   match kind {
-    :no_worse => 0
+    :no_worse | :however_narrow => 0
+    :handing_over => largest
     :too_many_to_too_few => 2 * largest
     :within_heaviest | :as_earlier => 2 * largest * @shares.size
   }
@@ -181,7 +199,8 @@ fn Model.offer(
   giver = @home(group)
   for taker in upto(@shares.size).sorted_by(fold => -@lack(fold, none)) {
     gap = @lack(taker, none) - @lack(giver, none)
-    if @shares[taker] == 0 or gap <= 0 or gap < @least_gap(batch, kind) * @one() { continue }
+    off = if kind == :handing_over { max(@lack(taker, none), -@lack(giver, none)) } else { gap }
+    if @shares[taker] == 0 or gap <= 0 or off < @least_gap(batch, kind) * @one() { continue }
 
     for partner in [none, partners[taker].last()] {
       var next = copy self
@@ -228,10 +247,20 @@ fn Model.even_out(edit self, batches: [List<Int>]) -> List<Move> {
   if not @labels.all(label => @is_even(label)) {
     @earlier = @fold_of
     moves.append(@even_labels(batches))
-    for kind in Kind.all { moves.append(@use_up(pools, pieces, kind)) }
+    for kind in Kind.all[..4] { moves.append(@use_up(pools, pieces, kind)) }
+  }
+
+  if batches.any(batch => batch.any(group => @would_hand_over(group, batch))) {
+    for kind in Kind.all[4..] { moves.append(@use_up(pools, pieces, kind)) }
   }
 
   moves
+}
+
+fn Model.would_hand_over(self, group: Int, batch: [Int]) -> Bool {
+  var next = copy self, no_partners = List.filled(@shares.size, List<Int>())
+  next.offer(group, batch, edit no_partners, :handing_over) is not none
+    and @labels.any(label => @weight(group, label) > 0 and @may_take(next.home(group), label))
 }
 
 fn Model.use_up(edit self, pools: [Pool], pieces: [Pool], kind: Kind) -> List<Move> {
@@ -457,6 +486,7 @@ test "the model agrees on samples that need every kind of move, both outright an
   set_time_limit(120s)
   moves = Set.of(upto(150).flat_map(replay_sample))
   for kind in Kind.all[..3] { expect moves.count(move => move.reason == :sizes(kind)) == 2 }
+  for kind in Kind.all[4..] { expect moves.any(move => move.reason == :sizes(kind)) }
 }
 
 // Classes whose groups are alike, and have common labels that the classes take along.

@@ -22,6 +22,26 @@ test "a label's only group stays in training if other records can fill the test 
   expect split.fold_of[..200].all(fold => fold == 0)
 }
 
+test "only as many lone groups move as the other records can't make up for" {
+  split = split_scans(lone_patients(20, 10) + blanks(25), [80, 20], each(0..5))
+  expect split.folds[1].size == 45 and split.fold_of[..200].count(fold => fold == 1) == 20
+}
+
+test "a label's two groups can move, but never into one fold" {
+  scans = List.filled_by(400, at => Scan { labels: [at / 20], patient: at / 10 })
+  split = split_scans(scans, [3, 3, 2, 1], each(0..5))
+  expect split.balance.sizes.all(size => size.excess().abs() <= 10.0)
+  expect split.balance.labels.all((_, counts) => counts.count(count => count.actual > 0) == 2)
+}
+
+test "a label's only group doesn't leave training for a commoner label's sake" {
+  scans = lone_patients(20, 10).map(scan => Scan { ..scan, labels: scan.labels + [-1] })
+  split = split_scans(scans + blanks(800), [80, 20], each(0..5))
+
+  // The one that's tested on was placed there, so that testing has the common label at all.
+  expect split.balance.labels[-1][1].actual == 10
+}
+
 type Patients = Int where 1 <= it <= 40
 type Share = Int where 1 <= it <= 9
 type ShareList = List<Share> where 2 <= it.size <= 5
