@@ -202,10 +202,12 @@ fn Layout.can_spare_for(
 }
 
 fn Layout.can_pass_for(self, aim: Aim, label: Size, lost: Size, giver: Size, taker: Size) -> Bool {
-  is_rarer = rarity(@dataset, label) < rarity(@dataset, aim.label)
-  if is_rarer or (aim.step.spares_commoner and label != aim.label) {
-    @can_pass(label, lost, giver, taker, aim.step.leeway)
-  } else {
-    not @would_leave_out(label, lost, giver)
+  if @would_leave_out(label, lost, giver) {
+    // Only the sizes may send a scarce label to a smaller fold, where a model couldn't learn it.
+    return @can_take_over(label, taker) and @shares.of_fold[taker] >= @shares.of_fold[giver]
   }
+
+  is_rarer = rarity(@dataset, label) < rarity(@dataset, aim.label)
+  is_spared = is_rarer or (aim.step.spares_commoner and label != aim.label)
+  not is_spared or @can_pass(label, lost, giver, taker, aim.step.leeway)
 }

@@ -393,9 +393,13 @@ fn Model.offer_for(
 }
 
 fn Model.can_bear(self, next: Model, pair: [Int], label: Int, kind: Kind, is_spared: Bool) -> Bool {
-  if is_spared { return @can_pay(next, pair, label, kind) }
+  if pair.first_where(fold => next.is_left_out(fold, label) and not @is_left_out(fold, label))
+      is some(loser) {
+    gainer = pair.sum() - loser
+    return @may_take(gainer, label) and @shares[gainer] >= @shares[loser]
+  }
 
-  pair.all(fold => not next.is_left_out(fold, label) or @is_left_out(fold, label))
+  not is_spared or @can_pay(next, pair, label, kind)
 }
 
 // Expects the finished split to be exactly the model's, and returns the moves that evened it out.

@@ -42,6 +42,15 @@ test "a label's only group doesn't leave training for a commoner label's sake" {
   expect split.balance.labels[-1][1].actual == 10
 }
 
+test "a label's only group can move between equal folds for a commoner label's sake" {
+  scans = List.filled_by(10_000, at => Scan { labels: [at / 5, -1 - at / 2000], patient: at / 5 })
+  split = split_scans(scans, [1; 5], each(0..5))
+  expect split.balance.sizes.all(size => size.excess().abs() <= 5.0)
+  for chapter in 1..=5 {
+    expect split.balance.labels[-chapter].all(count => count.excess().abs() <= 5.0)
+  }
+}
+
 type Patients = Int where 1 <= it <= 40
 type Share = Int where 1 <= it <= 9
 type ShareList = List<Share> where 2 <= it.size <= 5
