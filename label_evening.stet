@@ -20,18 +20,19 @@ table Step       | leeway: Leeway | spares_commoner: Bool | spares_sizes: Bool |
 // The label that's being evened, and the kind of exchange that's being tried for it.
 type Aim { label: Size, step: Step }
 
-// `row` has every group, with those that were placed for one label side by side, and `place_of` has
-// each group's position there. `tangles` counts each group's labels that cut across commoner ones.
-type Search { row: List<Size>, place_of: List<Size>, tangles: List<Size>, usual: Size }
+// `row` has every group, with those that were placed for one label side by side.
+type Search { row: List<Size>, of_group: List<Entry> }
+
+// `place` is the group's position in the row, and a gap is measured in `unit` examples to see if
+// it's worth moving the group. `tangles` counts its labels that cut across commoner ones.
+type Entry { place: Size, unit: Size, tangles: Size }
 
 fn Layout.are_labels_even(self) -> Bool {
-  @tallies.examples.all(tally => is_label_even(tally, @shares))
+  @tallies.examples.all(tally => is_narrow(widest_gap(tally, @shares), @shares))
 }
 
-// Whether no fold lacks two more examples than another, which is so if they're all rounded.
-fn is_label_even(examples: Tally, shares: Shares) -> Bool {
-  widest_gap(examples, shares) < 2 * i128(shares.total)
-}
+// A label is even enough if no fold lacks two more examples than another, as when they're rounded.
+fn is_narrow(gap: i128, shares: Shares) -> Bool { gap < 2 * i128(shares.total) }
 
 fn rarity(dataset: Dataset, label: Size) -> (Size, Size) { (dataset.label_totals[label], label) }
 
@@ -39,13 +40,7 @@ fn Layout.even_labels(edit self, turns: [Turn]) {
   labels = rarest_first(@dataset)
   row = mixed_row(turns, @fold_of.size)
   holders = order.list_holders(@dataset, row)
-  search = Search {
-    place_of: places_in(row),
-    row,
-    tangles: count_tangles(@dataset, labels, holders),
-    usual: usual_largest(@dataset),
-  }
-
+  search = Search.new(@dataset, row, find_tangles(@dataset, labels, holders))
   @earlier = @tallies.examples
   for label in labels { @even_label(label, holders[label], search) }
 }
@@ -69,16 +64,23 @@ fn mixed_row(turns: [Turn], group_count: Size) -> List<Size> {
   row
 }
 
-fn places_in(row: [Size]) -> List<Size> {
+fn Search.new(dataset: Dataset, take row: List<Size>, is_tangle: [Bool]) -> Search {
   var place_of = List<Size>.filled(row.size, 0)
   for place, group in row { place_of[group] = place }
 
-  place_of
+  usual = usual_largest(dataset)
+  of_group = List.filled_by(row.size, group => Entry {
+    place: place_of[group],
+    unit: max(usual, dataset.groups[group].size),
+    tangles: dataset.groups[group].examples.count((label, _) => is_tangle[label]),
+  })
+
+  Search { row, of_group }
 }
 
 // A label is a tangle unless all its groups have the same next commoner label, so a tree has none.
 // `labels` has the rarest first.
-fn count_tangles(dataset: Dataset, labels: [Size], holders: [List<Size>]) -> List<Size> {
+fn find_tangles(dataset: Dataset, labels: [Size], holders: [List<Size>]) -> List<Bool> {
   var next_commoner = List<Size?>.filled(dataset.groups.size, none)
   var is_tangle = List.filled(holders.size, false)
   for label in reverse labels {
@@ -87,7 +89,7 @@ fn count_tangles(dataset: Dataset, labels: [Size], holders: [List<Size>]) -> Lis
     for group in groups { next_commoner[group] = label }
   }
 
-  dataset.groups.map(group => group.examples.count((label, _) => is_tangle[label]))
+  is_tangle
 }
 
 // Examples may have to reach one fold by way of another, which takes several rounds. The limit
@@ -110,26 +112,32 @@ fn Layout.even_label(edit self, label: Size, holders: [Size], search: Search) {
 
 // Offers each of the label's groups once, until it's even. Returns whether any was taken.
 fn Layout.offer_all(edit self, aim: Aim, holders: [Size], search: Search) -> Bool {
-  if is_label_even(@tallies.examples[aim.label], @shares) { return false }
-
-  var has_changed = false
+  var has_changed = false, widest = widest_gap(@tallies.examples[aim.label], @shares)
   for group in holders {
-    least = search.least_gap(aim.step, group, @dataset, @shares)
+    if is_narrow(widest, @shares) { break }
+
+    least = search.least_gap(aim.step, group, @shares)
+    if least > widest { continue }
+
     exchange = @best_for_label(aim, group, search.neighbors(group), least) else continue
     @make(group, exchange)
-    if is_label_even(@tallies.examples[aim.label], @shares) { return true }
     has_changed = true
+    widest = widest_gap(@tallies.examples[aim.label], @shares)
   }
 
   has_changed
 }
 
-// How many more examples one fold must lack than another, before the group is worth moving.
-fn Search.least_gap(self, step: Step, group: Size, dataset: Dataset, shares: Shares) -> Int {
-  least = least_gap(step.leeway, max(@usual, dataset.groups[group].size), shares)
+// How many more examples one fold must lack than another before the group is worth moving,
+// multiplied by the total of the shares.
+fn Search.least_gap(self, step: Step, group: Size, shares: Shares) -> i128 {
+  entry = @of_group[group]
 
   // Each tangle makes it less likely that the sizes can be evened out again.
-  if step.spares_sizes { least } else { least.saturating_mul(1 + @tangles[group]) }
+  times = if step.spares_sizes { 1 } else { 1 + entry.tangles }
+
+  // A gap that's too large for an Int is never reached, so it does no harm to saturate.
+  i128(least_gap(step.leeway, entry.unit, shares).saturating_mul(times)) * shares.total
 }
 
 // How far along the row a group looks for a swap. Searching its whole batch, for each of its
@@ -137,19 +145,19 @@ fn Search.least_gap(self, step: Step, group: Size, dataset: Dataset, shares: Sha
 const reach = 4
 
 fn Search.neighbors(self, group: Size) -> [Size] {
-  @row.first_items(@place_of[group] + reach + 1).last_items(2 * reach + 1)
+  @row.first_items(@of_group[group].place + reach + 1).last_items(2 * reach + 1)
 }
 
 // Finds the fold that's shortest of the label and can take the group, either outright or for one of
 // its `neighbors`.
-fn Layout.best_for_label(self, aim: Aim, group: Size, neighbors: [Size], least: Int) -> Exchange? {
+fn Layout.best_for_label(self, aim: Aim, group: Size, neighbors: [Size], least: i128) -> Exchange? {
   examples = @tallies.examples[aim.label]
   giver = @fold_of[group]
-  var best: Exchange? = none, widest = i128(least) * @shares.total - 1
+  var best: Exchange? = none, widest = i128(@shares.total)
   for taker, share in @shares.of_fold {
     gap = examples.gap(@shares, giver, taker)
     exchange = Exchange { taker, partner: none }
-    if share > 0 and gap > widest and @serves(aim, group, exchange, gap) {
+    if share > 0 and gap > widest and gap >= least and @serves(aim, group, exchange, gap) {
       best = exchange
       widest = gap
     }
@@ -160,7 +168,7 @@ fn Layout.best_for_label(self, aim: Aim, group: Size, neighbors: [Size], least: 
   for partner in neighbors {
     exchange = Exchange { taker: @fold_of[partner], partner }
     gap = examples.gap(@shares, giver, exchange.taker)
-    if gap > max(widest, 0) and @serves(aim, group, exchange, gap) {
+    if gap > widest and gap >= least and @serves(aim, group, exchange, gap) {
       best = exchange
       widest = gap
     }
@@ -173,13 +181,25 @@ fn Layout.best_for_label(self, aim: Aim, group: Size, neighbors: [Size], least: 
 fn Layout.serves(self, aim: Aim, group: Size, exchange: Exchange, gap: i128) -> Bool {
   sent = @dataset.groups[group]
   returned = if exchange.partner is some(partner) { @dataset.groups[partner] } else { no_group }
+  giver = @fold_of[group]
+  if aim.step.spares_sizes and @would_widen(giver, exchange.taker, sent.size - returned.size) {
+    return false
+  }
+
   passed = (sent.examples.get(aim.label) else 0) - (returned.examples.get(aim.label) else 0)
   0 < i128(passed) * @shares.total < gap
-    and @can_spare_for(aim, sent, returned, @fold_of[group], exchange.taker)
-    and @can_spare_for(aim, returned, sent, exchange.taker, @fold_of[group])
+    and @can_spare_for(aim, sent, returned, giver, exchange.taker)
+    and @can_spare_for(aim, returned, sent, exchange.taker, giver)
 }
 
-// Whether `giver` can spare the records and the labels that `sent` has more of than `returned`.
+// Whether the two sizes would end further apart if `giver` lost this many records to `taker`.
+fn Layout.would_widen(self, giver: Size, taker: Size, lost: Int) -> Bool {
+  gap = @tallies.records.gap(@shares, giver, taker)
+  passed = i128(lost) * @shares.total
+  passed < min(gap, 0) or passed > max(gap, 0)
+}
+
+// Whether `giver` can spare each label that `sent` has more of than `returned`.
 fn Layout.can_spare_for(
   self,
   aim: Aim,
@@ -188,11 +208,6 @@ fn Layout.can_spare_for(
   giver: Size,
   taker: Size,
 ) -> Bool {
-  passed = i128(sent.size - returned.size) * @shares.total
-  if aim.step.spares_sizes and passed > max(@tallies.records.gap(@shares, giver, taker), 0) {
-    return false
-  }
-
   for label, count in sent.examples {
     lost = count - (returned.examples.get(label) else 0)
     if lost > 0 and not @can_pass_for(aim, label, lost, giver, taker) { return false }

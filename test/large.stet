@@ -5,7 +5,14 @@ import stratify { Split }
 
 data Sample { labels: List<Int>, group: Int? }
 data Shape { records: Size, labels: Size, group_size: Size, folds: Size }
-type Fault = lost_record | divided_group | wrong_count | uneven_sizes | label_left_out
+
+type Fault =
+  | lost_record
+  | divided_group
+  | wrong_count
+  | uneven_sizes
+  | label_left_out
+  | uneven_label
 
 const shapes: List<Shape> = [
   Shape { records: 1_000_000, labels: 1000, group_size: 1, folds: 10 },
@@ -77,7 +84,30 @@ fn check_long_tail(group_size: Size, shares: [Int]) {
   }
 }
 
+// A million photos, of which two thirds are in a tree of labels whose every branch needs evening.
+fn check_tree(shares: [Int], limit: F64) {
+  samples = List.filled_by(1_000_000, record => Sample {
+    labels: [2, 20, 2000, 200_000]
+      .filter(_ => record < 666_666)
+      .map(size => record / size * 1_000_000 + size),
+    group: none,
+  })
+
+  var rng = random.new(1)
+  start = Clock.monotonic()
+  split = stratify.split(samples, it => it.labels, shares, edit rng)
+  Console.print("A tree split {shares} took {Clock.monotonic() - start}")
+
+  check_rules(1, samples, split)
+  if split.balance.sizes.any(count => count.excess().abs() >= limit) { fail Fault.uneven_sizes }
+  if split.balance.largest_gap() is some(gap) and gap.count.excess().abs() >= limit {
+    fail Fault.uneven_label
+  }
+}
+
 fn main() {
+  check_tree([80, 20], 1.0)
+  check_tree([1; 5], 4.0)
   check_long_tail(1, [46, 6, 6, 6, 6, 6, 6, 6, 6, 6])
   check_long_tail(2, [90, 10])
 
