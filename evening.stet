@@ -353,11 +353,11 @@ fn widest_gap(tally: Tally, shares: Shares) -> i128 {
 fn least_gap(leeway: Leeway, largest: Size, shares: Shares) -> Int {
   match leeway {
     :nothing | :any_gap => 0
-    :rounding | :last_resort => 2 * largest
+    :rounding | :undoing | :last_resort => 2 * largest
     // With no groups and one label each, `rounding` leaves less than two records between each fold
     // and the next shortest. So this gap is never reached, and every label stays rounded.
     // Nor is one that's too large for an Int, so it does no harm to saturate.
-    :one_group | :undoing => (2 * largest).saturating_mul(shares.fold_count())
+    :one_group => (2 * largest).saturating_mul(shares.fold_count())
   }
 }
 

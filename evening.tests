@@ -55,6 +55,14 @@ test "a fold whose share is 0 takes nothing, however full the others are" {
   expect evened(["a a a a a a", "-"], [0, 0], [1, 0, 1]) == [0, 2]
 }
 
+// Makes only the first moves for the sizes, which come before any for a label.
+fn with_even_sizes(dataset: Dataset, turns: [Turn], shares: Shares, start: [Size]) -> List<Size> {
+  var layout = Layout.new(dataset, shares, tallies_of(dataset, shares, start), start)
+  batches = batches_of(dataset, turns)
+  layout.even_sizes(batches, mixed_pieces(dataset, batches))
+  layout.fold_of
+}
+
 fn errors_of(tally: Tally, shares: Shares) -> List<Int> {
   List.filled_by(shares.fold_count(), fold => Int(tally.shortfall(shares, fold).abs()))
 }
@@ -75,13 +83,11 @@ test "moves for the sizes only bring them closer, and cost a label no more than 
   turns = order.turns(dataset, edit rng)
   (start, first) = placement.place_in_turn(dataset, turns, shares, edit rng)
 
-  var layout = Layout.new(dataset, shares, first, start)
-  batches = batches_of(dataset, turns)
-  layout.even_sizes(batches, mixed_pieces(dataset, batches))
-  last = tallies_of(dataset, shares, layout.fold_of)
+  end = with_even_sizes(dataset, turns, shares, start)
+  last = tallies_of(dataset, shares, end)
 
   squares = [first, last].map(it => errors_of(it.records, shares).sum(error => error * error))
-  expect layout.fold_of == start or squares[1] < squares[0]
+  expect end == start or squares[1] < squares[0]
   expect furthest(last.records, shares) <= furthest(first.records, shares)
   for label, tally in last.examples {
     heaviest = dataset.groups.filter_map(group => group.examples.get(label)).max() else 0
@@ -107,12 +113,12 @@ fn few_large_groups(purity: F64, edit rng: Rng) -> Dataset {
   Dataset.new(Grouping.new(keys), label_sets)
 }
 
-fn many_labels_each(edit rng: Rng) -> Dataset {
-  label_sets = List.filled_by(200, _ => {
-    Set.of(List.filled_by(rng.between(3, 10), _ => draw_label(30, edit rng)))
+fn many_labels_each(records: Size, labels: Size, edit rng: Rng) -> Dataset {
+  label_sets = List.filled_by(records, _ => {
+    Set.of(List.filled_by(rng.between(3, 10), _ => draw_label(labels, edit rng)))
   })
 
-  Dataset.new(Grouping.new(List<Int?>.filled(200, none)), label_sets)
+  Dataset.new(Grouping.new(List<Int?>.filled(records, none)), label_sets)
 }
 
 // How far off the counts are in all, multiplied by the total of the shares.
@@ -126,28 +132,48 @@ fn Errors.add(edit self, dataset: Dataset, shares: Shares, fold_of: [Size]) {
   }
 }
 
+// The errors after placement, after the first moves for the sizes, and at the end.
+type Stages { placed: Errors = Errors {}, sized: Errors = Errors {}, finished: Errors = Errors {} }
+
+fn Stages.add(edit self, dataset: Dataset, of_fold: [Int], edit rng: Rng) {
+  shares = Shares.new(of_fold)
+  turns = order.turns(dataset, edit rng)
+  (fold_of, tallies) = placement.place_in_turn(dataset, turns, shares, edit rng)
+  @placed.add(dataset, shares, fold_of)
+  @sized.add(dataset, shares, with_even_sizes(dataset, turns, shares, fold_of))
+  @finished.add(dataset, shares, even_out(dataset, turns, shares, tallies, fold_of))
+}
+
+fn Stages.end_no_worse(self) -> Bool {
+  [@placed, @sized].all(was => @finished.sizes <= was.sizes and @finished.labels <= was.labels)
+}
+
 type Shape = mixed_groups | skewed_groups | pure_groups | many_labels
 
 test "large groups, and records with many labels, are split no worse on the whole" {
   shape = each(Shape.all)
-  var rng = random.new(1), before = Errors {}, after = Errors {}
+  var rng = random.new(1), stages = Stages {}
   for _ in 0..40 {
     dataset = match shape {
       :mixed_groups => few_large_groups(0.0, edit rng)
       :skewed_groups => few_large_groups(0.7, edit rng)
       :pure_groups => few_large_groups(1.0, edit rng)
-      :many_labels => many_labels_each(edit rng)
+      :many_labels => many_labels_each(200, 30, edit rng)
     }
 
     share_lists: List<List<Int>> = [[90, 10], [50, 50], [70, 15, 15], [20, 20, 20, 20, 20]]
-    for of_fold in share_lists {
-      shares = Shares.new(of_fold)
-      turns = order.turns(dataset, edit rng)
-      (fold_of, tallies) = placement.place_in_turn(dataset, turns, shares, edit rng)
-      before.add(dataset, shares, fold_of)
-      after.add(dataset, shares, even_out(dataset, turns, shares, tallies, fold_of))
-    }
+    for of_fold in share_lists { stages.add(dataset, of_fold, edit rng) }
   }
 
-  expect after.sizes <= before.sizes and after.labels <= before.labels
+  expect stages.end_no_worse()
+}
+
+test "records with many labels don't pay for them with the sizes of equal folds" {
+  of_fold = List.filled(each(5, 10), 1)
+  var rng = random.new(1), stages = Stages {}
+  for _ in 0..10 {
+    stages.add(many_labels_each(1000, 100, edit rng), of_fold, edit rng)
+  }
+
+  expect stages.end_no_worse()
 }

@@ -182,8 +182,8 @@ fn Model.least_gap(self, batch: [Int], kind: Kind) -> Int {
   match kind {
     :no_worse | :however_narrow => 0
     :handing_over => largest
-    :too_many_to_too_few => 2 * largest
-    :within_heaviest | :as_earlier => 2 * largest * @shares.size
+    :too_many_to_too_few | :as_earlier => 2 * largest
+    :within_heaviest => 2 * largest * @shares.size
   }
 }
 
