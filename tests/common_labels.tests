@@ -49,6 +49,25 @@ test "a genus gets its share of two small folds" {
   expect trains_on_every_label(split)
 }
 
+// With these seeds, a genus's last two photos are placed in the two small folds, which lack it.
+test "a species that was placed for its genus's sake gets back into training" {
+  split = split_scans(genera(5) + blanks(2000), [80, 10, 10], each(31, 82, 100))
+  expect has_common_within(2, split) and are_within(2, split.balance.sizes)
+  expect trains_on_every_label(split)
+}
+
+test "training has every species, however many small folds want its genus" {
+  var rng = random.new(each(0..300))
+  (small_folds, species_size) = (rng.between(2, 5), rng.between(2, 4))
+  photos = List.filled_by(rng.between(1, 4) * 40 * species_size, at => {
+    photo([at / species_size, -1 - at / (40 * species_size)])
+  })
+
+  shares = [rng.between(4, 9) * small_folds].list() + List.filled(small_folds, 1)
+  split = split_scans(photos + blanks(rng.below(500)), shares, rng.below(1000))
+  expect trains_on_every_label(split) and has_common_within(2, split)
+}
+
 test "a genus is spread over five equal folds, and so are its species" {
   split = split_scans(genera(5) + blanks(2000), [1; 5], each(0..10))
   expect has_common_within(4, split) and are_within(4, split.balance.sizes)
