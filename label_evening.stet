@@ -42,7 +42,24 @@ fn Layout.even_labels(edit self, turns: [Turn]) {
   holders = order.list_holders(@dataset, row)
   search = Search.new(@dataset, row, find_tangles(@dataset, labels, holders))
   @earlier = @tallies.examples
+  @even_each(labels, holders, search)
+
+  // A group can't leave while it's a fold's only one of a commoner label, which has more by now.
+  if @tallies.examples.any(tally => leaves_out(tally, @shares)) {
+    @even_each(labels, holders, search)
+  }
+}
+
+fn Layout.even_each(edit self, labels: [Size], holders: [List<Size>], search: Search) {
   for label in labels { @even_label(label, holders[label], search) }
+}
+
+fn leaves_out(tally: Tally, shares: Shares) -> Bool {
+  for fold in 0..shares.fold_count() {
+    if tally.awaits_first(shares, fold) { return true }
+  }
+
+  false
 }
 
 fn rarest_first(dataset: Dataset) -> List<Size> {

@@ -318,6 +318,12 @@ fn Model.plan(self, batches: [List<Int>]) -> Plan {
 
 fn Model.even_labels(edit self, batches: [List<Int>]) -> List<Move> {
   plan = @plan(batches)
+  first = @even_each(plan)
+  is_lacking = @labels.any(label => upto(@shares.size).any(fold => @is_left_out(fold, label)))
+  if is_lacking { first + @even_each(plan) } else { first }
+}
+
+fn Model.even_each(edit self, plan: Plan) -> List<Move> {
   var moves = List<Move>()
   for label in plan.ranked {
     for _ in 0..20 {

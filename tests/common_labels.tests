@@ -56,7 +56,7 @@ test "a species that was placed for its genus's sake gets back into training" {
   expect trains_on_every_label(split)
 }
 
-test "training has every species, however many small folds want its genus" {
+test "training has every species, unless each photo is a small fold's only one of the genus" {
   var rng = random.new(each(0..300))
   (small_folds, species_size) = (rng.between(2, 5), rng.between(2, 4))
   photos = List.filled_by(rng.between(1, 4) * 40 * species_size, at => {
@@ -65,7 +65,11 @@ test "training has every species, however many small folds want its genus" {
 
   shares = [rng.between(4, 9) * small_folds].list() + List.filled(small_folds, 1)
   split = split_scans(photos + blanks(rng.below(500)), shares, rng.below(1000))
-  expect trains_on_every_label(split) and has_common_within(2, split)
+  expect has_common_within(2, split)
+  for at, each_photo in photos {
+    [species, genus] = each_photo.labels.map(label => split.balance.labels[label]) else never
+    expect species[0].actual > 0 or genus[split.fold_of[at]].actual == 1
+  }
 }
 
 test "a genus is spread over five equal folds, and so are its species" {
