@@ -11,9 +11,11 @@ import random
 import ./specs/closeness { are_close, is_settled, is_stuck, settled_is_close, size_limit }
 import ./specs/counting { amount, held }
 import ./groups { Dataset, Group }
-import ./specs/left_out { is_left_out, keeps_examples, wants_whole }
+import ./specs/left_out {
+  count_wanting, is_left_out, is_scarce, keeps_examples, keeps_label, trading_places, wants_whole,
+}
 import ./order { Turn, are_turns, turns_of }
-import ./specs/rounding { are_rounded, is_simple, moving_one, own_label, rounds_other_way }
+import ./specs/rounding { are_rounded, is_label_rounded, is_simple, is_ungrouped, rounds_other_way }
 import ./shares { Shares }
 import ./specs/spread { is_complete, lack_of, moving_to }
 import ./tallies { Tallies, Tally }
@@ -43,7 +45,7 @@ type Exchange { taker: Size, partner: Size? }
 type Batch { groups: List<Size>, unit: Size }
 
 // `heaviest` has, for each label, the most examples of it that any one group has. `earlier` has
-// each label's counts from before the labels were evened, and is empty until then.
+// each label's counts from before the labels were evened.
 type Layout {
   dataset: read Dataset,
   shares: read Shares,
@@ -55,7 +57,11 @@ type Layout {
 }
   claim is_complete(@dataset.groups, @shares, @fold_of)
   claim @tallies.are_recounts(@dataset, @shares, @fold_of)
-  claim @heaviest.size == @dataset.label_totals.size
+  claim @heaviest.size == @dataset.label_totals.size and @earlier.size == @heaviest.size
+  claim every tally in @earlier { tally.placed.size == @shares.of_fold.size }
+  claim @is_scarce.size == @heaviest.size and every label, scarce in @is_scarce {
+    if scarce { is_scarce(@dataset.groups, @shares, label) }
+  }
 
 fn Layout.new(
   dataset: Dataset,
@@ -63,12 +69,18 @@ fn Layout.new(
   take tallies: Tallies,
   take fold_of: List<Size>,
 ) -> Layout {
+  proved require is_complete(dataset.groups, shares, fold_of)
+  proved require tallies.are_recounts(dataset, shares, fold_of)
+
+  claim identical(result.dataset, dataset) and identical(result.shares, shares)
+  claim result.fold_of == fold_of
+
   Layout {
     dataset,
     shares,
     heaviest: heaviest_groups(dataset),
     is_scarce: scarce_labels(dataset, shares),
-    earlier: [],
+    earlier: tallies.examples,
     tallies,
     fold_of,
   }
@@ -127,6 +139,10 @@ internal fn even_out(
 
 // Whether a scarce label would now be sent to a fold that's left out of it.
 fn Layout.needs_last_resort(self, batches: [Batch]) -> Bool {
+  proved require are_batches(batches, @dataset)
+
+  claim if @is_rounded() { not result }
+
   if is_even(@tallies.records, @shares) { return false }
 
   no_partners = List.filled(@shares.fold_count(), List<Size>())
@@ -144,6 +160,13 @@ fn Layout.needs_last_resort(self, batches: [Batch]) -> Bool {
 }
 
 fn Layout.even_sizes(edit self, batches: [Batch], pieces: [Batch]) {
+  proved require are_batches(batches, @dataset) and are_batches(pieces, @dataset)
+  proved require have_every_group(batches, @dataset)
+
+  claim keeps_examples(@dataset.groups, @shares, old @fold_of, @fold_of)
+  claim if is_simple(@dataset) { @is_close() }
+  claim if is_simple(@dataset) and (old self).is_rounded() { @is_rounded() }
+
   @use_up(batches, pieces, :nothing)
   @use_up(batches, pieces, :rounding)
   @use_up(batches, pieces, :one_group)
@@ -152,22 +175,20 @@ fn Layout.even_sizes(edit self, batches: [Batch], pieces: [Batch]) {
 // Makes exchanges of one kind, until there are none left or the sizes are even.
 fn Layout.use_up(edit self, batches: [Batch], pieces: [Batch], leeway: Leeway) {
   proved require are_batches(batches, @dataset) and are_batches(pieces, @dataset)
-  proved require every group in 0..@dataset.groups.size {
-    any batch in batches { batch.groups.has(group) }
-  }
+  proved require have_every_group(batches, @dataset)
 
   claim keeps_examples(@dataset.groups, @shares, old @fold_of, @fold_of)
-  claim if (old self).is_rounded() and leeway != :one_group { @is_rounded() }
-  claim if (old self).is_rounded() and leeway == :rounding { @is_close() }
-  claim if (old self).is_rounded() and leeway == :one_group and (old self).is_close() {
+  claim if (old self).is_rounded() and is_cheap(leeway) { @is_rounded() }
+  claim if is_simple(@dataset) and leeway == :rounding { @is_close() }
+  claim if is_ungrouped(@dataset) and leeway == :one_group and (old self).is_close() {
     @fold_of == old @fold_of
   }
 
   var has_changed = true
   while has_changed and not is_even(@tallies.records, @shares) {
     decreases @unevenness() + Int(has_changed)
-    invariant if (old self).is_rounded() and leeway != :one_group { @is_rounded() }
-    invariant if (old self).is_rounded() and leeway == :rounding and not has_changed {
+    invariant if (old self).is_rounded() and is_cheap(leeway) { @is_rounded() }
+    invariant if is_ungrouped(@dataset) and leeway == :rounding and not has_changed {
       is_settled(@dataset.groups, @shares, @fold_of)
     }
 
@@ -175,7 +196,7 @@ fn Layout.use_up(edit self, batches: [Batch], pieces: [Batch], leeway: Leeway) {
     if has_changed { _ = @sweep(pieces, leeway) }
   }
 
-  proof if (old self).is_rounded() and leeway == :rounding {
+  proof if is_simple(@dataset) and leeway == :rounding {
     if has_changed {
       even_is_close(@dataset, @shares, @tallies, @fold_of)
     } else {
@@ -191,21 +212,21 @@ fn Layout.sweep(edit self, batches: [Batch], leeway: Leeway) -> Bool {
   claim @unevenness() + Int(result) <= (old self).unevenness()
   claim keeps_examples(@dataset.groups, @shares, old @fold_of, @fold_of)
   claim result or @fold_of == old @fold_of
-  claim if (old self).is_rounded() and leeway != :one_group { @is_rounded() }
-  claim if (old self).is_rounded() and leeway == :rounding and not result {
+  claim if (old self).is_rounded() and is_cheap(leeway) { @is_rounded() }
+  claim if is_ungrouped(@dataset) and leeway == :rounding and not result {
     every batch in batches {
       every group in batch.groups { @is_stuck(group) }
     }
   }
 
-  claim if (old self).is_rounded() and leeway == :one_group and (old self).is_close() { not result }
+  claim if is_ungrouped(@dataset) and leeway == :one_group and (old self).is_close() { not result }
 
   var has_changed = false
   for at, batch in batches {
     // Each exchange lowers a whole number that's never negative, which is why the sweeps end.
     invariant @unevenness() + Int(has_changed) <= (old self).unevenness()
     invariant has_changed or @fold_of == old @fold_of
-    invariant if (old self).is_rounded() and leeway == :rounding and not has_changed {
+    invariant if is_ungrouped(@dataset) and leeway == :rounding and not has_changed {
       every done in 0..at {
         every group in batches[done].groups { (old self).is_stuck(group) }
       }
@@ -343,6 +364,14 @@ fn is_even(records: Tally, shares: Shares) -> Bool {
 fn widest_gap(tally: Tally, shares: Shares) -> i128 {
   proved require tally.placed.size == shares.of_fold.size
 
+  claim every a in 0..shares.of_fold.size {
+    every b in 0..shares.of_fold.size { tally.lack(shares, a) - tally.lack(shares, b) <= result }
+  }
+
+  claim any a in 0..shares.of_fold.size {
+    any b in 0..shares.of_fold.size { tally.lack(shares, a) - tally.lack(shares, b) == result }
+  }
+
   shortfalls = List.filled_by(shares.fold_count(), fold => tally.shortfall(shares, fold))
   prove every fold in 0..shares.of_fold.size { shortfalls[fold] == tally.lack(shares, fold) }
   (shortfalls.max() else never) - (shortfalls.min() else never)
@@ -364,7 +393,7 @@ fn least_gap(leeway: Leeway, largest: Size, shares: Shares) -> Int {
 // The largest group's size, but at most three times the average. Otherwise one giant would stop a
 // long tail of small groups from being evened out.
 fn usual_largest(dataset: Dataset) -> Size {
-  claim if is_simple(dataset) { result <= 1 }
+  claim if is_ungrouped(dataset) { result <= 1 }
 
   largest = dataset.groups.map(group => group.size).max() else return 0
   min(largest, 3 * dataset.record_count / dataset.groups.size)
@@ -383,9 +412,30 @@ fn heaviest_groups(dataset: Dataset) -> List<Size> {
 
 // A label is scarce if it has too few groups for all the folds that want a whole example of it.
 fn scarce_labels(dataset: Dataset, shares: Shares) -> List<Bool> {
+  claim result.size == dataset.label_totals.size
+  claim every label, scarce in result { scarce == is_scarce(dataset.groups, shares, label) }
+
   var group_counts = List<Size>.filled(dataset.label_totals.size, 0)
-  for group in dataset.groups {
-    for label, _ in group.examples { group_counts[label] += 1 }
+  for at, group in dataset.groups {
+    invariant group_counts.size == dataset.label_totals.size
+    invariant every label, count in group_counts {
+      count == dataset.groups[..at].count(done => done.examples.has(label))
+    }
+
+    spec before = group_counts
+    for label, _ in group.examples {
+      invariant group_counts.size == before.size
+      invariant every other, count in group_counts {
+        count == before[other] + Int(group.examples.has(other) and not _rest.has(other))
+      }
+
+      group_counts[label] += 1
+    }
+  }
+
+  prove every label, total in dataset.label_totals {
+    count_wanting(dataset.groups, shares, label)
+      == shares.of_fold.count(share => total * share >= shares.total)
   }
 
   List.filled_by(group_counts.size, label => {
@@ -401,8 +451,8 @@ fn Layout.improve(edit self, batch: [Size], least: Int, leeway: Leeway) -> Bool 
   claim @unevenness() + Int(result) <= (old self).unevenness()
   claim keeps_examples(@dataset.groups, @shares, old @fold_of, @fold_of)
   claim result or @fold_of == old @fold_of
-  claim if (old self).is_rounded() and leeway != :one_group { @is_rounded() }
-  claim if (old self).is_rounded() and leeway == :rounding and least <= 2 and not result {
+  claim if (old self).is_rounded() and is_cheap(leeway) { @is_rounded() }
+  claim if is_ungrouped(@dataset) and leeway == :rounding and least <= 2 and not result {
     every group in batch { @is_stuck(group) }
   }
 
@@ -415,10 +465,7 @@ fn Layout.improve(edit self, batch: [Size], least: Int, leeway: Leeway) -> Bool 
   var has_changed = false
   for at, group in batch {
     invariant has_changed or @fold_of == old @fold_of
-    invariant if (old self).is_rounded()
-        and leeway == :rounding
-        and least <= 2
-        and not has_changed {
+    invariant if is_ungrouped(@dataset) and leeway == :rounding and least <= 2 and not has_changed {
       every done in 0..at { (old self).is_stuck(batch[done]) }
     }
 
@@ -446,14 +493,16 @@ fn Layout.best_exchange(
   }
 
   claim if result is some(exchange) {
-    @narrows_gap(group, exchange) and @leaves_examples(group, exchange)
+    @is_possible(group, exchange)
+      and @narrows_gap(group, exchange)
+      and @leaves_examples(group, exchange)
   }
 
-  claim if result is some(exchange) and @is_rounded() and leeway != :one_group {
-    @keeps_rounded(group, exchange)
+  claim if result is some(exchange) and @is_rounded() and is_cheap(leeway) {
+    @spares_all(group, exchange)
   }
 
-  claim if result is none and @is_rounded() and leeway == :rounding and least <= 2 {
+  claim if result is none and is_ungrouped(@dataset) and leeway == :rounding and least <= 2 {
     @is_stuck(group)
   }
 
@@ -464,11 +513,25 @@ fn Layout.best_exchange(
     least * @shares.total >= 2 * (size_limit(@shares.of_fold.size) * @shares.total)
   }
 
+  prove every taker in 0..@shares.of_fold.size {
+    if rounds_other_way(@dataset.groups, @shares, @fold_of, group, taker) {
+      @spares_all(group, Exchange { taker, partner: none })
+    }
+  }
+
   giver = @fold_of[group]
   giver_shortfall = @tallies.records.shortfall(@shares, giver)
   var best: Exchange? = none, widest: i128 = 0
   for taker, share in @shares.of_fold {
     invariant if best is none { widest == 0 }
+    invariant if best is none and is_ungrouped(@dataset) and leeway == :rounding and least <= 2 {
+      every done in 0..taker {
+        if @shares.of_fold[done] > 0
+            and rounds_other_way(@dataset.groups, @shares, @fold_of, group, done) {
+          @lack(done, none) - @lack(giver, none) < 2 * @shares.total
+        }
+      }
+    }
 
     shortfall = @tallies.records.shortfall(@shares, taker)
     gap = shortfall - giver_shortfall
@@ -498,11 +561,12 @@ fn Layout.is_allowed(self, group: Size, exchange: Exchange, gap: i128, leeway: L
   proved require if exchange.partner is some(partner) { partner < @fold_of.size }
 
   claim if result { @leaves_examples(group, exchange) }
-  claim if result and @is_rounded() and leeway != :one_group { @keeps_rounded(group, exchange) }
-  claim if @is_rounded()
+  claim if result and @is_rounded() and is_cheap(leeway) { @spares_all(group, exchange) }
+  claim if is_ungrouped(@dataset)
       and leeway == :rounding
       and gap > @shares.total
-      and @keeps_rounded(group, exchange) {
+      and exchange.partner is none
+      and @spares_all(group, exchange) {
     result
   }
 
@@ -510,10 +574,9 @@ fn Layout.is_allowed(self, group: Size, exchange: Exchange, gap: i128, leeway: L
 
   sent = @dataset.groups[group]
   returned = if exchange.partner is some(partner) { @dataset.groups[partner] } else { no_group }
-  prove if is_simple(@dataset) {
-    sent.size == 1 and every label: Int {
-      (sent.examples.get(label) else 0) == Int(label == own_label(@dataset.groups, group))
-    }
+  prove every label: Int {
+    @passed(group, exchange, label)
+      == (sent.examples.get(label) else 0) - (returned.examples.get(label) else 0)
   }
 
   0 < i128(sent.size - returned.size) * @shares.total < gap
@@ -537,14 +600,17 @@ fn Layout.can_spare(
     every label: Int {
       @can_lose(
         giver,
+        taker,
         label,
         (sent.examples.get(label) else 0) - (returned.examples.get(label) else 0),
       )
     }
   }
 
-  claim if @is_rounded() and leeway != :one_group and result and returned.examples.is_empty() {
-    every label, _ in sent.examples { @goes_to_shorter(label, giver, taker) }
+  claim if @is_rounded() and is_cheap(leeway) and result {
+    every label, count in sent.examples {
+      if count > (returned.examples.get(label) else 0) { @goes_to_shorter(label, giver, taker) }
+    }
   }
 
   claim if leeway == :rounding
@@ -574,8 +640,8 @@ fn Layout.can_pass(
   proved require giver < @shares.of_fold.size and taker < @shares.of_fold.size
   proved require label < @dataset.label_totals.size
 
-  claim if result { @can_lose(giver, label, lost) }
-  claim if result and @is_rounded() and leeway != :one_group and lost > 0 {
+  claim if result { @can_lose(giver, taker, label, lost) }
+  claim if result and @has_rounded(label) and is_cheap(leeway) and lost > 0 {
     @goes_to_shorter(label, giver, taker)
   }
 
@@ -597,7 +663,7 @@ fn Layout.can_pass(
     :rounding => surplus > 0 and shortfall > 0
     :one_group | :any_gap | :last_resort => min(surplus, shortfall) >= least
     :undoing => {
-      was = @earlier.get(label) else tally
+      was = @earlier[label]
       (surplus >= least or tally.placed[giver] - lost >= was.placed[giver])
         and (shortfall >= least or tally.placed[taker] + lost <= was.placed[taker])
     }
@@ -606,31 +672,54 @@ fn Layout.can_pass(
 
 // Whether the fold wants a whole example of the label, and has none but those that it would lose.
 fn Layout.would_leave_out(self, label: Size, lost: Size, fold: Size) -> Bool {
+  proved require label < @dataset.label_totals.size and fold < @shares.of_fold.size
+
+  claim result
+    == (lost == held(@dataset.groups, @fold_of, fold, label)
+      and wants_whole(@dataset.groups, @shares, fold, label))
+
   tally = @tallies.examples[label]
   tally.placed[fold] == lost and @shares.shortfall(fold, tally.total, 1) >= 0
 }
 
 fn Layout.can_take_over(self, label: Size, fold: Size) -> Bool {
+  proved require label < @dataset.label_totals.size and fold < @shares.of_fold.size
+
+  claim if result {
+    is_scarce(@dataset.groups, @shares, label)
+      and is_left_out(@dataset.groups, @shares, @fold_of, fold, label)
+  }
+
+  claim if @has_rounded(label) { not result }
+
   @is_scarce[label] and @tallies.examples[label].awaits_first(@shares, fold)
 }
 
 fn Layout.make(edit self, group: Size, exchange: Exchange) {
-  proved require @narrows_gap(group, exchange) and @leaves_examples(group, exchange)
+  proved require @is_possible(group, exchange) and @leaves_examples(group, exchange)
 
-  claim @unevenness() < (old self).unevenness()
+  claim if (old self).narrows_gap(group, exchange) { @unevenness() < (old self).unevenness() }
   claim keeps_examples(@dataset.groups, @shares, old @fold_of, @fold_of)
-  claim if (old self).is_rounded() and (old self).keeps_rounded(group, exchange) { @is_rounded() }
+  claim every label: Int {
+    if is_ungrouped(@dataset)
+        and (old self).has_rounded(label)
+        and (old self).spares(group, exchange, label) {
+      @has_rounded(label)
+    }
+  }
 
   giver = @fold_of[group]
   spec before = @tallies.records
   if exchange.partner is some(partner) { @move(partner, giver) }
   @move(group, exchange.taker)
-  proof exchanging_keeps_examples(old self, @fold_of, group, exchange)
-  proof if exchange.partner is none {
-    moving_one(@dataset, @shares, old @fold_of, @fold_of, group, exchange.taker)
+  proof {
+    exchanging(old self, @fold_of, group, exchange)
+    exchanging_keeps_examples(old self, @fold_of, group, exchange)
+    exchanging_keeps_rounding(old self, @fold_of, group, exchange)
+    if (old self).narrows_gap(group, exchange) {
+      passing_evens(before, @tallies.records, @shares, giver, exchange.taker)
+    }
   }
-
-  proof passing_evens(before, @tallies.records, @shares, giver, exchange.taker)
 }
 
 fn Layout.move(edit self, group: Size, fold: Size) {

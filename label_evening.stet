@@ -28,15 +28,29 @@ type Search { row: List<Size>, of_group: List<Entry> }
 type Entry { place: Size, unit: Size, tangles: Size }
 
 fn Layout.are_labels_even(self) -> Bool {
+  claim if @is_rounded() { result }
+
+  prove every label, tally in @tallies.examples {
+    every fold in 0..@shares.of_fold.size { tally.lack(@shares, fold) == @lack(fold, label) }
+  }
+
   @tallies.examples.all(tally => is_narrow(widest_gap(tally, @shares), @shares))
 }
 
 // A label is even enough if no fold lacks two more examples than another, as when they're rounded.
 fn is_narrow(gap: i128, shares: Shares) -> Bool { gap < 2 * i128(shares.total) }
 
-fn rarity(dataset: Dataset, label: Size) -> (Size, Size) { (dataset.label_totals[label], label) }
+fn rarity(dataset: Dataset, label: Size) -> (Size, Size) {
+  proved require label < dataset.label_totals.size
+
+  (dataset.label_totals[label], label)
+}
 
 fn Layout.even_labels(edit self, turns: [Turn]) {
+  proved require every turn in turns { turn.group < @fold_of.size }
+
+  claim keeps_examples(@dataset.groups, @shares, old @fold_of, @fold_of)
+
   labels = rarest_first(@dataset)
   row = mixed_row(turns, @fold_of.size)
   holders = order.list_holders(@dataset, row)
@@ -51,10 +65,17 @@ fn Layout.even_labels(edit self, turns: [Turn]) {
 }
 
 fn Layout.even_each(edit self, labels: [Size], holders: [List<Size>], search: Search) {
+  proved require every label in labels { label < @dataset.label_totals.size }
+  proved require are_holders(holders, @dataset) and is_search(search, @dataset)
+
+  claim keeps_examples(@dataset.groups, @shares, old @fold_of, @fold_of)
+
   for label in labels { @even_label(label, holders[label], search) }
 }
 
 fn leaves_out(tally: Tally, shares: Shares) -> Bool {
+  proved require tally.placed.size == shares.of_fold.size
+
   for fold in 0..shares.fold_count() {
     if tally.awaits_first(shares, fold) { return true }
   }
@@ -63,6 +84,8 @@ fn leaves_out(tally: Tally, shares: Shares) -> Bool {
 }
 
 fn rarest_first(dataset: Dataset) -> List<Size> {
+  claim every label in result { label < dataset.label_totals.size }
+
   List
     .filled_by(dataset.label_totals.size, label => Size(label))
     .sorted_by(label => rarity(dataset, label))
@@ -71,6 +94,10 @@ fn rarest_first(dataset: Dataset) -> List<Size> {
 // The labels that were placed last come first, as they do for the sizes. Each one's groups are
 // mixed, so that a group has neighbors that are unlike it.
 fn mixed_row(turns: [Turn], group_count: Size) -> List<Size> {
+  proved require every turn in turns { turn.group < group_count }
+
+  claim result.size == group_count and every group in result { group < group_count }
+
   var batch_end = List.filled(group_count, 0)
   for at, turn in turns { batch_end[turn.group] = at + turn.groups_left }
 
@@ -82,6 +109,11 @@ fn mixed_row(turns: [Turn], group_count: Size) -> List<Size> {
 }
 
 fn Search.new(dataset: Dataset, take row: List<Size>, is_tangle: [Bool]) -> Search {
+  proved require row.size == dataset.groups.size and every group in row { group < row.size }
+  proved require is_tangle.size == dataset.label_totals.size
+
+  claim is_search(result, dataset)
+
   var place_of = List<Size>.filled(row.size, 0)
   for place, group in row { place_of[group] = place }
 
@@ -98,6 +130,10 @@ fn Search.new(dataset: Dataset, take row: List<Size>, is_tangle: [Bool]) -> Sear
 // A label is a tangle unless all its groups have the same next commoner label, so a tree has none.
 // `labels` has the rarest first.
 fn find_tangles(dataset: Dataset, labels: [Size], holders: [List<Size>]) -> List<Bool> {
+  proved require are_holders(holders, dataset) and every label in labels { label < holders.size }
+
+  claim result.size == holders.size
+
   var next_commoner = List<Size?>.filled(dataset.groups.size, none)
   var is_tangle = List.filled(holders.size, false)
   for label in reverse labels {
@@ -115,6 +151,11 @@ const most_rounds = 20
 
 // `holders` has the groups that have the label.
 fn Layout.even_label(edit self, label: Size, holders: [Size], search: Search) {
+  proved require label < @dataset.label_totals.size and is_search(search, @dataset)
+  proved require every group in holders { group < @fold_of.size }
+
+  claim keeps_examples(@dataset.groups, @shares, old @fold_of, @fold_of)
+
   for _ in 0..most_rounds {
     // The steps that spare the sizes always find a little more to do, and aren't worth a round.
     var was_far_off = false
@@ -129,6 +170,11 @@ fn Layout.even_label(edit self, label: Size, holders: [Size], search: Search) {
 
 // Offers each of the label's groups once, until it's even. Returns whether any was taken.
 fn Layout.offer_all(edit self, aim: Aim, holders: [Size], search: Search) -> Bool {
+  proved require aim.label < @dataset.label_totals.size and is_search(search, @dataset)
+  proved require every group in holders { group < @fold_of.size }
+
+  claim keeps_examples(@dataset.groups, @shares, old @fold_of, @fold_of)
+
   var has_changed = false, widest = widest_gap(@tallies.examples[aim.label], @shares)
   for group in holders {
     if is_narrow(widest, @shares) { break }
@@ -148,6 +194,8 @@ fn Layout.offer_all(edit self, aim: Aim, holders: [Size], search: Search) -> Boo
 // How many more examples one fold must lack than another before the group is worth moving,
 // multiplied by the total of the shares.
 fn Search.least_gap(self, step: Step, group: Size, shares: Shares) -> i128 {
+  proved require group < @of_group.size
+
   entry = @of_group[group]
 
   // Each tangle makes it less likely that the sizes can be evened out again.
@@ -162,12 +210,23 @@ fn Search.least_gap(self, step: Step, group: Size, shares: Shares) -> i128 {
 const reach = 4
 
 fn Search.neighbors(self, group: Size) -> [Size] {
+  proved require group < @of_group.size
+
+  claim every neighbor in result { @row.has(neighbor) }
+
   @row.first_items(@of_group[group].place + reach + 1).last_items(2 * reach + 1)
 }
 
 // Finds the fold that's shortest of the label and can take the group, either outright or for one of
 // its `neighbors`.
 fn Layout.best_for_label(self, aim: Aim, group: Size, neighbors: [Size], least: i128) -> Exchange? {
+  proved require aim.label < @dataset.label_totals.size and group < @fold_of.size
+  proved require every partner in neighbors { partner < @fold_of.size }
+
+  claim if result is some(exchange) {
+    @is_possible(group, exchange) and @leaves_examples(group, exchange)
+  }
+
   examples = @tallies.examples[aim.label]
   giver = @fold_of[group]
   var best: Exchange? = none, widest = i128(@shares.total)
@@ -196,6 +255,12 @@ fn Layout.best_for_label(self, aim: Aim, group: Size, neighbors: [Size], least: 
 
 // Whether the exchange narrows the label's `gap` between the two folds, at a cost that's allowed.
 fn Layout.serves(self, aim: Aim, group: Size, exchange: Exchange, gap: i128) -> Bool {
+  proved require aim.label < @dataset.label_totals.size and group < @fold_of.size
+  proved require exchange.taker < @shares.of_fold.size
+  proved require if exchange.partner is some(partner) { partner < @fold_of.size }
+
+  claim if result { @leaves_examples(group, exchange) }
+
   sent = @dataset.groups[group]
   returned = if exchange.partner is some(partner) { @dataset.groups[partner] } else { no_group }
   giver = @fold_of[group]
@@ -211,6 +276,8 @@ fn Layout.serves(self, aim: Aim, group: Size, exchange: Exchange, gap: i128) -> 
 
 // Whether the two sizes would end further apart if `giver` lost this many records to `taker`.
 fn Layout.would_widen(self, giver: Size, taker: Size, lost: Int) -> Bool {
+  proved require giver < @shares.of_fold.size and taker < @shares.of_fold.size
+
   gap = @tallies.records.gap(@shares, giver, taker)
   passed = i128(lost) * @shares.total
   passed < min(gap, 0) or passed > max(gap, 0)
@@ -225,6 +292,21 @@ fn Layout.can_spare_for(
   giver: Size,
   taker: Size,
 ) -> Bool {
+  proved require giver < @shares.of_fold.size and taker < @shares.of_fold.size
+  proved require aim.label < @dataset.label_totals.size
+  proved require sent.has_labels_below(@dataset.label_totals.size)
+
+  claim if result {
+    every label: Int {
+      @can_lose(
+        giver,
+        taker,
+        label,
+        (sent.examples.get(label) else 0) - (returned.examples.get(label) else 0),
+      )
+    }
+  }
+
   for label, count in sent.examples {
     lost = count - (returned.examples.get(label) else 0)
     if lost > 0 and not @can_pass_for(aim, label, lost, giver, taker) { return false }
@@ -234,6 +316,11 @@ fn Layout.can_spare_for(
 }
 
 fn Layout.can_pass_for(self, aim: Aim, label: Size, lost: Size, giver: Size, taker: Size) -> Bool {
+  proved require giver < @shares.of_fold.size and taker < @shares.of_fold.size
+  proved require label < @dataset.label_totals.size and aim.label < @dataset.label_totals.size
+
+  claim if result { @can_lose(giver, taker, label, lost) }
+
   if @would_leave_out(label, lost, giver) {
     // Only the sizes may send a scarce label to a smaller fold, where a model couldn't learn it.
     return @can_take_over(label, taker) and @shares.of_fold[taker] >= @shares.of_fold[giver]

@@ -29,7 +29,7 @@ pub spec fn are_close(groups: [Group], shares: Shares, fold_of: [Int]) -> Bool {
 pub spec fn is_stuck(groups: [Group], shares: Shares, fold_of: [Int], group: Int) -> Bool {
   giver = fold_of.get(group) else return false
   every taker in 0..shares.of_fold.size {
-    if rounds_other_way(groups, shares, fold_of, group, taker) {
+    if shares.of_fold[taker] > 0 and rounds_other_way(groups, shares, fold_of, group, taker) {
       lack_of(groups, shares, fold_of, taker, none) - lack_of(groups, shares, fold_of, giver, none)
         < 2 * shares.total
     }

@@ -2,13 +2,20 @@
 
 part of evening
 
-// It's lowered by every exchange, which is why they come to an end.
+// It's lowered by every exchange for the sizes, which is why they come to an end.
 spec fn Layout.unevenness(self) -> Int { unevenness(@tallies.records, @shares) }
 
-// There are no groups, each record has one label, and each label's counts are its shares rounded.
+// There are no groups, and each label's counts are its shares rounded.
 spec fn Layout.is_rounded(self) -> Bool {
-  is_simple(@dataset) and are_rounded(@dataset, @shares, @fold_of)
+  is_ungrouped(@dataset) and are_rounded(@dataset, @shares, @fold_of)
 }
+
+spec fn Layout.has_rounded(self, label: Int) -> Bool {
+  is_label_rounded(@dataset.groups, @shares, @fold_of, label)
+}
+
+// These kinds of exchange leave a label rounded, if it was and there are no groups.
+spec fn is_cheap(leeway: Leeway) -> Bool { leeway is :nothing | :rounding }
 
 spec fn Layout.is_close(self) -> Bool { are_close(@dataset.groups, @shares, @fold_of) }
 
@@ -20,9 +27,26 @@ spec fn are_batches(batches: [Batch], dataset: Dataset) -> Bool {
   every batch in batches { is_batch(batch, dataset) }
 }
 
+spec fn have_every_group(batches: [Batch], dataset: Dataset) -> Bool {
+  every group in 0..dataset.groups.size {
+    any batch in batches { batch.groups.has(group) }
+  }
+}
+
 spec fn is_batch(batch: Batch, dataset: Dataset) -> Bool {
   (every group in batch.groups { group < dataset.groups.size })
-    and if is_simple(dataset) { batch.unit == 1 }
+    and if is_ungrouped(dataset) { batch.unit == 1 }
+}
+
+spec fn is_search(search: Search, dataset: Dataset) -> Bool {
+  search.of_group.size == dataset.groups.size
+    and every group in search.row { group < dataset.groups.size }
+}
+
+spec fn are_holders(holders: [List<Size>], dataset: Dataset) -> Bool {
+  holders.size == dataset.label_totals.size and every listed in holders {
+    every group in listed { group < dataset.groups.size }
+  }
 }
 
 spec fn are_within_one(records: Tally, shares: Shares) -> Bool {
@@ -69,16 +93,26 @@ spec fn Layout.goes_to_shorter(self, label: Int, giver: Int, taker: Int) -> Bool
   @lack(giver, label) < 0 and @lack(taker, label) > 0
 }
 
-spec fn Layout.keeps_rounded(self, group: Int, exchange: Exchange) -> Bool {
-  exchange.partner is none
-    and rounds_other_way(@dataset.groups, @shares, @fold_of, group, exchange.taker)
+// Whether any examples of the label that change folds go from too many to too few.
+spec fn Layout.spares(self, group: Int, exchange: Exchange, label: Int) -> Bool {
+  giver = @fold_of.get(group) else return false
+  passed = @passed(group, exchange, label)
+  (passed <= 0 or @goes_to_shorter(label, giver, exchange.taker))
+    and (passed >= 0 or @goes_to_shorter(label, exchange.taker, giver))
 }
 
-// Whether the fold would still have an example if it lost this many, or doesn't want a whole one.
-spec fn Layout.can_lose(self, fold: Int, label: Int, lost: Int) -> Bool {
+spec fn Layout.spares_all(self, group: Int, exchange: Exchange) -> Bool {
+  every label: Int { @spares(group, exchange, label) }
+}
+
+// Whether `giver` would still have an example if it lost this many, or doesn't want a whole one.
+// A scarce label's last examples may also go to a fold that's left out of it.
+spec fn Layout.can_lose(self, giver: Int, taker: Int, label: Int, lost: Int) -> Bool {
   lost <= 0
-    or lost != held(@dataset.groups, @fold_of, fold, label)
-    or not wants_whole(@dataset.groups, @shares, fold, label)
+    or lost != held(@dataset.groups, @fold_of, giver, label)
+    or not wants_whole(@dataset.groups, @shares, giver, label)
+    or (is_scarce(@dataset.groups, @shares, label)
+      and is_left_out(@dataset.groups, @shares, @fold_of, taker, label))
 }
 
 // How many more examples of the label the exchange sends than it returns.
@@ -95,22 +129,39 @@ spec fn Layout.passed(self, group: Int, exchange: Exchange, label: Int?) -> Int 
 spec fn Layout.leaves_examples(self, group: Int, exchange: Exchange) -> Bool {
   giver = @fold_of.get(group) else return false
   every label: Int {
-    @can_lose(giver, label, @passed(group, exchange, label))
-      and @can_lose(exchange.taker, label, -@passed(group, exchange, label))
+    @can_lose(giver, exchange.taker, label, @passed(group, exchange, label))
+      and @can_lose(exchange.taker, giver, label, -@passed(group, exchange, label))
   }
+}
+
+// The group goes to another fold that has a share, which is where any partner comes from.
+spec fn Layout.is_possible(self, group: Int, exchange: Exchange) -> Bool {
+  giver = @fold_of.get(group) else return false
+  (@shares.of_fold.get(exchange.taker) else 0) > 0
+    and exchange.taker != giver
+    and if exchange.partner is some(partner) { @fold_of.get(partner) == exchange.taker }
 }
 
 spec fn Layout.narrows_gap(self, group: Int, exchange: Exchange) -> Bool {
   giver = @fold_of.get(group) else return false
-  if (@shares.of_fold.get(exchange.taker) else 0) == 0 { return false }
-  if exchange.partner is some(partner) and @fold_of.get(partner) != exchange.taker { return false }
-
-  returned = if exchange.partner is some(partner) { @dataset.groups[partner].size } else { 0 }
   gap = @tallies.records.lack(@shares, exchange.taker) - @tallies.records.lack(@shares, giver)
-  0 < (@dataset.groups[group].size - returned) * @shares.total < gap
+  0 < @passed(group, exchange, none) * @shares.total < gap
 }
 
-proof fn exchanging_keeps_examples(layout: Layout, after: [Int], group: Int, exchange: Exchange) {
+// `after` has each group's fold once the exchange is made.
+spec fn Layout.gives(self, group: Int, exchange: Exchange, after: [Int]) -> Bool {
+  giver = @fold_of.get(group) else return false
+  every fold: Int {
+    every label: Int? {
+      held(@dataset.groups, after, fold, label)
+        == held<Int>(@dataset.groups, @fold_of, fold, label)
+          + (if fold == exchange.taker { @passed(group, exchange, label) } else { 0 })
+          - (if fold == giver { @passed(group, exchange, label) } else { 0 })
+    }
+  }
+}
+
+proof fn exchanging(layout: Layout, after: [Int], group: Int, exchange: Exchange) {
   spec groups = layout.dataset.groups
   spec before = layout.fold_of
   spec middle = if exchange.partner is some(partner) {
@@ -119,25 +170,77 @@ proof fn exchanging_keeps_examples(layout: Layout, after: [Int], group: Int, exc
     before
   }
 
-  require layout.narrows_gap(group, exchange), layout.leaves_examples(group, exchange)
-  require after == middle.with_item_at(group, exchange.taker)
+  require layout.is_possible(group, exchange), after == middle.with_item_at(group, exchange.taker)
+
+  claim layout.gives(group, exchange, after)
+
+  if exchange.partner is some(partner) { moving_to(groups, before, middle, partner, before[group]) }
+  moving_to(groups, middle, after, group, exchange.taker)
+}
+
+proof fn exchanging_keeps_examples(layout: Layout, after: [Int], group: Int, exchange: Exchange) {
+  spec groups = layout.dataset.groups
+  spec before = layout.fold_of
+
+  require layout.is_possible(group, exchange), layout.leaves_examples(group, exchange)
+  require layout.gives(group, exchange, after)
 
   claim keeps_examples(groups, layout.shares, before, after)
 
   giver = before[group]
-  prove giver != exchange.taker
-  if exchange.partner is some(partner) { moving_to(groups, before, middle, partner, giver) }
-  moving_to(groups, middle, after, group, exchange.taker)
-  prove every fold in 0..layout.shares.of_fold.size {
-    every label: Int {
-      if is_left_out(groups, layout.shares, after, fold, label) {
-        is_left_out(groups, layout.shares, before, fold, label)
-      }
+  prove every label: Int { keeps_label(groups, layout.shares, before, after, label) } by {
+    passed = layout.passed(group, exchange, label)
+    prove layout.can_lose(giver, exchange.taker, label, passed)
+    prove layout.can_lose(exchange.taker, giver, label, -passed)
+    prove every fold in 0..layout.shares.of_fold.size {
+      lost = if fold == giver { passed } else if fold == exchange.taker { -passed } else { 0 }
+      held(groups, after, fold, label) == held<Int>(groups, before, fold, label) - lost
+    }
+
+    if passed > 0 {
+      losing_keeps_label(layout, after, label, giver, exchange.taker, passed)
+    } else {
+      losing_keeps_label(layout, after, label, exchange.taker, giver, -passed)
+    }
+  }
+}
+
+proof fn losing_keeps_label(
+  layout: Layout,
+  after: [Int],
+  label: Int,
+  giver: Int,
+  taker: Int,
+  lost: Int,
+) {
+  spec groups = layout.dataset.groups
+  spec count = layout.shares.of_fold.size
+
+  require 0 <= giver < count, 0 <= taker < count, giver != taker
+  require lost >= 0, layout.can_lose(giver, taker, label, lost)
+  require every fold in 0..count {
+    change = if fold == giver { -lost } else if fold == taker { lost } else { 0 }
+    held(groups, after, fold, label) == held<Int>(groups, layout.fold_of, fold, label) + change
+  }
+
+  claim keeps_label(groups, layout.shares, layout.fold_of, after, label)
+
+  trading_places(groups, layout.shares, layout.fold_of, after, label, giver, taker)
+}
+
+proof fn exchanging_keeps_rounding(layout: Layout, after: [Int], group: Int, exchange: Exchange) {
+  spec groups = layout.dataset.groups
+
+  require layout.is_possible(group, exchange), layout.gives(group, exchange, after)
+
+  claim every label: Int {
+    if is_ungrouped(layout.dataset)
+        and layout.has_rounded(label)
+        and layout.spares(group, exchange, label) {
+      is_label_rounded(groups, layout.shares, after, label)
     }
   } by {
-    passed = layout.passed(group, exchange, label)
-    lost = if fold == giver { passed } else if fold == exchange.taker { -passed } else { 0 }
-    prove held(groups, after, fold, label) == held(groups, before, fold, label) - lost
-    prove layout.can_lose(fold, label, lost)
+    prove -1 <= layout.passed(group, exchange, label) <= 1
+    cases layout.passed(group, exchange, label)
   }
 }

@@ -29,15 +29,29 @@ pub spec fn count_left_out(groups: [Group], shares: Shares, fold_of: [Int], labe
     .count(fold => is_left_out(groups, shares, fold_of, fold, label))
 }
 
-// No fold has lost its last example of a label, if it wants a whole one.
+// The label has too few groups for all the folds that want a whole example.
+pub spec fn is_scarce(groups: [Group], shares: Shares, label: Int) -> Bool {
+  groups.count(group => group.examples.has(label)) < count_wanting(groups, shares, label)
+}
+
+// No more folds are left out of any label than before, and unless it's scarce, no others are.
 pub spec fn keeps_examples(groups: [Group], shares: Shares, before: [Int], after: [Int]) -> Bool {
-  every fold in 0..shares.of_fold.size {
-    every label: Int {
+  every label: Int { keeps_label(groups, shares, before, after, label) }
+}
+
+pub spec fn keeps_label(
+  groups: [Group],
+  shares: Shares,
+  before: [Int],
+  after: [Int],
+  label: Int,
+) -> Bool {
+  count_left_out(groups, shares, after, label) <= count_left_out(groups, shares, before, label)
+    and every fold in 0..shares.of_fold.size {
       if is_left_out(groups, shares, after, fold, label) {
-        is_left_out(groups, shares, before, fold, label)
+        is_left_out(groups, shares, before, fold, label) or is_scarce(groups, shares, label)
       }
     }
-  }
 }
 
 // Each group that has only one label has reached another fold that wants a whole example of it,
@@ -86,6 +100,48 @@ pub proof fn placing_lets_in(
       other => is_left_out(groups, shares, after, other, label),
     )
   }
+}
+
+// `giver` may be newly left out, but only if `taker` no longer is.
+pub proof fn trading_places(
+  groups: [Group],
+  shares: Shares,
+  before: [Int],
+  after: [Int],
+  label: Int,
+  giver: Int,
+  taker: Int,
+) {
+  spec folds = range_list(0, shares.of_fold.size)
+
+  require 0 <= giver < shares.of_fold.size, 0 <= taker < shares.of_fold.size, giver != taker
+  require every fold in 0..shares.of_fold.size {
+    if fold != giver and is_left_out(groups, shares, after, fold, label) {
+      is_left_out(groups, shares, before, fold, label)
+    }
+  }
+
+  require if is_left_out(groups, shares, after, giver, label) {
+    is_left_out(groups, shares, before, giver, label)
+      or (is_scarce(groups, shares, label)
+        and is_left_out(groups, shares, before, taker, label)
+        and not is_left_out(groups, shares, after, taker, label))
+  }
+
+  claim keeps_label(groups, shares, before, after, label)
+
+  count_differs_at(
+    folds,
+    giver,
+    fold => is_left_out(groups, shares, after, fold, label),
+    fold => fold != giver and is_left_out(groups, shares, after, fold, label),
+  )
+  count_differs_at(
+    folds,
+    taker,
+    fold => is_left_out(groups, shares, before, fold, label),
+    fold => fold != taker and is_left_out(groups, shares, before, fold, label),
+  )
 }
 
 pub proof fn sole_holders_have_turns(groups: [Group], turns: [Turn], label: Size) {

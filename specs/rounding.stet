@@ -6,6 +6,14 @@ import ../groups { Dataset, Group }
 import ../shares { Shares }
 import ./spread { is_complete, lack_of, lacks_add_up, moving_to }
 
+// Each group is one record.
+pub spec fn is_ungrouped(dataset: Dataset) -> Bool {
+  every group in 0..dataset.groups.size {
+    amount(dataset.groups, group, none) == 1
+      and every label: Int { amount(dataset.groups, group, label) <= 1 }
+  }
+}
+
 // Each group is one record, with one label.
 pub spec fn is_simple(dataset: Dataset) -> Bool {
   every group in 0..dataset.groups.size {
@@ -24,9 +32,13 @@ pub spec fn own_label(groups: [Group], number: Int) -> Int {
 // Each label's count in each fold is its share rounded up or down.
 pub spec fn are_rounded(dataset: Dataset, shares: Shares, fold_of: [Int]) -> Bool {
   every label in 0..dataset.label_totals.size {
-    every fold in 0..shares.of_fold.size {
-      -shares.total < lack_of(dataset.groups, shares, fold_of, fold, label) < shares.total
-    }
+    is_label_rounded(dataset.groups, shares, fold_of, label)
+  }
+}
+
+pub spec fn is_label_rounded(groups: [Group], shares: Shares, fold_of: [Int], label: Int) -> Bool {
+  every fold in 0..shares.of_fold.size {
+    -shares.total < lack_of(groups, shares, fold_of, fold, label) < shares.total
   }
 }
 
@@ -47,7 +59,7 @@ pub spec fn are_being_rounded(dataset: Dataset, shares: Shares, fold_of: [Int]) 
 }
 
 // Moving a group of one record changes what two folds lack of its label, and no other label.
-pub proof fn moving_one(
+proof fn moving_one(
   dataset: Dataset,
   shares: Shares,
   before: [Int],
@@ -145,7 +157,7 @@ pub proof fn some_is_negative(count: Int, term: fn(Int) -> Int, at: Int) {
   claim any other in 0..count { term(other) < 0 }
 }
 
-// Whether the move takes an example from a fold that has too many to one that has too few.
+// Whether the move takes each example from a fold that has too many to one that has too few.
 pub spec fn rounds_other_way(
   groups: [Group],
   shares: Shares,
@@ -154,7 +166,10 @@ pub spec fn rounds_other_way(
   taker: Int,
 ) -> Bool {
   giver = fold_of.get(group) else return false
-  own = own_label(groups, group)
-  lack_of(groups, shares, fold_of, giver, own) < 0
-    and lack_of(groups, shares, fold_of, taker, own) > 0
+  every label: Int {
+    if amount(groups, group, label) > 0 {
+      lack_of(groups, shares, fold_of, giver, label) < 0
+        and lack_of(groups, shares, fold_of, taker, label) > 0
+    }
+  }
 }
