@@ -5,11 +5,11 @@
 // the errors add up. They can't be made up as they arise without spoiling labels for nothing, since
 // later labels often cancel them.
 
-part label_evening, specs/evening
+part label_evening, specs/evening, specs/label_evening
 
 import random
-import ./specs/closeness { are_close, is_settled, is_stuck, settled_is_close, size_limit }
-import ./specs/counting { amount, held }
+import ./specs/closeness { are_close, is_settled, is_stuck, size_limit }
+import ./specs/counting { amount, amount_at, held, total_in }
 import ./groups { Dataset, Group }
 import ./specs/left_out {
   count_wanting, is_left_out, is_scarce, keeps_examples, keeps_label, trading_places, wants_whole,
@@ -19,6 +19,10 @@ import ./specs/rounding { are_rounded, is_label_rounded, is_simple, is_ungrouped
 import ./shares { Shares }
 import ./specs/spread { is_complete, lack_of, moving_to }
 import ./tallies { Tallies, Tally }
+import ./specs/trees {
+  are_nested, has_bounds, is_pinned, is_rarer, is_tree, lies_in, meet, pinned_are_wanted,
+  rarer_lies_in, settling, two_lacks_cancel,
+}
 import ./specs/unevenness { passing_evens, unevenness }
 
 // What an exchange may cost each label. The cheaper kinds are used up first.
@@ -102,7 +106,8 @@ internal fn even_out(
   claim terminates
   claim is_complete(dataset.groups, shares, result)
   claim keeps_examples(dataset.groups, shares, fold_of, result)
-  claim if is_simple(dataset) and are_rounded(dataset, shares, fold_of) {
+  claim if is_tree(dataset, shares)
+      or (is_simple(dataset) and are_rounded(dataset, shares, fold_of)) {
     are_rounded(dataset, shares, result) and are_close(dataset.groups, shares, result)
   }
 
@@ -164,8 +169,8 @@ fn Layout.even_sizes(edit self, batches: [Batch], pieces: [Batch]) {
   proved require have_every_group(batches, @dataset)
 
   claim keeps_examples(@dataset.groups, @shares, old @fold_of, @fold_of)
-  claim if is_simple(@dataset) { @is_close() }
-  claim if is_simple(@dataset) and (old self).is_rounded() { @is_rounded() }
+  claim if has_bounds(@dataset, @shares) { @is_close() }
+  claim if has_bounds(@dataset, @shares) and (old self).is_rounded() { @is_rounded() }
 
   @use_up(batches, pieces, :nothing)
   @use_up(batches, pieces, :rounding)
@@ -179,8 +184,8 @@ fn Layout.use_up(edit self, batches: [Batch], pieces: [Batch], leeway: Leeway) {
 
   claim keeps_examples(@dataset.groups, @shares, old @fold_of, @fold_of)
   claim if (old self).is_rounded() and is_cheap(leeway) { @is_rounded() }
-  claim if is_simple(@dataset) and leeway == :rounding { @is_close() }
-  claim if is_ungrouped(@dataset) and leeway == :one_group and (old self).is_close() {
+  claim if has_bounds(@dataset, @shares) and leeway == :rounding { @is_close() }
+  claim if is_ungrouped(@dataset) and needs_wide_gap(leeway, @shares) and (old self).is_close() {
     @fold_of == old @fold_of
   }
 
@@ -196,11 +201,11 @@ fn Layout.use_up(edit self, batches: [Batch], pieces: [Batch], leeway: Leeway) {
     if has_changed { _ = @sweep(pieces, leeway) }
   }
 
-  proof if is_simple(@dataset) and leeway == :rounding {
+  proof if has_bounds(@dataset, @shares) and leeway == :rounding {
     if has_changed {
       even_is_close(@dataset, @shares, @tallies, @fold_of)
     } else {
-      settled_is_close(@dataset, @shares, @fold_of)
+      settling(@dataset, @shares, @fold_of)
     }
   }
 }
@@ -219,7 +224,9 @@ fn Layout.sweep(edit self, batches: [Batch], leeway: Leeway) -> Bool {
     }
   }
 
-  claim if is_ungrouped(@dataset) and leeway == :one_group and (old self).is_close() { not result }
+  claim if is_ungrouped(@dataset) and needs_wide_gap(leeway, @shares) and (old self).is_close() {
+    not result
+  }
 
   var has_changed = false
   for at, batch in batches {
@@ -456,7 +463,7 @@ fn Layout.improve(edit self, batch: [Size], least: Int, leeway: Leeway) -> Bool 
     every group in batch { @is_stuck(group) }
   }
 
-  claim if (old self).is_close() and least >= 2 * @shares.of_fold.size { not result }
+  claim if (old self).is_close() and least >= 2 * size_limit(@shares.of_fold.size) { not result }
 
   // Each fold's groups of the batch that it hasn't yet given in exchange, with the smallest last.
   var partners = List.filled(@shares.fold_count(), List<Size>())
@@ -506,10 +513,10 @@ fn Layout.best_exchange(
     @is_stuck(group)
   }
 
-  claim if @is_close() and least >= 2 * @shares.of_fold.size { result is none }
+  claim if @is_close() and least >= 2 * size_limit(@shares.of_fold.size) { result is none }
 
   prove if least <= 2 { least * @shares.total <= 2 * @shares.total }
-  prove if least >= 2 * @shares.of_fold.size {
+  prove if least >= 2 * size_limit(@shares.of_fold.size) {
     least * @shares.total >= 2 * (size_limit(@shares.of_fold.size) * @shares.total)
   }
 
@@ -700,6 +707,11 @@ fn Layout.make(edit self, group: Size, exchange: Exchange) {
 
   claim if (old self).narrows_gap(group, exchange) { @unevenness() < (old self).unevenness() }
   claim keeps_examples(@dataset.groups, @shares, old @fold_of, @fold_of)
+  claim (old self).gives(group, exchange, @fold_of)
+  claim if exchange.partner is none {
+    @fold_of == (old @fold_of).with_item_at(group, exchange.taker)
+  }
+
   claim every label: Int {
     if is_ungrouped(@dataset)
         and (old self).has_rounded(label)

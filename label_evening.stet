@@ -29,7 +29,9 @@ type Entry { place: Size, unit: Size, tangles: Size }
 
 fn Layout.are_labels_even(self) -> Bool {
   claim if @is_rounded() { result }
+  claim if result and @is_tree() { @is_rounded() }
 
+  proof two_lacks_cancel(@dataset.groups, @shares, @fold_of)
   prove every label, tally in @tallies.examples {
     every fold in 0..@shares.of_fold.size { tally.lack(@shares, fold) == @lack(fold, label) }
   }
@@ -50,10 +52,12 @@ fn Layout.even_labels(edit self, turns: [Turn]) {
   proved require every turn in turns { turn.group < @fold_of.size }
 
   claim keeps_examples(@dataset.groups, @shares, old @fold_of, @fold_of)
+  claim if @is_tree() { @is_rounded() }
 
   labels = rarest_first(@dataset)
   row = mixed_row(turns, @fold_of.size)
   holders = order.list_holders(@dataset, row)
+  prove every label, listed in holders { lists_holders(listed, @dataset, label) }
   search = Search.new(@dataset, row, find_tangles(@dataset, labels, holders))
   @earlier = @tallies.examples
   @even_each(labels, holders, search)
@@ -65,12 +69,19 @@ fn Layout.even_labels(edit self, turns: [Turn]) {
 }
 
 fn Layout.even_each(edit self, labels: [Size], holders: [List<Size>], search: Search) {
-  proved require every label in labels { label < @dataset.label_totals.size }
-  proved require are_holders(holders, @dataset) and is_search(search, @dataset)
+  proved require are_ranked(labels, @dataset)
+  proved require are_holders(holders, @dataset) and is_search(search, @dataset, @shares)
 
   claim keeps_examples(@dataset.groups, @shares, old @fold_of, @fold_of)
+  claim if @is_tree() { @is_rounded() }
 
-  for label in labels { @even_label(label, holders[label], search) }
+  for at, label in labels {
+    invariant if @is_tree() {
+      every done in 0..at { @has_rounded(labels[done]) }
+    }
+
+    @even_label(label, holders[label], search)
+  }
 }
 
 fn leaves_out(tally: Tally, shares: Shares) -> Bool {
@@ -84,7 +95,7 @@ fn leaves_out(tally: Tally, shares: Shares) -> Bool {
 }
 
 fn rarest_first(dataset: Dataset) -> List<Size> {
-  claim every label in result { label < dataset.label_totals.size }
+  claim are_ranked(result, dataset)
 
   List
     .filled_by(dataset.label_totals.size, label => Size(label))
@@ -97,6 +108,7 @@ fn mixed_row(turns: [Turn], group_count: Size) -> List<Size> {
   proved require every turn in turns { turn.group < group_count }
 
   claim result.size == group_count and every group in result { group < group_count }
+  claim every group in 0..group_count { result.has(group) }
 
   var batch_end = List.filled(group_count, 0)
   for at, turn in turns { batch_end[turn.group] = at + turn.groups_left }
@@ -112,7 +124,10 @@ fn Search.new(dataset: Dataset, take row: List<Size>, is_tangle: [Bool]) -> Sear
   proved require row.size == dataset.groups.size and every group in row { group < row.size }
   proved require is_tangle.size == dataset.label_totals.size
 
-  claim is_search(result, dataset)
+  claim result.row == row and result.of_group.size == row.size
+  claim if is_ungrouped(dataset) and not is_tangle.has(true) {
+    every entry in result.of_group { entry.unit == 1 and entry.tangles == 0 }
+  }
 
   var place_of = List<Size>.filled(row.size, 0)
   for place, group in row { place_of[group] = place }
@@ -130,16 +145,39 @@ fn Search.new(dataset: Dataset, take row: List<Size>, is_tangle: [Bool]) -> Sear
 // A label is a tangle unless all its groups have the same next commoner label, so a tree has none.
 // `labels` has the rarest first.
 fn find_tangles(dataset: Dataset, labels: [Size], holders: [List<Size>]) -> List<Bool> {
-  proved require are_holders(holders, dataset) and every label in labels { label < holders.size }
+  proved require are_holders(holders, dataset) and are_ranked(labels, dataset)
 
   claim result.size == holders.size
+  claim if is_ungrouped(dataset) and are_nested(dataset.groups) { not result.has(true) }
 
   var next_commoner = List<Size?>.filled(dataset.groups.size, none)
   var is_tangle = List.filled(holders.size, false)
-  for label in reverse labels {
+  for at, label in reverse labels {
+    invariant next_commoner.size == dataset.groups.size and is_tangle.size == holders.size
+    invariant if is_ungrouped(dataset) and are_nested(dataset.groups) {
+      not is_tangle.has(true)
+        and every left in 0..at { agree_on(next_commoner, dataset, labels[left]) }
+    }
+
     groups = holders[label]
     is_tangle[label] = groups.any(group => next_commoner[group] != next_commoner[groups[0]])
-    for group in groups { next_commoner[group] = label }
+    spec before = next_commoner
+    for done, group in groups {
+      invariant next_commoner.size == before.size
+      invariant every other, value in next_commoner {
+        value == if groups[..done].has(other) { some(label) } else { before[other] }
+      }
+
+      next_commoner[group] = label
+    }
+
+    prove every left in 0..at {
+      if is_ungrouped(dataset) and are_nested(dataset.groups) {
+        agree_on(next_commoner, dataset, labels[left])
+      }
+    } by {
+      marking_agrees(dataset, before, next_commoner, label, labels[left])
+    }
   }
 
   is_tangle
@@ -151,15 +189,27 @@ const most_rounds = 20
 
 // `holders` has the groups that have the label.
 fn Layout.even_label(edit self, label: Size, holders: [Size], search: Search) {
-  proved require label < @dataset.label_totals.size and is_search(search, @dataset)
-  proved require every group in holders { group < @fold_of.size }
+  proved require label < @dataset.label_totals.size and is_search(search, @dataset, @shares)
+  proved require lists_holders(holders, @dataset, label)
 
   claim keeps_examples(@dataset.groups, @shares, old @fold_of, @fold_of)
+  claim if @is_tree() and (old self).has_rounded_rarer(label) {
+    @has_rounded_rarer(label) and @has_rounded(label)
+  }
 
-  for _ in 0..most_rounds {
+  for round in 0..most_rounds {
+    invariant if @is_tree() and (old self).has_rounded_rarer(label) {
+      @has_rounded_rarer(label) and (round == 0 or @has_rounded(label))
+    }
+
     // The steps that spare the sizes always find a little more to do, and aren't worth a round.
     var was_far_off = false
-    for step in Step.all {
+    for at, step in Step.all {
+      // A tree's label is rounded before the costly step, so that has nothing to do.
+      invariant if @is_tree() and (old self).has_rounded_rarer(label) {
+        @has_rounded_rarer(label) and (at <= Int(Step.outright) or @has_rounded(label))
+      }
+
       has_changed = @offer_all(Aim { label, step }, holders, search)
       if has_changed and not step.spares_sizes { was_far_off = true }
     }
@@ -170,25 +220,62 @@ fn Layout.even_label(edit self, label: Size, holders: [Size], search: Search) {
 
 // Offers each of the label's groups once, until it's even. Returns whether any was taken.
 fn Layout.offer_all(edit self, aim: Aim, holders: [Size], search: Search) -> Bool {
-  proved require aim.label < @dataset.label_totals.size and is_search(search, @dataset)
-  proved require every group in holders { group < @fold_of.size }
+  proved require aim.label < @dataset.label_totals.size and is_search(search, @dataset, @shares)
+  proved require lists_holders(holders, @dataset, aim.label)
 
   claim keeps_examples(@dataset.groups, @shares, old @fold_of, @fold_of)
+  claim if (old self).has_rounded(aim.label) { @fold_of == old @fold_of }
+  claim if @is_tree() and aim.step != :costly and (old self).has_rounded_rarer(aim.label) {
+    @has_rounded_rarer(aim.label)
+  }
 
-  var has_changed = false, widest = widest_gap(@tallies.examples[aim.label], @shares)
-  for group in holders {
+  claim if @is_tree() and aim.step == :outright { @has_rounded(aim.label) }
+
+  var has_changed = false, widest = @widest_gap_of(aim.label)
+  for at, group in holders {
+    invariant @is_gap_of(aim.label, widest)
+    invariant if (old self).has_rounded(aim.label) { @fold_of == old @fold_of }
+    invariant if @is_tree() and aim.step != :costly and (old self).has_rounded_rarer(aim.label) {
+      @has_rounded_rarer(aim.label)
+    }
+
+    invariant if @is_tree() and aim.step == :outright {
+      every done in 0..at { @stays(holders[done], aim.label) }
+    }
+
     if is_narrow(widest, @shares) { break }
 
     least = search.least_gap(aim.step, group, @shares)
+    prove if @is_tree() and aim.step == :outright { least == 2 * @shares.total }
     if least > widest { continue }
 
     exchange = @best_for_label(aim, group, search.neighbors(group), least) else continue
+    spec before = self
     @make(group, exchange)
+    proof if @is_tree() and aim.step == :outright {
+      moving_keeps_staying(before, self, group, exchange.taker, aim.label)
+    }
+
     has_changed = true
-    widest = widest_gap(@tallies.examples[aim.label], @shares)
+    widest = @widest_gap_of(aim.label)
+  }
+
+  proof if @is_tree() and aim.step == :outright and not is_narrow(widest, @shares) {
+    staying_is_rounded(self, aim.label)
   }
 
   has_changed
+}
+
+fn Layout.widest_gap_of(self, label: Size) -> i128 {
+  proved require label < @dataset.label_totals.size
+
+  claim @is_gap_of(label, result)
+
+  proof two_lacks_cancel(@dataset.groups, @shares, @fold_of)
+  tally = @tallies.examples[label]
+  prove every fold in 0..@shares.of_fold.size { tally.lack(@shares, fold) == @lack(fold, label) }
+  widest_gap(tally, @shares)
 }
 
 // How many more examples one fold must lack than another before the group is worth moving,
@@ -227,11 +314,43 @@ fn Layout.best_for_label(self, aim: Aim, group: Size, neighbors: [Size], least: 
     @is_possible(group, exchange) and @leaves_examples(group, exchange)
   }
 
+  claim if result is some(exchange) and aim.step != :costly and @has_rounded_rarer(aim.label) {
+    @spares_rarer(group, exchange, aim.label)
+  }
+
+  claim if @is_tree()
+      and aim.step == :outright
+      and least == 2 * @shares.total
+      and amount(@dataset.groups, group, aim.label) > 0 {
+    if result is some(exchange) {
+      exchange.partner is none and @is_spare(group, aim.label)
+    } else {
+      @stays(group, aim.label)
+    }
+  }
+
+  proof two_lacks_cancel(@dataset.groups, @shares, @fold_of)
+  spec is_loose =
+    @is_tree() and amount(@dataset.groups, group, aim.label) > 0 and not @stays(group, aim.label)
+  proof if is_loose { loose_may_go(self, group, aim.label) }
   examples = @tallies.examples[aim.label]
   giver = @fold_of[group]
   var best: Exchange? = none, widest = i128(@shares.total)
   for taker, share in @shares.of_fold {
+    invariant widest >= @shares.total and if best is none { widest == @shares.total }
+    invariant if best is some(found) and @is_tree() and least == 2 * @shares.total {
+      found.partner is none and @is_spare(group, aim.label)
+    }
+
+    invariant if is_loose
+        and aim.step == :outright
+        and least == 2 * @shares.total
+        and taker > 1 - giver {
+      best is not none
+    }
+
     gap = examples.gap(@shares, giver, taker)
+    prove gap == @lack(taker, aim.label) - @lack(giver, aim.label)
     exchange = Exchange { taker, partner: none }
     if share > 0 and gap > widest and gap >= least and @serves(aim, group, exchange, gap) {
       best = exchange
@@ -260,12 +379,27 @@ fn Layout.serves(self, aim: Aim, group: Size, exchange: Exchange, gap: i128) -> 
   proved require if exchange.partner is some(partner) { partner < @fold_of.size }
 
   claim if result { @leaves_examples(group, exchange) }
+  claim if result and aim.step != :costly and @has_rounded_rarer(aim.label) {
+    @spares_rarer(group, exchange, aim.label)
+  }
+
+  claim if aim.step == :outright
+      and exchange.partner is none
+      and gap > @shares.total
+      and @may_go(group, aim.label, exchange.taker) {
+    result
+  }
 
   sent = @dataset.groups[group]
   returned = if exchange.partner is some(partner) { @dataset.groups[partner] } else { no_group }
   giver = @fold_of[group]
   if aim.step.spares_sizes and @would_widen(giver, exchange.taker, sent.size - returned.size) {
     return false
+  }
+
+  prove every label: Int {
+    @passed(group, exchange, label)
+      == (sent.examples.get(label) else 0) - (returned.examples.get(label) else 0)
   }
 
   passed = (sent.examples.get(aim.label) else 0) - (returned.examples.get(aim.label) else 0)
@@ -307,6 +441,22 @@ fn Layout.can_spare_for(
     }
   }
 
+  claim if result and aim.step != :costly and @has_rounded_rarer(aim.label) {
+    every label, count in sent.examples {
+      if count > (returned.examples.get(label) else 0)
+          and is_rarer(@dataset.groups, label, aim.label) {
+        @goes_to_shorter(label, giver, taker)
+      }
+    }
+  }
+
+  claim if aim.step == :outright
+      and (every label, count in sent.examples {
+        count == 1 and @may_follow(label, aim.label, giver, taker)
+      }) {
+    result
+  }
+
   for label, count in sent.examples {
     lost = count - (returned.examples.get(label) else 0)
     if lost > 0 and not @can_pass_for(aim, label, lost, giver, taker) { return false }
@@ -320,13 +470,24 @@ fn Layout.can_pass_for(self, aim: Aim, label: Size, lost: Size, giver: Size, tak
   proved require label < @dataset.label_totals.size and aim.label < @dataset.label_totals.size
 
   claim if result { @can_lose(giver, taker, label, lost) }
+  claim if result
+      and lost > 0
+      and aim.step != :costly
+      and @has_rounded(label)
+      and is_rarer(@dataset.groups, label, aim.label) {
+    @goes_to_shorter(label, giver, taker)
+  }
+
+  claim if aim.step == :outright and lost == 1 and @may_follow(label, aim.label, giver, taker) {
+    result
+  }
 
   if @would_leave_out(label, lost, giver) {
     // Only the sizes may send a scarce label to a smaller fold, where a model couldn't learn it.
     return @can_take_over(label, taker) and @shares.of_fold[taker] >= @shares.of_fold[giver]
   }
 
-  is_rarer = rarity(@dataset, label) < rarity(@dataset, aim.label)
-  is_spared = is_rarer or (aim.step.spares_commoner and label != aim.label)
+  is_spared = rarity(@dataset, label) < rarity(@dataset, aim.label)
+    or (aim.step.spares_commoner and label != aim.label)
   not is_spared or @can_pass(label, lost, giver, taker, aim.step.leeway)
 }

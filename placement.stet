@@ -16,12 +16,13 @@ import ./specs/rounding {
 import ./shares { Shares }
 import ./specs/spread { is_complete, lack_of, some_fold_lacks }
 import ./tallies { Tallies, Tally, unplaced }
+import ./specs/trees { has_bounds }
 
 // Returns the fold of each group.
 pub fn place(dataset: Dataset, shares: Shares, edit rng: Rng) -> List<Size> {
   claim is_complete(dataset.groups, shares, result)
   claim reaches_folds(dataset, shares, result)
-  claim if is_simple(dataset) {
+  claim if has_bounds(dataset, shares) {
     are_rounded(dataset, shares, result) and are_close(dataset.groups, shares, result)
   }
 

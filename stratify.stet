@@ -225,6 +225,7 @@ pub fn split_grouped<Record, Label: Key + Copy + Owned, Group: Key + Copy + Owne
   prove every names: List<Label> {
     if dataset.describes(grouping.group_of, label_sets, names) {
       promises.keeps_bounds(label_sets, keys, shares, fold_of)
+        and promises.rounds_trees(label_sets, keys, shares, fold_of)
         and promises.has_whole_examples(label_sets, keys, shares, fold_of)
     }
   } by {

@@ -167,7 +167,7 @@ proof fn lower_part_is_negative(count: Int, term: fn(Int) -> Int, low: Int, high
   }
 }
 
-proof fn sum_is_less(count: Int, less: fn(Int) -> Int, more: fn(Int) -> Int, at: Int) {
+pub proof fn sum_is_less(count: Int, less: fn(Int) -> Int, more: fn(Int) -> Int, at: Int) {
   require 0 <= at < count,
     less(at) < more(at),
     every other in 0..count { less(other) <= more(other) }

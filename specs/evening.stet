@@ -17,6 +17,11 @@ spec fn Layout.has_rounded(self, label: Int) -> Bool {
 // These kinds of exchange leave a label rounded, if it was and there are no groups.
 spec fn is_cheap(leeway: Leeway) -> Bool { leeway is :nothing | :rounding }
 
+// With no groups, these kinds only start at a gap that close sizes don't have.
+spec fn needs_wide_gap(leeway: Leeway, shares: Shares) -> Bool {
+  leeway == :one_group or (leeway == :undoing and shares.of_fold.size == 2)
+}
+
 spec fn Layout.is_close(self) -> Bool { are_close(@dataset.groups, @shares, @fold_of) }
 
 spec fn Layout.is_stuck(self, group: Int) -> Bool {
@@ -38,17 +43,6 @@ spec fn is_batch(batch: Batch, dataset: Dataset) -> Bool {
     and if is_ungrouped(dataset) { batch.unit == 1 }
 }
 
-spec fn is_search(search: Search, dataset: Dataset) -> Bool {
-  search.of_group.size == dataset.groups.size
-    and every group in search.row { group < dataset.groups.size }
-}
-
-spec fn are_holders(holders: [List<Size>], dataset: Dataset) -> Bool {
-  holders.size == dataset.label_totals.size and every listed in holders {
-    every group in listed { group < dataset.groups.size }
-  }
-}
-
 spec fn are_within_one(records: Tally, shares: Shares) -> Bool {
   every a in 0..shares.of_fold.size {
     every b in 0..shares.of_fold.size {
@@ -62,13 +56,13 @@ proof fn even_is_close(dataset: Dataset, shares: Shares, tallies: Tallies, fold_
     tallies.are_recounts(dataset, shares, fold_of)
   require are_within_one(tallies.records, shares)
 
-  claim if is_simple(dataset) { are_close(dataset.groups, shares, fold_of) }
+  claim if has_bounds(dataset, shares) { are_close(dataset.groups, shares, fold_of) }
 
   prove every fold in 0..shares.of_fold.size {
     lack_of(dataset.groups, shares, fold_of, fold, none) == tallies.records.lack(shares, fold)
   }
 
-  if is_simple(dataset) { settled_is_close(dataset, shares, fold_of) }
+  if has_bounds(dataset, shares) { settling(dataset, shares, fold_of) }
 }
 
 proof fn runs_cover(turns: [Turn]) {

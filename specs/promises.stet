@@ -6,9 +6,10 @@ import ./closeness { are_close, size_limit }
 import ./counting { adds_up_by_group, amount, amount_at, examples_in, held, is_example, total_in }
 import ../groups { Dataset, Group }
 import ./left_out { count_left_out, count_wanting, is_sole_holder, reaches_folds, sole_holders }
-import ./rounding { are_rounded, is_simple, own_label }
+import ./rounding { are_rounded, is_simple, is_ungrouped, own_label }
 import ../shares { Shares }
 import ./spread { lack_of }
+import ./trees { are_nested, has_bounds, lies_in, meet }
 
 // With no label, these two count every record.
 spec fn total<Label: Key + Copy + Owned>(label_sets: [Set<Label>], label: Label?) -> Int {
@@ -382,15 +383,7 @@ proof fn lone_record<Label: Key + Copy + Owned>(
   claim amount(dataset.groups, group, none) == 1 and 0 <= own < names.size
   claim every number: Int { amount(dataset.groups, group, number) == Int(number == own) }
 
-  prove every label: Label? {
-    examples_in(group_of, label_sets, label_sets.size, group, label)
-      == Int(is_example(label_sets, record, label))
-  }
-
-  prove every number, name in names {
-    amount(dataset.groups, group, number) == Int(label_sets[record].has(name))
-  }
-
+  record_alone(dataset, names, label_sets, group_of, record)
   only = label_sets[record].keys()[0]
   prove names.has(only) and every label in label_sets[record] { label == only }
   if names.find(only) is some(found) {
@@ -418,15 +411,24 @@ pub proof fn gives_bounds<Label: Key + Copy + Owned, GroupKey: Key + Copy + Owne
     every b in 0..group_of.size { (group_of[a] == group_of[b]) == are_together(keys, a, b) }
   }
 
-  require if is_simple(dataset) {
+  require if has_bounds(dataset, shares) {
     are_rounded(dataset, shares, fold_of_group) and are_close(dataset.groups, shares, fold_of_group)
   }
 
   claim keeps_bounds(label_sets, keys, shares.of_fold, fold_of)
+  claim rounds_trees(label_sets, keys, shares.of_fold, fold_of)
 
-  if not are_lone(label_sets, keys) { return }
+  if are_lone(label_sets, keys) {
+    lone_records(dataset, names, label_sets, group_of)
+  } else if shares.of_fold.size == 2
+      and are_ungrouped(keys, label_sets.size)
+      and form_tree(label_sets) {
+    nested_records(dataset, names, label_sets, group_of)
+  } else {
+    return
+  }
 
-  prove is_simple(dataset) by { lone_records(dataset, names, label_sets, group_of) }
+  prove has_bounds(dataset, shares)
   counts_agree(dataset, names, label_sets, group_of, fold_of_group, fold_of, none, none)
   prove every number, name in names {
     every fold in 0..shares.of_fold.size {
@@ -474,6 +476,85 @@ proof fn lone_records<Label: Key + Copy + Owned>(
     }
   } by {
     lone_record(dataset, names, label_sets, group_of, record)
+  }
+}
+
+proof fn nested_records<Label: Key + Copy + Owned>(
+  dataset: Dataset,
+  names: [Label],
+  label_sets: [Set<Label>],
+  group_of: [Size],
+) {
+  spec groups = dataset.groups
+
+  require group_of.size == label_sets.size, dataset.describes(group_of, label_sets, names)
+  require form_tree(label_sets)
+  require every a in 0..group_of.size {
+    every b in 0..group_of.size { (group_of[a] == group_of[b]) == (a == b) }
+  }
+
+  claim is_ungrouped(dataset) and are_nested(groups)
+
+  prove every group in 0..groups.size {
+    any record in 0..group_of.size { is_alone(groups, group, names, label_sets[record]) }
+  } by {
+    prove examples_in(group_of, label_sets, label_sets.size, group, none) > 0
+    if group_of.find_where(own => own == group) is some(record) {
+      record_alone(dataset, names, label_sets, group_of, record)
+    }
+  }
+
+  prove every a in 0..names.size {
+    every b in 0..names.size {
+      if comes_with(label_sets, names[a], names[b]) { lies_in(groups, a, b) }
+    }
+  }
+
+  prove every a: Int {
+    every b: Int {
+      if meet(groups, a, b) { lies_in(groups, a, b) or lies_in(groups, b, a) }
+    }
+  } by {
+    prove 0 <= a < names.size and 0 <= b < names.size
+    prove any labels in label_sets { labels.has(names[a]) and labels.has(names[b]) }
+    prove comes_with(label_sets, names[a], names[b]) or comes_with(label_sets, names[b], names[a])
+  }
+}
+
+// The group is one record, which has these labels.
+spec fn is_alone<Label: Key + Copy + Owned>(
+  groups: [Group],
+  group: Int,
+  names: [Label],
+  labels: Set<Label>,
+) -> Bool {
+  amount(groups, group, none) == 1 and every number: Int {
+    amount(groups, group, number) == Int(0 <= number < names.size and labels.has(names[number]))
+  }
+}
+
+proof fn record_alone<Label: Key + Copy + Owned>(
+  dataset: Dataset,
+  names: [Label],
+  label_sets: [Set<Label>],
+  group_of: [Size],
+  record: Int,
+) {
+  spec group = group_of[record]
+
+  require group_of.size == label_sets.size, 0 <= record < group_of.size, group < dataset.groups.size
+  require dataset.describes(group_of, label_sets, names)
+  require every other in 0..group_of.size { (group_of[other] == group) == (other == record) }
+
+  claim is_alone(dataset.groups, group, names, label_sets[record])
+
+  prove every label: Label? {
+    examples_in(group_of, label_sets, label_sets.size, group, label)
+      == Int(is_example(label_sets, record, label))
+  }
+
+  prove every number, name in names {
+    amount(dataset.groups, group, number) == Int(label_sets[record].has(name))
   }
 }
 
