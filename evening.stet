@@ -192,7 +192,6 @@ fn Layout.use_up(edit self, batches: [Batch], pieces: [Batch], leeway: Leeway) {
   var has_changed = true
   while has_changed and not is_even(@tallies.records, @shares) {
     decreases @unevenness() + Int(has_changed)
-    invariant if (old self).is_rounded() and is_cheap(leeway) { @is_rounded() }
     invariant if is_ungrouped(@dataset) and leeway == :rounding and not has_changed {
       is_settled(@dataset.groups, @shares, @fold_of)
     }
@@ -424,14 +423,12 @@ fn scarce_labels(dataset: Dataset, shares: Shares) -> List<Bool> {
 
   var group_counts = List<Size>.filled(dataset.label_totals.size, 0)
   for at, group in dataset.groups {
-    invariant group_counts.size == dataset.label_totals.size
     invariant every label, count in group_counts {
       count == dataset.groups[..at].count(done => done.examples.has(label))
     }
 
     spec before = group_counts
     for label, _ in group.examples {
-      invariant group_counts.size == before.size
       invariant every other, count in group_counts {
         count == before[other] + Int(group.examples.has(other) and not _rest.has(other))
       }
@@ -516,29 +513,12 @@ fn Layout.best_exchange(
   claim if @is_close() and least >= 2 * size_limit(@shares.of_fold.size) { result is none }
 
   prove if least <= 2 { least * @shares.total <= 2 * @shares.total }
-  prove if least >= 2 * size_limit(@shares.of_fold.size) {
-    least * @shares.total >= 2 * (size_limit(@shares.of_fold.size) * @shares.total)
-  }
-
-  prove every taker in 0..@shares.of_fold.size {
-    if rounds_other_way(@dataset.groups, @shares, @fold_of, group, taker) {
-      @spares_all(group, Exchange { taker, partner: none })
-    }
-  }
 
   giver = @fold_of[group]
   giver_shortfall = @tallies.records.shortfall(@shares, giver)
   var best: Exchange? = none, widest: i128 = 0
   for taker, share in @shares.of_fold {
     invariant if best is none { widest == 0 }
-    invariant if best is none and is_ungrouped(@dataset) and leeway == :rounding and least <= 2 {
-      every done in 0..taker {
-        if @shares.of_fold[done] > 0
-            and rounds_other_way(@dataset.groups, @shares, @fold_of, group, done) {
-          @lack(done, none) - @lack(giver, none) < 2 * @shares.total
-        }
-      }
-    }
 
     shortfall = @tallies.records.shortfall(@shares, taker)
     gap = shortfall - giver_shortfall

@@ -57,7 +57,6 @@ fn Layout.even_labels(edit self, turns: [Turn]) {
   labels = rarest_first(@dataset)
   row = mixed_row(turns, @fold_of.size)
   holders = order.list_holders(@dataset, row)
-  prove every label, listed in holders { lists_holders(listed, @dataset, label) }
   search = Search.new(@dataset, row, find_tangles(@dataset, labels, holders))
   @earlier = @tallies.examples
   @even_each(labels, holders, search)
@@ -153,7 +152,6 @@ fn find_tangles(dataset: Dataset, labels: [Size], holders: [List<Size>]) -> List
   var next_commoner = List<Size?>.filled(dataset.groups.size, none)
   var is_tangle = List.filled(holders.size, false)
   for at, label in reverse labels {
-    invariant next_commoner.size == dataset.groups.size and is_tangle.size == holders.size
     invariant if is_ungrouped(dataset) and are_nested(dataset.groups) {
       not is_tangle.has(true)
         and every left in 0..at { agree_on(next_commoner, dataset, labels[left]) }
@@ -163,7 +161,6 @@ fn find_tangles(dataset: Dataset, labels: [Size], holders: [List<Size>]) -> List
     is_tangle[label] = groups.any(group => next_commoner[group] != next_commoner[groups[0]])
     spec before = next_commoner
     for done, group in groups {
-      invariant next_commoner.size == before.size
       invariant every other, value in next_commoner {
         value == if groups[..done].has(other) { some(label) } else { before[other] }
       }
@@ -234,11 +231,6 @@ fn Layout.offer_all(edit self, aim: Aim, holders: [Size], search: Search) -> Boo
   var has_changed = false, widest = @widest_gap_of(aim.label)
   for at, group in holders {
     invariant @is_gap_of(aim.label, widest)
-    invariant if (old self).has_rounded(aim.label) { @fold_of == old @fold_of }
-    invariant if @is_tree() and aim.step != :costly and (old self).has_rounded_rarer(aim.label) {
-      @has_rounded_rarer(aim.label)
-    }
-
     invariant if @is_tree() and aim.step == :outright {
       every done in 0..at { @stays(holders[done], aim.label) }
     }

@@ -28,13 +28,7 @@ pub fn place(dataset: Dataset, shares: Shares, edit rng: Rng) -> List<Size> {
 
   turns = order.turns(dataset, edit rng)
   (first, tallies) = place_in_turn(dataset, turns, shares, edit rng)
-  spec before = first
   fold_of = evening.even_out(dataset, turns, shares, tallies, first)
-  prove every label in 0..dataset.label_totals.size {
-    count_left_out(dataset.groups, shares, fold_of, label)
-      <= count_left_out(dataset.groups, shares, before, label)
-  }
-
   prove every label in 0..dataset.label_totals.size {
     sole_holders(dataset.groups, label).size <= turns_for(turns, label)
   } by {

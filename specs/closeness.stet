@@ -68,7 +68,6 @@ pub proof fn settled_is_close(dataset: Dataset, shares: Shares, fold_of: [Int]) 
     crossing(dataset, shares, fold_of, lacks, low, high, lacks[high] - 1)
   }
 
-  prove is_chain(lacks, step) and is_chain(surpluses, step)
   prove every fold in 0..count { 2 * lacks[fold].abs() <= step * (count - 1) } by {
     // One bounds how far over its share the fold is, and the other how far under.
     chain_is_short(lacks, step, fold)
@@ -167,7 +166,7 @@ proof fn lower_part_is_negative(count: Int, term: fn(Int) -> Int, low: Int, high
   }
 }
 
-pub proof fn sum_is_less(count: Int, less: fn(Int) -> Int, more: fn(Int) -> Int, at: Int) {
+proof fn sum_is_less(count: Int, less: fn(Int) -> Int, more: fn(Int) -> Int, at: Int) {
   require 0 <= at < count,
     less(at) < more(at),
     every other in 0..count { less(other) <= more(other) }

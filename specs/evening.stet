@@ -184,13 +184,6 @@ proof fn exchanging_keeps_examples(layout: Layout, after: [Int], group: Int, exc
   giver = before[group]
   prove every label: Int { keeps_label(groups, layout.shares, before, after, label) } by {
     passed = layout.passed(group, exchange, label)
-    prove layout.can_lose(giver, exchange.taker, label, passed)
-    prove layout.can_lose(exchange.taker, giver, label, -passed)
-    prove every fold in 0..layout.shares.of_fold.size {
-      lost = if fold == giver { passed } else if fold == exchange.taker { -passed } else { 0 }
-      held(groups, after, fold, label) == held<Int>(groups, before, fold, label) - lost
-    }
-
     if passed > 0 {
       losing_keeps_label(layout, after, label, giver, exchange.taker, passed)
     } else {
@@ -235,6 +228,5 @@ proof fn exchanging_keeps_rounding(layout: Layout, after: [Int], group: Int, exc
     }
   } by {
     prove -1 <= layout.passed(group, exchange, label) <= 1
-    cases layout.passed(group, exchange, label)
   }
 }

@@ -125,8 +125,6 @@ proof fn loose_may_go(layout: Layout, group: Int, label: Int) {
   claim layout.lack(1 - giver, label) - layout.lack(giver, label) >= 2 * layout.shares.total
 
   two_lacks_cancel(groups, layout.shares, layout.fold_of)
-  prove total_in(groups, label) > 0
-  prove total_in(groups, label) * layout.shares.of_fold[giver] > 0
   prove held<Int>(groups, layout.fold_of, giver, label) >= 2
   prove every other: Int {
     if amount(groups, group, other) > 0 { layout.may_follow(other, label, giver, 1 - giver) }

@@ -385,15 +385,7 @@ proof fn lone_record<Label: Key + Copy + Owned>(
 
   record_alone(dataset, names, label_sets, group_of, record)
   only = label_sets[record].keys()[0]
-  prove names.has(only) and every label in label_sets[record] { label == only }
-  if names.find(only) is some(found) {
-    prove every number: Int {
-      amount(dataset.groups, group, number) == Int(number == found)
-    }
-
-    prove amount(dataset.groups, group, found) > 0
-    prove amount(dataset.groups, group, own) > 0
-  }
+  if names.find(only) is some(found) { prove amount(dataset.groups, group, own) > 0 }
 }
 
 pub proof fn gives_bounds<Label: Key + Copy + Owned, GroupKey: Key + Copy + Owned>(
@@ -498,7 +490,6 @@ proof fn nested_records<Label: Key + Copy + Owned>(
   prove every group in 0..groups.size {
     any record in 0..group_of.size { is_alone(groups, group, names, label_sets[record]) }
   } by {
-    prove examples_in(group_of, label_sets, label_sets.size, group, none) > 0
     if group_of.find_where(own => own == group) is some(record) {
       record_alone(dataset, names, label_sets, group_of, record)
     }
@@ -514,10 +505,6 @@ proof fn nested_records<Label: Key + Copy + Owned>(
     every b: Int {
       if meet(groups, a, b) { lies_in(groups, a, b) or lies_in(groups, b, a) }
     }
-  } by {
-    prove 0 <= a < names.size and 0 <= b < names.size
-    prove any labels in label_sets { labels.has(names[a]) and labels.has(names[b]) }
-    prove comes_with(label_sets, names[a], names[b]) or comes_with(label_sets, names[b], names[a])
   }
 }
 
@@ -551,10 +538,6 @@ proof fn record_alone<Label: Key + Copy + Owned>(
   prove every label: Label? {
     examples_in(group_of, label_sets, label_sets.size, group, label)
       == Int(is_example(label_sets, record, label))
-  }
-
-  prove every number, name in names {
-    amount(dataset.groups, group, number) == Int(label_sets[record].has(name))
   }
 }
 

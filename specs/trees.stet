@@ -5,7 +5,7 @@
 // doesn't have too much of can't account for that, since the outermost of them share no record. So
 // it has a record that's in none of them, and that one can leave with each of them still rounded.
 
-import ./closeness { are_close, is_settled, is_stuck, settled_is_close, sum_is_less }
+import ./closeness { are_close, is_settled, is_stuck, settled_is_close }
 import ./counting { amount, amount_at, held, total_in }
 import ../groups { Dataset, Group }
 import ./rounding { is_simple, is_ungrouped, lacks_cancel, rounds_other_way }
@@ -50,19 +50,6 @@ pub proof fn rarer_lies_in(dataset: Dataset, a: Int, b: Int) {
   require meet(groups, a, b), total_in(groups, a) <= total_in(groups, b)
 
   claim lies_in(groups, a, b)
-
-  prove every group in 0..groups.size {
-    if lies_in(groups, b, a) and amount(groups, group, b) < amount(groups, group, a) {
-      total_in(groups, b) < total_in(groups, a)
-    }
-  } by {
-    sum_is_less(
-      groups.size,
-      other => amount(groups, other, b),
-      other => amount(groups, other, a),
-      group,
-    )
-  }
 }
 
 pub proof fn two_lacks_cancel(groups: [Group], shares: Shares, fold_of: [Int]) {
@@ -113,17 +100,8 @@ pub proof fn pinned_are_wanted(
   claim lack_of(groups, shares, fold_of, fold, outer) >= 0
 
   members = range_list(0, groups.size).map(group => amount(groups, group, outer) > 0)
-  prove every label in 0..dataset.label_totals.size {
-    if lies_in(groups, label, outer) { is_among(groups, label, members) }
-  }
-
   branches_add_up(dataset, shares, fold_of, fold, members, dataset.label_totals.size)
   pulls_add_up(dataset, shares, fold_of, fold, outer, groups.size)
-  sum_same(
-    range_list(0, groups.size),
-    group => if members.get(group) == true { pull(shares, fold_of, fold, group) } else { 0 },
-    group => if amount(groups, group, outer) > 0 { pull(shares, fold_of, fold, group) } else { 0 },
-  )
 }
 
 // What a group of one record adds to the fold's lack of each of its labels.
@@ -215,17 +193,16 @@ proof fn branches_add_up(
 
   rest =
     range_list(0, groups.size).map(group => members[group] and amount(groups, group, last) == 0)
+
+  // A branch that has one of the rest neither lies in the last nor holds it, so they don't meet.
   prove every group in 0..groups.size {
     every label in 0..last {
       if rest[group]
           and amount(groups, group, label) > 0
           and is_wanted_branch(groups, shares, fold_of, fold, members, label) {
-        is_wanted_branch(groups, shares, fold_of, fold, rest, label)
+        not meet(groups, label, last)
       }
     }
-  } by {
-    prove not lies_in(groups, last, label) and not lies_in(groups, label, last)
-    prove not meet(groups, label, last)
   }
 
   branches_add_up(dataset, shares, fold_of, fold, rest, last)
@@ -263,6 +240,7 @@ pub proof fn settling(dataset: Dataset, shares: Shares, fold_of: [Int]) {
   if is_simple(dataset) {
     settled_is_close(dataset, shares, fold_of)
   } else {
+    // Neither fold is a whole record over its share, so neither is one under.
     two_lacks_cancel(groups, shares, fold_of)
     settled_is_not_over(dataset, shares, fold_of, 0)
     settled_is_not_over(dataset, shares, fold_of, 1)
