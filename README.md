@@ -1,7 +1,7 @@
 # stratify
 Divides records that have several labels into training, testing or cross-validation folds. It spreads the rarest labels first, keeps related records together, and reports the imbalance that remains.
 
-Add it to your project with `stet add DIR lab/stratify`, where DIR is this folder.
+Add it to your project with `stet add DIR lab/stratify`, where DIR is this folder. The first time, that takes a minute or two, while Stet checks that the package can't panic.
 
 ```stet
 import random
@@ -56,16 +56,27 @@ A Split knows each record by its position in your list, and each fold by the pos
 | `balance.largest_gap()` | The `label`, `fold` and `count` that's furthest from what was wanted. Of gaps that are exactly equal, it's the first label's, and then the lowest fold's. |
 | `balance.table(name_of)` | All the counts, as text. |
 
-**Look at `missing()` and `largest_gap()` before you trust a test score.** The method is greedy, and a fold can lack a label that's too rare, that's held by too few groups, or whose last groups were needed in another fold for their other labels. A fold that wants less than one example of a label isn't promised any. And a common label whose records all have rarer ones is placed for those, so a small fold may get just one example of it.
+**Look at `missing()` and `largest_gap()` before you trust a test score.** The method is greedy, and a fold can lack a label that's too rare, that's held by too few groups, or whose last groups were needed in another fold for their other labels. A fold that wants less than one example of a label isn't promised any.
 
-## How close the sizes are
-With no groups and one label on each record, each label's count in each fold is its share rounded up or down. With two folds, so is each fold's size. With more, each size is off by fewer records than there are folds, however many labels there are.
+## How close the counts are
+With two folds, no groups and labels that form a tree, each label's count and each fold's size is its share rounded up or down. Labels form a tree when any two either share no record, or all the records of one have the other too, as with species and genus. Records may have no label.
 
-With small groups or several labels, the sizes usually end within a few groups of their shares, and a label may be put off by up to one of its groups to get them there. **Look at `balance.sizes`** if any of these applies, since they can still leave the sizes uneven, or a fold empty:
+With more folds, no groups and one label on each record, each label's count is still its share rounded up or down. Each size is off by fewer records than there are folds, however many labels there are.
+
+Otherwise, with small groups, the sizes and the labels usually end within a few groups of their shares. A label may be put off by up to one of its groups, for the sizes or for a commoner label.
+
+**Look at `balance.sizes`** if any of these applies, since they can still leave the sizes uneven, or a fold empty:
 - **A fold that wants a whole example gets one, whatever comes with it.** Take diagnoses that each have five patients with two scans, split 90:10. The test fold wants one scan of each and has to take two, so it's twice its size. And if each diagnosis has just one such patient, training wants 1.8 of the scans and takes both, so the test fold is empty. The same happens when records have several labels and each of those has to reach a small fold.
 - **Groups are large.** A group can be more than a fold wants, and labels aren't spoiled for a gap of only a group or two.
 - **Records or groups have many labels each.** A group only moves if every one of its labels can spare it.
 - **Only a more elaborate exchange would help,** such as two groups for one, or a swap for a group that has other examples and isn't the fold's smallest.
+
+**Those can leave a label uneven too,** and so can these:
+- **Its rarer labels can't spare their groups.** A fold keeps its only example of a label if it wants a whole one. So if each diagnosis of a chapter has just one patient, most of the chapter may stay in training.
+- **The sizes come first.** If rare labels already fill a small fold, a common label doesn't get its share there by overfilling it.
+- **Its groups have other labels that cut across it.** Each of those makes a move less likely, so a gap of tens of examples can remain in a large dataset.
+
+**A label can end up in testing and not in training.** A label is *scarce* if it has too few groups for all the folds that want a whole example, so some fold goes without it either way. As a last resort, the sizes decide which. Twenty patients with ten scans and a diagnosis of their own, split 60:40, put eight diagnoses only in testing. If other groups can make up the sizes, all twenty stay in training.
 
 ## How groups are placed
 The label with the fewest unplaced examples goes next. Its groups are placed whole, beginning with those that have the most examples of it, and then the most records. Each group's fold is chosen like this:
@@ -82,7 +93,20 @@ That rounds each label by itself, and the errors add up, so the sizes are then e
 2. Moves that take examples from a fold that has too many to one that has too few, if one fold lacks two of the largest groups more than the other. A group that's over three times the average only counts as the largest for the label that it was placed for.
 3. Moves that put a label off by up to its heaviest group, if the gap is that much times the number of folds.
 
-The time grows with the number of records and examples, times the number of folds. A million records with 1,000 labels take a second or two to split ten ways. A long tail of small classes can take three, and small groups whose labels overlap can take several times that.
+A common label is mostly placed in rarer labels' turns, so the errors add up there too, and each label is evened next, beginning with the rarest. Its groups move to the fold that lacks most of it, outright or for a group that was placed at about the same time, until no fold lacks two more examples than another. A move has to bring the label's two counts closer. It only takes a last example from a fold that wants a whole one if that label is scarce, and then for a fold that's left out of it and has no smaller a share. Five kinds are tried in turn, for up to twenty rounds:
+1. Moves that leave the sizes and every other label spread no worse.
+2. Moves that leave the sizes no worse, and take rarer labels from a fold that has too many to one that has too few.
+3. Moves that do that for every other label, whatever happens to the sizes.
+4. Outright moves that do that for the rarer labels.
+5. Moves that put a rarer label off by up to its heaviest group.
+
+Kinds 2 to 4 need the label's gap to be as wide as the sizes' second kind does, and kind 5 as their third. For kinds 3 to 5 it has to be that much wider again for each of the group's labels that cuts across commoner ones. If a fold is then left out of any label, all the labels are evened once more.
+
+The sizes are then evened again. If two folds are still two groups apart, a move may put a label off by up to its heaviest group, or as far as it was before the labels were evened.
+
+Last, if a fold is a whole group from its share and moving a scarce label would help, the sizes' third kind of move is tried for a gap of any size. Only then may a scarce label's group leave for another fold that's left out of it.
+
+The time grows with the number of records and examples, times the number of folds. A million records with 1,000 labels take a second or two to split ten ways. A long tail of small classes, a tree of labels or small groups take three to five, and records with three to ten labels each can take over ten.
 
 ## What's proved
 These hold for any records, shares and random numbers:
@@ -90,6 +114,7 @@ These hold for any records, shares and random numbers:
 - Records that have the same group are in the same fold.
 - A fold whose share is 0 stays empty.
 - With no groups and one label on each record, each label's count in each fold is its share rounded up or down. With two folds, so is each fold's size. With more, each size is off by fewer records than there are folds.
+- With two folds, no groups and labels that form a tree, each label's count in each fold is its share rounded up or down, and so is each fold's size.
 - The folds that want a whole example of a label all end with one, if at least that many groups have that label and no other. With fewer such groups, at most as many folds go without as there are groups too few. A record with no group counts as a group here.
 - `balance.sizes` and `balance.labels` match a direct recount of your records. They show every label that's in use, and each wanted count is the fold's share of the total, worked out in F64.
 - `missing()` lists, once each, every label in use and fold with a share that has none of it, and lists nothing else.
@@ -103,24 +128,26 @@ So do these, about the steps on the way:
 - Each group is placed exactly once, and for one of its own labels if it has any.
 - The counts that guide placement and evening out are always those of the groups that are really in each fold.
 - Placement gives an example to every fold that wants a whole one, if that many groups are placed for the label.
-- Evening out never leaves such a fold without a label that it had, and each of its moves lowers the sum of the squares of the sizes' errors.
+- Evening out, for the sizes or for a label, never adds to the number of such folds that have none of a label. Unless the label is scarce, none of them loses it.
+- Each move for the sizes lowers the sum of the squares of their errors.
 
 ### Where the proofs stop
 - **Types.** The proofs are checked for labels and groups of Text, of Int, and of a variant and a record, with functions that read them from the record (proved.stet). The code is the same for other types, but isn't proved for each.
 - **Panics.** `round` checks on every call that its fold exists, and panics if it doesn't. Your own `labels_of`, `group_of` and `name_of` aren't covered, and nor is running out of memory.
 - **Labels that share their groups.** A group with several labels can be the last chance of two folds, and only goes to one. So nothing is proved of which folds get such labels. That's what `missing()` is for.
 - **Stet's own libraries.** The proofs rely on the claims of std and random.
-- **In your program.** `stet add` checks that the package can't panic, which takes a minute or two the first time, and `stet prove deps` proves its claims again. Stet doesn't use those claims for its other reports. So `stet add` still mentions one loop that may not terminate, which is the evening out that's proved to end, and a release still counts the package's run-time checks. Your own `must not panic` or `must terminate` will reject a call to `split` or `split_grouped`.
+- **In your program.** `stet add` checks that the package can't panic, which takes a minute or two the first time, and `stet prove deps` proves its claims again. Stet doesn't use those claims for its other reports. So `stet add` still mentions one loop that may not terminate, which is the evening out of the sizes that's proved to end, and a release still counts the package's run-time checks. Your own `must not panic` or `must terminate` will reject a call to `split` or `split_grouped`.
 
 ## What's only tested
-- The order of placement, each choice of fold, and evening out's three kinds of move and their order. A slow model checks each choice and must reach exactly the same finished split, on up to hundreds of records (replay.tests). Another tries every way of breaking placement's ties, on up to nine (model.tests).
-- Evening out never makes the sizes' largest gap wider, or widens a label's largest gap past one of its groups.
+- The order of placement, each choice of fold, and evening out's kinds of move and their order. A slow model checks each choice and must reach exactly the same finished split, on up to hundreds of records (replay.tests). Another tries every way of breaking placement's ties, on up to nine (model.tests).
+- The first moves for the sizes never make their largest gap wider, or widen a label's largest gap past one of its groups.
 - The same input and seed give the same split.
 - Small groups and rare labels don't make the sizes drift, and a wide gap isn't left while two groups with the same examples could be swapped to narrow it.
-- Evening out makes samples of large groups, and of records with many labels, no worse on the whole.
+- With more folds, small groups or labels that aren't a tree, common labels don't drift with the rare ones.
+- Labels with one group each leave every fold within a group of its share, if the groups are of one size and every fold wants a whole example. They stay in training while other groups can make up the sizes.
+- Evening out makes samples of large groups, and of records with many labels, no worse on the whole than placement or the first moves for the sizes left them.
 - A label's last groups are kept for the folds that lack it even when they're placed for another label, as the two models check.
 - The rarest label reaches every fold that wants a whole example, if enough groups have it, even when they have other labels too.
-- With two folds, no groups, and labels that form a tree, such as species and genus, each fold gets every label that it wants a whole example of.
 - The time doesn't grow with the square of the records, on a hundred mixes of common and rare labels (test/growth.stet).
 - How often `labels_of` and `group_of` are called, and which `BadShares` a refusal gives.
 - `excess`, `table`, and the order of `balance.labels`.
