@@ -54,8 +54,11 @@ pub fn Grouping.new<GroupKey: Key + Copy + Owned>(keys: [GroupKey?]) -> Grouping
   Grouping { group_of, group_count }
 }
 
-// `examples` says, for the number of each label in the group, how many of its records have it.
-pub data Group { size: Size, examples: Map<Size, Size> }
+// `examples` says, for the number of each label in the group, how many of its records have it. A
+// group that's `kept_in` an earlier fold is counted there, and is never placed or moved.
+pub data Group { size: Size, examples: Map<Size, Size>, kept_in: Size? = none }
+
+pub fn Group.is_free(self) -> Bool { @kept_in is none }
 
 // A group weighs as much as its examples of the label that's being placed, or if there's no such
 // label, as much as its records.
@@ -185,6 +188,20 @@ pub fn Dataset.new<Label: Key + Copy + Owned>(
   dataset = Dataset { groups, label_totals: totals.values(), record_count: label_sets.size }
   prove dataset.describes(grouping.group_of, label_sets, totals.keys())
   dataset
+}
+
+// `kept_in` has the fold that each group is kept in, if any.
+pub fn Dataset.keep(edit self, kept_in: [Size?]) {
+  require kept_in.size == @groups.size
+
+  for number, fold in kept_in { @groups[number].kept_in = fold }
+}
+
+// The numbers of the groups that aren't kept, in the order of `numbers`.
+internal fn Dataset.free_among(self, numbers: [Size]) -> List<Size> {
+  proved require every group in numbers { group < @groups.size }
+
+  numbers.filter(group => @groups[group].is_free())
 }
 
 // A label's number is its position in `totals`.

@@ -20,7 +20,7 @@ table Step       | leeway: Leeway | spares_commoner: Bool | spares_sizes: Bool |
 // The label that's being evened, and the kind of exchange that's being tried for it.
 type Aim { label: Size, step: Step }
 
-// `row` has every group, with those that were placed for one label side by side.
+// `row` has every group that isn't kept, with those that were placed for one label side by side.
 type Search { row: List<Size>, of_group: List<Entry> }
 
 // `place` is the group's position in the row, and a gap is measured in `unit` examples to see if
@@ -55,7 +55,7 @@ fn Layout.even_labels(edit self, turns: [Turn]) {
   claim if @is_tree() { @is_rounded() }
 
   labels = rarest_first(@dataset)
-  row = mixed_row(turns, @fold_of.size)
+  row = mixed_row(@dataset, turns)
   holders = order.list_holders(@dataset, row)
   search = Search.new(@dataset, row, find_tangles(@dataset, labels, holders))
   @earlier = @tallies.examples
@@ -103,36 +103,36 @@ fn rarest_first(dataset: Dataset) -> List<Size> {
 
 // The labels that were placed last come first, as they do for the sizes. Each one's groups are
 // mixed, so that a group has neighbors that are unlike it.
-fn mixed_row(turns: [Turn], group_count: Size) -> List<Size> {
-  proved require every turn in turns { turn.group < group_count }
+fn mixed_row(dataset: Dataset, turns: [Turn]) -> List<Size> {
+  proved require every turn in turns { turn.group < dataset.groups.size }
 
-  claim result.size == group_count and every group in result { group < group_count }
-  claim every group in 0..group_count { result.has(group) }
+  claim every group in result { group < dataset.groups.size }
+  claim every number, group in dataset.groups { result.has(number) == group.is_free() }
 
-  var batch_end = List.filled(group_count, 0)
+  var batch_end = List.filled(dataset.groups.size, 0)
   for at, turn in turns { batch_end[turn.group] = at + turn.groups_left }
 
   // Any thorough mix will do, so it doesn't need the caller's random numbers.
   var rng = random.new(0)
-  var row = order.shuffled_numbers(group_count, edit rng)
+  var row = dataset.free_among(order.shuffled_numbers(dataset.groups.size, edit rng))
   row.sort_by_int(group => -batch_end[group])
   row
 }
 
 fn Search.new(dataset: Dataset, take row: List<Size>, is_tangle: [Bool]) -> Search {
-  proved require row.size == dataset.groups.size and every group in row { group < row.size }
+  proved require every group in row { group < dataset.groups.size }
   proved require is_tangle.size == dataset.label_totals.size
 
-  claim result.row == row and result.of_group.size == row.size
+  claim result.row == row and result.of_group.size == dataset.groups.size
   claim if is_ungrouped(dataset) and not is_tangle.has(true) {
     every entry in result.of_group { entry.unit == 1 and entry.tangles == 0 }
   }
 
-  var place_of = List<Size>.filled(row.size, 0)
+  var place_of = List<Size>.filled(dataset.groups.size, 0)
   for place, group in row { place_of[group] = place }
 
   usual = usual_largest(dataset)
-  of_group = List.filled_by(row.size, group => Entry {
+  of_group = List.filled_by(dataset.groups.size, group => Entry {
     place: place_of[group],
     unit: max(usual, dataset.groups[group].size),
     tangles: dataset.groups[group].examples.count((label, _) => is_tangle[label]),

@@ -31,8 +31,9 @@ pub spec fn counts_down(turns: [Turn]) -> Bool {
   every at, turn in turns { turn.groups_left == turns_for(turns[at..], turn.label) }
 }
 
-// Gives each group one turn. The label with the fewest unplaced examples goes next, and takes all
-// the waiting groups that have it. Groups with no labels come last, to even out the folds' sizes.
+// Gives each group one turn, unless it's kept. The label with the fewest unplaced examples goes
+// next, and takes all the waiting groups that have it. Groups with no labels come last, to even out
+// the folds' sizes.
 pub fn turns(dataset: Dataset, edit rng: Rng) -> List<Turn> {
   claim are_turns(result, dataset.groups)
 
@@ -42,6 +43,8 @@ pub fn turns(dataset: Dataset, edit rng: Rng) -> List<Turn> {
   var queue =
     LabelQueue.new(dataset.label_totals, shuffled_numbers(dataset.label_totals.size, edit rng))
   var is_waiting = List.filled(dataset.groups.size, true), order = List<Turn>()
+  kept = shuffled.filter(group => not dataset.groups[group].is_free())
+  stop_waiting(dataset, kept, edit is_waiting, edit queue)
   for taken in 0..dataset.label_totals.size {
     invariant queue.size() == dataset.label_totals.size - taken
     invariant is_up_to_date(queue, dataset, is_waiting)

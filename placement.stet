@@ -60,7 +60,7 @@ internal fn place_in_turn(
   claim if is_simple(dataset) { are_rounded(dataset, shares, result.0) }
 
   holders = order.list_holders(dataset, turns.map(turn => turn.group))
-  var fold_of = unplaced(dataset, shares), tallies = Tallies.new(dataset, shares)
+  var (fold_of, tallies) = place_kept(dataset, shares)
   for at, turn in turns {
     invariant tallies.are_recounts(dataset, shares, fold_of)
     invariant if is_simple(dataset) { are_being_rounded(dataset, shares, fold_of) }
@@ -86,6 +86,16 @@ internal fn place_in_turn(
   }
 
   proof placing_all_rounds(dataset, shares, fold_of)
+  (fold_of, tallies)
+}
+
+// Puts the kept groups in their folds, and leaves the others unplaced.
+fn place_kept(dataset: Dataset, shares: Shares) -> (List<Size>, Tallies) {
+  var fold_of = unplaced(dataset, shares), tallies = Tallies.new(dataset, shares)
+  for number, group in dataset.groups {
+    if group.kept_in is some(fold) { tallies.move(dataset, shares, edit fold_of, number, fold) }
+  }
+
   (fold_of, tallies)
 }
 

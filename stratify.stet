@@ -12,11 +12,13 @@ must not panic
 import random { Rng }
 import ./balance
 import ./groups { Dataset, Grouping }
+import ./kept
 import ./placement
 import ./specs/promises
 import ./shares { Shares, are_usable }
 
 pub type BadShares = shares.BadShares
+pub type BadEarlierFold = kept.BadEarlierFold
 pub type Balance<Label: Key + Copy + Owned> = balance.Balance<Label>
 pub type Count = balance.Count
 pub type Gap<Label: Key + Copy + Owned> = balance.Gap<Label>
@@ -237,9 +239,39 @@ pub fn split_grouped<Record, Label: Key + Copy + Owned, Group: Key + Copy + Owne
     )
   }
 
-  folds = list_members(fold_of, shares.size)
-  counts = balance.recount(folds, label_sets, proportions)
-  proof balance.lists_all_missing(counts, folds, label_sets, shares)
+  report(fold_of, label_sets, proportions)
+}
+
+// Like `split_grouped`, but a record that has an earlier fold stays there, and the rest of its
+// group joins it. The other groups make up what the folds lack of the whole dataset.
+// `earlier_fold_of` gives none for a new record, and is called once for each record.
+pub fn extend<Record, Label: Key + Copy + Owned, Group: Key + Copy + Owned>(
+  records: [Record],
+  labels_of: fn(Record) -> List<Label>,
+  group_of: fn(Record) -> Group?,
+  earlier_fold_of: fn(Record) -> Int?,
+  shares: [Int],
+  edit rng: Rng,
+) -> Split<Label> fails BadShares | BadEarlierFold {
+  proportions = Shares.new(shares)
+  label_sets = records.map(record => Set.of(labels_of(record)))
+  grouping = Grouping.new(records.map(group_of))
+  kept_in = kept.folds_of_groups(grouping, records.map(earlier_fold_of), shares.size)
+
+  var dataset = Dataset.new(grouping, label_sets)
+  dataset.keep(kept_in)
+  fold_of_group = placement.place(dataset, proportions, edit rng)
+  report(folds_of_records(grouping, fold_of_group), label_sets, proportions)
+}
+
+fn report<Label: Key + Copy + Owned>(
+  take fold_of: List<Size>,
+  label_sets: [Set<Label>],
+  shares: Shares,
+) -> Split<Label> {
+  folds = list_members(fold_of, shares.fold_count())
+  counts = balance.recount(folds, label_sets, shares)
+  proof balance.lists_all_missing(counts, folds, label_sets, shares.of_fold)
   Split { balance: counts, fold_of, folds }
 }
 

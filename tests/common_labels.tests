@@ -2,14 +2,8 @@
 // common labels are the negative numbers.
 
 import random { Rng }
-import stratify { Count, Split }
-import ./records { Scan, blanks, split_scans }
-
-fn actuals(counts: [Count]) -> List<Int> { counts.map(count => count.actual) }
-
-fn are_within(limit: Int, counts: [Count]) -> Bool {
-  counts.all(count => count.excess().abs() <= F64(limit))
-}
+import stratify { Split }
+import ./records { Scan, actuals, are_within, blanks, split_scans }
 
 fn has_common_within(limit: Int, split: Split<Int>) -> Bool {
   split.balance.labels.all((label, counts) => label >= 0 or are_within(limit, counts))

@@ -1,7 +1,7 @@
 // Inputs for generated tests. They have few labels and groups, so that records often share them.
 
 import random
-import stratify { Split }
+import stratify { Count, Split }
 
 pub type Topic = art | law | math | war
 pub type Author = ann | bob | cy
@@ -23,4 +23,30 @@ pub fn blanks(count: Size) -> List<Scan> { List.filled(count, Scan { labels: [],
 pub fn split_scans(scans: [Scan], shares: [Int], seed: Int) -> Split<Int> {
   var rng = random.new(seed)
   stratify.split_grouped(scans, scan => scan.labels, scan => scan.patient, shares, edit rng)
+}
+
+// A scan, and the fold that it had before, if it isn't new.
+pub data Saved { scan: Scan, fold: Int? }
+
+// Scans that are alike, and have no patient unless one is given.
+pub fn saved(count: Size, labels: [Int], fold: Int?, patient: Int? = none) -> List<Saved> {
+  List.filled(count, Saved { scan: Scan { labels, patient }, fold })
+}
+
+pub fn extend_scans(scans: [Saved], shares: [Int], seed: Int) -> Split<Int> {
+  var rng = random.new(seed)
+  stratify.extend(
+    scans,
+    it => it.scan.labels,
+    it => it.scan.patient,
+    it => it.fold,
+    shares,
+    edit rng,
+  )
+}
+
+pub fn actuals(counts: [Count]) -> List<Int> { counts.map(count => count.actual) }
+
+pub fn are_within(limit: Int, counts: [Count]) -> Bool {
+  counts.all(count => count.excess().abs() <= F64(limit))
 }
