@@ -3,15 +3,14 @@
 
 import unicode
 import ./bounds { count_one, in_range }
-import ./shares { Shares, are_usable }
+import ./shares { Shares }
 
-// `wanted` is the fold's share of the whole, which is seldom a whole number.
+// `wanted` is the fold's share of all that isn't in a closed fold, which is seldom a whole number.
+// A closed fold, whose share is 0, wants just what it holds.
 pub data Count { wanted: F64, actual: Size }
 
 // How far over (positive) or under (negative) the fold is.
 pub fn Count.excess(self) -> F64 { F64(@actual) - @wanted }
-
-spec fn Count.is_missing(self) -> Bool { @actual == 0 and @wanted > 0.0 }
 
 // Each list has a Count for each fold.
 pub type Balance<Label: Key + Copy + Owned> {
@@ -24,6 +23,9 @@ pub type Balance<Label: Key + Copy + Owned> {
 
   // It's found while the shares are at hand, since a Count's float can't tell which gaps are equal.
   largest: Gap<Label>?,
+
+  // Whether each fold has a share. It may still want none of a label, if closed folds have it all.
+  is_open: List<Bool>,
 }
 
 Balance is Equal
@@ -39,7 +41,9 @@ pub fn Balance.largest_gap(self) -> Gap<Label>? { @largest }
 pub fn Balance.missing(self) -> List<Gap<Label>> {
   claim every gap in result { is_shown(gap, @labels) }
   claim every label, counts in @labels {
-    every fold, count in counts { times_listed(result, label, fold) == Int(count.is_missing()) }
+    every fold, count in counts {
+      times_listed(result, label, fold) == Int(@is_missing(fold, count))
+    }
   }
 
   var gaps = List<Gap<Label>>()
@@ -47,7 +51,7 @@ pub fn Balance.missing(self) -> List<Gap<Label>> {
     invariant every gap in gaps { not _rest.has(gap.label) }
     invariant every done, row in @labels {
       every fold, count in row {
-        times_listed(gaps, done, fold) == Int(not _rest.has(done) and count.is_missing())
+        times_listed(gaps, done, fold) == Int(not _rest.has(done) and @is_missing(fold, count))
       }
     }
 
@@ -61,15 +65,19 @@ pub fn Balance.missing(self) -> List<Gap<Label>> {
         every at, seen in row {
           times_listed(gaps, done, at)
             == times_listed(earlier, done, at)
-              + Int(done == label and at < fold and seen.is_missing())
+              + Int(done == label and at < fold and @is_missing(at, seen))
         }
       }
 
-      if count.actual == 0 and count.wanted > 0.0 { gaps.push(Gap { label, fold, count }) }
+      if count.actual == 0 and @is_open.get(fold) == true { gaps.push(Gap { label, fold, count }) }
     }
   }
 
   gaps
+}
+
+spec fn Balance.is_missing(self, fold: Int, count: Count) -> Bool {
+  count.actual == 0 and @is_open.get(fold) == true
 }
 
 // A table for people to read, with a column for each fold and a row for each label.
@@ -90,18 +98,20 @@ fn table_row(take name: Text, counts: [Count]) -> List<Text> {
 pub spec fn is_recount<Label: Key + Copy + Owned>(
   balance: Balance<Label>,
   folds: [List<Size>],
+  fold_of: [Size],
   label_sets: [Set<Label>],
   shares: [Int],
 ) -> Bool {
   balance.sizes.size == folds.size
     and (every fold, count in balance.sizes {
-      count.actual == folds[fold].size and is_share(count.wanted, label_sets.size, shares, fold)
+      count.actual == folds[fold].size
+        and is_wanted(count, fold_of.count(home => has_share(shares, home)), shares, fold)
     })
     and (every label: Label {
       balance.labels.has(label) == (total_of(label, label_sets) > 0)
     })
     and every label, counts in balance.labels {
-      is_label_recount(counts, label, folds, label_sets, shares)
+      is_label_recount(counts, label, folds, fold_of, label_sets, shares)
     }
 }
 
@@ -109,12 +119,13 @@ spec fn is_label_recount<Label: Key + Copy + Owned>(
   counts: [Count],
   label: Label,
   folds: [List<Size>],
+  fold_of: [Size],
   label_sets: [Set<Label>],
   shares: [Int],
 ) -> Bool {
   counts.size == folds.size and every fold, count in counts {
     count.actual == folds[fold].count(record => label_sets[record].has(label))
-      and is_share(count.wanted, total_of(label, label_sets), shares, fold)
+      and is_wanted(count, open_total(label, fold_of, label_sets, shares), shares, fold)
   }
 }
 
@@ -122,8 +133,27 @@ spec fn total_of<Label: Key + Copy + Owned>(label: Label, label_sets: [Set<Label
   label_sets.count(labels => labels.has(label))
 }
 
-spec fn is_share(wanted: F64, total: Int, shares: [Int], fold: Int) -> Bool {
-  identical(wanted, F64(total) * F64(shares[fold]) / F64(shares.sum()))
+// The label's examples that aren't in a closed fold. If nothing is kept, that's all of them.
+spec fn open_total<Label: Key + Copy + Owned>(
+  label: Label,
+  fold_of: [Size],
+  label_sets: [Set<Label>],
+  shares: [Int],
+) -> Int {
+  range_list(0, label_sets.size).count(record => {
+    label_sets[record].has(label) and fold_of.get(record) is some(home) and has_share(shares, home)
+  })
+}
+
+spec fn has_share(shares: [Int], fold: Int) -> Bool { (shares.get(fold) else 0) > 0 }
+
+// `total` is what the open folds have between them.
+spec fn is_wanted(count: Count, total: Int, shares: [Int], fold: Int) -> Bool {
+  if shares[fold] == 0 {
+    identical(count.wanted, F64(count.actual))
+  } else {
+    identical(count.wanted, F64(total) * F64(shares[fold]) / F64(shares.sum()))
+  }
 }
 
 // `gaps` has each label that's in use and each fold that has a share but none of that label, once,
@@ -162,43 +192,11 @@ spec fn times_listed<Label: Key + Copy + Owned>(
   gaps.count(gap => gap.label == label and gap.fold == fold)
 }
 
-// A Count only has a float for what's wanted, and this ties that to the shares.
-pub proof fn lists_all_missing<Label: Key + Copy + Owned>(
-  balance: Balance<Label>,
-  folds: [List<Size>],
-  label_sets: [Set<Label>],
-  shares: [Int],
-) {
-  require are_usable(shares), folds.size == shares.size, label_sets.size <= 1 << 48
-  require every members in folds {
-    every record in members { record < label_sets.size }
-  }
-
-  require is_recount(balance, folds, label_sets, shares)
-
-  claim is_all_missing(balance.missing(), balance.labels, folds, label_sets, shares)
-
-  // The facts that `wanted_is_positive` needs are slow to find from inside the last step.
-  prove every share in shares { share <= shares.sum() }
-  prove every label, _ in balance.labels { 0 < total_of(label, label_sets) <= 1 << 48 }
-  prove every label, counts in balance.labels {
-    every fold, count in counts { (count.wanted > 0.0) == (shares[fold] > 0) }
-  } by {
-    wanted_is_positive(total_of(label, label_sets), shares[fold], shares.sum())
-  }
-}
-
-// Rounding can't hide a share, however small it is beside the others.
-proof fn wanted_is_positive(total: Size, share: Int, all_shares: Int) {
-  require total > 0, 0 <= share <= Int.max_value(), 0 < all_shares <= Int.max_value()
-
-  claim (F64(total) * F64(share) / F64(all_shares) > 0.0) == (share > 0)
-}
-
 // `found` is the first of the gaps that are exactly the largest, going by label and then by fold.
 pub spec fn is_largest_gap<Label: Key + Copy + Owned>(
   found: Gap<Label>?,
   labels: Map<Label, List<Count>>,
+  fold_of: [Size],
   label_sets: [Set<Label>],
   shares: [Int],
 ) -> Bool {
@@ -208,8 +206,8 @@ pub spec fn is_largest_gap<Label: Key + Copy + Owned>(
     and identical(gap.count, labels.value_at(row)[gap.fold])
     and every other_row in 0..labels.size {
       every fold in 0..shares.size {
-        largest = exact_gap(labels, row, gap.fold, label_sets, shares)
-        other = exact_gap(labels, other_row, fold, label_sets, shares)
+        largest = exact_gap(labels, row, gap.fold, fold_of, label_sets, shares)
+        other = exact_gap(labels, other_row, fold, fold_of, label_sets, shares)
         is_earlier = other_row < row or (other_row == row and fold < gap.fold)
         if is_earlier { other < largest } else { other <= largest }
       }
@@ -221,52 +219,66 @@ spec fn exact_gap<Label: Key + Copy + Owned>(
   labels: Map<Label, List<Count>>,
   row: Int,
   fold: Int,
+  fold_of: [Size],
   label_sets: [Set<Label>],
   shares: [Int],
 ) -> Int {
-  total = total_of(labels.key_at(row), label_sets)
+  if shares[fold] == 0 { return 0 }
+
+  total = open_total(labels.key_at(row), fold_of, label_sets, shares)
   (labels.value_at(row)[fold].actual * shares.sum() - total * shares[fold]).abs()
 }
 
-// `folds` has the positions of each fold's records, and `label_sets` has each record's labels.
+// `folds` has the positions of each fold's records. `fold_of` has each record's fold, and
+// `label_sets` has its labels.
 internal fn recount<Label: Key + Copy + Owned>(
   folds: [List<Size>],
+  fold_of: [Size],
   label_sets: [Set<Label>],
   shares: Shares,
 ) -> Balance<Label> {
-  require folds.size == shares.fold_count()
+  require folds.size == shares.fold_count() and fold_of.size == label_sets.size
   proved require every members in folds {
     every record in members { record < label_sets.size }
   }
 
-  claim is_recount(result, folds, label_sets, shares.of_fold)
-  claim is_largest_gap(result.largest_gap(), result.labels, label_sets, shares.of_fold)
+  claim is_recount(result, folds, fold_of, label_sets, shares.of_fold)
+  claim is_all_missing(result.missing(), result.labels, folds, label_sets, shares.of_fold)
+  claim is_largest_gap(result.largest_gap(), result.labels, fold_of, label_sets, shares.of_fold)
 
-  sizes = List.filled_by(folds.size, fold => {
-    Count { wanted: shares.wanted(fold, label_sets.size), actual: folds[fold].size }
-  })
+  is_open = shares.of_fold.map(share => share > 0)
+  is_shared = fold_of.map(fold => is_open.get(fold) == true)
+  shared = is_shared.count(it => it)
+  sizes = List.filled_by(folds.size, fold => count_of(folds[fold].size, shared, shares, fold))
 
-  totals = count_totals(label_sets)
+  totals = count_totals(label_sets, is_shared)
   in_fold = folds.map(members => count_examples(members, label_sets))
-  rows = List.filled_by(totals.size, row => List.filled_by(folds.size, fold => Count {
-    wanted: shares.wanted(fold, totals.value_at(row)),
-    actual: in_fold[fold].get(totals.key_at(row)) else 0,
+  rows = List.filled_by(totals.size, row => List.filled_by(folds.size, fold => {
+    count_of(in_fold[fold].get(totals.key_at(row)) else 0, totals.value_at(row), shares, fold)
   }))
 
   prove every row, counts in rows {
-    is_label_recount(counts, totals.key_at(row), folds, label_sets, shares.of_fold)
+    is_label_recount(counts, totals.key_at(row), folds, fold_of, label_sets, shares.of_fold)
   }
 
   largest = find_largest_gap(totals, rows, shares)
   labels = name_rows(totals, rows)
   prove every row in 0..labels.size {
     every fold in 0..folds.size {
-      exact_gap(labels, row, fold, label_sets, shares.of_fold)
+      exact_gap(labels, row, fold, fold_of, label_sets, shares.of_fold)
         == distance(labels.value_at(row), totals.value_at(row), shares, fold)
     }
   }
 
-  Balance { largest, sizes, labels }
+  Balance { largest, sizes, labels, is_open }
+}
+
+// `total` is what the open folds have between them.
+fn count_of(actual: Size, total: Size, shares: Shares, fold: Size) -> Count {
+  require fold < shares.of_fold.size
+
+  wanted = if shares.is_closed(fold) { F64(actual) } else { shares.wanted(fold, total) }
+  Count { wanted, actual }
 }
 
 // `rows` has the counts of each label in `totals`.
@@ -333,6 +345,8 @@ fn find_largest_gap<Label: Key + Copy + Owned>(
 type Furthest { fold: Size, count: Count, distance: i128 }
 
 spec fn distance(counts: [Count], total: Int, shares: Shares, fold: Int) -> Int {
+  if not has_share(shares.of_fold, fold) { return 0 }
+
   (
     (counts.get(fold)?.actual else 0) * shares.total - total * (shares.of_fold.get(fold) else 0)
   ).abs()
@@ -353,19 +367,38 @@ fn furthest_fold(counts: [Count], total: Size, shares: Shares) -> Furthest {
   }
 
   distances = List.filled_by(counts.size, fold => {
-    shares.shortfall(fold, total, counts[fold].actual).abs()
+    if shares.is_closed(fold) {
+      i128(0)
+    } else {
+      shares.shortfall(fold, total, counts[fold].actual).abs()
+    }
   })
 
   fold = distances.find_max_by(it => it) else never
   Furthest { fold, count: counts[fold], distance: distances[fold] }
 }
 
-fn count_totals<Label: Key + Copy + Owned>(label_sets: [Set<Label>]) -> Map<Label, Size> {
-  claim every label: Label { (result.get(label) else 0) == total_of(label, label_sets) }
-  claim every _, total in result { total > 0 }
+// Lists every label that's in use, but only counts the records that the open folds share.
+fn count_totals<Label: Key + Copy + Owned>(
+  label_sets: [Set<Label>],
+  is_shared: [Bool],
+) -> Map<Label, Size> {
+  require is_shared.size == label_sets.size
+
+  claim every label: Label { result.has(label) == (total_of(label, label_sets) > 0) }
+  claim every label: Label {
+    (result.get(label) else 0) == range_list(0, label_sets.size)
+      .count(record => label_sets[record].has(label) and is_shared[record])
+  }
 
   var totals = Map<Label, Size>()
-  for labels in label_sets { add_examples(edit totals, labels) }
+  for record, labels in label_sets {
+    if is_shared[record] {
+      add_examples(edit totals, labels)
+    } else {
+      for label in labels { _ = totals.position_or_insert(label, 0) }
+    }
+  }
 
   totals
 }

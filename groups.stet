@@ -2,6 +2,7 @@
 // group of one. Groups and labels are numbered from 0, in the order that they first appear.
 
 import ./bounds { count_one, in_range }
+import ./shares { Shares }
 import ./specs/counting { adds_up_by_group, amount, examples_in, is_example, total_in }
 
 pub type Grouping { pub readonly group_of: List<Size>, pub readonly group_count: Size }
@@ -75,7 +76,7 @@ pub type Dataset {
   pub readonly record_count: Size,
 }
   claim every group in @groups {
-    group.size > 0 and group.has_labels_below(@label_totals.size)
+    (group.size > 0 or not group.is_free()) and group.has_labels_below(@label_totals.size)
   }
   claim @record_count == total_in(@groups, none)
   claim every label, total in @label_totals { total == total_in(@groups, label) }
@@ -190,11 +191,24 @@ pub fn Dataset.new<Label: Key + Copy + Owned>(
   dataset
 }
 
-// `kept_in` has the fold that each group is kept in, if any.
-pub fn Dataset.keep(edit self, kept_in: [Size?]) {
-  require kept_in.size == @groups.size
+// `kept_in` has the fold that each group is kept in, if any. The open folds only share what the
+// closed ones don't hold, so a closed fold's groups are emptied, and count toward no total.
+internal fn Dataset.keep(edit self, kept_in: [Size?], shares: Shares) {
+  proved require kept_in.size == @groups.size
 
-  for number, fold in kept_in { @groups[number].kept_in = fold }
+  for number, kept in kept_in {
+    fold = kept else continue
+    @groups[number].kept_in = fold
+    if shares.is_closed(fold) { @empty(number) }
+  }
+}
+
+fn Dataset.empty(edit self, number: Size) {
+  edit group = @groups[number]
+  @record_count -= group.size
+  for label, count in group.examples { @label_totals[label] -= count }
+  group.size = 0
+  group.examples.clear()
 }
 
 // The numbers of the groups that aren't kept, in the order of `numbers`.

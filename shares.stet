@@ -38,6 +38,13 @@ pub fn Shares.new(shares: [Int]) -> Shares fails BadShares {
 
 pub fn Shares.fold_count(self) -> Size { @of_fold.size }
 
+// A closed fold only holds the records that are kept in it.
+pub fn Shares.is_closed(self, fold: Size) -> Bool {
+  require fold < @of_fold.size
+
+  @of_fold[fold] == 0
+}
+
 // How many of `count` things a fold would hold if they could be cut into pieces.
 pub fn Shares.wanted(self, fold: Size, count: Size) -> F64 {
   require fold < @of_fold.size

@@ -102,6 +102,7 @@ pub fn split<Record, Label: Key + Copy + Owned>(
     balance.is_recount(
       result.balance,
       result.folds,
+      result.fold_of,
       records.map(record => Set.of(labels_of(record))),
       shares,
     )
@@ -121,6 +122,7 @@ pub fn split<Record, Label: Key + Copy + Owned>(
     balance.is_largest_gap(
       result.balance.largest_gap(),
       result.balance.labels,
+      result.fold_of,
       records.map(record => Set.of(labels_of(record))),
       shares,
     )
@@ -192,6 +194,7 @@ pub fn split_grouped<Record, Label: Key + Copy + Owned, Group: Key + Copy + Owne
     balance.is_recount(
       result.balance,
       result.folds,
+      result.fold_of,
       records.map(record => Set.of(labels_of(record))),
       shares,
     )
@@ -211,6 +214,7 @@ pub fn split_grouped<Record, Label: Key + Copy + Owned, Group: Key + Copy + Owne
     balance.is_largest_gap(
       result.balance.largest_gap(),
       result.balance.labels,
+      result.fold_of,
       records.map(record => Set.of(labels_of(record))),
       shares,
     )
@@ -244,7 +248,8 @@ pub fn split_grouped<Record, Label: Key + Copy + Owned, Group: Key + Copy + Owne
 
 // Like `split_grouped`, but a record that has an earlier fold stays there, and the rest of its
 // group joins it. The other groups make up what the folds lack of the whole dataset.
-// `earlier_fold_of` gives none for a new record, and is called once for each record.
+// `earlier_fold_of` gives none for a new record, and is called once for each record. A fold whose
+// share is 0 is closed, and holds just the records that are kept in it.
 pub fn extend<Record, Label: Key + Copy + Owned, Group: Key + Copy + Owned>(
   records: [Record],
   labels_of: fn(Record) -> List<Label>,
@@ -259,7 +264,7 @@ pub fn extend<Record, Label: Key + Copy + Owned, Group: Key + Copy + Owned>(
   kept_in = kept.folds_of_groups(grouping, records.map(earlier_fold_of), shares.size)
 
   var dataset = Dataset.new(grouping, label_sets)
-  dataset.keep(kept_in)
+  dataset.keep(kept_in, proportions)
   fold_of_group = placement.place(dataset, proportions, edit rng)
   report(folds_of_records(grouping, fold_of_group), label_sets, proportions)
 }
@@ -270,8 +275,7 @@ fn report<Label: Key + Copy + Owned>(
   shares: Shares,
 ) -> Split<Label> {
   folds = list_members(fold_of, shares.fold_count())
-  counts = balance.recount(folds, label_sets, shares)
-  proof balance.lists_all_missing(counts, folds, label_sets, shares.of_fold)
+  counts = balance.recount(folds, fold_of, label_sets, shares)
   Split { balance: counts, fold_of, folds }
 }
 

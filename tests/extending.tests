@@ -2,7 +2,7 @@
 
 import random
 import stratify { Count }
-import ./records { Essay, ShareList, actuals, extend_scans, saved, split_essays }
+import ./records { Essay, Saved, Scan, ShareList, actuals, extend_scans, saved, split_essays }
 
 const a = 0
 const ann = 0
@@ -114,4 +114,72 @@ test "with no earlier folds, it's exactly the grouped split" (
   var rng = random.new(seed)
   expect stratify.extend(essays, it => it.topics, it => it.author, _ => none, shares, edit rng)
     == split_essays(essays, shares, seed)
+}
+
+type Small = Int where 0 <= it <= 4
+data Drawn { labels: List<Small>, patient: Small?, fold: Small? }
+
+// Leaves out the earlier folds that would be refused.
+fn acceptable(drawn: [Drawn], fold_count: Size) -> List<Saved> {
+  var scans = List<Saved>()
+  for record in drawn {
+    scan = Scan { labels: record.labels.map(label => Int(label)), patient: record.patient }
+    fold = record.fold.map(fold => fold % fold_count)
+    home = scans.filter(other => are_related(other.scan, scan)).filter_map(it => it.fold).first()
+    scans.push(Saved { scan, fold: fold.map(own => home else own) })
+  }
+
+  scans
+}
+
+fn are_related(one: Scan, other: Scan) -> Bool {
+  one.patient is not none and one.patient == other.patient
+}
+
+test "old records stay, groups stay whole, and a closed fold gets only kept records" (
+  drawn: List<Drawn>,
+  shares: ShareList,
+  seed: Int,
+) {
+  scans = acceptable(drawn, shares.size)
+  split = extend_scans(scans, shares, seed)
+  expect split.folds.flat_map(members => members).sorted() == List.filled_by(scans.size, at => at)
+  for at, record in scans {
+    fold = split.fold_of[at]
+    expect split.folds[fold].has(at) and (record.fold else fold) == fold
+
+    var is_kept = record.fold is not none
+    for other_at, other in scans {
+      if not are_related(record.scan, other.scan) { continue }
+
+      expect split.fold_of[other_at] == fold
+      if other.fold is not none { is_kept = true }
+    }
+
+    expect is_kept or shares[fold] > 0
+  }
+}
+
+fn recount(folds: [Size], shares: [Int]) -> List<Count> {
+  rest = folds.count(fold => shares[fold] > 0)
+  List.filled_by(shares.size, fold => {
+    actual = folds.count(home => home == fold)
+    share = F64(rest * shares[fold]) / F64(shares.sum())
+    Count { wanted: if shares[fold] == 0 { F64(actual) } else { share }, actual }
+  })
+}
+
+test "the counts match a recount of old and new together" (
+  drawn: List<Drawn>,
+  shares: ShareList,
+  seed: Int,
+) {
+  scans = acceptable(drawn, shares.size)
+  split = extend_scans(scans, shares, seed)
+  expect split.balance.sizes == recount(split.fold_of, shares)
+  expect split.balance.labels.keys() == Set.of(scans.flat_map(it => it.scan.labels)).keys()
+  for label, counts in split.balance.labels {
+    examples = List.filled_by(scans.size, at => at).filter(at => scans[at].scan.labels.has(label))
+    expect counts == recount(examples.map(at => split.fold_of[at]), shares)
+  }
 }
