@@ -49,12 +49,14 @@ type Exchange { taker: Size, partner: Size? }
 type Batch { groups: List<Size>, unit: Size }
 
 // `heaviest` has, for each label, the most examples of it that any one group has. `earlier` has
-// each label's counts from before the labels were evened.
+// each label's counts from before the labels were evened. `must_round` says that there are no
+// groups and each record has one label, so no label may pay more than its rounding.
 type Layout {
   dataset: read Dataset,
   shares: read Shares,
   heaviest: List<Size>,
   is_scarce: List<Bool>,
+  must_round: Bool,
   earlier: List<Tally>,
   tallies: Tallies,
   fold_of: List<Size>,
@@ -84,6 +86,7 @@ fn Layout.new(
     shares,
     heaviest: heaviest_groups(dataset),
     is_scarce: scarce_labels(dataset, shares),
+    must_round: dataset.groups.all(group => group.size <= 1 and group.examples.size == group.size),
     earlier: tallies.examples,
     tallies,
     fold_of,
@@ -647,6 +650,7 @@ fn Layout.can_pass(
   least = i128(lost - @heaviest[label]) * @shares.total
   match leeway {
     :nothing => surplus + shortfall >= i128(lost) * @shares.total
+    _ if @must_round => surplus > 0 and shortfall > 0
     :rounding => surplus > 0 and shortfall > 0
     :one_group | :any_gap | :last_resort => min(surplus, shortfall) >= least
     :undoing => {

@@ -480,6 +480,6 @@ fn Layout.can_pass_for(self, aim: Aim, label: Size, lost: Size, giver: Size, tak
   }
 
   is_spared = rarity(@dataset, label) < rarity(@dataset, aim.label)
-    or (aim.step.spares_commoner and label != aim.label)
+    or ((aim.step.spares_commoner or @must_round) and label != aim.label)
   not is_spared or @can_pass(label, lost, giver, taker, aim.step.leeway)
 }
