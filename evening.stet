@@ -18,7 +18,7 @@ import ./order { Turn, are_turns, turns_of }
 import ./specs/rounding { are_rounded, is_label_rounded, is_simple, is_ungrouped, rounds_other_way }
 import ./shares { Shares }
 import ./specs/spread { is_complete, lack_of, moving_to }
-import ./tallies { Tallies, Tally }
+import ./tallies { Tallies, Tally, place_kept }
 import ./specs/trees {
   are_nested, has_bounds, is_pinned, is_rarer, is_tree, lies_in, meet, pinned_are_wanted,
   rarer_lies_in, settling, two_lacks_cancel,
@@ -48,7 +48,7 @@ type Exchange { taker: Size, partner: Size? }
 // label.
 type Batch { groups: List<Size>, unit: Size }
 
-// `heaviest` has, for each label, the most examples of it that any one group has. `earlier` has
+// `heaviest` has, for each label, the most examples of it in a group that isn't kept. `earlier` has
 // each label's counts from before the labels were evened. `must_round` says that there are no
 // groups and each record has one label, so no label may pay more than its rounding.
 type Layout {
@@ -81,11 +81,12 @@ fn Layout.new(
   claim identical(result.dataset, dataset) and identical(result.shares, shares)
   claim result.fold_of == fold_of
 
+  (_, kept) = place_kept(dataset, shares)
   Layout {
     dataset,
     shares,
     heaviest: heaviest_groups(dataset),
-    is_scarce: scarce_labels(dataset, shares),
+    is_scarce: scarce_labels(dataset, shares, kept),
     must_round: dataset.groups.all(group => group.size <= 1 and group.examples.size == group.size),
     earlier: tallies.examples,
     tallies,
@@ -399,13 +400,14 @@ fn least_gap(leeway: Leeway, largest: Size, shares: Shares) -> Int {
   }
 }
 
-// The largest group's size, but at most three times the average. Otherwise one giant would stop a
-// long tail of small groups from being evened out.
+// The size of the largest group that isn't kept, but at most three times their average. Otherwise
+// one giant would stop a long tail of small groups from being evened out.
 fn usual_largest(dataset: Dataset) -> Size {
   claim if is_ungrouped(dataset) { result <= 1 }
 
-  largest = dataset.groups.map(group => group.size).max() else return 0
-  min(largest, 3 * dataset.record_count / dataset.groups.size)
+  sizes = dataset.groups.map(group => if group.is_free() { group.size } else { 0 })
+  count = dataset.groups.count(group => group.is_free())
+  if count == 0 { 0 } else { min(sizes.max() else never, 3 * sizes.sum() / count) }
 }
 
 fn heaviest_groups(dataset: Dataset) -> List<Size> {
@@ -413,6 +415,8 @@ fn heaviest_groups(dataset: Dataset) -> List<Size> {
 
   var heaviest = List<Size>.filled(dataset.label_totals.size, 0)
   for group in dataset.groups {
+    if not group.is_free() { continue }
+
     for label, count in group.examples { heaviest[label] = max(heaviest[label], count) }
   }
 
@@ -420,15 +424,18 @@ fn heaviest_groups(dataset: Dataset) -> List<Size> {
 }
 
 // A label is scarce if it has too few groups for all the folds that want a whole example of it.
-fn scarce_labels(dataset: Dataset, shares: Shares) -> List<Bool> {
+// `kept` has just the kept groups placed, since those only count for the folds that they're in.
+fn scarce_labels(dataset: Dataset, shares: Shares, kept: Tallies) -> List<Bool> {
   claim result.size == dataset.label_totals.size
   claim every label, scarce in result { scarce == is_scarce(dataset.groups, shares, label) }
 
   var group_counts = List<Size>.filled(dataset.label_totals.size, 0)
   for at, group in dataset.groups {
     invariant every label, count in group_counts {
-      count == dataset.groups[..at].count(done => done.examples.has(label))
+      count == dataset.groups[..at].count(done => done.is_free() and done.examples.has(label))
     }
+
+    if not group.is_free() { continue }
 
     spec before = group_counts
     for label, _ in group.examples {
@@ -440,14 +447,8 @@ fn scarce_labels(dataset: Dataset, shares: Shares) -> List<Bool> {
     }
   }
 
-  prove every label, total in dataset.label_totals {
-    count_wanting(dataset.groups, shares, label)
-      == shares.of_fold.count(share => total * share >= shares.total)
-  }
-
   List.filled_by(group_counts.size, label => {
-    total = i128(dataset.label_totals[label])
-    group_counts[label] < shares.of_fold.count(share => total * share >= shares.total)
+    group_counts[label] < kept.examples[label].count_awaiting(shares)
   })
 }
 

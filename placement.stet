@@ -15,7 +15,7 @@ import ./specs/rounding {
 }
 import ./shares { Shares }
 import ./specs/spread { is_complete, lack_of, some_fold_lacks }
-import ./tallies { Tallies, Tally, unplaced }
+import ./tallies { Tallies, Tally, place_kept }
 import ./specs/trees { has_bounds }
 
 // Returns the fold of each group.
@@ -86,16 +86,6 @@ internal fn place_in_turn(
   }
 
   proof placing_all_rounds(dataset, shares, fold_of)
-  (fold_of, tallies)
-}
-
-// Puts the kept groups in their folds, and leaves the others unplaced.
-fn place_kept(dataset: Dataset, shares: Shares) -> (List<Size>, Tallies) {
-  var fold_of = unplaced(dataset, shares), tallies = Tallies.new(dataset, shares)
-  for number, group in dataset.groups {
-    if group.kept_in is some(fold) { tallies.move(dataset, shares, edit fold_of, number, fold) }
-  }
-
   (fold_of, tallies)
 }
 
@@ -200,12 +190,7 @@ fn count_awaited(labels: [Size], tallies: [Tally], shares: Shares, fold: Size) -
 fn is_among_last(group: Size, holders: [Size], tally: Tally, shares: Shares) -> Bool {
   proved require tally.placed.size == shares.of_fold.size
 
-  var left_out: Size = 0
-  for fold in 0..shares.fold_count() {
-    if tally.awaits_first(shares, fold) { left_out += 1 }
-  }
-
-  holders.last_items(left_out).has(group)
+  holders.last_items(tally.count_awaiting(shares)).has(group)
 }
 
 // `examples` is the tally of the label that the group is placed for.

@@ -51,6 +51,19 @@ pub spec fn Tally.count_left_out(self, shares: Shares) -> Int {
   range_list(0, shares.of_fold.size).count(fold => @is_left_out(shares, fold))
 }
 
+internal fn Tally.count_awaiting(self, shares: Shares) -> Size {
+  proved require @placed.size == shares.of_fold.size
+
+  claim result == @count_left_out(shares)
+
+  var count: Size = 0
+  for fold in 0..shares.fold_count() {
+    if @awaits_first(shares, fold) { count += 1 }
+  }
+
+  count
+}
+
 pub spec fn Tally.is_recount(
   self,
   groups: [Group],
@@ -86,6 +99,16 @@ pub fn Tallies.new(dataset: Dataset, shares: Shares) -> Tallies {
 // The fold of each group before any is placed, which is the number after the last real fold's.
 pub fn unplaced(dataset: Dataset, shares: Shares) -> List<Size> {
   List.filled(dataset.groups.size, shares.fold_count())
+}
+
+// Puts the kept groups in their folds, and leaves the others unplaced.
+internal fn place_kept(dataset: Dataset, shares: Shares) -> (List<Size>, Tallies) {
+  var fold_of = unplaced(dataset, shares), tallies = Tallies.new(dataset, shares)
+  for number, group in dataset.groups {
+    if group.kept_in is some(fold) { tallies.move(dataset, shares, edit fold_of, number, fold) }
+  }
+
+  (fold_of, tallies)
 }
 
 // Sends a group to `fold`, whether or not it had one.

@@ -183,3 +183,24 @@ test "the counts match a recount of old and new together" (
     expect counts == recount(examples.map(at => split.fold_of[at]), shares)
   }
 }
+
+test "a large kept group doesn't excuse the small new ones from evening the sizes" {
+  earlier = [0, 1, 2, 3, 4, 5, 6, 7, 8, 9].flat_map(at => saved(100, [-1], Int(at == 0), -1 - at))
+  diagnoses = List.filled_by(40, at => saved(2, [at / 4], none, at)).join([])
+  split = extend_scans(earlier + diagnoses, [90, 10], each(0..10))
+  expect actuals(split.balance.sizes) == [972, 108]
+}
+
+test "a large kept group doesn't let a label be put off by more than a new one" {
+  earlier = saved(80, [a], 0, ann) + saved(20, [a], 1, bob) + saved(200, [], 1)
+  split = extend_scans(earlier + saved(100, [a], none), [80, 20], each(0..10))
+  expect actuals(split.balance.labels[a]) == [161, 39]
+}
+
+test "if two folds lack a label that has one new group, the sizes decide which gets it" {
+  // Fold 1 wants more of each label than fold 2 does, so it's first given all the new groups.
+  scans =
+    List.filled_by(12, label => saved(6, [label], 0) + saved(6, [label], none, label)).join([])
+  split = extend_scans(scans, [7, 4, 3], each(0..10))
+  expect actuals(split.balance.sizes) == [72, 42, 30]
+}
