@@ -33,7 +33,8 @@ type Leeway =
   | rounding
   // Neither fold is put further off than the label's heaviest group.
   | one_group
-  // Or else the fold's count goes back toward what it was before the labels were evened.
+  // Or else the fold's count goes back toward what it was before the labels were evened, or
+  // toward where the kept records left it.
   | undoing
   // Like `one_group`, but for a gap of any size. It's only used to avoid the last resort.
   | any_gap
@@ -48,15 +49,17 @@ type Exchange { taker: Size, partner: Size? }
 // label.
 type Batch { groups: List<Size>, unit: Size }
 
-// `heaviest` has, for each label, the most examples of it in a group that isn't kept. `earlier` has
-// each label's counts from before the labels were evened. `must_round` says that there are no
-// groups and each record has one label, so no label may pay more than its rounding.
+// `heaviest` has, for each label, the most examples of it in a group that isn't kept. `must_round`
+// says that there are no groups and each record has one label, so no label may pay more than its
+// rounding. `kept` counts the kept groups as if there were no others, and `earlier` has each
+// label's counts from before the labels were evened.
 type Layout {
   dataset: read Dataset,
   shares: read Shares,
   heaviest: List<Size>,
   is_scarce: List<Bool>,
   must_round: Bool,
+  kept: Tallies,
   earlier: List<Tally>,
   tallies: Tallies,
   fold_of: List<Size>,
@@ -65,6 +68,7 @@ type Layout {
   claim @tallies.are_recounts(@dataset, @shares, @fold_of)
   claim @heaviest.size == @dataset.label_totals.size and @earlier.size == @heaviest.size
   claim every tally in @earlier { tally.placed.size == @shares.of_fold.size }
+  claim @kept.has_shape(@dataset, @shares)
   claim @is_scarce.size == @heaviest.size and every label, scarce in @is_scarce {
     if scarce { is_scarce(@dataset.groups, @shares, label) }
   }
@@ -81,13 +85,16 @@ fn Layout.new(
   claim identical(result.dataset, dataset) and identical(result.shares, shares)
   claim result.fold_of == fold_of
 
-  (_, kept) = place_kept(dataset, shares)
+  var (_, kept) = place_kept(dataset, shares)
+  is_scarce = scarce_labels(dataset, shares, kept)
+  kept.forget_unplaced()
   Layout {
     dataset,
     shares,
     heaviest: heaviest_groups(dataset),
-    is_scarce: scarce_labels(dataset, shares, kept),
+    is_scarce,
     must_round: dataset.groups.all(group => group.size <= 1 and group.examples.size == group.size),
+    kept,
     earlier: tallies.examples,
     tallies,
     fold_of,
@@ -532,6 +539,11 @@ fn Layout.best_exchange(
     urgency = if leeway == :last_resort { 2 * max(shortfall, -giver_shortfall) } else { gap }
     if share == 0 or gap <= widest or urgency < i128(least) * @shares.total { continue }
 
+    // Otherwise a common label would pay for the kept records' gap again in every batch.
+    if leeway == :undoing and @tallies.records.inherits_gap(@kept.records, @shares, giver, taker) {
+      continue
+    }
+
     for partner in [none, partners[taker].last()] {
       if @is_allowed(group, Exchange { taker, partner }, gap, leeway) {
         best = Exchange { taker, partner }
@@ -613,7 +625,8 @@ fn Layout.can_spare(
 
   for label, count in sent.examples {
     lost = count - (returned.examples.get(label) else 0)
-    if lost > 0 and not @can_pass(label, lost, giver, taker, leeway) { return false }
+    if lost <= 0 or @can_pass(label, lost, giver, taker, leeway) { continue }
+    if leeway != :undoing or not @can_wait(sent, label, lost, giver, taker) { return false }
   }
 
   true
@@ -660,6 +673,28 @@ fn Layout.can_pass(
         and (shortfall >= least or tally.placed[taker] + lost <= was.placed[taker])
     }
   }
+}
+
+// Whether the label may stay as far off as the kept records left it. Otherwise the sizes would
+// drift with each rarer label that `sent` is like, until this one had been made up.
+fn Layout.can_wait(self, sent: Group, label: Size, lost: Size, giver: Size, taker: Size) -> Bool {
+  proved require giver < @shares.of_fold.size and taker < @shares.of_fold.size
+  proved require label < @dataset.label_totals.size
+  proved require sent.has_labels_below(@dataset.label_totals.size)
+
+  claim if result { @can_lose(giver, taker, label, lost) }
+
+  tally = @tallies.examples[label]
+  kept = @kept.examples[label]
+  surplus = max(kept.shortfall(@shares, giver), 0) - tally.shortfall(@shares, giver)
+  shortfall = tally.shortfall(@shares, taker) - min(kept.shortfall(@shares, taker), 0)
+
+  // A small batch has to round for the sizes or for the label, and the one that's closer wins.
+  is_further = kept.gap(@shares, taker, giver) > @kept.records.gap(@shares, giver, taker)
+  spare = if is_further { @heaviest[label] } else { 0 }
+  min(surplus, shortfall) >= i128(lost - spare) * @shares.total
+    and not @would_leave_out(label, lost, giver)
+    and sent.examples.any((other, _) => rarity(@dataset, other) < rarity(@dataset, label))
 }
 
 // Whether the fold wants a whole example of the label, and has none but those that it would lose.

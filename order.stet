@@ -40,8 +40,7 @@ pub fn turns(dataset: Dataset, edit rng: Rng) -> List<Turn> {
   // The sorts below are stable, so this breaks their ties.
   shuffled = shuffled_numbers(dataset.groups.size, edit rng)
   holders = list_holders(dataset, shuffled)
-  var queue =
-    LabelQueue.new(dataset.label_totals, shuffled_numbers(dataset.label_totals.size, edit rng))
+  var queue = LabelQueue.new(dataset.label_totals, tie_breaks(dataset, edit rng))
   var is_waiting = List.filled(dataset.groups.size, true), order = List<Turn>()
   kept = shuffled.filter(group => not dataset.groups[group].is_free())
   stop_waiting(dataset, kept, edit is_waiting, edit queue)
@@ -92,6 +91,23 @@ pub fn turns(dataset: Dataset, edit rng: Rng) -> List<Turn> {
   proof counts_down_joined(order, batch, none)
   order.append(batch)
   order
+}
+
+// A label that has no kept example wins a tie. Otherwise a batch's last new species would often be
+// placed for its genus, and that would put the sizes a little further off each time.
+fn tie_breaks(dataset: Dataset, edit rng: Rng) -> List<Size> {
+  claim result.size == dataset.label_totals.size
+
+  count = dataset.label_totals.size
+  var has_kept = List.filled(count, false)
+  for group in dataset.groups {
+    if group.is_free() { continue }
+
+    for label, _ in group.examples { has_kept[label] = true }
+  }
+
+  shuffled = shuffled_numbers(count, edit rng)
+  List.filled_by(count, label => Size(shuffled[label] + if has_kept[label] { count } else { 0 }))
 }
 
 // Each label in the queue is ranked by its examples in the groups that are still waiting.

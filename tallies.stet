@@ -28,6 +28,30 @@ internal fn Tally.gap(self, shares: Shares, giver: Size, taker: Size) -> i128 {
   @shortfall(shares, taker) - @shortfall(shares, giver)
 }
 
+// Whether `giver` is only fuller than `taker` because of the records that `kept` counts, and has
+// had no more than its share of the others. Shares are rounded down from the running totals, so
+// that the fractions of small batches add up.
+internal fn Tally.inherits_gap(
+  self,
+  kept: Tally,
+  shares: Shares,
+  giver: Size,
+  taker: Size,
+) -> Bool {
+  proved require @placed.size == shares.of_fold.size and kept.placed.size == @placed.size
+  proved require giver < @placed.size and taker < @placed.size
+
+  kept.gap(shares, giver, taker) > 0
+    and @whole_shortfall(shares, giver) >= kept.whole_shortfall(shares, giver)
+}
+
+// How many more the fold would need to have its share rounded down.
+fn Tally.whole_shortfall(self, shares: Shares, fold: Size) -> i128 {
+  proved require fold < @placed.size and fold < shares.of_fold.size
+
+  shares.shortfall(fold, @total, 0) / shares.total - @placed[fold]
+}
+
 // Like `shortfall`, but it has a value for any fold, as a measure must.
 pub spec fn Tally.lack(self, shares: Shares, fold: Int) -> Int {
   @total * (shares.of_fold.get(fold) else 0) - (@placed.get(fold) else 0) * shares.total
@@ -87,6 +111,12 @@ pub spec fn Tallies.are_recounts(self, dataset: Dataset, shares: Shares, fold_of
     and every label, tally in @examples { tally.is_recount(dataset.groups, shares, fold_of, label) }
 }
 
+pub spec fn Tallies.has_shape(self, dataset: Dataset, shares: Shares) -> Bool {
+  @records.placed.size == shares.of_fold.size
+    and @examples.size == dataset.label_totals.size
+    and every tally in @examples { tally.placed.size == shares.of_fold.size }
+}
+
 pub fn Tallies.new(dataset: Dataset, shares: Shares) -> Tallies {
   claim result.are_recounts(dataset, shares, unplaced(dataset, shares))
 
@@ -110,6 +140,14 @@ internal fn place_kept(dataset: Dataset, shares: Shares) -> (List<Size>, Tallies
 
   (fold_of, tallies)
 }
+
+// Makes these the tallies that there would be if the groups that are placed were the whole dataset.
+internal fn Tallies.forget_unplaced(edit self) {
+  @records.forget_unplaced()
+  for edit tally in @examples { tally.forget_unplaced() }
+}
+
+fn Tally.forget_unplaced(edit self) { @total = @placed.sum() }
 
 // Sends a group to `fold`, whether or not it had one.
 internal fn Tallies.move(
