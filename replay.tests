@@ -5,19 +5,22 @@
 import random { Rng }
 import ./stratify
 import ./groups { Dataset, Grouping }
+import ./kept
 import ./order { Turn }
 import ./placement
 import ./shares { Shares }
 
-data Record { labels: List<Int>, group: Int? }
+data Record { labels: List<Int>, group: Int?, earlier: Int? = none }
 
 // `groups` has each group's records, and `fold_of` has none for a group that isn't placed yet.
-// `earlier` is what `fold_of` was before the labels were evened.
+// `kept` is what `fold_of` was at the start, and `earlier` is what it was before the labels were
+// evened.
 type Model {
   groups: List<List<Record>>,
   labels: List<Int>,
   shares: List<Int>,
   fold_of: List<Int?>,
+  kept: List<Int?>,
   earlier: List<Int?> = [],
 }
 
@@ -37,9 +40,16 @@ fn members_of(records: [Record]) -> List<List<Int>> {
 }
 
 fn Model.new(records: [Record], shares: [Int]) -> Model {
-  groups = members_of(records).map(members => members.map(at => records[at]))
+  var groups = members_of(records).map(members => members.map(at => records[at]))
   labels = Set.of(records.flat_map(record => record.labels)).keys()
-  Model { fold_of: List<Int?>.filled(groups.size, none), groups, labels, shares }
+  kept = groups.map(group => group.filter_map(record => record.earlier).first())
+
+  // The other folds share what a closed fold doesn't hold.
+  for group, fold in kept {
+    if fold is some(home) and shares[home] == 0 { groups[group].clear() }
+  }
+
+  Model { fold_of: kept, kept, groups, labels, shares }
 }
 
 fn upto(count: Int) -> List<Int> { List.filled_by(count, at => at) }
@@ -72,6 +82,27 @@ fn Model.lack(self, fold: Int, label: Int?) -> Int {
 
 fn Model.is_left_out(self, fold: Int, label: Int?) -> Bool {
   @held(fold, label) == 0 and @wanted(fold, label) >= @one()
+}
+
+fn Model.free(self) -> List<Int> { upto(@groups.size).filter(group => @kept[group] is none) }
+
+fn Model.at_start(self) -> Model { Model { ..self, fold_of: @kept } }
+
+// The split that there would be with no groups but the kept ones.
+fn Model.kept_alone(self) -> Model {
+  var alone = @at_start()
+  for group in @free() { alone.groups[group].clear() }
+
+  alone
+}
+
+fn Model.has_kept(self, label: Int) -> Bool {
+  upto(@groups.size).any(group => @kept[group] is not none and @weight(group, label) > 0)
+}
+
+// There are no groups, and each record has one label.
+fn Model.must_round(self) -> Bool {
+  @groups.all(group => group.size <= 1 and group.all(record => Set.of(record.labels).size == 1))
 }
 
 fn Model.waiting(self, label: Int?) -> List<Int> {
@@ -108,6 +139,9 @@ fn Model.place_batch(edit self, batch: [Turn], first: [Size]) {
   label = batch[0].label.map(number => @labels[number])
   unplaced = @labels.map(other => @held(none, other)).filter(count => count > 0)
   expect unplaced.min() == label.map(rarest => @held(none, rarest))
+  if label is some(chosen) and @has_kept(chosen) {
+    expect @labels.all(other => @has_kept(other) or @held(none, other) != @held(none, chosen))
+  }
 
   for turn in batch {
     waiting = @waiting(label)
@@ -147,9 +181,14 @@ fn Model.squared_error(self, folds: [Int], label: Int?) -> Int {
 
 // Whether the fold is left out of a label that has too few groups for the folds that want it.
 fn Model.may_take(self, fold: Int, label: Int) -> Bool {
-  @is_left_out(fold, label)
-    and upto(@groups.size).count(group => @weight(group, label) > 0)
-      < upto(@shares.size).count(other => @wanted(other, label) >= @one())
+  if not @is_left_out(fold, label) { return false }
+
+  start = @at_start()
+  start.waiting(label).size < upto(@shares.size).count(other => start.is_left_out(other, label))
+}
+
+fn Model.heaviest(self, label: Int) -> Int {
+  (@free().map(group => @weight(group, label)).max() else 0) * @one()
 }
 
 // Whether a label may go from how it's spread here to how it is in `next`, which differs in the
@@ -157,11 +196,12 @@ fn Model.may_take(self, fold: Int, label: Int) -> Bool {
 fn Model.can_pay(self, next: Model, pair: [Int], label: Int, kind: Kind) -> Bool {
   loser = pair.first_where(fold => next.held(fold, label) < @held(fold, label)) else return true
   gainer = pair.sum() - loser
-  heaviest = (upto(@groups.size).map(group => @weight(group, label)).max() else 0) * @one()
+  heaviest = @heaviest(label)
   if next.is_left_out(loser, label) { return kind == :handing_over and @may_take(gainer, label) }
 
   match kind {
     :no_worse => next.squared_error(pair, label) <= @squared_error(pair, label)
+    _ if @must_round() => @lack(loser, label) < 0 and @lack(gainer, label) > 0
     :too_many_to_too_few => @lack(loser, label) < 0 and @lack(gainer, label) > 0
     :within_heaviest | :however_narrow | :handing_over =>
       max(next.lack(loser, label), -next.lack(gainer, label)) <= heaviest
@@ -173,12 +213,44 @@ fn Model.can_pay(self, next: Model, pair: [Int], label: Int, kind: Kind) -> Bool
   }
 }
 
+fn Model.gap(self, giver: Int, taker: Int, label: Int?) -> Int {
+  @lack(taker, label) - @lack(giver, label)
+}
+
+fn Model.rarity(self, label: Int) -> (Int, Int) {
+  (upto(@groups.size).sum(group => @weight(group, label)), @labels.find(label) else never)
+}
+
+// Whether a label that moves along with a rarer one ends no further off than the kept records left
+// it.
+fn Model.can_wait(self, next: Model, label: Int) -> Bool {
+  folds = upto(@shares.size)
+  loser = folds.first_where(fold => next.held(fold, label) < @held(fold, label)) else return true
+  gainer = folds.first_where(fold => next.held(fold, label) > @held(fold, label)) else never
+  sent =
+    @free().first_where(group => @home(group) == loser and next.home(group) == gainer) else never
+  alone = @kept_alone()
+  is_further = alone.gap(gainer, loser, label) > alone.gap(loser, gainer, none)
+  spare = if is_further { @heaviest(label) } else { 0 }
+  @labels.any(other => @weight(sent, other) > 0 and @rarity(other) < @rarity(label))
+    and not next.is_left_out(loser, label)
+    and next.lack(loser, label) <= max(alone.lack(loser, label), 0) + spare
+    and -next.lack(gainer, label) <= max(-alone.lack(gainer, label), 0) + spare
+}
+
+// Whether the kept records made `giver` the fuller, and it's had no more than its share since.
+fn Model.inherits_gap(self, giver: Int, taker: Int) -> Bool {
+  alone = @kept_alone()
+  share = @wanted(giver, none) / @one() - alone.wanted(giver, none) / @one()
+  alone.gap(giver, taker, none) > 0 and @held(giver, none) - alone.held(giver, none) <= share
+}
+
 // How many more records one fold must lack than another, for a move of one of `batch`. For
 // `:handing_over`, it's how far one of them must be from its share.
 fn Model.least_gap(self, batch: [Int], kind: Kind) -> Int {
-  sizes = @groups.map(group => group.size)
+  sizes = @free().map(group => @groups[group].size)
   usual = min(sizes.max() else 0, 3 * sizes.sum() / sizes.size)
-  largest = max(usual, batch.map(group => sizes[group]).max() else 0)
+  largest = max(usual, batch.map(group => @groups[group].size).max() else 0)
   match kind {
     :no_worse | :however_narrow => 0
     :handing_over => largest
@@ -201,6 +273,7 @@ fn Model.offer(
     gap = @lack(taker, none) - @lack(giver, none)
     off = if kind == :handing_over { max(@lack(taker, none), -@lack(giver, none)) } else { gap }
     if @shares[taker] == 0 or gap <= 0 or off < @least_gap(batch, kind) * @one() { continue }
+    if kind == :as_earlier and @inherits_gap(giver, taker) { continue }
 
     for partner in [none, partners[taker].last()] {
       var next = copy self
@@ -211,8 +284,9 @@ fn Model.offer(
       }
 
       pair = [giver, taker]
-      if next.squared_error(pair, none) < @squared_error(pair, none)
-          and @labels.all(label => @can_pay(next, pair, label, kind)) {
+      if next.squared_error(pair, none) < @squared_error(pair, none) and @labels.all(label => {
+        @can_pay(next, pair, label, kind) or (kind == :as_earlier and @can_wait(next, label))
+      }) {
         @fold_of = next.fold_of
         partners[taker].retain(other => partner != other)
         return Move { reason: :sizes(kind), is_swap: partner is not none }
@@ -304,9 +378,10 @@ data Plan { ranked: List<Int>, tangles: List<Int>, row: List<Int> }
 fn Model.plan(self, batches: [List<Int>]) -> Plan {
   var row = upto(@groups.size), rng = random.new(0)
   rng.shuffle(edit row)
+  row.retain(group => @kept[group] is none)
   row.sort_by(group => batches.find_where(batch => batch.has(group)) else panic("it had a turn"))
 
-  ranked = @labels.sorted_by(label => row.sum(group => @weight(group, label)))
+  ranked = @labels.sorted_by(label => @rarity(label))
   tangles = upto(ranked.size).filter(rank => {
     holders = row.filter(group => @weight(group, ranked[rank]) > 0)
     next = holders.map(group => ranked[rank + 1..].find_where(label => @weight(group, label) > 0))
@@ -368,7 +443,7 @@ fn Model.offer_for(
   }
 
   rank = plan.ranked.find(label) else panic("every label is ranked")
-  spared = if step is 1 | 3 { plan.ranked[..] } else { plan.ranked[..rank] }
+  spared = if step is 1 | 3 or @must_round() { plan.ranked[..] } else { plan.ranked[..rank] }
   tangles = if step <= 2 { 0 } else { plan.tangles.count(other => @weight(group, other) > 0) }
   least = @least_gap([group], kind) * (1 + tangles) * @one()
 
@@ -411,13 +486,19 @@ fn Model.can_bear(self, next: Model, pair: [Int], label: Int, kind: Kind, is_spa
 // Expects the finished split to be exactly the model's, and returns the moves that evened it out.
 fn replay(records: [Record], shares: [Int], seed: Int) -> List<Move> {
   var rng = random.new(seed)
-  split = stratify.split_grouped(records, it => it.labels, it => it.group, shares, edit rng)
+  split = if records.any(record => record.earlier is not none) {
+    stratify.extend(records, it => it.labels, it => it.group, it => it.earlier, shares, edit rng)
+  } else {
+    stratify.split_grouped(records, it => it.labels, it => it.group, shares, edit rng)
+  }
 
   // The same seed shows how that call broke its ties.
   rng = random.new(seed)
   proportions = Shares.new(shares)
   grouping = Grouping.new(records.map(record => record.group))
-  dataset = Dataset.new(grouping, records.map(record => Set.of(record.labels)))
+  var dataset = Dataset.new(grouping, records.map(record => Set.of(record.labels)))
+  kept_in = kept.folds_of_groups(grouping, records.map(record => record.earlier), shares.size)
+  dataset.keep(kept_in, proportions)
   turns = order.turns(dataset, edit rng)
   (first, _) = placement.place_in_turn(dataset, turns, proportions, edit rng)
 
@@ -544,4 +625,53 @@ test "the model agrees when a label's moves are undone for the sizes" {
   pairs = List.filled_by(100, at => Record { labels: [at / 2, -1], group: none })
   expect replay(patients + pairs, [9, 1], 1)
     .has(Move { reason: :sizes(:as_earlier), is_swap: false })
+}
+
+// Gives earlier folds to some of the classes, or to a few records of each. They go by the shares,
+// or else are chosen by hand, and may then be closed.
+fn replay_extending(seed: Int) -> List<Move> {
+  var rng = random.new(seed)
+  var records = if rng.chance(0.5) { draw_overlapping(edit rng) } else { draw_records(edit rng) }
+  if rng.chance(0.15) {
+    records = records.map(it => Record { labels: [it.labels.last() else 0], group: none })
+  }
+
+  shares = draw_shares(edit rng)
+  (old_classes, scattered, by_hand) = (rng.below(15), rng.below(3), rng.below(3))
+  chosen = List.filled_by(2, _ => rng.below(shares.size))
+  by_share = upto(shares.size).flat_map(fold => List.filled(shares[fold], fold))
+  for members in members_of(records) {
+    labels = records[members[0]].labels
+    if rng.below(5) >= scattered and not labels.any(label => 0 <= label < old_classes) { continue }
+
+    fold = if rng.below(2) < by_hand {
+      chosen[Int(labels.has(-1))]
+    } else {
+      by_share[rng.below(by_share.size)]
+    }
+
+    records[members[rng.below(members.size)]].earlier = fold
+  }
+
+  replay(records, shares, seed)
+}
+
+test "an extended split is exactly the slow model's" (seed: Int) {
+  set_time_limit(120s)
+  _ = replay_extending(seed)
+}
+
+test "the model agrees on extended samples that need every kind of move for the sizes" {
+  set_time_limit(120s)
+  moves = (upto(100) + [361]).flat_map(replay_extending)
+  expect Kind.all.all(kind => moves.any(move => move.reason == :sizes(kind)))
+}
+
+test "the model agrees when the sizes and a common label were both left uneven by hand" {
+  set_time_limit(120s)
+  (too_many, count) = (each(0, 3, 30), each(2, 3, 8))
+  by_hand = List.filled(90 + too_many, Record { labels: [], group: none, earlier: 0 })
+    + List.filled(10, Record { labels: [-1], group: none, earlier: 1 })
+  patients = List.filled_by(8 * count, at => Record { labels: [at / 8, -1], group: at / 2 })
+  expect replay(by_hand + patients, [9, 1], 1) succeeds
 }
