@@ -123,7 +123,7 @@ internal fn even_out(
   }
 
   var layout = Layout.new(dataset, shares, tallies, fold_of)
-  if is_even(layout.tallies.records, shares) and layout.are_labels_even() {
+  if layout.are_sizes_even() and layout.are_labels_even() {
     proof even_is_close(dataset, shares, layout.tallies, layout.fold_of)
     return take layout.fold_of
   }
@@ -139,7 +139,9 @@ internal fn even_out(
 
   // The sizes go first, since labels that are even have little to spare for them.
   layout.even_sizes(batches, pieces)
-  if not layout.are_labels_even() {
+
+  // A label that kept records left uneven may have nothing to move, and yet hold up the sizes.
+  if not layout.are_labels_even() or layout.kept.records.total > 0 {
     layout.even_labels(turns)
     layout.even_sizes(batches, pieces)
     layout.use_up(batches, pieces, :undoing)
@@ -159,7 +161,7 @@ fn Layout.needs_last_resort(self, batches: [Batch]) -> Bool {
 
   claim if @is_rounded() { not result }
 
-  if is_even(@tallies.records, @shares) { return false }
+  if @are_sizes_even() { return false }
 
   no_partners = List.filled(@shares.fold_count(), List<Size>())
   for batch in batches {
@@ -201,7 +203,7 @@ fn Layout.use_up(edit self, batches: [Batch], pieces: [Batch], leeway: Leeway) {
   }
 
   var has_changed = true
-  while has_changed and not is_even(@tallies.records, @shares) {
+  while has_changed and not @are_sizes_even() {
     decreases @unevenness() + Int(has_changed)
     invariant if is_ungrouped(@dataset) and leeway == :rounding and not has_changed {
       is_settled(@dataset.groups, @shares, @fold_of)
@@ -370,28 +372,25 @@ fn largest_first(dataset: Dataset, run: [Turn]) -> List<Size> {
 }
 
 // Whether the sizes are so close that moving one record couldn't help.
-fn is_even(records: Tally, shares: Shares) -> Bool {
-  proved require records.placed.size == shares.of_fold.size
+fn Layout.are_sizes_even(self) -> Bool {
+  claim if result and has_bounds(@dataset, @shares) { @is_close() }
 
-  claim if result { are_within_one(records, shares) }
-
-  widest_gap(records, shares) <= shares.total
+  widest_gap(@tallies.records, @kept.records, @shares) <= @shares.total
 }
 
-fn widest_gap(tally: Tally, shares: Shares) -> i128 {
-  proved require tally.placed.size == shares.of_fold.size
-
-  claim every a in 0..shares.of_fold.size {
-    every b in 0..shares.of_fold.size { tally.lack(shares, a) - tally.lack(shares, b) <= result }
-  }
-
-  claim any a in 0..shares.of_fold.size {
-    any b in 0..shares.of_fold.size { tally.lack(shares, a) - tally.lack(shares, b) == result }
-  }
+// The most that any fold lacks beyond one that has something to give. A fold that's too full of
+// kept records would otherwise have every group offered again and again, to no end.
+fn widest_gap(tally: Tally, kept: Tally, shares: Shares) -> i128 {
+  proved require tally.placed.size == shares.of_fold.size and kept.placed.size == tally.placed.size
 
   shortfalls = List.filled_by(shares.fold_count(), fold => tally.shortfall(shares, fold))
-  prove every fold in 0..shares.of_fold.size { shortfalls[fold] == tally.lack(shares, fold) }
-  (shortfalls.max() else never) - (shortfalls.min() else never)
+  most = shortfalls.max() else never
+  var widest: i128 = 0
+  for giver, shortfall in shortfalls {
+    if tally.placed[giver] > kept.placed[giver] { widest = max(widest, most - shortfall) }
+  }
+
+  widest
 }
 
 // How many more records one fold must lack than another, before a label pays to bring them closer.

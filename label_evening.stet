@@ -31,12 +31,11 @@ fn Layout.are_labels_even(self) -> Bool {
   claim if @is_rounded() { result }
   claim if result and @is_tree() { @is_rounded() }
 
-  proof two_lacks_cancel(@dataset.groups, @shares, @fold_of)
-  prove every label, tally in @tallies.examples {
-    every fold in 0..@shares.of_fold.size { tally.lack(@shares, fold) == @lack(fold, label) }
+  for label in 0..@dataset.label_totals.size {
+    if not is_narrow(@widest_gap_of(label), @shares) { return false }
   }
 
-  @tallies.examples.all(tally => is_narrow(widest_gap(tally, @shares), @shares))
+  true
 }
 
 // A label is even enough if no fold lacks two more examples than another, as when they're rounded.
@@ -54,11 +53,13 @@ fn Layout.even_labels(edit self, turns: [Turn]) {
   claim keeps_examples(@dataset.groups, @shares, old @fold_of, @fold_of)
   claim if @is_tree() { @is_rounded() }
 
+  @earlier = @tallies.examples
+  if @are_labels_even() { return }
+
   labels = rarest_first(@dataset)
   row = mixed_row(@dataset, turns)
   holders = order.list_holders(@dataset, row)
   search = Search.new(@dataset, row, find_tangles(@dataset, labels, holders))
-  @earlier = @tallies.examples
   @even_each(labels, holders, search)
 
   // A group can't leave while it's a fold's only one of a commoner label, which has more by now.
@@ -267,7 +268,7 @@ fn Layout.widest_gap_of(self, label: Size) -> i128 {
   proof two_lacks_cancel(@dataset.groups, @shares, @fold_of)
   tally = @tallies.examples[label]
   prove every fold in 0..@shares.of_fold.size { tally.lack(@shares, fold) == @lack(fold, label) }
-  widest_gap(tally, @shares)
+  widest_gap(tally, @kept.examples[label], @shares)
 }
 
 // How many more examples one fold must lack than another before the group is worth moving,

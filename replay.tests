@@ -318,7 +318,7 @@ fn Model.even_out(edit self, batches: [List<Int>]) -> List<Move> {
 
   var moves = List<Move>()
   for kind in Kind.all[..3] { moves.append(@use_up(pools, pieces, kind)) }
-  if not @labels.all(label => @is_even(label)) {
+  if not @labels.all(label => @is_even(label)) or @kept_alone().groups.any(it => it.size > 0) {
     @earlier = @fold_of
     moves.append(@even_labels(batches))
     for kind in Kind.all[..4] { moves.append(@use_up(pools, pieces, kind)) }
@@ -369,7 +369,8 @@ fn Model.sweep(edit self, pools: [Pool], kind: Kind) -> List<Move> {
 
 fn Model.is_even(self, label: Int) -> Bool {
   lacks = upto(@shares.size).map(fold => @lack(fold, label))
-  lacks.all(a => lacks.all(b => a - b < 2 * @one()))
+  givers = @free().filter(group => @weight(group, label) > 0).map(group => @home(group))
+  lacks.all(lack => givers.all(giver => lack - lacks[giver] < 2 * @one()))
 }
 
 // What's known before any label is evened. `ranked` has the labels, rarest first.
