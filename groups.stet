@@ -211,11 +211,16 @@ fn Dataset.empty(edit self, number: Size) {
   group.examples.clear()
 }
 
-// The numbers of the groups that aren't kept, in the order of `numbers`.
-internal fn Dataset.free_among(self, numbers: [Size]) -> List<Size> {
-  proved require every group in numbers { group < @groups.size }
+pub fn Dataset.kept_groups(self) -> List<Size> {
+  claim every number in result { number < @groups.size }
+  claim every number, group in @groups { result.count_of(number) == Int(not group.is_free()) }
 
-  numbers.filter(group => @groups[group].is_free())
+  var kept = List<Size>()
+  for number, group in @groups {
+    if not group.is_free() { kept.push(number) }
+  }
+
+  kept
 }
 
 // A label's number is its position in `totals`.

@@ -111,11 +111,12 @@ fn mixed_row(dataset: Dataset, turns: [Turn]) -> List<Size> {
   claim every number, group in dataset.groups { result.has(number) == group.is_free() }
 
   var batch_end = List.filled(dataset.groups.size, 0)
+  is_free = dataset.groups.map(group => group.is_free())
   for at, turn in turns { batch_end[turn.group] = at + turn.groups_left }
 
   // Any thorough mix will do, so it doesn't need the caller's random numbers.
   var rng = random.new(0)
-  var row = dataset.free_among(order.shuffled_numbers(dataset.groups.size, edit rng))
+  var row = order.shuffled_numbers(dataset.groups.size, edit rng).filter(group => is_free[group])
   row.sort_by_int(group => -batch_end[group])
   row
 }

@@ -40,9 +40,9 @@ pub fn turns(dataset: Dataset, edit rng: Rng) -> List<Turn> {
   // The sorts below are stable, so this breaks their ties.
   shuffled = shuffled_numbers(dataset.groups.size, edit rng)
   holders = list_holders(dataset, shuffled)
-  var queue = LabelQueue.new(dataset.label_totals, tie_breaks(dataset, edit rng))
+  kept = dataset.kept_groups()
+  var queue = LabelQueue.new(dataset.label_totals, tie_breaks(dataset, kept, edit rng))
   var is_waiting = List.filled(dataset.groups.size, true), order = List<Turn>()
-  kept = shuffled.filter(group => not dataset.groups[group].is_free())
   stop_waiting(dataset, kept, edit is_waiting, edit queue)
   for taken in 0..dataset.label_totals.size {
     invariant queue.size() == dataset.label_totals.size - taken
@@ -95,15 +95,15 @@ pub fn turns(dataset: Dataset, edit rng: Rng) -> List<Turn> {
 
 // A label that has no kept example wins a tie. Otherwise a batch's last new species would often be
 // placed for its genus, and that would put the sizes a little further off each time.
-fn tie_breaks(dataset: Dataset, edit rng: Rng) -> List<Size> {
+fn tie_breaks(dataset: Dataset, kept: [Size], edit rng: Rng) -> List<Size> {
+  proved require every group in kept { group < dataset.groups.size }
+
   claim result.size == dataset.label_totals.size
 
   count = dataset.label_totals.size
   var has_kept = List.filled(count, false)
-  for group in dataset.groups {
-    if group.is_free() { continue }
-
-    for label, _ in group.examples { has_kept[label] = true }
+  for group in kept {
+    for label, _ in dataset.groups[group].examples { has_kept[label] = true }
   }
 
   shuffled = shuffled_numbers(count, edit rng)

@@ -47,9 +47,25 @@ fn seconds_to_split(scans: [Scan], shares: [Int]) -> F64 {
   (Clock.monotonic() - start).float_seconds()
 }
 
+// A fifth of the scans were put in the last fold by hand, which is often more than it wants.
+fn seconds_to_extend(scans: [Scan], shares: [Int]) -> F64 {
+  var rng = random.new(1)
+  start = Clock.monotonic()
+  _ = stratify.extend(
+    scans,
+    it => it.labels,
+    it => it.patient,
+    it => if it.patient < record_count / 5 { shares.size - 1 } else { none },
+    shares,
+    edit rng,
+  )
+  (Clock.monotonic() - start).float_seconds()
+}
+
 fn check_time(case: Case) {
   scans = scans_of(case.cohorts)
-  times_slower = seconds_to_split(scans, case.shares) / seconds_to_split(scans, [1])
+  seconds = max(seconds_to_split(scans, case.shares), seconds_to_extend(scans, case.shares))
+  times_slower = seconds / seconds_to_split(scans, [1])
   Console.print("{times_slower.to_fixed(1)} times as long as a single fold: {case}")
   if times_slower > most_times_slower { fail TooSlow { case, times_slower } }
 }

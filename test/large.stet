@@ -13,6 +13,8 @@ type Fault =
   | uneven_sizes
   | label_left_out
   | uneven_label
+  | moved_record
+  | too_slow
 
 const shapes: List<Shape> = [
   Shape { records: 1_000_000, labels: 1000, group_size: 1, folds: 10 },
@@ -105,7 +107,43 @@ fn check_tree(shares: [Int], limit: F64) {
   }
 }
 
+// Extends a split of the first `kept` samples. They either keep their folds from a split of the
+// whole, or were all put in the last fold by hand.
+fn check_extending(shape: Shape, kept: Size, is_by_hand: Bool) {
+  samples = samples_of(shape)
+  shares = List.filled(shape.folds, 1)
+  var rng = random.new(1)
+  start = Clock.monotonic()
+  whole = stratify.split_grouped(samples, it => it.labels, it => it.group, shares, edit rng)
+  splitting = Clock.monotonic() - start
+
+  earlier = whole.fold_of[..kept].map(fold => if is_by_hand { shape.folds - 1 } else { fold })
+  split = stratify.extend(
+    List.filled_by(samples.size, record => record),
+    record => samples[record].labels,
+    record => samples[record].group,
+    record => earlier.get(record),
+    shares,
+    edit rng,
+  )
+
+  extending = Clock.monotonic() - start - splitting
+  Console.print("Extending {kept} of {shape} took {extending}, and splitting {splitting}")
+
+  check_rules(shape.group_size, samples, split)
+  if split.fold_of[..kept] != earlier { fail Fault.moved_record }
+  if not is_by_hand { check_balance(shape, samples, split) }
+
+  // It takes about as long or less. The rest of the limit is for a busy machine.
+  if extending > splitting * 4 { fail Fault.too_slow }
+}
+
 fn main() {
+  for shape in shapes[..2] {
+    check_extending(shape, 990_000, false)
+    check_extending(shape, 500_000, true)
+  }
+
   check_tree([80, 20], 1.0)
   check_tree([1; 5], 4.0)
   check_long_tail(1, [46, 6, 6, 6, 6, 6, 6, 6, 6, 6])
