@@ -252,6 +252,10 @@ internal fn recount<Label: Key + Copy + Owned>(
   sizes = List.filled_by(folds.size, fold => count_of(folds[fold].size, shared, shares, fold))
 
   totals = count_totals(label_sets, is_shared)
+  prove every label: Label {
+    (totals.get(label) else 0) == open_total(label, fold_of, label_sets, shares.of_fold)
+  }
+
   in_fold = folds.map(members => count_examples(members, label_sets))
   rows = List.filled_by(totals.size, row => List.filled_by(folds.size, fold => {
     count_of(in_fold[fold].get(totals.key_at(row)) else 0, totals.value_at(row), shares, fold)
@@ -393,10 +397,14 @@ fn count_totals<Label: Key + Copy + Owned>(
 
   var totals = Map<Label, Size>()
   for record, labels in label_sets {
+    invariant every label: Label {
+      totals.has(label) == (total_of(label, label_sets[..record]) > 0)
+    }
+
     if is_shared[record] {
       add_examples(edit totals, labels)
     } else {
-      for label in labels { _ = totals.position_or_insert(label, 0) }
+      add_labels(edit totals, labels)
     }
   }
 
@@ -434,4 +442,13 @@ fn add_examples<Label: Key + Copy + Owned>(edit examples: Map<Label, Size>, labe
   }
 
   for label in labels { count_one(edit examples.get_or_insert(label, 0)) }
+}
+
+fn add_labels<Label: Key + Copy + Owned>(edit examples: Map<Label, Size>, labels: Set<Label>) {
+  claim every label: Label {
+    examples.has(label) == ((old examples).has(label) or labels.has(label))
+      and (examples.get(label) else 0) == ((old examples).get(label) else 0)
+  }
+
+  for label in labels { _ = examples.position_or_insert(label, 0) }
 }

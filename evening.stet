@@ -9,15 +9,15 @@ part label_evening, specs/evening, specs/label_evening
 
 import random
 import ./specs/closeness { are_close, is_settled, is_stuck, size_limit }
-import ./specs/counting { amount, amount_at, held, total_in }
+import ./specs/counting { amount, amount_at, held, is_free, moving, total_in }
 import ./groups { Dataset, Group }
 import ./specs/left_out {
-  count_wanting, is_left_out, is_scarce, keeps_examples, keeps_label, trading_places, wants_whole,
+  is_left_out, is_scarce, keeps_examples, keeps_label, trading_places, wants_whole,
 }
 import ./order { Turn, are_turns, turns_of }
 import ./specs/rounding { are_rounded, is_label_rounded, is_simple, is_ungrouped, rounds_other_way }
 import ./shares { Shares }
-import ./specs/spread { is_complete, lack_of, moving_to }
+import ./specs/spread { is_complete, kept_folds, lack_of, moving_to }
 import ./tallies { Tallies, Tally, place_kept }
 import ./specs/trees {
   are_nested, has_bounds, is_pinned, is_rarer, is_tree, lies_in, meet, pinned_are_wanted,
@@ -68,7 +68,7 @@ type Layout {
   claim @tallies.are_recounts(@dataset, @shares, @fold_of)
   claim @heaviest.size == @dataset.label_totals.size and @earlier.size == @heaviest.size
   claim every tally in @earlier { tally.placed.size == @shares.of_fold.size }
-  claim @kept.has_shape(@dataset, @shares)
+  claim @kept.has_shape(@dataset, @shares) and if is_ungrouped(@dataset) { @kept.are_empty() }
   claim @is_scarce.size == @heaviest.size and every label, scarce in @is_scarce {
     if scarce { is_scarce(@dataset.groups, @shares, label) }
   }
@@ -123,14 +123,13 @@ internal fn even_out(
   }
 
   var layout = Layout.new(dataset, shares, tallies, fold_of)
-  if layout.are_sizes_even() and layout.are_labels_even() {
-    proof even_is_close(dataset, shares, layout.tallies, layout.fold_of)
-    return take layout.fold_of
-  }
+  if layout.are_sizes_even() and layout.are_labels_even() { return take layout.fold_of }
 
   batches = batches_of(dataset, turns)
   prove every group in 0..dataset.groups.size {
-    any batch in batches { batch.groups.has(group) }
+    if is_free(dataset.groups, group) {
+      any batch in batches { batch.groups.has(group) }
+    }
   } by {
     prove turns_of(turns, group) == 1
   }
@@ -213,12 +212,8 @@ fn Layout.use_up(edit self, batches: [Batch], pieces: [Batch], leeway: Leeway) {
     if has_changed { _ = @sweep(pieces, leeway) }
   }
 
-  proof if has_bounds(@dataset, @shares) and leeway == :rounding {
-    if has_changed {
-      even_is_close(@dataset, @shares, @tallies, @fold_of)
-    } else {
-      settling(@dataset, @shares, @fold_of)
-    }
+  proof if has_bounds(@dataset, @shares) and leeway == :rounding and not has_changed {
+    settling(@dataset, @shares, @fold_of)
   }
 }
 
@@ -260,7 +255,7 @@ fn Layout.sweep(edit self, batches: [Batch], leeway: Leeway) -> Bool {
 // Each label has a batch of all the groups that were placed for it, and then its twins. The rarest
 // label comes last, so that it's only disturbed if the others aren't enough.
 fn batches_of(dataset: Dataset, turns: [Turn]) -> List<Batch> {
-  proved require every turn in turns { turn.group < dataset.groups.size }
+  proved require every turn in turns { is_free(dataset.groups, turn.group) }
 
   claim are_batches(result, dataset)
   claim every turn in turns {
@@ -350,9 +345,7 @@ fn pieces_of(dataset: Dataset, batch: Batch) -> List<Batch> {
 
   var dealt = List.filled(batch.groups.size.ceil_div(piece_size), List<Size>())
   for at, group in batch.groups {
-    invariant every groups in dealt {
-      every number in groups { number < dataset.groups.size }
-    }
+    invariant every groups in dealt { are_free(dataset, groups) }
 
     dealt[at % dealt.size].push(group)
   }
@@ -361,9 +354,9 @@ fn pieces_of(dataset: Dataset, batch: Batch) -> List<Batch> {
 }
 
 fn largest_first(dataset: Dataset, run: [Turn]) -> List<Size> {
-  proved require every turn in run { turn.group < dataset.groups.size }
+  proved require every turn in run { is_free(dataset.groups, turn.group) }
 
-  claim result.size == run.size and every group in result { group < dataset.groups.size }
+  claim result.size == run.size and are_free(dataset, result)
   claim every turn in run { result.has(turn.group) }
 
   var sized = run.map(turn => (turn.group, dataset.groups[turn.group].size))
@@ -375,7 +368,12 @@ fn largest_first(dataset: Dataset, run: [Turn]) -> List<Size> {
 fn Layout.are_sizes_even(self) -> Bool {
   claim if result and has_bounds(@dataset, @shares) { @is_close() }
 
-  widest_gap(@tallies.records, @kept.records, @shares) <= @shares.total
+  widest = widest_gap(@tallies.records, @kept.records, @shares)
+  proof if widest <= @shares.total and has_bounds(@dataset, @shares) {
+    even_is_close(@dataset, @shares, @tallies, @fold_of)
+  }
+
+  widest <= @shares.total
 }
 
 // The most that any fold lacks beyond one that has something to give. A fold that's too full of
@@ -383,10 +381,30 @@ fn Layout.are_sizes_even(self) -> Bool {
 fn widest_gap(tally: Tally, kept: Tally, shares: Shares) -> i128 {
   proved require tally.placed.size == shares.of_fold.size and kept.placed.size == tally.placed.size
 
+  claim every giver in 0..shares.of_fold.size {
+    every taker in 0..shares.of_fold.size {
+      if tally.placed[giver] > kept.placed[giver] {
+        tally.lack(shares, taker) - tally.lack(shares, giver) <= result
+      }
+    }
+  }
+
+  claim any giver in 0..shares.of_fold.size {
+    any taker in 0..shares.of_fold.size {
+      tally.lack(shares, taker) - tally.lack(shares, giver) == result
+    }
+  }
+
   shortfalls = List.filled_by(shares.fold_count(), fold => tally.shortfall(shares, fold))
+  prove every fold in 0..shares.of_fold.size { shortfalls[fold] == tally.lack(shares, fold) }
   most = shortfalls.max() else never
   var widest: i128 = 0
   for giver, shortfall in shortfalls {
+    invariant any fold in 0..shortfalls.size { widest == most - shortfalls[fold] }
+    invariant every done in 0..giver {
+      if tally.placed[done] > kept.placed[done] { most - shortfalls[done] <= widest }
+    }
+
     if tally.placed[giver] > kept.placed[giver] { widest = max(widest, most - shortfall) }
   }
 
@@ -412,6 +430,12 @@ fn usual_largest(dataset: Dataset) -> Size {
   claim if is_ungrouped(dataset) { result <= 1 }
 
   sizes = dataset.groups.map(group => if group.is_free() { group.size } else { 0 })
+  prove sizes.sum() <= dataset.record_count by {
+    spec numbers = range_list(0, sizes.size)
+    prove sizes == numbers.map(group => sizes[group])
+    sum_le(numbers, group => sizes[group], group => amount(dataset.groups, group, none))
+  }
+
   count = dataset.groups.count(group => group.is_free())
   if count == 0 { 0 } else { min(sizes.max() else never, 3 * sizes.sum() / count) }
 }
@@ -432,6 +456,8 @@ fn heaviest_groups(dataset: Dataset) -> List<Size> {
 // A label is scarce if it has too few groups for all the folds that want a whole example of it.
 // `kept` has just the kept groups placed, since those only count for the folds that they're in.
 fn scarce_labels(dataset: Dataset, shares: Shares, kept: Tallies) -> List<Bool> {
+  proved require kept.are_recounts(dataset, shares, kept_folds(dataset.groups, shares))
+
   claim result.size == dataset.label_totals.size
   claim every label, scarce in result { scarce == is_scarce(dataset.groups, shares, label) }
 
@@ -460,7 +486,7 @@ fn scarce_labels(dataset: Dataset, shares: Shares, kept: Tallies) -> List<Bool> 
 
 // Offers each of the batch's groups to the other folds, and returns whether any was taken.
 fn Layout.improve(edit self, batch: [Size], least: Int, leeway: Leeway) -> Bool {
-  proved require every group in batch { group < @fold_of.size }
+  proved require are_free(@dataset, batch)
 
   claim @unevenness() + Int(result) <= (old self).unevenness()
   claim keeps_examples(@dataset.groups, @shares, old @fold_of, @fold_of)
@@ -501,10 +527,8 @@ fn Layout.best_exchange(
   least: Int,
   leeway: Leeway,
 ) -> Exchange? {
-  proved require group < @fold_of.size and partners.size == @shares.of_fold.size
-  proved require every listed in partners {
-    every partner in listed { partner < @fold_of.size }
-  }
+  proved require is_free(@dataset.groups, group) and partners.size == @shares.of_fold.size
+  proved require every listed in partners { are_free(@dataset, listed) }
 
   claim if result is some(exchange) {
     @is_possible(group, exchange)
@@ -754,7 +778,7 @@ fn Layout.make(edit self, group: Size, exchange: Exchange) {
 }
 
 fn Layout.move(edit self, group: Size, fold: Size) {
-  proved require group < @fold_of.size and fold != @fold_of[group]
+  proved require is_free(@dataset.groups, group) and fold != @fold_of[group]
   proved require fold < @shares.of_fold.size and @shares.of_fold[fold] > 0
 
   claim @fold_of == (old @fold_of).with_item_at(group, fold)

@@ -3,7 +3,7 @@
 
 import ./bounds { count_one, in_range }
 import ./shares { Shares }
-import ./specs/counting { adds_up_by_group, amount, examples_in, is_example, total_in }
+import ./specs/counting { adds_up_by_group, amount, examples_in, is_example, replacing, total_in }
 
 pub type Grouping { pub readonly group_of: List<Size>, pub readonly group_count: Size }
   claim every group in @group_of { group < @group_count }
@@ -85,7 +85,8 @@ pub spec fn Group.has_labels_below(self, limit: Int) -> Bool {
   every label, count in @examples { label < limit and count > 0 }
 }
 
-// The groups have just what their records have, if `names` says which label each number stands for.
+// No group is kept, and the groups have just what their records have, if `names` says which label
+// each number stands for.
 pub spec fn Dataset.describes<Label: Key + Copy + Owned>(
   self,
   group_of: [Size],
@@ -93,6 +94,7 @@ pub spec fn Dataset.describes<Label: Key + Copy + Owned>(
   names: [Label],
 ) -> Bool {
   names.size == @label_totals.size
+    and (every group in @groups { group.is_free() })
     and names.all_distinct(name => name)
     and (every labels in label_sets {
       every label in labels { names.has(label) }
@@ -115,13 +117,14 @@ pub fn Dataset.new<Label: Key + Copy + Owned>(
   require label_sets.size == grouping.group_of.size
 
   claim result.groups.size == grouping.group_count and result.record_count == label_sets.size
+  claim every group in result.groups { group.is_free() }
   claim any names: List<Label> { result.describes(grouping.group_of, label_sets, names) }
 
   var groups = List.filled(grouping.group_count, Group { size: 0, examples: Map() })
   var totals = Map<Label, Size>()
   for record, labels in label_sets {
     invariant groups.size == grouping.group_count
-    invariant every group in groups { group.has_labels_below(totals.size) }
+    invariant every group in groups { group.is_free() and group.has_labels_below(totals.size) }
     invariant every earlier in 0..record {
       every label in label_sets[earlier] { totals.has(label) }
     }
@@ -194,21 +197,46 @@ pub fn Dataset.new<Label: Key + Copy + Owned>(
 // `kept_in` has the fold that each group is kept in, if any. The open folds only share what the
 // closed ones don't hold, so a closed fold's groups are emptied, and count toward no total.
 internal fn Dataset.keep(edit self, kept_in: [Size?], shares: Shares) {
-  proved require kept_in.size == @groups.size
+  proved require kept_in.size == @groups.size and every group in @groups { group.is_free() }
+  proved require every kept in kept_in {
+    if kept is some(fold) { fold < shares.of_fold.size }
+  }
+
+  claim @groups.size == kept_in.size
+    and every number, group in @groups { group.kept_in == kept_in[number] }
 
   for number, kept in kept_in {
+    invariant @groups.size == kept_in.size and every other, group in @groups {
+      group.kept_in == if other < number { kept_in[other] } else { none }
+    }
+
     fold = kept else continue
-    @groups[number].kept_in = fold
-    if shares.is_closed(fold) { @empty(number) }
+    @keep_one(number, fold, shares.is_closed(fold))
   }
 }
 
-fn Dataset.empty(edit self, number: Size) {
-  edit group = @groups[number]
+fn Dataset.keep_one(edit self, number: Size, fold: Size, is_closed: Bool) {
+  proved require number < @groups.size
+
+  claim @groups.size == old @groups.size and every other, group in @groups {
+    group.kept_in == if other == number { some(fold) } else { (old @groups)[other].kept_in }
+  }
+
+  @groups[number].kept_in = fold
+  proof replacing(old @groups, @groups, number)
+  if not is_closed { return }
+
+  spec before = @groups
+  group = replace(edit @groups[number], Group { size: 0, examples: Map(), kept_in: fold })
+  proof replacing(before, @groups, number)
   @record_count -= group.size
-  for label, count in group.examples { @label_totals[label] -= count }
-  group.size = 0
-  group.examples.clear()
+  for label, count in group.examples {
+    invariant @label_totals.size == old @label_totals.size and every other, total in @label_totals {
+      total == total_in(if _rest.has(other) { before } else { @groups }, other)
+    }
+
+    @label_totals[label] -= count
+  }
 }
 
 pub fn Dataset.kept_groups(self) -> List<Size> {
@@ -242,7 +270,7 @@ fn Group.add_record<Label: Key + Copy + Owned>(
     (totals.get(label) else 0) < 1 << 48 and @examples_of(label, totals) < 1 << 48
   }
 
-  claim @size == old @size + 1 and @has_labels_below(totals.size)
+  claim @size == old @size + 1 and @has_labels_below(totals.size) and @kept_in == old @kept_in
   claim totals.size >= old totals.size
   claim every label: Label {
     if (old totals).has(label) { totals.position(label) == (old totals).position(label) }

@@ -32,6 +32,10 @@ fn Layout.are_labels_even(self) -> Bool {
   claim if result and @is_tree() { @is_rounded() }
 
   for label in 0..@dataset.label_totals.size {
+    invariant if @is_tree() {
+      every done in 0..label { @has_rounded(done) }
+    }
+
     if not is_narrow(@widest_gap_of(label), @shares) { return false }
   }
 
@@ -107,8 +111,10 @@ fn rarest_first(dataset: Dataset) -> List<Size> {
 fn mixed_row(dataset: Dataset, turns: [Turn]) -> List<Size> {
   proved require every turn in turns { turn.group < dataset.groups.size }
 
-  claim every group in result { group < dataset.groups.size }
-  claim every number, group in dataset.groups { result.has(number) == group.is_free() }
+  claim are_free(dataset, result)
+  claim every group in 0..dataset.groups.size {
+    if is_free(dataset.groups, group) { result.has(group) }
+  }
 
   var batch_end = List.filled(dataset.groups.size, 0)
   is_free = dataset.groups.map(group => group.is_free())
@@ -301,8 +307,8 @@ fn Search.neighbors(self, group: Size) -> [Size] {
 // Finds the fold that's shortest of the label and can take the group, either outright or for one of
 // its `neighbors`.
 fn Layout.best_for_label(self, aim: Aim, group: Size, neighbors: [Size], least: i128) -> Exchange? {
-  proved require aim.label < @dataset.label_totals.size and group < @fold_of.size
-  proved require every partner in neighbors { partner < @fold_of.size }
+  proved require aim.label < @dataset.label_totals.size and is_free(@dataset.groups, group)
+  proved require are_free(@dataset, neighbors)
 
   claim if result is some(exchange) {
     @is_possible(group, exchange) and @leaves_examples(group, exchange)
@@ -481,7 +487,9 @@ fn Layout.can_pass_for(self, aim: Aim, label: Size, lost: Size, giver: Size, tak
     return @can_take_over(label, taker) and @shares.of_fold[taker] >= @shares.of_fold[giver]
   }
 
+  // If each record has one label, only a swap can move another.
+  spares_commoner = aim.step.spares_commoner or (@must_round and aim.step.may_swap)
   is_spared = rarity(@dataset, label) < rarity(@dataset, aim.label)
-    or ((aim.step.spares_commoner or @must_round) and label != aim.label)
+    or (spares_commoner and label != aim.label)
   not is_spared or @can_pass(label, lost, giver, taker, aim.step.leeway)
 }

@@ -1,7 +1,7 @@
 // Decides the order in which the groups are placed. That doesn't depend on where any of them goes.
 
 import random { Rng }
-import ./specs/counting { amount, held, moving }
+import ./specs/counting { amount, held, is_free, moving }
 import ./groups { Dataset, Group }
 import ./label_queue { LabelQueue }
 
@@ -9,16 +9,18 @@ import ./label_queue { LabelQueue }
 // `groups_left` counts the groups that are still to be placed for that label, including this one.
 pub data Turn { group: Size, label: Size?, groups_left: Size }
 
-// Each group has exactly one turn, which is for one of its own labels if it has any.
+// Each group that isn't kept has exactly one turn, which is for one of its own labels if it has
+// any.
 pub spec fn are_turns(turns: [Turn], groups: [Group]) -> Bool {
   (every turn in turns { can_place_for(groups, turn.group, turn.label) })
-    and (every group in 0..groups.size { turns_of(turns, group) == 1 })
+    and (every group in 0..groups.size { turns_of(turns, group) == Int(is_free(groups, group)) })
     and counts_down(turns)
 }
 
 pub spec fn can_place_for(groups: [Group], number: Int, label: Size?) -> Bool {
   group = groups.get(number) else return false
-  if label is some(own) { group.examples.has(own) } else { group.examples.is_empty() }
+  group.is_free()
+    and if label is some(own) { group.examples.has(own) } else { group.examples.is_empty() }
 }
 
 pub spec fn turns_of(turns: [Turn], group: Int) -> Int { turns.count(turn => turn.group == group) }
@@ -50,7 +52,7 @@ pub fn turns(dataset: Dataset, edit rng: Rng) -> List<Turn> {
     invariant every turn in order { can_place_for(dataset.groups, turn.group, turn.label) }
     invariant every turn in order { turn.label is some(label) and not queue.has(label) }
     invariant every group in 0..dataset.groups.size {
-      turns_of(order, group) == Int(not is_waiting[group])
+      turns_of(order, group) + Int(is_waiting[group]) == Int(is_free(dataset.groups, group))
     }
 
     invariant every group in 0..dataset.groups.size {

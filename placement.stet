@@ -2,7 +2,7 @@
 
 import random { Rng }
 import ./specs/closeness { are_close }
-import ./specs/counting { amount }
+import ./specs/counting { amount, is_free }
 import ./evening
 import ./groups { Dataset, Group }
 import ./specs/left_out {
@@ -14,12 +14,14 @@ import ./specs/rounding {
   are_being_rounded, are_rounded, is_simple, own_label, placing_all_rounds, placing_keeps_rounding,
 }
 import ./shares { Shares }
-import ./specs/spread { is_complete, lack_of, some_fold_lacks }
+import ./specs/spread { can_be_kept, is_complete, lack_of, may_hold, some_fold_lacks }
 import ./tallies { Tallies, Tally, place_kept }
 import ./specs/trees { has_bounds }
 
 // Returns the fold of each group.
-pub fn place(dataset: Dataset, shares: Shares, edit rng: Rng) -> List<Size> {
+internal fn place(dataset: Dataset, shares: Shares, edit rng: Rng) -> List<Size> {
+  proved require can_be_kept(dataset.groups, shares)
+
   claim is_complete(dataset.groups, shares, result)
   claim reaches_folds(dataset, shares, result)
   claim if has_bounds(dataset, shares) {
@@ -45,7 +47,7 @@ internal fn place_in_turn(
   shares: Shares,
   edit rng: Rng,
 ) -> (List<Size>, Tallies) {
-  proved require are_turns(turns, dataset.groups)
+  proved require are_turns(turns, dataset.groups) and can_be_kept(dataset.groups, shares)
 
   claim is_complete(dataset.groups, shares, result.0)
   claim result.1.are_recounts(dataset, shares, result.0)
@@ -65,10 +67,10 @@ internal fn place_in_turn(
     invariant tallies.are_recounts(dataset, shares, fold_of)
     invariant if is_simple(dataset) { are_being_rounded(dataset, shares, fold_of) }
     invariant every group, fold in fold_of {
-      if turns_of(turns[..at], group) == 0 {
+      if is_free(dataset.groups, group) and turns_of(turns[..at], group) == 0 {
         fold == shares.of_fold.size
       } else {
-        fold < shares.of_fold.size and shares.of_fold[fold] > 0
+        may_hold(shares, fold, dataset.groups[group])
       }
     }
 

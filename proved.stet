@@ -4,7 +4,11 @@
 import random { Rng }
 import ./stratify { Round }
 
-pub data Record<Label: Owned, Group: Owned> { labels: List<Label>, group: Group? }
+pub data Record<Label: Owned, Group: Owned> {
+  labels: List<Label>,
+  group: Group?,
+  earlier_fold: Int?,
+}
 
 // These stand for a caller's own types. Between them they have a variant, a record, a tuple, a list
 // and an optional.
@@ -48,5 +52,13 @@ fn make_every_call<Label: Key + Copy + Owned, Group: Key + Copy + Owned>(
     edit rng,
   )
   _ = split.balance.missing()
+  _ = stratify.extend(
+    records,
+    record => record.labels,
+    record => record.group,
+    record => record.earlier_fold,
+    shares,
+    edit rng,
+  )
   if fold < split.folds.size { split.round(fold) } else { none }
 }

@@ -258,6 +258,44 @@ pub fn extend<Record, Label: Key + Copy + Owned, Group: Key + Copy + Owned>(
   shares: [Int],
   edit rng: Rng,
 ) -> Split<Label> fails BadShares | BadEarlierFold {
+  spec keys = records.map(group_of)
+  spec earlier = records.map(earlier_fold_of)
+  spec all_labels = records.map(record => Set.of(labels_of(record)))
+
+  claim terminates
+  claim succeeds == (are_usable(shares) and promises.can_keep(keys, earlier, shares.size))
+  claim if succeeds {
+    result.fold_of.size == records.size and result.folds.size == shares.size
+  }
+
+  claim if succeeds {
+    promises.keeps_records(keys, earlier, shares, result.fold_of)
+  }
+
+  claim if succeeds {
+    balance.is_recount(result.balance, result.folds, result.fold_of, all_labels, shares)
+  }
+
+  claim if succeeds {
+    balance.is_all_missing(
+      result.balance.missing(),
+      result.balance.labels,
+      result.folds,
+      all_labels,
+      shares,
+    )
+  }
+
+  claim if succeeds {
+    balance.is_largest_gap(
+      result.balance.largest_gap(),
+      result.balance.labels,
+      result.fold_of,
+      all_labels,
+      shares,
+    )
+  }
+
   proportions = Shares.new(shares)
   label_sets = records.map(record => Set.of(labels_of(record)))
   grouping = Grouping.new(records.map(group_of))
@@ -266,7 +304,11 @@ pub fn extend<Record, Label: Key + Copy + Owned, Group: Key + Copy + Owned>(
   var dataset = Dataset.new(grouping, label_sets)
   dataset.keep(kept_in, proportions)
   fold_of_group = placement.place(dataset, proportions, edit rng)
-  report(folds_of_records(grouping, fold_of_group), label_sets, proportions)
+  fold_of = folds_of_records(grouping, fold_of_group)
+  proof promises.keeping_groups(
+    keys, earlier, shares, grouping.group_of, kept_in, fold_of_group, fold_of,
+  )
+  report(fold_of, label_sets, proportions)
 }
 
 fn report<Label: Key + Copy + Owned>(
@@ -274,6 +316,26 @@ fn report<Label: Key + Copy + Owned>(
   label_sets: [Set<Label>],
   shares: Shares,
 ) -> Split<Label> {
+  proved require fold_of.size == label_sets.size
+    and every fold in fold_of { fold < shares.of_fold.size }
+
+  claim result.fold_of == fold_of and result.folds.size == shares.of_fold.size
+  claim balance.is_recount(result.balance, result.folds, fold_of, label_sets, shares.of_fold)
+  claim balance.is_all_missing(
+    result.balance.missing(),
+    result.balance.labels,
+    result.folds,
+    label_sets,
+    shares.of_fold,
+  )
+  claim balance.is_largest_gap(
+    result.balance.largest_gap(),
+    result.balance.labels,
+    fold_of,
+    label_sets,
+    shares.of_fold,
+  )
+
   folds = list_members(fold_of, shares.fold_count())
   counts = balance.recount(folds, fold_of, label_sets, shares)
   Split { balance: counts, fold_of, folds }

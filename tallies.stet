@@ -3,7 +3,7 @@
 import ./specs/counting { amount, held, total_in }
 import ./groups { Dataset, Group }
 import ./shares { Shares }
-import ./specs/spread { moving_to }
+import ./specs/spread { can_be_kept, held_adds_up, kept_folds, moving_to }
 
 // How many there are of something, and how many of them each fold has been given so far.
 pub type Tally { pub readonly total: Size, pub readonly placed: List<Size> }
@@ -117,6 +117,14 @@ pub spec fn Tallies.has_shape(self, dataset: Dataset, shares: Shares) -> Bool {
     and every tally in @examples { tally.placed.size == shares.of_fold.size }
 }
 
+pub spec fn Tallies.are_empty(self) -> Bool {
+  @records.total == 0
+    and (every count in @records.placed { count == 0 })
+    and every tally in @examples {
+      every count in tally.placed { count == 0 }
+    }
+}
+
 pub fn Tallies.new(dataset: Dataset, shares: Shares) -> Tallies {
   claim result.are_recounts(dataset, shares, unplaced(dataset, shares))
 
@@ -133,9 +141,31 @@ pub fn unplaced(dataset: Dataset, shares: Shares) -> List<Size> {
 
 // Puts the kept groups in their folds, and leaves the others unplaced.
 internal fn place_kept(dataset: Dataset, shares: Shares) -> (List<Size>, Tallies) {
+  proved require can_be_kept(dataset.groups, shares)
+
+  claim result.1.are_recounts(dataset, shares, result.0)
+  claim result.0 == kept_folds(dataset.groups, shares)
+  claim result.1.records.is_within_total()
+    and every tally in result.1.examples { tally.is_within_total() }
+
   var fold_of = unplaced(dataset, shares), tallies = Tallies.new(dataset, shares)
   for number, group in dataset.groups {
+    invariant tallies.are_recounts(dataset, shares, fold_of)
+    invariant every other, fold in fold_of {
+      fold
+        == if other < number {
+          kept_folds(dataset.groups, shares)[other]
+        } else {
+          shares.of_fold.size
+        }
+    }
+
     if group.kept_in is some(fold) { tallies.move(dataset, shares, edit fold_of, number, fold) }
+  }
+
+  proof placed_is_within_total(tallies.records, dataset.groups, shares, fold_of, none)
+  prove every label, tally in tallies.examples { tally.is_within_total() } by {
+    placed_is_within_total(tally, dataset.groups, shares, fold_of, label)
   }
 
   (fold_of, tallies)
@@ -143,11 +173,36 @@ internal fn place_kept(dataset: Dataset, shares: Shares) -> (List<Size>, Tallies
 
 // Makes these the tallies that there would be if the groups that are placed were the whole dataset.
 internal fn Tallies.forget_unplaced(edit self) {
+  proved require @records.is_within_total() and every tally in @examples { tally.is_within_total() }
+
   @records.forget_unplaced()
   for edit tally in @examples { tally.forget_unplaced() }
 }
 
-fn Tally.forget_unplaced(edit self) { @total = @placed.sum() }
+fn Tally.forget_unplaced(edit self) {
+  proved require @placed.sum() <= @total
+
+  @total = @placed.sum()
+}
+
+pub spec fn Tally.is_within_total(self) -> Bool { @placed.sum() <= @total }
+
+proof fn placed_is_within_total(
+  tally: Tally,
+  groups: [Group],
+  shares: Shares,
+  fold_of: [Int],
+  label: Int?,
+) {
+  require tally.is_recount(groups, shares, fold_of, label)
+  require fold_of.size == groups.size, every fold in fold_of { 0 <= fold <= shares.of_fold.size }
+
+  claim tally.is_within_total()
+
+  held_adds_up(groups, fold_of, shares.of_fold.size + 1, label)
+  prove tally.placed
+    == range_list(0, shares.of_fold.size).map(fold => held(groups, fold_of, fold, label))
+}
 
 // Sends a group to `fold`, whether or not it had one.
 internal fn Tallies.move(

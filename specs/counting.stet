@@ -11,6 +11,11 @@ pub spec fn amount(groups: [Group], number: Int, label: Int?) -> Int {
   if label is some(known) { group.examples.get(known) else 0 } else { group.size }
 }
 
+// The group exists, and isn't kept.
+pub spec fn is_free(groups: [Group], number: Int) -> Bool {
+  groups.get(number) is some(group) and group.kept_in is none
+}
+
 pub spec fn total_in(groups: [Group], label: Int?) -> Int {
   claim result >= 0
 
@@ -55,6 +60,24 @@ pub proof fn moving<Place: Exact + Equal>(
       == held(groups, before, place, label)
         + amount_at(groups, after, place, group, label)
         - amount_at(groups, before, place, group, label)
+  }
+}
+
+// Replacing a group changes each total by the difference in its amounts.
+pub proof fn replacing(before: [Group], after: [Group], group: Int) {
+  require 0 <= group < before.size, after.size == before.size
+  require every other in 0..before.size { other == group or identical(before[other], after[other]) }
+
+  claim every label: Int? {
+    total_in(after, label)
+      == total_in(before, label) + amount(after, group, label) - amount(before, group, label)
+  } by {
+    sum_differs_at(
+      range_list(0, before.size),
+      group,
+      other => amount(before, other, label),
+      other => amount(after, other, label),
+    )
   }
 }
 

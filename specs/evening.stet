@@ -34,19 +34,27 @@ spec fn are_batches(batches: [Batch], dataset: Dataset) -> Bool {
 
 spec fn have_every_group(batches: [Batch], dataset: Dataset) -> Bool {
   every group in 0..dataset.groups.size {
-    any batch in batches { batch.groups.has(group) }
+    if is_free(dataset.groups, group) {
+      any batch in batches { batch.groups.has(group) }
+    }
   }
 }
 
-spec fn is_batch(batch: Batch, dataset: Dataset) -> Bool {
-  (every group in batch.groups { group < dataset.groups.size })
-    and if is_ungrouped(dataset) { batch.unit == 1 }
+spec fn are_free(dataset: Dataset, numbers: [Size]) -> Bool {
+  every group in numbers { is_free(dataset.groups, group) }
 }
 
+spec fn is_batch(batch: Batch, dataset: Dataset) -> Bool {
+  are_free(dataset, batch.groups) and if is_ungrouped(dataset) { batch.unit == 1 }
+}
+
+// No fold lacks more than one record beyond a fold that has any.
 spec fn are_within_one(records: Tally, shares: Shares) -> Bool {
   every a in 0..shares.of_fold.size {
-    every b in 0..shares.of_fold.size {
-      records.lack(shares, a) - records.lack(shares, b) <= shares.total
+    every b, count in records.placed {
+      if count > 0 {
+        records.lack(shares, a) - records.lack(shares, b) <= shares.total
+      }
     }
   }
 }
@@ -60,6 +68,12 @@ proof fn even_is_close(dataset: Dataset, shares: Shares, tallies: Tallies, fold_
 
   prove every fold in 0..shares.of_fold.size {
     lack_of(dataset.groups, shares, fold_of, fold, none) == tallies.records.lack(shares, fold)
+  }
+
+  prove every group in 0..dataset.groups.size {
+    if has_bounds(dataset, shares) { held(dataset.groups, fold_of, fold_of[group], none) > 0 }
+  } by {
+    moving(dataset.groups, fold_of, fold_of.with_item_at(group, -1), group, fold_of[group])
   }
 
   if has_bounds(dataset, shares) { settling(dataset, shares, fold_of) }
@@ -128,12 +142,16 @@ spec fn Layout.leaves_examples(self, group: Int, exchange: Exchange) -> Bool {
   }
 }
 
-// The group goes to another fold that has a share, which is where any partner comes from.
+// The group goes to another fold that has a share, which is where any partner comes from. Neither
+// of them is kept.
 spec fn Layout.is_possible(self, group: Int, exchange: Exchange) -> Bool {
   giver = @fold_of.get(group) else return false
   (@shares.of_fold.get(exchange.taker) else 0) > 0
     and exchange.taker != giver
-    and if exchange.partner is some(partner) { @fold_of.get(partner) == exchange.taker }
+    and is_free(@dataset.groups, group)
+    and if exchange.partner is some(partner) {
+      @fold_of.get(partner) == exchange.taker and is_free(@dataset.groups, partner)
+    }
 }
 
 spec fn Layout.narrows_gap(self, group: Int, exchange: Exchange) -> Bool {

@@ -4,7 +4,7 @@ part of evening
 
 spec fn is_search(search: Search, dataset: Dataset, shares: Shares) -> Bool {
   search.of_group.size == dataset.groups.size
-    and (every group in search.row { group < dataset.groups.size })
+    and are_free(dataset, search.row)
     and if is_tree(dataset, shares) {
       every entry in search.of_group { entry.unit == 1 and entry.tangles == 0 }
     }
@@ -17,10 +17,12 @@ spec fn are_holders(holders: [List<Size>], dataset: Dataset) -> Bool {
 
 spec fn lists_holders(listed: [Size], dataset: Dataset, label: Int) -> Bool {
   (every group in listed {
-    group < dataset.groups.size and amount(dataset.groups, group, label) > 0
+    is_free(dataset.groups, group) and amount(dataset.groups, group, label) > 0
   })
     and every group in 0..dataset.groups.size {
-      if amount(dataset.groups, group, label) > 0 { listed.has(group) }
+      if is_free(dataset.groups, group) and amount(dataset.groups, group, label) > 0 {
+        listed.has(group)
+      }
     }
 }
 

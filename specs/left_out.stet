@@ -4,7 +4,7 @@ import ./counting { amount, held, total_in }
 import ../groups { Dataset, Group }
 import ../order { Turn, are_turns, turns_for, turns_of }
 import ../shares { Shares }
-import ./spread { moving_to }
+import ./spread { kept_folds, moving_to }
 
 pub spec fn wants_whole(groups: [Group], shares: Shares, fold: Int, label: Int?) -> Bool {
   total_in(groups, label) * (shares.of_fold.get(fold) else 0) >= shares.total
@@ -29,9 +29,10 @@ pub spec fn count_left_out(groups: [Group], shares: Shares, fold_of: [Int], labe
     .count(fold => is_left_out(groups, shares, fold_of, fold, label))
 }
 
-// The label has too few groups for all the folds that want a whole example.
+// The label has too few free groups for the folds that want a whole example and keep none.
 pub spec fn is_scarce(groups: [Group], shares: Shares, label: Int) -> Bool {
-  groups.count(group => group.examples.has(label)) < count_wanting(groups, shares, label)
+  groups.count(group => group.is_free() and group.examples.has(label))
+    < count_left_out(groups, shares, kept_folds(groups, shares), label)
 }
 
 // No more folds are left out of any label than before, and unless it's scarce, no others are.
@@ -65,14 +66,16 @@ pub spec fn reaches_folds(dataset: Dataset, shares: Shares, fold_of: [Int]) -> B
   }
 }
 
-// The groups that have this label and no other, and so can only be placed for it.
+// The free groups that have this label and no other, and so can only be placed for it.
 pub spec fn sole_holders(groups: [Group], label: Int) -> [Int] {
   range_list(0, groups.size).filter(group => is_sole_holder(groups, group, label))
 }
 
 pub spec fn is_sole_holder(groups: [Group], number: Int, label: Int) -> Bool {
   group = groups.get(number) else return false
-  group.examples.has(label) and every other, _ in group.examples { other == label }
+  group.is_free()
+    and group.examples.has(label)
+    and every other, _ in group.examples { other == label }
 }
 
 // Placing a group leaves no more folds out, and one fewer if it goes to one that was.

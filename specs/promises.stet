@@ -5,6 +5,7 @@
 import ./closeness { are_close, size_limit }
 import ./counting { adds_up_by_group, amount, amount_at, examples_in, held, is_example, total_in }
 import ../groups { Dataset, Group }
+import ../kept { are_kept }
 import ./left_out { count_left_out, count_wanting, is_sole_holder, reaches_folds, sole_holders }
 import ./rounding { are_rounded, is_simple, is_ungrouped, own_label }
 import ../shares { Shares }
@@ -166,6 +167,67 @@ spec fn is_leader<Label: Key + Copy + Owned, GroupKey: Key + Copy + Owned>(
 spec fn are_together<GroupKey: Key + Copy + Owned>(keys: [GroupKey?], a: Int, b: Int) -> Bool {
   a == b
     or (0 <= a < keys.size and 0 <= b < keys.size and keys[a] is not none and keys[a] == keys[b])
+}
+
+// Every earlier fold exists, and no group has two.
+pub spec fn can_keep<GroupKey: Key + Copy + Owned>(
+  keys: [GroupKey?],
+  earlier: [Int?],
+  fold_count: Int,
+) -> Bool {
+  every a, own in earlier {
+    if own is some(fold) {
+      0 <= fold < fold_count and every b, other in earlier {
+        if are_together(keys, a, b) { other is none or other == fold }
+      }
+    }
+  }
+}
+
+// A record that has an earlier fold is in it, and no group is divided. A record is only in a closed
+// fold if it or another of its group was there before.
+pub spec fn keeps_records<GroupKey: Key + Copy + Owned>(
+  keys: [GroupKey?],
+  earlier: [Int?],
+  shares: [Int],
+  fold_of: [Size],
+) -> Bool {
+  fold_of.size == earlier.size and every a, fold in fold_of {
+    (earlier[a] is none or earlier[a] == fold)
+      and (every b in 0..fold_of.size {
+        if are_together(keys, a, b) { fold_of[b] == fold }
+      })
+      and ((shares.get(fold) else 0) > 0
+        or any b in 0..fold_of.size { are_together(keys, a, b) and earlier[b] == fold })
+  }
+}
+
+pub proof fn keeping_groups<GroupKey: Key + Copy + Owned>(
+  keys: [GroupKey?],
+  earlier: [Int?],
+  shares: [Int],
+  group_of: [Size],
+  kept_in: [Size?],
+  fold_of_group: [Size],
+  fold_of: [Size],
+) {
+  require group_of.size == earlier.size,
+    fold_of.size == earlier.size,
+    fold_of_group.size == kept_in.size
+  require are_kept(group_of, earlier, kept_in)
+  require every a in 0..group_of.size {
+    every b in 0..group_of.size { (group_of[a] == group_of[b]) == are_together(keys, a, b) }
+  }
+
+  require every record, group in group_of {
+    group < kept_in.size and fold_of[record] == fold_of_group[group]
+  }
+
+  require every group, fold in fold_of_group {
+    if kept_in[group] is some(kept) { fold == kept } else { (shares.get(fold) else 0) > 0 }
+  }
+
+  claim keeps_records(keys, earlier, shares, fold_of)
 }
 
 // The records are in their groups' folds, and `dataset` describes them.

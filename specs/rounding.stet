@@ -1,24 +1,26 @@
 // Words and lemmas for the bounds that hold with no groups and one label on each record. None of
 // this runs.
 
-import ./counting { amount, amount_at, held, total_in }
+import ./counting { amount, amount_at, held, is_free, total_in }
 import ../groups { Dataset, Group }
 import ../shares { Shares }
 import ./spread { is_complete, lack_of, lacks_add_up, moving_to }
 
-// Each group is one record.
+// Each group is one record, and none is kept.
 pub spec fn is_ungrouped(dataset: Dataset) -> Bool {
   every group in 0..dataset.groups.size {
     amount(dataset.groups, group, none) == 1
+      and is_free(dataset.groups, group)
       and every label: Int { amount(dataset.groups, group, label) <= 1 }
   }
 }
 
-// Each group is one record, with one label.
+// Each group is one record with one label, and none is kept.
 pub spec fn is_simple(dataset: Dataset) -> Bool {
   every group in 0..dataset.groups.size {
     own = own_label(dataset.groups, group)
     amount(dataset.groups, group, none) == 1
+      and is_free(dataset.groups, group)
       and 0 <= own < dataset.label_totals.size
       and every label: Int { amount(dataset.groups, group, label) == Int(label == own) }
   }

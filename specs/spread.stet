@@ -17,10 +17,28 @@ pub spec fn lack_of(
     - held(groups, fold_of, fold, label) * shares.total
 }
 
-// Every group is in a fold that exists, and whose share isn't 0.
+// Every group is in a fold that exists. That's the one that it's kept in, or else one whose share
+// isn't 0.
 pub spec fn is_complete(groups: [Group], shares: Shares, fold_of: [Int]) -> Bool {
   fold_of.size == groups.size
-    and every fold in fold_of { 0 <= fold < shares.of_fold.size and shares.of_fold[fold] > 0 }
+    and every number, fold in fold_of { may_hold(shares, fold, groups[number]) }
+}
+
+pub spec fn may_hold(shares: Shares, fold: Int, group: Group) -> Bool {
+  0 <= fold < shares.of_fold.size
+    and if group.kept_in is some(kept) { fold == kept } else { shares.of_fold[fold] > 0 }
+}
+
+pub spec fn can_be_kept(groups: [Group], shares: Shares) -> Bool {
+  every group in groups {
+    if group.kept_in is some(fold) { fold < shares.of_fold.size }
+  }
+}
+
+// Each group's fold before any has its turn. One that isn't kept has the number after the last
+// fold's.
+pub spec fn kept_folds(groups: [Group], shares: Shares) -> [Int] {
+  groups.map(group => if group.kept_in is some(fold) { Int(fold) } else { shares.of_fold.size })
 }
 
 // The folds lack just what's still unplaced. A group that is has the number after the last fold's.
@@ -47,7 +65,7 @@ proof fn first_lacks(groups: [Group], shares: Shares, fold_of: [Int], count: Int
   if count > 0 { first_lacks(groups, shares, fold_of, count - 1, label) }
 }
 
-proof fn held_adds_up(groups: [Group], fold_of: [Int], count: Int, label: Int?) {
+pub proof fn held_adds_up(groups: [Group], fold_of: [Int], count: Int, label: Int?) {
   require fold_of.size == groups.size, every fold in fold_of { 0 <= fold < count }
 
   claim range_list(0, count).sum(fold => held(groups, fold_of, fold, label))
