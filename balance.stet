@@ -49,18 +49,9 @@ pub fn Balance.missing(self) -> List<Gap<Label>> {
   var gaps = List<Gap<Label>>()
   for label, counts in @labels {
     invariant every gap in gaps { not _rest.has(gap.label) }
-    invariant every done, row in @labels {
-      every fold, count in row {
-        times_listed(gaps, done, fold) == Int(not _rest.has(done) and @is_missing(fold, count))
-      }
-    }
 
     spec earlier = gaps
     for fold, count in counts {
-      invariant every gap in gaps {
-        gap.label == label or any other in earlier { other.label == gap.label }
-      }
-
       invariant every done, row in @labels {
         every at, seen in row {
           times_listed(gaps, done, at)

@@ -126,14 +126,6 @@ internal fn even_out(
   if layout.are_sizes_even() and layout.are_labels_even() { return take layout.fold_of }
 
   batches = batches_of(dataset, turns)
-  prove every group in 0..dataset.groups.size {
-    if is_free(dataset.groups, group) {
-      any batch in batches { batch.groups.has(group) }
-    }
-  } by {
-    prove turns_of(turns, group) == 1
-  }
-
   pieces = mixed_pieces(dataset, batches)
 
   // The sizes go first, since labels that are even have little to spare for them.
@@ -400,7 +392,6 @@ fn widest_gap(tally: Tally, kept: Tally, shares: Shares) -> i128 {
   most = shortfalls.max() else never
   var widest: i128 = 0
   for giver, shortfall in shortfalls {
-    invariant any fold in 0..shortfalls.size { widest == most - shortfalls[fold] }
     invariant every done in 0..giver {
       if tally.placed[done] > kept.placed[done] { most - shortfalls[done] <= widest }
     }

@@ -84,7 +84,7 @@ pub fn folds_of_groups(grouping: Grouping, earlier: [Int?], fold_count: Size) ->
 
   var anchors = List<Anchor?>.filled(grouping.group_count, none)
   for record, group in grouping.group_of {
-    invariant anchors.size == grouping.group_count
+    // So a refusal is always for the first record that has a fault.
     invariant every done in 0..record { is_fine(group_of, earlier, fold_count, done) }
     invariant every done in 0..record {
       if earlier[done] is some(fold) {

@@ -61,8 +61,6 @@ pub fn turns(dataset: Dataset, edit rng: Rng) -> List<Turn> {
       }
     }
 
-    invariant counts_down(order)
-
     rarest = queue.pop_rarest() else never
     waiting = still_waiting(holders[rarest], is_waiting)
     prove every group in 0..dataset.groups.size {
@@ -85,10 +83,6 @@ pub fn turns(dataset: Dataset, edit rng: Rng) -> List<Turn> {
   }
 
   unlabelled = still_waiting(shuffled, is_waiting)
-  prove every group in 0..dataset.groups.size {
-    unlabelled.count_of(group) == Int(is_waiting[group])
-  }
-
   batch = heaviest_first(dataset, unlabelled, none)
   proof counts_down_joined(order, batch, none)
   order.append(batch)

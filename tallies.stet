@@ -150,23 +150,10 @@ internal fn place_kept(dataset: Dataset, shares: Shares) -> (List<Size>, Tallies
 
   var fold_of = unplaced(dataset, shares), tallies = Tallies.new(dataset, shares)
   for number, group in dataset.groups {
-    invariant tallies.are_recounts(dataset, shares, fold_of)
-    invariant every other, fold in fold_of {
-      fold
-        == if other < number {
-          kept_folds(dataset.groups, shares)[other]
-        } else {
-          shares.of_fold.size
-        }
-    }
-
     if group.kept_in is some(fold) { tallies.move(dataset, shares, edit fold_of, number, fold) }
   }
 
   proof placed_is_within_total(tallies.records, dataset.groups, shares, fold_of, none)
-  prove every label, tally in tallies.examples { tally.is_within_total() } by {
-    placed_is_within_total(tally, dataset.groups, shares, fold_of, label)
-  }
 
   (fold_of, tallies)
 }

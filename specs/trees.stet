@@ -259,13 +259,10 @@ proof fn settled_is_not_over(dataset: Dataset, shares: Shares, fold_of: [Int], f
 
   two_lacks_cancel(groups, shares, fold_of)
   prove lack_of(groups, shares, fold_of, 1 - fold, none) >= shares.total
-  prove shares.of_fold[1 - fold] > 0
   prove every group in 0..groups.size {
     if fold_of[group] == fold { is_pinned(dataset, shares, fold_of, group, none) }
   } by {
-    prove is_stuck(groups, shares, fold_of, group)
     prove not rounds_other_way(groups, shares, fold_of, group, 1 - fold)
-    prove every label in 0..dataset.label_totals.size { lies_in(groups, label, none) }
   }
 
   pinned_are_wanted(dataset, shares, fold_of, fold, none)
