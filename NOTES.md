@@ -2,6 +2,7 @@
 
 ## Open questions about the spec
 - **Is a label missing from the open folds if only closed folds have it?** They want none of it, since nothing is left to share. We list it in `missing()` all the same, with a wanted count of 0, because a model would be tested on a label that it never saw.
+- **Should a common label pay for sizes that kept records left uneven, or the sizes for such a label?** Today's moves would have either drift with each batch to make up the other, which rule 16 forbids. So a label only pays more than one of its groups for what the batch itself adds to the sizes' gap. And a label that moves along with rarer ones is only made up as far as the sizes allow. A label's own groups always make it up, as they must under rule 15.
 
 ## Rules that must always hold
 1. Every record lands in exactly one fold, even if it has no labels.
@@ -29,6 +30,7 @@
 - A label's only group may also move for a commoner label, but never to a fold with a smaller share.
 - Evening out mustn't make splits of a few large groups, or of records with many labels each, worse on the whole, in sizes or in labels.
 - Several groups are never exchanged for one.
+- Kept groups don't count as a label's groups, or toward the size of a group, in these rules. They only count for the folds that they're in.
 - A label that a record lists twice counts once.
 - Having no records, or more folds than groups, isn't an error. Some folds are then empty.
 - `labels_of`, `group_of` and `earlier_fold_of` are each called once for each record, and not at all if the shares are refused.

@@ -1,5 +1,5 @@
 # stratify
-Divides records that have several labels into training, testing or cross-validation folds. It spreads the rarest labels first, keeps related records together, and reports the imbalance that remains.
+Divides records that have several labels into training, testing or cross-validation folds. It spreads the rarest labels first, keeps related records together, and reports the imbalance that remains. A split can be extended later, without moving its old records.
 
 Add it to your project with `stet add DIR lab/stratify`, where DIR is this folder. The first time, that takes a minute or two, while Stet checks that the package can't panic.
 
@@ -37,10 +37,78 @@ hernia           1 (1.3)  1 (0.7)
 ```
 demo/main.stet is a longer program, which also does cross-validation.
 
+## Adding records later
+**Don't split a dataset again when it grows.** Even with the same seed, records that you trained on would land in testing. Save each record's fold, and give it back to `extend`.
+
+```stet
+import io
+import json
+import random
+import lab/stratify
+
+data Scan { id: Text, patient: Text, findings: List<Text> }
+
+// Saves each scan's fold by its id, since its position may change.
+fn save_folds(scans: [Scan], split: stratify.Split<Text>) {
+  var folds = Map<Text, Int>()
+  for position, scan in scans { folds[scan.id] = split.fold_of[position] }
+  io.save("folds.json", json.encode(folds))
+}
+
+fn main() {
+  var scans: List<Scan> = [
+    Scan { id: "s1", patient: "Ann", findings: ["nodule"] },
+    Scan { id: "s2", patient: "Ann", findings: ["nodule"] },
+    Scan { id: "s3", patient: "Bob", findings: ["nodule"] },
+  ]
+
+  var rng = random.new(2027)
+  first = stratify.split_grouped(scans, it => it.findings, it => it.patient, [2, 1], edit rng)
+  save_folds(scans, first)
+
+  // Later, Bob comes back and there are two new patients.
+  scans.push(Scan { id: "s4", patient: "Bob", findings: ["nodule"] })
+  scans.push(Scan { id: "s5", patient: "Cy", findings: ["nodule"] })
+  scans.push(Scan { id: "s6", patient: "Di", findings: ["nodule"] })
+
+  saved = json.decode<Map<Text, Int>>(io.read("folds.json"))
+  split = stratify.extend(
+    scans,
+    it => it.findings,
+    it => it.patient,
+    it => saved.get(it.id),
+    [2, 1],
+    edit rng,
+  )
+  save_folds(scans, split)
+
+  for fold, members in split.folds {
+    Console.print("Fold {fold} has {members.map(position => scans[position].id).join(" ")}")
+  }
+}
+```
+```text
+Fold 0 has s1 s2 s5 s6
+Fold 1 has s3 s4
+```
+Pass all the records, old and new, in any order. The earlier folds may have been chosen by hand, or with other shares or labels.
+- A record that has an earlier fold stays there, and the new records of its group join it. These are the *kept* records.
+- The other groups are placed and evened out with the kept records counted as already placed, so they make up what the folds lack of the whole dataset.
+- A fold whose share is 0 is *closed*, as a published test set would be. It holds its kept records and takes no others. It wants exactly what it holds, and the other folds want their shares of the rest.
+- With no earlier folds, you get exactly what `split_grouped` gives for the same seed.
+
+Bad shares are refused first. Otherwise `extend` fails with `BadEarlierFold` at the first record that has one of these faults, and gives the first if it has both:
+
+| Failure | Why |
+|-|-|
+| `:no_such_fold(position)` | The record's earlier fold doesn't exist. |
+| `:divided_group(first, position)` | It differs from that of `first`, the first record in its group that has one. |
+
 ## Calls
-`split(records, labels_of, shares, edit rng)` and `split_grouped(records, labels_of, group_of, shares, edit rng)` both return a `Split`.
+`split(records, labels_of, shares, edit rng)`, `split_grouped(records, labels_of, group_of, shares, edit rng)` and `extend(records, labels_of, group_of, earlier_fold_of, shares, edit rng)` all return a `Split`.
 - Records can be of any type. Labels and groups can be of any type that can be a Map's key and owns its data, such as a Text but not a Str. A record whose group is `none` is placed on its own.
 - `shares` has a whole number for each fold, such as `[70, 15, 15]`, or `[1; 5]` for five equal folds. The call fails with `BadShares` if there are none, one is negative, all are 0, or their sum doesn't fit in an Int.
+- `earlier_fold_of` gives a record's earlier fold, or `none` if it's new. To extend a split that has no groups, declare `const no_group: Int? = none`, and pass `_ => no_group` as `group_of`.
 - `rng` only breaks ties. The same records in the same order, with the same shares and seed, give the same split.
 
 A Split knows each record by its position in your list, and each fold by the position of its share.
@@ -52,13 +120,15 @@ A Split knows each record by its position in your list, and each fold by the pos
 | `round(fold)` | A round of cross-validation. `testing` is that fold, and `training` is all the other records. |
 | `balance.sizes[fold]` | The fold's `wanted` and `actual` number of records. `excess()` is the difference. |
 | `balance.labels[label][fold]` | The same for a label's examples, which are the records that have it. |
-| `balance.missing()` | Each `label` and `fold` with no example, apart from folds whose share is 0. |
+| `balance.missing()` | Each `label` and `fold` with no example, apart from folds whose share is 0. That includes a label that only closed folds have. |
 | `balance.largest_gap()` | The `label`, `fold` and `count` that's furthest from what was wanted. Of gaps that are exactly equal, it's the first label's, and then the lowest fold's. |
 | `balance.table(name_of)` | All the counts, as text. |
 
 **Look at `missing()` and `largest_gap()` before you trust a test score.** The method is greedy, and a fold can lack a label that's too rare, that's held by too few groups, or whose last groups were needed in another fold for their other labels. A fold that wants less than one example of a label isn't promised any.
 
 ## How close the counts are
+The exact bounds in the next two paragraphs are only promised when nothing is kept.
+
 With two folds, no groups and labels that form a tree, each label's count and each fold's size is its share rounded up or down. Labels form a tree when any two either share no record, or all the records of one have the other too, as with species and genus. Records may have no label.
 
 With more folds, no groups and one label on each record, each label's count is still its share rounded up or down. Each size is off by fewer records than there are folds, however many labels there are.
@@ -78,8 +148,19 @@ Otherwise, with small groups, the sizes and the labels usually end within a few 
 
 **A label can end up in testing and not in training.** A label is *scarce* if it has too few groups for all the folds that want a whole example, so some fold goes without it either way. As a last resort, the sizes decide which. Twenty patients with ten scans and a diagnosis of their own, split 60:40, put eight diagnoses only in testing. If other groups can make up the sizes, all twenty stay in training.
 
+### With kept records
+With no groups and one label on each record, a label's counts are its wanted counts rounded up or down, whenever some placing of the new records allows it. Even when none does, no new example takes a fold past its wanted count rounded up. With two folds the sizes are rounded too, if that's possible within those bounds.
+
+Sizes and common labels don't drift further off with each batch, as far as the list above allows. But kept records never move, so **look at the report after extending** if any of these applies:
+- **A fold already has too much.** It stays over its share, and the others stay under theirs, until enough new records arrive. New shares, a new fold, folds chosen by hand and returning groups can all cause that. The folds that lack most are filled first, so another may fall further behind meanwhile.
+- **Only kept records have a label.** A fold that lacks it stays without. A fold that wants a whole example does get one of the label's new groups, even if it's already too large.
+- **A label is being made up.** Its new groups go where it's lacking, which can put the sizes or another of their labels off by as much. If they have a rarer label too, the sizes come first, and it may stay as uneven as the kept records left it.
+- **Batches have only a few groups.** Each has to round for the sizes or for a common label, so the label can slip by a group each time while sizes that were left far off are made up. With many labels on each record, small batches also end less even than one split of them all.
+
 ## How groups are placed
-The label with the fewest unplaced examples goes next. Its groups are placed whole, beginning with those that have the most examples of it, and then the most records. Each group's fold is chosen like this:
+Kept groups are counted in their folds first, and those of closed folds are left out of every total. From here on, a group is one that isn't kept.
+
+The label with the fewest unplaced examples goes next, and one with no kept examples wins a tie. Its groups are placed whole, beginning with those that have the most examples of it, and then the most records. Each group's fold is chosen like this:
 1. If the label has no more groups left than there are folds that want a whole example and have none, only those folds are considered.
 2. If that's so of any of the group's other labels, only the folds that lack the most of those labels are considered. Of the folds that remain, those that still want some of the label that's being placed come first.
 3. If some folds have room for both the group's examples and its records, it goes to the one that has the fewest examples for its share.
@@ -93,7 +174,7 @@ That rounds each label by itself, and the errors add up, so the sizes are then e
 2. Moves that take examples from a fold that has too many to one that has too few, if one fold lacks two of the largest groups more than the other. A group that's over three times the average only counts as the largest for the label that it was placed for.
 3. Moves that put a label off by up to its heaviest group, if the gap is that much times the number of folds.
 
-A common label is mostly placed in rarer labels' turns, so the errors add up there too, and each label is evened next, beginning with the rarest. Its groups move to the fold that lacks most of it, outright or for a group that was placed at about the same time, until no fold lacks two more examples than another. A move has to bring the label's two counts closer. It only takes a last example from a fold that wants a whole one if that label is scarce, and then for a fold that's left out of it and has no smaller a share. Five kinds are tried in turn, for up to twenty rounds:
+A common label is mostly placed in rarer labels' turns, so the errors add up there too, and each label is evened next, beginning with the rarest. Its groups move to the fold that lacks most of it, outright or for a group that was placed at about the same time, until no fold lacks two more examples than another that has one to give. A move has to bring the label's two counts closer. It only takes a last example from a fold that wants a whole one if that label is scarce, and then for a fold that's left out of it and has no smaller a share. Five kinds are tried in turn, for up to twenty rounds:
 1. Moves that leave the sizes and every other label spread no worse.
 2. Moves that leave the sizes no worse, and take rarer labels from a fold that has too many to one that has too few.
 3. Moves that do that for every other label, whatever happens to the sizes.
@@ -102,31 +183,35 @@ A common label is mostly placed in rarer labels' turns, so the errors add up the
 
 Kinds 2 to 4 need the label's gap to be as wide as the sizes' second kind does, and kind 5 as their third. For kinds 3 to 5 it has to be that much wider again for each of the group's labels that cuts across commoner ones. If a fold is then left out of any label, all the labels are evened once more.
 
-The sizes are then evened again. If two folds are still two groups apart, a move may put a label off by up to its heaviest group, or as far as it was before the labels were evened.
+The sizes are then evened again. If two folds are still two groups apart, a move may put a label off by up to its heaviest group, or as far as it was before the labels were evened. A label that goes along with a rarer one may also stay as far off as the kept records left it. These moves don't pay for a gap that kept records made, unless the fuller fold has also had more than its share of the new ones.
 
 Last, if a fold is a whole group from its share and moving a scarce label would help, the sizes' third kind of move is tried for a gap of any size. Only then may a scarce label's group leave for another fold that's left out of it.
 
-The time grows with the number of records and examples, times the number of folds. A million records with 1,000 labels take a second or two to split ten ways. A long tail of small classes, a tree of labels or small groups take three to five, and records with three to ten labels each can take over ten.
+With no groups and one label on each record, the costlier kinds of move only take examples from a fold that has too many to one that has too few.
+
+The time grows with the number of records and examples, times the number of folds. A million records with 1,000 labels take a second or two to split ten ways. A long tail of small classes, a tree of labels or small groups take three to five, and records with three to ten labels each can take over ten. Extending them takes about as long or less, though it can take twice as long if a fold was overfilled by hand.
 
 ## What's proved
 These hold for any records, shares and random numbers:
 - Every record is in exactly one fold, `folds` and `fold_of` agree, and each fold's records are in their original order.
 - Records that have the same group are in the same fold.
-- A fold whose share is 0 stays empty.
-- With no groups and one label on each record, each label's count in each fold is its share rounded up or down. With two folds, so is each fold's size. With more, each size is off by fewer records than there are folds.
-- With two folds, no groups and labels that form a tree, each label's count in each fold is its share rounded up or down, and so is each fold's size.
-- The folds that want a whole example of a label all end with one, if at least that many groups have that label and no other. With fewer such groups, at most as many folds go without as there are groups too few. A record with no group counts as a group here.
-- `balance.sizes` and `balance.labels` match a direct recount of your records. They show every label that's in use, and each wanted count is the fold's share of the total, worked out in F64.
+- A record that has an earlier fold is in that fold.
+- A fold whose share is 0 gets only kept records, so `split` and `split_grouped` leave it empty.
+- In `split` and `split_grouped`, with no groups and one label on each record, each label's count in each fold is its share rounded up or down. With two folds, so is each fold's size. With more, each size is off by fewer records than there are folds.
+- In those two calls, with two folds, no groups and labels that form a tree, each label's count in each fold is its share rounded up or down, and so is each fold's size.
+- In those two calls, the folds that want a whole example of a label all end with one, if at least that many groups have that label and no other. With fewer such groups, at most as many folds go without as there are groups too few. A record with no group counts as a group here.
+- `balance.sizes` and `balance.labels` match a direct recount of your records. They show every label that's in use, and each wanted count is the fold's share of what isn't in a closed fold, worked out in F64. A closed fold's is what it holds.
 - `missing()` lists, once each, every label in use and fold with a share that has none of it, and lists nothing else.
 - `largest_gap()` is exactly the largest, worked out in whole numbers, and the first such in `balance.labels`.
 - A round uses each record exactly once, tests on its own fold, trains on none of that fold's records, and keeps their order.
-- Shares are refused in the cases listed above, and in no others.
+- Shares and earlier folds are refused in the cases listed above, and in no others.
 - A split always ends, and no call panics, except as the next section says.
 
 So do these, about the steps on the way:
 - Records with different groups, or with none, are never treated as one group. They can still land in the same fold.
-- Each group is placed exactly once, and for one of its own labels if it has any.
-- The counts that guide placement and evening out are always those of the groups that are really in each fold.
+- The check of the earlier folds stops at the first record that has a fault, with the right reason and positions.
+- Each group that isn't kept is placed exactly once, and for one of its own labels if it has any.
+- The counts that guide placement and evening out are always those of the groups that are really in each open fold.
 - Placement gives an example to every fold that wants a whole one, if that many groups are placed for the label.
 - Evening out, for the sizes or for a label, never adds to the number of such folds that have none of a label. Unless the label is scarce, none of them loses it.
 - Each move for the sizes lowers the sum of the squares of their errors.
@@ -136,12 +221,14 @@ So do these, about the steps on the way:
 - **Panics.** `round` checks on every call that its fold exists, and panics if it doesn't. Your own `labels_of`, `group_of` and `name_of` aren't covered, and nor is running out of memory.
 - **Labels that share their groups.** A group with several labels can be the last chance of two folds, and only goes to one. So nothing is proved of which folds get such labels. That's what `missing()` is for.
 - **Stet's own libraries.** The proofs rely on the claims of std and random.
-- **In your program.** `stet add` checks that the package can't panic, which takes a minute or two the first time, and `stet prove deps` proves its claims again. Stet doesn't use those claims for its other reports. So `stet add` still mentions one loop that may not terminate, which is the evening out of the sizes that's proved to end, and a release still counts the package's run-time checks. Your own `must not panic` or `must terminate` will reject a call to `split` or `split_grouped`.
+- **In your program.** `stet add` checks that the package can't panic, which takes a minute or two the first time, and `stet prove deps` proves its claims again. Stet doesn't use those claims for its other reports. So `stet add` still mentions one loop that may not terminate, which is the evening out of the sizes that's proved to end, and a release still counts the package's run-time checks. Your own `must not panic` or `must terminate` will reject a call to `split`, `split_grouped` or `extend`.
 
 ## What's only tested
 - The order of placement, each choice of fold, and evening out's kinds of move and their order. A slow model checks each choice and must reach exactly the same finished split, on up to hundreds of records (replay.tests). Another tries every way of breaking placement's ties, on up to nine (model.tests).
 - The first moves for the sizes never make their largest gap wider, or widen a label's largest gap past one of its groups.
-- The same input and seed give the same split.
+- The same input and seed give the same split, and the one that they gave before `extend` was added. With no earlier folds, `extend` gives it too.
+- The bounds with kept records, against a search of every placing of the new ones (tests/kept_bounds.tests), and that a fold which lacks a label gets one of its new groups.
+- Sizes and common labels don't drift from batch to batch (tests/batches.tests).
 - Small groups and rare labels don't make the sizes drift, and a wide gap isn't left while two groups with the same examples could be swapped to narrow it.
 - With more folds, small groups or labels that aren't a tree, common labels don't drift with the rare ones.
 - Labels with one group each leave every fold within a group of its share, if the groups are of one size and every fold wants a whole example. They stay in training while other groups can make up the sizes.
@@ -149,7 +236,7 @@ So do these, about the steps on the way:
 - A label's last groups are kept for the folds that lack it even when they're placed for another label, as the two models check.
 - The rarest label reaches every fold that wants a whole example, if enough groups have it, even when they have other labels too.
 - The time doesn't grow with the square of the records, on a hundred mixes of common and rare labels (test/growth.stet).
-- How often `labels_of` and `group_of` are called, and which `BadShares` a refusal gives.
+- How often your functions are called, which `BadShares` a refusal gives, and that it comes before a `BadEarlierFold`.
 - `excess`, `table`, and the order of `balance.labels`.
 
-`stet prove --thorough` checks the proofs, and `stet test --thorough --scripts` runs the tests, including splits of a million records. `sh slow/importer.sh` adds the package to a new program and releases that, which takes a few minutes.
+`stet prove --thorough` checks the proofs, and `stet test --thorough --scripts` runs the tests, including this page's examples and splits of a million records. `sh slow/importer.sh` adds the package to a new program and releases that, which takes a few minutes.

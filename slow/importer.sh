@@ -24,12 +24,20 @@ fn main() {
   scans = List.filled_by(12, scan => Scan { patient: (1, scan / 2), findings: [:nodule] })
   var rng = random.new(2027)
   split = stratify.split_grouped(scans, it => it.findings, it => it.patient, [2, 1], edit rng)
-  Console.print("{split.folds.map(members => members.size)}")
+  grown = stratify.extend(
+    List.filled_by(18, scan => scan),
+    _ => [Finding.nodule].list(),
+    scan => some(scan / 2),
+    scan => split.fold_of.get(scan),
+    [2, 1],
+    edit rng,
+  )
+  Console.print("{[split, grown].map(it => it.folds.map(members => members.size))}")
 }
 END
 
 stet release > released.txt 2>&1 || { cat released.txt; exit 1; }
-test "$(out/main)" = "[8, 4]"
+test "$(out/main)" = "[[8, 4], [12, 6]]"
 
 # A `proved require` on a function that's `pub`, and not `internal`, would have every importer's
 # release prove most of the package again, which takes minutes.

@@ -62,6 +62,26 @@ test "the call is refused at the first record whose earlier fold can't be kept" 
   expect extend_five(2, [80, 20]) fails :no_such_fold(3)
 }
 
+const no_group: Int? = none
+
+test "a caller can tell the reasons apart, and read the positions" {
+  folds: List<Int?> = [0, none, -1]
+  var rng = random.new(1)
+  _ = stratify.extend(
+    folds,
+    _ => [a].list(),
+    _ => no_group,
+    it => it,
+    [1, 1],
+    edit rng,
+  ) catch stratify.BadEarlierFold(e) {
+    expect e == :no_such_fold(2)
+    return
+  }
+
+  panic("the call should have been refused")
+}
+
 test "bad shares are refused before bad earlier folds" {
   expect extend_five(each(1, none, 2), [0, 0]) fails :all_zero
 }
