@@ -224,3 +224,28 @@ test "if two folds lack a label that has one new group, the sizes decide which g
   split = extend_scans(scans, [7, 4, 3], each(0..10))
   expect actuals(split.balance.sizes) == [72, 42, 30]
 }
+
+test "a fold that wants a whole example and keeps none gets one, as long as new groups last" (
+  drawn: List<Drawn>,
+  shares: ShareList,
+  seed: Int,
+) {
+  scans = acceptable(drawn, shares.size).map(it => {
+    Saved { ..it, scan: Scan { labels: it.scan.labels.first_items(1), patient: none } }
+  })
+
+  // Each new scan becomes a patient with two, so that a group can be more than a fold wants.
+  var grouped = scans.filter(it => it.fold is not none)
+  for patient, it in scans {
+    if it.fold is none { grouped.append(saved(2, it.scan.labels, none, patient)) }
+  }
+
+  for label, counts in extend_scans(grouped, shares, seed).balance.labels {
+    examples = scans.filter(it => it.scan.labels.has(label))
+    lacking = List
+      .filled_by(shares.size, fold => fold)
+      .filter(fold => counts[fold].wanted >= 1.0 and not examples.any(it => it.fold == fold))
+    new_groups = examples.count(it => it.fold is none)
+    expect lacking.count(fold => counts[fold].actual > 0) == min(lacking.size, new_groups)
+  }
+}
