@@ -316,8 +316,9 @@ fn report<Label: Key + Copy + Owned>(
   label_sets: [Set<Label>],
   shares: Shares,
 ) -> Split<Label> {
-  proved require fold_of.size == label_sets.size
-    and every fold in fold_of { fold < shares.of_fold.size }
+  // As a `proved require`, this would have each importer's release prove the package again.
+  require fold_of.size == label_sets.size
+  proved require every fold in fold_of { fold < shares.of_fold.size }
 
   claim result.fold_of == fold_of and result.folds.size == shares.of_fold.size
   claim balance.is_recount(result.balance, result.folds, fold_of, label_sets, shares.of_fold)
