@@ -204,22 +204,38 @@ internal fn Dataset.keep(edit self, kept_in: [Size?], shares: Shares) {
 
   claim @groups.size == kept_in.size
     and every number, group in @groups { group.kept_in == kept_in[number] }
+  claim every number, group in @groups { group.stands_for((old @groups)[number], shares) }
 
   for number, kept in kept_in {
     invariant @groups.size == kept_in.size and every other, group in @groups {
       group.kept_in == if other < number { kept_in[other] } else { none }
     }
 
+    invariant every other, group in @groups { group.stands_for((old @groups)[other], shares) }
+
     fold = kept else continue
     @keep_one(number, fold, shares.is_closed(fold))
+  }
+}
+
+// The group has all that `whole` has, unless it's in a closed fold, and then it has nothing.
+spec fn Group.stands_for(self, whole: Group, shares: Shares) -> Bool {
+  if @kept_in is some(fold) and shares.of_fold.get(fold) == 0 {
+    @size == 0 and @examples.is_empty()
+  } else {
+    @size == whole.size and identical(@examples, whole.examples)
   }
 }
 
 fn Dataset.keep_one(edit self, number: Size, fold: Size, is_closed: Bool) {
   proved require number < @groups.size
 
-  claim @groups.size == old @groups.size and every other, group in @groups {
-    group.kept_in == if other == number { some(fold) } else { (old @groups)[other].kept_in }
+  claim @groups.size == old @groups.size and @groups[number].kept_in == fold
+  claim every other, group in @groups { other == number or identical(group, (old @groups)[other]) }
+  claim if is_closed {
+    @groups[number].size == 0 and @groups[number].examples.is_empty()
+  } else {
+    identical(@groups[number], Group { ..(old @groups)[number], kept_in: fold })
   }
 
   @groups[number].kept_in = fold
