@@ -148,6 +148,19 @@ pub fn Dataset.new<Label: Key + Copy + Owned>(
     spec before = groups
     spec known = totals
     groups[in_range(grouping.group_of[record], groups.size)].add_record(labels, edit totals)
+
+    // A new label's number is one that no group had yet. The next step is slow to find without
+    // this.
+    prove every label: Label {
+      if totals.position(label) is some(number) and number < known.size {
+        known.position(label) == number
+      }
+    } by {
+      if totals.position(label) is some(at) and at < known.size {
+        prove totals.position(known.key_at(at)) == at
+      }
+    }
+
     prove every group in before {
       every label: Label {
         group.examples_of(label, totals) == group.examples_of(label, known)
