@@ -1,8 +1,7 @@
 # Notes
 
 ## Open questions about the spec
-- **Is a label missing from the open folds if only closed folds have it?** They want none of it, since nothing is left to share. We list it in `missing()` all the same, with a wanted count of 0, because a model would be tested on a label that it never saw.
-- **Should a common label pay for sizes that kept records left uneven, or the sizes for such a label?** Today's moves would have either drift with each batch to make up the other, which rule 16 forbids. So a label only pays more than one of its groups for what the batch itself adds to the sizes' gap. And a label that moves along with rarer ones is only made up as far as the sizes allow. A label's own groups always make it up, as they must under rule 15.
+- **What should a move do with a record that has a group?** The ticket only speaks of the record, but moving it alone would divide its group, which rule 2 forbids. We move the whole group with it, so the record still ends in the fold that was named, and there's no fourth reason to refuse. To move one record alone, extend the split with that record in a group of its own.
 
 ## Rules that must always hold
 1. Every record lands in exactly one fold, even if it has no labels.
@@ -17,15 +16,19 @@
 10. Having none of a label is worse than having too much. A fold that wants a whole example and has none gets one of the label's last groups, whichever label they're placed for, and that comes before the folds' sizes, also for large groups with many labels, and for a fold that's already too large. It goes without only if those groups went to folds that lacked one of their labels in the same way.
 11. With nothing kept, two folds, no groups and labels that form a tree, each label's count and each fold's size is its share rounded up or down. Labels form a tree when any two either share no record, or all the records of one have the other too.
 12. Evening out a label or the sizes never adds to the number of folds that want a whole example of a label and have none.
-13. A record with an earlier fold stays there, and the new records of its group join it. These are the kept records. The other groups are placed and evened out by the rules above, with the kept records counted as already placed.
+13. In `extend`, a record with an earlier fold stays there, and the new records of its group join it. These are the kept records. The other groups are placed and evened out by the rules above, with the kept records counted as already placed.
 14. A fold whose share is 0 is closed, and gets only kept records. It wants exactly what it holds, and the other folds want their shares of the rest.
 15. With kept records, no groups and one label on each record, a label's counts are its wanted counts rounded up or down whenever some placing of the new records allows it. No new example ever takes a fold past its wanted count rounded up. With two folds the sizes are rounded too, if that's possible within those bounds.
 16. Sizes and common labels don't drift further off with each batch, where the new records could prevent it.
 17. With no earlier folds, `extend` gives exactly the split that `split_grouped` does for the same seed.
+18. After a move, the record is in the fold that I named, and the split that I started from is unchanged. The rest of its group goes with it, even records that had an earlier fold, and no other record moves.
+19. A move gives an ordinary split, with the same wanted counts. Nothing is evened out afterwards, so the rules about balance (5, 8 to 12, 15 and 16) don't cover it.
+20. Moving a record to the fold that it's in changes nothing, even if that's closed. A move is refused if there's no such record, or else no such fold, or else if the record would enter or leave a closed fold.
 
 ## Other rules
 - A fold that wants less than one example of a label isn't promised any.
 - A common label mustn't drift further off with each rarer label that shares its records. A rarer label may be put off by up to one of its groups for that. Where rule 9 can only hold if the label drifts, rule 9 wins.
+- A label only pays more than one of its groups for what a batch itself adds to the sizes' gap, and not for what kept records left. A label that moves along with rarer ones is only made up as far as the sizes allow. A label's own groups always make it up, as they must under rule 15.
 - If a label has too few groups for all the folds that want a whole example, one of them may leave such a fold for another that has none. For the sizes that's a last resort, and it stays if other groups can make them up. A label's only group stays in training if no other fold wants a whole example.
 - A label's only group may also move for a commoner label, but never to a fold with a smaller share.
 - Evening out mustn't make splits of a few large groups, or of records with many labels each, worse on the whole, in sizes or in labels.
@@ -35,5 +38,7 @@
 - Having no records, or more folds than groups, isn't an error. Some folds are then empty.
 - `labels_of`, `group_of` and `earlier_fold_of` are each called once for each record, and not at all if the shares are refused.
 - Bad shares are refused first. Then `extend` is refused at the first record whose earlier fold doesn't exist, or else differs from that of the first record in its group that has one.
+- A move takes no longer than extending the same records.
+- A label that only closed folds have is listed as missing from the open ones, with a wanted count of 0.
 - The balance lists labels in the order that they first appear.
 - Asking for the round of a fold that doesn't exist is the caller's mistake, and panics.
