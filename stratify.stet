@@ -34,9 +34,22 @@ pub type Split<Label: Key + Copy + Owned> {
 
   // What each fold wanted and what it got.
   pub readonly balance: Balance<Label>,
-}
+
+  // What a move needs to know: each record's labels and the number of its group, and the shares.
+  // They aren't in a Frozen, since a caller's constant couldn't hold one.
+  label_sets: List<Set<Label>>,
+  group_of: List<Size>,
+  shares: Shares,
+} where label_sets.size == fold_of.size and group_of.size == fold_of.size
   claim is_partition(@folds, @fold_of)
   claim every members in @folds { members.is_sorted() }
+
+// Splits are compared by what they show, so shares of 80:20 and of 4:1 can give equal ones.
+Split<Label> is Equal {
+  fn equals(self, other: Self) -> Bool {
+    @fold_of == other.fold_of and @folds == other.folds and @balance == other.balance
+  }
+}
 
 // Each record is listed once in its own fold and in no other, and the folds list nothing else.
 pub spec fn is_partition(folds: [List<Size>], fold_of: [Size]) -> Bool {
@@ -243,7 +256,7 @@ pub fn split_grouped<Record, Label: Key + Copy + Owned, Group: Key + Copy + Owne
     )
   }
 
-  report(fold_of, label_sets, proportions)
+  report(fold_of, label_sets, grouping.group_of, proportions)
 }
 
 // Like `split_grouped`, but a record that has an earlier fold stays there, and the rest of its
@@ -308,16 +321,17 @@ pub fn extend<Record, Label: Key + Copy + Owned, Group: Key + Copy + Owned>(
   proof promises.keeping_groups(
     keys, earlier, shares, grouping.group_of, kept_in, fold_of_group, fold_of,
   )
-  report(fold_of, label_sets, proportions)
+  report(fold_of, label_sets, grouping.group_of, proportions)
 }
 
 fn report<Label: Key + Copy + Owned>(
   take fold_of: List<Size>,
-  label_sets: [Set<Label>],
-  shares: Shares,
+  take label_sets: List<Set<Label>>,
+  take group_of: List<Size>,
+  take shares: Shares,
 ) -> Split<Label> {
   // As a `proved require`, this would have each importer's release prove the package again.
-  require fold_of.size == label_sets.size
+  require fold_of.size == label_sets.size and fold_of.size == group_of.size
   proved require every fold in fold_of { fold < shares.of_fold.size }
 
   claim result.fold_of == fold_of and result.folds.size == shares.of_fold.size
@@ -339,7 +353,7 @@ fn report<Label: Key + Copy + Owned>(
 
   folds = list_members(fold_of, shares.fold_count())
   counts = balance.recount(folds, fold_of, label_sets, shares)
-  Split { balance: counts, fold_of, folds }
+  Split { balance: counts, fold_of, folds, label_sets, group_of, shares }
 }
 
 fn folds_of_records(grouping: Grouping, fold_of_group: [Size]) -> List<Size> {
