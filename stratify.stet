@@ -13,12 +13,14 @@ import random { Rng }
 import ./balance
 import ./groups { Dataset, Grouping }
 import ./kept
+import ./moving
 import ./placement
 import ./specs/promises
 import ./shares { Shares, are_usable }
 
 pub type BadShares = shares.BadShares
 pub type BadEarlierFold = kept.BadEarlierFold
+pub type BadMove = moving.BadMove
 pub type Balance<Label: Key + Copy + Owned> = balance.Balance<Label>
 pub type Count = balance.Count
 pub type Gap<Label: Key + Copy + Owned> = balance.Gap<Label>
@@ -322,6 +324,13 @@ pub fn extend<Record, Label: Key + Copy + Owned, Group: Key + Copy + Owned>(
     keys, earlier, shares, grouping.group_of, kept_in, fold_of_group, fold_of,
   )
   report(fold_of, label_sets, grouping.group_of, proportions)
+}
+
+// A new split, in which the record at `position` is in `fold`. The rest of its group goes with it,
+// since a group is never divided. No other record moves, and nothing is evened out afterwards.
+pub fn Split.moved(self, position: Int, fold: Int) -> Split<Label> fails BadMove {
+  fold_of = moving.folds_after(@fold_of, @group_of, @shares, position, fold)
+  report(fold_of, @label_sets, @group_of, @shares)
 }
 
 fn report<Label: Key + Copy + Owned>(
