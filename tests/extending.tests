@@ -2,7 +2,10 @@
 
 import random
 import stratify { Count }
-import ./records { Essay, Saved, Scan, ShareList, actuals, extend_scans, saved, split_essays }
+import ./records {
+  Drawn, Essay, Saved, Scan, ShareList, acceptable, actuals, are_related, extend_scans, saved,
+  split_essays,
+}
 
 const a = 0
 const ann = 0
@@ -134,26 +137,6 @@ test "with no earlier folds, it's exactly the grouped split" (
   var rng = random.new(seed)
   expect stratify.extend(essays, it => it.topics, it => it.author, _ => none, shares, edit rng)
     == split_essays(essays, shares, seed)
-}
-
-type Small = Int where 0 <= it <= 4
-data Drawn { labels: List<Small>, patient: Small?, fold: Small? }
-
-// Leaves out the earlier folds that would be refused.
-fn acceptable(drawn: [Drawn], fold_count: Size) -> List<Saved> {
-  var scans = List<Saved>()
-  for record in drawn {
-    scan = Scan { labels: record.labels.map(label => Int(label)), patient: record.patient }
-    fold = record.fold.map(fold => fold % fold_count)
-    home = scans.filter(other => are_related(other.scan, scan)).filter_map(it => it.fold).first()
-    scans.push(Saved { scan, fold: fold.map(own => home else own) })
-  }
-
-  scans
-}
-
-fn are_related(one: Scan, other: Scan) -> Bool {
-  one.patient is not none and one.patient == other.patient
 }
 
 test "old records stay, groups stay whole, and a closed fold gets only kept records" (

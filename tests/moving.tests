@@ -2,7 +2,9 @@
 
 import random
 import stratify { BadMove, Count, Gap, Round, Split }
-import ./records { Scan, actuals, extend_scans, saved, split_scans }
+import ./records {
+  Drawn, Saved, Scan, ShareList, acceptable, actuals, are_related, extend_scans, saved, split_scans,
+}
 
 const a = 0
 const b = 1
@@ -118,4 +120,68 @@ test "a record's whole group goes with it, in this move and the next" {
 test "records that have no group move alone" {
   split = split_scans(List.filled(3, Scan { labels: [a], patient: none }), [1, 1, 1], each(0..5))
   expect split.moved(0, split.fold_of[1]).fold_of == [1, 1, 2].map(at => split.fold_of[at])
+}
+
+// The ticket's reasons, in its order.
+fn reason_to_refuse(fold_of: [Size], shares: [Int], position: Int, fold: Int) -> BadMove? {
+  if position < 0 or position >= fold_of.size { return :no_such_record(position) }
+  if fold < 0 or fold >= shares.size { return :no_such_fold(fold) }
+  if fold == fold_of[position] { return none }
+
+  [fold_of[position], Size(fold)]
+    .first_where(it => shares[it] == 0)
+    .map(it => BadMove.closed_fold(it))
+}
+
+// How a move was made before there was a call for it.
+fn written_out(
+  scans: [Scan],
+  fold_of: [Size],
+  shares: [Int],
+  position: Int,
+  fold: Int,
+) -> Split<Int> {
+  placed = List.filled_by(scans.size, at => Saved {
+    scan: scans[at],
+    fold: if at == position or are_related(scans[at], scans[position]) {
+      fold
+    } else {
+      fold_of[at]
+    },
+  })
+
+  extend_scans(placed, shares, 1)
+}
+
+test "any series of moves gives what extending does with every fold written out" (
+  drawn: List<Drawn>,
+  shares: ShareList,
+  seed: Int,
+  is_extended: Bool,
+  moves: List<(u8, u8)>,
+) {
+  earlier = acceptable(drawn, shares.size)
+  scans = earlier.map(it => it.scan)
+  start = if is_extended {
+    extend_scans(earlier, shares, seed)
+  } else {
+    split_scans(scans, shares, seed)
+  }
+
+  var split = start
+  for (drawn_position, drawn_fold) in moves {
+    // Each can be just outside its range, at either end.
+    position = Int(drawn_position) % (scans.size + 2) - 1
+    fold = Int(drawn_fold) % (shares.size + 2) - 1
+    reason = reason_to_refuse(split.fold_of, shares, position, fold)
+    expect refusal(split, position, fold) == reason
+    if reason is not none { continue }
+
+    expected = written_out(scans, split.fold_of, shares, position, fold)
+    split = split.moved(position, fold)
+    expect split == expected
+    expect wanted(split.balance.sizes) == wanted(start.balance.sizes)
+    expect split.balance.labels.map((label, counts) => (label, wanted(counts)))
+      == start.balance.labels.map((label, counts) => (label, wanted(counts)))
+  }
 }

@@ -45,6 +45,26 @@ pub fn extend_scans(scans: [Saved], shares: [Int], seed: Int) -> Split<Int> {
   )
 }
 
+pub type Small = Int where 0 <= it <= 4
+pub data Drawn { labels: List<Small>, patient: Small?, fold: Small? }
+
+// Leaves out the earlier folds that would be refused.
+pub fn acceptable(drawn: [Drawn], fold_count: Size) -> List<Saved> {
+  var scans = List<Saved>()
+  for record in drawn {
+    scan = Scan { labels: record.labels.map(label => Int(label)), patient: record.patient }
+    fold = record.fold.map(fold => fold % fold_count)
+    home = scans.filter(other => are_related(other.scan, scan)).filter_map(it => it.fold).first()
+    scans.push(Saved { scan, fold: fold.map(own => home else own) })
+  }
+
+  scans
+}
+
+pub fn are_related(one: Scan, other: Scan) -> Bool {
+  one.patient is not none and one.patient == other.patient
+}
+
 pub fn actuals(counts: [Count]) -> List<Int> { counts.map(count => count.actual) }
 
 pub fn are_within(limit: Int, counts: [Count]) -> Bool {
