@@ -138,6 +138,34 @@ fn check_extending(shape: Shape, kept: Size, is_by_hand: Bool) {
   if extending > splitting * 4 { fail Fault.too_slow }
 }
 
+// Moves the first record, and times that against the quickest extension, which has nothing to
+// place.
+fn check_moving(shape: Shape, samples: [Sample], split: Split<Int>) {
+  fold = (split.fold_of[0] + 1) % shape.folds
+  start = Clock.monotonic()
+  moved = split.moved(0, fold)
+  moving = Clock.monotonic() - start
+
+  var rng = random.new(1)
+  extended = stratify.extend(
+    List.filled_by(samples.size, record => record),
+    record => samples[record].labels,
+    record => samples[record].group,
+    record => if record < shape.group_size { fold } else { split.fold_of[record] },
+    List.filled(shape.folds, 1),
+    edit rng,
+  )
+
+  extending = Clock.monotonic() - start - moving
+  Console.print("  A move took {moving}, and extending {extending}")
+
+  check_rules(shape.group_size, samples, moved)
+  if moved != extended { fail Fault.moved_record }
+
+  // It takes less. The rest of the limit is for a busy machine.
+  if moving > extending * 2 + 100ms { fail Fault.too_slow }
+}
+
 fn main() {
   for shape in shapes[..2] {
     check_extending(shape, 990_000, false)
@@ -159,5 +187,6 @@ fn main() {
 
     check_rules(shape.group_size, samples, split)
     check_balance(shape, samples, split)
+    check_moving(shape, samples, split)
   }
 }
