@@ -18,29 +18,38 @@ pub data Patient { clinic: (Char, Bool), number: Int, name: Text? }
 pub fn with_text(
   records: [Record<Text, Text>],
   shares: [Int],
-  fold: Size,
+  position: Int,
+  fold: Int,
   edit rng: Rng,
 ) -> Round? {
-  make_every_call(records, shares, fold, edit rng)
+  make_every_call(records, shares, position, fold, edit rng)
 }
 
-pub fn with_ints(records: [Record<Int, Int>], shares: [Int], fold: Size, edit rng: Rng) -> Round? {
-  make_every_call(records, shares, fold, edit rng)
+pub fn with_ints(
+  records: [Record<Int, Int>],
+  shares: [Int],
+  position: Int,
+  fold: Int,
+  edit rng: Rng,
+) -> Round? {
+  make_every_call(records, shares, position, fold, edit rng)
 }
 
 pub fn with_own_types(
   records: [Record<Finding, Patient>],
   shares: [Int],
-  fold: Size,
+  position: Int,
+  fold: Int,
   edit rng: Rng,
 ) -> Round? {
-  make_every_call(records, shares, fold, edit rng)
+  make_every_call(records, shares, position, fold, edit rng)
 }
 
 fn make_every_call<Label: Key + Copy + Owned, Group: Key + Copy + Owned>(
   records: [Record<Label, Group>],
   shares: [Int],
-  fold: Size,
+  position: Int,
+  fold: Int,
   edit rng: Rng,
 ) -> Round? {
   _ = stratify.split(records, record => record.labels, shares, edit rng)
@@ -52,6 +61,7 @@ fn make_every_call<Label: Key + Copy + Owned, Group: Key + Copy + Owned>(
     edit rng,
   )
   _ = split.balance.missing()
+  _ = split.moved(position, fold)
   _ = stratify.extend(
     records,
     record => record.labels,
@@ -60,5 +70,5 @@ fn make_every_call<Label: Key + Copy + Owned, Group: Key + Copy + Owned>(
     shares,
     edit rng,
   )
-  if fold < split.folds.size { split.round(fold) } else { none }
+  if 0 <= fold < split.folds.size { split.round(fold) } else { none }
 }

@@ -45,6 +45,8 @@ pub type Split<Label: Key + Copy + Owned> {
 } where label_sets.size == fold_of.size and group_of.size == fold_of.size
   claim is_partition(@folds, @fold_of)
   claim every members in @folds { members.is_sorted() }
+  claim @folds.size == @shares.of_fold.size
+  claim are_groups_whole(@group_of, @fold_of)
 
 // Splits are compared by what they show, so shares of 80:20 and of 4:1 can give equal ones.
 Split<Label> is Equal {
@@ -66,6 +68,26 @@ pub spec fn is_partition(folds: [List<Size>], fold_of: [Size]) -> Bool {
     }
 }
 
+spec fn are_groups_whole(group_of: [Size], fold_of: [Size]) -> Bool {
+  group_of.size == fold_of.size and every a, group in group_of {
+    every b, other in group_of {
+      if group == other { fold_of[a] == fold_of[b] }
+    }
+  }
+}
+
+// What the split keeps for a move is just what the caller gave. `keys` has each record's group key.
+spec fn Split.is_made_from<Label: Key + Copy + Owned, Group: Key + Copy + Owned>(
+  self,
+  label_sets: [Set<Label>],
+  keys: [Group?],
+  shares: [Int],
+) -> Bool {
+  identical(@label_sets, label_sets) and @shares.of_fold == shares and every a, group in @group_of {
+    every b, other in @group_of { (group == other) == promises.are_together(keys, a, b) }
+  }
+}
+
 // Makes a fold for each of `shares`, which give their proportions, such as [80, 20] or [1, 1, 1].
 // `labels_of` is called once for each record, and a label that it repeats counts once. `rng` only
 // breaks ties.
@@ -79,6 +101,14 @@ pub fn split<Record, Label: Key + Copy + Owned>(
   claim succeeds == are_usable(shares)
   claim if succeeds {
     result.fold_of.size == records.size and result.folds.size == shares.size
+  }
+
+  claim if succeeds {
+    result.is_made_from(
+      records.map(record => Set.of(labels_of(record))),
+      records.map(_ => no_key),
+      shares,
+    )
   }
 
   // A fold whose share is 0 stays empty.
@@ -161,6 +191,14 @@ pub fn split_grouped<Record, Label: Key + Copy + Owned, Group: Key + Copy + Owne
   claim succeeds == are_usable(shares)
   claim if succeeds {
     result.fold_of.size == records.size and result.folds.size == shares.size
+  }
+
+  claim if succeeds {
+    result.is_made_from(
+      records.map(record => Set.of(labels_of(record))),
+      records.map(group_of),
+      shares,
+    )
   }
 
   // A fold whose share is 0 stays empty.
@@ -283,6 +321,8 @@ pub fn extend<Record, Label: Key + Copy + Owned, Group: Key + Copy + Owned>(
     result.fold_of.size == records.size and result.folds.size == shares.size
   }
 
+  claim if succeeds { result.is_made_from(all_labels, keys, shares) }
+
   claim if succeeds {
     promises.keeps_records(keys, earlier, shares, result.fold_of)
   }
@@ -329,6 +369,60 @@ pub fn extend<Record, Label: Key + Copy + Owned, Group: Key + Copy + Owned>(
 // A new split, in which the record at `position` is in `fold`. The rest of its group goes with it,
 // since a group is never divided. No other record moves, and nothing is evened out afterwards.
 pub fn Split.moved(self, position: Int, fold: Int) -> Split<Label> fails BadMove {
+  spec shares = @shares.of_fold
+
+  claim terminates
+  claim succeeds == moving.can_move(@fold_of, shares, position, fold)
+  claim if fails problem {
+    moving.is_first_reason(problem, @fold_of, shares, position, fold)
+  }
+
+  claim if succeeds {
+    identical(result.label_sets, @label_sets)
+      and result.group_of == @group_of
+      and result.shares.of_fold == shares
+  }
+
+  claim if succeeds { result.fold_of[position] == fold }
+  claim if succeeds {
+    every record, home in @fold_of {
+      if @group_of[record] != @group_of[position] { result.fold_of[record] == home }
+    }
+  }
+
+  claim if succeeds and @fold_of[position] == fold { result.fold_of == @fold_of }
+
+  // No record enters or leaves a closed fold, even along with its group.
+  claim if succeeds {
+    every record, home in @fold_of {
+      if result.fold_of[record] != home { shares[home] > 0 and shares[result.fold_of[record]] > 0 }
+    }
+  }
+
+  claim if succeeds {
+    balance.is_recount(result.balance, result.folds, result.fold_of, @label_sets, shares)
+  }
+
+  claim if succeeds {
+    balance.is_all_missing(
+      result.balance.missing(),
+      result.balance.labels,
+      result.folds,
+      @label_sets,
+      shares,
+    )
+  }
+
+  claim if succeeds {
+    balance.is_largest_gap(
+      result.balance.largest_gap(),
+      result.balance.labels,
+      result.fold_of,
+      @label_sets,
+      shares,
+    )
+  }
+
   fold_of = moving.folds_after(@fold_of, @group_of, @shares, position, fold)
   report(fold_of, @label_sets, @group_of, @shares)
 }
@@ -342,8 +436,12 @@ fn report<Label: Key + Copy + Owned>(
   // As a `proved require`, this would have each importer's release prove the package again.
   require fold_of.size == label_sets.size and fold_of.size == group_of.size
   proved require every fold in fold_of { fold < shares.of_fold.size }
+  proved require are_groups_whole(group_of, fold_of)
 
   claim result.fold_of == fold_of and result.folds.size == shares.of_fold.size
+  claim identical(result.label_sets, label_sets)
+    and result.group_of == group_of
+    and result.shares == shares
   claim balance.is_recount(result.balance, result.folds, fold_of, label_sets, shares.of_fold)
   claim balance.is_all_missing(
     result.balance.missing(),

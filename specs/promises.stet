@@ -164,7 +164,7 @@ spec fn is_leader<Label: Key + Copy + Owned, GroupKey: Key + Copy + Owned>(
   }
 }
 
-spec fn are_together<GroupKey: Key + Copy + Owned>(keys: [GroupKey?], a: Int, b: Int) -> Bool {
+pub spec fn are_together<GroupKey: Key + Copy + Owned>(keys: [GroupKey?], a: Int, b: Int) -> Bool {
   a == b
     or (0 <= a < keys.size and 0 <= b < keys.size and keys[a] is not none and keys[a] == keys[b])
 }

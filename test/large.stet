@@ -142,6 +142,8 @@ fn check_extending(shape: Shape, kept: Size, is_by_hand: Bool) {
 // place.
 fn check_moving(shape: Shape, samples: [Sample], split: Split<Int>) {
   fold = (split.fold_of[0] + 1) % shape.folds
+  earlier =
+    List.filled(shape.group_size, fold) + split.fold_of[shape.group_size..].map(it => Int(it))
   start = Clock.monotonic()
   moved = split.moved(0, fold)
   moving = Clock.monotonic() - start
@@ -151,7 +153,7 @@ fn check_moving(shape: Shape, samples: [Sample], split: Split<Int>) {
     List.filled_by(samples.size, record => record),
     record => samples[record].labels,
     record => samples[record].group,
-    record => if record < shape.group_size { fold } else { split.fold_of[record] },
+    record => earlier.get(record),
     List.filled(shape.folds, 1),
     edit rng,
   )
