@@ -125,7 +125,7 @@ spec fn total_of<Label: Key + Copy + Owned>(label: Label, label_sets: [Set<Label
 }
 
 // The label's examples that aren't in a closed fold. If nothing is kept, that's all of them.
-spec fn open_total<Label: Key + Copy + Owned>(
+pub spec fn open_total<Label: Key + Copy + Owned>(
   label: Label,
   fold_of: [Size],
   label_sets: [Set<Label>],
@@ -136,7 +136,7 @@ spec fn open_total<Label: Key + Copy + Owned>(
   })
 }
 
-spec fn has_share(shares: [Int], fold: Int) -> Bool { (shares.get(fold) else 0) > 0 }
+pub spec fn has_share(shares: [Int], fold: Int) -> Bool { (shares.get(fold) else 0) > 0 }
 
 // `total` is what the open folds have between them.
 spec fn is_wanted(count: Count, total: Int, shares: [Int], fold: Int) -> Bool {
@@ -145,6 +145,18 @@ spec fn is_wanted(count: Count, total: Int, shares: [Int], fold: Int) -> Bool {
   } else {
     identical(count.wanted, F64(total) * F64(shares[fold]) / F64(shares.sum()))
   }
+}
+
+// Both show the same labels, and each fold wants the same of them and of the records.
+pub spec fn want_the_same<Label: Key + Copy + Owned>(a: Balance<Label>, b: Balance<Label>) -> Bool {
+  are_wanted_alike(a.sizes, b.sizes) and every label: Label {
+    a.labels.has(label) == b.labels.has(label)
+      and if a.labels.has(label) { are_wanted_alike(a.labels[label], b.labels[label]) }
+  }
+}
+
+spec fn are_wanted_alike(a: [Count], b: [Count]) -> Bool {
+  a.size == b.size and every fold, count in a { identical(count.wanted, b[fold].wanted) }
 }
 
 // `gaps` has each label that's in use and each fold that has a share but none of that label, once,

@@ -47,6 +47,7 @@ pub type Split<Label: Key + Copy + Owned> {
   claim every members in @folds { members.is_sorted() }
   claim @folds.size == @shares.of_fold.size
   claim are_groups_whole(@group_of, @fold_of)
+  claim balance.is_recount(@balance, @folds, @fold_of, @label_sets, @shares.of_fold)
 
 // Splits are compared by what they show, so shares of 80:20 and of 4:1 can give equal ones.
 Split<Label> is Equal {
@@ -399,6 +400,7 @@ pub fn Split.moved(self, position: Int, fold: Int) -> Split<Label> fails BadMove
     }
   }
 
+  claim if succeeds { balance.want_the_same(result.balance, @balance) }
   claim if succeeds {
     balance.is_recount(result.balance, result.folds, result.fold_of, @label_sets, shares)
   }
@@ -424,7 +426,63 @@ pub fn Split.moved(self, position: Int, fold: Int) -> Split<Label> fails BadMove
   }
 
   fold_of = moving.folds_after(@fold_of, @group_of, @shares, position, fold)
-  report(fold_of, @label_sets, @group_of, @shares)
+  after = report(fold_of, @label_sets, @group_of, @shares)
+  proof keeping_closed_folds(self, after)
+  after
+}
+
+// If records only move among the open folds, each closed one holds what it did and the others share
+// the same rest. So no fold's wanted counts change.
+proof fn keeping_closed_folds<Label: Key + Copy + Owned>(
+  before: Split<Label>,
+  after: Split<Label>,
+) {
+  spec shares = before.shares.of_fold
+
+  require identical(after.label_sets, before.label_sets), after.shares.of_fold == shares
+  require every record, home in before.fold_of {
+    if after.fold_of[record] != home { shares[home] > 0 and shares[after.fold_of[record]] > 0 }
+  }
+
+  claim balance.want_the_same(after.balance, before.balance)
+
+  prove every fold, share in shares {
+    if share == 0 { after.folds[fold] == before.folds[fold] }
+  } by {
+    same_members(after.folds[fold], before.folds[fold], before.fold_of.size)
+  }
+
+  prove after.fold_of.count(home => balance.has_share(shares, home))
+    == before.fold_of.count(home => balance.has_share(shares, home))
+  prove every label: Label {
+    balance.open_total(label, after.fold_of, after.label_sets, shares)
+      == balance.open_total(label, before.fold_of, before.label_sets, shares)
+  }
+}
+
+// Two sorted lists are the same if they list each record as often.
+proof fn same_members(a: [Size], b: [Size], record_count: Int) {
+  require a.is_sorted(), b.is_sorted(), every record in a + b { record < record_count }
+  require every record in 0..record_count {
+    a.count(member => member == record) == b.count(member => member == record)
+  }
+
+  claim a == b
+
+  prove every record in a + b { a.count_of(record) == b.count_of(record) } by {
+    counts_alike(a, record)
+    counts_alike(b, record)
+  }
+
+  permutation_sorted(a, b, (first, second) => first < second)
+}
+
+proof fn counts_alike(members: [Size], record: Size) {
+  decreases members.size
+
+  claim members.count_of(record) == members.count(member => member == record)
+
+  if members.size > 0 { counts_alike(members[..members.size - 1], record) }
 }
 
 fn report<Label: Key + Copy + Owned>(
