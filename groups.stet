@@ -224,6 +224,7 @@ internal fn Dataset.keep(edit self, kept_in: [Size?], shares: Shares) {
       group.kept_in == if other < number { kept_in[other] } else { none }
     }
 
+    // Only the groups of closed folds are emptied.
     invariant every other, group in @groups { group.stands_for((old @groups)[other], shares) }
 
     fold = kept else continue

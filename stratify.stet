@@ -470,6 +470,7 @@ proof fn same_members(a: [Size], b: [Size], record_count: Int) {
   claim a == b
 
   prove every record in a + b { a.count_of(record) == b.count_of(record) } by {
+    // Each list's count is one of those that were required to agree.
     counts_alike(a, record)
     counts_alike(b, record)
   }

@@ -243,7 +243,7 @@ pub proof fn settling(dataset: Dataset, shares: Shares, fold_of: [Int]) {
     // Neither fold is a whole record over its share, so neither is one under.
     two_lacks_cancel(groups, shares, fold_of)
     settled_is_not_over(dataset, shares, fold_of, 0)
-    settled_is_not_over(dataset, shares, fold_of, 1)
+    settled_is_not_over(dataset, shares, fold_of, 1)  // The same goes for the other fold.
   }
 }
 
