@@ -1,5 +1,5 @@
 # stratify
-Divides records that have several labels into training, testing or cross-validation folds. It spreads the rarest labels first, keeps related records together, and reports the imbalance that remains. A split can be extended later, without moving its old records.
+Divides records that have several labels into training, testing or cross-validation folds. It spreads the rarest labels first, keeps related records together, and reports the imbalance that remains. A split can be extended later, without moving its old records, and a record can be moved by hand.
 
 Add it to your project with `stet add DIR lab/stratify`, where DIR is this folder. The first time, that takes a minute or two, while Stet checks that the package can't panic.
 
@@ -104,6 +104,54 @@ Bad shares are refused first. Otherwise `extend` fails with `BadEarlierFold` at 
 | `:no_such_fold(position)` | The record's earlier fold doesn't exist. |
 | `:divided_group(first, position)` | It differs from that of `first`, the first record in its group that has one. |
 
+## Moving a record by hand
+`split.moved(position, fold)` returns a new split with that record in that fold, and leaves the first as it was. **The rest of the record's group goes with it,** since a group is never divided.
+
+```stet
+import random
+import lab/stratify
+
+data Scan { patient: Text, findings: List<Text> }
+
+fn main() {
+  scans = [
+    Scan { patient: "Ann", findings: ["nodule"] },
+    Scan { patient: "Ann", findings: ["hernia"] },
+    Scan { patient: "Bob", findings: ["nodule"] },
+    Scan { patient: "Bob", findings: ["nodule"] },
+    Scan { patient: "Cy", findings: ["hernia"] },
+    Scan { patient: "Di", findings: ["nodule"] },
+  ]
+
+  var rng = random.new(2027)
+  split = stratify.split_grouped(scans, it => it.findings, it => it.patient, [1, 1], edit rng)
+
+  // Scan 0 was studied while debugging, so it belongs in training. Ann's other scan goes too.
+  corrected = split.moved(0, 0)
+
+  Console.print("From {split.folds} to {corrected.folds}")
+  Console.print(corrected.balance.table(finding => finding))
+}
+```
+```text
+From [[2, 3, 4], [0, 1, 5]] to [[0, 1, 2, 3, 4], [5]]
+actual (wanted)   fold 0   fold 1
+all records      5 (3.0)  1 (3.0)
+nodule           3 (2.0)  1 (2.0)
+hernia           2 (1.0)  0 (1.0)
+```
+It works on any split, including one that a move gave, and on records that had an earlier fold. The result is an ordinary split, whose rounds and report describe it as it now is. The wanted counts stay the same and nothing is evened out, so **none of this page's promises about balance covers it.** A move can leave a fold empty, or without a label.
+
+Moving a record to the fold that it's in changes nothing, even if that's closed. Otherwise the call fails with `BadMove` for the first of these that applies:
+
+| Failure | Why |
+|-|-|
+| `:no_such_record(position)` | There's no record at that position. |
+| `:no_such_fold(fold)` | The fold doesn't exist. |
+| `:closed_fold(fold)` | The record would leave or enter this fold, whose share is 0. If both are closed, it's the one that it would leave. |
+
+A move counts everything again, which takes about a fifth of a second for a million records, and less than extending them. For that, every split holds a copy of each record's labels, which is about 100 bytes a record if they're a few Ints.
+
 ## Calls
 `split(records, labels_of, shares, edit rng)`, `split_grouped(records, labels_of, group_of, shares, edit rng)` and `extend(records, labels_of, group_of, earlier_fold_of, shares, edit rng)` all return a `Split`.
 - Records can be of any type. Labels and groups can be of any type that can be a Map's key and owns its data, such as a Text but not a Str. A record whose group is `none` is placed on its own.
@@ -111,13 +159,14 @@ Bad shares are refused first. Otherwise `extend` fails with `BadEarlierFold` at 
 - `earlier_fold_of` gives a record's earlier fold, or `none` if it's new. To extend a split that has no groups, declare `const no_group: Int? = none`, and pass `_ => no_group` as `group_of`.
 - `rng` only breaks ties. The same records in the same order, with the same shares and seed, give the same split.
 
-A Split knows each record by its position in your list, and each fold by the position of its share.
+A Split knows each record by its position in your list, and each fold by the position of its share. Two splits are `==` if their folds and reports are, even if they were made with different groups.
 
 | In a Split | What it is |
 |-|-|
 | `folds[fold]` | The fold's records, in their original order. |
 | `fold_of[position]` | The record's fold. |
 | `round(fold)` | A round of cross-validation. `testing` is that fold, and `training` is all the other records. |
+| `moved(position, fold)` | A new split, with that record and its group in that fold. |
 | `balance.sizes[fold]` | The fold's `wanted` and `actual` number of records. `excess()` is the difference. |
 | `balance.labels[label][fold]` | The same for a label's examples, which are the records that have it. |
 | `balance.missing()` | Each `label` and `fold` with no example, apart from folds whose share is 0. That includes a label that only closed folds have. |
@@ -127,7 +176,7 @@ A Split knows each record by its position in your list, and each fold by the pos
 **Look at `missing()` and `largest_gap()` before you trust a test score.** The method is greedy, and a fold can lack a label that's too rare, that's held by too few groups, or whose last groups were needed in another fold for their other labels. A fold that wants less than one example of a label isn't promised any.
 
 ## How close the counts are
-The exact bounds in the next two paragraphs are only promised when nothing is kept.
+The exact bounds in the next two paragraphs are only promised when nothing is kept or moved by hand.
 
 With two folds, no groups and labels that form a tree, each label's count and each fold's size is its share rounded up or down. Labels form a tree when any two either share no record, or all the records of one have the other too, as with species and genus. Records may have no label.
 
@@ -194,8 +243,9 @@ The time grows with the number of records and examples, times the number of fold
 ## What's proved
 These hold for any records, shares and random numbers:
 - Every record is in exactly one fold, `folds` and `fold_of` agree, and each fold's records are in their original order.
-- Records that have the same group are in the same fold.
-- A record that has an earlier fold is in that fold.
+- Records that have the same group are in the same fold, also after any moves.
+- `extend` puts a record that has an earlier fold in that fold.
+- After a move, the record is in the fold that you named, and no record outside its group has moved. None has entered or left a closed fold, and every wanted count is as it was. If it was there already, no record has moved.
 - A fold whose share is 0 gets only kept records, so `split` and `split_grouped` leave it empty.
 - In `split` and `split_grouped`, with no groups and one label on each record, each label's count in each fold is its share rounded up or down. With two folds, so is each fold's size. With more, each size is off by fewer records than there are folds.
 - In those two calls, with two folds, no groups and labels that form a tree, each label's count in each fold is its share rounded up or down, and so is each fold's size.
@@ -204,8 +254,8 @@ These hold for any records, shares and random numbers:
 - `missing()` lists, once each, every label in use and fold with a share that has none of it, and lists nothing else.
 - `largest_gap()` is exactly the largest, worked out in whole numbers, and the first such in `balance.labels`.
 - A round uses each record exactly once, tests on its own fold, trains on none of that fold's records, and keeps their order.
-- Shares and earlier folds are refused in the cases listed above, and in no others.
-- A split always ends, and no call panics, except as the next section says.
+- Shares, earlier folds and moves are refused in the cases listed above, and in no others. A move's refusal gives the first reason that applies.
+- A split or a move always ends, and no call panics, except as the next section says.
 
 So do these, about the steps on the way:
 - Records with different groups, or with none, are never treated as one group. They can still land in the same fold.
@@ -237,6 +287,7 @@ So do these, about the steps on the way:
 - The rarest label reaches every fold that wants a whole example, if enough groups have it, even when they have other labels too.
 - The time doesn't grow with the square of the records, on a hundred mixes of common and rare labels (test/growth.stet).
 - How often your functions are called, which `BadShares` a refusal gives, and that it comes before a `BadEarlierFold`.
-- `excess`, `table`, and the order of `balance.labels`.
+- A move gives just what `extend` does with every fold written out, and takes less time (tests/moving.tests, test/large.stet). Which of two closed folds its refusal names is only tested too.
+- `==` on splits, `excess`, `table`, and the order of `balance.labels`.
 
 `stet prove --thorough` checks the proofs, and `stet test --thorough --scripts` runs the tests, including this page's examples and splits of a million records. `sh slow/importer.sh` adds the package to a new program and releases that, which takes a few minutes.

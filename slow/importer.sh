@@ -32,12 +32,13 @@ fn main() {
     [2, 1],
     edit rng,
   )
-  Console.print("{[split, grown].map(it => it.folds.map(members => members.size))}")
+  moved = grown.moved(grown.folds[1][0], 0)
+  Console.print("{[split, grown, moved].map(it => it.folds.map(members => members.size))}")
 }
 END
 
 stet release > released.txt 2>&1 || { cat released.txt; exit 1; }
-test "$(out/main)" = "[[8, 4], [12, 6]]"
+test "$(out/main)" = "[[8, 4], [12, 6], [14, 4]]"
 
 # A `proved require` on a function that's `pub`, and not `internal`, would have every importer's
 # release prove most of the package again, which takes minutes.
