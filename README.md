@@ -246,12 +246,12 @@ These hold for any records, shares and random numbers:
 - Records that have the same group are in the same fold, also after any moves.
 - `extend` puts a record that has an earlier fold in that fold.
 - After a move, the record is in the fold that you named, and no record outside its group has moved. None has entered or left a closed fold, and every wanted count is as it was. If it was there already, no record has moved.
-- A fold whose share is 0 gets only kept records, so `split` and `split_grouped` leave it empty.
+- A closed fold, whose share is 0, gets only records that were there before and the rest of their groups. So `split` and `split_grouped` leave it empty.
 - In `split` and `split_grouped`, with no groups and one label on each record, each label's count in each fold is its share rounded up or down. With two folds, so is each fold's size. With more, each size is off by fewer records than there are folds.
-- In those two calls, with two folds, no groups and labels that form a tree, each label's count in each fold is its share rounded up or down, and so is each fold's size.
-- In those two calls, the folds that want a whole example of a label all end with one, if at least that many groups have that label and no other. With fewer such groups, at most as many folds go without as there are groups too few. A record with no group counts as a group here.
+- In those two calls, with two folds and no groups, each label's count in each fold is its share rounded up or down if *all* the labels form a tree. So is each fold's size.
+- In those two calls, every fold that wants a whole example of a label gets one, if enough groups have that label and no other. It takes one such group for each of those folds, and each group too few leaves at most one fold without. A record with no group counts as a group here.
 - `balance.sizes` and `balance.labels` match a direct recount of your records. They show every label that's in use, and each wanted count is the fold's share of what isn't in a closed fold, worked out in F64. A closed fold's is what it holds.
-- `missing()` lists, once each, every label in use and fold with a share that has none of it, and lists nothing else.
+- `missing()` lists each label that an open fold has no example of, once for each such fold, and lists nothing else. It only knows the labels that your records have.
 - `largest_gap()` is exactly the largest, worked out in whole numbers, and the first such in `balance.labels`.
 - A round uses each record exactly once, tests on its own fold, trains on none of that fold's records, and keeps their order.
 - Shares, earlier folds and moves are refused in the cases listed above, and in no others. A move's refusal gives the first reason that applies.
@@ -261,12 +261,13 @@ So do these, about the steps on the way:
 - Records with different groups, or with none, are never treated as one group. They can still land in the same fold.
 - The check of the earlier folds stops at the first record that has a fault, with the right reason and positions.
 - Each group that isn't kept is placed exactly once, and for one of its own labels if it has any.
-- The counts that guide placement and evening out are always those of the groups that are really in each open fold.
-- Placement gives an example to every fold that wants a whole one, if that many groups are placed for the label.
-- Evening out, for the sizes or for a label, never adds to the number of such folds that have none of a label. Unless the label is scarce, none of them loses it.
+- The running counts that guide placement and evening out always match the groups that are really in each open fold. The separate counts of just the kept records, which evening out also uses, are only tested.
+- Placement gives an example of a label to every fold that wants a whole one, if that many of its groups are still unplaced when its turn comes.
+- Evening out never adds to the number of folds that want a whole example of a label and have none. Such a fold only loses its last example if the label is scarce.
 - Each move for the sizes lowers the sum of the squares of their errors.
 
 ### Where the proofs stop
+- **Balance.** Counts are only proved to be close to their shares in the two cases above, and the whole dataset has to fit the case. If just one pair of labels breaks the tree, or two records share a group, no label's count has a proved bound. Some can be far from their shares, as REVIEWS.md shows.
 - **Types.** The proofs are checked for labels and groups of Text, of Int, and of a variant and a record, with functions that read them from the record (proved.stet). The code is the same for other types, but isn't proved for each.
 - **Panics.** `round` checks on every call that its fold exists, and panics if it doesn't. Your own `labels_of`, `group_of` and `name_of` aren't covered, and nor is running out of memory.
 - **Labels that share their groups.** A group with several labels can be the last chance of two folds, and only goes to one. So nothing is proved of which folds get such labels. That's what `missing()` is for.
@@ -278,9 +279,10 @@ So do these, about the steps on the way:
 - The first moves for the sizes never make their largest gap wider, or widen a label's largest gap past one of its groups.
 - The same input and seed give the same split, and the one that they gave before `extend` was added. With no earlier folds, `extend` gives it too.
 - The bounds with kept records, against a search of every placing of the new ones (tests/kept_bounds.tests), and that a fold which lacks a label gets one of its new groups.
-- Sizes and common labels don't drift from batch to batch (tests/batches.tests).
-- Small groups and rare labels don't make the sizes drift, and a wide gap isn't left while two groups with the same examples could be swapped to narrow it.
-- With more folds, small groups or labels that aren't a tree, common labels don't drift with the rare ones.
+- Sizes and common labels don't drift from batch to batch, on the batches in tests/batches.tests. Labels can on others that have only a few groups (REVIEWS.md).
+- Small groups and rare labels don't make the sizes drift, on the mixes in tests/sizes.tests. They can on others (REVIEWS.md).
+- A wide gap in the sizes isn't left while two groups with the same examples could be swapped to narrow it.
+- With more folds, small groups or labels that aren't a tree, common labels don't drift with the rare ones, on the mixes in tests/common_labels.tests. They can on others, when two common labels cross (REVIEWS.md).
 - Labels with one group each leave every fold within a group of its share, if the groups are of one size and every fold wants a whole example. They stay in training while other groups can make up the sizes.
 - Evening out makes samples of large groups, and of records with many labels, no worse on the whole than placement or the first moves for the sizes left them.
 - A label's last groups are kept for the folds that lack it even when they're placed for another label, as the two models check.
