@@ -54,3 +54,61 @@ All through callers that aren't committed.
 - About 27,000 drawn mixes of rare and common labels, some with groups or kept records, for time that grows with the square. Also chains and grids of labels, giant groups, and up to 300 folds.
 - Extending after a fold was added or overfilled by hand took at most twice as long as splitting. A move in a million records with ten labels each took half a second.
 - `table` with an empty name, line breaks, escape codes and wide characters, and an empty text as a group.
+
+## 2027-01-07, second review, at 41a46d4
+One more bug, which isn't in anything that's proved. The code is as it was for the review above, so its two bugs stand. This one looked at groups with unequal folds, at counts that aren't round, and at extensions that have a known good answer.
+
+### Bug 3: with small groups and unequal folds, the time can grow with the square of the records
+**Input.** `split_grouped` by patient at `[70, 20, 10]`, with seed 1. There are `n` diagnoses with five patients each, and `n` with one. **It's slow when `n` isn't a multiple of five,** so round numbers hide it.
+```stet
+var scans = List<Scan>(), patient = 0
+for diagnosis in 0..2 * n {
+  counts: List<Int> = if diagnosis < n { [1, 2, 2, 3, 5] } else { [1] }
+  for count in counts {
+    patient += 1
+    for _ in 0..count { scans.push(Scan { patient, labels: ["CT", "diagnosis {diagnosis}"] }) }
+  }
+}
+```
+**Right answer.** About a second for 224,014 scans, as it takes for 224,000. README.md says that the time grows with the records times the folds, and that a million in small groups or a tree of labels take three to five seconds. The owner's ticket in 95dd11e says that "the time mustn't grow with their square".
+
+**What it did.** Fourteen more scans turned one second into six minutes. The sizes came out right. Built with `stet build`, and timed around the call alone:
+
+| `n` | Scans | Time |
+|-|-|-|
+| 1,001 | 14,014 | 0.3 s |
+| 2,001 | 28,014 | 1.5 s |
+| 4,001 | 56,014 | 19 s |
+| 8,001 | 112,014 | 91 s |
+| 16,001 | 224,014 | 370 s |
+| 16,000 | 224,000 | 0.9 s |
+
+- For a quick check, each `n` from 1,000 to 1,020 takes about 0.3 s, apart from the multiples of five, which take 0.02 s. Seeds 0 to 9 are alike at 1,001.
+- At 4,001 it's as slow with the records shuffled, through `extend` with one record kept, and at a543720, before labels were evened. Without the label CT it takes 0.1 s.
+- The 224,014 scans take about half a second at `[80, 20]`, `[80, 10, 10]` and `[70, 15, 15]`.
+
+**Other mixes do it too.** In these, as above, every scan also has one shared label, and the lists are the scans of a diagnosis's patients. Half the diagnoses take about an eighth of the time.
+
+| Shares | Diagnoses | Scans | Time |
+|-|-|-|-|
+| `[60, 30, 10]` | 4,432 of `[1, 2, 2, 3, 3, 4]`, then 6,648 of `[1, 1]` | 79,776 | 12 s |
+| `[4, 3, 2, 1]` | 6,840 of `[1, 3, 4]`, then 2,280 of `[1, 1, 2, 2, 5]` | 79,800 | 9 s |
+
+It's uncommon: some two dozen of about 15,000 drawn mixes with groups showed it. Each had two or three kinds of diagnosis, and three or more different shares. I didn't see it without groups, or in nine large sets where each diagnosis had patients drawn afresh.
+
+### More known gaps, for the owner to decide
+README.md or NOTES.md allows each of these. I tried them, and they could hurt a user.
+
+6. **A few rare records can empty the test fold.** Ten hospitals are the groups, with 1,000 scans each, all labelled pneumonia. Two scans in each also have a finding that only that hospital has. At 80:20 the folds have 10,000 and 0, so twenty scans cost the test fold all 2,000 of its pneumonia. With one such scan in each hospital, or five, they have 8,000 and 2,000. This is gap 3 above, but it only takes a trace of rare labels.
+7. **With many rare labels, a test fold of 10% takes over a third of the records.** Take 20,000 scans from patients with 1 to 20 each. A patient has ten codes drawn from 5,000, with chances in proportion to 1 / rank, and a scan shows each with a chance of 0.8. At 90:10, three such sets gave the test fold 7,318 to 7,406. Training still lacked about 270 codes that it wants a whole example of.
+8. **Extending one patient at a time can make the sizes drift without limit.** Each diagnosis gets three patients, with one, two and three scans, in that order. After 200 diagnoses at 1:1:1 the folds have 600, 400 and 200, where one split gives 400 each. Each call follows rule 10, but README.md's warning about small batches only speaks of labels.
+9. **An extension can leave a common label as uneven as it found it, though the sizes would let it be made up.** At 1:1, keep 400 lone scans of a chapter in fold 0. Add 400 diagnoses of that chapter, each with patients of 1, 1, 1, 2 and 3 scans, and 2,000 patients with two scans, a diagnosis of their own and no chapter. The chapter ends at about 2,000 and 1,600. Moving new patients can give 1,801 and 1,799, with sizes of 3,799 and 3,801 and no more labels missing.
+
+### What else I tried, and found nothing
+All through callers that aren't committed.
+- 1,500 drawn trees of labels with no groups, in three to ten folds, at two sizes. No size or common label drifted.
+- About 57,000 drawn extensions that keep part of a finished split, so that a good answer is known. With no groups, none drifted from it. With groups, 34 left a common label uneven, and gap 9 is one of those. Three left a size off by 50 to 80 records, which I didn't follow up.
+- About 33,000 drawn splits and extensions with small groups and a tree of labels. Where a gap grew with the data, beyond what kept records left, a search by single moves couldn't even the split within the rules either.
+- About 3,000 runs of 120 small batches, against one split of the same records. With no groups, none drifted. With groups 19 did, and gap 8 is one of those.
+- About 3,000 timed extensions of 40,000 records, with earlier folds chosen by label, by position or at random. The slowest took a second.
+- Leaving one group out with up to 2,000 folds, Int keys that differ only in their high bits, records with 20,000 labels, and group sizes with a long tail.
