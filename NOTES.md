@@ -1,7 +1,7 @@
 # Notes
 
 ## Open questions about the spec
-- **What should a move do with a record that has a group?** The ticket only speaks of the record, but moving it alone would divide its group, which rule 2 forbids. We move the whole group with it, so the record still ends in the fold that was named, and there's no fourth reason to refuse. To move one record alone, extend the split with that record in a group of its own.
+None.
 
 ## Rules that must always hold
 1. Every record lands in exactly one fold, even if it has no labels.
