@@ -1,7 +1,7 @@
 // Common labels that cut across each other, on records that have rarer labels too. The common
 // labels are the negative numbers.
 
-import random
+import random { Rng }
 import stratify { Split }
 import ./records { Scan, are_within, split_scans }
 
@@ -75,4 +75,44 @@ test "the test fold isn't filled with two labels by too few records that have bo
   add_species(edit photos, 500 * times, 2, [bird])
   add_species(edit photos, 500 * times, 2, [outdoors])
   expect_even(10, split_photos(photos, [80, 20], each(0..4)))
+}
+
+fn draw_common(edit rng: Rng) -> List<Int> {
+  [bird, outdoors, dog, fern].filter(_ => rng.chance(0.45))
+}
+
+// A few sorts of photo, in any amounts. The species of one sort are alike, so they all round the
+// same way, but a species's photos may differ in their common labels.
+fn draw_photos(edit rng: Rng) -> List<Scan> {
+  var photos = List<Scan>()
+  for _ in 0..rng.between(2, 5) {
+    (count, usual) = (rng.between(100, 2000), draw_common(edit rng))
+    if rng.chance(0.3) {
+      add_plain(edit photos, count, usual)
+      continue
+    }
+
+    sorts = List.filled_by([2, 2, 3, 4, 6][rng.below(5)], _ => {
+      if rng.chance(0.8) { usual } else { draw_common(edit rng) }
+    })
+
+    for _ in 0..count / sorts.size {
+      species = photos.size
+      for common in sorts { add_plain(edit photos, 1, [species] + common) }
+    }
+  }
+
+  photos
+}
+
+const share_lists: List<List<Int>> = [[90, 10], [80, 20], [60, 40], [80, 10, 10], [70, 20, 10]]
+
+// With no groups, dealing out each sort of photo in turn would round every count.
+test "with no groups, neither the sizes nor a common label drifts, however the labels cross" {
+  set_time_limit(120s)
+  seed = each(0..200)
+  var rng = random.new(seed)
+  split = split_photos(draw_photos(edit rng), share_lists[seed % share_lists.size], seed)
+  expect are_within(10, split.balance.sizes)
+  expect split.balance.labels.all((_, counts) => are_within(10, counts))
 }
