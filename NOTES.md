@@ -27,7 +27,8 @@ None.
 
 ## Other rules
 - A fold that wants less than one example of a label isn't promised any.
-- A common label mustn't drift further off with each rarer label that shares its records. A rarer label may be put off by up to one of its groups for that. Where rule 9 can only hold if the label drifts, rule 9 wins.
+- A common label mustn't drift further off with each rarer label that shares its records. That holds where common labels cross too. A rarer label may be put off by up to one of its groups for that. Where rule 9 can only hold if the label drifts, rule 9 wins.
+- If a size or a label would otherwise stay far off, the sizes and the common labels may give way to it. They're paid back, though a few groups of that may remain. None of them is put far off by it, or further off if it already was.
 - A label only pays more than one of its groups for what a batch itself adds to the sizes' gap, and not for what kept records left. A label that moves along with rarer ones is only made up as far as the sizes allow. A label's own groups always make it up, as they must under rule 15.
 - If a label has too few groups for all the folds that want a whole example, one of them may leave such a fold for another that has none. For the sizes that's a last resort, and it stays if other groups can make them up. A label's only group stays in training if no other fold wants a whole example.
 - A label's only group may also move for a commoner label, but never to a fold with a smaller share.

@@ -182,18 +182,18 @@ With two folds, no groups and labels that form a tree, each label's count and ea
 
 With more folds, no groups and one label on each record, each label's count is still its share rounded up or down. Each size is off by fewer records than there are folds, however many labels there are.
 
-Otherwise, with small groups, the sizes and the labels usually end within a few groups of their shares. A label may be put off by up to one of its groups, for the sizes or for a commoner label.
+Otherwise, with small groups, the sizes and the labels usually end within a few groups of their shares, even where common labels cross. A label may be put off by up to one of its groups, for the sizes or for a commoner label. One with over twenty groups may be put off by a few, if that saves another count from being far off.
 
 **Look at `balance.sizes`** if any of these applies, since they can still leave the sizes uneven, or a fold empty:
 - **A fold that wants a whole example gets one, whatever comes with it.** Take diagnoses that each have five patients with two scans, split 90:10. The test fold wants one scan of each and has to take two, so it's twice its size. And if each diagnosis has just one such patient, training wants 1.8 of the scans and takes both, so the test fold is empty. The same happens when records have several labels and each of those has to reach a small fold.
 - **Groups are large.** A group can be more than a fold wants, and labels aren't spoiled for a gap of only a group or two.
-- **Records or groups have many labels each.** A group only moves if every one of its labels can spare it.
-- **Only a more elaborate exchange would help,** such as two groups for one, or a swap for a group that has other examples and isn't the fold's smallest.
+- **Records or groups have several rare labels each.** A group only moves if every one of them can spare it.
+- **Only a more elaborate exchange would help,** such as two groups of a rare label for one. Groups move singly or in pairs, and each move has to help by itself.
 
 **Those can leave a label uneven too,** and so can these:
 - **Its rarer labels can't spare their groups.** A fold keeps its only example of a label if it wants a whole one. So if each diagnosis of a chapter has just one patient, most of the chapter may stay in training.
 - **The sizes come first.** If rare labels already fill a small fold, a common label doesn't get its share there by overfilling it.
-- **Its groups have other labels that cut across it.** Each of those makes a move less likely, so a gap of tens of examples can remain in a large dataset.
+- **Its groups have rare labels that cut across each other,** such as a species and a photographer. If a photo is the test fold's only one by its photographer, it can only leave once another has come. That gap can grow with the data, and has been over a hundred in 3,700 photos.
 
 **A label can end up in testing and not in training.** A label is *scarce* if it has too few groups for all the folds that want a whole example, so some fold goes without it either way. As a last resort, the sizes decide which. Twenty patients with ten scans and a diagnosis of their own, split 60:40, put eight diagnoses only in testing. If other groups can make up the sizes, all twenty stay in training.
 
@@ -234,9 +234,11 @@ Kinds 2 to 4 need the label's gap to be as wide as the sizes' second kind does, 
 
 The sizes are then evened again. If two folds are still two groups apart, a move may put a label off by up to its heaviest group, or as far as it was before the labels were evened. A label that goes along with a rarer one may also stay as far off as the kept records left it. These moves don't pay for a gap that kept records made, unless the fuller fold has also had more than its share of the new ones.
 
+If a size or a label is still far off, with a gap that's wider than the sizes' third kind needs, all the counts are evened together. The groups are offered in a mixed order, and each makes the move that most lowers the sum of the squares of all the errors. That's an outright move, or failing that a swap if it has a rare label, which is one with at most twenty times the examples of its heaviest group. No move puts a rare label off by more than that group, or takes a last example from a fold that wants a whole one. The sizes and the other labels may give way further, and more moves then pay back those that are further off than before, and than one group. Each of these two phases goes on for up to twenty rounds, while its worst count improves. The sizes are evened once more, and the outcome is dropped if it leaves any count both further off than before and further from its share than that gap.
+
 Last, if a fold is a whole group from its share and moving a scarce label would help, the sizes' third kind of move is tried for a gap of any size. Only then may a scarce label's group leave for another fold that's left out of it.
 
-With no groups and one label on each record, the costlier kinds of move only take examples from a fold that has too many to one that has too few.
+With no groups and one label on each record, the costlier kinds of move only take examples from a fold that has too many to one that has too few, and the counts are never evened together.
 
 The time grows with the number of records and examples, times the number of folds. A million records with 1,000 labels take a second or two to split ten ways. A long tail of small classes, a tree of labels or small groups take three to five, and records with three to ten labels each can take over ten. Extending them takes about as long or less, though it can take twice as long if a fold was overfilled by hand.
 
@@ -267,7 +269,7 @@ So do these, about the steps on the way:
 - Each move for the sizes lowers the sum of the squares of their errors.
 
 ### Where the proofs stop
-- **Balance.** Counts are only proved to be close to their shares in the two cases above, and the whole dataset has to fit the case. If just one pair of labels breaks the tree, or two records share a group, no label's count has a proved bound. Some can be far from their shares, as REVIEWS.md shows.
+- **Balance.** Counts are only proved to be close to their shares in the two cases above, and the whole dataset has to fit the case. If just one pair of labels breaks the tree, or two records share a group, no label's count has a proved bound. Some can be far from their shares, as the lists above show.
 - **Types.** The proofs are checked for labels and groups of Text, of Int, and of a variant and a record, with functions that read them from the record (proved.stet). The code is the same for other types, but isn't proved for each.
 - **Panics.** `round` checks on every call that its fold exists, and panics if it doesn't. Your own `labels_of`, `group_of` and `name_of` aren't covered, and nor is running out of memory.
 - **Labels that share their groups.** A group with several labels can be the last chance of two folds, and only goes to one. So nothing is proved of which folds get such labels. That's what `missing()` is for.
@@ -277,12 +279,12 @@ So do these, about the steps on the way:
 ## What's only tested
 - The order of placement, each choice of fold, and evening out's kinds of move and their order. A slow model checks each choice and must reach exactly the same finished split, on up to hundreds of records (replay.tests). Another tries every way of breaking placement's ties, on up to nine (model.tests).
 - The first moves for the sizes never make their largest gap wider, or widen a label's largest gap past one of its groups.
-- The same input and seed give the same split, and the one that they gave before `extend` was added. With no earlier folds, `extend` gives it too.
+- The same input and seed give the same split. With no earlier folds, `extend` gives it too. A new version may give another, so save the folds and not just the seed.
 - The bounds with kept records, against a search of every placing of the new ones (tests/kept_bounds.tests), and that a fold which lacks a label gets one of its new groups.
 - Sizes and common labels don't drift from batch to batch, on the batches in tests/batches.tests. Labels can on others that have only a few groups (REVIEWS.md).
-- Small groups and rare labels don't make the sizes drift, on the mixes in tests/sizes.tests. They can on others (REVIEWS.md).
+- Small groups and rare labels don't make the sizes drift, on the mixes in tests/sizes.tests. They can on others, as listed above.
 - A wide gap in the sizes isn't left while two groups with the same examples could be swapped to narrow it.
-- With more folds, small groups or labels that aren't a tree, common labels don't drift with the rare ones, on the mixes in tests/common_labels.tests. They can on others, when two common labels cross (REVIEWS.md).
+- With more folds, small groups or labels that aren't a tree, common labels don't drift with the rare ones, on the mixes in tests/common_labels.tests. With no groups and at most one rare label on each record, the sizes and every label end within ten of their shares on 200 drawn mixes whose common labels cross (tests/crossing_labels.tests).
 - Labels with one group each leave every fold within a group of its share, if the groups are of one size and every fold wants a whole example. They stay in training while other groups can make up the sizes.
 - Evening out makes samples of large groups, and of records with many labels, no worse on the whole than placement or the first moves for the sizes left them.
 - A label's last groups are kept for the folds that lack it even when they're placed for another label, as the two models check.

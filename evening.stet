@@ -1,11 +1,12 @@
 // Evens out the folds once every group has one. This file has the exchanges that are made for the
-// sizes, and label_evening.stet has those that are made for a label.
+// sizes, label_evening.stet has those that are made for a label, and joint_evening.stet has those
+// that are made for all the counts together.
 //
 // Placement rounds each label by itself, so labels that are alike round toward the same fold, and
 // the errors add up. They can't be made up as they arise without spoiling labels for nothing, since
 // later labels often cancel them.
 
-part label_evening, specs/evening, specs/label_evening
+part label_evening, joint_evening, specs/evening, specs/label_evening
 
 import random
 import ./specs/closeness { are_close, is_settled, is_stuck, size_limit }
@@ -36,6 +37,8 @@ type Leeway =
   // Or else the fold's count goes back toward what it was before the labels were evened, or
   // toward where the kept records left it.
   | undoing
+  // Like `one_group` for a rare label. Any other may be put off further, and paid back later.
+  | giving_way
   // Like `one_group`, but for a gap of any size. It's only used to avoid the last resort.
   | any_gap
   // Like `one_group`, but a scarce label may also leave one fold for another that's left out of it.
@@ -138,6 +141,7 @@ internal fn even_out(
     layout.use_up(batches, pieces, :undoing)
   }
 
+  layout.even_jointly(turns, batches, pieces)
   if layout.needs_last_resort(batches) {
     layout.use_up(batches, pieces, :any_gap)
     layout.use_up(batches, pieces, :last_resort)
@@ -406,7 +410,7 @@ fn widest_gap(tally: Tally, kept: Tally, shares: Shares) -> i128 {
 // It's measured in the largest group, so that labels don't pay for what a few large groups do.
 fn least_gap(leeway: Leeway, largest: Size, shares: Shares) -> Int {
   match leeway {
-    :nothing | :any_gap => 0
+    :nothing | :giving_way | :any_gap => 0
     :rounding | :undoing | :last_resort => 2 * largest
     // With no groups and one label each, `rounding` leaves less than two records between each fold
     // and the next shortest. So this gap is never reached, and every label stays rounded.
@@ -681,6 +685,7 @@ fn Layout.can_pass(
     _ if @must_round => surplus > 0 and shortfall > 0
     :rounding => surplus > 0 and shortfall > 0
     :one_group | :any_gap | :last_resort => min(surplus, shortfall) >= least
+    :giving_way => min(surplus, shortfall) >= least or not @is_rare(label)
     :undoing => {
       was = @earlier[label]
       (surplus >= least or tally.placed[giver] - lost >= was.placed[giver])

@@ -249,7 +249,8 @@ fn Layout.offer_all(edit self, aim: Aim, holders: [Size], search: Search) -> Boo
     prove if @is_tree() and aim.step == :outright { least == 2 * @shares.total }
     if least > widest { continue }
 
-    exchange = @best_for_label(aim, group, search.neighbors(group), least) else continue
+    neighbors = neighbors_in(search.row, search.of_group[group].place)
+    exchange = @best_for_label(aim, group, neighbors, least) else continue
     spec before = self
     @make(group, exchange)
     proof if @is_tree() and aim.step == :outright {
@@ -296,12 +297,10 @@ fn Search.least_gap(self, step: Step, group: Size, shares: Shares) -> i128 {
 // labels, would take too long.
 const reach = 4
 
-fn Search.neighbors(self, group: Size) -> [Size] {
-  proved require group < @of_group.size
+fn neighbors_in(row: [Size], place: Size) -> [Size] {
+  claim every neighbor in result { row.has(neighbor) }
 
-  claim every neighbor in result { @row.has(neighbor) }
-
-  @row.first_items(@of_group[group].place + reach + 1).last_items(2 * reach + 1)
+  row.first_items(place + reach + 1).last_items(2 * reach + 1)
 }
 
 // Finds the fold that's shortest of the label and can take the group, either outright or for one of

@@ -170,7 +170,7 @@ type Kind =
   | handing_over
 
 // A move for a label has the number that README.md gives its kind.
-type Reason = sizes(Kind) | label(Int)
+type Reason = sizes(Kind) | label(Int) | sharing | paying_back
 data Move { reason: Reason, is_swap: Bool }
 
 fn Model.home(self, group: Int) -> Int { @fold_of[group] else panic("it's been placed") }
@@ -324,6 +324,21 @@ fn Model.even_out(edit self, batches: [List<Int>]) -> List<Move> {
     for kind in Kind.all[..4] { moves.append(@use_up(pools, pieces, kind)) }
   }
 
+  if not @must_round() and @widest_gap() > @wide_gap() {
+    start = copy self
+    row = @plan(batches).row
+    var tried = @pursue(:sharing, start, row)
+    tried.append(@pursue(:paying_back, start, row))
+    for kind in Kind.all[..3] { tried.append(@use_up(pools, pieces, kind)) }
+    if @counted().all(label => upto(@shares.size).all(fold => {
+      @overshoot(start, fold, label) == 0 or @lack(fold, label).abs() <= @wide_gap()
+    })) {
+      moves.append(tried)
+    } else {
+      @fold_of = start.fold_of
+    }
+  }
+
   if batches.any(batch => batch.any(group => @would_hand_over(group, batch))) {
     for kind in Kind.all[4..] { moves.append(@use_up(pools, pieces, kind)) }
   }
@@ -367,11 +382,14 @@ fn Model.sweep(edit self, pools: [Pool], kind: Kind) -> List<Move> {
   moves
 }
 
-fn Model.is_even(self, label: Int) -> Bool {
+// The most that any fold lacks beyond one that has some to give.
+fn Model.widest_gap_of(self, label: Int?) -> Int {
   lacks = upto(@shares.size).map(fold => @lack(fold, label))
   givers = @free().filter(group => @weight(group, label) > 0).map(group => @home(group))
-  lacks.all(lack => givers.all(giver => lack - lacks[giver] < 2 * @one()))
+  givers.flat_map(giver => lacks.map(lack => lack - lacks[giver])).max() else 0
 }
+
+fn Model.is_even(self, label: Int) -> Bool { @widest_gap_of(label) < 2 * @one() }
 
 // What's known before any label is evened. `ranked` has the labels, rarest first.
 data Plan { ranked: List<Int>, tangles: List<Int>, row: List<Int> }
@@ -482,6 +500,112 @@ fn Model.can_bear(self, next: Model, pair: [Int], label: Int, kind: Kind, is_spa
   }
 
   not is_spared or @can_pay(next, pair, label, kind)
+}
+
+// Every label, and none for the sizes.
+fn Model.counted(self) -> List<Int?> { @labels.map(label => some(label)) + [none] }
+
+fn Model.widest_gap(self) -> Int { @counted().map(label => @widest_gap_of(label)).max() else 0 }
+
+fn Model.unit(self) -> Int {
+  if @free().is_empty() { 1 } else { @least_gap([], :handing_over) }
+}
+
+fn Model.wide_gap(self) -> Int { 2 * @unit() * @shares.size * @one() }
+
+// How much further off the count is than it was at the start, and than one of its groups.
+fn Model.overshoot(self, start: Model, fold: Int, label: Int?) -> Int {
+  slack = if label is some(own) { @heaviest(own) } else { @unit() * @one() }
+  (now, was) = (@lack(fold, label), start.lack(fold, label))
+  max(0, now.abs() - if now * was > 0 { max(was.abs(), slack) } else { slack })
+}
+
+fn Model.largest_overshoot(self, start: Model) -> Int {
+  folds = upto(@shares.size)
+  @counted().flat_map(label => folds.map(fold => @overshoot(start, fold, label))).max() else 0
+}
+
+fn Model.distance(self, reason: Reason, start: Model) -> Int {
+  if reason == :sharing { @widest_gap() - @wide_gap() } else { @largest_overshoot(start) }
+}
+
+// Makes the moves that are for all the counts together.
+fn Model.pursue(edit self, reason: Reason, start: Model, row: [Int]) -> List<Move> {
+  var moves = List<Move>(), places = upto(row.size), rng = random.new(0)
+  rng.shuffle(edit places)
+  for _ in 0..20 {
+    before = @distance(reason, start)
+    if before <= 0 { break }
+
+    for place in places {
+      neighbors = row.first_items(place + 5).last_items(9)
+      if @offer_for_all(reason, start, row[place], neighbors) is some(move) { moves.push(move) }
+    }
+
+    if @distance(reason, start) > before - @one() { break }
+  }
+
+  moves
+}
+
+fn Model.is_rare(self, label: Int) -> Bool { @rarity(label).0 * @one() <= 20 * @heaviest(label) }
+
+fn Model.offer_for_all(
+  edit self,
+  reason: Reason,
+  start: Model,
+  group: Int,
+  neighbors: [Int],
+) -> Move? {
+  outright = upto(@shares.size).map(fold => (fold, List<Int>()))
+  if @make_best(reason, start, group, outright) { return Move { reason, is_swap: false } }
+  if not @labels.any(label => @weight(group, label) > 0 and @is_rare(label)) { return none }
+
+  swaps = neighbors.map(other => (@home(other), [other].list()))
+  if @make_best(reason, start, group, swaps) { Move { reason, is_swap: true } } else { none }
+}
+
+// Each offer is a fold, and the groups that it would give back. Takes the first of those that lower
+// the cost most, and returns whether there was one.
+fn Model.make_best(
+  edit self,
+  reason: Reason,
+  start: Model,
+  group: Int,
+  offers: [(Int, List<Int>)],
+) -> Bool {
+  giver = @home(group)
+  var best = List<Int?>(), least = 0
+  for (taker, returned) in offers {
+    if taker == giver or @shares[taker] == 0 { continue }
+
+    var next = copy self
+    next.fold_of[group] = taker
+    for other in returned { next.fold_of[other] = giver }
+
+    pair = [giver, taker]
+    changed = @counted().filter(label => (returned + [group]).any(it => @weight(it, label) > 0))
+    cost = changed.sum(
+      label => next.cost(reason, start, pair, label) - @cost(reason, start, pair, label)
+    )
+    if cost < least and changed.filter_map(label => label).all(label => {
+      @can_pay(next, pair, label, :within_heaviest)
+        or not (@is_rare(label) or pair.any(fold => next.is_left_out(fold, label)))
+    }) {
+      best = next.fold_of
+      least = cost
+    }
+  }
+
+  if least < 0 { @fold_of = best }
+  least < 0
+}
+
+fn Model.cost(self, reason: Reason, start: Model, folds: [Int], label: Int?) -> Int {
+  error = @squared_error(folds, label)
+  if reason == :sharing { return error }
+
+  error + 1_000_000 * folds.sum(fold => @overshoot(start, fold, label).pow(2))
 }
 
 // Expects the finished split to be exactly the model's, and returns the moves that evened it out.
@@ -626,6 +750,37 @@ test "the model agrees when a label's moves are undone for the sizes" {
   pairs = List.filled_by(100, at => Record { labels: [at / 2, -1], group: none })
   expect replay(patients + pairs, [9, 1], 1)
     .has(Move { reason: :sizes(:as_earlier), is_swap: false })
+}
+
+// Two or three sorts of class, whose common labels cross. A sort may be of patients with two scans,
+// or have no labels but the common ones.
+fn draw_crossing(edit rng: Rng) -> List<Record> {
+  var records = List<Record>()
+  for _ in 0..rng.between(2, 3) {
+    (has_own, scans) = (rng.chance(0.7), 1 + Int(rng.chance(0.3)))
+    usual = [-1, -2].filter(_ => rng.chance(0.6))
+    pattern = List.filled_by(rng.between(2, 5), _ => if rng.chance(0.8) { usual } else { [-1] })
+    for _ in 0..rng.between(5, 20) {
+      own = [records.size].filter(_ => has_own)
+      for common in pattern {
+        records.grow_by(scans, Record { labels: common + own, group: records.size })
+      }
+    }
+  }
+
+  rng.shuffle(edit records)
+  records
+}
+
+test "the model agrees on samples that need every kind of move for all the counts together" {
+  set_time_limit(120s)
+  moves = Set.of(upto(150).flat_map(seed => {
+    var rng = random.new(seed)
+    shares: List<Int> = if seed % 3 == 0 { [7, 2, 1] } else { [4 * (seed % 3), 1] }
+    replay(draw_crossing(edit rng), shares, seed)
+  }))
+
+  expect moves.count(move => move.reason is :sharing | :paying_back) == 4
 }
 
 // Gives earlier folds to some of the classes, or to a few records of each. They go by the shares,

@@ -1,0 +1,234 @@
+// Evens out the sizes and all the labels together, if taking them in turn has left one far off.
+//
+// Where labels cross, a move for one count spoils another that's even, and only a second group can
+// mend that, at the cost of a third count. So here the sizes and the common labels give way to each
+// other for a while, and each move lowers the sum of the squares of all the errors. If not every
+// count can be even, that ends in a compromise, and those that gave way are then paid back.
+
+part of evening
+
+// A count overshoots by as much as it's further off than it was, and than one of its groups.
+// `weight` is what the square of that costs, beside the square of the count's error.
+table Phase   | weight: F64 {
+  sharing     | 0.0
+  paying_back | 1e6
+}
+
+// `start` has the counts from before any gave way, and `unit` is a group's worth of records.
+type Goal { phase: Phase, start: read Tallies, unit: Size }
+
+fn Layout.even_jointly(edit self, turns: [Turn], batches: [Batch], pieces: [Batch]) {
+  proved require every turn in turns { turn.group < @fold_of.size }
+  proved require are_batches(batches, @dataset) and are_batches(pieces, @dataset)
+  proved require have_every_group(batches, @dataset)
+
+  claim keeps_examples(@dataset.groups, @shares, old @fold_of, @fold_of)
+  claim if (old self).is_rounded() and (old self).is_close() { @fold_of == old @fold_of }
+
+  unit = max(usual_largest(@dataset), 1)
+  if @must_round or @widest_gap_of_all() <= wide_gap(unit, @shares) { return }
+
+  row = mixed_row(@dataset, turns)
+  sharing = Goal { phase: :sharing, start: @tallies, unit }
+  paying_back = Goal { phase: :paying_back, start: @tallies, unit }
+  var trial = copy self
+  trial.pursue(sharing, row)
+  trial.pursue(paying_back, row)
+  trial.even_sizes(batches, pieces)
+
+  // A move can't always be paid back, as when it gave a fold its only example of a label. Even a
+  // little that's added to a wide gap would make it drift from batch to batch.
+  if trial.largest_overshoot(paying_back, wide_gap(unit, @shares)) <= 0.0 { self = trial }
+}
+
+// A count is far off if one fold lacks over this much more of it than another. It's multiplied by
+// the total of the shares.
+fn wide_gap(unit: Size, shares: Shares) -> i128 {
+  i128(least_gap(:one_group, unit, shares)) * shares.total
+}
+
+fn Layout.widest_gap_of_all(self) -> i128 {
+  claim if @is_rounded() and @is_close() { result <= 2 * @shares.of_fold.size * @shares.total }
+
+  var widest = widest_gap(@tallies.records, @kept.records, @shares)
+  for label in 0..@dataset.label_totals.size { widest = max(widest, @widest_gap_of(label)) }
+
+  widest
+}
+
+// Offers all the groups of the row in a mixed order, for as long as that brings the goal nearer.
+fn Layout.pursue(edit self, goal: Goal, row: [Size]) {
+  proved require goal.start.has_shape(@dataset, @shares) and are_free(@dataset, row)
+
+  claim keeps_examples(@dataset.groups, @shares, old @fold_of, @fold_of)
+
+  // Any thorough mix will do, so it doesn't need the caller's random numbers.
+  var rng = random.new(0)
+  places = order.shuffled_numbers(row.size, edit rng)
+  var distance = @distance_to(goal)
+  for _ in 0..most_rounds {
+    if distance <= 0.0 { return }
+
+    for place in places {
+      exchange = @best_for_all(goal, row[place], neighbors_in(row, place)) else continue
+      @make(row[place], exchange)
+    }
+
+    before = replace(edit distance, @distance_to(goal))
+    if before - distance < F64(@shares.total) { return }
+  }
+}
+
+fn Layout.distance_to(self, goal: Goal) -> F64 {
+  proved require goal.start.has_shape(@dataset, @shares)
+
+  match goal.phase {
+    :sharing => F64(@widest_gap_of_all()) - F64(wide_gap(goal.unit, @shares))
+    :paying_back => @largest_overshoot(goal, 0)
+  }
+}
+
+// It leaves out the counts that are within `ignored` of their shares.
+fn Layout.largest_overshoot(self, goal: Goal, ignored: i128) -> F64 {
+  proved require goal.start.has_shape(@dataset, @shares)
+
+  var largest = 0.0
+  for fold in 0..@shares.fold_count() {
+    largest = max(largest, @standing(goal, none, fold).overshoot_past(F64(ignored)))
+    for label in 0..@dataset.label_totals.size {
+      largest = max(largest, @standing(goal, label, fold).overshoot_past(F64(ignored)))
+    }
+  }
+
+  largest
+}
+
+// Finds the exchange that lowers the cost most. A rare label can hold its group in place, so a
+// group that has one and can't move outright is offered for its `neighbors`.
+fn Layout.best_for_all(self, goal: Goal, group: Size, neighbors: [Size]) -> Exchange? {
+  proved require goal.start.has_shape(@dataset, @shares)
+  proved require is_free(@dataset.groups, group) and are_free(@dataset, neighbors)
+
+  claim if result is some(exchange) {
+    @is_possible(group, exchange) and @leaves_examples(group, exchange)
+  }
+
+  sent = @dataset.groups[group]
+  giver = @fold_of[group]
+  leaving = @added_cost(goal, giver, no_group, sent)
+  var best: Exchange? = none, least = 0.0
+  for taker, share in @shares.of_fold {
+    if share == 0 or taker == giver { continue }
+
+    exchange = Exchange { taker, partner: none }
+    cost = leaving + @added_cost(goal, taker, sent, no_group)
+    if cost < least and @spares_rare(group, exchange) {
+      best = exchange
+      least = cost
+    }
+  }
+
+  if best is not none or not sent.examples.any((label, _) => @is_rare(label)) { return best }
+
+  for partner in neighbors {
+    exchange = Exchange { taker: @fold_of[partner], partner }
+    if exchange.taker == giver { continue }
+
+    returned = @dataset.groups[partner]
+    cost =
+      @added_cost(goal, giver, returned, sent) + @added_cost(goal, exchange.taker, sent, returned)
+    if cost < least and @spares_rare(group, exchange) {
+      best = exchange
+      least = cost
+    }
+  }
+
+  best
+}
+
+// A label with this many groups or fewer has too little to give way with.
+const most_groups_of_rare = 20
+
+fn Layout.is_rare(self, label: Size) -> Bool {
+  proved require label < @dataset.label_totals.size
+
+  @dataset.label_totals[label] <= most_groups_of_rare * @heaviest[label]
+}
+
+fn Layout.spares_rare(self, group: Size, exchange: Exchange) -> Bool {
+  proved require group < @fold_of.size and exchange.taker < @shares.of_fold.size
+  proved require if exchange.partner is some(partner) { partner < @fold_of.size }
+
+  claim if result { @leaves_examples(group, exchange) }
+
+  sent = @dataset.groups[group]
+  returned = if exchange.partner is some(partner) { @dataset.groups[partner] } else { no_group }
+  prove every label: Int {
+    @passed(group, exchange, label)
+      == (sent.examples.get(label) else 0) - (returned.examples.get(label) else 0)
+  }
+
+  @can_spare(sent, returned, @fold_of[group], exchange.taker, :giving_way)
+    and @can_spare(returned, sent, exchange.taker, @fold_of[group], :giving_way)
+}
+
+// How much more the fold's counts would cost, if it gained one group and lost another.
+fn Layout.added_cost(self, goal: Goal, fold: Size, gained: Group, lost: Group) -> F64 {
+  proved require goal.start.has_shape(@dataset, @shares) and fold < @shares.of_fold.size
+  proved require gained.has_labels_below(@dataset.label_totals.size)
+    and lost.has_labels_below(@dataset.label_totals.size)
+
+  var cost = @added_cost_of(goal, none, fold, gained.size - lost.size)
+  for label, count in gained.examples {
+    cost += @added_cost_of(goal, label, fold, count - (lost.examples.get(label) else 0))
+  }
+
+  for label, count in lost.examples {
+    if not gained.examples.has(label) { cost += @added_cost_of(goal, label, fold, -count) }
+  }
+
+  cost
+}
+
+fn Layout.added_cost_of(self, goal: Goal, label: Size?, fold: Size, added: Int) -> F64 {
+  proved require goal.start.has_shape(@dataset, @shares) and fold < @shares.of_fold.size
+  proved require if label is some(number) { number < @dataset.label_totals.size }
+
+  now = @standing(goal, label, fold)
+  next = Standing { ..now, excess: now.excess + F64(added) * F64(@shares.total) }
+  next.cost(goal.phase) - now.cost(goal.phase)
+}
+
+// How far a fold is over its share of something, how far it was at the start, and one group of it.
+// They're multiplied by the total of the shares, and are floats since their squares can be too
+// large for an i128.
+type Standing { excess: F64, start: F64, slack: F64 }
+
+fn Standing.overshoot(self) -> F64 {
+  max(0.0, max(@excess - max(@start, @slack), min(@start, -@slack) - @excess))
+}
+
+fn Standing.overshoot_past(self, least: F64) -> F64 {
+  Standing { ..self, slack: max(@slack, least) }.overshoot()
+}
+
+fn Standing.cost(self, phase: Phase) -> F64 {
+  @excess * @excess + phase.weight * @overshoot() * @overshoot()
+}
+
+// With no label, it's the fold's standing in records.
+fn Layout.standing(self, goal: Goal, label: Size?, fold: Size) -> Standing {
+  proved require goal.start.has_shape(@dataset, @shares) and fold < @shares.of_fold.size
+  proved require if label is some(number) { number < @dataset.label_totals.size }
+
+  tally = if label is some(number) { @tallies.examples[number] } else { @tallies.records }
+  start = if label is some(number) { goal.start.examples[number] } else { goal.start.records }
+  slack = if label is some(number) { @heaviest[number] } else { goal.unit }
+  one = F64(@shares.total)
+  wanted = F64(tally.total) * F64(@shares.of_fold[fold])
+  Standing {
+    excess: F64(tally.placed[fold]) * one - wanted,
+    start: F64(start.placed[fold]) * one - wanted,
+    slack: F64(slack) * one,
+  }
+}
