@@ -1,6 +1,6 @@
 // Labels that have too few groups for all the folds that want a whole example.
 
-import ./records { Scan, blanks, split_scans }
+import ./records { Scan, actuals, blanks, split_scans }
 
 // Each patient has a diagnosis of their own.
 fn lone_patients(count: Size, scans_each: Size) -> List<Scan> {
@@ -83,4 +83,32 @@ test "a label's only group doesn't move while other groups could, even at a cost
   split = split_scans(lone + others, shares, seed)
   expect split.fold_of[..lone.size].all(fold => fold == 0)
   expect split.balance.sizes.all(size => size.excess().abs() <= F64(scans_each))
+}
+
+// Each hospital is a group of scans of pneumonia, of which `findings` also show something that only
+// it has.
+fn hospitals(sizes: [Size], findings: [Size]) -> List<Scan> {
+  var scans = List<Scan>()
+  for patient, size in sizes {
+    scans.grow_by(findings[patient], Scan { labels: [-1, patient], patient })
+    scans.grow_by(size - findings[patient], Scan { labels: [-1], patient })
+  }
+
+  scans
+}
+
+test "a few scans with rare findings don't empty the test fold" {
+  split = split_scans(hospitals([1000; 10], List.filled(10, each(1..=5))), [80, 20], each(0..5))
+  expect actuals(split.balance.sizes) == [8000, 2000]
+}
+
+test "hospitals with no rare findings fill the test fold first" {
+  scans = hospitals([1000; 10], [2, 0, 2, 2, 0, 2, 0, 2, 2, 0])
+  split = split_scans(scans, [80, 20], each(0..10))
+  expect actuals(split.balance.sizes) == [8000, 2000]
+  expect split.balance.labels.all((label, counts) => label < 0 or actuals(counts) == [2, 0])
+}
+
+test "patients with a diagnosis of their own fill a test fold that wants less than one scan of it" {
+  expect 18 <= split_scans(lone_patients(100, 2), [90, 10], each(0..20)).folds[1].size <= 22
 }
