@@ -1,6 +1,6 @@
 // Labels that have too few groups for all the folds that want a whole example.
 
-import ./records { Scan, actuals, blanks, split_scans }
+import ./records { Scan, actuals, are_within, blanks, split_scans }
 
 // Each patient has a diagnosis of their own.
 fn lone_patients(count: Size, scans_each: Size) -> List<Scan> {
@@ -111,4 +111,37 @@ test "hospitals with no rare findings fill the test fold first" {
 
 test "patients with a diagnosis of their own fill a test fold that wants less than one scan of it" {
   expect 18 <= split_scans(lone_patients(100, 2), [90, 10], each(0..20)).folds[1].size <= 22
+}
+
+type Findings = Int where 1 <= it <= 12
+
+test "every fold is within a hospital of its share, however few scans have its findings" (
+  count: Patients,
+  findings: Findings,
+  shares: ShareList,
+  seed: Int,
+) {
+  scans = hospitals(List.filled(count, 12), List.filled(count, findings))
+  expect are_within(12, split_scans(scans, shares, seed).balance.sizes)
+}
+
+// Training wants a whole example of a finding that's in this many scans.
+type SeveralFindings = Int where 2 <= it <= 12
+type HospitalSize = Int where 12 <= it <= 200
+type HospitalSizes = List<HospitalSize> where it.size <= 12
+
+test "a large hospital doesn't keep the test fold under half its share, if a smaller one would fit" (
+  sizes: HospitalSizes,
+  findings: SeveralFindings,
+  training: Share,
+  seed: Int,
+) {
+  scans = hospitals(sizes.map(size => Size(size)), List.filled(sizes.size, findings))
+  split = split_scans(scans, [training, 1], seed)
+  testing = split.balance.sizes[1]
+  if F64(2 * testing.actual) >= testing.wanted { return }
+
+  for scan in split.folds[0] {
+    expect F64(sizes[scans[scan].patient else never]) > -testing.excess()
+  }
 }
