@@ -13,9 +13,9 @@ None.
 7. The largest gap is the first of those that are exactly the largest: the one whose label appears first in the records, and then the one with the lower fold.
 8. With nothing kept, no groups and one label on each record, each label's count in each fold is its share rounded up or down. With two folds, so is each fold's size. With more, each size is off by fewer records than there are folds.
 9. With small groups or several labels, the sizes don't drift further off with each rare label. A label may be put off by up to one of its groups for that. README.md says what can still leave them uneven.
-10. Having none of a label is worse than having too much. A fold that wants a whole example and has none gets one of the label's last groups, whichever label they're placed for, and that comes before the folds' sizes, also for large groups with many labels, and for a fold that's already too large. It goes without only if those groups went to folds that lacked one of their labels in the same way.
+10. Having none of a label is worse than having too much. A fold that wants a whole example and has none gets one of the label's last groups, whichever label they're placed for, and that comes before the folds' sizes, also for large groups with many labels, and for a fold that's already too large. It goes without only if those groups went to folds that lacked one of their labels in the same way, or under rule 12's exception.
 11. With nothing kept, two folds, no groups and labels that form a tree, each label's count and each fold's size is its share rounded up or down. Labels form a tree when any two either share no record, or all the records of one have the other too.
-12. Evening out a label or the sizes never adds to the number of folds that want a whole example of a label and have none.
+12. Evening out a label or the sizes never adds to the number of folds that want a whole example of a label and have none, except when a label's only group moves as a last resort for the sizes.
 13. In `extend`, a record with an earlier fold stays there, and the new records of its group join it. These are the kept records. The other groups are placed and evened out by the rules above, with the kept records counted as already placed.
 14. A fold whose share is 0 is closed, and gets only kept records. It wants exactly what it holds, and the other folds want their shares of the rest.
 15. With kept records, no groups and one label on each record, a label's counts are its wanted counts rounded up or down whenever some placing of the new records allows it. No new example ever takes a fold past its wanted count rounded up. With two folds the sizes are rounded too, if that's possible within those bounds.
@@ -30,11 +30,13 @@ None.
 - A common label mustn't drift further off with each rarer label that shares its records. That holds where common labels cross too. A rarer label may be put off by up to one of its groups for that. Where rule 9 can only hold if the label drifts, rule 9 wins.
 - If a size or a label would otherwise stay far off, the sizes and the common labels may give way to it. They're paid back, though a few groups of that may remain. None of them is put far off by it, or further off if it already was.
 - A label only pays more than one of its groups for what a batch itself adds to the sizes' gap, and not for what kept records left. A label that moves along with rarer ones is only made up as far as the sizes allow. A label's own groups always make it up, as they must under rule 15.
-- If a label has too few groups for all the folds that want a whole example, one of them may leave such a fold for another that has none. For the sizes that's a last resort, and it stays if other groups can make them up. A label's only group stays in training if no other fold wants a whole example.
+- If a label has too few groups for all the folds that want a whole example, one of them may leave such a fold for another that has none. For the sizes that's a last resort, and it stays if other groups can make them up.
+- A label's only group may move for the sizes even if its fold wants a whole example and the other doesn't. That's the very last resort, after the one above. It stays if other groups can make up the sizes, or if no fold is a whole group from its share.
+- For those last resorts, a whole group is the largest, or three times the average if that's less, and never less than the group that moves. But if a fold has under half its share, and a label's only group is no more than half examples of it, that group's own size is enough.
 - A label's only group may also move for a commoner label, but never to a fold with a smaller share.
 - Evening out mustn't make splits of a few large groups, or of records with many labels each, worse on the whole, in sizes or in labels.
 - Several groups are never exchanged for one.
-- Kept groups don't count as a label's groups, or toward the size of a group, in these rules. They only count for the folds that they're in.
+- Kept groups don't count as a label's groups, or toward the size of a group, in these rules. They only count for the folds that they're in. But a new group isn't its label's only one if a kept group has the label too, even in a closed fold.
 - A label that a record lists twice counts once.
 - Having no records, or more folds than groups, isn't an error. Some folds are then empty.
 - `labels_of`, `group_of` and `earlier_fold_of` are each called once for each record, and not at all if the shares are refused.

@@ -185,7 +185,7 @@ With more folds, no groups and one label on each record, each label's count is s
 Otherwise, with small groups, the sizes and the labels usually end within a few groups of their shares, even where common labels cross. A label may be put off by up to one of its groups, for the sizes or for a commoner label. One with over twenty groups may be put off by a few, if that saves another count from being far off.
 
 **Look at `balance.sizes`** if any of these applies, since they can still leave the sizes uneven, or a fold empty:
-- **A fold that wants a whole example gets one, whatever comes with it.** Take diagnoses that each have five patients with two scans, split 90:10. The test fold wants one scan of each and has to take two, so it's twice its size. And if each diagnosis has just one such patient, training wants 1.8 of the scans and takes both, so the test fold is empty. The same happens when records have several labels and each of those has to reach a small fold.
+- **A fold that wants a whole example gets one, whatever comes with it.** Take diagnoses that each have five patients with two scans, split 90:10. The test fold wants one scan of each and has to take two, so it's twice its size. The same happens when records have several labels and each of those has to reach a small fold.
 - **Groups are large.** A group can be more than a fold wants, and labels aren't spoiled for a gap of only a group or two.
 - **Records or groups have several rare labels each.** A group only moves if every one of them can spare it.
 - **Only a more elaborate exchange would help,** such as two groups of a rare label for one. Groups move singly or in pairs, and each move has to help by itself.
@@ -196,6 +196,8 @@ Otherwise, with small groups, the sizes and the labels usually end within a few 
 - **Its groups have rare labels that cut across each other,** such as a species and a photographer. If a photo is the test fold's only one by its photographer, it can only leave once another has come. That gap can grow with the data, and has been over a hundred in 3,700 photos.
 
 **A label can end up in testing and not in training.** A label is *scarce* if it has too few groups for all the folds that want a whole example, so some fold goes without it either way. As a last resort, the sizes decide which. Twenty patients with ten scans and a diagnosis of their own, split 60:40, put eight diagnoses only in testing. If other groups can make up the sizes, all twenty stay in training.
+
+A label that only one group has can't be both trained on and tested, so as a very last resort that group moves even if the other fold wants less than one example. Ten hospitals of 1,000 scans, each with two scans of a finding of its own, give 8,000 and 2,000 at 80:20, and two findings are only in testing. The group stays if others can make up the sizes, or if no fold is a whole group from its share. It isn't the only one if a kept group has the label too, even in a closed fold.
 
 ### With kept records
 With no groups and one label on each record, a label's counts are its wanted counts rounded up or down, whenever some placing of the new records allows it. Even when none does, no new example takes a fold past its wanted count rounded up. With two folds the sizes are rounded too, if that's possible within those bounds.
@@ -236,7 +238,7 @@ The sizes are then evened again. If two folds are still two groups apart, a move
 
 If a size or a label is still far off, with a gap that's wider than the sizes' third kind needs, all the counts are evened together. The groups are offered in a mixed order, and each makes the move that most lowers the sum of the squares of all the errors. That's an outright move, or failing that a swap if it has a rare label, which is one with at most twenty times the examples of its heaviest group. No move puts a rare label off by more than that group, or takes a last example from a fold that wants a whole one. The sizes and the other labels may give way further, and more moves then pay back those that are further off than before, and than one group. Each of these two phases goes on for up to twenty rounds, while its worst count improves. The sizes are evened once more, and the outcome is dropped if it leaves any count both further off than before and further from its share than that gap.
 
-Last, if a fold is a whole group from its share and moving a scarce label would help, the sizes' third kind of move is tried for a gap of any size. Only then may a scarce label's group leave for another fold that's left out of it.
+Last, if a fold is a whole group from its share and moving a scarce label would help, the sizes' third kind of move is tried for a gap of any size. Only then may a scarce label's group leave for another fold that's left out of it. If a gap that wide is still left, the same is done for a label's only group, which may leave for any fold. For a fold that has under half its share, it's enough that the group fits, if it's no more than half examples of that label.
 
 With no groups and one label on each record, the costlier kinds of move only take examples from a fold that has too many to one that has too few, and the counts are never evened together.
 
@@ -251,7 +253,7 @@ These hold for any records, shares and random numbers:
 - A closed fold, whose share is 0, gets only records that were there before and the rest of their groups. So `split` and `split_grouped` leave it empty.
 - In `split` and `split_grouped`, with no groups and one label on each record, each label's count in each fold is its share rounded up or down. With two folds, so is each fold's size. With more, each size is off by fewer records than there are folds.
 - In those two calls, with two folds and no groups, each label's count in each fold is its share rounded up or down if *all* the labels form a tree. So is each fold's size.
-- In those two calls, every fold that wants a whole example of a label gets one, if enough groups have that label and no other. It takes one such group for each of those folds, and each group too few leaves at most one fold without. A record with no group counts as a group here.
+- In those two calls, every fold that wants a whole example of a label gets one, if enough groups have that label and no other. It takes one such group for each of those folds, and each group too few leaves at most one fold without. A record with no group counts as a group here. A label that only one group has is the exception.
 - `balance.sizes` and `balance.labels` match a direct recount of your records. They show every label that's in use, and each wanted count is the fold's share of what isn't in a closed fold, worked out in F64. A closed fold's is what it holds.
 - `missing()` lists each label that an open fold has no example of, once for each such fold, and lists nothing else. It only knows the labels that your records have.
 - `largest_gap()` is exactly the largest, worked out in whole numbers, and the first such in `balance.labels`.
@@ -265,7 +267,7 @@ So do these, about the steps on the way:
 - Each group that isn't kept is placed exactly once, and for one of its own labels if it has any.
 - The running counts that guide placement and evening out always match the groups that are really in each open fold. The separate counts of just the kept records, which evening out also uses, are only tested.
 - Placement gives an example of a label to every fold that wants a whole one, if that many of its groups are still unplaced when its turn comes.
-- Evening out never adds to the number of folds that want a whole example of a label and have none. Such a fold only loses its last example if the label is scarce.
+- Evening out never adds to the number of folds that want a whole example of a label and have none. Such a fold only loses its last example if the label is scarce. The one exception is a label whose examples in the open folds are all in one group, and only in the very last resort for the sizes. When that resort is used is only tested.
 - Each move for the sizes lowers the sum of the squares of their errors.
 
 ### Where the proofs stop
@@ -285,10 +287,10 @@ So do these, about the steps on the way:
 - Small groups and rare labels don't make the sizes drift, on the mixes in tests/sizes.tests. They can on others, as listed above.
 - A wide gap in the sizes isn't left while two groups with the same examples could be swapped to narrow it.
 - With more folds, small groups or labels that aren't a tree, common labels don't drift with the rare ones, on the mixes in tests/common_labels.tests. With no groups and at most one rare label on each record, the sizes and every label end within ten of their shares on 200 drawn mixes whose common labels cross (tests/crossing_labels.tests).
-- Labels with one group each leave every fold within a group of its share, if the groups are of one size and every fold wants a whole example. They stay in training while other groups can make up the sizes.
+- Labels with one group each leave every fold within a group of its share, if the groups are of one size, some fold wants a whole example, and they share no label that a fold has to be overfilled for. They stay in training while other groups can make up the sizes, or no fold is a whole group from its share.
 - Evening out makes samples of large groups, and of records with many labels, no worse on the whole than placement or the first moves for the sizes left them.
 - A label's last groups are kept for the folds that lack it even when they're placed for another label, as the two models check.
-- The rarest label reaches every fold that wants a whole example, if enough groups have it, even when they have other labels too.
+- The rarest label reaches every fold that wants a whole example, if enough groups have it and at least two do, even when they have other labels too.
 - The time doesn't grow with the square of the records, on a hundred mixes of common and rare labels (test/growth.stet).
 - How often your functions are called, which `BadShares` a refusal gives, and that it comes before a `BadEarlierFold`.
 - A move gives just what `extend` does with every fold written out, and takes less time (tests/moving.tests, test/large.stet). Which of two closed folds its refusal names is only tested too.

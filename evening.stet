@@ -13,7 +13,8 @@ import ./specs/closeness { are_close, is_settled, is_stuck, size_limit }
 import ./specs/counting { amount, amount_at, held, is_free, moving, total_in }
 import ./groups { Dataset, Group }
 import ./specs/left_out {
-  is_left_out, is_scarce, keeps_examples, keeps_label, trading_places, wants_whole,
+  has_one_group, is_left_out, is_scarce, keeps_examples, keeps_label, keeps_shared_examples,
+  trading_places, wants_whole,
 }
 import ./order { Turn, are_turns, turns_of }
 import ./specs/rounding { are_rounded, is_label_rounded, is_simple, is_ungrouped, rounds_other_way }
@@ -43,6 +44,8 @@ type Leeway =
   | any_gap
   // Like `one_group`, but a scarce label may also leave one fold for another that's left out of it.
   | last_resort
+  // Like `last_resort`, but a label's only group may also go to a fold that doesn't want it.
+  | only_group
 
 // A group goes to `taker`, and `partner`, if there is one, goes from there to the group's old fold.
 type Exchange { taker: Size, partner: Size? }
@@ -119,7 +122,7 @@ internal fn even_out(
 
   claim terminates
   claim is_complete(dataset.groups, shares, result)
-  claim keeps_examples(dataset.groups, shares, fold_of, result)
+  claim keeps_shared_examples(dataset.groups, shares, fold_of, result)
   claim if is_tree(dataset, shares)
       or (is_simple(dataset) and are_rounded(dataset, shares, fold_of)) {
     are_rounded(dataset, shares, result) and are_close(dataset.groups, shares, result)
@@ -131,27 +134,56 @@ internal fn even_out(
   batches = batches_of(dataset, turns)
   pieces = mixed_pieces(dataset, batches)
 
-  // The sizes go first, since labels that are even have little to spare for them.
-  layout.even_sizes(batches, pieces)
-
-  // A label that kept records left uneven may have nothing to move, and yet hold up the sizes.
-  if not layout.are_labels_even() or layout.kept.records.total > 0 {
-    layout.even_labels(turns)
-    layout.even_sizes(batches, pieces)
-    layout.use_up(batches, pieces, :undoing)
-  }
-
-  layout.even_jointly(turns, batches, pieces)
-  if layout.needs_last_resort(batches) {
-    layout.use_up(batches, pieces, :any_gap)
-    layout.use_up(batches, pieces, :last_resort)
-  }
-
+  layout.even_all(turns, batches, pieces)
+  layout.resort_to(:only_group, batches, pieces)
   take layout.fold_of
 }
 
-// Whether a scarce label would now be sent to a fold that's left out of it.
-fn Layout.needs_last_resort(self, batches: [Batch]) -> Bool {
+// Does all that can be done without leaving any more folds out of a label.
+fn Layout.even_all(edit self, turns: [Turn], batches: [Batch], pieces: [Batch]) {
+  proved require every turn in turns { turn.group < @fold_of.size }
+  proved require are_batches(batches, @dataset) and are_batches(pieces, @dataset)
+  proved require have_every_group(batches, @dataset)
+
+  claim keeps_examples(@dataset.groups, @shares, old @fold_of, @fold_of)
+  claim if @is_tree() or (is_simple(@dataset) and (old self).is_rounded()) {
+    @is_rounded() and @is_close()
+  }
+
+  // The sizes go first, since labels that are even have little to spare for them.
+  @even_sizes(batches, pieces)
+
+  // A label that kept records left uneven may have nothing to move, and yet hold up the sizes.
+  if not @are_labels_even() or @kept.records.total > 0 {
+    @even_labels(turns)
+    @even_sizes(batches, pieces)
+    @use_up(batches, pieces, :undoing)
+  }
+
+  @even_jointly(turns, batches, pieces)
+  @resort_to(:last_resort, batches, pieces)
+}
+
+// Takes labels from folds that want them, but only for what other groups can't make up.
+fn Layout.resort_to(edit self, resort: Leeway, batches: [Batch], pieces: [Batch]) {
+  proved require are_batches(batches, @dataset) and are_batches(pieces, @dataset)
+  proved require have_every_group(batches, @dataset)
+
+  claim keeps_shared_examples(@dataset.groups, @shares, old @fold_of, @fold_of)
+  claim if resort != :only_group {
+    keeps_examples(@dataset.groups, @shares, old @fold_of, @fold_of)
+  }
+
+  claim if (old self).is_rounded() { @fold_of == old @fold_of }
+
+  if @needs_resort(resort, batches) {
+    @use_up(batches, pieces, :any_gap)
+    @use_up(batches, pieces, resort)
+  }
+}
+
+// Whether there's now a move that only the resort allows.
+fn Layout.needs_resort(self, resort: Leeway, batches: [Batch]) -> Bool {
   proved require are_batches(batches, @dataset)
 
   claim if @is_rounded() { not result }
@@ -160,11 +192,11 @@ fn Layout.needs_last_resort(self, batches: [Batch]) -> Bool {
 
   no_partners = List.filled(@shares.fold_count(), List<Size>())
   for batch in batches {
-    least = least_gap(:last_resort, batch.unit, @shares)
+    least = least_gap(resort, batch.unit, @shares)
     for group in batch.groups {
-      exchange = @best_exchange(group, no_partners, least, :last_resort) else continue
-      for label, _ in @dataset.groups[group].examples {
-        if @can_take_over(label, exchange.taker) { return true }
+      exchange = @best_exchange(group, no_partners, least, resort) else continue
+      for label, count in @dataset.groups[group].examples {
+        if @can_give_up(label, count, @fold_of[group], exchange.taker, resort) { return true }
       }
     }
   }
@@ -190,7 +222,11 @@ fn Layout.use_up(edit self, batches: [Batch], pieces: [Batch], leeway: Leeway) {
   proved require are_batches(batches, @dataset) and are_batches(pieces, @dataset)
   proved require have_every_group(batches, @dataset)
 
-  claim keeps_examples(@dataset.groups, @shares, old @fold_of, @fold_of)
+  claim keeps_shared_examples(@dataset.groups, @shares, old @fold_of, @fold_of)
+  claim if leeway != :only_group {
+    keeps_examples(@dataset.groups, @shares, old @fold_of, @fold_of)
+  }
+
   claim if (old self).is_rounded() and is_cheap(leeway) { @is_rounded() }
   claim if has_bounds(@dataset, @shares) and leeway == :rounding { @is_close() }
   claim if is_ungrouped(@dataset) and needs_wide_gap(leeway, @shares) and (old self).is_close() {
@@ -218,7 +254,11 @@ fn Layout.sweep(edit self, batches: [Batch], leeway: Leeway) -> Bool {
   proved require are_batches(batches, @dataset)
 
   claim @unevenness() + Int(result) <= (old self).unevenness()
-  claim keeps_examples(@dataset.groups, @shares, old @fold_of, @fold_of)
+  claim keeps_shared_examples(@dataset.groups, @shares, old @fold_of, @fold_of)
+  claim if leeway != :only_group {
+    keeps_examples(@dataset.groups, @shares, old @fold_of, @fold_of)
+  }
+
   claim result or @fold_of == old @fold_of
   claim if (old self).is_rounded() and is_cheap(leeway) { @is_rounded() }
   claim if is_ungrouped(@dataset) and leeway == :rounding and not result {
@@ -411,7 +451,7 @@ fn widest_gap(tally: Tally, kept: Tally, shares: Shares) -> i128 {
 fn least_gap(leeway: Leeway, largest: Size, shares: Shares) -> Int {
   match leeway {
     :nothing | :giving_way | :any_gap => 0
-    :rounding | :undoing | :last_resort => 2 * largest
+    :rounding | :undoing | :last_resort | :only_group => 2 * largest
     // With no groups and one label each, `rounding` leaves less than two records between each fold
     // and the next shortest. So this gap is never reached, and every label stays rounded.
     // Nor is one that's too large for an Int, so it does no harm to saturate.
@@ -484,7 +524,11 @@ fn Layout.improve(edit self, batch: [Size], least: Int, leeway: Leeway) -> Bool 
   proved require are_free(@dataset, batch)
 
   claim @unevenness() + Int(result) <= (old self).unevenness()
-  claim keeps_examples(@dataset.groups, @shares, old @fold_of, @fold_of)
+  claim keeps_shared_examples(@dataset.groups, @shares, old @fold_of, @fold_of)
+  claim if leeway != :only_group {
+    keeps_examples(@dataset.groups, @shares, old @fold_of, @fold_of)
+  }
+
   claim result or @fold_of == old @fold_of
   claim if (old self).is_rounded() and is_cheap(leeway) { @is_rounded() }
   claim if is_ungrouped(@dataset) and leeway == :rounding and least <= 2 and not result {
@@ -528,7 +572,7 @@ fn Layout.best_exchange(
   claim if result is some(exchange) {
     @is_possible(group, exchange)
       and @narrows_gap(group, exchange)
-      and @leaves_examples(group, exchange)
+      and @leaves_enough(group, exchange, leeway)
   }
 
   claim if result is some(exchange) and @is_rounded() and is_cheap(leeway) {
@@ -552,10 +596,17 @@ fn Layout.best_exchange(
     shortfall = @tallies.records.shortfall(@shares, taker)
     gap = shortfall - giver_shortfall
 
-    // The last resort goes by the fold that's further off, which may be empty while several others
+    // A last resort goes by the fold that's further off, which may be empty while several others
     // are each only a little too full.
-    urgency = if leeway == :last_resort { 2 * max(shortfall, -giver_shortfall) } else { gap }
-    if share == 0 or gap <= widest or urgency < i128(least) * @shares.total { continue }
+    urgency = if leeway is :last_resort | :only_group {
+      2 * max(shortfall, -giver_shortfall)
+    } else {
+      gap
+    }
+
+    is_urgent = urgency >= i128(least) * @shares.total
+      or (leeway == :only_group and @is_starved_of(taker, @dataset.groups[group]))
+    if share == 0 or gap <= widest or not is_urgent { continue }
 
     // Otherwise a common label would pay for the kept records' gap again in every batch.
     if leeway == :undoing and @tallies.records.inherits_gap(@kept.records, @shares, giver, taker) {
@@ -574,6 +625,20 @@ fn Layout.best_exchange(
   best
 }
 
+// Whether the fold has under half its share of records, and room for a group that's no more than
+// half examples of a label of its own. One large group would otherwise let a trace of such labels
+// keep the fold empty, by making its whole share too small a gap to count.
+fn Layout.is_starved_of(self, fold: Size, group: Group) -> Bool {
+  proved require fold < @shares.of_fold.size and group.has_labels_below(@dataset.label_totals.size)
+
+  shortfall = @tallies.records.shortfall(@shares, fold)
+  shortfall > i128(@tallies.records.placed[fold]) * @shares.total
+    and shortfall >= i128(group.size) * @shares.total
+    and group.examples.any(
+      (label, count) => count == @dataset.label_totals[label] and 2 * count <= group.size
+    )
+}
+
 const no_group = Group { size: 0, examples: Map() }
 
 // Whether the exchange narrows the `gap` between the two folds' sizes, at a cost that's allowed.
@@ -581,7 +646,7 @@ fn Layout.is_allowed(self, group: Size, exchange: Exchange, gap: i128, leeway: L
   proved require group < @fold_of.size and exchange.taker < @shares.of_fold.size
   proved require if exchange.partner is some(partner) { partner < @fold_of.size }
 
-  claim if result { @leaves_examples(group, exchange) }
+  claim if result { @leaves_enough(group, exchange, leeway) }
   claim if result and @is_rounded() and is_cheap(leeway) { @spares_all(group, exchange) }
   claim if is_ungrouped(@dataset)
       and leeway == :rounding
@@ -619,11 +684,12 @@ fn Layout.can_spare(
 
   claim if result {
     every label: Int {
-      @can_lose(
+      @may_lose(
         giver,
         taker,
         label,
         (sent.examples.get(label) else 0) - (returned.examples.get(label) else 0),
+        leeway,
       )
     }
   }
@@ -662,17 +728,14 @@ fn Layout.can_pass(
   proved require giver < @shares.of_fold.size and taker < @shares.of_fold.size
   proved require label < @dataset.label_totals.size
 
-  claim if result { @can_lose(giver, taker, label, lost) }
+  claim if result { @may_lose(giver, taker, label, lost, leeway) }
   claim if result and @has_rounded(label) and is_cheap(leeway) and lost > 0 {
     @goes_to_shorter(label, giver, taker)
   }
 
   claim if leeway == :rounding and lost == 1 and @goes_to_shorter(label, giver, taker) { result }
 
-  // A fold that wants a whole example keeps one, unless some fold goes without either way.
-  if @would_leave_out(label, lost, giver) {
-    return leeway == :last_resort and @can_take_over(label, taker)
-  }
+  if @would_leave_out(label, lost, giver) { return @can_give_up(label, lost, giver, taker, leeway) }
 
   tally = @tallies.examples[label]
   prove tally.is_recount(@dataset.groups, @shares, @fold_of, label)
@@ -684,7 +747,7 @@ fn Layout.can_pass(
     :nothing => surplus + shortfall >= i128(lost) * @shares.total
     _ if @must_round => surplus > 0 and shortfall > 0
     :rounding => surplus > 0 and shortfall > 0
-    :one_group | :any_gap | :last_resort => min(surplus, shortfall) >= least
+    :one_group | :any_gap | :last_resort | :only_group => min(surplus, shortfall) >= least
     :giving_way => min(surplus, shortfall) >= least or not @is_rare(label)
     :undoing => {
       was = @earlier[label]
@@ -728,6 +791,30 @@ fn Layout.would_leave_out(self, label: Size, lost: Size, fold: Size) -> Bool {
   tally.placed[fold] == lost and @shares.shortfall(fold, tally.total, 1) >= 0
 }
 
+// A fold that wants a whole example keeps one, except as a last resort. Then it may give the label
+// up if some fold goes without either way, or if it can't be both trained on and tested.
+fn Layout.can_give_up(
+  self,
+  label: Size,
+  lost: Size,
+  giver: Size,
+  taker: Size,
+  leeway: Leeway,
+) -> Bool {
+  proved require giver < @shares.of_fold.size and taker < @shares.of_fold.size
+  proved require label < @dataset.label_totals.size
+
+  claim if result { @may_lose(giver, taker, label, lost, leeway) }
+  claim if result and @has_rounded(label) { leeway == :only_group and lost > 1 }
+
+  is_only_group = lost == @dataset.label_totals[label] and not @dataset.in_closed_folds.has(label)
+  (leeway is :last_resort | :only_group and @can_take_over(label, taker))
+    or (leeway == :only_group
+      and is_only_group
+      and lost > 1
+      and @would_leave_out(label, lost, giver))
+}
+
 fn Layout.can_take_over(self, label: Size, fold: Size) -> Bool {
   proved require label < @dataset.label_totals.size and fold < @shares.of_fold.size
 
@@ -742,10 +829,14 @@ fn Layout.can_take_over(self, label: Size, fold: Size) -> Bool {
 }
 
 fn Layout.make(edit self, group: Size, exchange: Exchange) {
-  proved require @is_possible(group, exchange) and @leaves_examples(group, exchange)
+  proved require @is_possible(group, exchange) and @leaves_enough(group, exchange, :only_group)
 
   claim if (old self).narrows_gap(group, exchange) { @unevenness() < (old self).unevenness() }
-  claim keeps_examples(@dataset.groups, @shares, old @fold_of, @fold_of)
+  claim keeps_shared_examples(@dataset.groups, @shares, old @fold_of, @fold_of)
+  claim if (old self).leaves_examples(group, exchange) {
+    keeps_examples(@dataset.groups, @shares, old @fold_of, @fold_of)
+  }
+
   claim (old self).gives(group, exchange, @fold_of)
   claim if exchange.partner is none {
     @fold_of == (old @fold_of).with_item_at(group, exchange.taker)

@@ -45,10 +45,13 @@ test "a label doesn't pay for a gap that's small beside another label's group" {
   expect evened(groups, [0, 1, 0, 0], [3, 2])[2..] == [0, 0]
 }
 
-test "a fold that wants a whole example keeps its only one, unless another goes without it" {
-  groups: List<Str> = ["a a", "b b", "c c", "d d"]
-  expect evened(groups, [0; 4], [51, 49]) == [0, 0, 0, 0]
-  expect evened(groups, [0; 4], [1, 1]).sorted() == [0, 0, 1, 1]
+test "a fold that wants a whole example keeps its only one, unless that's the label's only group" {
+  pairs: List<Str> = ["a a", "a a", "b b", "b b", "c c", "c c", "d d", "d d"]
+  expect evened(pairs, [0, 1, 0, 1, 0, 1, 0, 1], [3, 1]) == [0, 1, 0, 1, 0, 1, 0, 1]
+
+  lone: List<Str> = ["a a", "b b", "c c", "d d"]
+  expect evened(lone, [0; 4], [51, 49]).sorted() == [0, 0, 0, 1]
+  expect evened(lone, [0; 4], [1, 1]).sorted() == [0, 0, 1, 1]
 }
 
 test "a fold whose share is 0 takes nothing, however full the others are" {

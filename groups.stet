@@ -69,11 +69,13 @@ internal fn Group.weight(self, label: Size?) -> Size {
   if label is some(number) { @examples[number] } else { @size }
 }
 
-// All that placement needs to know of the records. `label_totals` has each label's examples.
+// All that placement needs to know of the records. `label_totals` has each label's examples, and
+// `in_closed_folds` has the labels that have others there.
 pub type Dataset {
   pub readonly groups: List<Group>,
   pub readonly label_totals: List<Size>,
   pub readonly record_count: Size,
+  pub readonly in_closed_folds: Set<Size> = Set(),
 }
   claim every group in @groups {
     (group.size > 0 or not group.is_free()) and group.has_labels_below(@label_totals.size)
@@ -266,6 +268,7 @@ fn Dataset.keep_one(edit self, number: Size, fold: Size, is_closed: Bool) {
     }
 
     @label_totals[label] -= count
+    @in_closed_folds.add(label)
   }
 }
 

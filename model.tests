@@ -137,6 +137,8 @@ fn State.left_out(self, topic: Topic) -> List<Int> {
   @folds().filter(fold => @examples_in(fold, topic).is_empty() and @lack(fold, topic) >= 1.0)
 }
 
+fn State.has_even_sizes(self) -> Bool { @folds().all(fold => @lack(fold, none).abs() < 1.0) }
+
 test "evening out leaves no more folds without a label, and no others if it has groups enough" (
   essays: List<Essay>,
   shares: ShareList,
@@ -146,6 +148,9 @@ test "evening out leaves no more folds without a label, and no others if it has 
   first = finished(essays, shares, first_folds(essays, shares, seed))
   last = finished(essays, shares, split_essays(essays, shares, seed).fold_of)
   for topic in Topic.all {
+    // A label's only group may go anywhere, but only for the sizes.
+    if start.waiting(topic).size == 1 and not first.has_even_sizes() { continue }
+
     expect last.left_out(topic).size <= first.left_out(topic).size
     if start.waiting(topic).size >= start.left_out(topic).size {
       expect last.left_out(topic).all(fold => first.left_out(topic).has(fold))

@@ -14,13 +14,14 @@ data Record { labels: List<Int>, group: Int?, earlier: Int? = none }
 
 // `groups` has each group's records, and `fold_of` has none for a group that isn't placed yet.
 // `kept` is what `fold_of` was at the start, and `earlier` is what it was before the labels were
-// evened.
+// evened. `closed` has the labels that closed folds have.
 type Model {
   groups: List<List<Record>>,
   labels: List<Int>,
   shares: List<Int>,
   fold_of: List<Int?>,
   kept: List<Int?>,
+  closed: List<Int>,
   earlier: List<Int?> = [],
 }
 
@@ -45,11 +46,15 @@ fn Model.new(records: [Record], shares: [Int]) -> Model {
   kept = groups.map(group => group.filter_map(record => record.earlier).first())
 
   // The other folds share what a closed fold doesn't hold.
+  var closed = List<Int>()
   for group, fold in kept {
-    if fold is some(home) and shares[home] == 0 { groups[group].clear() }
+    if fold is some(home) and shares[home] == 0 {
+      closed.append(groups[group].flat_map(record => record.labels))
+      groups[group].clear()
+    }
   }
 
-  Model { fold_of: kept, kept, groups, labels, shares }
+  Model { fold_of: kept, kept, closed, groups, labels, shares }
 }
 
 fn upto(count: Int) -> List<Int> { List.filled_by(count, at => at) }
@@ -168,6 +173,7 @@ type Kind =
   | as_earlier
   | however_narrow
   | handing_over
+  | letting_go
 
 // A move for a label has the number that README.md gives its kind.
 type Reason = sizes(Kind) | label(Int) | sharing | paying_back
@@ -187,6 +193,16 @@ fn Model.may_take(self, fold: Int, label: Int) -> Bool {
   start.waiting(label).size < upto(@shares.size).count(other => start.is_left_out(other, label))
 }
 
+fn Model.has_one_group(self, label: Int) -> Bool {
+  upto(@groups.size).count(group => @weight(group, label) > 0) == 1 and not @closed.has(label)
+}
+
+// Whether a fold that wants a whole example may lose its last to `gainer`.
+fn Model.may_give_up(self, label: Int, gainer: Int, kind: Kind) -> Bool {
+  (kind is :handing_over | :letting_go and @may_take(gainer, label))
+    or (kind == :letting_go and @has_one_group(label))
+}
+
 fn Model.heaviest(self, label: Int) -> Int {
   (@free().map(group => @weight(group, label)).max() else 0) * @one()
 }
@@ -197,13 +213,13 @@ fn Model.can_pay(self, next: Model, pair: [Int], label: Int, kind: Kind) -> Bool
   loser = pair.first_where(fold => next.held(fold, label) < @held(fold, label)) else return true
   gainer = pair.sum() - loser
   heaviest = @heaviest(label)
-  if next.is_left_out(loser, label) { return kind == :handing_over and @may_take(gainer, label) }
+  if next.is_left_out(loser, label) { return @may_give_up(label, gainer, kind) }
 
   match kind {
     :no_worse => next.squared_error(pair, label) <= @squared_error(pair, label)
     _ if @must_round() => @lack(loser, label) < 0 and @lack(gainer, label) > 0
     :too_many_to_too_few => @lack(loser, label) < 0 and @lack(gainer, label) > 0
-    :within_heaviest | :however_narrow | :handing_over =>
+    :within_heaviest | :however_narrow | :handing_over | :letting_go =>
       max(next.lack(loser, label), -next.lack(gainer, label)) <= heaviest
     :as_earlier => {
       was = Model { ..self, fold_of: @earlier }
@@ -246,14 +262,14 @@ fn Model.inherits_gap(self, giver: Int, taker: Int) -> Bool {
 }
 
 // How many more records one fold must lack than another, for a move of one of `batch`. For
-// `:handing_over`, it's how far one of them must be from its share.
+// the last two kinds, it's how far one of them must be from its share.
 fn Model.least_gap(self, batch: [Int], kind: Kind) -> Int {
   sizes = @free().map(group => @groups[group].size)
   usual = min(sizes.max() else 0, 3 * sizes.sum() / sizes.size)
   largest = max(usual, batch.map(group => @groups[group].size).max() else 0)
   match kind {
     :no_worse | :however_narrow => 0
-    :handing_over => largest
+    :handing_over | :letting_go => largest
     :too_many_to_too_few | :as_earlier => 2 * largest
     :within_heaviest => 2 * largest * @shares.size
   }
@@ -271,8 +287,23 @@ fn Model.offer(
   giver = @home(group)
   for taker in upto(@shares.size).sorted_by(fold => -@lack(fold, none)) {
     gap = @lack(taker, none) - @lack(giver, none)
-    off = if kind == :handing_over { max(@lack(taker, none), -@lack(giver, none)) } else { gap }
-    if @shares[taker] == 0 or gap <= 0 or off < @least_gap(batch, kind) * @one() { continue }
+    off = if kind is :handing_over | :letting_go {
+      max(@lack(taker, none), -@lack(giver, none))
+    } else {
+      gap
+    }
+
+    is_starved = 2 * @held(taker, none) * @one() < @wanted(taker, none)
+      and @lack(taker, none) >= @weight(group, none) * @one()
+      and @labels.any(
+        label => 0 < 2 * @weight(group, label) <= @weight(group, none)
+          and @weight(group, label) == @rarity(label).0
+      )
+    if @shares[taker] == 0 or gap <= 0 { continue }
+    if off < @least_gap(batch, kind) * @one() and not (kind == :letting_go and is_starved) {
+      continue
+    }
+
     if kind == :as_earlier and @inherits_gap(giver, taker) { continue }
 
     for partner in [none, partners[taker].last()] {
@@ -339,17 +370,22 @@ fn Model.even_out(edit self, batches: [List<Int>]) -> List<Move> {
     }
   }
 
-  if batches.any(batch => batch.any(group => @would_hand_over(group, batch))) {
-    for kind in Kind.all[4..] { moves.append(@use_up(pools, pieces, kind)) }
+  for resort in Kind.all[5..] {
+    if batches.any(batch => batch.any(group => @would_give_up(group, batch, resort))) {
+      for kind in [:however_narrow, resort] { moves.append(@use_up(pools, pieces, kind)) }
+    }
   }
 
   moves
 }
 
-fn Model.would_hand_over(self, group: Int, batch: [Int]) -> Bool {
+fn Model.would_give_up(self, group: Int, batch: [Int], resort: Kind) -> Bool {
   var next = copy self, no_partners = List.filled(@shares.size, List<Int>())
-  next.offer(group, batch, edit no_partners, :handing_over) is not none
-    and @labels.any(label => @weight(group, label) > 0 and @may_take(next.home(group), label))
+  next.offer(group, batch, edit no_partners, resort) is not none and @labels.any(label => {
+    is_let_go =
+      resort == :letting_go and @has_one_group(label) and next.is_left_out(@home(group), label)
+    @weight(group, label) > 0 and (is_let_go or @may_take(next.home(group), label))
+  })
 }
 
 fn Model.use_up(edit self, pools: [Pool], pieces: [Pool], kind: Kind) -> List<Move> {

@@ -123,6 +123,19 @@ spec fn Layout.can_lose(self, giver: Int, taker: Int, label: Int, lost: Int) -> 
       and is_left_out(@dataset.groups, @shares, @fold_of, taker, label))
 }
 
+// The same, except that the very last resort may take all of a label's examples at once.
+spec fn Layout.may_lose(
+  self,
+  giver: Int,
+  taker: Int,
+  label: Int,
+  lost: Int,
+  leeway: Leeway,
+) -> Bool {
+  @can_lose(giver, taker, label, lost)
+    or (leeway == :only_group and lost == total_in(@dataset.groups, label))
+}
+
 // How many more examples of the label the exchange sends than it returns.
 spec fn Layout.passed(self, group: Int, exchange: Exchange, label: Int?) -> Int {
   returned = if exchange.partner is some(partner) {
@@ -135,10 +148,14 @@ spec fn Layout.passed(self, group: Int, exchange: Exchange, label: Int?) -> Int 
 }
 
 spec fn Layout.leaves_examples(self, group: Int, exchange: Exchange) -> Bool {
+  @leaves_enough(group, exchange, :nothing)
+}
+
+spec fn Layout.leaves_enough(self, group: Int, exchange: Exchange, leeway: Leeway) -> Bool {
   giver = @fold_of.get(group) else return false
   every label: Int {
-    @can_lose(giver, exchange.taker, label, @passed(group, exchange, label))
-      and @can_lose(exchange.taker, giver, label, -@passed(group, exchange, label))
+    @may_lose(giver, exchange.taker, label, @passed(group, exchange, label), leeway)
+      and @may_lose(exchange.taker, giver, label, -@passed(group, exchange, label), leeway)
   }
 }
 
@@ -194,15 +211,25 @@ proof fn exchanging_keeps_examples(layout: Layout, after: [Int], group: Int, exc
   spec groups = layout.dataset.groups
   spec before = layout.fold_of
 
-  require layout.is_possible(group, exchange), layout.leaves_examples(group, exchange)
+  require layout.is_possible(group, exchange), layout.leaves_enough(group, exchange, :only_group)
   require layout.gives(group, exchange, after)
 
-  claim keeps_examples(groups, layout.shares, before, after)
+  claim keeps_shared_examples(groups, layout.shares, before, after)
+  claim if layout.leaves_examples(group, exchange) {
+    keeps_examples(groups, layout.shares, before, after)
+  }
 
   giver = before[group]
-  prove every label: Int { keeps_label(groups, layout.shares, before, after, label) } by {
+  prove every label: Int {
+    keeps_label(groups, layout.shares, before, after, label)
+      or (has_one_group(groups, label) and not layout.leaves_examples(group, exchange))
+  } by {
     passed = layout.passed(group, exchange, label)
-    if passed > 0 {
+    if not layout.leaves_examples(group, exchange)
+        and passed != 0
+        and passed.abs() == total_in(groups, label) {
+      prove has_one_group(groups, label)
+    } else if passed > 0 {
       losing_keeps_label(layout, after, label, giver, exchange.taker, passed)
     } else {
       losing_keeps_label(layout, after, label, exchange.taker, giver, -passed)

@@ -35,9 +35,26 @@ pub spec fn is_scarce(groups: [Group], shares: Shares, label: Int) -> Bool {
     < count_left_out(groups, shares, kept_folds(groups, shares), label)
 }
 
+// One group has all the examples of the label.
+pub spec fn has_one_group(groups: [Group], label: Int) -> Bool {
+  any group in 0..groups.size { amount(groups, group, label) >= total_in(groups, label) }
+}
+
 // No more folds are left out of any label than before, and unless it's scarce, no others are.
 pub spec fn keeps_examples(groups: [Group], shares: Shares, before: [Int], after: [Int]) -> Bool {
   every label: Int { keeps_label(groups, shares, before, after, label) }
+}
+
+// The same, of every label that has two groups or more.
+pub spec fn keeps_shared_examples(
+  groups: [Group],
+  shares: Shares,
+  before: [Int],
+  after: [Int],
+) -> Bool {
+  every label: Int {
+    keeps_label(groups, shares, before, after, label) or has_one_group(groups, label)
+  }
 }
 
 pub spec fn keeps_label(
@@ -56,13 +73,14 @@ pub spec fn keeps_label(
 }
 
 // Each group that has only one label has reached another fold that wants a whole example of it,
-// unless they all have one.
+// unless they all have one, or it's the label's only group.
 pub spec fn reaches_folds(dataset: Dataset, shares: Shares, fold_of: [Int]) -> Bool {
   every label in 0..dataset.label_totals.size {
-    count_left_out(dataset.groups, shares, fold_of, label) <= max(
-      0,
-      count_wanting(dataset.groups, shares, label) - sole_holders(dataset.groups, label).size,
-    )
+    has_one_group(dataset.groups, label)
+      or count_left_out(dataset.groups, shares, fold_of, label) <= max(
+        0,
+        count_wanting(dataset.groups, shares, label) - sole_holders(dataset.groups, label).size,
+      )
   }
 }
 

@@ -116,13 +116,30 @@ spec fn is_within<Label: Key + Copy + Owned>(
 
 // The folds that want a whole example of a label all have one, if that many groups have this label
 // and no other. With fewer such groups, only as many folds go without as there are groups too few.
+// A label whose examples are all in one group is the exception.
 pub spec fn has_whole_examples<Label: Key + Copy + Owned, GroupKey: Key + Copy + Owned>(
   label_sets: [Set<Label>],
   keys: [GroupKey?],
   shares: [Int],
   fold_of: [Size],
 ) -> Bool {
-  every label: Label { is_reached(label_sets, keys, shares, fold_of, label) }
+  every label: Label {
+    is_reached(label_sets, keys, shares, fold_of, label) or is_in_one_group(label_sets, keys, label)
+  }
+}
+
+spec fn is_in_one_group<Label: Key + Copy + Owned, GroupKey: Key + Copy + Owned>(
+  label_sets: [Set<Label>],
+  keys: [GroupKey?],
+  label: Label,
+) -> Bool {
+  every a in 0..label_sets.size {
+    every b in 0..label_sets.size {
+      if is_example(label_sets, a, label) and is_example(label_sets, b, label) {
+        are_together(keys, a, b)
+      }
+    }
+  }
 }
 
 spec fn is_reached<Label: Key + Copy + Owned, GroupKey: Key + Copy + Owned>(
@@ -392,6 +409,29 @@ proof fn holds_solely<Label: Key + Copy + Owned>(
   }
 }
 
+// If a group has as many examples as there are, no other group has one.
+proof fn has_every_example<Label: Key + Copy + Owned>(
+  label_sets: [Set<Label>],
+  group_of: [Size],
+  group: Int,
+  label: Label,
+) {
+  require group_of.size == label_sets.size
+  require examples_in(group_of, label_sets, label_sets.size, group, label)
+    >= total(label_sets, label)
+
+  claim every record in 0..label_sets.size {
+    if is_example(label_sets, record, label) { group_of[record] == group }
+  } by {
+    count_differs_at(
+      range_list(0, label_sets.size),
+      record,
+      other => is_example(label_sets, other, label),
+      other => other != record and is_example(label_sets, other, label),
+    )
+  }
+}
+
 pub proof fn gives_whole_examples<Label: Key + Copy + Owned, GroupKey: Key + Copy + Owned>(
   dataset: Dataset,
   names: [Label],
@@ -413,8 +453,19 @@ pub proof fn gives_whole_examples<Label: Key + Copy + Owned, GroupKey: Key + Cop
 
   prove every number, name in names {
     is_reached(label_sets, keys, shares.of_fold, fold_of, name)
+      or is_in_one_group(label_sets, keys, name)
   } by {
     counts_agree(dataset, names, label_sets, group_of, fold_of_group, fold_of, number, name)
+    prove every group in 0..dataset.groups.size {
+      if amount(dataset.groups, group, number) >= total(label_sets, name) {
+        every record in 0..label_sets.size {
+          if is_example(label_sets, record, name) { group_of[record] == group }
+        }
+      }
+    } by {
+      has_every_example(label_sets, group_of, group, name)
+    }
+
     leaders_are_sole_holders(dataset, names, label_sets, keys, group_of, number)
     prove count_wanting(dataset.groups, shares, number) == range_list(0, shares.of_fold.size)
       .count(fold => total(label_sets, name) * shares.of_fold[fold] >= shares.of_fold.sum())

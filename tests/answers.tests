@@ -26,5 +26,5 @@ test "a seed gives the same split from one version to the next" {
     }
   }
 
-  expect digest == 297_748_108
+  expect digest == 576_859_648
 }

@@ -225,6 +225,10 @@ test "a fold that wants a whole example and keeps none gets one, as long as new 
 
   for label, counts in extend_scans(grouped, shares, seed).balance.labels {
     examples = scans.filter(it => it.scan.labels.has(label))
+
+    // A label's only group may go anywhere for the sizes.
+    if examples.size == 1 { continue }
+
     lacking = List
       .filled_by(shares.size, fold => fold)
       .filter(fold => counts[fold].wanted >= 1.0 and not examples.any(it => it.fold == fold))

@@ -1,6 +1,6 @@
 // Labels that have too few groups for all the folds that want a whole example.
 
-import ./records { Scan, actuals, are_within, blanks, split_scans }
+import ./records { Saved, Scan, actuals, are_within, blanks, extend_scans, saved, split_scans }
 
 // Each patient has a diagnosis of their own.
 fn lone_patients(count: Size, scans_each: Size) -> List<Scan> {
@@ -102,6 +102,12 @@ test "a few scans with rare findings don't empty the test fold" {
   expect actuals(split.balance.sizes) == [8000, 2000]
 }
 
+test "rare findings don't empty the test fold when one hospital is larger than its whole share" {
+  split =
+    split_scans(hospitals([300, 100, 100, 100, 100, 100, 100, 100], [2; 8]), [80, 20], each(0..5))
+  expect 100 <= split.folds[1].size <= 200
+}
+
 test "hospitals with no rare findings fill the test fold first" {
   scans = hospitals([1000; 10], [2, 0, 2, 2, 0, 2, 0, 2, 2, 0])
   split = split_scans(scans, [80, 20], each(0..10))
@@ -113,20 +119,48 @@ test "patients with a diagnosis of their own fill a test fold that wants less th
   expect 18 <= split_scans(lone_patients(100, 2), [90, 10], each(0..20)).folds[1].size <= 22
 }
 
+test "a label's only group stays in training if no fold is a whole group from its share" {
+  split = split_scans(hospitals([1000; 4], [2; 4]), [80, 20], each(0..5))
+  expect actuals(split.balance.sizes) == [4000, 0]
+}
+
+test "a label's only group stays in training if a scarce label's can go to a fold that wants it" {
+  split = split_scans(hospitals([1000; 10], [2, 5, 2, 2, 5, 2, 2, 2, 2, 2]), [80, 20], each(0..10))
+  expect actuals(split.balance.sizes) == [8000, 2000]
+  expect split.balance.missing().all(gap => gap.fold == 1 or gap.label is 1 | 4)
+}
+
+test "a new group isn't its label's only one if a closed fold has another" {
+  published = List.filled_by(100, label => saved(1, [label], 2)).join([])
+  arrived = lone_patients(100, 2).map(scan => Saved { scan, fold: none })
+  expect actuals(extend_scans(published + arrived, [90, 10, 0], 1).balance.sizes) == [200, 0, 100]
+  expect actuals(extend_scans(arrived, [90, 10, 0], 1).balance.sizes) == [180, 20, 0]
+}
+
 type Findings = Int where 1 <= it <= 12
 
-test "every fold is within a hospital of its share, however few scans have its findings" (
+test "every fold is near its share of hospitals, however few scans have their findings" (
   count: Patients,
   findings: Findings,
   shares: ShareList,
   seed: Int,
 ) {
-  scans = hospitals(List.filled(count, 12), List.filled(count, findings))
-  expect are_within(12, split_scans(scans, shares, seed).balance.sizes)
+  var scans = hospitals(List.filled(count, 12), List.filled(count, findings))
+
+  // A fold that wants less than a hospital would have to take one anyway, for its pneumonia.
+  if count < shares.sum() {
+    for edit scan in scans { scan.labels.retain(label => label >= 0) }
+  }
+
+  // If no fold wants a whole example, there's no last resort, and a gap of under two groups is
+  // left.
+  is_wanted = shares.any(share => findings * share >= shares.sum())
+  expect are_within(if is_wanted { 12 } else { 24 }, split_scans(scans, shares, seed).balance.sizes)
 }
 
-// Training wants a whole example of a finding that's in this many scans.
-type SeveralFindings = Int where 2 <= it <= 12
+// Training wants a whole example of a finding that's in this many scans, and it's in no more than
+// half of a hospital's.
+type SeveralFindings = Int where 2 <= it <= 6
 type HospitalSize = Int where 12 <= it <= 200
 type HospitalSizes = List<HospitalSize> where it.size <= 12
 

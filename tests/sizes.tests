@@ -58,10 +58,6 @@ test "having a label comes before the sizes" {
   scans = diagnoses(100, List.filled(5, Patient { examples: 2, others: 0 }))
   split = split_scans(scans, [90, 10], each(0..5))
   expect split.balance.missing().is_empty() and sizes_of(split) == [800, 200]
-
-  // Fold 0 wants more than one scan of each diagnosis, and one patient has them all.
-  lone = diagnoses(100, [Patient { examples: 2, others: 0 }])
-  expect sizes_of(split_scans(lone, [90, 10], 1)) == [200, 0]
 }
 
 test "patients of differing sizes don't make three folds drift" {

@@ -137,6 +137,9 @@ test "no fold that wants an example of the rarest label is left out, if enough g
   // If several labels are equally rare, any of them may go first.
   if topics.count(topic => examples_of(topic, essays).size == examples.size) > 1 { return }
 
+  // A label's only group may go anywhere for the sizes.
+  if count_groups(examples) == 1 { return }
+
   counts = split_essays(essays, shares, seed).balance.labels[rarest]
   wanting = counts.filter(count => count.wanted >= 1.0)
   expect wanting.count(count => count.actual > 0) == min(wanting.size, count_groups(examples))
