@@ -220,7 +220,7 @@ The label with the fewest unplaced examples goes next, and one with no kept exam
 
 Groups with no labels come last, and are placed in the same way with their records as the examples.
 
-That rounds each label by itself, and the errors add up, so the sizes are then evened out. A group moves to a fold that's further short of records, either outright or in exchange for a smaller group that was placed for the same label. That's the fold's smallest, or else its smallest with just the same examples. The labels that were placed last are tried first, and after each such pass all the groups are tried again in a mixed order. A move has to bring the two sizes closer, and never takes the last example of a label from a fold that wants a whole one. There are three kinds, and each is used up before the next:
+That rounds each label by itself, and the errors add up, so the sizes are then evened out. A group moves to a fold that's further short of records, either outright or in exchange for a smaller group that was placed for the same label. That's the fold's smallest, or else its smallest with just the same examples. The labels that were placed last are tried first, and after each such pass all the groups are tried again in a mixed order. A move has to bring the two sizes closer, and never takes the last example of a label from a fold that wants a whole one. There are three kinds, and each is used up before the next, or if there are groups, gets up to thirty such passes:
 1. Moves that leave every label spread no worse.
 2. Moves that take examples from a fold that has too many to one that has too few, if one fold lacks two of the largest groups more than the other. A group that's over three times the average only counts as the largest for the label that it was placed for.
 3. Moves that put a label off by up to its heaviest group, if the gap is that much times the number of folds.
@@ -291,7 +291,7 @@ So do these, about the steps on the way:
 - Evening out makes samples of large groups, and of records with many labels, no worse on the whole than placement or the first moves for the sizes left them.
 - A label's last groups are kept for the folds that lack it even when they're placed for another label, as the two models check.
 - The rarest label reaches every fold that wants a whole example, if enough groups have it and at least two do, even when they have other labels too.
-- The time doesn't grow with the square of the records, on a hundred mixes of common and rare labels (test/growth.stet).
+- The time doesn't grow with the square of the records, on a hundred mixes of common and rare labels (test/growth.stet), and 600 of patients in unequal folds (test/odd_counts.stet).
 - How often your functions are called, which `BadShares` a refusal gives, and that it comes before a `BadEarlierFold`.
 - A move gives just what `extend` does with every fold written out, and takes less time (tests/moving.tests, test/large.stet). Which of two closed folds its refusal names is only tested too.
 - `==` on splits, `excess`, `table`, and the order of `balance.labels`.

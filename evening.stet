@@ -217,6 +217,11 @@ fn Layout.even_sizes(edit self, batches: [Batch], pieces: [Batch]) {
   @use_up(batches, pieces, :one_group)
 }
 
+// Exchanges take a dozen sweeps at most on every mix that's been tried. But only the whole of a
+// large batch has all its swaps, so this limit is what keeps the time from growing with the square
+// of the groups. With no groups there are no swaps, and the exact bounds need every sweep.
+const most_sweeps = 30
+
 // Makes exchanges of one kind, until there are none left or the sizes are even.
 fn Layout.use_up(edit self, batches: [Batch], pieces: [Batch], leeway: Leeway) {
   proved require are_batches(batches, @dataset) and are_batches(pieces, @dataset)
@@ -233,15 +238,18 @@ fn Layout.use_up(edit self, batches: [Batch], pieces: [Batch], leeway: Leeway) {
     @fold_of == old @fold_of
   }
 
-  var has_changed = true
-  while has_changed and not @are_sizes_even() {
+  is_limited = @dataset.groups.any(group => group.size > 1)
+  var has_changed = true, sweeps_left = most_sweeps
+  while has_changed and sweeps_left > 0 and not @are_sizes_even() {
     decreases @unevenness() + Int(has_changed)
+    invariant is_limited or sweeps_left > 0
     invariant if is_ungrouped(@dataset) and leeway == :rounding and not has_changed {
       is_settled(@dataset.groups, @shares, @fold_of)
     }
 
     has_changed = @sweep(batches, leeway)
     if has_changed { _ = @sweep(pieces, leeway) }
+    if is_limited { sweeps_left -= 1 }
   }
 
   proof if has_bounds(@dataset, @shares) and leeway == :rounding and not has_changed {
@@ -365,7 +373,14 @@ fn mixed_pieces(dataset: Dataset, batches: [Batch]) -> List<Batch> {
   claim are_batches(result, dataset)
 
   var pieces = List<Batch>()
-  for batch in batches { pieces.append(pieces_of(dataset, batch)) }
+  for batch in batches {
+    pieces.append(pieces_of(dataset, batch))
+
+    // Its pieces may divide the only pair that can be swapped, so the whole batch gets a turn too.
+    if batch.groups.size > piece_size and differ_in_size(dataset, batch.groups) {
+      pieces.push(batch)
+    }
+  }
 
   // Any thorough mix will do, so it doesn't need the caller's random numbers.
   var rng = random.new(0)

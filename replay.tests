@@ -344,7 +344,7 @@ fn Model.pools(self, batch: List<Int>) -> List<Pool> {
 // `batches` has the groups that were placed for each label, in the order that they're tried.
 fn Model.even_out(edit self, batches: [List<Int>]) -> List<Move> {
   pools = batches.flat_map(batch => @pools(batch))
-  var pieces = pools.flat_map(pool => pool.pieces()), rng = random.new(0)
+  var pieces = pools.flat_map(pool => @pieces(pool)), rng = random.new(0)
   rng.shuffle(edit pieces)
 
   var moves = List<Move>()
@@ -389,21 +389,26 @@ fn Model.would_give_up(self, group: Int, batch: [Int], resort: Kind) -> Bool {
 }
 
 fn Model.use_up(edit self, pools: [Pool], pieces: [Pool], kind: Kind) -> List<Move> {
-  var moves = List<Move>()
+  var moves = List<Move>(), sweeps = 0
   loop {
     made = @sweep(pools, kind)
     if made.is_empty() { return moves }
 
     moves.append(made + @sweep(pieces, kind))
+    sweeps += 1
+    if sweeps == 30 and @groups.any(group => group.size > 1) { return moves }
   }
 }
 
-fn Pool.pieces(self) -> List<Pool> {
-  count = @groups.size.ceil_div(4)
-  upto(count).map(piece => Pool {
-    groups: upto(@groups.size).filter(at => at % count == piece).map(at => @groups[at]),
-    batch: @batch,
+fn Model.pieces(self, pool: Pool) -> List<Pool> {
+  count = pool.groups.size.ceil_div(4)
+  pieces = upto(count).map(piece => Pool {
+    groups: upto(pool.groups.size).filter(at => at % count == piece).map(at => pool.groups[at]),
+    batch: pool.batch,
   })
+
+  has_swaps = Set.of(pool.groups.map(group => @weight(group, none))).size > 1
+  if count > 1 and has_swaps { pieces + [pool] } else { pieces }
 }
 
 fn Model.sweep(edit self, pools: [Pool], kind: Kind) -> List<Move> {

@@ -26,5 +26,5 @@ test "a seed gives the same split from one version to the next" {
     }
   }
 
-  expect digest == 576_859_648
+  expect digest == 981_443_890
 }
