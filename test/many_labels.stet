@@ -5,16 +5,28 @@ import stratify { Split }
 
 data Sample { labels: List<Int>, group: Int }
 
-// Each record has `labels_each` different labels, out of `labels`.
-data Shape { records: Size, labels: Size, labels_each: Size }
+// Each record has `labels_each` different labels, out of `labels`. If they're skewed, low numbers
+// are the commonest.
+data Shape {
+  records: Size,
+  labels: Size,
+  labels_each: Size,
+  is_skewed: Bool = false,
+  group_size: Size = 1,
+}
 
-type Fault = too_slow | uneven_label
+type Fault = too_slow | uneven_label | uneven_sizes
 
 fn samples_of(shape: Shape, edit rng: Rng) -> List<Sample> {
   List.filled_by(shape.records, record => {
     var labels = List<Int>()
-    while labels.size < shape.labels_each { labels.push_unique(rng.below(shape.labels)) }
-    Sample { labels, group: record }
+    while labels.size < shape.labels_each {
+      labels.push_unique(
+        rng.below(if shape.is_skewed { 1 + rng.below(shape.labels) } else { shape.labels })
+      )
+    }
+
+    Sample { labels, group: record / shape.group_size }
   })
 }
 
@@ -39,7 +51,35 @@ fn check_million(labels: Size, gap_limit: F64) {
   if largest_gap(split) >= gap_limit { fail Fault.uneven_label }
 }
 
+// So as not to depend on the machine, this compares the split with one into a single fold. It takes
+// a few times as long.
+fn check_drawn(seed: Int) {
+  var rng = random.new(seed)
+  labels_each = rng.between(6, 20)
+  shape = Shape {
+    records: 3_000_000 / labels_each,
+    labels: [40, 300, 3000, 30_000][seed % 4],
+    labels_each,
+    is_skewed: rng.chance(0.5),
+    group_size: [1, 1, 4][rng.below(3)],
+  }
+
+  samples = samples_of(shape, edit rng)
+  shares = List.filled_by([2, 5, 10][seed % 3], _ => rng.between(1, 4))
+  (took, split) = timed(samples, shares)
+  times_slower = took.float_seconds() / timed(samples, [1]).0.float_seconds()
+  Console.print(
+    "{times_slower.to_fixed(1)} times a single fold, with a gap of {largest_gap(split).round()}: {shape} at {shares}"
+  )
+
+  if times_slower > 12.0 { fail Fault.too_slow }
+  if largest_gap(split) > 50.0 { fail Fault.uneven_label }
+  if split.balance.sizes.any(size => size.excess().abs() > 50.0) { fail Fault.uneven_sizes }
+}
+
 fn main() {
+  for seed in 0..8 { check_drawn(seed) }
+
   check_million(1000, 150.0)
   check_million(40, 500.0)
 }
