@@ -182,7 +182,7 @@ With two folds, no groups and labels that form a tree, each label's count and ea
 
 With more folds, no groups and one label on each record, each label's count is still its share rounded up or down. Each size is off by fewer records than there are folds, however many labels there are.
 
-Otherwise, with small groups, the sizes and the labels usually end within a few groups of their shares, even where common labels cross. A label may be put off by up to one of its groups, for the sizes or for a commoner label. One with over twenty groups may be put off by a few, if that saves another count from being far off.
+Otherwise, with small groups, the sizes and the labels usually end within a few groups of their shares, even where common labels cross. A label may be put off by up to one of its groups, for the sizes or for a commoner label. One with over twenty groups may be put off by a few, if that saves another count from being far off. So may any label in a large dataset whose records have many labels each.
 
 **Look at `balance.sizes`** if any of these applies, since they can still leave the sizes uneven, or a fold empty:
 - **A fold that wants a whole example gets one, whatever comes with it.** Take diagnoses that each have five patients with two scans, split 90:10. The test fold wants one scan of each and has to take two, so it's twice its size. The same happens when records have several labels and each of those has to reach a small fold.
@@ -236,7 +236,9 @@ Kinds 2 to 4 need the label's gap to be as wide as the sizes' second kind does, 
 
 The sizes are then evened again. If two folds are still two groups apart, a move may put a label off by up to its heaviest group, or as far as it was before the labels were evened. A label that goes along with a rarer one may also stay as far off as the kept records left it. These moves don't pay for a gap that kept records made, unless the fuller fold has also had more than its share of the new ones.
 
-If a size or a label is still far off, with a gap that's wider than the sizes' third kind needs, all the counts are evened together. The groups are offered in a mixed order, and each makes the move that most lowers the sum of the squares of all the errors. That's an outright move, or failing that a swap if it has a rare label, which is one with at most twenty times the examples of its heaviest group. No move puts a rare label off by more than that group, or takes a last example from a fold that wants a whole one. The sizes and the other labels may give way further, and more moves then pay back those that are further off than before, and than one group. Each of these two phases goes on for up to twenty rounds, while its worst count improves. The sizes are evened once more, and the outcome is dropped if it leaves any count both further off than before and further from its share than that gap.
+If a size or a label is still far off, with a gap that's wider than the sizes' third kind needs, all the counts are evened together. The groups are offered in a mixed order, and each makes the move that most lowers the sum of the squares of all the errors. That's an outright move, or failing that a swap if it has at most six labels and one is rare. A rare label has at most twenty times the examples of its heaviest group. No move puts a rare label off by more than that group, or takes a last example from a fold that wants a whole one. The sizes and the other labels may give way further, and more moves then pay back those that are further off than before, and than one group. Each of these two phases goes on for up to twenty rounds, while its worst count improves. The sizes are evened once more, and the outcome is dropped if it leaves any count both further off than before and further from its share than that gap.
+
+Evening labels one at a time is slow where groups have many that cut across commoner ones. It's skipped if the groups that have over three such labels have over a million of them in all, as 110,000 records with ten labels each do. The counts are then always evened together, no label is treated as rare, and only counts that are further from their shares than that wide gap are paid back.
 
 Last, if a fold is a whole group from its share and moving a scarce label would help, the sizes' third kind of move is tried for a gap of any size. Only then may a scarce label's group leave for another fold that's left out of it. If a gap that wide is still left, the same is done for a label's only group, which may leave for any fold. For a fold that has under half its share, it's enough that the group fits, if it's no more than half examples of that label.
 
@@ -292,6 +294,7 @@ So do these, about the steps on the way:
 - A label's last groups are kept for the folds that lack it even when they're placed for another label, as the two models check.
 - The rarest label reaches every fold that wants a whole example, if enough groups have it and at least two do, even when they have other labels too.
 - The time doesn't grow with the square of the records, on a hundred mixes of common and rare labels (test/growth.stet), and 600 of patients in unequal folds (test/odd_counts.stet).
+- Large datasets with many labels on each record take seconds, and end close to their shares (test/many_labels.stet). They're too large for the slow model.
 - How often your functions are called, which `BadShares` a refusal gives, and that it comes before a `BadEarlierFold`.
 - A move gives just what `extend` does with every fold written out, and takes less time (tests/moving.tests, test/large.stet). Which of two closed folds its refusal names is only tested too.
 - `==` on splits, `excess`, `table`, and the order of `balance.labels`.

@@ -58,13 +58,15 @@ type Batch { groups: List<Size>, unit: Size }
 // `heaviest` has, for each label, the most examples of it in a group that isn't kept. `must_round`
 // says that there are no groups and each record has one label, so no label may pay more than its
 // rounding. `kept` counts the kept groups as if there were no others, and `earlier` has each
-// label's counts from before the labels were evened.
+// label's counts from before the labels were evened. `is_too_tangled` says that they turned out to
+// be too much work to even one at a time.
 type Layout {
   dataset: read Dataset,
   shares: read Shares,
   heaviest: List<Size>,
   is_scarce: List<Bool>,
   must_round: Bool,
+  is_too_tangled: Bool = false,
   kept: Tallies,
   earlier: List<Tally>,
   tallies: Tallies,
@@ -89,7 +91,7 @@ fn Layout.new(
   proved require tallies.are_recounts(dataset, shares, fold_of)
 
   claim identical(result.dataset, dataset) and identical(result.shares, shares)
-  claim result.fold_of == fold_of
+  claim result.fold_of == fold_of and not result.is_too_tangled
 
   var (_, kept) = place_kept(dataset, shares)
   is_scarce = scarce_labels(dataset, shares, kept)
@@ -142,6 +144,7 @@ internal fn even_out(
 // Does all that can be done without leaving any more folds out of a label.
 fn Layout.even_all(edit self, turns: [Turn], batches: [Batch], pieces: [Batch]) {
   proved require every turn in turns { turn.group < @fold_of.size }
+  proved require not @is_too_tangled
   proved require are_batches(batches, @dataset) and are_batches(pieces, @dataset)
   proved require have_every_group(batches, @dataset)
 
@@ -156,11 +159,11 @@ fn Layout.even_all(edit self, turns: [Turn], batches: [Batch], pieces: [Batch]) 
   // A label that kept records left uneven may have nothing to move, and yet hold up the sizes.
   if not @are_labels_even() or @kept.records.total > 0 {
     @even_labels(turns)
-    @even_sizes(batches, pieces)
+    if not @is_too_tangled { @even_sizes(batches, pieces) }
     @use_up(batches, pieces, :undoing)
   }
 
-  @even_jointly(turns, batches, pieces)
+  if @is_too_tangled or @is_far_off() { @even_jointly(turns, batches, pieces) }
   @resort_to(:last_resort, batches, pieces)
 }
 
@@ -290,7 +293,10 @@ fn Layout.sweep(edit self, batches: [Batch], leeway: Leeway) -> Bool {
       }
     }
 
-    if @improve(batch.groups, least_gap(leeway, batch.unit, @shares), leeway) { has_changed = true }
+    if not @improve(batch.groups, least_gap(leeway, batch.unit, @shares), leeway) { continue }
+    if @are_sizes_even() { return true }
+
+    has_changed = true
   }
 
   has_changed
@@ -621,7 +627,7 @@ fn Layout.best_exchange(
 
     is_urgent = urgency >= i128(least) * @shares.total
       or (leeway == :only_group and @is_starved_of(taker, @dataset.groups[group]))
-    if share == 0 or gap <= widest or not is_urgent { continue }
+    if share == 0 or gap <= max(widest, @shares.total) or not is_urgent { continue }
 
     // Otherwise a common label would pay for the kept records' gap again in every batch.
     if leeway == :undoing and @tallies.records.inherits_gap(@kept.records, @shares, giver, taker) {

@@ -7,15 +7,20 @@
 
 part of evening
 
-// A count overshoots by as much as it's further off than it was, and than one of its groups.
-// `weight` is what the square of that costs, beside the square of the count's error.
-table Phase   | weight: F64 {
-  sharing     | 0.0
-  paying_back | 1e6
+type Phase = sharing | paying_back
+
+// `start` has the counts from before any gave way, and `unit` is a group's worth of records. A
+// count that's within one group of its share isn't paid back, and nor is one within `tolerance`.
+type Goal { phase: Phase, start: read Tallies, unit: Size, tolerance: F64 = 0.0 }
+
+// If each record has one label and no group, no label may give way, and none needs to.
+fn Layout.is_far_off(self) -> Bool {
+  claim if @is_rounded() and @is_close() { not result }
+
+  not @must_round and @widest_gap_of_all() > wide_gap(@unit(), @shares)
 }
 
-// `start` has the counts from before any gave way, and `unit` is a group's worth of records.
-type Goal { phase: Phase, start: read Tallies, unit: Size }
+fn Layout.unit(self) -> Size { max(usual_largest(@dataset), 1) }
 
 fn Layout.even_jointly(edit self, turns: [Turn], batches: [Batch], pieces: [Batch]) {
   proved require every turn in turns { turn.group < @fold_of.size }
@@ -23,22 +28,27 @@ fn Layout.even_jointly(edit self, turns: [Turn], batches: [Batch], pieces: [Batc
   proved require have_every_group(batches, @dataset)
 
   claim keeps_examples(@dataset.groups, @shares, old @fold_of, @fold_of)
-  claim if (old self).is_rounded() and (old self).is_close() { @fold_of == old @fold_of }
 
-  unit = max(usual_largest(@dataset), 1)
-  if @must_round or @widest_gap_of_all() <= wide_gap(unit, @shares) { return }
-
+  unit = @unit()
   row = mixed_row(@dataset, turns)
   sharing = Goal { phase: :sharing, start: @tallies, unit }
-  paying_back = Goal { phase: :paying_back, start: @tallies, unit }
+  roughly = Goal {
+    phase: :paying_back,
+    start: @tallies,
+    unit,
+    tolerance: F64(wide_gap(unit, @shares)),
+  }
+
+  // Where every move disturbs many labels, paying each back in full would cost the sizes too much.
+  paying_back = if @is_too_tangled { roughly } else { Goal { ..roughly, tolerance: 0.0 } }
   var trial = copy self
   trial.pursue(sharing, row)
-  trial.pursue(paying_back, row)
+  if trial.distance_to(paying_back) > 0.0 { trial.pursue(paying_back, row) }
   trial.even_sizes(batches, pieces)
 
   // A move can't always be paid back, as when it gave a fold its only example of a label. Even a
   // little that's added to a wide gap would make it drift from batch to batch.
-  if trial.largest_overshoot(paying_back, wide_gap(unit, @shares)) <= 0.0 { self = trial }
+  if trial.largest_overshoot(roughly) <= 0.0 { self = trial }
 }
 
 // A count is far off if one fold lacks over this much more of it than another. It's multiplied by
@@ -56,7 +66,7 @@ fn Layout.widest_gap_of_all(self) -> i128 {
   widest
 }
 
-// Offers all the groups of the row in a mixed order, for as long as that brings the goal nearer.
+// Offers all the groups of the row in a mixed order, and again while that brings the goal nearer.
 fn Layout.pursue(edit self, goal: Goal, row: [Size]) {
   proved require goal.start.has_shape(@dataset, @shares) and are_free(@dataset, row)
 
@@ -67,15 +77,13 @@ fn Layout.pursue(edit self, goal: Goal, row: [Size]) {
   places = order.shuffled_numbers(row.size, edit rng)
   var distance = @distance_to(goal)
   for _ in 0..most_rounds {
-    if distance <= 0.0 { return }
-
     for place in places {
       exchange = @best_for_all(goal, row[place], neighbors_in(row, place)) else continue
       @make(row[place], exchange)
     }
 
     before = replace(edit distance, @distance_to(goal))
-    if before - distance < F64(@shares.total) { return }
+    if distance <= 0.0 or before - distance < F64(@shares.total) { return }
   }
 }
 
@@ -84,24 +92,26 @@ fn Layout.distance_to(self, goal: Goal) -> F64 {
 
   match goal.phase {
     :sharing => F64(@widest_gap_of_all()) - F64(wide_gap(goal.unit, @shares))
-    :paying_back => @largest_overshoot(goal, 0)
+    :paying_back => @largest_overshoot(goal)
   }
 }
 
-// It leaves out the counts that are within `ignored` of their shares.
-fn Layout.largest_overshoot(self, goal: Goal, ignored: i128) -> F64 {
+fn Layout.largest_overshoot(self, goal: Goal) -> F64 {
   proved require goal.start.has_shape(@dataset, @shares)
 
   var largest = 0.0
   for fold in 0..@shares.fold_count() {
-    largest = max(largest, @standing(goal, none, fold).overshoot_past(F64(ignored)))
+    largest = max(largest, @standing(goal, none, fold).overshoot())
     for label in 0..@dataset.label_totals.size {
-      largest = max(largest, @standing(goal, label, fold).overshoot_past(F64(ignored)))
+      largest = max(largest, @standing(goal, label, fold).overshoot())
     }
   }
 
   largest
 }
+
+// A swap of groups with more labels than this is slow to weigh, and seldom suits them all.
+const most_labels_to_swap = 6
 
 // Finds the exchange that lowers the cost most. A rare label can hold its group in place, so a
 // group that has one and can't move outright is offered for its `neighbors`.
@@ -128,7 +138,8 @@ fn Layout.best_for_all(self, goal: Goal, group: Size, neighbors: [Size]) -> Exch
     }
   }
 
-  if best is not none or not sent.examples.any((label, _) => @is_rare(label)) { return best }
+  if best is not none or sent.examples.size > most_labels_to_swap { return best }
+  if not sent.examples.any((label, _) => @is_rare(label)) { return none }
 
   for partner in neighbors {
     exchange = Exchange { taker: @fold_of[partner], partner }
@@ -146,13 +157,14 @@ fn Layout.best_for_all(self, goal: Goal, group: Size, neighbors: [Size]) -> Exch
   best
 }
 
-// A label with this many groups or fewer has too little to give way with.
+// A label with this many groups or fewer has too little to give way with. But where the labels are
+// too tangled, sparing every rare one would leave no move at all.
 const most_groups_of_rare = 20
 
 fn Layout.is_rare(self, label: Size) -> Bool {
   proved require label < @dataset.label_totals.size
 
-  @dataset.label_totals[label] <= most_groups_of_rare * @heaviest[label]
+  not @is_too_tangled and @dataset.label_totals[label] <= most_groups_of_rare * @heaviest[label]
 }
 
 fn Layout.spares_rare(self, group: Size, exchange: Exchange) -> Bool {
@@ -204,16 +216,18 @@ fn Layout.added_cost_of(self, goal: Goal, label: Size?, fold: Size, added: Int) 
 // large for an i128.
 type Standing { excess: F64, start: F64, slack: F64 }
 
+// How much further off the count is than it was at the start, and than one group.
 fn Standing.overshoot(self) -> F64 {
   max(0.0, max(@excess - max(@start, @slack), min(@start, -@slack) - @excess))
 }
 
-fn Standing.overshoot_past(self, least: F64) -> F64 {
-  Standing { ..self, slack: max(@slack, least) }.overshoot()
-}
-
 fn Standing.cost(self, phase: Phase) -> F64 {
-  @excess * @excess + phase.weight * @overshoot() * @overshoot()
+  match phase {
+    :sharing => @excess * @excess
+
+    // The error itself now does little more than break ties.
+    :paying_back => @excess * @excess + 1e6 * @overshoot() * @overshoot()
+  }
 }
 
 // With no label, it's the fold's standing in records.
@@ -229,6 +243,6 @@ fn Layout.standing(self, goal: Goal, label: Size?, fold: Size) -> Standing {
   Standing {
     excess: F64(tally.placed[fold]) * one - wanted,
     start: F64(start.placed[fold]) * one - wanted,
-    slack: F64(slack) * one,
+    slack: max(F64(slack) * one, goal.tolerance),
   }
 }

@@ -55,7 +55,9 @@ fn Layout.even_labels(edit self, turns: [Turn]) {
   proved require every turn in turns { turn.group < @fold_of.size }
 
   claim keeps_examples(@dataset.groups, @shares, old @fold_of, @fold_of)
-  claim if @is_tree() { @is_rounded() }
+  claim if @is_tree() {
+    @is_rounded() and (old @is_too_tangled or not @is_too_tangled)
+  }
 
   @earlier = @tallies.examples
   if @are_labels_even() { return }
@@ -64,6 +66,9 @@ fn Layout.even_labels(edit self, turns: [Turn]) {
   row = mixed_row(@dataset, turns)
   holders = order.list_holders(@dataset, row)
   search = Search.new(@dataset, row, find_tangles(@dataset, labels, holders))
+  @is_too_tangled = search.is_too_tangled()
+  if @is_too_tangled { return }
+
   @even_each(labels, holders, search)
 
   // A group can't leave while it's a fold's only one of a commoner label, which has more by now.
@@ -147,6 +152,25 @@ fn Search.new(dataset: Dataset, take row: List<Size>, is_tangle: [Bool]) -> Sear
   })
 
   Search { row, of_group }
+}
+
+// A group is offered for each of its labels, several times over, and one that has more than a few
+// tangles is nearly always refused. That takes minutes in a large dataset, which is better left to
+// `even_jointly`.
+const few_tangles = 3
+const most_tangles = 1_000_000
+
+fn Search.is_too_tangled(self) -> Bool {
+  claim if result {
+    any entry in @of_group { entry.tangles > 0 }
+  }
+
+  var total: i128 = 0
+  for entry in @of_group {
+    if entry.tangles > few_tangles { total += entry.tangles }
+  }
+
+  total > most_tangles
 }
 
 // A label is a tangle unless all its groups have the same next commoner label, so a tree has none.

@@ -600,7 +600,9 @@ fn Model.offer_for_all(
 ) -> Move? {
   outright = upto(@shares.size).map(fold => (fold, List<Int>()))
   if @make_best(reason, start, group, outright) { return Move { reason, is_swap: false } }
-  if not @labels.any(label => @weight(group, label) > 0 and @is_rare(label)) { return none }
+
+  own = @labels.filter(label => @weight(group, label) > 0)
+  if own.size > 6 or not own.any(label => @is_rare(label)) { return none }
 
   swaps = neighbors.map(other => (@home(other), [other].list()))
   if @make_best(reason, start, group, swaps) { Move { reason, is_swap: true } } else { none }
