@@ -148,6 +148,7 @@ fn Layout.even_all(edit self, turns: [Turn], batches: [Batch], pieces: [Batch]) 
   proved require are_batches(batches, @dataset) and are_batches(pieces, @dataset)
   proved require have_every_group(batches, @dataset)
 
+  claim identical(@dataset, old @dataset) and identical(@shares, old @shares)
   claim keeps_examples(@dataset.groups, @shares, old @fold_of, @fold_of)
   claim if @is_tree() or (is_simple(@dataset) and (old self).is_rounded()) {
     @is_rounded() and @is_close()
@@ -556,7 +557,11 @@ fn Layout.improve(edit self, batch: [Size], least: Int, leeway: Leeway) -> Bool 
     every group in batch { @is_stuck(group) }
   }
 
-  claim if (old self).is_close() and least >= 2 * size_limit(@shares.of_fold.size) { not result }
+  claim if (old self).is_close()
+      and least >= 2 * size_limit(@shares.of_fold.size)
+      and leeway != :only_group {
+    not result
+  }
 
   // Each fold's groups of the batch that it hasn't yet given in exchange, with the smallest last.
   var partners = List.filled(@shares.fold_count(), List<Size>())
@@ -604,7 +609,9 @@ fn Layout.best_exchange(
     @is_stuck(group)
   }
 
-  claim if @is_close() and least >= 2 * size_limit(@shares.of_fold.size) { result is none }
+  claim if @is_close() and least >= 2 * size_limit(@shares.of_fold.size) and leeway != :only_group {
+    result is none
+  }
 
   prove if least <= 2 { least * @shares.total <= 2 * @shares.total }
 

@@ -27,6 +27,7 @@ fn Layout.even_jointly(edit self, turns: [Turn], batches: [Batch], pieces: [Batc
   proved require are_batches(batches, @dataset) and are_batches(pieces, @dataset)
   proved require have_every_group(batches, @dataset)
 
+  claim identical(@dataset, old @dataset) and identical(@shares, old @shares)
   claim keeps_examples(@dataset.groups, @shares, old @fold_of, @fold_of)
 
   unit = @unit()
