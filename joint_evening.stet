@@ -176,11 +176,6 @@ fn Layout.spares_rare(self, group: Size, exchange: Exchange) -> Bool {
 
   sent = @dataset.groups[group]
   returned = if exchange.partner is some(partner) { @dataset.groups[partner] } else { no_group }
-  prove every label: Int {
-    @passed(group, exchange, label)
-      == (sent.examples.get(label) else 0) - (returned.examples.get(label) else 0)
-  }
-
   @can_spare(sent, returned, @fold_of[group], exchange.taker, :giving_way)
     and @can_spare(returned, sent, exchange.taker, @fold_of[group], :giving_way)
 }

@@ -228,6 +228,7 @@ proof fn exchanging_keeps_examples(layout: Layout, after: [Int], group: Int, exc
     if not layout.leaves_examples(group, exchange)
         and passed != 0
         and passed.abs() == total_in(groups, label) {
+      // A group that passes every example of a label is its only one.
       prove has_one_group(groups, label)
     } else if passed > 0 {
       losing_keeps_label(layout, after, label, giver, exchange.taker, passed)

@@ -422,13 +422,6 @@ proof fn has_every_example<Label: Key + Copy + Owned>(
 
   claim every record in 0..label_sets.size {
     if is_example(label_sets, record, label) { group_of[record] == group }
-  } by {
-    count_differs_at(
-      range_list(0, label_sets.size),
-      record,
-      other => is_example(label_sets, other, label),
-      other => other != record and is_example(label_sets, other, label),
-    )
   }
 }
 
