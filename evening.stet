@@ -835,12 +835,11 @@ fn Layout.can_give_up(
   claim if result { @may_lose(giver, taker, label, lost, leeway) }
   claim if result and @has_rounded(label) { leeway == :only_group and lost > 1 }
 
-  is_only_group = lost == @dataset.label_totals[label] and not @dataset.in_closed_folds.has(label)
+  // One example is only wanted whole by a fold that has every share, so that needs no exception.
+  is_only_group =
+    lost > 1 and lost == @dataset.label_totals[label] and not @dataset.in_closed_folds.has(label)
   (leeway is :last_resort | :only_group and @can_take_over(label, taker))
-    or (leeway == :only_group
-      and is_only_group
-      and lost > 1
-      and @would_leave_out(label, lost, giver))
+    or (leeway == :only_group and is_only_group and @would_leave_out(label, lost, giver))
 }
 
 fn Layout.can_take_over(self, label: Size, fold: Size) -> Bool {
