@@ -58,6 +58,12 @@ test "a fold whose share is 0 takes nothing, however full the others are" {
   expect evened(["a a a a a a", "-"], [0, 0], [1, 0, 1]) == [0, 2]
 }
 
+test "kept groups don't make a small batch too tangled to even a label at a time" {
+  of_group = List.filled_by(3, place => Entry { place, unit: 1, tangles: 400_000 })
+  expect Search { row: [0, 1, 2], of_group }.is_too_tangled()
+  expect not Search { row: [2], of_group }.is_too_tangled()
+}
+
 // Makes only the first moves for the sizes, which come before any for a label.
 fn with_even_sizes(dataset: Dataset, turns: [Turn], shares: Shares, start: [Size]) -> List<Size> {
   var layout = Layout.new(dataset, shares, tallies_of(dataset, shares, start), start)

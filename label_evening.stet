@@ -161,13 +161,16 @@ const few_tangles = 3
 const most_tangles = 1_000_000
 
 fn Search.is_too_tangled(self) -> Bool {
+  proved require every group in @row { group < @of_group.size }
+
   claim if result {
     any entry in @of_group { entry.tangles > 0 }
   }
 
   var total: i128 = 0
-  for entry in @of_group {
-    if entry.tangles > few_tangles { total += entry.tangles }
+  for group in @row {
+    tangles = @of_group[group].tangles
+    if tangles > few_tangles { total += tangles }
   }
 
   total > most_tangles
