@@ -35,7 +35,7 @@ None.
 - For those last resorts, a whole group is the largest, or three times the average if that's less, and never less than the group that moves. But if a fold has under half its share, and a label's only group is no more than half examples of it, that group's own size is enough.
 - A label's only group may also move for a commoner label, but never to a fold with a smaller share.
 - Evening out mustn't make splits of a few large groups, or of records with many labels each, worse on the whole, in sizes or in labels.
-- A million records take seconds, even with ten labels each, and the time never grows with the square of the records. For that, in a large dataset with many labels on each record, any label may be put off by a few groups for each fold, though a fold still keeps its only example.
+- A million records take seconds, even with ten labels each, and the time never grows with the square of the records. For that, in a large dataset with many labels on each record or group, any label may be put off by a few groups for each fold, though a fold still keeps its only example.
 - Several groups are never exchanged for one.
 - Kept groups don't count as a label's groups, or toward the size of a group, in these rules. They only count for the folds that they're in. But a new group isn't its label's only one if a kept group has the label too, even in a closed fold.
 - A label that a record lists twice counts once.

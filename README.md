@@ -182,10 +182,11 @@ With two folds, no groups and labels that form a tree, each label's count and ea
 
 With more folds, no groups and one label on each record, each label's count is still its share rounded up or down. Each size is off by fewer records than there are folds, however many labels there are.
 
-Otherwise, with small groups, the sizes and the labels usually end within a few groups of their shares, even where common labels cross. A label may be put off by up to one of its groups, for the sizes or for a commoner label. One with over twenty groups may be put off by a few, if that saves another count from being far off. So may any label in a large dataset whose records have many labels each.
+Otherwise, with small groups, the sizes and the labels usually end within a few groups of their shares, even where common labels cross. A label may be put off by up to one of its groups, for the sizes or for a commoner label. One with over twenty groups may be put off by a few, if that saves another count from being far off. So may any label in a large dataset whose records or groups have many labels each.
 
 **Look at `balance.sizes`** if any of these applies, since they can still leave the sizes uneven, or a fold empty:
-- **A fold that wants a whole example gets one, whatever comes with it.** Take diagnoses that each have five patients with two scans, split 90:10. The test fold wants one scan of each and has to take two, so it's twice its size. The same happens when records have several labels and each of those has to reach a small fold.
+- **A fold that wants a whole example gets one, whatever comes with it.** Take diagnoses that each have five patients with two scans, split 90:10. The test fold wants one scan of each and has to take two, so it's twice its size.
+- **Many rare labels can make a 10% test fold take a third of the records,** since each of them has to reach it. Take 20,000 scans from patients with 1 to 20 each, where a patient has ten codes out of a long tail of 5,000. At 90:10 the test fold has about 7,500 scans, where it wants 2,000.
 - **Groups are large.** A group can be more than a fold wants, and labels aren't spoiled for a gap of only a group or two.
 - **Records or groups have several rare labels each.** A group only moves if every one of them can spare it.
 - **Only a more elaborate exchange would help,** such as two groups of a rare label for one. Groups move singly or in pairs, and each move has to help by itself.
@@ -193,7 +194,7 @@ Otherwise, with small groups, the sizes and the labels usually end within a few 
 **Those can leave a label uneven too,** and so can these:
 - **Its rarer labels can't spare their groups.** A fold keeps its only example of a label if it wants a whole one. So if each diagnosis of a chapter has just one patient, most of the chapter may stay in training.
 - **The sizes come first.** If rare labels already fill a small fold, a common label doesn't get its share there by overfilling it.
-- **Its groups have rare labels that cut across each other,** such as a species and a photographer. If a photo is the test fold's only one by its photographer, it can only leave once another has come. That gap can grow with the data, and has been over a hundred in 3,700 photos.
+- **Its groups have rare labels that cut across each other,** such as a species and a photographer. If a photo is the test fold's only one by its photographer, it can only leave once another has come. That gap can grow with the data, and has been over a hundred in 4,700 photos.
 
 **A label can end up in testing and not in training.** A label is *scarce* if it has too few groups for all the folds that want a whole example, so some fold goes without it either way. As a last resort, the sizes decide which. Twenty patients with ten scans and a diagnosis of their own, split 60:40, put eight diagnoses only in testing. If other groups can make up the sizes, all twenty stay in training.
 
@@ -202,11 +203,13 @@ A label that only one group has can't be both trained on and tested, so as a ver
 ### With kept records
 With no groups and one label on each record, a label's counts are its wanted counts rounded up or down, whenever some placing of the new records allows it. Even when none does, no new example takes a fold past its wanted count rounded up. With two folds the sizes are rounded too, if that's possible within those bounds.
 
-Sizes and common labels don't drift further off with each batch, as far as the list above allows. But kept records never move, so **look at the report after extending** if any of these applies:
+Sizes and common labels don't drift further off with each batch, as far as the list above allows, if the batches are large. But kept records never move, so **look at the report after extending** if any of these applies:
 - **A fold already has too much.** It stays over its share, and the others stay under theirs, until enough new records arrive. New shares, a new fold, folds chosen by hand and returning groups can all cause that. The folds that lack most are filled first, so another may fall further behind meanwhile.
 - **Only kept records have a label.** A fold that lacks it stays without. A fold that wants a whole example does get one of the label's new groups, even if it's already too large.
 - **A label is being made up.** Its new groups go where it's lacking, which can put the sizes or another of their labels off by as much. If they have a rarer label too, the sizes come first, and it may stay as uneven as the kept records left it.
 - **Batches have only a few groups.** Each has to round for the sizes or for a common label, so the label can slip by a group each time while sizes that were left far off are made up. With many labels on each record, small batches also end less even than one split of them all.
+
+**Extending by a patient or a few at a time can make the sizes or a common label drift without limit,** so let new records gather into large batches if you can. Say that each diagnosis gets patients with one, two and three scans, who arrive singly in that order. After 200 diagnoses at 1:1:1 the folds have 600, 400 and 200 scans, where one split gives 400 each. And after 200 batches of five patients from two chapters, at 2:1, the test fold had 178 scans of a chapter where it wanted 266.
 
 ## How groups are placed
 Kept groups are counted in their folds first, and those of closed folds are left out of every total. From here on, a group is one that isn't kept.
@@ -244,7 +247,7 @@ Last, if a fold is a whole group from its share and moving a scarce label would 
 
 With no groups and one label on each record, the costlier kinds of move only take examples from a fold that has too many to one that has too few, and the counts are never evened together.
 
-The time grows with the number of records and examples, times the number of folds. A million records with 1,000 labels take a second or two to split ten ways. A long tail of small classes, a tree of labels or small groups take three to five, and records with three to ten labels each can take over ten. Extending them takes about as long or less, though it can take twice as long if a fold was overfilled by hand.
+The time grows with the number of records and examples, times the number of folds. A million records with 1,000 labels and up to three on each take one or two seconds to split ten ways. A long tail of small classes, a tree of labels or small groups take one to five. Ten labels on each record take about ten, or fifteen if nearly all are rare, and common labels that cross among many rare ones take up to ten. Extending them takes about as long or less, though it can take twice as long if a fold was overfilled by hand.
 
 ## What's proved
 These hold for any records, shares and random numbers:
@@ -285,7 +288,7 @@ So do these, about the steps on the way:
 - The first moves for the sizes never make their largest gap wider, or widen a label's largest gap past one of its groups.
 - The same input and seed give the same split. With no earlier folds, `extend` gives it too. A new version may give another, so save the folds and not just the seed.
 - The bounds with kept records, against a search of every placing of the new ones (tests/kept_bounds.tests), and that a fold which lacks a label gets one of its new groups.
-- Sizes and common labels don't drift from batch to batch, on the batches in tests/batches.tests. Labels can on others that have only a few groups (REVIEWS.md).
+- Sizes and common labels don't drift from batch to batch, on the batches in tests/batches.tests. Both can on others that have only a few groups, as described above.
 - Small groups and rare labels don't make the sizes drift, on the mixes in tests/sizes.tests. They can on others, as listed above.
 - A wide gap in the sizes isn't left while two groups with the same examples could be swapped to narrow it.
 - With more folds, small groups or labels that aren't a tree, common labels don't drift with the rare ones, on the mixes in tests/common_labels.tests. With no groups and at most one rare label on each record, the sizes and every label end within ten of their shares on 200 drawn mixes whose common labels cross (tests/crossing_labels.tests).

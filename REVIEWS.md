@@ -1,4 +1,5 @@
 # Reviews
+These record what was found at the time. Bugs 1 to 3 and gaps 1 and 6 have since been mended, and so has the empty test fold of gap 3. Gap 5 is settled as it stands, and the rest remain as limits.
 
 ## 2027-01-07, at 53988b3
 Two bugs, neither in `moved` and neither in anything that's proved.
