@@ -239,7 +239,7 @@ Kinds 2 to 4 need the label's gap to be as wide as the sizes' second kind does, 
 
 The sizes are then evened again. If two folds are still two groups apart, a move may put a label off by up to its heaviest group, or as far as it was before the labels were evened. A label that goes along with a rarer one may also stay as far off as the kept records left it. These moves don't pay for a gap that kept records made, unless the fuller fold has also had more than its share of the new ones.
 
-If a size or a label is still far off, with a gap that's wider than the sizes' third kind needs, all the counts are evened together. The groups are offered in a mixed order, and each makes the move that most lowers the sum of the squares of all the errors. That's an outright move, or failing that a swap if it has at most six labels and one is rare. A rare label has at most twenty times the examples of its heaviest group. No move puts a rare label off by more than that group, or takes a last example from a fold that wants a whole one. The sizes and the other labels may give way further, and more moves then pay back those that are further off than before, and than one group. Each of these two phases goes on for up to twenty rounds, while its worst count improves. The sizes are evened once more, and the outcome is dropped if it leaves any count both further off than before and further from its share than that gap.
+If a size or a label is still far off, with a gap that's wider than the sizes' third kind needs, all the counts are evened together. The groups are offered in a mixed order, and each makes the move that most lowers the sum of the squares of all the errors. That's an outright move, or failing that a swap if it has at most six labels and one is rare. A rare label has at most twenty times the examples of its heaviest group. No move puts a rare label off by more than that group, or takes a last example from a fold that wants a whole one. The sizes and the other labels may give way further, and more moves then pay back those that are further off than before, and than one group. Each of these two phases goes on for up to twenty rounds, while each round halves what's left to mend in its worst count. The sizes are evened once more, and the outcome is dropped if it leaves any count both further off than before and further from its share than that gap.
 
 Evening labels one at a time is slow where groups have many that cut across commoner ones. It's skipped if the groups that have over three such labels have over a million of them in all, as 110,000 records with ten labels each do. The counts are then always evened together, no label is treated as rare, and only counts that are further from their shares than that wide gap are paid back.
 

@@ -67,7 +67,8 @@ fn Layout.widest_gap_of_all(self) -> i128 {
   widest
 }
 
-// Offers all the groups of the row in a mixed order, and again while that brings the goal nearer.
+// Offers all the groups of the row in a mixed order, and again while that halves the distance to
+// the goal. Rounds that do less can go on for a long time, and seldom reach it.
 fn Layout.pursue(edit self, goal: Goal, row: [Size]) {
   proved require goal.start.has_shape(@dataset, @shares) and are_free(@dataset, row)
 
@@ -84,7 +85,7 @@ fn Layout.pursue(edit self, goal: Goal, row: [Size]) {
     }
 
     before = replace(edit distance, @distance_to(goal))
-    if distance <= 0.0 or before - distance < F64(@shares.total) { return }
+    if distance <= 0.0 or distance > before / 2.0 { return }
   }
 }
 

@@ -583,7 +583,7 @@ fn Model.pursue(edit self, reason: Reason, start: Model, row: [Int]) -> List<Mov
       if @offer_for_all(reason, start, row[place], neighbors) is some(move) { moves.push(move) }
     }
 
-    if @distance(reason, start) > before - @one() { break }
+    if 2 * @distance(reason, start) > before { break }
   }
 
   moves

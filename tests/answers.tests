@@ -26,5 +26,5 @@ test "a seed gives the same split from one version to the next" {
     }
   }
 
-  expect digest == 981_443_890
+  expect digest == 344_483_215
 }
