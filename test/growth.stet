@@ -62,10 +62,18 @@ fn seconds_to_extend(scans: [Scan], shares: [Int]) -> F64 {
   (Clock.monotonic() - start).float_seconds()
 }
 
+fn compare_times(scans: [Scan], shares: [Int]) -> F64 {
+  max(seconds_to_split(scans, shares), seconds_to_extend(scans, shares))
+    / seconds_to_split(scans, [1])
+}
+
 fn check_time(case: Case) {
   scans = scans_of(case.cohorts)
-  seconds = max(seconds_to_split(scans, case.shares), seconds_to_extend(scans, case.shares))
-  times_slower = seconds / seconds_to_split(scans, [1])
+  var times_slower = compare_times(scans, case.shares)
+
+  // These take a fraction of a second, so a pause on a busy machine can double one.
+  if times_slower > most_times_slower { times_slower = compare_times(scans, case.shares) }
+
   Console.print("{times_slower.to_fixed(1)} times as long as a single fold: {case}")
   if times_slower > most_times_slower { fail TooSlow { case, times_slower } }
 }
