@@ -296,7 +296,7 @@ So do these, about the steps on the way:
 - Evening out makes samples of large groups, and of records with many labels, no worse on the whole than placement or the first moves for the sizes left them.
 - A label's last groups are kept for the folds that lack it even when they're placed for another label, as the two models check.
 - The rarest label reaches every fold that wants a whole example, if enough groups have it and at least two do, even when they have other labels too.
-- The time doesn't grow with the square of the records, on a hundred mixes of common and rare labels (test/growth.stet), and 600 of patients in unequal folds (test/odd_counts.stet).
+- The time doesn't grow with the square of the records, on a hundred mixes of common and rare labels (test/growth.stet), and 200 of patients in unequal folds (test/odd_counts.stet).
 - Large datasets with many labels on each record take seconds, and end close to their shares (test/many_labels.stet). They're too large for the slow model.
 - How often your functions are called, which `BadShares` a refusal gives, and that it comes before a `BadEarlierFold`.
 - A move gives just what `extend` does with every fold written out, and takes less time (tests/moving.tests, test/large.stet). Which of two closed folds its refusal names is only tested too.

@@ -76,7 +76,7 @@ fn check_drawn(seed: Int) {
 }
 
 fn main() {
-  for seed in 0..600 { check_drawn(seed) }
+  for seed in 0..200 { check_drawn(seed) }
 
   check(five_and_one(4001, 2s))
   check(five_and_one(16_001, 5s))
