@@ -1,7 +1,7 @@
 # Notes
 
 ## Open questions about the spec
-None.
+- **How large is "a whole group" when groups differ in size?** A label's only group stays if no fold is a whole group from its share. Going by the largest group, one hospital that's larger than the test fold's share would still let a few rare findings empty that fold. So for a fold that has under half its share we go by the group that would move, as the other rules say.
 
 ## Rules that must always hold
 1. Every record lands in exactly one fold, even if it has no labels.
