@@ -1,7 +1,8 @@
 // People keep a seed in place of a split, so the answers only change when a ticket allows it.
 
 import random { Rng }
-import ./records { Scan, split_scans }
+import stratify { Split }
+import ./records { Saved, Scan, actuals, extend_scans, split_scans }
 
 // Small classes that round alike, with or without patients and commoner labels.
 fn draw_scans(edit rng: Rng) -> List<Scan> {
@@ -27,4 +28,34 @@ test "a seed gives the same split from one version to the next" {
   }
 
   expect digest == 344_483_215
+}
+
+fn sums_of_positions(split: Split<Int>) -> List<Int> { split.folds.map(members => members.sum()) }
+
+test "a seed gives the same split of records whose labels are too tangled to even one at a time" {
+  set_time_limit(120s)
+  primes = [11, 13, 17, 19, 23, 29, 31, 37, 41, 43]
+  scans = List.filled_by(120_000, at => Scan {
+    labels: primes.map(prime => 100 * prime + at % prime),
+    patient: none,
+  })
+
+  split = split_scans(scans, [70, 20, 10], 1)
+  expect actuals(split.balance.sizes) == [84_000, 24_000, 12_000]
+  expect sums_of_positions(split) == [5_040_863_354, 1_441_761_308, 717_315_338]
+}
+
+test "a seed gives the same extended split" {
+  scans = List.filled_by(600, at => {
+    (patient, diagnosis) = (at / 2, at / 4)
+    clinic = -1 - patient % 5
+    Saved {
+      scan: Scan { labels: [diagnosis, clinic], patient },
+      fold: if at < 150 { patient % 3 } else { none },
+    }
+  })
+
+  split = extend_scans(scans, [70, 20, 10], 1)
+  expect actuals(split.balance.sizes) == [420, 120, 60]
+  expect sums_of_positions(split) == [143_090, 28_680, 7930]
 }

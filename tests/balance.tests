@@ -1,5 +1,5 @@
-import stratify { Balance, Count, Gap }
-import ./records { Essay, ShareList, Topic, split_essays }
+import stratify { Balance, Count, Gap, Round }
+import ./records { Author, Essay, ShareList, Topic, actuals, split_essays }
 
 test "the counts match a direct recount" (essays: List<Essay>, shares: ShareList, seed: Int) {
   split = split_essays(essays, shares, seed)
@@ -113,4 +113,26 @@ test "the table has every count" {
     law              1 (0.6)  0 (0.4)  0 (0.0)
 
     """
+}
+
+test "with no records, there's nothing to report but the empty folds" {
+  split = split_essays([], [80, 20], each(0..20))
+  expect split.balance.missing().is_empty() and split.balance.largest_gap() is none
+  expect split.round(1) == Round { training: [], testing: [] }
+  expect split.balance.table(topic => topic.name) == """
+    actual (wanted)   fold 0   fold 1
+    all records      0 (0.0)  0 (0.0)
+
+    """
+}
+
+test "with more folds than groups, a label is missing from just the empty ones" {
+  essays = [Author.ann, :ann, :bob, :bob].map(author => Essay { topics: [:art], author })
+  balance = split_essays(essays, [1; 4], each(0..20)).balance
+  sizes = actuals(balance.sizes)
+  expect sizes.sorted() == [0, 0, 2, 2]
+  expect balance.missing().map(gap => gap.fold) == [0, 1, 2, 3].filter(fold => sizes[fold] == 0)
+
+  // Every fold is one example from its share.
+  expect balance.largest_gap()?.fold == 0
 }

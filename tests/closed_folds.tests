@@ -33,6 +33,18 @@ test "a label that only a closed fold has is missing from the others" {
   expect balance.missing() == [Gap { label: b, fold: 0, count: Count { wanted: 0.0, actual: 0 } }]
 }
 
+test "if no count is off, the largest gap is the first label's, even if only a closed fold has it" {
+  balance = extend_scans(saved(2, [b], 2) + saved(4, [a], none), [3, 1, 0], each(0..20)).balance
+  expect balance.largest_gap() == Gap { label: b, fold: 0, count: Count { wanted: 0.0, actual: 0 } }
+  expect balance.table(label => if label == a { "a" } else { "b" }) == """
+    actual (wanted)   fold 0   fold 1   fold 2
+    all records      3 (3.0)  1 (1.0)  2 (2.0)
+    b                0 (0.0)  0 (0.0)  2 (2.0)
+    a                3 (3.0)  1 (1.0)  0 (0.0)
+
+    """
+}
+
 test "rounds treat a closed fold like any other" {
   split = extend_scans(saved(2, [a], 1) + saved(2, [a], none), [1, 0], 1)
   expect split.round(0).training == [0, 1] and split.round(1).testing == [0, 1]

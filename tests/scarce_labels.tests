@@ -108,6 +108,13 @@ test "rare findings don't empty the test fold when one hospital is larger than i
   expect 100 <= split.folds[1].size <= 200
 }
 
+test "the test fold is left empty if over half of each hospital's scans have its own finding" {
+  (findings, sizes) = each((50, [900, 100]), (51, [1000, 0]))
+  scans = hospitals([300, 100, 100, 100, 100, 100, 100, 100], List.filled(8, findings))
+    .map(scan => Scan { ..scan, labels: scan.labels.filter(label => label >= 0) })
+  expect actuals(split_scans(scans, [80, 20], each(0..20)).balance.sizes) == sizes
+}
+
 test "hospitals with no rare findings fill the test fold first" {
   scans = hospitals([1000; 10], [2, 0, 2, 2, 0, 2, 0, 2, 2, 0])
   split = split_scans(scans, [80, 20], each(0..10))

@@ -60,6 +60,19 @@ test "bad shares are refused" {
   expect split_essays([], [1, -1], 1) fails :negative(1)
 }
 
+fn refusal_of(shares: [Int]) -> Text? {
+  _ = split_essays([], shares, 1) catch stratify.BadShares(problem) { return "{problem}" }
+  none
+}
+
+test "a refusal of the shares is a plain sentence" {
+  largest = Int.max_value()
+  expect refusal_of([]) == "there are no shares, and a split needs one for each fold"
+  expect refusal_of([0, 0]) == "every share is 0, so no fold can take a record"
+  expect refusal_of([largest, 1]) == "the shares add up to more than an Int can hold"
+  expect refusal_of([largest, 1, -1, -2]) == "the share of fold 2 is negative"
+}
+
 test "neither function is called if the shares are refused" {
   shares: List<Int> = each([], [1, -1], [0, 0], [Int.max_value(), 1])
   var rng = random.new(1)
