@@ -1,4 +1,4 @@
-// The words and lemmas of evening.stet's claims. None of this runs.
+// The words and lemmas of the claims about evening out. None of this runs.
 
 part of evening
 

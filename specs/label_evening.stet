@@ -1,4 +1,4 @@
-// The words and lemmas of label_evening.stet's claims. None of this runs.
+// The words and lemmas of the claims in evening/labels.stet. None of this runs.
 
 part of evening
 

@@ -45,12 +45,6 @@ fn Layout.are_labels_even(self) -> Bool {
 // A label is even enough if no fold lacks two more examples than another, as when they're rounded.
 fn is_narrow(gap: i128, shares: Shares) -> Bool { gap < 2 * i128(shares.total) }
 
-fn rarity(dataset: Dataset, label: Size) -> (Size, Size) {
-  proved require label < dataset.label_totals.size
-
-  (dataset.label_totals[label], label)
-}
-
 fn Layout.even_labels(edit self, turns: [Turn]) {
   proved require every turn in turns { turn.group < @fold_of.size }
 
@@ -109,27 +103,6 @@ fn rarest_first(dataset: Dataset) -> List<Size> {
   List
     .filled_by(dataset.label_totals.size, label => Size(label))
     .sorted_by(label => rarity(dataset, label))
-}
-
-// The labels that were placed last come first, as they do for the sizes. Each one's groups are
-// mixed, so that a group has neighbors that are unlike it.
-fn mixed_row(dataset: Dataset, turns: [Turn]) -> List<Size> {
-  proved require every turn in turns { turn.group < dataset.groups.size }
-
-  claim are_free(dataset, result)
-  claim every group in 0..dataset.groups.size {
-    if is_free(dataset.groups, group) { result.has(group) }
-  }
-
-  var batch_end = List.filled(dataset.groups.size, 0)
-  is_free = dataset.groups.map(group => group.is_free())
-  for at, turn in turns { batch_end[turn.group] = at + turn.groups_left }
-
-  // Any thorough mix will do, so it doesn't need the caller's random numbers.
-  var rng = random.new(0)
-  var row = order.shuffled_numbers(dataset.groups.size, edit rng).filter(group => is_free[group])
-  row.sort_by_int(group => -batch_end[group])
-  row
 }
 
 fn Search.new(dataset: Dataset, take row: List<Size>, is_tangle: [Bool]) -> Search {
@@ -215,10 +188,6 @@ fn find_tangles(dataset: Dataset, labels: [Size], holders: [List<Size>]) -> List
   is_tangle
 }
 
-// Examples may have to reach one fold by way of another, which takes several rounds. The limit
-// keeps the time from growing with the square of the groups if each round does very little.
-const most_rounds = 20
-
 // `holders` has the groups that have the label.
 fn Layout.even_label(edit self, label: Size, holders: [Size], search: Search) {
   proved require label < @dataset.label_totals.size and is_search(search, @dataset, @shares)
@@ -295,17 +264,6 @@ fn Layout.offer_all(edit self, aim: Aim, holders: [Size], search: Search) -> Boo
   has_changed
 }
 
-fn Layout.widest_gap_of(self, label: Size) -> i128 {
-  proved require label < @dataset.label_totals.size
-
-  claim @is_gap_of(label, result)
-
-  proof two_lacks_cancel(@dataset.groups, @shares, @fold_of)
-  tally = @tallies.examples[label]
-  prove every fold in 0..@shares.of_fold.size { tally.lack(@shares, fold) == @lack(fold, label) }
-  widest_gap(tally, @kept.examples[label], @shares)
-}
-
 // How many more examples one fold must lack than another before the group is worth moving,
 // multiplied by the total of the shares.
 fn Search.least_gap(self, step: Step, group: Size, shares: Shares) -> i128 {
@@ -318,16 +276,6 @@ fn Search.least_gap(self, step: Step, group: Size, shares: Shares) -> i128 {
 
   // A gap that's too large for an Int is never reached, so it does no harm to saturate.
   i128(least_gap(step.leeway, entry.unit, shares).saturating_mul(times)) * shares.total
-}
-
-// How far along the row a group looks for a swap. Searching its whole batch, for each of its
-// labels, would take too long.
-const reach = 4
-
-fn neighbors_in(row: [Size], place: Size) -> [Size] {
-  claim every neighbor in result { row.has(neighbor) }
-
-  row.first_items(place + reach + 1).last_items(2 * reach + 1)
 }
 
 // Finds the fold that's shortest of the label and can take the group, either outright or for one of

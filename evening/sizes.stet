@@ -1,0 +1,305 @@
+// Evens out the folds' sizes.
+
+part of evening
+
+// Whether the sizes are so close that moving one record couldn't help.
+fn Layout.are_sizes_even(self) -> Bool {
+  claim if result and has_bounds(@dataset, @shares) { @is_close() }
+
+  widest = widest_gap(@tallies.records, @kept.records, @shares)
+  proof if widest <= @shares.total and has_bounds(@dataset, @shares) {
+    even_is_close(@dataset, @shares, @tallies, @fold_of)
+  }
+
+  widest <= @shares.total
+}
+
+fn Layout.even_sizes(edit self, batches: [Batch], pieces: [Batch]) {
+  proved require are_batches(batches, @dataset) and are_batches(pieces, @dataset)
+  proved require have_every_group(batches, @dataset)
+
+  claim keeps_examples(@dataset.groups, @shares, old @fold_of, @fold_of)
+  claim if has_bounds(@dataset, @shares) { @is_close() }
+  claim if has_bounds(@dataset, @shares) and (old self).is_rounded() { @is_rounded() }
+
+  @use_up(batches, pieces, :nothing)
+  @use_up(batches, pieces, :rounding)
+  @use_up(batches, pieces, :one_group)
+}
+
+// Takes labels from folds that want them, but only for what other groups can't make up.
+fn Layout.resort_to(edit self, resort: Leeway, batches: [Batch], pieces: [Batch]) {
+  proved require are_batches(batches, @dataset) and are_batches(pieces, @dataset)
+  proved require have_every_group(batches, @dataset)
+
+  claim keeps_shared_examples(@dataset.groups, @shares, old @fold_of, @fold_of)
+  claim if resort != :only_group {
+    keeps_examples(@dataset.groups, @shares, old @fold_of, @fold_of)
+  }
+
+  claim if (old self).is_rounded() { @fold_of == old @fold_of }
+
+  if @needs_resort(resort, batches) {
+    @use_up(batches, pieces, :any_gap)
+    @use_up(batches, pieces, resort)
+  }
+}
+
+// Whether there's now a move that only the resort allows.
+fn Layout.needs_resort(self, resort: Leeway, batches: [Batch]) -> Bool {
+  proved require are_batches(batches, @dataset)
+
+  claim if @is_rounded() { not result }
+
+  if @are_sizes_even() { return false }
+
+  no_partners = List.filled(@shares.fold_count(), List<Size>())
+  for batch in batches {
+    least = least_gap(resort, batch.unit, @shares)
+    for group in batch.groups {
+      exchange = @best_exchange(group, no_partners, least, resort) else continue
+      for label, count in @dataset.groups[group].examples {
+        if @can_give_up(label, count, @fold_of[group], exchange.taker, resort) { return true }
+      }
+    }
+  }
+
+  false
+}
+
+// Exchanges take a dozen sweeps at most on every mix that's been tried. But only the whole of a
+// large batch has all its swaps, so this limit is what keeps the time from growing with the square
+// of the groups. With no groups there are no swaps, and the exact bounds need every sweep.
+const most_sweeps = 30
+
+// Makes exchanges of one kind, until there are none left or the sizes are even.
+fn Layout.use_up(edit self, batches: [Batch], pieces: [Batch], leeway: Leeway) {
+  proved require are_batches(batches, @dataset) and are_batches(pieces, @dataset)
+  proved require have_every_group(batches, @dataset)
+
+  claim keeps_shared_examples(@dataset.groups, @shares, old @fold_of, @fold_of)
+  claim if leeway != :only_group {
+    keeps_examples(@dataset.groups, @shares, old @fold_of, @fold_of)
+  }
+
+  claim if (old self).is_rounded() and is_cheap(leeway) { @is_rounded() }
+  claim if has_bounds(@dataset, @shares) and leeway == :rounding { @is_close() }
+  claim if is_ungrouped(@dataset) and needs_wide_gap(leeway, @shares) and (old self).is_close() {
+    @fold_of == old @fold_of
+  }
+
+  is_limited = @dataset.groups.any(group => group.size > 1)
+  var has_changed = true, sweeps_left = most_sweeps
+  while has_changed and sweeps_left > 0 and not @are_sizes_even() {
+    decreases @unevenness() + Int(has_changed)
+    invariant is_limited or sweeps_left > 0
+    invariant if is_ungrouped(@dataset) and leeway == :rounding and not has_changed {
+      is_settled(@dataset.groups, @shares, @fold_of)
+    }
+
+    has_changed = @sweep(batches, leeway)
+    if has_changed { _ = @sweep(pieces, leeway) }
+    if is_limited { sweeps_left -= 1 }
+  }
+
+  proof if has_bounds(@dataset, @shares) and leeway == :rounding and not has_changed {
+    settling(@dataset, @shares, @fold_of)
+  }
+}
+
+// Offers every group once, and returns whether any was taken.
+fn Layout.sweep(edit self, batches: [Batch], leeway: Leeway) -> Bool {
+  proved require are_batches(batches, @dataset)
+
+  claim @unevenness() + Int(result) <= (old self).unevenness()
+  claim keeps_shared_examples(@dataset.groups, @shares, old @fold_of, @fold_of)
+  claim if leeway != :only_group {
+    keeps_examples(@dataset.groups, @shares, old @fold_of, @fold_of)
+  }
+
+  claim result or @fold_of == old @fold_of
+  claim if (old self).is_rounded() and is_cheap(leeway) { @is_rounded() }
+  claim if is_ungrouped(@dataset) and leeway == :rounding and not result {
+    every batch in batches {
+      every group in batch.groups { @is_stuck(group) }
+    }
+  }
+
+  claim if is_ungrouped(@dataset) and needs_wide_gap(leeway, @shares) and (old self).is_close() {
+    not result
+  }
+
+  var has_changed = false
+  for at, batch in batches {
+    // Each exchange lowers a whole number that's never negative, which is why the sweeps end.
+    invariant @unevenness() + Int(has_changed) <= (old self).unevenness()
+    invariant has_changed or @fold_of == old @fold_of
+    invariant if is_ungrouped(@dataset) and leeway == :rounding and not has_changed {
+      every done in 0..at {
+        every group in batches[done].groups { (old self).is_stuck(group) }
+      }
+    }
+
+    if not @improve(batch.groups, least_gap(leeway, batch.unit, @shares), leeway) { continue }
+    if @are_sizes_even() { return true }
+
+    has_changed = true
+  }
+
+  has_changed
+}
+
+// Offers each of the batch's groups to the other folds, and returns whether any was taken.
+fn Layout.improve(edit self, batch: [Size], least: Int, leeway: Leeway) -> Bool {
+  proved require are_free(@dataset, batch)
+
+  claim @unevenness() + Int(result) <= (old self).unevenness()
+  claim keeps_shared_examples(@dataset.groups, @shares, old @fold_of, @fold_of)
+  claim if leeway != :only_group {
+    keeps_examples(@dataset.groups, @shares, old @fold_of, @fold_of)
+  }
+
+  claim result or @fold_of == old @fold_of
+  claim if (old self).is_rounded() and is_cheap(leeway) { @is_rounded() }
+  claim if is_ungrouped(@dataset) and leeway == :rounding and least <= 2 and not result {
+    every group in batch { @is_stuck(group) }
+  }
+
+  claim if (old self).is_close()
+      and least >= 2 * size_limit(@shares.of_fold.size)
+      and leeway != :only_group {
+    not result
+  }
+
+  // Each fold's groups of the batch that it hasn't yet given in exchange, with the smallest last.
+  var partners = List.filled(@shares.fold_count(), List<Size>())
+  for group in batch { partners[@fold_of[group]].push(group) }
+
+  var has_changed = false
+  for at, group in batch {
+    invariant has_changed or @fold_of == old @fold_of
+    invariant if is_ungrouped(@dataset) and leeway == :rounding and least <= 2 and not has_changed {
+      every done in 0..at { (old self).is_stuck(batch[done]) }
+    }
+
+    exchange = @best_exchange(group, partners, least, leeway) else continue
+    @make(group, exchange)
+    if exchange.partner is not none { _ = partners[exchange.taker].pop() }
+    has_changed = true
+  }
+
+  has_changed
+}
+
+// Finds the shortest fold that can take the group, either outright or for its smallest of the
+// batch.
+fn Layout.best_exchange(
+  self,
+  group: Size,
+  partners: [List<Size>],
+  least: Int,
+  leeway: Leeway,
+) -> Exchange? {
+  proved require is_free(@dataset.groups, group) and partners.size == @shares.of_fold.size
+  proved require every listed in partners { are_free(@dataset, listed) }
+
+  claim if result is some(exchange) {
+    @is_possible(group, exchange)
+      and @narrows_gap(group, exchange)
+      and @leaves_enough(group, exchange, leeway)
+  }
+
+  claim if result is some(exchange) and @is_rounded() and is_cheap(leeway) {
+    @spares_all(group, exchange)
+  }
+
+  claim if result is none and is_ungrouped(@dataset) and leeway == :rounding and least <= 2 {
+    @is_stuck(group)
+  }
+
+  claim if @is_close() and least >= 2 * size_limit(@shares.of_fold.size) and leeway != :only_group {
+    result is none
+  }
+
+  prove if least <= 2 { least * @shares.total <= 2 * @shares.total }
+
+  giver = @fold_of[group]
+  giver_shortfall = @tallies.records.shortfall(@shares, giver)
+  var best: Exchange? = none, widest: i128 = 0
+  for taker, share in @shares.of_fold {
+    invariant if best is none { widest == 0 }
+
+    shortfall = @tallies.records.shortfall(@shares, taker)
+    gap = shortfall - giver_shortfall
+
+    // A last resort goes by the fold that's further off, which may be empty while several others
+    // are each only a little too full.
+    urgency = if leeway is :last_resort | :only_group {
+      2 * max(shortfall, -giver_shortfall)
+    } else {
+      gap
+    }
+
+    is_urgent = urgency >= i128(least) * @shares.total
+      or (leeway == :only_group and @is_starved_of(taker, @dataset.groups[group]))
+    if share == 0 or gap <= max(widest, @shares.total) or not is_urgent { continue }
+
+    // Otherwise a common label would pay for the kept records' gap again in every batch.
+    if leeway == :undoing and @tallies.records.inherits_gap(@kept.records, @shares, giver, taker) {
+      continue
+    }
+
+    for partner in [none, partners[taker].last()] {
+      if @is_allowed(group, Exchange { taker, partner }, gap, leeway) {
+        best = Exchange { taker, partner }
+        widest = gap
+        break
+      }
+    }
+  }
+
+  best
+}
+
+// Whether the fold has under half its share of records, and room for a group that's no more than
+// half examples of a label of its own. One large group would otherwise let a trace of such labels
+// keep the fold empty, by making its whole share too small a gap to count.
+fn Layout.is_starved_of(self, fold: Size, group: Group) -> Bool {
+  proved require fold < @shares.of_fold.size and group.has_labels_below(@dataset.label_totals.size)
+
+  shortfall = @tallies.records.shortfall(@shares, fold)
+  shortfall > i128(@tallies.records.placed[fold]) * @shares.total
+    and shortfall >= i128(group.size) * @shares.total
+    and group.examples.any(
+      (label, count) => count == @dataset.label_totals[label] and 2 * count <= group.size
+    )
+}
+
+// Whether the exchange narrows the `gap` between the two folds' sizes, at a cost that's allowed.
+fn Layout.is_allowed(self, group: Size, exchange: Exchange, gap: i128, leeway: Leeway) -> Bool {
+  proved require group < @fold_of.size and exchange.taker < @shares.of_fold.size
+  proved require if exchange.partner is some(partner) { partner < @fold_of.size }
+
+  claim if result { @leaves_enough(group, exchange, leeway) }
+  claim if result and @is_rounded() and is_cheap(leeway) { @spares_all(group, exchange) }
+  claim if is_ungrouped(@dataset)
+      and leeway == :rounding
+      and gap > @shares.total
+      and exchange.partner is none
+      and @spares_all(group, exchange) {
+    result
+  }
+
+  if exchange.partner is some(partner) and @fold_of[partner] != exchange.taker { return false }
+
+  sent = @dataset.groups[group]
+  returned = if exchange.partner is some(partner) { @dataset.groups[partner] } else { no_group }
+  prove every label: Int {
+    @passed(group, exchange, label)
+      == (sent.examples.get(label) else 0) - (returned.examples.get(label) else 0)
+  }
+
+  0 < i128(sent.size - returned.size) * @shares.total < gap
+    and @can_spare(sent, returned, @fold_of[group], exchange.taker, leeway)
+    and @can_spare(returned, sent, exchange.taker, @fold_of[group], leeway)
+}
