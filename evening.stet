@@ -56,20 +56,17 @@ internal fn even_out(
   var layout = Layout.new(dataset, shares, tallies, fold_of)
   if layout.are_sizes_even() and layout.are_labels_even() { return take layout.fold_of }
 
-  batches = batches_of(dataset, turns)
-  pieces = mixed_pieces(dataset, batches)
-
-  layout.even_all(turns, batches, pieces)
-  layout.resort_to(:only_group, batches, pieces)
+  batches = Batches.new(dataset, turns)
+  layout.even_all(turns, batches)
+  layout.resort_to(:only_group, batches)
   take layout.fold_of
 }
 
 // Does all that can be done without leaving any more folds out of a label.
-fn Layout.even_all(edit self, turns: [Turn], batches: [Batch], pieces: [Batch]) {
+fn Layout.even_all(edit self, turns: [Turn], batches: Batches) {
   proved require every turn in turns { turn.group < @fold_of.size }
   proved require not @is_too_tangled
-  proved require are_batches(batches, @dataset) and are_batches(pieces, @dataset)
-  proved require have_every_group(batches, @dataset)
+  proved require batches.cover(@dataset)
 
   claim identical(@dataset, old @dataset) and identical(@shares, old @shares)
   claim keeps_examples(@dataset.groups, @shares, old @fold_of, @fold_of)
@@ -78,15 +75,15 @@ fn Layout.even_all(edit self, turns: [Turn], batches: [Batch], pieces: [Batch]) 
   }
 
   // The sizes go first, since labels that are even have little to spare for them.
-  @even_sizes(batches, pieces)
+  @even_sizes(batches)
 
   // A label that kept records left uneven may have nothing to move, and yet hold up the sizes.
   if not @are_labels_even() or @kept.records.total > 0 {
     @even_labels(turns)
-    if not @is_too_tangled { @even_sizes(batches, pieces) }
-    @use_up(batches, pieces, :undoing)
+    if not @is_too_tangled { @even_sizes(batches) }
+    @use_up(batches, :undoing)
   }
 
-  if @is_too_tangled or @is_far_off() { @even_jointly(turns, batches, pieces) }
-  @resort_to(:last_resort, batches, pieces)
+  if @is_too_tangled or @is_far_off() { @even_jointly(turns, batches) }
+  @resort_to(:last_resort, batches)
 }

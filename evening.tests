@@ -67,8 +67,7 @@ test "kept groups don't make a small batch too tangled to even a label at a time
 // Makes only the first moves for the sizes, which come before any for a label.
 fn with_even_sizes(dataset: Dataset, turns: [Turn], shares: Shares, start: [Size]) -> List<Size> {
   var layout = Layout.new(dataset, shares, tallies_of(dataset, shares, start), start)
-  batches = batches_of(dataset, turns)
-  layout.even_sizes(batches, mixed_pieces(dataset, batches))
+  layout.even_sizes(Batches.new(dataset, turns))
   layout.fold_of
 }
 

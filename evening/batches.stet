@@ -7,6 +7,18 @@ part of evening
 // label.
 type Batch { groups: List<Size>, unit: Size }
 
+// Each of these lists offers every group that isn't kept, and the sweeps take them in turn.
+type Batches { in_order: List<Batch>, mixed: List<Batch> }
+
+fn Batches.new(dataset: Dataset, turns: [Turn]) -> Batches {
+  proved require are_turns(turns, dataset.groups)
+
+  claim result.cover(dataset)
+
+  in_order = batches_of(dataset, turns)
+  Batches { mixed: mixed_pieces(dataset, in_order), in_order }
+}
+
 // Each label has a batch of all the groups that were placed for it, and then its twins. The rarest
 // label comes last, so that it's only disturbed if the others aren't enough.
 fn batches_of(dataset: Dataset, turns: [Turn]) -> List<Batch> {

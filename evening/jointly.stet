@@ -22,10 +22,9 @@ fn Layout.is_far_off(self) -> Bool {
 
 fn Layout.unit(self) -> Size { max(usual_largest(@dataset), 1) }
 
-fn Layout.even_jointly(edit self, turns: [Turn], batches: [Batch], pieces: [Batch]) {
+fn Layout.even_jointly(edit self, turns: [Turn], batches: Batches) {
   proved require every turn in turns { turn.group < @fold_of.size }
-  proved require are_batches(batches, @dataset) and are_batches(pieces, @dataset)
-  proved require have_every_group(batches, @dataset)
+  proved require batches.cover(@dataset)
 
   claim identical(@dataset, old @dataset) and identical(@shares, old @shares)
   claim keeps_examples(@dataset.groups, @shares, old @fold_of, @fold_of)
@@ -45,7 +44,7 @@ fn Layout.even_jointly(edit self, turns: [Turn], batches: [Batch], pieces: [Batc
   var trial = copy self
   trial.pursue(sharing, row)
   if trial.distance_to(paying_back) > 0.0 { trial.pursue(paying_back, row) }
-  trial.even_sizes(batches, pieces)
+  trial.even_sizes(batches)
 
   // A move can't always be paid back, as when it gave a fold its only example of a label. Even a
   // little that's added to a wide gap would make it drift from batch to batch.

@@ -14,23 +14,21 @@ fn Layout.are_sizes_even(self) -> Bool {
   widest <= @shares.total
 }
 
-fn Layout.even_sizes(edit self, batches: [Batch], pieces: [Batch]) {
-  proved require are_batches(batches, @dataset) and are_batches(pieces, @dataset)
-  proved require have_every_group(batches, @dataset)
+fn Layout.even_sizes(edit self, batches: Batches) {
+  proved require batches.cover(@dataset)
 
   claim keeps_examples(@dataset.groups, @shares, old @fold_of, @fold_of)
   claim if has_bounds(@dataset, @shares) { @is_close() }
   claim if has_bounds(@dataset, @shares) and (old self).is_rounded() { @is_rounded() }
 
-  @use_up(batches, pieces, :nothing)
-  @use_up(batches, pieces, :rounding)
-  @use_up(batches, pieces, :one_group)
+  @use_up(batches, :nothing)
+  @use_up(batches, :rounding)
+  @use_up(batches, :one_group)
 }
 
 // Takes labels from folds that want them, but only for what other groups can't make up.
-fn Layout.resort_to(edit self, resort: Leeway, batches: [Batch], pieces: [Batch]) {
-  proved require are_batches(batches, @dataset) and are_batches(pieces, @dataset)
-  proved require have_every_group(batches, @dataset)
+fn Layout.resort_to(edit self, resort: Leeway, batches: Batches) {
+  proved require batches.cover(@dataset)
 
   claim keeps_shared_examples(@dataset.groups, @shares, old @fold_of, @fold_of)
   claim if resort != :only_group {
@@ -39,9 +37,9 @@ fn Layout.resort_to(edit self, resort: Leeway, batches: [Batch], pieces: [Batch]
 
   claim if (old self).is_rounded() { @fold_of == old @fold_of }
 
-  if @needs_resort(resort, batches) {
-    @use_up(batches, pieces, :any_gap)
-    @use_up(batches, pieces, resort)
+  if @needs_resort(resort, batches.in_order) {
+    @use_up(batches, :any_gap)
+    @use_up(batches, resort)
   }
 }
 
@@ -73,9 +71,8 @@ fn Layout.needs_resort(self, resort: Leeway, batches: [Batch]) -> Bool {
 const most_sweeps = 30
 
 // Makes exchanges of one kind, until there are none left or the sizes are even.
-fn Layout.use_up(edit self, batches: [Batch], pieces: [Batch], leeway: Leeway) {
-  proved require are_batches(batches, @dataset) and are_batches(pieces, @dataset)
-  proved require have_every_group(batches, @dataset)
+fn Layout.use_up(edit self, batches: Batches, leeway: Leeway) {
+  proved require batches.cover(@dataset)
 
   claim keeps_shared_examples(@dataset.groups, @shares, old @fold_of, @fold_of)
   claim if leeway != :only_group {
@@ -97,8 +94,8 @@ fn Layout.use_up(edit self, batches: [Batch], pieces: [Batch], leeway: Leeway) {
       is_settled(@dataset.groups, @shares, @fold_of)
     }
 
-    has_changed = @sweep(batches, leeway)
-    if has_changed { _ = @sweep(pieces, leeway) }
+    has_changed = @sweep(batches.in_order, leeway)
+    if has_changed { _ = @sweep(batches.mixed, leeway) }
     if is_limited { sweeps_left -= 1 }
   }
 

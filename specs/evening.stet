@@ -32,12 +32,15 @@ spec fn are_batches(batches: [Batch], dataset: Dataset) -> Bool {
   every batch in batches { is_batch(batch, dataset) }
 }
 
-spec fn have_every_group(batches: [Batch], dataset: Dataset) -> Bool {
-  every group in 0..dataset.groups.size {
-    if is_free(dataset.groups, group) {
-      any batch in batches { batch.groups.has(group) }
+// The batches have every group that isn't kept, and no other.
+spec fn Batches.cover(self, dataset: Dataset) -> Bool {
+  are_batches(@in_order, dataset)
+    and are_batches(@mixed, dataset)
+    and every group in 0..dataset.groups.size {
+      if is_free(dataset.groups, group) {
+        any batch in @in_order { batch.groups.has(group) }
+      }
     }
-  }
 }
 
 spec fn are_free(dataset: Dataset, numbers: [Size]) -> Bool {
