@@ -85,5 +85,5 @@ fn Layout.even_all(edit self, turns: [Turn], batches: Batches) {
   }
 
   if @is_too_tangled or @is_far_off() { @even_jointly(turns, batches) }
-  @resort_to(:last_resort, batches)
+  @resort_to(:scarce_label, batches)
 }

@@ -54,7 +54,7 @@ fn Layout.even_jointly(edit self, turns: [Turn], batches: Batches) {
 // A count is far off if one fold lacks over this much more of it than another. It's multiplied by
 // the total of the shares.
 fn wide_gap(unit: Size, shares: Shares) -> i128 {
-  i128(least_gap(:one_group, unit, shares)) * shares.total
+  i128(Threshold.wide.in_records(unit, shares)) * shares.total
 }
 
 fn Layout.widest_gap_of_all(self) -> i128 {
@@ -140,7 +140,9 @@ fn Layout.best_for_all(self, goal: Goal, group: Size, neighbors: [Size]) -> Exch
   }
 
   if best is not none or sent.examples.size > most_labels_to_swap { return best }
-  if not sent.examples.any((label, _) => @is_rare(label)) { return none }
+  if not sent.examples.any((label, _) => @is_protected(label, @joint_terms().protected)) {
+    return none
+  }
 
   for partner in neighbors {
     exchange = Exchange { taker: @fold_of[partner], partner }
@@ -158,14 +160,10 @@ fn Layout.best_for_all(self, goal: Goal, group: Size, neighbors: [Size]) -> Exch
   best
 }
 
-// A label with this many groups or fewer has too little to give way with. But where the labels are
-// too tangled, sparing every rare one would leave no move at all.
-const most_groups_of_rare = 20
-
-fn Layout.is_rare(self, label: Size) -> Bool {
-  proved require label < @dataset.label_totals.size
-
-  not @is_too_tangled and @dataset.label_totals[label] <= most_groups_of_rare * @heaviest[label]
+// Where the labels are too tangled, protecting every rare one would leave no move at all.
+fn Layout.joint_terms(self) -> Terms {
+  protected: Protected = if @is_too_tangled { :no_label } else { :rare_labels }
+  Terms { price: :one_group, protected, last_example: :stays }
 }
 
 fn Layout.spares_rare(self, group: Size, exchange: Exchange) -> Bool {
@@ -176,8 +174,8 @@ fn Layout.spares_rare(self, group: Size, exchange: Exchange) -> Bool {
 
   sent = @dataset.groups[group]
   returned = if exchange.partner is some(partner) { @dataset.groups[partner] } else { no_group }
-  @can_spare(sent, returned, @fold_of[group], exchange.taker, :giving_way)
-    and @can_spare(returned, sent, exchange.taker, @fold_of[group], :giving_way)
+  @can_spare(sent, returned, @fold_of[group], exchange.taker, @joint_terms())
+    and @can_spare(returned, sent, exchange.taker, @fold_of[group], @joint_terms())
 }
 
 // How much more the fold's counts would cost, if it gained one group and lost another.

@@ -6,19 +6,20 @@
 
 part of evening
 
-// The kinds of exchange that are made for a label, cheapest first. `leeway` is what one may cost
-// each rarer label, and each commoner one too if it spares them. If it spares the sizes, they end
-// no further apart. `:outright` has no swaps so that one pass finds all its moves, as a tree needs.
-table Step       | leeway: Leeway | spares_commoner: Bool | spares_sizes: Bool | may_swap: Bool {
-  free           | :nothing       | true                  | true               | true
-  keeping_sizes  | :rounding      | false                 | true               | true
-  keeping_labels | :rounding      | true                  | false              | true
-  outright       | :rounding      | false                 | false              | false
-  costly         | :one_group     | false                 | false              | true
+// The kinds of exchange that are made for a label, cheapest first. The price protects each rarer
+// label, and each commoner one too if the step spares them. If it spares the sizes, they end no
+// further apart. `:outright` has no swaps so that one pass finds all its moves, as a tree needs.
+table LabelStep | price: Price | threshold: Threshold | spares_commoner: Bool | spares_sizes: Bool
+    | may_swap: Bool {
+  free           | :nothing   | :any_gap    | true  | true  | true
+  keeping_sizes  | :rounding  | :two_groups | false | true  | true
+  keeping_labels | :rounding  | :two_groups | true  | false | true
+  outright       | :rounding  | :two_groups | false | false | false
+  costly         | :one_group | :wide       | false | false | true
 }
 
 // The label that's being evened, and the kind of exchange that's being tried for it.
-type Aim { label: Size, step: Step }
+type Aim { label: Size, step: LabelStep }
 
 // `row` has every group that isn't kept, with those that were placed for one label side by side.
 type Search { row: List<Size>, of_group: List<Entry> }
@@ -205,10 +206,10 @@ fn Layout.even_label(edit self, label: Size, holders: [Size], search: Search) {
 
     // The steps that spare the sizes always find a little more to do, and aren't worth a round.
     var was_far_off = false
-    for at, step in Step.all {
+    for at, step in LabelStep.all {
       // A tree's label is rounded before the costly step, so that has nothing to do.
       invariant if @is_tree() and (old self).has_rounded_rarer(label) {
-        @has_rounded_rarer(label) and (at <= Int(Step.outright) or @has_rounded(label))
+        @has_rounded_rarer(label) and (at <= Int(LabelStep.outright) or @has_rounded(label))
       }
 
       has_changed = @offer_all(Aim { label, step }, holders, search)
@@ -266,7 +267,7 @@ fn Layout.offer_all(edit self, aim: Aim, holders: [Size], search: Search) -> Boo
 
 // How many more examples one fold must lack than another before the group is worth moving,
 // multiplied by the total of the shares.
-fn Search.least_gap(self, step: Step, group: Size, shares: Shares) -> i128 {
+fn Search.least_gap(self, step: LabelStep, group: Size, shares: Shares) -> i128 {
   proved require group < @of_group.size
 
   entry = @of_group[group]
@@ -275,7 +276,7 @@ fn Search.least_gap(self, step: Step, group: Size, shares: Shares) -> i128 {
   times = if step.spares_sizes { 1 } else { 1 + entry.tangles }
 
   // A gap that's too large for an Int is never reached, so it does no harm to saturate.
-  i128(least_gap(step.leeway, entry.unit, shares).saturating_mul(times)) * shares.total
+  i128(step.threshold.in_records(entry.unit, shares).saturating_mul(times)) * shares.total
 }
 
 // Finds the fold that's shortest of the label and can take the group, either outright or for one of
@@ -465,5 +466,5 @@ fn Layout.can_pass_for(self, aim: Aim, label: Size, lost: Size, giver: Size, tak
   spares_commoner = aim.step.spares_commoner or (@must_round and aim.step.may_swap)
   is_spared = rarity(@dataset, label) < rarity(@dataset, aim.label)
     or (spares_commoner and label != aim.label)
-  not is_spared or @can_pass(label, lost, giver, taker, aim.step.leeway)
+  not is_spared or @can_pay(label, lost, giver, taker, aim.step.price)
 }

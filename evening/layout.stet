@@ -174,7 +174,8 @@ type Exchange { taker: Size, partner: Size? }
 const no_group = Group { size: 0, examples: Map() }
 
 fn Layout.make(edit self, group: Size, exchange: Exchange) {
-  proved require @is_possible(group, exchange) and @leaves_enough(group, exchange, :only_group)
+  proved require @is_possible(group, exchange)
+    and @leaves_enough(group, exchange, :goes_if_only_group)
 
   claim if (old self).narrows_gap(group, exchange) { @unevenness() < (old self).unevenness() }
   claim keeps_shared_examples(@dataset.groups, @shares, old @fold_of, @fold_of)

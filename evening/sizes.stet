@@ -2,6 +2,22 @@
 
 part of evening
 
+// The kinds of exchange that are made for the sizes, cheapest first. `:any_gap` is only used to
+// avoid the two after it, which are the last resorts.
+table SizeStep | price: Price | threshold: Threshold  | last_example: LastExample {
+  free         | :nothing     | :any_gap              | :stays
+  rounding     | :rounding    | :two_groups           | :stays
+  costly       | :one_group   | :wide                 | :stays
+  undoing      | :undoing     | :two_new_groups       | :stays
+  any_gap      | :one_group   | :any_gap              | :stays
+  scarce_label | :one_group   | :off_share            | :goes_if_scarce
+  only_group   | :one_group   | :off_share_or_starved | :goes_if_only_group
+}
+
+fn SizeStep.terms(self) -> Terms {
+  Terms { price: @price, protected: :every_label, last_example: @last_example }
+}
+
 // Whether the sizes are so close that moving one record couldn't help.
 fn Layout.are_sizes_even(self) -> Bool {
   claim if result and has_bounds(@dataset, @shares) { @is_close() }
@@ -21,13 +37,13 @@ fn Layout.even_sizes(edit self, batches: Batches) {
   claim if has_bounds(@dataset, @shares) { @is_close() }
   claim if has_bounds(@dataset, @shares) and (old self).is_rounded() { @is_rounded() }
 
-  @use_up(batches, :nothing)
+  @use_up(batches, :free)
   @use_up(batches, :rounding)
-  @use_up(batches, :one_group)
+  @use_up(batches, :costly)
 }
 
 // Takes labels from folds that want them, but only for what other groups can't make up.
-fn Layout.resort_to(edit self, resort: Leeway, batches: Batches) {
+fn Layout.resort_to(edit self, resort: SizeStep, batches: Batches) {
   proved require batches.cover(@dataset)
 
   claim keeps_shared_examples(@dataset.groups, @shares, old @fold_of, @fold_of)
@@ -44,7 +60,7 @@ fn Layout.resort_to(edit self, resort: Leeway, batches: Batches) {
 }
 
 // Whether there's now a move that only the resort allows.
-fn Layout.needs_resort(self, resort: Leeway, batches: [Batch]) -> Bool {
+fn Layout.needs_resort(self, resort: SizeStep, batches: [Batch]) -> Bool {
   proved require are_batches(batches, @dataset)
 
   claim if @is_rounded() { not result }
@@ -53,11 +69,13 @@ fn Layout.needs_resort(self, resort: Leeway, batches: [Batch]) -> Bool {
 
   no_partners = List.filled(@shares.fold_count(), List<Size>())
   for batch in batches {
-    least = least_gap(resort, batch.unit, @shares)
+    least_records = resort.threshold.in_records(batch.unit, @shares)
     for group in batch.groups {
-      exchange = @best_exchange(group, no_partners, least, resort) else continue
+      exchange = @best_exchange(group, no_partners, least_records, resort) else continue
       for label, count in @dataset.groups[group].examples {
-        if @can_give_up(label, count, @fold_of[group], exchange.taker, resort) { return true }
+        if @can_give_up(label, count, @fold_of[group], exchange.taker, resort.last_example) {
+          return true
+        }
       }
     }
   }
@@ -71,17 +89,17 @@ fn Layout.needs_resort(self, resort: Leeway, batches: [Batch]) -> Bool {
 const most_sweeps = 30
 
 // Makes exchanges of one kind, until there are none left or the sizes are even.
-fn Layout.use_up(edit self, batches: Batches, leeway: Leeway) {
+fn Layout.use_up(edit self, batches: Batches, step: SizeStep) {
   proved require batches.cover(@dataset)
 
   claim keeps_shared_examples(@dataset.groups, @shares, old @fold_of, @fold_of)
-  claim if leeway != :only_group {
+  claim if step != :only_group {
     keeps_examples(@dataset.groups, @shares, old @fold_of, @fold_of)
   }
 
-  claim if (old self).is_rounded() and is_cheap(leeway) { @is_rounded() }
-  claim if has_bounds(@dataset, @shares) and leeway == :rounding { @is_close() }
-  claim if is_ungrouped(@dataset) and needs_wide_gap(leeway, @shares) and (old self).is_close() {
+  claim if (old self).is_rounded() and step.is_cheap() { @is_rounded() }
+  claim if has_bounds(@dataset, @shares) and step == :rounding { @is_close() }
+  claim if is_ungrouped(@dataset) and step.needs_wide_gap(@shares) and (old self).is_close() {
     @fold_of == old @fold_of
   }
 
@@ -90,39 +108,39 @@ fn Layout.use_up(edit self, batches: Batches, leeway: Leeway) {
   while has_changed and sweeps_left > 0 and not @are_sizes_even() {
     decreases @unevenness() + Int(has_changed)
     invariant is_limited or sweeps_left > 0
-    invariant if is_ungrouped(@dataset) and leeway == :rounding and not has_changed {
+    invariant if is_ungrouped(@dataset) and step == :rounding and not has_changed {
       is_settled(@dataset.groups, @shares, @fold_of)
     }
 
-    has_changed = @sweep(batches.in_order, leeway)
-    if has_changed { _ = @sweep(batches.mixed, leeway) }
+    has_changed = @sweep(batches.in_order, step)
+    if has_changed { _ = @sweep(batches.mixed, step) }
     if is_limited { sweeps_left -= 1 }
   }
 
-  proof if has_bounds(@dataset, @shares) and leeway == :rounding and not has_changed {
+  proof if has_bounds(@dataset, @shares) and step == :rounding and not has_changed {
     settling(@dataset, @shares, @fold_of)
   }
 }
 
 // Offers every group once, and returns whether any was taken.
-fn Layout.sweep(edit self, batches: [Batch], leeway: Leeway) -> Bool {
+fn Layout.sweep(edit self, batches: [Batch], step: SizeStep) -> Bool {
   proved require are_batches(batches, @dataset)
 
   claim @unevenness() + Int(result) <= (old self).unevenness()
   claim keeps_shared_examples(@dataset.groups, @shares, old @fold_of, @fold_of)
-  claim if leeway != :only_group {
+  claim if step != :only_group {
     keeps_examples(@dataset.groups, @shares, old @fold_of, @fold_of)
   }
 
   claim result or @fold_of == old @fold_of
-  claim if (old self).is_rounded() and is_cheap(leeway) { @is_rounded() }
-  claim if is_ungrouped(@dataset) and leeway == :rounding and not result {
+  claim if (old self).is_rounded() and step.is_cheap() { @is_rounded() }
+  claim if is_ungrouped(@dataset) and step == :rounding and not result {
     every batch in batches {
       every group in batch.groups { @is_stuck(group) }
     }
   }
 
-  claim if is_ungrouped(@dataset) and needs_wide_gap(leeway, @shares) and (old self).is_close() {
+  claim if is_ungrouped(@dataset) and step.needs_wide_gap(@shares) and (old self).is_close() {
     not result
   }
 
@@ -131,13 +149,13 @@ fn Layout.sweep(edit self, batches: [Batch], leeway: Leeway) -> Bool {
     // Each exchange lowers a whole number that's never negative, which is why the sweeps end.
     invariant @unevenness() + Int(has_changed) <= (old self).unevenness()
     invariant has_changed or @fold_of == old @fold_of
-    invariant if is_ungrouped(@dataset) and leeway == :rounding and not has_changed {
+    invariant if is_ungrouped(@dataset) and step == :rounding and not has_changed {
       every done in 0..at {
         every group in batches[done].groups { (old self).is_stuck(group) }
       }
     }
 
-    if not @improve(batch.groups, least_gap(leeway, batch.unit, @shares), leeway) { continue }
+    if not @improve(batch.groups, step.threshold.in_records(batch.unit, @shares), step) { continue }
     if @are_sizes_even() { return true }
 
     has_changed = true
@@ -147,24 +165,24 @@ fn Layout.sweep(edit self, batches: [Batch], leeway: Leeway) -> Bool {
 }
 
 // Offers each of the batch's groups to the other folds, and returns whether any was taken.
-fn Layout.improve(edit self, batch: [Size], least: Int, leeway: Leeway) -> Bool {
+fn Layout.improve(edit self, batch: [Size], least_records: Int, step: SizeStep) -> Bool {
   proved require are_free(@dataset, batch)
 
   claim @unevenness() + Int(result) <= (old self).unevenness()
   claim keeps_shared_examples(@dataset.groups, @shares, old @fold_of, @fold_of)
-  claim if leeway != :only_group {
+  claim if step != :only_group {
     keeps_examples(@dataset.groups, @shares, old @fold_of, @fold_of)
   }
 
   claim result or @fold_of == old @fold_of
-  claim if (old self).is_rounded() and is_cheap(leeway) { @is_rounded() }
-  claim if is_ungrouped(@dataset) and leeway == :rounding and least <= 2 and not result {
+  claim if (old self).is_rounded() and step.is_cheap() { @is_rounded() }
+  claim if is_ungrouped(@dataset) and step == :rounding and least_records <= 2 and not result {
     every group in batch { @is_stuck(group) }
   }
 
   claim if (old self).is_close()
-      and least >= 2 * size_limit(@shares.of_fold.size)
-      and leeway != :only_group {
+      and least_records >= 2 * size_limit(@shares.of_fold.size)
+      and step != :only_group {
     not result
   }
 
@@ -175,11 +193,14 @@ fn Layout.improve(edit self, batch: [Size], least: Int, leeway: Leeway) -> Bool 
   var has_changed = false
   for at, group in batch {
     invariant has_changed or @fold_of == old @fold_of
-    invariant if is_ungrouped(@dataset) and leeway == :rounding and least <= 2 and not has_changed {
+    invariant if is_ungrouped(@dataset)
+        and step == :rounding
+        and least_records <= 2
+        and not has_changed {
       every done in 0..at { (old self).is_stuck(batch[done]) }
     }
 
-    exchange = @best_exchange(group, partners, least, leeway) else continue
+    exchange = @best_exchange(group, partners, least_records, step) else continue
     @make(group, exchange)
     if exchange.partner is not none { _ = partners[exchange.taker].pop() }
     has_changed = true
@@ -194,8 +215,8 @@ fn Layout.best_exchange(
   self,
   group: Size,
   partners: [List<Size>],
-  least: Int,
-  leeway: Leeway,
+  least_records: Int,
+  step: SizeStep,
 ) -> Exchange? {
   proved require is_free(@dataset.groups, group) and partners.size == @shares.of_fold.size
   proved require every listed in partners { are_free(@dataset, listed) }
@@ -203,51 +224,36 @@ fn Layout.best_exchange(
   claim if result is some(exchange) {
     @is_possible(group, exchange)
       and @narrows_gap(group, exchange)
-      and @leaves_enough(group, exchange, leeway)
+      and @leaves_enough(group, exchange, step.last_example)
   }
 
-  claim if result is some(exchange) and @is_rounded() and is_cheap(leeway) {
+  claim if result is some(exchange) and @is_rounded() and step.is_cheap() {
     @spares_all(group, exchange)
   }
 
-  claim if result is none and is_ungrouped(@dataset) and leeway == :rounding and least <= 2 {
+  claim if result is none and is_ungrouped(@dataset) and step == :rounding and least_records <= 2 {
     @is_stuck(group)
   }
 
-  claim if @is_close() and least >= 2 * size_limit(@shares.of_fold.size) and leeway != :only_group {
+  claim if @is_close()
+      and least_records >= 2 * size_limit(@shares.of_fold.size)
+      and step != :only_group {
     result is none
   }
 
-  prove if least <= 2 { least * @shares.total <= 2 * @shares.total }
+  prove if least_records <= 2 { least_records * @shares.total <= 2 * @shares.total }
 
-  giver = @fold_of[group]
-  giver_shortfall = @tallies.records.shortfall(@shares, giver)
+  giver_shortfall = @tallies.records.shortfall(@shares, @fold_of[group])
   var best: Exchange? = none, widest: i128 = 0
   for taker, share in @shares.of_fold {
     invariant if best is none { widest == 0 }
 
-    shortfall = @tallies.records.shortfall(@shares, taker)
-    gap = shortfall - giver_shortfall
-
-    // A last resort goes by the fold that's further off, which may be empty while several others
-    // are each only a little too full.
-    urgency = if leeway is :last_resort | :only_group {
-      2 * max(shortfall, -giver_shortfall)
-    } else {
-      gap
-    }
-
-    is_urgent = urgency >= i128(least) * @shares.total
-      or (leeway == :only_group and @is_starved_of(taker, @dataset.groups[group]))
-    if share == 0 or gap <= max(widest, @shares.total) or not is_urgent { continue }
-
-    // Otherwise a common label would pay for the kept records' gap again in every batch.
-    if leeway == :undoing and @tallies.records.inherits_gap(@kept.records, @shares, giver, taker) {
-      continue
-    }
+    gap = @tallies.records.shortfall(@shares, taker) - giver_shortfall
+    if share == 0 or gap <= max(widest, @shares.total) { continue }
+    if not @reaches(step.threshold, least_records, group, taker) { continue }
 
     for partner in [none, partners[taker].last()] {
-      if @is_allowed(group, Exchange { taker, partner }, gap, leeway) {
+      if @is_allowed(group, Exchange { taker, partner }, gap, step) {
         best = Exchange { taker, partner }
         widest = gap
         break
@@ -256,6 +262,36 @@ fn Layout.best_exchange(
   }
 
   best
+}
+
+// Whether the sizes are far enough off to send the group to `taker`. `least_records` is what the
+// threshold comes to for the group's batch.
+fn Layout.reaches(
+  self,
+  threshold: Threshold,
+  least_records: Int,
+  group: Size,
+  taker: Size,
+) -> Bool {
+  proved require group < @fold_of.size and taker < @shares.of_fold.size
+
+  giver = @fold_of[group]
+  surplus = -@tallies.records.shortfall(@shares, giver)
+  shortfall = @tallies.records.shortfall(@shares, taker)
+  least = i128(least_records) * @shares.total
+  match threshold {
+    :any_gap | :two_groups | :wide => surplus + shortfall >= least
+
+    // Otherwise a common label would pay for the kept records' gap again in every batch.
+    :two_new_groups => surplus + shortfall >= least
+      and not @tallies.records.inherits_gap(@kept.records, @shares, giver, taker)
+
+    // These go by the fold that's further off, which may be empty while several others are each
+    // only a little too full.
+    :off_share => max(surplus, shortfall) >= least
+    :off_share_or_starved =>
+      max(surplus, shortfall) >= least or @is_starved_of(taker, @dataset.groups[group])
+  }
 }
 
 // Whether the fold has under half its share of records, and room for a group that's no more than
@@ -273,14 +309,14 @@ fn Layout.is_starved_of(self, fold: Size, group: Group) -> Bool {
 }
 
 // Whether the exchange narrows the `gap` between the two folds' sizes, at a cost that's allowed.
-fn Layout.is_allowed(self, group: Size, exchange: Exchange, gap: i128, leeway: Leeway) -> Bool {
+fn Layout.is_allowed(self, group: Size, exchange: Exchange, gap: i128, step: SizeStep) -> Bool {
   proved require group < @fold_of.size and exchange.taker < @shares.of_fold.size
   proved require if exchange.partner is some(partner) { partner < @fold_of.size }
 
-  claim if result { @leaves_enough(group, exchange, leeway) }
-  claim if result and @is_rounded() and is_cheap(leeway) { @spares_all(group, exchange) }
+  claim if result { @leaves_enough(group, exchange, step.last_example) }
+  claim if result and @is_rounded() and step.is_cheap() { @spares_all(group, exchange) }
   claim if is_ungrouped(@dataset)
-      and leeway == :rounding
+      and step == :rounding
       and gap > @shares.total
       and exchange.partner is none
       and @spares_all(group, exchange) {
@@ -297,6 +333,6 @@ fn Layout.is_allowed(self, group: Size, exchange: Exchange, gap: i128, leeway: L
   }
 
   0 < i128(sent.size - returned.size) * @shares.total < gap
-    and @can_spare(sent, returned, @fold_of[group], exchange.taker, leeway)
-    and @can_spare(returned, sent, exchange.taker, @fold_of[group], leeway)
+    and @can_spare(sent, returned, @fold_of[group], exchange.taker, step.terms())
+    and @can_spare(returned, sent, exchange.taker, @fold_of[group], step.terms())
 }

@@ -2,36 +2,58 @@
 
 part of evening
 
-// What an exchange may cost each label. The cheaper kinds are used up first.
-type Leeway =
+// How wide a gap between two folds has to be before it's worth an exchange. It's measured in large
+// groups, so that labels don't pay for what a few of those do.
+type Threshold =
+  | any_gap
+  // One fold lacks two groups more than the other.
+  | two_groups
+  // The same, unless kept records alone made the gap.
+  | two_new_groups
+  // It lacks two groups more for each fold that there is.
+  | wide
+  // One of the two is a whole group from its share.
+  | off_share
+  // The same, or else the one that would gain is starved of records.
+  | off_share_or_starved
+
+// What an exchange may cost a label.
+type Price =
   // The label is spread no worse than before.
   | nothing
   // Its examples go from a fold that has too many to one that has too few.
   | rounding
   // Neither fold is put further off than the label's heaviest group.
   | one_group
-  // Or else the fold's count goes back toward what it was before the labels were evened, or
-  // toward where the kept records left it.
+  // The same, or else the fold's count goes back toward what it was before the labels were evened,
+  // or toward where the kept records left it.
   | undoing
-  // Like `one_group` for a rare label. Any other may be put off further, and paid back later.
-  | giving_way
-  // Like `one_group`, but for a gap of any size. It's only used to avoid the last resort.
-  | any_gap
-  // Like `one_group`, but a scarce label may also leave one fold for another that's left out of it.
-  | last_resort
-  // Like `last_resort`, but a label's only group may also go to a fold that doesn't want it.
-  | only_group
 
-// How many more records one fold must lack than another, before a label pays to bring them closer.
-// It's measured in the largest group, so that labels don't pay for what a few large groups do.
-fn least_gap(leeway: Leeway, largest: Size, shares: Shares) -> Int {
-  match leeway {
-    :nothing | :giving_way | :any_gap => 0
-    :rounding | :undoing | :last_resort | :only_group => 2 * largest
+// The labels that may pay no more than the price. The others can be put off by any amount.
+type Protected = every_label | rare_labels | no_label
+
+// Whether a fold that wants a whole example of a label may lose its last, protected or not.
+type LastExample =
+  | stays
+  // A scarce label's may go to another fold that's left out of it.
+  | goes_if_scarce
+  // The same, and a label's only group may go to any fold.
+  | goes_if_only_group
+
+// All that an exchange may do to the labels.
+type Terms { price: Price, protected: Protected, last_example: LastExample }
+
+// `unit` is the number of records in a large group. Unlike a gap, the result isn't multiplied by
+// the total of the shares.
+fn Threshold.in_records(self, unit: Size, shares: Shares) -> Int {
+  match self {
+    :any_gap => 0
+    :off_share | :off_share_or_starved => unit
+    :two_groups | :two_new_groups => 2 * unit
     // With no groups and one label each, `rounding` leaves less than two records between each fold
     // and the next shortest. So this gap is never reached, and every label stays rounded.
     // Nor is one that's too large for an Int, so it does no harm to saturate.
-    :one_group => (2 * largest).saturating_mul(shares.fold_count())
+    :wide => (2 * unit).saturating_mul(shares.fold_count())
   }
 }
 
@@ -42,7 +64,7 @@ fn Layout.can_spare(
   returned: Group,
   giver: Size,
   taker: Size,
-  leeway: Leeway,
+  terms: Terms,
 ) -> Bool {
   proved require giver < @shares.of_fold.size and taker < @shares.of_fold.size
   proved require sent.has_labels_below(@dataset.label_totals.size)
@@ -54,18 +76,18 @@ fn Layout.can_spare(
         taker,
         label,
         (sent.examples.get(label) else 0) - (returned.examples.get(label) else 0),
-        leeway,
+        terms.last_example,
       )
     }
   }
 
-  claim if @is_rounded() and is_cheap(leeway) and result {
+  claim if @is_rounded() and terms.are_cheap() and terms.protected == :every_label and result {
     every label, count in sent.examples {
       if count > (returned.examples.get(label) else 0) { @goes_to_shorter(label, giver, taker) }
     }
   }
 
-  claim if leeway == :rounding
+  claim if terms.price == :rounding
       and (every label, count in sent.examples {
         count == 1 and @goes_to_shorter(label, giver, taker)
       }) {
@@ -74,33 +96,61 @@ fn Layout.can_spare(
 
   for label, count in sent.examples {
     lost = count - (returned.examples.get(label) else 0)
-    if lost <= 0 or @can_pass(label, lost, giver, taker, leeway) { continue }
-    if leeway != :undoing or not @can_wait(sent, label, lost, giver, taker) { return false }
+    if lost <= 0 or @can_pass(label, lost, giver, taker, terms) { continue }
+    if terms.price != :undoing or not @can_wait(sent, label, lost, giver, taker) { return false }
   }
 
   true
 }
 
 // Whether `lost` examples of the label may go from `giver` to `taker`.
-fn Layout.can_pass(
-  self,
-  label: Size,
-  lost: Size,
-  giver: Size,
-  taker: Size,
-  leeway: Leeway,
-) -> Bool {
+fn Layout.can_pass(self, label: Size, lost: Size, giver: Size, taker: Size, terms: Terms) -> Bool {
   proved require giver < @shares.of_fold.size and taker < @shares.of_fold.size
   proved require label < @dataset.label_totals.size
 
-  claim if result { @may_lose(giver, taker, label, lost, leeway) }
-  claim if result and @has_rounded(label) and is_cheap(leeway) and lost > 0 {
+  claim if result { @may_lose(giver, taker, label, lost, terms.last_example) }
+  claim if result
+      and @has_rounded(label)
+      and terms.are_cheap()
+      and terms.protected == :every_label
+      and lost > 0 {
     @goes_to_shorter(label, giver, taker)
   }
 
-  claim if leeway == :rounding and lost == 1 and @goes_to_shorter(label, giver, taker) { result }
+  claim if terms.price == :rounding and lost == 1 and @goes_to_shorter(label, giver, taker) {
+    result
+  }
 
-  if @would_leave_out(label, lost, giver) { return @can_give_up(label, lost, giver, taker, leeway) }
+  if @would_leave_out(label, lost, giver) {
+    return @can_give_up(label, lost, giver, taker, terms.last_example)
+  }
+
+  not @is_protected(label, terms.protected) or @can_pay(label, lost, giver, taker, terms.price)
+}
+
+// A label with this many groups or fewer is rare, and has too little to give way with.
+const most_groups_of_rare = 20
+
+fn Layout.is_protected(self, label: Size, protected: Protected) -> Bool {
+  proved require label < @dataset.label_totals.size
+
+  match protected {
+    :every_label => true
+    :rare_labels => @dataset.label_totals[label] <= most_groups_of_rare * @heaviest[label]
+    :no_label => false
+  }
+}
+
+// Whether it costs the label no more than the price, if `lost` examples go from `giver` to `taker`.
+fn Layout.can_pay(self, label: Size, lost: Size, giver: Size, taker: Size, price: Price) -> Bool {
+  proved require giver < @shares.of_fold.size and taker < @shares.of_fold.size
+  proved require label < @dataset.label_totals.size
+
+  claim if result and @has_rounded(label) and price is :nothing | :rounding and lost > 0 {
+    @goes_to_shorter(label, giver, taker)
+  }
+
+  claim if price == :rounding and @goes_to_shorter(label, giver, taker) { result }
 
   tally = @tallies.examples[label]
   prove tally.is_recount(@dataset.groups, @shares, @fold_of, label)
@@ -108,12 +158,11 @@ fn Layout.can_pass(
   shortfall = tally.shortfall(@shares, taker)
   prove surplus == -@lack(giver, label) and shortfall == @lack(taker, label)
   least = i128(lost - @heaviest[label]) * @shares.total
-  match leeway {
+  match price {
     :nothing => surplus + shortfall >= i128(lost) * @shares.total
     _ if @must_round => surplus > 0 and shortfall > 0
     :rounding => surplus > 0 and shortfall > 0
-    :one_group | :any_gap | :last_resort | :only_group => min(surplus, shortfall) >= least
-    :giving_way => min(surplus, shortfall) >= least or not @is_rare(label)
+    :one_group => min(surplus, shortfall) >= least
     :undoing => {
       was = @earlier[label]
       (surplus >= least or tally.placed[giver] - lost >= was.placed[giver])
@@ -164,19 +213,26 @@ fn Layout.can_give_up(
   lost: Size,
   giver: Size,
   taker: Size,
-  leeway: Leeway,
+  rule: LastExample,
 ) -> Bool {
   proved require giver < @shares.of_fold.size and taker < @shares.of_fold.size
   proved require label < @dataset.label_totals.size
 
-  claim if result { @may_lose(giver, taker, label, lost, leeway) }
-  claim if result and @has_rounded(label) { leeway == :only_group and lost > 1 }
+  claim if result { @may_lose(giver, taker, label, lost, rule) }
+  claim if result and @has_rounded(label) { rule == :goes_if_only_group and lost > 1 }
 
-  // One example is only wanted whole by a fold that has every share, so that needs no exception.
-  is_only_group =
-    lost > 1 and lost == @dataset.label_totals[label] and not @dataset.in_closed_folds.has(label)
-  (leeway is :last_resort | :only_group and @can_take_over(label, taker))
-    or (leeway == :only_group and is_only_group and @would_leave_out(label, lost, giver))
+  match rule {
+    :stays => false
+    :goes_if_scarce => @can_take_over(label, taker)
+    :goes_if_only_group => {
+      // One example is only wanted whole by a fold that has every share, so that needs no
+      // exception.
+      is_only_group = lost > 1
+        and lost == @dataset.label_totals[label]
+        and not @dataset.in_closed_folds.has(label)
+      @can_take_over(label, taker) or (is_only_group and @would_leave_out(label, lost, giver))
+    }
+  }
 }
 
 fn Layout.can_take_over(self, label: Size, fold: Size) -> Bool {

@@ -14,12 +14,16 @@ spec fn Layout.has_rounded(self, label: Int) -> Bool {
   is_label_rounded(@dataset.groups, @shares, @fold_of, label)
 }
 
-// These kinds of exchange leave a label rounded, if it was and there are no groups.
-spec fn is_cheap(leeway: Leeway) -> Bool { leeway is :nothing | :rounding }
+// On these terms, an exchange leaves a protected label rounded, if it was and there are no groups.
+spec fn Terms.are_cheap(self) -> Bool {
+  @price is :nothing | :rounding and @last_example != :goes_if_only_group
+}
 
-// With no groups, these kinds only start at a gap that close sizes don't have.
-spec fn needs_wide_gap(leeway: Leeway, shares: Shares) -> Bool {
-  leeway == :one_group or (leeway == :undoing and shares.of_fold.size == 2)
+spec fn SizeStep.is_cheap(self) -> Bool { self is :free | :rounding }
+
+// With no groups, these steps only start at a gap that close sizes don't have.
+spec fn SizeStep.needs_wide_gap(self, shares: Shares) -> Bool {
+  self == :costly or (self == :undoing and shares.of_fold.size == 2)
 }
 
 spec fn Layout.is_close(self) -> Bool { are_close(@dataset.groups, @shares, @fold_of) }
@@ -133,10 +137,10 @@ spec fn Layout.may_lose(
   taker: Int,
   label: Int,
   lost: Int,
-  leeway: Leeway,
+  rule: LastExample,
 ) -> Bool {
   @can_lose(giver, taker, label, lost)
-    or (leeway == :only_group and lost == total_in(@dataset.groups, label))
+    or (rule == :goes_if_only_group and lost == total_in(@dataset.groups, label))
 }
 
 // How many more examples of the label the exchange sends than it returns.
@@ -151,14 +155,14 @@ spec fn Layout.passed(self, group: Int, exchange: Exchange, label: Int?) -> Int 
 }
 
 spec fn Layout.leaves_examples(self, group: Int, exchange: Exchange) -> Bool {
-  @leaves_enough(group, exchange, :nothing)
+  @leaves_enough(group, exchange, :stays)
 }
 
-spec fn Layout.leaves_enough(self, group: Int, exchange: Exchange, leeway: Leeway) -> Bool {
+spec fn Layout.leaves_enough(self, group: Int, exchange: Exchange, rule: LastExample) -> Bool {
   giver = @fold_of.get(group) else return false
   every label: Int {
-    @may_lose(giver, exchange.taker, label, @passed(group, exchange, label), leeway)
-      and @may_lose(exchange.taker, giver, label, -@passed(group, exchange, label), leeway)
+    @may_lose(giver, exchange.taker, label, @passed(group, exchange, label), rule)
+      and @may_lose(exchange.taker, giver, label, -@passed(group, exchange, label), rule)
   }
 }
 
@@ -214,7 +218,8 @@ proof fn exchanging_keeps_examples(layout: Layout, after: [Int], group: Int, exc
   spec groups = layout.dataset.groups
   spec before = layout.fold_of
 
-  require layout.is_possible(group, exchange), layout.leaves_enough(group, exchange, :only_group)
+  require layout.is_possible(group, exchange),
+    layout.leaves_enough(group, exchange, :goes_if_only_group)
   require layout.gives(group, exchange, after)
 
   claim keeps_shared_examples(groups, layout.shares, before, after)
