@@ -69,6 +69,11 @@ internal fn Group.weight(self, label: Size?) -> Size {
   if label is some(number) { @examples[number] } else { @size }
 }
 
+// The group's examples of any label, or with no label, its records.
+pub fn Group.amount_of(self, label: Size?) -> Size {
+  if label is some(number) { @examples.get(number) else 0 } else { @size }
+}
+
 // All that placement needs to know of the records. `label_totals` has each label's examples, and
 // `in_closed_folds` has the labels that have others there.
 pub type Dataset {

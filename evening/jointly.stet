@@ -133,7 +133,7 @@ fn Layout.best_for_all(self, goal: Goal, group: Size, neighbors: [Size]) -> Exch
 
     exchange = Exchange { taker, partner: none }
     cost = leaving + @added_cost(goal, taker, sent, no_group)
-    if cost < least and @spares_rare(group, exchange) {
+    if cost < least and @can_afford(group, exchange, @joint_terms()) {
       best = exchange
       least = cost
     }
@@ -151,7 +151,7 @@ fn Layout.best_for_all(self, goal: Goal, group: Size, neighbors: [Size]) -> Exch
     returned = @dataset.groups[partner]
     cost =
       @added_cost(goal, giver, returned, sent) + @added_cost(goal, exchange.taker, sent, returned)
-    if cost < least and @spares_rare(group, exchange) {
+    if cost < least and @can_afford(group, exchange, @joint_terms()) {
       best = exchange
       least = cost
     }
@@ -164,18 +164,6 @@ fn Layout.best_for_all(self, goal: Goal, group: Size, neighbors: [Size]) -> Exch
 fn Layout.joint_terms(self) -> Terms {
   protected: Protected = if @is_too_tangled { :no_label } else { :rare_labels }
   Terms { price: :one_group, protected, last_example: :stays }
-}
-
-fn Layout.spares_rare(self, group: Size, exchange: Exchange) -> Bool {
-  proved require group < @fold_of.size and exchange.taker < @shares.of_fold.size
-  proved require if exchange.partner is some(partner) { partner < @fold_of.size }
-
-  claim if result { @leaves_examples(group, exchange) }
-
-  sent = @dataset.groups[group]
-  returned = if exchange.partner is some(partner) { @dataset.groups[partner] } else { no_group }
-  @can_spare(sent, returned, @fold_of[group], exchange.taker, @joint_terms())
-    and @can_spare(returned, sent, exchange.taker, @fold_of[group], @joint_terms())
 }
 
 // How much more the fold's counts would cost, if it gained one group and lost another.

@@ -8,15 +8,17 @@ part of evening
 
 // The kinds of exchange that are made for a label, cheapest first. The price protects each rarer
 // label, and each commoner one too if the step spares them. If it spares the sizes, they end no
-// further apart. `:outright` has no swaps so that one pass finds all its moves, as a tree needs.
-table LabelStep | price: Price | threshold: Threshold | spares_commoner: Bool | spares_sizes: Bool
-    | may_swap: Bool {
-  free           | :nothing   | :any_gap    | true  | true  | true
-  keeping_sizes  | :rounding  | :two_groups | false | true  | true
-  keeping_labels | :rounding  | :two_groups | true  | false | true
-  outright       | :rounding  | :two_groups | false | false | false
-  costly         | :one_group | :wide       | false | false | true
+// further apart.
+table LabelStep  | price: Price | threshold: Threshold | spares_commoner: Bool | spares_sizes: Bool {
+  free           | :nothing     | :any_gap             | true                  | true
+  keeping_sizes  | :rounding    | :two_groups          | false                 | true
+  keeping_labels | :rounding    | :two_groups          | true                  | false
+  outright       | :rounding    | :two_groups          | false                 | false
+  costly         | :one_group   | :wide                | false                 | false
 }
+
+// One step has no swaps so that a single pass finds all its moves, as a tree needs.
+fn LabelStep.may_swap(self) -> Bool { self != :outright }
 
 // The label that's being evened, and the kind of exchange that's being tried for it.
 type Aim { label: Size, step: LabelStep }
@@ -327,18 +329,18 @@ fn Layout.best_for_label(self, aim: Aim, group: Size, neighbors: [Size], least: 
     gap = examples.gap(@shares, giver, taker)
     prove gap == @lack(taker, aim.label) - @lack(giver, aim.label)
     exchange = Exchange { taker, partner: none }
-    if share > 0 and gap > widest and gap >= least and @serves(aim, group, exchange, gap) {
+    if share > 0 and gap > widest and gap >= least and @serves_label(aim, group, exchange, gap) {
       best = exchange
       widest = gap
     }
   }
 
-  if not aim.step.may_swap { return best }
+  if not aim.step.may_swap() { return best }
 
   for partner in neighbors {
     exchange = Exchange { taker: @fold_of[partner], partner }
     gap = examples.gap(@shares, giver, exchange.taker)
-    if gap > widest and gap >= least and @serves(aim, group, exchange, gap) {
+    if gap > widest and gap >= least and @serves_label(aim, group, exchange, gap) {
       best = exchange
       widest = gap
     }
@@ -348,10 +350,8 @@ fn Layout.best_for_label(self, aim: Aim, group: Size, neighbors: [Size], least: 
 }
 
 // Whether the exchange narrows the label's `gap` between the two folds, at a cost that's allowed.
-fn Layout.serves(self, aim: Aim, group: Size, exchange: Exchange, gap: i128) -> Bool {
-  proved require aim.label < @dataset.label_totals.size and group < @fold_of.size
-  proved require exchange.taker < @shares.of_fold.size
-  proved require if exchange.partner is some(partner) { partner < @fold_of.size }
+fn Layout.serves_label(self, aim: Aim, group: Size, exchange: Exchange, gap: i128) -> Bool {
+  proved require aim.label < @dataset.label_totals.size and @is_in_range(group, exchange)
 
   claim if result { @leaves_examples(group, exchange) }
   claim if result and aim.step != :costly and @has_rounded_rarer(aim.label) {
@@ -365,22 +365,25 @@ fn Layout.serves(self, aim: Aim, group: Size, exchange: Exchange, gap: i128) -> 
     result
   }
 
-  sent = @dataset.groups[group]
-  returned = if exchange.partner is some(partner) { @dataset.groups[partner] } else { no_group }
-  giver = @fold_of[group]
-  if aim.step.spares_sizes and @would_widen(giver, exchange.taker, sent.size - returned.size) {
+  if aim.step.spares_sizes
+      and @would_widen(@fold_of[group], exchange.taker, @net_sent(group, exchange, none)) {
     return false
   }
 
-  prove every label: Int {
-    @passed(group, exchange, label)
-      == (sent.examples.get(label) else 0) - (returned.examples.get(label) else 0)
-  }
+  0 < i128(@net_sent(group, exchange, aim.label)) * @shares.total < gap
+    and @can_afford(group, exchange, @terms_for(aim))
+}
 
-  passed = (sent.examples.get(aim.label) else 0) - (returned.examples.get(aim.label) else 0)
-  0 < i128(passed) * @shares.total < gap
-    and @can_spare_for(aim, sent, returned, giver, exchange.taker)
-    and @can_spare_for(aim, returned, sent, exchange.taker, giver)
+fn Layout.terms_for(self, aim: Aim) -> Terms {
+  // If each record has one label, only a swap can move another.
+  spares_commoner = aim.step.spares_commoner or (@must_round and aim.step.may_swap())
+  Terms {
+    price: aim.step.price,
+    protected: if spares_commoner { :all_but(aim.label) } else { :rarer_than(aim.label) },
+
+    // Only the sizes may send a scarce label to a smaller fold, where a model couldn't learn it.
+    last_example: :goes_if_scarce_to_no_smaller,
+  }
 }
 
 // Whether the two sizes would end further apart if `giver` lost this many records to `taker`.
@@ -390,81 +393,4 @@ fn Layout.would_widen(self, giver: Size, taker: Size, lost: Int) -> Bool {
   gap = @tallies.records.gap(@shares, giver, taker)
   passed = i128(lost) * @shares.total
   passed < min(gap, 0) or passed > max(gap, 0)
-}
-
-// Whether `giver` can spare each label that `sent` has more of than `returned`.
-fn Layout.can_spare_for(
-  self,
-  aim: Aim,
-  sent: Group,
-  returned: Group,
-  giver: Size,
-  taker: Size,
-) -> Bool {
-  proved require giver < @shares.of_fold.size and taker < @shares.of_fold.size
-  proved require aim.label < @dataset.label_totals.size
-  proved require sent.has_labels_below(@dataset.label_totals.size)
-
-  claim if result {
-    every label: Int {
-      @can_lose(
-        giver,
-        taker,
-        label,
-        (sent.examples.get(label) else 0) - (returned.examples.get(label) else 0),
-      )
-    }
-  }
-
-  claim if result and aim.step != :costly and @has_rounded_rarer(aim.label) {
-    every label, count in sent.examples {
-      if count > (returned.examples.get(label) else 0)
-          and is_rarer(@dataset.groups, label, aim.label) {
-        @goes_to_shorter(label, giver, taker)
-      }
-    }
-  }
-
-  claim if aim.step == :outright
-      and (every label, count in sent.examples {
-        count == 1 and @may_follow(label, aim.label, giver, taker)
-      }) {
-    result
-  }
-
-  for label, count in sent.examples {
-    lost = count - (returned.examples.get(label) else 0)
-    if lost > 0 and not @can_pass_for(aim, label, lost, giver, taker) { return false }
-  }
-
-  true
-}
-
-fn Layout.can_pass_for(self, aim: Aim, label: Size, lost: Size, giver: Size, taker: Size) -> Bool {
-  proved require giver < @shares.of_fold.size and taker < @shares.of_fold.size
-  proved require label < @dataset.label_totals.size and aim.label < @dataset.label_totals.size
-
-  claim if result { @can_lose(giver, taker, label, lost) }
-  claim if result
-      and lost > 0
-      and aim.step != :costly
-      and @has_rounded(label)
-      and is_rarer(@dataset.groups, label, aim.label) {
-    @goes_to_shorter(label, giver, taker)
-  }
-
-  claim if aim.step == :outright and lost == 1 and @may_follow(label, aim.label, giver, taker) {
-    result
-  }
-
-  if @would_leave_out(label, lost, giver) {
-    // Only the sizes may send a scarce label to a smaller fold, where a model couldn't learn it.
-    return @can_take_over(label, taker) and @shares.of_fold[taker] >= @shares.of_fold[giver]
-  }
-
-  // If each record has one label, only a swap can move another.
-  spares_commoner = aim.step.spares_commoner or (@must_round and aim.step.may_swap)
-  is_spared = rarity(@dataset, label) < rarity(@dataset, aim.label)
-    or (spares_commoner and label != aim.label)
-  not is_spared or @can_pay(label, lost, giver, taker, aim.step.price)
 }

@@ -173,6 +173,22 @@ type Exchange { taker: Size, partner: Size? }
 
 const no_group = Group { size: 0, examples: Map() }
 
+// How many more examples of the label the exchange sends than it returns, or with no label, how
+// many more records.
+fn Layout.net_sent(self, group: Size, exchange: Exchange, label: Size?) -> Int {
+  proved require @is_in_range(group, exchange)
+
+  claim result == @passed(group, exchange, label)
+
+  returned = if exchange.partner is some(partner) {
+    @dataset.groups[partner].amount_of(label)
+  } else {
+    0
+  }
+
+  @dataset.groups[group].amount_of(label) - returned
+}
+
 fn Layout.make(edit self, group: Size, exchange: Exchange) {
   proved require @is_possible(group, exchange)
     and @leaves_enough(group, exchange, :goes_if_only_group)

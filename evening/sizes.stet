@@ -253,7 +253,7 @@ fn Layout.best_exchange(
     if not @reaches(step.threshold, least_records, group, taker) { continue }
 
     for partner in [none, partners[taker].last()] {
-      if @is_allowed(group, Exchange { taker, partner }, gap, step) {
+      if @serves_sizes(group, Exchange { taker, partner }, gap, step) {
         best = Exchange { taker, partner }
         widest = gap
         break
@@ -309,9 +309,8 @@ fn Layout.is_starved_of(self, fold: Size, group: Group) -> Bool {
 }
 
 // Whether the exchange narrows the `gap` between the two folds' sizes, at a cost that's allowed.
-fn Layout.is_allowed(self, group: Size, exchange: Exchange, gap: i128, step: SizeStep) -> Bool {
-  proved require group < @fold_of.size and exchange.taker < @shares.of_fold.size
-  proved require if exchange.partner is some(partner) { partner < @fold_of.size }
+fn Layout.serves_sizes(self, group: Size, exchange: Exchange, gap: i128, step: SizeStep) -> Bool {
+  proved require @is_in_range(group, exchange)
 
   claim if result { @leaves_enough(group, exchange, step.last_example) }
   claim if result and @is_rounded() and step.is_cheap() { @spares_all(group, exchange) }
@@ -325,14 +324,6 @@ fn Layout.is_allowed(self, group: Size, exchange: Exchange, gap: i128, step: Siz
 
   if exchange.partner is some(partner) and @fold_of[partner] != exchange.taker { return false }
 
-  sent = @dataset.groups[group]
-  returned = if exchange.partner is some(partner) { @dataset.groups[partner] } else { no_group }
-  prove every label: Int {
-    @passed(group, exchange, label)
-      == (sent.examples.get(label) else 0) - (returned.examples.get(label) else 0)
-  }
-
-  0 < i128(sent.size - returned.size) * @shares.total < gap
-    and @can_spare(sent, returned, @fold_of[group], exchange.taker, step.terms())
-    and @can_spare(returned, sent, exchange.taker, @fold_of[group], step.terms())
+  0 < i128(@net_sent(group, exchange, none)) * @shares.total < gap
+    and @can_afford(group, exchange, step.terms())
 }

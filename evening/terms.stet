@@ -30,12 +30,14 @@ type Price =
   | undoing
 
 // The labels that may pay no more than the price. The others can be put off by any amount.
-type Protected = every_label | rare_labels | no_label
+type Protected = every_label | all_but(Size) | rarer_than(Size) | rare_labels | no_label
 
 // Whether a fold that wants a whole example of a label may lose its last, protected or not.
 type LastExample =
   | stays
-  // A scarce label's may go to another fold that's left out of it.
+  // A scarce label's may go to another fold that's left out of it, and has no smaller a share.
+  | goes_if_scarce_to_no_smaller
+  // The same, whatever that fold's share.
   | goes_if_scarce
   // The same, and a label's only group may go to any fold.
   | goes_if_only_group
@@ -57,6 +59,31 @@ fn Threshold.in_records(self, unit: Size, shares: Shares) -> Int {
   }
 }
 
+// Whether every label can bear the exchange, on these terms.
+fn Layout.can_afford(self, group: Size, exchange: Exchange, terms: Terms) -> Bool {
+  proved require @is_in_range(group, exchange) and terms.protected.is_for(@dataset)
+
+  claim if result { @leaves_enough(group, exchange, terms.last_example) }
+  claim every label: Int {
+    if result and @keeps_rounded(terms, label) { @spares(group, exchange, label) }
+  }
+
+  claim if exchange.partner is none
+      and @sends_easily(@dataset.groups[group], @fold_of[group], exchange.taker, terms) {
+    result
+  }
+
+  sent = @dataset.groups[group]
+  returned = if exchange.partner is some(partner) { @dataset.groups[partner] } else { no_group }
+  prove every label: Int {
+    @passed(group, exchange, label)
+      == (sent.examples.get(label) else 0) - (returned.examples.get(label) else 0)
+  }
+
+  @can_spare(sent, returned, @fold_of[group], exchange.taker, terms)
+    and @can_spare(returned, sent, exchange.taker, @fold_of[group], terms)
+}
+
 // Whether `giver` can spare each label that `sent` has more of than `returned`.
 fn Layout.can_spare(
   self,
@@ -68,6 +95,7 @@ fn Layout.can_spare(
 ) -> Bool {
   proved require giver < @shares.of_fold.size and taker < @shares.of_fold.size
   proved require sent.has_labels_below(@dataset.label_totals.size)
+  proved require terms.protected.is_for(@dataset)
 
   claim if result {
     every label: Int {
@@ -81,18 +109,15 @@ fn Layout.can_spare(
     }
   }
 
-  claim if @is_rounded() and terms.are_cheap() and terms.protected == :every_label and result {
+  claim if result {
     every label, count in sent.examples {
-      if count > (returned.examples.get(label) else 0) { @goes_to_shorter(label, giver, taker) }
+      if count > (returned.examples.get(label) else 0) and @keeps_rounded(terms, label) {
+        @goes_to_shorter(label, giver, taker)
+      }
     }
   }
 
-  claim if terms.price == :rounding
-      and (every label, count in sent.examples {
-        count == 1 and @goes_to_shorter(label, giver, taker)
-      }) {
-    result
-  }
+  claim if @sends_easily(sent, giver, taker, terms) { result }
 
   for label, count in sent.examples {
     lost = count - (returned.examples.get(label) else 0)
@@ -106,18 +131,16 @@ fn Layout.can_spare(
 // Whether `lost` examples of the label may go from `giver` to `taker`.
 fn Layout.can_pass(self, label: Size, lost: Size, giver: Size, taker: Size, terms: Terms) -> Bool {
   proved require giver < @shares.of_fold.size and taker < @shares.of_fold.size
-  proved require label < @dataset.label_totals.size
+  proved require label < @dataset.label_totals.size and terms.protected.is_for(@dataset)
 
   claim if result { @may_lose(giver, taker, label, lost, terms.last_example) }
-  claim if result
-      and @has_rounded(label)
-      and terms.are_cheap()
-      and terms.protected == :every_label
-      and lost > 0 {
+  claim if result and lost > 0 and @keeps_rounded(terms, label) {
     @goes_to_shorter(label, giver, taker)
   }
 
-  claim if terms.price == :rounding and lost == 1 and @goes_to_shorter(label, giver, taker) {
+  claim if terms.price == :rounding
+      and lost == 1
+      and @passes_easily(label, giver, taker, terms.protected) {
     result
   }
 
@@ -132,10 +155,14 @@ fn Layout.can_pass(self, label: Size, lost: Size, giver: Size, taker: Size, term
 const most_groups_of_rare = 20
 
 fn Layout.is_protected(self, label: Size, protected: Protected) -> Bool {
-  proved require label < @dataset.label_totals.size
+  proved require label < @dataset.label_totals.size and protected.is_for(@dataset)
+
+  claim result == @protects(protected, label)
 
   match protected {
     :every_label => true
+    :all_but(other) => label != other
+    :rarer_than(other) => rarity(@dataset, label) < rarity(@dataset, other)
     :rare_labels => @dataset.label_totals[label] <= most_groups_of_rare * @heaviest[label]
     :no_label => false
   }
@@ -223,6 +250,8 @@ fn Layout.can_give_up(
 
   match rule {
     :stays => false
+    :goes_if_scarce_to_no_smaller =>
+      @can_take_over(label, taker) and @shares.of_fold[taker] >= @shares.of_fold[giver]
     :goes_if_scarce => @can_take_over(label, taker)
     :goes_if_only_group => {
       // One example is only wanted whole by a fold that has every share, so that needs no

@@ -14,9 +14,48 @@ spec fn Layout.has_rounded(self, label: Int) -> Bool {
   is_label_rounded(@dataset.groups, @shares, @fold_of, label)
 }
 
-// On these terms, an exchange leaves a protected label rounded, if it was and there are no groups.
-spec fn Terms.are_cheap(self) -> Bool {
-  @price is :nothing | :rounding and @last_example != :goes_if_only_group
+// Any label that's named is one of the dataset's.
+spec fn Protected.is_for(self, dataset: Dataset) -> Bool {
+  if self is :rarer_than(label) { label < dataset.label_totals.size }
+}
+
+spec fn Layout.protects(self, protected: Protected, label: Int) -> Bool {
+  match protected {
+    :every_label => true
+    :all_but(other) => label != other
+    :rarer_than(other) => is_rarer(@dataset.groups, label, other)
+    :rare_labels =>
+      total_in(@dataset.groups, label) <= most_groups_of_rare * (@heaviest.get(label) else 0)
+    :no_label => false
+  }
+}
+
+// The label is rounded, and with no groups, an exchange on these terms leaves it so.
+spec fn Layout.keeps_rounded(self, terms: Terms, label: Int) -> Bool {
+  terms.price is :nothing | :rounding
+    and terms.last_example != :goes_if_only_group
+    and @protects(terms.protected, label)
+    and @has_rounded(label)
+}
+
+// The price is rounding, the group has one example of each of its labels, and each passes easily.
+spec fn Layout.sends_easily(self, sent: Group, giver: Int, taker: Int, terms: Terms) -> Bool {
+  terms.price == :rounding and every label, count in sent.examples {
+    count == 1 and @passes_easily(label, giver, taker, terms.protected)
+  }
+}
+
+// An example goes from too many to too few, or else isn't protected or one that `giver` must keep.
+spec fn Layout.passes_easily(
+  self,
+  label: Int,
+  giver: Int,
+  taker: Int,
+  protected: Protected,
+) -> Bool {
+  is_needed = held<Int>(@dataset.groups, @fold_of, giver, label) == 1
+    and wants_whole(@dataset.groups, @shares, giver, label)
+  @goes_to_shorter(label, giver, taker) or not (is_needed or @protects(protected, label))
 }
 
 spec fn SizeStep.is_cheap(self) -> Bool { self is :free | :rounding }
@@ -164,6 +203,12 @@ spec fn Layout.leaves_enough(self, group: Int, exchange: Exchange, rule: LastExa
     @may_lose(giver, exchange.taker, label, @passed(group, exchange, label), rule)
       and @may_lose(exchange.taker, giver, label, -@passed(group, exchange, label), rule)
   }
+}
+
+spec fn Layout.is_in_range(self, group: Int, exchange: Exchange) -> Bool {
+  0 <= group < @fold_of.size
+    and exchange.taker < @shares.of_fold.size
+    and if exchange.partner is some(partner) { partner < @fold_of.size }
 }
 
 // The group goes to another fold that has a share, which is where any partner comes from. Neither
