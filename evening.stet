@@ -56,34 +56,32 @@ internal fn even_out(
   var layout = Layout.new(dataset, shares, tallies, fold_of)
   if layout.are_sizes_even() and layout.are_labels_even() { return take layout.fold_of }
 
+  // The sizes go first, since labels that are even have little to spare for them.
   batches = Batches.new(dataset, turns)
-  layout.even_all(turns, batches)
+  layout.even_sizes(batches)
+
+  // Each label is next, and then the sizes again. A label that kept records left uneven may have
+  // nothing to move, and yet hold up the sizes.
+  survey = layout.survey_labels(turns)
+  if survey is not :even or layout.kept.records.total > 0 {
+    layout.note_counts_before_labels()
+    if survey is :uneven(plan) { layout.even_labels(plan) }
+    if survey is not :too_tangled { layout.even_sizes(batches) }
+    layout.use_up(batches, :undoing)
+  }
+
+  // What's left is evened all together.
+  if survey is :too_tangled {
+    layout.even_jointly(turns, batches, :rough)
+  } else if layout.is_far_off() {
+    layout.even_jointly(turns, batches, :careful)
+  }
+
+  // The last resorts take labels from folds that want them.
+  layout.resort_to(:scarce_label, batches)
+
+  // Only the very last of them can leave more folds out of a label than placement did.
+  prove keeps_examples(dataset.groups, shares, old fold_of, layout.fold_of)
   layout.resort_to(:only_group, batches)
   take layout.fold_of
-}
-
-// Does all that can be done without leaving any more folds out of a label.
-fn Layout.even_all(edit self, turns: [Turn], batches: Batches) {
-  proved require every turn in turns { turn.group < @fold_of.size }
-  proved require not @is_too_tangled
-  proved require batches.cover(@dataset)
-
-  claim identical(@dataset, old @dataset) and identical(@shares, old @shares)
-  claim keeps_examples(@dataset.groups, @shares, old @fold_of, @fold_of)
-  claim if @is_tree() or (is_simple(@dataset) and (old self).is_rounded()) {
-    @is_rounded() and @is_close()
-  }
-
-  // The sizes go first, since labels that are even have little to spare for them.
-  @even_sizes(batches)
-
-  // A label that kept records left uneven may have nothing to move, and yet hold up the sizes.
-  if not @are_labels_even() or @kept.records.total > 0 {
-    @even_labels(turns)
-    if not @is_too_tangled { @even_sizes(batches) }
-    @use_up(batches, :undoing)
-  }
-
-  if @is_too_tangled or @is_far_off() { @even_jointly(turns, batches) }
-  @resort_to(:scarce_label, batches)
 }

@@ -7,11 +7,23 @@
 
 part of evening
 
+// Very tangled labels are evened roughly. Every move disturbs many of them, so protecting the rare
+// ones would leave no move at all, and paying each back in full would cost the sizes too much.
+table Manner | protects_rare: Bool | pays_in_full: Bool {
+  careful    | true                | true
+  rough      | false               | false
+}
+
+fn Manner.terms(self) -> Terms {
+  protected: Protected = if @protects_rare { :rare_labels } else { :no_label }
+  Terms { price: :one_group, protected, last_example: :stays }
+}
+
 type Phase = sharing | paying_back
 
 // `start` has the counts from before any gave way, and `unit` is a group's worth of records. A
 // count that's within one group of its share isn't paid back, and nor is one within `tolerance`.
-type Goal { phase: Phase, start: read Tallies, unit: Size, tolerance: F64 = 0.0 }
+type Goal { phase: Phase, manner: Manner, start: read Tallies, unit: Size, tolerance: F64 = 0.0 }
 
 // If each record has one label and no group, no label may give way, and none needs to.
 fn Layout.is_far_off(self) -> Bool {
@@ -22,7 +34,7 @@ fn Layout.is_far_off(self) -> Bool {
 
 fn Layout.unit(self) -> Size { max(usual_largest(@dataset), 1) }
 
-fn Layout.even_jointly(edit self, turns: [Turn], batches: Batches) {
+fn Layout.even_jointly(edit self, turns: [Turn], batches: Batches, manner: Manner) {
   proved require every turn in turns { turn.group < @fold_of.size }
   proved require batches.cover(@dataset)
 
@@ -31,16 +43,16 @@ fn Layout.even_jointly(edit self, turns: [Turn], batches: Batches) {
 
   unit = @unit()
   row = mixed_row(@dataset, turns)
-  sharing = Goal { phase: :sharing, start: @tallies, unit }
+  sharing = Goal { phase: :sharing, manner, start: @tallies, unit }
   roughly = Goal {
     phase: :paying_back,
+    manner,
     start: @tallies,
     unit,
     tolerance: F64(wide_gap(unit, @shares)),
   }
 
-  // Where every move disturbs many labels, paying each back in full would cost the sizes too much.
-  paying_back = if @is_too_tangled { roughly } else { Goal { ..roughly, tolerance: 0.0 } }
+  paying_back = if manner.pays_in_full { Goal { ..roughly, tolerance: 0.0 } } else { roughly }
   var trial = copy self
   trial.pursue(sharing, row)
   if trial.distance_to(paying_back) > 0.0 { trial.pursue(paying_back, row) }
@@ -124,6 +136,7 @@ fn Layout.best_for_all(self, goal: Goal, group: Size, neighbors: [Size]) -> Exch
     @is_possible(group, exchange) and @leaves_examples(group, exchange)
   }
 
+  terms = goal.manner.terms()
   sent = @dataset.groups[group]
   giver = @fold_of[group]
   leaving = @added_cost(goal, giver, no_group, sent)
@@ -133,16 +146,14 @@ fn Layout.best_for_all(self, goal: Goal, group: Size, neighbors: [Size]) -> Exch
 
     exchange = Exchange { taker, partner: none }
     cost = leaving + @added_cost(goal, taker, sent, no_group)
-    if cost < least and @can_afford(group, exchange, @joint_terms()) {
+    if cost < least and @can_afford(group, exchange, terms) {
       best = exchange
       least = cost
     }
   }
 
   if best is not none or sent.examples.size > most_labels_to_swap { return best }
-  if not sent.examples.any((label, _) => @is_protected(label, @joint_terms().protected)) {
-    return none
-  }
+  if not sent.examples.any((label, _) => @is_protected(label, terms.protected)) { return none }
 
   for partner in neighbors {
     exchange = Exchange { taker: @fold_of[partner], partner }
@@ -151,19 +162,13 @@ fn Layout.best_for_all(self, goal: Goal, group: Size, neighbors: [Size]) -> Exch
     returned = @dataset.groups[partner]
     cost =
       @added_cost(goal, giver, returned, sent) + @added_cost(goal, exchange.taker, sent, returned)
-    if cost < least and @can_afford(group, exchange, @joint_terms()) {
+    if cost < least and @can_afford(group, exchange, terms) {
       best = exchange
       least = cost
     }
   }
 
   best
-}
-
-// Where the labels are too tangled, protecting every rare one would leave no move at all.
-fn Layout.joint_terms(self) -> Terms {
-  protected: Protected = if @is_too_tangled { :no_label } else { :rare_labels }
-  Terms { price: :one_group, protected, last_example: :stays }
 }
 
 // How much more the fold's counts would cost, if it gained one group and lost another.

@@ -23,6 +23,12 @@ fn LabelStep.may_swap(self) -> Bool { self != :outright }
 // The label that's being evened, and the kind of exchange that's being tried for it.
 type Aim { label: Size, step: LabelStep }
 
+// Whether the labels need evening one at a time, and whether that would be too much work.
+type Survey = even | uneven(Plan) | too_tangled
+
+// `labels` has the rarest first, and `holders` has the groups that have each label.
+type Plan { labels: List<Size>, holders: List<List<Size>>, search: Search }
+
 // `row` has every group that isn't kept, with those that were placed for one label side by side.
 type Search { row: List<Size>, of_group: List<Entry> }
 
@@ -48,45 +54,52 @@ fn Layout.are_labels_even(self) -> Bool {
 // A label is even enough if no fold lacks two more examples than another, as when they're rounded.
 fn is_narrow(gap: i128, shares: Shares) -> Bool { gap < 2 * i128(shares.total) }
 
-fn Layout.even_labels(edit self, turns: [Turn]) {
+fn Layout.survey_labels(self, turns: [Turn]) -> Survey {
   proved require every turn in turns { turn.group < @fold_of.size }
 
-  claim keeps_examples(@dataset.groups, @shares, old @fold_of, @fold_of)
-  claim if @is_tree() {
-    @is_rounded() and (old @is_too_tangled or not @is_too_tangled)
+  claim if @is_rounded() { result is :even }
+  claim match result {
+    :even => if @is_tree() { @is_rounded() }
+    :uneven(plan) => plan.is_for(@dataset, @shares)
+    :too_tangled => not @is_tree()
   }
 
-  @earlier = @tallies.examples
-  if @are_labels_even() { return }
+  if @are_labels_even() { return :even }
 
   labels = rarest_first(@dataset)
   row = mixed_row(@dataset, turns)
   holders = order.list_holders(@dataset, row)
   search = Search.new(@dataset, row, find_tangles(@dataset, labels, holders))
-  @is_too_tangled = search.is_too_tangled()
-  if @is_too_tangled { return }
-
-  @even_each(labels, holders, search)
-
-  // A group can't leave while it's a fold's only one of a commoner label, which has more by now.
-  if @tallies.examples.any(tally => leaves_out(tally, @shares)) {
-    @even_each(labels, holders, search)
-  }
+  if search.is_too_tangled() { :too_tangled } else { :uneven(Plan { labels, holders, search }) }
 }
 
-fn Layout.even_each(edit self, labels: [Size], holders: [List<Size>], search: Search) {
-  proved require are_ranked(labels, @dataset)
-  proved require are_holders(holders, @dataset) and is_search(search, @dataset, @shares)
+// The sizes may later undo what evening the labels does to these.
+fn Layout.note_counts_before_labels(edit self) { @before_labels = @tallies.examples }
+
+fn Layout.even_labels(edit self, plan: Plan) {
+  proved require plan.is_for(@dataset, @shares)
 
   claim keeps_examples(@dataset.groups, @shares, old @fold_of, @fold_of)
   claim if @is_tree() { @is_rounded() }
 
-  for at, label in labels {
+  @even_each(plan)
+
+  // A group can't leave while it's a fold's only one of a commoner label, which has more by now.
+  if @tallies.examples.any(tally => leaves_out(tally, @shares)) { @even_each(plan) }
+}
+
+fn Layout.even_each(edit self, plan: Plan) {
+  proved require plan.is_for(@dataset, @shares)
+
+  claim keeps_examples(@dataset.groups, @shares, old @fold_of, @fold_of)
+  claim if @is_tree() { @is_rounded() }
+
+  for at, label in plan.labels {
     invariant if @is_tree() {
-      every done in 0..at { @has_rounded(labels[done]) }
+      every done in 0..at { @has_rounded(plan.labels[done]) }
     }
 
-    @even_label(label, holders[label], search)
+    @even_label(label, plan.holders[label], plan.search)
   }
 }
 

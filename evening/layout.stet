@@ -5,25 +5,23 @@ part of evening
 
 // `heaviest` has, for each label, the most examples of it in a group that isn't kept. `must_round`
 // says that there are no groups and each record has one label, so no label may pay more than its
-// rounding. `kept` counts the kept groups as if there were no others, and `earlier` has each
-// label's counts from before the labels were evened. `is_too_tangled` says that they turned out to
-// be too much work to even one at a time.
+// rounding. `kept` counts the kept groups as if there were no others, and `before_labels` has each
+// label's counts from before the labels were evened.
 type Layout {
   dataset: read Dataset,
   shares: read Shares,
   heaviest: List<Size>,
   is_scarce: List<Bool>,
   must_round: Bool,
-  is_too_tangled: Bool = false,
   kept: Tallies,
-  earlier: List<Tally>,
+  before_labels: List<Tally>,
   tallies: Tallies,
   fold_of: List<Size>,
 }
   claim is_complete(@dataset.groups, @shares, @fold_of)
   claim @tallies.are_recounts(@dataset, @shares, @fold_of)
-  claim @heaviest.size == @dataset.label_totals.size and @earlier.size == @heaviest.size
-  claim every tally in @earlier { tally.placed.size == @shares.of_fold.size }
+  claim @heaviest.size == @dataset.label_totals.size and @before_labels.size == @heaviest.size
+  claim every tally in @before_labels { tally.placed.size == @shares.of_fold.size }
   claim @kept.has_shape(@dataset, @shares) and if is_ungrouped(@dataset) { @kept.are_empty() }
   claim @is_scarce.size == @heaviest.size and every label, scarce in @is_scarce {
     if scarce { is_scarce(@dataset.groups, @shares, label) }
@@ -39,7 +37,7 @@ fn Layout.new(
   proved require tallies.are_recounts(dataset, shares, fold_of)
 
   claim identical(result.dataset, dataset) and identical(result.shares, shares)
-  claim result.fold_of == fold_of and not result.is_too_tangled
+  claim result.fold_of == fold_of
 
   var (_, kept) = place_kept(dataset, shares)
   is_scarce = scarce_labels(dataset, shares, kept)
@@ -51,7 +49,7 @@ fn Layout.new(
     is_scarce,
     must_round: dataset.groups.all(group => group.size <= 1 and group.examples.size == group.size),
     kept,
-    earlier: tallies.examples,
+    before_labels: tallies.examples,
     tallies,
     fold_of,
   }

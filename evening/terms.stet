@@ -191,7 +191,7 @@ fn Layout.can_pay(self, label: Size, lost: Size, giver: Size, taker: Size, price
     :rounding => surplus > 0 and shortfall > 0
     :one_group => min(surplus, shortfall) >= least
     :undoing => {
-      was = @earlier[label]
+      was = @before_labels[label]
       (surplus >= least or tally.placed[giver] - lost >= was.placed[giver])
         and (shortfall >= least or tally.placed[taker] + lost <= was.placed[taker])
     }

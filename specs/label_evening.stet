@@ -2,6 +2,12 @@
 
 part of evening
 
+spec fn Plan.is_for(self, dataset: Dataset, shares: Shares) -> Bool {
+  are_ranked(@labels, dataset)
+    and are_holders(@holders, dataset)
+    and is_search(@search, dataset, shares)
+}
+
 spec fn is_search(search: Search, dataset: Dataset, shares: Shares) -> Bool {
   search.of_group.size == dataset.groups.size
     and are_free(dataset, search.row)
