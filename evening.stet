@@ -18,8 +18,8 @@ import ./specs/closeness { are_close, is_settled, is_stuck, size_limit }
 import ./specs/counting { amount, amount_at, held, is_free, moving, total_in }
 import ./groups { Dataset, Group }
 import ./specs/left_out {
-  has_one_group, is_left_out, is_scarce, keeps_examples, keeps_label, keeps_shared_examples,
-  trading_places, wants_whole,
+  Scope, has_one_group, is_left_out, is_scarce, keeps_examples, keeps_label, trading_places,
+  wants_whole,
 }
 import ./order { Turn, are_turns, turns_of }
 import ./specs/rounding { are_rounded, is_label_rounded, is_simple, is_ungrouped, rounds_other_way }
@@ -47,7 +47,7 @@ internal fn even_out(
 
   claim terminates
   claim is_complete(dataset.groups, shares, result)
-  claim keeps_shared_examples(dataset.groups, shares, fold_of, result)
+  claim keeps_examples(dataset.groups, shares, fold_of, result, :except_only_groups)
   claim if is_tree(dataset, shares)
       or (is_simple(dataset) and are_rounded(dataset, shares, fold_of)) {
     are_rounded(dataset, shares, result) and are_close(dataset.groups, shares, result)
@@ -81,7 +81,7 @@ internal fn even_out(
   layout.resort_to(:scarce_label, batches)
 
   // Only the very last of them can leave more folds out of a label than placement did.
-  prove keeps_examples(dataset.groups, shares, old fold_of, layout.fold_of)
+  prove layout.keeps_examples(old fold_of, :all_labels)
   layout.resort_to(:only_group, batches)
   take layout.fold_of
 }

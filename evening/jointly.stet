@@ -39,7 +39,7 @@ fn Layout.even_jointly(edit self, turns: [Turn], batches: Batches, manner: Manne
   proved require batches.cover(@dataset)
 
   claim identical(@dataset, old @dataset) and identical(@shares, old @shares)
-  claim keeps_examples(@dataset.groups, @shares, old @fold_of, @fold_of)
+  claim @keeps_examples(old @fold_of, :all_labels)
 
   unit = @unit()
   row = mixed_row(@dataset, turns)
@@ -83,7 +83,7 @@ fn Layout.widest_gap_of_all(self) -> i128 {
 fn Layout.pursue(edit self, goal: Goal, row: [Size]) {
   proved require goal.start.has_shape(@dataset, @shares) and are_free(@dataset, row)
 
-  claim keeps_examples(@dataset.groups, @shares, old @fold_of, @fold_of)
+  claim @keeps_examples(old @fold_of, :all_labels)
 
   // Any thorough mix will do, so it doesn't need the caller's random numbers.
   var rng = random.new(0)
@@ -133,7 +133,7 @@ fn Layout.best_for_all(self, goal: Goal, group: Size, neighbors: [Size]) -> Exch
   proved require is_free(@dataset.groups, group) and are_free(@dataset, neighbors)
 
   claim if result is some(exchange) {
-    @is_possible(group, exchange) and @leaves_examples(group, exchange)
+    @is_possible(group, exchange) and @leaves_examples(group, exchange, :all_labels)
   }
 
   terms = goal.manner.terms()

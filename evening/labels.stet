@@ -79,7 +79,7 @@ fn Layout.note_counts_before_labels(edit self) { @before_labels = @tallies.examp
 fn Layout.even_labels(edit self, plan: Plan) {
   proved require plan.is_for(@dataset, @shares)
 
-  claim keeps_examples(@dataset.groups, @shares, old @fold_of, @fold_of)
+  claim @keeps_examples(old @fold_of, :all_labels)
   claim if @is_tree() { @is_rounded() }
 
   @even_each(plan)
@@ -91,7 +91,7 @@ fn Layout.even_labels(edit self, plan: Plan) {
 fn Layout.even_each(edit self, plan: Plan) {
   proved require plan.is_for(@dataset, @shares)
 
-  claim keeps_examples(@dataset.groups, @shares, old @fold_of, @fold_of)
+  claim @keeps_examples(old @fold_of, :all_labels)
   claim if @is_tree() { @is_rounded() }
 
   for at, label in plan.labels {
@@ -209,7 +209,7 @@ fn Layout.even_label(edit self, label: Size, holders: [Size], search: Search) {
   proved require label < @dataset.label_totals.size and is_search(search, @dataset, @shares)
   proved require lists_holders(holders, @dataset, label)
 
-  claim keeps_examples(@dataset.groups, @shares, old @fold_of, @fold_of)
+  claim @keeps_examples(old @fold_of, :all_labels)
   claim if @is_tree() and (old self).has_rounded_rarer(label) {
     @has_rounded_rarer(label) and @has_rounded(label)
   }
@@ -240,7 +240,7 @@ fn Layout.offer_all(edit self, aim: Aim, holders: [Size], search: Search) -> Boo
   proved require aim.label < @dataset.label_totals.size and is_search(search, @dataset, @shares)
   proved require lists_holders(holders, @dataset, aim.label)
 
-  claim keeps_examples(@dataset.groups, @shares, old @fold_of, @fold_of)
+  claim @keeps_examples(old @fold_of, :all_labels)
   claim if (old self).has_rounded(aim.label) { @fold_of == old @fold_of }
   claim if @is_tree() and aim.step != :costly and (old self).has_rounded_rarer(aim.label) {
     @has_rounded_rarer(aim.label)
@@ -301,7 +301,7 @@ fn Layout.best_for_label(self, aim: Aim, group: Size, neighbors: [Size], least: 
   proved require are_free(@dataset, neighbors)
 
   claim if result is some(exchange) {
-    @is_possible(group, exchange) and @leaves_examples(group, exchange)
+    @is_possible(group, exchange) and @leaves_examples(group, exchange, :all_labels)
   }
 
   claim if result is some(exchange) and aim.step != :costly and @has_rounded_rarer(aim.label) {
@@ -366,7 +366,7 @@ fn Layout.best_for_label(self, aim: Aim, group: Size, neighbors: [Size], least: 
 fn Layout.serves_label(self, aim: Aim, group: Size, exchange: Exchange, gap: i128) -> Bool {
   proved require aim.label < @dataset.label_totals.size and @is_in_range(group, exchange)
 
-  claim if result { @leaves_examples(group, exchange) }
+  claim if result { @leaves_examples(group, exchange, :all_labels) }
   claim if result and aim.step != :costly and @has_rounded_rarer(aim.label) {
     @spares_rarer(group, exchange, aim.label)
   }

@@ -189,12 +189,12 @@ fn Layout.net_sent(self, group: Size, exchange: Exchange, label: Size?) -> Int {
 
 fn Layout.make(edit self, group: Size, exchange: Exchange) {
   proved require @is_possible(group, exchange)
-    and @leaves_enough(group, exchange, :goes_if_only_group)
+    and @leaves_examples(group, exchange, :except_only_groups)
 
   claim if (old self).narrows_gap(group, exchange) { @unevenness() < (old self).unevenness() }
-  claim keeps_shared_examples(@dataset.groups, @shares, old @fold_of, @fold_of)
-  claim if (old self).leaves_examples(group, exchange) {
-    keeps_examples(@dataset.groups, @shares, old @fold_of, @fold_of)
+  claim @keeps_examples(old @fold_of, :except_only_groups)
+  claim if (old self).leaves_examples(group, exchange, :all_labels) {
+    @keeps_examples(old @fold_of, :all_labels)
   }
 
   claim (old self).gives(group, exchange, @fold_of)

@@ -33,7 +33,7 @@ fn Layout.are_sizes_even(self) -> Bool {
 fn Layout.even_sizes(edit self, batches: Batches) {
   proved require batches.cover(@dataset)
 
-  claim keeps_examples(@dataset.groups, @shares, old @fold_of, @fold_of)
+  claim @keeps_examples(old @fold_of, :all_labels)
   claim if has_bounds(@dataset, @shares) { @is_close() }
   claim if has_bounds(@dataset, @shares) and (old self).is_rounded() { @is_rounded() }
 
@@ -46,11 +46,7 @@ fn Layout.even_sizes(edit self, batches: Batches) {
 fn Layout.resort_to(edit self, resort: SizeStep, batches: Batches) {
   proved require batches.cover(@dataset)
 
-  claim keeps_shared_examples(@dataset.groups, @shares, old @fold_of, @fold_of)
-  claim if resort != :only_group {
-    keeps_examples(@dataset.groups, @shares, old @fold_of, @fold_of)
-  }
-
+  claim @keeps_examples(old @fold_of, resort.last_example.scope())
   claim if (old self).is_rounded() { @fold_of == old @fold_of }
 
   if @needs_resort(resort, batches.in_order) {
@@ -92,11 +88,7 @@ const most_sweeps = 30
 fn Layout.use_up(edit self, batches: Batches, step: SizeStep) {
   proved require batches.cover(@dataset)
 
-  claim keeps_shared_examples(@dataset.groups, @shares, old @fold_of, @fold_of)
-  claim if step != :only_group {
-    keeps_examples(@dataset.groups, @shares, old @fold_of, @fold_of)
-  }
-
+  claim @keeps_examples(old @fold_of, step.last_example.scope())
   claim if (old self).is_rounded() and step.is_cheap() { @is_rounded() }
   claim if has_bounds(@dataset, @shares) and step == :rounding { @is_close() }
   claim if is_ungrouped(@dataset) and step.needs_wide_gap(@shares) and (old self).is_close() {
@@ -127,11 +119,7 @@ fn Layout.sweep(edit self, batches: [Batch], step: SizeStep) -> Bool {
   proved require are_batches(batches, @dataset)
 
   claim @unevenness() + Int(result) <= (old self).unevenness()
-  claim keeps_shared_examples(@dataset.groups, @shares, old @fold_of, @fold_of)
-  claim if step != :only_group {
-    keeps_examples(@dataset.groups, @shares, old @fold_of, @fold_of)
-  }
-
+  claim @keeps_examples(old @fold_of, step.last_example.scope())
   claim result or @fold_of == old @fold_of
   claim if (old self).is_rounded() and step.is_cheap() { @is_rounded() }
   claim if is_ungrouped(@dataset) and step == :rounding and not result {
@@ -169,11 +157,7 @@ fn Layout.improve(edit self, batch: [Size], least_records: Int, step: SizeStep) 
   proved require are_free(@dataset, batch)
 
   claim @unevenness() + Int(result) <= (old self).unevenness()
-  claim keeps_shared_examples(@dataset.groups, @shares, old @fold_of, @fold_of)
-  claim if step != :only_group {
-    keeps_examples(@dataset.groups, @shares, old @fold_of, @fold_of)
-  }
-
+  claim @keeps_examples(old @fold_of, step.last_example.scope())
   claim result or @fold_of == old @fold_of
   claim if (old self).is_rounded() and step.is_cheap() { @is_rounded() }
   claim if is_ungrouped(@dataset) and step == :rounding and least_records <= 2 and not result {
@@ -224,7 +208,7 @@ fn Layout.best_exchange(
   claim if result is some(exchange) {
     @is_possible(group, exchange)
       and @narrows_gap(group, exchange)
-      and @leaves_enough(group, exchange, step.last_example)
+      and @leaves_examples(group, exchange, step.last_example.scope())
   }
 
   claim if result is some(exchange) and @is_rounded() and step.is_cheap() {
@@ -312,7 +296,7 @@ fn Layout.is_starved_of(self, fold: Size, group: Group) -> Bool {
 fn Layout.serves_sizes(self, group: Size, exchange: Exchange, gap: i128, step: SizeStep) -> Bool {
   proved require @is_in_range(group, exchange)
 
-  claim if result { @leaves_enough(group, exchange, step.last_example) }
+  claim if result { @leaves_examples(group, exchange, step.last_example.scope()) }
   claim if result and @is_rounded() and step.is_cheap() { @spares_all(group, exchange) }
   claim if is_ungrouped(@dataset)
       and step == :rounding

@@ -63,7 +63,10 @@ fn Threshold.in_records(self, unit: Size, shares: Shares) -> Int {
 fn Layout.can_afford(self, group: Size, exchange: Exchange, terms: Terms) -> Bool {
   proved require @is_in_range(group, exchange) and terms.protected.is_for(@dataset)
 
-  claim if result { @leaves_enough(group, exchange, terms.last_example) }
+  claim if result {
+    @leaves_examples(group, exchange, terms.last_example.scope())
+  }
+
   claim every label: Int {
     if result and @keeps_rounded(terms, label) { @spares(group, exchange, label) }
   }
@@ -104,7 +107,7 @@ fn Layout.can_spare(
         taker,
         label,
         (sent.examples.get(label) else 0) - (returned.examples.get(label) else 0),
-        terms.last_example,
+        terms.last_example.scope(),
       )
     }
   }
@@ -133,7 +136,10 @@ fn Layout.can_pass(self, label: Size, lost: Size, giver: Size, taker: Size, term
   proved require giver < @shares.of_fold.size and taker < @shares.of_fold.size
   proved require label < @dataset.label_totals.size and terms.protected.is_for(@dataset)
 
-  claim if result { @may_lose(giver, taker, label, lost, terms.last_example) }
+  claim if result {
+    @may_lose(giver, taker, label, lost, terms.last_example.scope())
+  }
+
   claim if result and lost > 0 and @keeps_rounded(terms, label) {
     @goes_to_shorter(label, giver, taker)
   }
@@ -205,7 +211,7 @@ fn Layout.can_wait(self, sent: Group, label: Size, lost: Size, giver: Size, take
   proved require label < @dataset.label_totals.size
   proved require sent.has_labels_below(@dataset.label_totals.size)
 
-  claim if result { @can_lose(giver, taker, label, lost) }
+  claim if result { @may_lose(giver, taker, label, lost, :all_labels) }
 
   tally = @tallies.examples[label]
   kept = @kept.examples[label]
@@ -245,7 +251,7 @@ fn Layout.can_give_up(
   proved require giver < @shares.of_fold.size and taker < @shares.of_fold.size
   proved require label < @dataset.label_totals.size
 
-  claim if result { @may_lose(giver, taker, label, lost, rule) }
+  claim if result { @may_lose(giver, taker, label, lost, rule.scope()) }
   claim if result and @has_rounded(label) { rule == :goes_if_only_group and lost > 1 }
 
   match rule {

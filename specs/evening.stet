@@ -160,26 +160,24 @@ spec fn Layout.spares_all(self, group: Int, exchange: Exchange) -> Bool {
 }
 
 // Whether `giver` would still have an example if it lost this many, or doesn't want a whole one.
-// A scarce label's last examples may also go to a fold that's left out of it.
-spec fn Layout.can_lose(self, giver: Int, taker: Int, label: Int, lost: Int) -> Bool {
+// A scarce label's last examples may also go to a fold that's left out of it. If the scope excepts
+// only groups, so may all of a label's examples at once, to any fold.
+spec fn Layout.may_lose(self, giver: Int, taker: Int, label: Int, lost: Int, scope: Scope) -> Bool {
   lost <= 0
     or lost != held(@dataset.groups, @fold_of, giver, label)
     or not wants_whole(@dataset.groups, @shares, giver, label)
     or (is_scarce(@dataset.groups, @shares, label)
       and is_left_out(@dataset.groups, @shares, @fold_of, taker, label))
+    or (scope == :except_only_groups and lost == total_in(@dataset.groups, label))
 }
 
-// The same, except that the very last resort may take all of a label's examples at once.
-spec fn Layout.may_lose(
-  self,
-  giver: Int,
-  taker: Int,
-  label: Int,
-  lost: Int,
-  rule: LastExample,
-) -> Bool {
-  @can_lose(giver, taker, label, lost)
-    or (rule == :goes_if_only_group and lost == total_in(@dataset.groups, label))
+spec fn LastExample.scope(self) -> Scope {
+  if self == :goes_if_only_group { :except_only_groups } else { :all_labels }
+}
+
+// `before` has the folds that the groups were in.
+spec fn Layout.keeps_examples(self, before: [Int], scope: Scope) -> Bool {
+  keeps_examples(@dataset.groups, @shares, before, @fold_of, scope)
 }
 
 // How many more examples of the label the exchange sends than it returns.
@@ -193,15 +191,11 @@ spec fn Layout.passed(self, group: Int, exchange: Exchange, label: Int?) -> Int 
   amount(@dataset.groups, group, label) - returned
 }
 
-spec fn Layout.leaves_examples(self, group: Int, exchange: Exchange) -> Bool {
-  @leaves_enough(group, exchange, :stays)
-}
-
-spec fn Layout.leaves_enough(self, group: Int, exchange: Exchange, rule: LastExample) -> Bool {
+spec fn Layout.leaves_examples(self, group: Int, exchange: Exchange, scope: Scope) -> Bool {
   giver = @fold_of.get(group) else return false
   every label: Int {
-    @may_lose(giver, exchange.taker, label, @passed(group, exchange, label), rule)
-      and @may_lose(exchange.taker, giver, label, -@passed(group, exchange, label), rule)
+    @may_lose(giver, exchange.taker, label, @passed(group, exchange, label), scope)
+      and @may_lose(exchange.taker, giver, label, -@passed(group, exchange, label), scope)
   }
 }
 
@@ -264,21 +258,21 @@ proof fn exchanging_keeps_examples(layout: Layout, after: [Int], group: Int, exc
   spec before = layout.fold_of
 
   require layout.is_possible(group, exchange),
-    layout.leaves_enough(group, exchange, :goes_if_only_group)
+    layout.leaves_examples(group, exchange, :except_only_groups)
   require layout.gives(group, exchange, after)
 
-  claim keeps_shared_examples(groups, layout.shares, before, after)
-  claim if layout.leaves_examples(group, exchange) {
-    keeps_examples(groups, layout.shares, before, after)
+  claim keeps_examples(groups, layout.shares, before, after, :except_only_groups)
+  claim if layout.leaves_examples(group, exchange, :all_labels) {
+    keeps_examples(groups, layout.shares, before, after, :all_labels)
   }
 
   giver = before[group]
   prove every label: Int {
     keeps_label(groups, layout.shares, before, after, label)
-      or (has_one_group(groups, label) and not layout.leaves_examples(group, exchange))
+      or (has_one_group(groups, label) and not layout.leaves_examples(group, exchange, :all_labels))
   } by {
     passed = layout.passed(group, exchange, label)
-    if not layout.leaves_examples(group, exchange)
+    if not layout.leaves_examples(group, exchange, :all_labels)
         and passed != 0
         and passed.abs() == total_in(groups, label) {
       // A group that passes every example of a label is its only one.
@@ -303,7 +297,7 @@ proof fn losing_keeps_label(
   spec count = layout.shares.of_fold.size
 
   require 0 <= giver < count, 0 <= taker < count, giver != taker
-  require lost >= 0, layout.can_lose(giver, taker, label, lost)
+  require lost >= 0, layout.may_lose(giver, taker, label, lost, :all_labels)
   require every fold in 0..count {
     change = if fold == giver { -lost } else if fold == taker { lost } else { 0 }
     held(groups, after, fold, label) == held<Int>(groups, layout.fold_of, fold, label) + change

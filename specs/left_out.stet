@@ -40,20 +40,20 @@ pub spec fn has_one_group(groups: [Group], label: Int) -> Bool {
   any group in 0..groups.size { amount(groups, group, label) >= total_in(groups, label) }
 }
 
-// No more folds are left out of any label than before, and unless it's scarce, no others are.
-pub spec fn keeps_examples(groups: [Group], shares: Shares, before: [Int], after: [Int]) -> Bool {
-  every label: Int { keeps_label(groups, shares, before, after, label) }
-}
+// The labels that a rule covers. The very last resort breaks some for a label that has one group.
+pub type Scope = all_labels | except_only_groups
 
-// The same, of every label that has two groups or more.
-pub spec fn keeps_shared_examples(
+// No more folds are left out of a label than before, and unless it's scarce, no others are.
+pub spec fn keeps_examples(
   groups: [Group],
   shares: Shares,
   before: [Int],
   after: [Int],
+  scope: Scope,
 ) -> Bool {
   every label: Int {
-    keeps_label(groups, shares, before, after, label) or has_one_group(groups, label)
+    keeps_label(groups, shares, before, after, label)
+      or (scope == :except_only_groups and has_one_group(groups, label))
   }
 }
 
