@@ -2,7 +2,7 @@
 // depend on the tallies that guided placement.
 
 import unicode
-import ./bounds { count_one, in_range }
+import ./proved_guards { count_one, in_range }
 import ./shares { Shares }
 
 // `wanted` is the fold's share of all that isn't in a closed fold, which is seldom a whole number.

@@ -4,6 +4,9 @@
 // Placement rounds each label by itself, so labels that are alike round toward the same fold, and
 // the errors add up. They can't be made up as they arise without spoiling labels for nothing, since
 // later labels often cancel them.
+//
+// A gap is how much more of something one fold lacks than another. Every gap here is multiplied by
+// the total of the shares, to keep it exact.
 
 // The three kinds of evening.
 part evening/sizes, evening/labels, evening/jointly

@@ -1,7 +1,7 @@
 // Gathers records into groups, which are what gets placed. A record that has no group key is a
 // group of one. Groups and labels are numbered from 0, in the order that they first appear.
 
-import ./bounds { count_one, in_range }
+import ./proved_guards { count_one, in_range }
 import ./shares { Shares }
 import ./specs/counting { adds_up_by_group, amount, examples_in, is_example, replacing, total_in }
 

@@ -171,28 +171,31 @@ fn count_rescues(
     }
   }
 
-  scarce = group.examples.keys().filter(label => {
+  running_out = group.examples.keys().filter(label => {
     turn.label != label and is_among_last(turn.group, holders[label], tallies[label], shares)
   })
 
-  prove every label in scarce { group.examples.has(label) and turn.label != label }
-  List.filled_by(shares.fold_count(), fold => count_awaited(scarce, tallies, shares, fold))
+  prove every label in running_out { group.examples.has(label) and turn.label != label }
+  List.filled_by(
+    shares.fold_count(),
+    fold => count_labels_missed(running_out, tallies, shares, fold),
+  )
 }
 
-fn count_awaited(labels: [Size], tallies: [Tally], shares: Shares, fold: Size) -> Size {
+fn count_labels_missed(labels: [Size], tallies: [Tally], shares: Shares, fold: Size) -> Size {
   proved require fold < shares.of_fold.size and every label in labels { label < tallies.size }
   proved require every tally in tallies { tally.placed.size == shares.of_fold.size }
 
   claim if result > 0 { shares.of_fold[fold] > 0 and labels.size > 0 }
 
-  labels.count(label => tallies[label].awaits_first(shares, fold))
+  labels.count(label => tallies[label].leaves_out(shares, fold))
 }
 
 // Whether the group is one of a label's last `holders`, which are needed by the folds left out.
 fn is_among_last(group: Size, holders: [Size], tally: Tally, shares: Shares) -> Bool {
   proved require tally.placed.size == shares.of_fold.size
 
-  holders.last_items(tally.count_awaiting(shares)).has(group)
+  holders.last_items(tally.how_many_left_out(shares)).has(group)
 }
 
 // `examples` is the tally of the label that the group is placed for.

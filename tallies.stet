@@ -61,8 +61,8 @@ pub spec fn Tally.is_left_out(self, shares: Shares, fold: Int) -> Bool {
   (@placed.get(fold) else 0) == 0 and @lack(shares, fold) >= shares.total
 }
 
-// Whether the fold wants at least one whole example, and has none.
-internal fn Tally.awaits_first(self, shares: Shares, fold: Size) -> Bool {
+// A fold is left out if it wants at least one whole example, and has none.
+internal fn Tally.leaves_out(self, shares: Shares, fold: Size) -> Bool {
   proved require fold < @placed.size and fold < shares.of_fold.size
 
   claim result == @is_left_out(shares, fold)
@@ -71,18 +71,28 @@ internal fn Tally.awaits_first(self, shares: Shares, fold: Size) -> Bool {
   @placed[fold] == 0 and @shortfall(shares, fold) >= shares.total
 }
 
+internal fn Tally.leaves_any_out(self, shares: Shares) -> Bool {
+  proved require @placed.size == shares.of_fold.size
+
+  for fold in 0..shares.fold_count() {
+    if @leaves_out(shares, fold) { return true }
+  }
+
+  false
+}
+
 pub spec fn Tally.count_left_out(self, shares: Shares) -> Int {
   range_list(0, shares.of_fold.size).count(fold => @is_left_out(shares, fold))
 }
 
-internal fn Tally.count_awaiting(self, shares: Shares) -> Size {
+internal fn Tally.how_many_left_out(self, shares: Shares) -> Size {
   proved require @placed.size == shares.of_fold.size
 
   claim result == @count_left_out(shares)
 
   var count: Size = 0
   for fold in 0..shares.fold_count() {
-    if @awaits_first(shares, fold) { count += 1 }
+    if @leaves_out(shares, fold) { count += 1 }
   }
 
   count

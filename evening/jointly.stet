@@ -63,8 +63,7 @@ fn Layout.even_jointly(edit self, turns: [Turn], batches: Batches, manner: Manne
   if trial.largest_overshoot(roughly) <= 0.0 { self = trial }
 }
 
-// A count is far off if one fold lacks over this much more of it than another. It's multiplied by
-// the total of the shares.
+// A count is far off if one fold lacks over this much more of it than another.
 fn wide_gap(unit: Size, shares: Shares) -> i128 {
   i128(Threshold.wide.in_records(unit, shares)) * shares.total
 }

@@ -85,7 +85,7 @@ fn Layout.even_labels(edit self, plan: Plan) {
   @even_each(plan)
 
   // A group can't leave while it's a fold's only one of a commoner label, which has more by now.
-  if @tallies.examples.any(tally => leaves_out(tally, @shares)) { @even_each(plan) }
+  if @tallies.examples.any(tally => tally.leaves_any_out(@shares)) { @even_each(plan) }
 }
 
 fn Layout.even_each(edit self, plan: Plan) {
@@ -101,16 +101,6 @@ fn Layout.even_each(edit self, plan: Plan) {
 
     @even_label(label, plan.holders[label], plan.search)
   }
-}
-
-fn leaves_out(tally: Tally, shares: Shares) -> Bool {
-  proved require tally.placed.size == shares.of_fold.size
-
-  for fold in 0..shares.fold_count() {
-    if tally.awaits_first(shares, fold) { return true }
-  }
-
-  false
 }
 
 fn rarest_first(dataset: Dataset) -> List<Size> {
@@ -280,8 +270,7 @@ fn Layout.offer_all(edit self, aim: Aim, holders: [Size], search: Search) -> Boo
   has_changed
 }
 
-// How many more examples one fold must lack than another before the group is worth moving,
-// multiplied by the total of the shares.
+// How many more examples one fold must lack than another before the group is worth moving.
 fn Search.least_gap(self, step: LabelStep, group: Size, shares: Shares) -> i128 {
   proved require group < @of_group.size
 

@@ -95,7 +95,7 @@ fn scarce_labels(dataset: Dataset, shares: Shares, kept: Tallies) -> List<Bool> 
   }
 
   List.filled_by(group_counts.size, label => {
-    group_counts[label] < kept.examples[label].count_awaiting(shares)
+    group_counts[label] < kept.examples[label].how_many_left_out(shares)
   })
 }
 

@@ -280,5 +280,5 @@ fn Layout.can_take_over(self, label: Size, fold: Size) -> Bool {
 
   claim if @has_rounded(label) { not result }
 
-  @is_scarce[label] and @tallies.examples[label].awaits_first(@shares, fold)
+  @is_scarce[label] and @tallies.examples[label].leaves_out(@shares, fold)
 }
