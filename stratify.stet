@@ -9,6 +9,8 @@ pub module
 
 must not panic
 
+part specs/stratify
+
 import random { Rng }
 import ./balance
 import ./groups { Dataset, Grouping }
@@ -53,39 +55,6 @@ pub type Split<Label: Key + Copy + Owned> {
 Split<Label> is Equal {
   fn equals(self, other: Self) -> Bool {
     @fold_of == other.fold_of and @folds == other.folds and @balance == other.balance
-  }
-}
-
-// Each record is listed once in its own fold and in no other, and the folds list nothing else.
-pub spec fn is_partition(folds: [List<Size>], fold_of: [Size]) -> Bool {
-  (every fold in fold_of { fold < folds.size })
-    and (every members in folds {
-      every record in members { record < fold_of.size }
-    })
-    and every fold, members in folds {
-      every record in 0..fold_of.size {
-        members.count(member => member == record) == if fold_of[record] == fold { 1 } else { 0 }
-      }
-    }
-}
-
-spec fn are_groups_whole(group_of: [Size], fold_of: [Size]) -> Bool {
-  group_of.size == fold_of.size and every a, group in group_of {
-    every b, other in group_of {
-      if group == other { fold_of[a] == fold_of[b] }
-    }
-  }
-}
-
-// What the split keeps for a move is just what the caller gave. `keys` has each record's group key.
-spec fn Split.is_made_from<Label: Key + Copy + Owned, Group: Key + Copy + Owned>(
-  self,
-  label_sets: [Set<Label>],
-  keys: [Group?],
-  shares: [Int],
-) -> Bool {
-  identical(@label_sets, label_sets) and @shares.of_fold == shares and every a, group in @group_of {
-    every b, other in @group_of { (group == other) == promises.are_together(keys, a, b) }
   }
 }
 
@@ -176,8 +145,6 @@ pub fn split<Record, Label: Key + Copy + Owned>(
 
   split_grouped<Record, Label, Int>(records, labels_of, _ => no_key, shares, edit rng)
 }
-
-const no_key: Int? = none
 
 // Like `split`, but records that have the same group land in the same fold. One whose group is none
 // is placed on its own. `group_of` is called once for each record.
@@ -431,60 +398,33 @@ pub fn Split.moved(self, position: Int, fold: Int) -> Split<Label> fails BadMove
   after
 }
 
-// If records only move among the open folds, each closed one holds what it did and the others share
-// the same rest. So no fold's wanted counts change.
-proof fn keeping_closed_folds<Label: Key + Copy + Owned>(
-  before: Split<Label>,
-  after: Split<Label>,
-) {
-  spec shares = before.shares.of_fold
+// One round of cross-validation. Each list has records' positions, in their original order.
+pub data Round { training: List<Size>, testing: List<Size> }
 
-  require identical(after.label_sets, before.label_sets), after.shares.of_fold == shares
-  require every record, home in before.fold_of {
-    if after.fold_of[record] != home { shares[home] > 0 and shares[after.fold_of[record]] > 0 }
+// The round that tests on this fold and trains on all the others. Rounds are made one at a time,
+// since each is as large as the whole split.
+pub fn Split.round(self, fold: Size) -> Round {
+  require fold < @folds.size
+
+  claim result.testing == @folds[fold]
+  claim result.training.is_sorted() and result.testing.is_sorted()
+  claim every record in result.training {
+    record < @fold_of.size and not result.testing.has(record)
   }
 
-  claim balance.want_the_same(after.balance, before.balance)
-
-  prove every fold, share in shares {
-    if share == 0 { after.folds[fold] == before.folds[fold] }
-  } by {
-    same_members(after.folds[fold], before.folds[fold], before.fold_of.size)
+  claim every record in 0..@fold_of.size {
+    (result.training + result.testing).count(used => used == record) == 1
   }
 
-  prove after.fold_of.count(home => balance.has_share(shares, home))
-    == before.fold_of.count(home => balance.has_share(shares, home))
-  prove every label: Label {
-    balance.open_total(label, after.fold_of, after.label_sets, shares)
-      == balance.open_total(label, before.fold_of, before.label_sets, shares)
+  var training = List<Size>()
+  for record, home in @fold_of {
+    if home != fold { training.push(record) }
   }
+
+  Round { training, testing: @folds[fold] }
 }
 
-// Two sorted lists are the same if they list each record as often.
-proof fn same_members(a: [Size], b: [Size], record_count: Int) {
-  require a.is_sorted(), b.is_sorted(), every record in a + b { record < record_count }
-  require every record in 0..record_count {
-    a.count(member => member == record) == b.count(member => member == record)
-  }
-
-  claim a == b
-
-  prove every record in a + b { a.count_of(record) == b.count_of(record) } by {
-    // Each list's count is one of those that were required to agree.
-    counts_alike(a, record)
-    counts_alike(b, record)
-  }
-
-  permutation_sorted(a, b, (first, second) => first < second)
-}
-
-proof fn counts_alike(members: [Size], record: Size) {
-  decreases members.size
-
-  claim members.count_of(record) == members.count(member => member == record)
-
-  if members.size > 0 { counts_alike(members[..members.size - 1], record) }
-}
+const no_key: Int? = none
 
 fn report<Label: Key + Copy + Owned>(
   take fold_of: List<Size>,
@@ -541,30 +481,4 @@ fn list_members(fold_of: [Size], fold_count: Size) -> List<List<Size>> {
   for record, fold in fold_of { folds[fold].push(record) }
 
   folds
-}
-
-// One round of cross-validation. Each list has records' positions, in their original order.
-pub data Round { training: List<Size>, testing: List<Size> }
-
-// The round that tests on this fold and trains on all the others. Rounds are made one at a time,
-// since each is as large as the whole split.
-pub fn Split.round(self, fold: Size) -> Round {
-  require fold < @folds.size
-
-  claim result.testing == @folds[fold]
-  claim result.training.is_sorted() and result.testing.is_sorted()
-  claim every record in result.training {
-    record < @fold_of.size and not result.testing.has(record)
-  }
-
-  claim every record in 0..@fold_of.size {
-    (result.training + result.testing).count(used => used == record) == 1
-  }
-
-  var training = List<Size>()
-  for record, home in @fold_of {
-    if home != fold { training.push(record) }
-  }
-
-  Round { training, testing: @folds[fold] }
 }
