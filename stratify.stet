@@ -67,19 +67,16 @@ pub fn split<Record, Label: Key + Copy + Owned>(
   shares: [Int],
   edit rng: Rng,
 ) -> Split<Label> fails BadShares {
+  spec keys = records.map(_ => no_key)
+  spec all_labels = records.map(record => Set.of(labels_of(record)))
+
   claim terminates
   claim succeeds == are_usable(shares)
   claim if succeeds {
     result.fold_of.size == records.size and result.folds.size == shares.size
   }
 
-  claim if succeeds {
-    result.is_made_from(
-      records.map(record => Set.of(labels_of(record))),
-      records.map(_ => no_key),
-      shares,
-    )
-  }
+  claim if succeeds { result.is_made_from(all_labels, keys, shares) }
 
   // A fold whose share is 0 stays empty.
   claim if succeeds {
@@ -87,61 +84,18 @@ pub fn split<Record, Label: Key + Copy + Owned>(
   }
 
   claim if succeeds {
-    promises.keeps_bounds(
-      records.map(record => Set.of(labels_of(record))),
-      records.map(_ => no_key),
-      shares,
-      result.fold_of,
-    )
+    promises.keeps_bounds(all_labels, keys, shares, result.fold_of)
   }
 
   claim if succeeds {
-    promises.rounds_trees(
-      records.map(record => Set.of(labels_of(record))),
-      records.map(_ => no_key),
-      shares,
-      result.fold_of,
-    )
+    promises.rounds_trees(all_labels, keys, shares, result.fold_of)
   }
 
   claim if succeeds {
-    promises.has_whole_examples(
-      records.map(record => Set.of(labels_of(record))),
-      records.map(_ => no_key),
-      shares,
-      result.fold_of,
-    )
+    promises.has_whole_examples(all_labels, keys, shares, result.fold_of)
   }
 
-  claim if succeeds {
-    balance.is_recount(
-      result.balance,
-      result.folds,
-      result.fold_of,
-      records.map(record => Set.of(labels_of(record))),
-      shares,
-    )
-  }
-
-  claim if succeeds {
-    balance.is_all_missing(
-      result.balance.missing(),
-      result.balance.labels,
-      result.folds,
-      records.map(record => Set.of(labels_of(record))),
-      shares,
-    )
-  }
-
-  claim if succeeds {
-    balance.is_largest_gap(
-      result.balance.largest_gap(),
-      result.balance.labels,
-      result.fold_of,
-      records.map(record => Set.of(labels_of(record))),
-      shares,
-    )
-  }
+  claim if succeeds { result.reports_truly(all_labels, shares) }
 
   split_grouped<Record, Label, Int>(records, labels_of, _ => no_key, shares, edit rng)
 }
@@ -155,19 +109,16 @@ pub fn split_grouped<Record, Label: Key + Copy + Owned, Group: Key + Copy + Owne
   shares: [Int],
   edit rng: Rng,
 ) -> Split<Label> fails BadShares {
+  spec keys = records.map(group_of)
+  spec all_labels = records.map(record => Set.of(labels_of(record)))
+
   claim terminates
   claim succeeds == are_usable(shares)
   claim if succeeds {
     result.fold_of.size == records.size and result.folds.size == shares.size
   }
 
-  claim if succeeds {
-    result.is_made_from(
-      records.map(record => Set.of(labels_of(record))),
-      records.map(group_of),
-      shares,
-    )
-  }
+  claim if succeeds { result.is_made_from(all_labels, keys, shares) }
 
   // A fold whose share is 0 stays empty.
   claim if succeeds {
@@ -185,66 +136,22 @@ pub fn split_grouped<Record, Label: Key + Copy + Owned, Group: Key + Copy + Owne
   }
 
   claim if succeeds {
-    promises.keeps_bounds(
-      records.map(record => Set.of(labels_of(record))),
-      records.map(group_of),
-      shares,
-      result.fold_of,
-    )
+    promises.keeps_bounds(all_labels, keys, shares, result.fold_of)
   }
 
   claim if succeeds {
-    promises.rounds_trees(
-      records.map(record => Set.of(labels_of(record))),
-      records.map(group_of),
-      shares,
-      result.fold_of,
-    )
+    promises.rounds_trees(all_labels, keys, shares, result.fold_of)
   }
 
   claim if succeeds {
-    promises.has_whole_examples(
-      records.map(record => Set.of(labels_of(record))),
-      records.map(group_of),
-      shares,
-      result.fold_of,
-    )
+    promises.has_whole_examples(all_labels, keys, shares, result.fold_of)
   }
 
-  claim if succeeds {
-    balance.is_recount(
-      result.balance,
-      result.folds,
-      result.fold_of,
-      records.map(record => Set.of(labels_of(record))),
-      shares,
-    )
-  }
-
-  claim if succeeds {
-    balance.is_all_missing(
-      result.balance.missing(),
-      result.balance.labels,
-      result.folds,
-      records.map(record => Set.of(labels_of(record))),
-      shares,
-    )
-  }
-
-  claim if succeeds {
-    balance.is_largest_gap(
-      result.balance.largest_gap(),
-      result.balance.labels,
-      result.fold_of,
-      records.map(record => Set.of(labels_of(record))),
-      shares,
-    )
-  }
+  claim if succeeds { result.reports_truly(all_labels, shares) }
 
   proportions = Shares.new(shares)
   label_sets = records.map(record => Set.of(labels_of(record)))
-  keys = records.map(group_of)
-  grouping = Grouping.new(keys)
+  grouping = Grouping.new(records.map(group_of))
 
   dataset = Dataset.new(grouping, label_sets)
   fold_of_group = placement.place(dataset, proportions, edit rng)
@@ -295,29 +202,7 @@ pub fn extend<Record, Label: Key + Copy + Owned, Group: Key + Copy + Owned>(
     promises.keeps_records(keys, earlier, shares, result.fold_of)
   }
 
-  claim if succeeds {
-    balance.is_recount(result.balance, result.folds, result.fold_of, all_labels, shares)
-  }
-
-  claim if succeeds {
-    balance.is_all_missing(
-      result.balance.missing(),
-      result.balance.labels,
-      result.folds,
-      all_labels,
-      shares,
-    )
-  }
-
-  claim if succeeds {
-    balance.is_largest_gap(
-      result.balance.largest_gap(),
-      result.balance.labels,
-      result.fold_of,
-      all_labels,
-      shares,
-    )
-  }
+  claim if succeeds { result.reports_truly(all_labels, shares) }
 
   proportions = Shares.new(shares)
   label_sets = records.map(record => Set.of(labels_of(record)))
@@ -368,29 +253,7 @@ pub fn Split.moved(self, position: Int, fold: Int) -> Split<Label> fails BadMove
   }
 
   claim if succeeds { balance.want_the_same(result.balance, @balance) }
-  claim if succeeds {
-    balance.is_recount(result.balance, result.folds, result.fold_of, @label_sets, shares)
-  }
-
-  claim if succeeds {
-    balance.is_all_missing(
-      result.balance.missing(),
-      result.balance.labels,
-      result.folds,
-      @label_sets,
-      shares,
-    )
-  }
-
-  claim if succeeds {
-    balance.is_largest_gap(
-      result.balance.largest_gap(),
-      result.balance.labels,
-      result.fold_of,
-      @label_sets,
-      shares,
-    )
-  }
+  claim if succeeds { result.reports_truly(@label_sets, shares) }
 
   fold_of = moving.folds_after(@fold_of, @group_of, @shares, position, fold)
   after = report(fold_of, @label_sets, @group_of, @shares)
@@ -441,21 +304,7 @@ fn report<Label: Key + Copy + Owned>(
   claim identical(result.label_sets, label_sets)
     and result.group_of == group_of
     and result.shares == shares
-  claim balance.is_recount(result.balance, result.folds, fold_of, label_sets, shares.of_fold)
-  claim balance.is_all_missing(
-    result.balance.missing(),
-    result.balance.labels,
-    result.folds,
-    label_sets,
-    shares.of_fold,
-  )
-  claim balance.is_largest_gap(
-    result.balance.largest_gap(),
-    result.balance.labels,
-    fold_of,
-    label_sets,
-    shares.of_fold,
-  )
+  claim result.reports_truly(label_sets, shares.of_fold)
 
   folds = list_members(fold_of, shares.fold_count())
   counts = balance.recount(folds, fold_of, label_sets, shares)

@@ -35,6 +35,19 @@ spec fn Split.is_made_from<Label: Key + Copy + Owned, Group: Key + Copy + Owned>
   }
 }
 
+// The counts, `missing()` and `largest_gap()` are all what counting the records by hand gives.
+spec fn Split.reports_truly(self, label_sets: [Set<Label>], shares: [Int]) -> Bool {
+  balance.is_recount(@balance, @folds, @fold_of, label_sets, shares)
+    and balance.is_all_missing(@balance.missing(), @balance.labels, @folds, label_sets, shares)
+    and balance.is_largest_gap(
+      @balance.largest_gap(),
+      @balance.labels,
+      @fold_of,
+      label_sets,
+      shares,
+    )
+}
+
 // If records only move among the open folds, each closed one holds what it did and the others share
 // the same rest. So no fold's wanted counts change.
 proof fn keeping_closed_folds<Label: Key + Copy + Owned>(
