@@ -4,15 +4,10 @@
 
 import random { Rng }
 import stratify
-
-data Scan { labels: List<Int>, patient: Int }
-
-// A patient has `examples` scans that show the diagnosis, and `others` that show nothing. The
-// examples may `also` show other common diagnoses, which are numbered as the cohorts are.
-data Patient { examples: Size, others: Size, also: List<Int> = [] }
+import ./helpers/scans { Patient, Scan, add_diagnosis }
 
 // These patients come again and again. They all have one diagnosis if it's common, and otherwise
-// each time they have a new one.
+// each time they have a new one. Their common labels are the numbers of cohorts.
 data Cohort { is_common: Bool, patients: List<Patient> }
 
 data Case { cohorts: List<Cohort>, shares: List<Int> }
@@ -28,12 +23,7 @@ fn scans_of(cohorts: [Cohort]) -> List<Scan> {
   while scans.size < record_count {
     for number, cohort in cohorts {
       diagnosis = if cohort.is_common { number } else { cohorts.size + scans.size }
-      for each_patient in cohort.patients {
-        patient = scans.size
-        labels = each_patient.also + [diagnosis]
-        scans.grow_by(each_patient.examples, Scan { labels, patient })
-        scans.grow_by(each_patient.others, Scan { labels: [], patient })
-      }
+      add_diagnosis(edit scans, diagnosis, cohort.patients)
     }
   }
 
@@ -55,7 +45,11 @@ fn seconds_to_extend(scans: [Scan], shares: [Int]) -> F64 {
     scans,
     it => it.labels,
     it => it.patient,
-    it => if it.patient < record_count / 5 { shares.size - 1 } else { none },
+    it => if it.patient is some(number) and number < record_count / 5 {
+      shares.size - 1
+    } else {
+      none
+    },
     shares,
     edit rng,
   )
@@ -96,7 +90,10 @@ const taking_turns = Case {
     Cohort { is_common: true, patients: [Patient { examples: 3, others: 0 }] },
     Cohort {
       is_common: false,
-      patients: [Patient { examples: 2, others: 0, also: [0] }, Patient { examples: 3, others: 1 }],
+      patients: [
+        Patient { examples: 2, others: 0, common: [0] },
+        Patient { examples: 3, others: 1 },
+      ],
     },
   ],
   shares: [60, 40],
@@ -107,7 +104,7 @@ fn draw_cohort(is_common: Bool, may_overlap: Bool, edit rng: Rng) -> Cohort {
     Patient {
       examples: rng.between(1, 3),
       others: rng.below(4),
-      also: if may_overlap and rng.chance(0.5) { [rng.below(2)] } else { [] },
+      common: if may_overlap and rng.chance(0.5) { [rng.below(2)] } else { [] },
     }
   })
 

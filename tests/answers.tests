@@ -2,7 +2,8 @@
 
 import random { Rng }
 import stratify { Split }
-import ./records { Saved, Scan, actuals, extend_scans, split_scans }
+import ./records { Saved, actuals, extend_scans }
+import /test/helpers/scans { Scan, split_scans }
 
 // Small classes that round alike, with or without patients and commoner labels.
 fn draw_scans(edit rng: Rng) -> List<Scan> {

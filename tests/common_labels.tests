@@ -3,7 +3,8 @@
 
 import random { Rng }
 import stratify { Split }
-import ./records { Scan, actuals, are_within, blanks, split_scans }
+import ./records { actuals, are_within }
+import /test/helpers/scans { Patient, Scan, add_diagnoses, blanks, split_scans }
 
 fn has_common_within(limit: Int, split: Split<Int>) -> Bool {
   split.balance.labels.all((label, counts) => label >= 0 or are_within(limit, counts))
@@ -138,10 +139,6 @@ test "with two folds and a tree of labels, every count is its share rounded up o
   expect excess.all((_, over) => over.abs() < 100)
 }
 
-// Each rare diagnosis has patients like these. Their `examples` scans show it and the `common`
-// labels, and their `others` show nothing.
-data Patient { examples: Size, others: Size, common: List<Int> }
-
 fn draw_patients(edit rng: Rng) -> List<Patient> {
   (examples, most_others) = (rng.between(1, 2), rng.below(2))
   List.filled_by(rng.between(1, 7), _ => Patient {
@@ -174,17 +171,9 @@ test "common labels don't drift with the rare ones, whatever the groups and fold
   if is_overfilled(patients, shares) { return }
 
   var scans = blanks(3000)
-  for diagnosis in 0..1000 {
-    for each_patient in patients {
-      patient = scans.size
-      labels = each_patient.common + [diagnosis]
-      scans.grow_by(each_patient.examples, Scan { labels, patient })
-      scans.grow_by(each_patient.others, Scan { labels: [], patient })
-    }
-  }
-
+  add_diagnoses(edit scans, 1000, patients)
   split = split_scans(scans, shares, 1)
-  largest = patients.map(patient => patient.examples + patient.others).max() else 0
+  largest = patients.map(patient => patient.size()).max() else 0
   expect has_common_within(2 * largest * shares.size, split)
   expect are_within(largest, split.balance.sizes)
 }

@@ -1,7 +1,8 @@
 // What a split holds for a later move mustn't change what a caller can do with it.
 
 import stratify { Split }
-import ./records { blanks, extend_scans, saved, split_scans }
+import ./records { extend_scans, saved }
+import /test/helpers/scans { blanks, split_scans }
 
 test "splits are equal if they show the same, whatever their shares and groups were" {
   plain = extend_scans(saved(4, [0], 0) + saved(1, [0], 1), [80, 20], 1)

@@ -3,7 +3,8 @@
 
 import random { Rng }
 import stratify { Split }
-import ./records { Scan, are_within, split_scans }
+import ./records { are_within }
+import /test/helpers/scans { Scan, split_scans }
 
 const bird = -1
 const outdoors = -2

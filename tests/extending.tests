@@ -3,9 +3,10 @@
 import random
 import stratify { Count }
 import ./records {
-  Drawn, Essay, Saved, Scan, ShareList, acceptable, actuals, are_related, extend_scans, saved,
+  Drawn, Essay, Saved, ShareList, acceptable, actuals, are_related, extend_scans, saved,
   split_essays,
 }
+import /test/helpers/scans { Scan }
 
 const a = 0
 const ann = 0

@@ -2,9 +2,8 @@
 
 import random
 import stratify { BadMove, Count, Gap, Round, Split }
-import ./records {
-  Drawn, Saved, Scan, ShareList, acceptable, actuals, are_related, extend_scans, saved, split_scans,
-}
+import ./records { Drawn, Saved, ShareList, acceptable, actuals, are_related, extend_scans, saved }
+import /test/helpers/scans { Scan, split_scans }
 
 const a = 0
 const b = 1

@@ -2,6 +2,7 @@
 
 import random
 import stratify { Count, Split }
+import /test/helpers/scans { Scan }
 
 pub type Topic = art | law | math | war
 pub type Author = ann | bob | cy
@@ -13,16 +14,6 @@ pub type ShareList = List<Share> where 1 <= it.size <= 5 and it.any(share => sha
 pub fn split_essays(essays: [Essay], shares: [Int], seed: Int) -> Split<Topic> {
   var rng = random.new(seed)
   stratify.split_grouped(essays, essay => essay.topics, essay => essay.author, shares, edit rng)
-}
-
-// For inputs that a test builds itself, with as many labels and groups as it needs.
-pub data Scan { labels: List<Int>, patient: Int? }
-
-pub fn blanks(count: Size) -> List<Scan> { List.filled(count, Scan { labels: [], patient: none }) }
-
-pub fn split_scans(scans: [Scan], shares: [Int], seed: Int) -> Split<Int> {
-  var rng = random.new(seed)
-  stratify.split_grouped(scans, scan => scan.labels, scan => scan.patient, shares, edit rng)
 }
 
 // A scan, and the fold that it had before, if it isn't new.

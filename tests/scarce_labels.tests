@@ -1,6 +1,7 @@
 // Labels that have too few groups for all the folds that want a whole example.
 
-import ./records { Saved, Scan, actuals, are_within, blanks, extend_scans, saved, split_scans }
+import ./records { Saved, actuals, are_within, extend_scans, saved }
+import /test/helpers/scans { Scan, blanks, split_scans }
 
 // Each patient has a diagnosis of their own.
 fn lone_patients(count: Size, scans_each: Size) -> List<Scan> {

@@ -2,7 +2,7 @@
 
 import random
 import stratify { Split }
-import ./records { Scan, split_scans }
+import /test/helpers/scans { Patient, Scan, add_diagnoses, add_diagnosis, split_scans }
 
 fn sizes_of(split: Split<Int>) -> List<Int> { split.folds.map(members => members.size) }
 
@@ -11,6 +11,12 @@ fn classes(sizes: [Int]) -> List<Scan> {
   var scans = List<Scan>()
   for label, size in sizes { scans.grow_by(size, Scan { labels: [label], patient: none }) }
 
+  scans
+}
+
+fn diagnoses(count: Size, patients: [Patient]) -> List<Scan> {
+  var scans = List<Scan>()
+  add_diagnoses(edit scans, count, patients)
   scans
 }
 
@@ -112,28 +118,13 @@ test "with no groups and one label each, labels and sizes are close to their sha
   }
 }
 
-// A patient has `examples` scans that show the diagnosis, and `others` that show nothing.
-data Patient { examples: Examples, others: Others }
-
 type Examples = Int where 1 <= it <= 3
 type Others = Int where 0 <= it <= 3
-type Patients = List<Patient> where 1 <= it.size <= 5
+type Patients = List<(Examples, Others)> where 1 <= it.size <= 5
 type Share = Int where 1 <= it <= 9
 
-fn Patient.size(self) -> Int { @examples + @others }
-
-// Each diagnosis has patients of its own, who are like `patients`.
-fn diagnoses(count: Int, patients: [Patient]) -> List<Scan> {
-  var scans = List<Scan>()
-  for label in 0..count {
-    for at, each_patient in patients {
-      patient = label * patients.size + at
-      scans.grow_by(each_patient.examples, Scan { labels: [label], patient })
-      scans.grow_by(each_patient.others, Scan { labels: [], patient })
-    }
-  }
-
-  scans
+fn patients_of(drawn: [(Examples, Others)]) -> List<Patient> {
+  drawn.map(((examples, others)) => Patient { examples, others })
 }
 
 // Whether fold 1 may have `held` of a diagnosis's examples, and fold 0 the rest.
@@ -159,11 +150,12 @@ fn can_be_even(patients: [Patient], shares: [Int]) -> Bool {
 }
 
 test "small groups don't make the sizes drift, if the labels leave any way to avoid it" (
-  patients: Patients,
+  drawn: Patients,
   first: Share,
   second: Share,
   seed: Int,
 ) {
+  patients = patients_of(drawn)
   shares = [first, second].map(share => Int(share))
   if not can_be_even(patients, shares) { return }
 
@@ -175,19 +167,17 @@ test "small groups don't make the sizes drift, if the labels leave any way to av
 }
 
 // One diagnosis that's common, with `patients` many times over, and as many that are like `rare`.
-fn common_and_rare(count: Int, patients: [Patient], rare: [Patient]) -> List<Scan> {
-  common = diagnoses(count, patients).map(scan => Scan {
-    labels: scan.labels.map(_ => -1),
-    patient: scan.patient.map(patient => -1 - patient),
-  })
-
-  common + diagnoses(count, rare)
+fn common_and_rare(count: Size, patients: [Patient], rare: [Patient]) -> List<Scan> {
+  var scans = List<Scan>()
+  for _ in 0..count { add_diagnosis(edit scans, -1, patients) }
+  add_diagnoses(edit scans, count, rare)
+  scans
 }
 
 test "a fold's smallest patient doesn't stop its others from being swapped for larger ones" {
   // Training takes every rare diagnosis whole. Testing can make that up at no cost to the common
   // one, by swapping its patients with three scans for those with six.
-  patients = [(1, 0), (3, 0), (3, 3)].map(((examples, others)) => Patient { examples, others })
+  patients = patients_of([(1, 0), (3, 0), (3, 3)])
   scans = common_and_rare(each(100, 800), patients, [Patient { examples: 2, others: 0 }])
   split = split_scans(scans, [80, 20], each(0..3))
   expect split.balance.sizes.all(size => size.excess().abs() < 3.0)
@@ -197,19 +187,20 @@ test "a fold's smallest patient doesn't stop its others from being swapped for l
 type FewPercents = List<Percent> where 2 <= it.size <= 3 and it.all(share => share > 0)
 
 test "the sizes don't drift while patients with the same examples could be swapped to even them" (
-  patients: Patients,
-  rare: Patients,
+  drawn: Patients,
+  drawn_rare: Patients,
   shares: FewPercents,
   seed: Int,
 ) {
+  (patients, rare) = (patients_of(drawn), patients_of(drawn_rare))
   scans = common_and_rare(100, patients, rare)
   split = split_scans(scans, shares, seed)
   largest = (patients + rare).map(patient => patient.size()).max() else 0
 
-  // The common diagnosis's patients in each fold, with one of each sort.
+  // The common diagnosis's patients in each fold, with one of each sort. Its scans come first.
+  sort_of = List.filled(100, patients.flat_map(it => List.filled(it.size(), it))).join([])
   sorts_in = split.folds.map(members => {
-    numbers = members.filter_map(scan => scans[scan].patient).filter(number => number < 0)
-    Set.of(numbers.map(number => patients[(-1 - number) % patients.size])).keys()
+    Set.of(members.filter(scan => scan < sort_of.size).map(scan => sort_of[scan])).keys()
   })
 
   for giver, over in split.balance.sizes {
