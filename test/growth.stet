@@ -1,10 +1,9 @@
 // Checks that the time grows with the records, and not with their square, when the sizes need a lot
-// of evening out. So as not to depend on the machine, it compares each split with one that puts the
-// same records in a single fold, and has nothing to even out.
+// of evening out.
 
 import random { Rng }
-import stratify
 import ./helpers/scans { Patient, Scan, add_diagnosis }
+import ./helpers/timing { timed_extend, timed_split, times_single_fold }
 
 // These patients come again and again. They all have one diagnosis if it's common, and otherwise
 // each time they have a new one. Their common labels are the numbers of cohorts.
@@ -30,35 +29,14 @@ fn scans_of(cohorts: [Cohort]) -> List<Scan> {
   scans
 }
 
-fn seconds_to_split(scans: [Scan], shares: [Int]) -> F64 {
-  var rng = random.new(1)
-  start = Clock.monotonic()
-  _ = stratify.split_grouped(scans, it => it.labels, it => it.patient, shares, edit rng)
-  (Clock.monotonic() - start).float_seconds()
-}
-
-// A fifth of the scans were put in the last fold by hand, which is often more than it wants.
-fn seconds_to_extend(scans: [Scan], shares: [Int]) -> F64 {
-  var rng = random.new(1)
-  start = Clock.monotonic()
-  _ = stratify.extend(
-    scans,
-    it => it.labels,
-    it => it.patient,
-    it => if it.patient is some(number) and number < record_count / 5 {
-      shares.size - 1
-    } else {
-      none
-    },
-    shares,
-    edit rng,
-  )
-  (Clock.monotonic() - start).float_seconds()
-}
-
+// Takes the slower of splitting the scans and extending them. For that, a fifth were put in the
+// last fold by hand, which is often more than it wants.
 fn compare_times(scans: [Scan], shares: [Int]) -> F64 {
-  max(seconds_to_split(scans, shares), seconds_to_extend(scans, shares))
-    / seconds_to_split(scans, [1])
+  kept = scans.count(scan => scan.patient is some(number) and number < record_count / 5)
+  earlier = List.filled(kept, shares.size - 1)
+  splitting = timed_split(scans, shares).took
+  extending = timed_extend(scans, earlier, shares).took
+  times_single_fold(max(splitting, extending), scans)
 }
 
 fn check_time(case: Case) {

@@ -2,8 +2,8 @@
 
 import random { Rng }
 import stratify { Split }
-
-data Sample { labels: List<Int>, group: Int }
+import ./helpers/scans { Scan }
+import ./helpers/timing { Timed, timed_split, times_single_fold }
 
 // Each record has `labels_each` different labels, out of `labels`. If they're skewed, low numbers
 // are the commonest.
@@ -17,7 +17,7 @@ data Shape {
 
 type Fault = too_slow | uneven_label | uneven_sizes
 
-fn samples_of(shape: Shape, edit rng: Rng) -> List<Sample> {
+fn scans_of(shape: Shape, edit rng: Rng) -> List<Scan> {
   List.filled_by(shape.records, record => {
     var labels = List<Int>()
     while labels.size < shape.labels_each {
@@ -26,15 +26,8 @@ fn samples_of(shape: Shape, edit rng: Rng) -> List<Sample> {
       )
     }
 
-    Sample { labels, group: record / shape.group_size }
+    Scan { labels, patient: record / shape.group_size }
   })
-}
-
-fn timed(samples: [Sample], shares: [Int]) -> (Duration, Split<Int>) {
-  var rng = random.new(1)
-  start = Clock.monotonic()
-  split = stratify.split_grouped(samples, it => it.labels, it => it.group, shares, edit rng)
-  (Clock.monotonic() - start, split)
 }
 
 fn largest_gap(split: Split<Int>) -> F64 {
@@ -43,16 +36,15 @@ fn largest_gap(split: Split<Int>) -> F64 {
 
 fn check_million(labels: Size, gap_limit: F64) {
   var rng = random.new(7)
-  samples = samples_of(Shape { records: 1_000_000, labels, labels_each: 10 }, edit rng)
-  (took, split) = timed(samples, [1; 10])
+  scans = scans_of(Shape { records: 1_000_000, labels, labels_each: 10 }, edit rng)
+  Timed { took, split } = timed_split(scans, [1; 10])
   Console.print("Ten labels of {labels} took {took}, and left a gap of {largest_gap(split)}")
 
   if took > 30s { fail Fault.too_slow }
   if largest_gap(split) >= gap_limit { fail Fault.uneven_label }
 }
 
-// So as not to depend on the machine, this compares the split with one into a single fold. It takes
-// a few times as long.
+// A split takes a few times as long as a single fold.
 fn check_drawn(seed: Int) {
   var rng = random.new(seed)
   labels_each = rng.between(6, 20)
@@ -64,10 +56,10 @@ fn check_drawn(seed: Int) {
     group_size: [1, 1, 4][rng.below(3)],
   }
 
-  samples = samples_of(shape, edit rng)
+  scans = scans_of(shape, edit rng)
   shares = List.filled_by([2, 5, 10][seed % 3], _ => rng.between(1, 4))
-  (took, split) = timed(samples, shares)
-  times_slower = took.float_seconds() / timed(samples, [1]).0.float_seconds()
+  Timed { took, split } = timed_split(scans, shares)
+  times_slower = times_single_fold(took, scans)
   Console.print(
     "{times_slower.to_fixed(1)} times a single fold, with a gap of {largest_gap(split).round()}: {shape} at {shares}"
   )

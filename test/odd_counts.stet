@@ -2,9 +2,8 @@
 // have to reach one fold by way of another, a few at a time.
 
 import random { Rng }
-import stratify
-
-data Scan { labels: List<Int>, patient: Int }
+import ./helpers/scans { Patient, Scan, add_diagnosis }
+import ./helpers/timing { Timed, timed_split, times_single_fold }
 
 // There are `count` diagnoses, and each has patients of its own with this many `scans`.
 data Cohort { count: Size, scans: List<Size> }
@@ -17,26 +16,15 @@ const ct = -1
 fn scans_of(cohorts: [Cohort]) -> List<Scan> {
   var scans = List<Scan>()
   for cohort in cohorts {
-    for _ in 0..cohort.count {
-      labels: List<Int> = [ct, scans.size]
-      for count in cohort.scans {
-        scans.grow_by(count, Scan { labels: copy labels, patient: scans.size })
-      }
-    }
+    patients = cohort.scans.map(examples => Patient { examples, common: [ct] })
+    for _ in 0..cohort.count { add_diagnosis(edit scans, scans.size, patients) }
   }
 
   scans
 }
 
-fn timed(scans: [Scan], shares: [Int]) -> (Duration, stratify.Split<Int>) {
-  var rng = random.new(1)
-  start = Clock.monotonic()
-  split = stratify.split_grouped(scans, it => it.labels, it => it.patient, shares, edit rng)
-  (Clock.monotonic() - start, split)
-}
-
 fn check(case: Case) {
-  (took, split) = timed(scans_of(case.cohorts), case.shares)
+  Timed { took, split } = timed_split(scans_of(case.cohorts), case.shares)
   Console.print("{took} for {case}")
 
   if took > case.limit { fail Fault.too_slow }
@@ -58,8 +46,7 @@ fn draw_cohort(patients: Size, edit rng: Rng) -> Cohort {
   Cohort { count: rng.between(3000, 20_000) / scans.sum(), scans }
 }
 
-// So as not to depend on the machine, this compares the split with one into a single fold. It takes
-// a few times as long, or if it's quadratic, a hundred.
+// A split takes a few times as long as a single fold, or if it's quadratic, a hundred.
 fn check_drawn(seed: Int) {
   var rng = random.new(seed)
   cohorts = [draw_cohort(rng.between(5, 7), edit rng), draw_cohort(rng.between(1, 3), edit rng)]
@@ -68,7 +55,7 @@ fn check_drawn(seed: Int) {
 
   // A pause on a busy machine can slow one try, but not three.
   for _ in 0..3 {
-    if timed(scans, shares).0 <= timed(scans, [1]).0 * 40 { return }
+    if times_single_fold(timed_split(scans, shares).took, scans) <= 40.0 { return }
   }
 
   Console.print("Too slow at {shares}: {cohorts}")
