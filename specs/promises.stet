@@ -38,14 +38,14 @@ pub spec fn keeps_bounds<Label: Key + Copy + Owned, GroupKey: Key + Copy + Owned
   if not are_lone(label_sets, keys) { return true }
 
   every fold in 0..shares.size {
-    is_within(
+    is_closer_than(
       if shares.size == 2 { 1 } else { shares.size },
       label_sets,
       shares,
       fold_of,
       fold,
       none,
-    ) and every label: Label { is_within(1, label_sets, shares, fold_of, fold, label) }
+    ) and every label: Label { is_closer_than(1, label_sets, shares, fold_of, fold, label) }
   }
 }
 
@@ -75,8 +75,8 @@ pub spec fn rounds_trees<Label: Key + Copy + Owned, GroupKey: Key + Copy + Owned
   }
 
   every fold in 0..shares.size {
-    is_within(1, label_sets, shares, fold_of, fold, none)
-      and every label: Label { is_within(1, label_sets, shares, fold_of, fold, label) }
+    is_closer_than(1, label_sets, shares, fold_of, fold, none)
+      and every label: Label { is_closer_than(1, label_sets, shares, fold_of, fold, label) }
   }
 }
 
@@ -100,7 +100,7 @@ spec fn comes_with<Label: Key + Copy + Owned>(
 }
 
 // Whether the fold is fewer than `limit` away from its share.
-spec fn is_within<Label: Key + Copy + Owned>(
+spec fn is_closer_than<Label: Key + Copy + Owned>(
   limit: Int,
   label_sets: [Set<Label>],
   shares: [Int],
@@ -530,7 +530,7 @@ pub proof fn gives_bounds<Label: Key + Copy + Owned, GroupKey: Key + Copy + Owne
   counts_agree(dataset, names, label_sets, group_of, fold_of_group, fold_of, none, none)
   prove every number, name in names {
     every fold in 0..shares.of_fold.size {
-      is_within(1, label_sets, shares.of_fold, fold_of, fold, name)
+      is_closer_than(1, label_sets, shares.of_fold, fold_of, fold, name)
     }
   } by {
     counts_agree(dataset, names, label_sets, group_of, fold_of_group, fold_of, number, name)
@@ -539,7 +539,7 @@ pub proof fn gives_bounds<Label: Key + Copy + Owned, GroupKey: Key + Copy + Owne
 
   prove every label: Label {
     every fold in 0..shares.of_fold.size {
-      is_within(1, label_sets, shares.of_fold, fold_of, fold, label)
+      is_closer_than(1, label_sets, shares.of_fold, fold_of, fold, label)
     }
   } by {
     // A label is either one of those above, or one that no record has and no fold wants.

@@ -1,26 +1,18 @@
 import stratify { Balance, Count, Gap, Round }
-import ./records { Author, Essay, ShareList, Topic, actuals, split_essays }
+import ./records { Author, Essay, ShareList, Topic, actuals, recount, split_essays }
 
 test "the counts match a direct recount" (essays: List<Essay>, shares: ShareList, seed: Int) {
   split = split_essays(essays, shares, seed)
-  expect split.balance.sizes == recount(essays.map(_ => true), split.fold_of, shares)
+  expect split.fold_of.all(fold => shares[fold] > 0)
+  expect split.balance.sizes == recount(split.fold_of, shares)
   for topic in Topic.all {
-    is_example = essays.map(essay => essay.topics.has(topic))
-    if is_example.has(true) {
-      expect split.balance.labels[topic] == recount(is_example, split.fold_of, shares)
-    } else {
+    examples = List.filled_by(essays.size, at => at).filter(at => essays[at].topics.has(topic))
+    if examples.is_empty() {
       expect not split.balance.labels.has(topic)
+    } else {
+      expect split.balance.labels[topic] == recount(examples.map(at => split.fold_of[at]), shares)
     }
   }
-}
-
-fn recount(is_counted: [Bool], fold_of: [Size], shares: [Int]) -> List<Count> {
-  var actual = List.filled(shares.size, 0)
-  for record, fold in fold_of { actual[fold] += Int(is_counted[record]) }
-
-  List.filled_by(shares.size, fold => {
-    Count { wanted: F64(actual.sum() * shares[fold]) / F64(shares.sum()), actual: actual[fold] }
-  })
 }
 
 test "a large group's imbalance is shown" {

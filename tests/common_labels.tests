@@ -3,7 +3,7 @@
 
 import random { Rng }
 import stratify { Split }
-import ./records { actuals, are_within }
+import ./records { Percent, actuals, are_within }
 import /test/helpers/scans { Patient, Scan, add_diagnoses, blanks, split_scans }
 
 fn has_common_within(limit: Int, split: Split<Int>) -> Bool {
@@ -116,8 +116,6 @@ fn grow_branch(path: List<Int>, edit photos: List<Scan>, edit last_label: Int, e
     grow_branch(path + [last_label], edit photos, edit last_label, edit rng)
   }
 }
-
-type Percent = Int where 0 <= it <= 100
 
 test "with two folds and a tree of labels, every count is its share rounded up or down" (
   percent: Percent,

@@ -3,7 +3,7 @@
 import random
 import stratify { Count }
 import ./records {
-  Drawn, Essay, Saved, ShareList, acceptable, actuals, are_related, extend_scans, saved,
+  Drawn, Essay, Saved, ShareList, acceptable, actuals, are_related, extend_scans, recount, saved,
   split_essays,
 }
 import /test/helpers/scans { Scan }
@@ -162,15 +162,6 @@ test "old records stay, groups stay whole, and a closed fold gets only kept reco
 
     expect is_kept or shares[fold] > 0
   }
-}
-
-fn recount(folds: [Size], shares: [Int]) -> List<Count> {
-  rest = folds.count(fold => shares[fold] > 0)
-  List.filled_by(shares.size, fold => {
-    actual = folds.count(home => home == fold)
-    share = F64(rest * shares[fold]) / F64(shares.sum())
-    Count { wanted: if shares[fold] == 0 { F64(actual) } else { share }, actual }
-  })
 }
 
 test "the counts match a recount of old and new together" (

@@ -2,7 +2,7 @@
 
 import random { Rng }
 import stratify { Count, Gap }
-import ./records { Saved, actuals, extend_scans, saved }
+import ./records { Saved, Share, actuals, extend_scans, saved }
 
 test "a new label isn't put off for the sizes that kept records left uneven" {
   (a, b) = (0, 1)
@@ -87,7 +87,6 @@ fn Class.allowed(self, shares: [Int]) -> List<List<Int>> {
   }))
 }
 
-type Share = Int where 0 <= it <= 9
 type FewShares = List<Share> where 2 <= it.size <= 4 and it.any(share => share > 0)
 
 test "a label is rounded if any placing allows it, and no new example overfills a fold" (

@@ -1,14 +1,18 @@
-// Inputs for generated tests. They have few labels and groups, so that records often share them.
+// What the tests share: the inputs that are drawn, and ways to check the counts.
 
 import random
 import stratify { Count, Split }
 import /test/helpers/scans { Scan }
 
+// There are few labels and groups, so that records often share them.
 pub type Topic = art | law | math | war
 pub type Author = ann | bob | cy
 pub data Essay { topics: List<Topic>, author: Author? }
 
-type Share = Int where 0 <= it <= 9
+// A share of 0 closes its fold.
+pub type Share = Int where 0 <= it <= 9
+pub type OpenShare = Int where 1 <= it <= 9
+pub type Percent = Int where 0 <= it <= 100
 pub type ShareList = List<Share> where 1 <= it.size <= 5 and it.any(share => share > 0)
 
 pub fn split_essays(essays: [Essay], shares: [Int], seed: Int) -> Split<Topic> {
@@ -58,6 +62,22 @@ pub fn are_related(one: Scan, other: Scan) -> Bool {
 
 pub fn actuals(counts: [Count]) -> List<Int> { counts.map(count => count.actual) }
 
+// Whether every count is at most `limit` from what was wanted.
 pub fn are_within(limit: Int, counts: [Count]) -> Bool {
   counts.all(count => count.excess().abs() <= F64(limit))
+}
+
+// Whether `actual` is less than `limit` from a fold's share of `total`, worked out exactly.
+pub fn is_closer_than(limit: Int, actual: Int, total: Int, shares: [Int], fold: Int) -> Bool {
+  (actual * shares.sum() - total * shares[fold]).abs() < limit * shares.sum()
+}
+
+// The counts that a report should show for some records, given the fold of each.
+pub fn recount(folds: [Size], shares: [Int]) -> List<Count> {
+  rest = folds.count(fold => shares[fold] > 0)
+  List.filled_by(shares.size, fold => {
+    actual = folds.count(home => home == fold)
+    share = F64(rest * shares[fold]) / F64(shares.sum())
+    Count { wanted: if shares[fold] == 0 { F64(actual) } else { share }, actual }
+  })
 }

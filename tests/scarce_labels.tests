@@ -1,6 +1,6 @@
 // Labels that have too few groups for all the folds that want a whole example.
 
-import ./records { Saved, actuals, are_within, extend_scans, saved }
+import ./records { OpenShare, Saved, actuals, are_within, extend_scans, saved }
 import /test/helpers/scans { Scan, blanks, split_scans }
 
 // Each patient has a diagnosis of their own.
@@ -52,14 +52,13 @@ test "a label's only group can move between equal folds for a commoner label's s
   }
 }
 
-type Patients = Int where 1 <= it <= 40
-type Share = Int where 1 <= it <= 9
-type ShareList = List<Share> where 2 <= it.size <= 5
+type PatientCount = Int where 1 <= it <= 40
+type OpenShares = List<OpenShare> where 2 <= it.size <= 5
 
 // In these tests a patient has enough scans for every fold to want a whole one.
 test "labels with one group each leave every fold within a group of its share" (
-  count: Patients,
-  shares: ShareList,
+  count: PatientCount,
+  shares: OpenShares,
   seed: Int,
 ) {
   scans_each = shares.sum()
@@ -68,8 +67,8 @@ test "labels with one group each leave every fold within a group of its share" (
 }
 
 test "a label's only group doesn't move while other groups could, even at a cost to their labels" (
-  count: Patients,
-  training: Share,
+  count: PatientCount,
+  training: OpenShare,
   seed: Int,
 ) {
   // Each of the other diagnoses can give testing two patients, where it wants one.
@@ -148,9 +147,9 @@ test "a new group isn't its label's only one if a closed fold has another" {
 type Findings = Int where 1 <= it <= 12
 
 test "every fold is near its share of hospitals, however few scans have their findings" (
-  count: Patients,
+  count: PatientCount,
   findings: Findings,
-  shares: ShareList,
+  shares: OpenShares,
   seed: Int,
 ) {
   var scans = hospitals(List.filled(count, 12), List.filled(count, findings))
@@ -175,7 +174,7 @@ type HospitalSizes = List<HospitalSize> where it.size <= 12
 test "a large hospital doesn't keep the test fold under half its share, if a smaller one would fit" (
   sizes: HospitalSizes,
   findings: SeveralFindings,
-  training: Share,
+  training: OpenShare,
   seed: Int,
 ) {
   scans = hospitals(sizes.map(size => Size(size)), List.filled(sizes.size, findings))

@@ -2,6 +2,7 @@
 
 import random
 import stratify { Gap }
+import ./records { OpenShare }
 
 // The labels and folds that have no example, though they want a whole one.
 fn left_out(records: [List<Int>], shares: [Int], seed: Int) -> List<Gap<Int>> {
@@ -30,7 +31,6 @@ data Genus { unnamed: Photos, species: Species }
 type Species = List<Photos> where it.size <= 6
 type Family = List<Genus> where it.size <= 4
 type Families = List<Family> where it.size <= 4
-type Share = Int where 1 <= it <= 9
 
 fn records_of(families: [Family]) -> List<List<Int>> {
   var records = List<List<Int>>()
@@ -49,8 +49,8 @@ fn records_of(families: [Family]) -> List<List<Int>> {
 test "both folds get every label of a tree that they want a whole example of" (
   families: Families,
   unlabelled: u8,
-  first: Share,
-  second: Share,
+  first: OpenShare,
+  second: OpenShare,
   seed: Int,
 ) {
   records = records_of(families) + List.filled(unlabelled, List<Int>())

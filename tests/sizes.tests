@@ -2,6 +2,7 @@
 
 import random
 import stratify { Split }
+import ./records { OpenShare, Percent, is_closer_than }
 import /test/helpers/scans { Patient, Scan, add_diagnoses, add_diagnosis, split_scans }
 
 fn sizes_of(split: Split<Int>) -> List<Int> { split.folds.map(members => members.size) }
@@ -89,16 +90,10 @@ test "records with two rare labels each don't make the sizes drift" {
   expect split_scans(scans, [90, 10], 1).folds[1].size == count / 10
 }
 
-// Whether `actual` is fewer than `limit` away from a fold's share of `total`.
-fn is_within(limit: Int, actual: Int, total: Int, shares: [Int], fold: Int) -> Bool {
-  (actual * shares.sum() - total * shares[fold]).abs() < limit * shares.sum()
-}
-
 // Labels of one size all round the same way, so each size that's drawn is used many times.
 type ClassSize = Int where 1 <= it <= 25
 type Repeats = Int where 1 <= it <= 40
 type ClassSizes = List<(ClassSize, Repeats)> where it.size <= 5
-type Percent = Int where 0 <= it <= 100
 type Percents = List<Percent> where 1 <= it.size <= 8 and it.any(share => share > 0)
 
 test "with no groups and one label each, labels and sizes are close to their shares" (
@@ -110,18 +105,19 @@ test "with no groups and one label each, labels and sizes are close to their sha
   scans = classes(sizes)
   limit = if shares.size == 2 { 1 } else { shares.size }
   for fold, members in split_scans(scans, shares, seed).folds {
-    expect is_within(limit, members.size, scans.size, shares, fold)
+    expect is_closer_than(limit, members.size, scans.size, shares, fold)
 
     var examples = List.filled(sizes.size, 0)
     for record in members { examples[scans[record].labels[0]] += 1 }
-    for label, size in sizes { expect is_within(1, examples[label], size, shares, fold) }
+    for label, size in sizes {
+      expect is_closer_than(1, examples[label], size, shares, fold)
+    }
   }
 }
 
 type Examples = Int where 1 <= it <= 3
 type Others = Int where 0 <= it <= 3
 type Patients = List<(Examples, Others)> where 1 <= it.size <= 5
-type Share = Int where 1 <= it <= 9
 
 fn patients_of(drawn: [(Examples, Others)]) -> List<Patient> {
   drawn.map(((examples, others)) => Patient { examples, others })
@@ -151,8 +147,8 @@ fn can_be_even(patients: [Patient], shares: [Int]) -> Bool {
 
 test "small groups don't make the sizes drift, if the labels leave any way to avoid it" (
   drawn: Patients,
-  first: Share,
-  second: Share,
+  first: OpenShare,
+  second: OpenShare,
   seed: Int,
 ) {
   patients = patients_of(drawn)
@@ -162,7 +158,7 @@ test "small groups don't make the sizes drift, if the labels leave any way to av
   scans = diagnoses(60, patients)
   split = split_scans(scans, shares, seed)
   largest = patients.map(patient => patient.size()).max() else 0
-  expect is_within(2 * largest, split.folds[1].size, scans.size, shares, 1)
+  expect is_closer_than(2 * largest, split.folds[1].size, scans.size, shares, 1)
   expect split.balance.labels.all((_, counts) => is_fair(counts[1].actual, patients, shares))
 }
 

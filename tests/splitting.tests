@@ -1,6 +1,6 @@
 import random
 import stratify
-import ./records { Essay, ShareList, Topic, split_essays }
+import ./records { Essay, ShareList, Topic, is_closer_than, split_essays }
 
 test "every record lands in exactly one fold" (essays: List<Essay>, shares: ShareList, seed: Int) {
   split = split_essays(essays, shares, seed)
@@ -108,11 +108,6 @@ test "records needn't be copyable, and each function is asked about each of them
   expect label_calls == 6 and group_calls == 6
 }
 
-// Whether `actual` is a fold's share of `total`, rounded up or down.
-fn is_rounded_share(actual: Int, total: Int, shares: [Int], fold: Int) -> Bool {
-  (actual * shares.sum() - total * shares[fold]).abs() < shares.sum()
-}
-
 test "with no groups and one label each, every count is its share rounded up or down" (
   topics: List<Topic>,
   shares: ShareList,
@@ -122,7 +117,7 @@ test "with no groups and one label each, every count is its share rounded up or 
   for fold, members in split_essays(essays, shares, seed).folds {
     for topic in Topic.all {
       actual = members.count(record => topics[record] == topic)
-      expect is_rounded_share(actual, topics.count(other => other == topic), shares, fold)
+      expect is_closer_than(1, actual, topics.count(other => other == topic), shares, fold)
     }
   }
 }
@@ -134,7 +129,7 @@ test "with no groups or labels, every size is its share rounded up or down" (
 ) {
   essays = List.filled(count, Essay { topics: [], author: none })
   for fold, members in split_essays(essays, shares, seed).folds {
-    expect is_rounded_share(members.size, count, shares, fold)
+    expect is_closer_than(1, members.size, count, shares, fold)
   }
 }
 
