@@ -13,8 +13,8 @@ import ./shares { Shares }
 data Record { labels: List<Int>, group: Int?, earlier: Int? = none }
 
 // `groups` has each group's records, and `fold_of` has none for a group that isn't placed yet.
-// `kept` is what `fold_of` was at the start, and `earlier` is what it was before the labels were
-// evened. `closed` has the labels that closed folds have.
+// `kept` is what `fold_of` was at the start, and `before_labels` is what it was before the labels
+// were evened. `closed` has the labels that closed folds have.
 type Model {
   groups: List<List<Record>>,
   labels: List<Int>,
@@ -22,7 +22,7 @@ type Model {
   fold_of: List<Int?>,
   kept: List<Int?>,
   closed: List<Int>,
-  earlier: List<Int?> = [],
+  before_labels: List<Int?> = [],
 }
 
 // The positions of each group's records, in the order that the groups first appear.
@@ -165,18 +165,31 @@ fn Model.place_batch(edit self, batch: [Turn], first: [Size]) {
   expect @waiting(label).is_empty()
 }
 
-// The kinds of move that README.md lists for the sizes, in their order.
-type Kind =
-  | no_worse
-  | too_many_to_too_few
-  | within_heaviest
-  | as_earlier
-  | however_narrow
-  | handing_over
-  | letting_go
+// The kinds of move, which have the names that they do in evening/sizes.stet and
+// evening/labels.stet. What each one means is worked out afresh here.
+type SizeStep = free | rounding | costly | undoing | any_gap | scarce_label | only_group
+type LabelStep = free | keeping_sizes | keeping_labels | outright | costly
 
-// A move for a label has the number that README.md gives its kind.
-type Reason = sizes(Kind) | label(Int) | sharing | paying_back
+const first_size_steps: List<SizeStep> = [:free, :rounding, :costly]
+const last_resorts: List<SizeStep> = [:scarce_label, :only_group]
+
+fn LabelStep.spares_sizes(self) -> Bool { self is :free | :keeping_sizes }
+
+// The step for the sizes that costs a label as much, and needs as wide a gap.
+table priced_like(step: LabelStep) -> SizeStep {
+  :free   => :free
+  :keeping_sizes or :keeping_labels or :outright => :rounding
+  :costly => :costly
+}
+
+const most_sweeps = 30
+const piece_size = 4
+const most_rounds = 20
+const reach = 4
+const most_labels_to_swap = 6
+const most_groups_of_rare = 20
+
+type Reason = sizes(SizeStep) | label(LabelStep) | sharing | paying_back
 data Move { reason: Reason, is_swap: Bool }
 
 fn Model.home(self, group: Int) -> Int { @fold_of[group] else panic("it's been placed") }
@@ -198,9 +211,9 @@ fn Model.has_one_group(self, label: Int) -> Bool {
 }
 
 // Whether a fold that wants a whole example may lose its last to `gainer`.
-fn Model.may_give_up(self, label: Int, gainer: Int, kind: Kind) -> Bool {
-  (kind is :handing_over | :letting_go and @may_take(gainer, label))
-    or (kind == :letting_go and @has_one_group(label))
+fn Model.may_give_up(self, label: Int, gainer: Int, kind: SizeStep) -> Bool {
+  (kind is :scarce_label | :only_group and @may_take(gainer, label))
+    or (kind == :only_group and @has_one_group(label))
 }
 
 fn Model.heaviest(self, label: Int) -> Int {
@@ -209,20 +222,20 @@ fn Model.heaviest(self, label: Int) -> Int {
 
 // Whether a label may go from how it's spread here to how it is in `next`, which differs in the
 // folds `pair`.
-fn Model.can_pay(self, next: Model, pair: [Int], label: Int, kind: Kind) -> Bool {
+fn Model.can_pay(self, next: Model, pair: [Int], label: Int, kind: SizeStep) -> Bool {
   loser = pair.first_where(fold => next.held(fold, label) < @held(fold, label)) else return true
   gainer = pair.sum() - loser
   heaviest = @heaviest(label)
   if next.is_left_out(loser, label) { return @may_give_up(label, gainer, kind) }
 
   match kind {
-    :no_worse => next.squared_error(pair, label) <= @squared_error(pair, label)
+    :free => next.squared_error(pair, label) <= @squared_error(pair, label)
     _ if @must_round() => @lack(loser, label) < 0 and @lack(gainer, label) > 0
-    :too_many_to_too_few => @lack(loser, label) < 0 and @lack(gainer, label) > 0
-    :within_heaviest | :however_narrow | :handing_over | :letting_go =>
+    :rounding => @lack(loser, label) < 0 and @lack(gainer, label) > 0
+    :costly | :any_gap | :scarce_label | :only_group =>
       max(next.lack(loser, label), -next.lack(gainer, label)) <= heaviest
-    :as_earlier => {
-      was = Model { ..self, fold_of: @earlier }
+    :undoing => {
+      was = Model { ..self, fold_of: @before_labels }
       next.lack(loser, label) <= max(heaviest, was.lack(loser, label))
         and -next.lack(gainer, label) <= max(heaviest, -was.lack(gainer, label))
     }
@@ -262,16 +275,16 @@ fn Model.inherits_gap(self, giver: Int, taker: Int) -> Bool {
 }
 
 // How many more records one fold must lack than another, for a move of one of `batch`. For
-// the last two kinds, it's how far one of them must be from its share.
-fn Model.least_gap(self, batch: [Int], kind: Kind) -> Int {
+// the last resorts, it's how far one of them must be from its share.
+fn Model.least_gap(self, batch: [Int], kind: SizeStep) -> Int {
   sizes = @free().map(group => @groups[group].size)
   usual = min(sizes.max() else 0, 3 * sizes.sum() / sizes.size)
   largest = max(usual, batch.map(group => @groups[group].size).max() else 0)
   match kind {
-    :no_worse | :however_narrow => 0
-    :handing_over | :letting_go => largest
-    :too_many_to_too_few | :as_earlier => 2 * largest
-    :within_heaviest => 2 * largest * @shares.size
+    :free | :any_gap => 0
+    :scarce_label | :only_group => largest
+    :rounding | :undoing => 2 * largest
+    :costly => 2 * largest * @shares.size
   }
 }
 
@@ -282,12 +295,12 @@ fn Model.offer(
   group: Int,
   batch: [Int],
   edit partners: List<List<Int>>,
-  kind: Kind,
+  kind: SizeStep,
 ) -> Move? {
   giver = @home(group)
   for taker in upto(@shares.size).sorted_by(fold => -@lack(fold, none)) {
     gap = @lack(taker, none) - @lack(giver, none)
-    off = if kind is :handing_over | :letting_go {
+    off = if kind is :scarce_label | :only_group {
       max(@lack(taker, none), -@lack(giver, none))
     } else {
       gap
@@ -300,11 +313,11 @@ fn Model.offer(
           and @weight(group, label) == @rarity(label).0
       )
     if @shares[taker] == 0 or gap <= 0 { continue }
-    if off < @least_gap(batch, kind) * @one() and not (kind == :letting_go and is_starved) {
+    if off < @least_gap(batch, kind) * @one() and not (kind == :only_group and is_starved) {
       continue
     }
 
-    if kind == :as_earlier and @inherits_gap(giver, taker) { continue }
+    if kind == :undoing and @inherits_gap(giver, taker) { continue }
 
     for partner in [none, partners[taker].last()] {
       var next = copy self
@@ -316,7 +329,7 @@ fn Model.offer(
 
       pair = [giver, taker]
       if next.squared_error(pair, none) < @squared_error(pair, none) and @labels.all(label => {
-        @can_pay(next, pair, label, kind) or (kind == :as_earlier and @can_wait(next, label))
+        @can_pay(next, pair, label, kind) or (kind == :undoing and @can_wait(next, label))
       }) {
         @fold_of = next.fold_of
         partners[taker].retain(other => partner != other)
@@ -348,11 +361,11 @@ fn Model.even_out(edit self, batches: [List<Int>]) -> List<Move> {
   rng.shuffle(edit pieces)
 
   var moves = List<Move>()
-  for kind in Kind.all[..3] { moves.append(@use_up(pools, pieces, kind)) }
+  for kind in first_size_steps { moves.append(@use_up(pools, pieces, kind)) }
   if not @labels.all(label => @is_even(label)) or @kept_alone().groups.any(it => it.size > 0) {
-    @earlier = @fold_of
+    @before_labels = @fold_of
     moves.append(@even_labels(batches))
-    for kind in Kind.all[..4] { moves.append(@use_up(pools, pieces, kind)) }
+    for kind in first_size_steps + [:undoing] { moves.append(@use_up(pools, pieces, kind)) }
   }
 
   if not @must_round() and @widest_gap() > @wide_gap() {
@@ -360,7 +373,7 @@ fn Model.even_out(edit self, batches: [List<Int>]) -> List<Move> {
     row = @plan(batches).row
     var tried = @pursue(:sharing, start, row)
     tried.append(@pursue(:paying_back, start, row))
-    for kind in Kind.all[..3] { tried.append(@use_up(pools, pieces, kind)) }
+    for kind in first_size_steps { tried.append(@use_up(pools, pieces, kind)) }
     if @counted().all(label => upto(@shares.size).all(fold => {
       @overshoot(start, fold, label) == 0 or @lack(fold, label).abs() <= @wide_gap()
     })) {
@@ -370,25 +383,25 @@ fn Model.even_out(edit self, batches: [List<Int>]) -> List<Move> {
     }
   }
 
-  for resort in Kind.all[5..] {
+  for resort in last_resorts {
     if batches.any(batch => batch.any(group => @would_give_up(group, batch, resort))) {
-      for kind in [:however_narrow, resort] { moves.append(@use_up(pools, pieces, kind)) }
+      for kind in [:any_gap, resort] { moves.append(@use_up(pools, pieces, kind)) }
     }
   }
 
   moves
 }
 
-fn Model.would_give_up(self, group: Int, batch: [Int], resort: Kind) -> Bool {
+fn Model.would_give_up(self, group: Int, batch: [Int], resort: SizeStep) -> Bool {
   var next = copy self, no_partners = List.filled(@shares.size, List<Int>())
   next.offer(group, batch, edit no_partners, resort) is not none and @labels.any(label => {
     is_let_go =
-      resort == :letting_go and @has_one_group(label) and next.is_left_out(@home(group), label)
+      resort == :only_group and @has_one_group(label) and next.is_left_out(@home(group), label)
     @weight(group, label) > 0 and (is_let_go or @may_take(next.home(group), label))
   })
 }
 
-fn Model.use_up(edit self, pools: [Pool], pieces: [Pool], kind: Kind) -> List<Move> {
+fn Model.use_up(edit self, pools: [Pool], pieces: [Pool], kind: SizeStep) -> List<Move> {
   var moves = List<Move>(), sweeps = 0
   loop {
     made = @sweep(pools, kind)
@@ -396,12 +409,12 @@ fn Model.use_up(edit self, pools: [Pool], pieces: [Pool], kind: Kind) -> List<Mo
 
     moves.append(made + @sweep(pieces, kind))
     sweeps += 1
-    if sweeps == 30 and @groups.any(group => group.size > 1) { return moves }
+    if sweeps == most_sweeps and @groups.any(group => group.size > 1) { return moves }
   }
 }
 
 fn Model.pieces(self, pool: Pool) -> List<Pool> {
-  count = pool.groups.size.ceil_div(4)
+  count = pool.groups.size.ceil_div(piece_size)
   pieces = upto(count).map(piece => Pool {
     groups: upto(pool.groups.size).filter(at => at % count == piece).map(at => pool.groups[at]),
     batch: pool.batch,
@@ -411,7 +424,7 @@ fn Model.pieces(self, pool: Pool) -> List<Pool> {
   if count > 1 and has_swaps { pieces + [pool] } else { pieces }
 }
 
-fn Model.sweep(edit self, pools: [Pool], kind: Kind) -> List<Move> {
+fn Model.sweep(edit self, pools: [Pool], kind: SizeStep) -> List<Move> {
   var moves = List<Move>()
   for pool in pools {
     var partners = upto(@shares.size).map(fold => pool.groups.filter(group => @home(group) == fold))
@@ -451,6 +464,11 @@ fn Model.plan(self, batches: [List<Int>]) -> Plan {
   Plan { tangles: tangles.map(rank => ranked[rank]), ranked, row }
 }
 
+// The groups that are within `reach` of this place in the row. At its end, more come from before.
+fn neighbors_in(row: [Int], place: Int) -> List<Int> {
+  copy row.first_items(place + reach + 1).last_items(2 * reach + 1)
+}
+
 fn Model.even_labels(edit self, batches: [List<Int>]) -> List<Move> {
   plan = @plan(batches)
   first = @even_each(plan)
@@ -461,10 +479,10 @@ fn Model.even_labels(edit self, batches: [List<Int>]) -> List<Move> {
 fn Model.even_each(edit self, plan: Plan) -> List<Move> {
   var moves = List<Move>()
   for label in plan.ranked {
-    for _ in 0..20 {
+    for _ in 0..most_rounds {
       made = @round(label, plan)
       moves.extend(made)
-      if not made.any(move => move.reason is :label(3..=5)) { break }
+      if not made.any(move => move.reason is :label(step) and not step.spares_sizes()) { break }
     }
   }
 
@@ -473,12 +491,12 @@ fn Model.even_each(edit self, plan: Plan) -> List<Move> {
 
 fn Model.round(edit self, label: Int, plan: Plan) -> List<Move> {
   var moves = List<Move>()
-  for step in 1..=5 {
+  for step in LabelStep.all {
     for place, group in plan.row {
       if @weight(group, label) == 0 { continue }
       if @is_even(label) { return moves }
 
-      neighbors = plan.row.first_items(place + 5).last_items(if step == 4 { 0 } else { 9 })
+      neighbors = if step == :outright { [] } else { neighbors_in(plan.row, place) }
       if @offer_for(label, step, group, neighbors, plan) is some(move) { moves.push(move) }
     }
   }
@@ -491,20 +509,25 @@ fn Model.round(edit self, label: Int, plan: Plan) -> List<Move> {
 fn Model.offer_for(
   edit self,
   label: Int,
-  step: Int,
+  step: LabelStep,
   group: Int,
   neighbors: [Int],
   plan: Plan,
 ) -> Move? {
-  kind: Kind = match step {
-    1 => :no_worse
-    5 => :within_heaviest
-    else => :too_many_to_too_few
+  kind = priced_like(step)
+  rank = plan.ranked.find(label) else panic("every label is ranked")
+  spared = if step is :free | :keeping_labels or @must_round() {
+    plan.ranked[..]
+  } else {
+    plan.ranked[..rank]
   }
 
-  rank = plan.ranked.find(label) else panic("every label is ranked")
-  spared = if step is 1 | 3 or @must_round() { plan.ranked[..] } else { plan.ranked[..rank] }
-  tangles = if step <= 2 { 0 } else { plan.tangles.count(other => @weight(group, other) > 0) }
+  tangles = if step.spares_sizes() {
+    0
+  } else {
+    plan.tangles.count(other => @weight(group, other) > 0)
+  }
+
   least = @least_gap([group], kind) * (1 + tangles) * @one()
 
   giver = @home(group)
@@ -521,7 +544,8 @@ fn Model.offer_for(
 
     pair = [giver, taker]
     if next.squared_error(pair, label) < @squared_error(pair, label)
-        and (step > 2 or next.squared_error(pair, none) <= @squared_error(pair, none))
+        and (not step.spares_sizes()
+          or next.squared_error(pair, none) <= @squared_error(pair, none))
         and @labels.all(
           other => @can_bear(next, pair, other, kind, other != label and spared.has(other))
         ) {
@@ -533,7 +557,14 @@ fn Model.offer_for(
   none
 }
 
-fn Model.can_bear(self, next: Model, pair: [Int], label: Int, kind: Kind, is_spared: Bool) -> Bool {
+fn Model.can_bear(
+  self,
+  next: Model,
+  pair: [Int],
+  label: Int,
+  kind: SizeStep,
+  is_spared: Bool,
+) -> Bool {
   if pair.first_where(fold => next.is_left_out(fold, label) and not @is_left_out(fold, label))
       is some(loser) {
     gainer = pair.sum() - loser
@@ -549,7 +580,7 @@ fn Model.counted(self) -> List<Int?> { @labels.map(label => some(label)) + [none
 fn Model.widest_gap(self) -> Int { @counted().map(label => @widest_gap_of(label)).max() else 0 }
 
 fn Model.unit(self) -> Int {
-  if @free().is_empty() { 1 } else { @least_gap([], :handing_over) }
+  if @free().is_empty() { 1 } else { @least_gap([], :scarce_label) }
 }
 
 fn Model.wide_gap(self) -> Int { 2 * @unit() * @shares.size * @one() }
@@ -574,12 +605,12 @@ fn Model.distance(self, reason: Reason, start: Model) -> Int {
 fn Model.pursue(edit self, reason: Reason, start: Model, row: [Int]) -> List<Move> {
   var moves = List<Move>(), places = upto(row.size), rng = random.new(0)
   rng.shuffle(edit places)
-  for _ in 0..20 {
+  for _ in 0..most_rounds {
     before = @distance(reason, start)
     if before <= 0 { break }
 
     for place in places {
-      neighbors = row.first_items(place + 5).last_items(9)
+      neighbors = neighbors_in(row, place)
       if @offer_for_all(reason, start, row[place], neighbors) is some(move) { moves.push(move) }
     }
 
@@ -589,7 +620,9 @@ fn Model.pursue(edit self, reason: Reason, start: Model, row: [Int]) -> List<Mov
   moves
 }
 
-fn Model.is_rare(self, label: Int) -> Bool { @rarity(label).0 * @one() <= 20 * @heaviest(label) }
+fn Model.is_rare(self, label: Int) -> Bool {
+  @rarity(label).0 * @one() <= most_groups_of_rare * @heaviest(label)
+}
 
 fn Model.offer_for_all(
   edit self,
@@ -602,7 +635,7 @@ fn Model.offer_for_all(
   if @make_best(reason, start, group, outright) { return Move { reason, is_swap: false } }
 
   own = @labels.filter(label => @weight(group, label) > 0)
-  if own.size > 6 or not own.any(label => @is_rare(label)) { return none }
+  if own.size > most_labels_to_swap or not own.any(label => @is_rare(label)) { return none }
 
   swaps = neighbors.map(other => (@home(other), [other].list()))
   if @make_best(reason, start, group, swaps) { Move { reason, is_swap: true } } else { none }
@@ -632,7 +665,7 @@ fn Model.make_best(
       label => next.cost(reason, start, pair, label) - @cost(reason, start, pair, label)
     )
     if cost < least and changed.filter_map(label => label).all(label => {
-      @can_pay(next, pair, label, :within_heaviest)
+      @can_pay(next, pair, label, :costly)
         or not (@is_rare(label) or pair.any(fold => next.is_left_out(fold, label)))
     }) {
       best = next.fold_of
@@ -735,6 +768,11 @@ fn replay_sample(seed: Int) -> List<Move> {
   replay(draw_records(edit rng), draw_shares(edit rng), seed)
 }
 
+// Whether a move was made for this reason both outright and as a swap.
+fn has_both_ways(moves: Set<Move>, reason: Reason) -> Bool {
+  [false, true].all(is_swap => moves.has(Move { reason, is_swap }))
+}
+
 test "the finished split is exactly the slow model's" (seed: Int) {
   set_time_limit(120s)
   _ = replay_sample(seed)
@@ -744,8 +782,8 @@ test "the finished split is exactly the slow model's" (seed: Int) {
 test "the model agrees on samples that need every kind of move, both outright and as a swap" {
   set_time_limit(120s)
   moves = Set.of(upto(150).flat_map(replay_sample))
-  for kind in Kind.all[..3] { expect moves.count(move => move.reason == :sizes(kind)) == 2 }
-  for kind in Kind.all[4..] { expect moves.any(move => move.reason == :sizes(kind)) }
+  for kind in first_size_steps { expect has_both_ways(moves, :sizes(kind)) }
+  for kind in last_resorts + [:any_gap] { expect moves.any(move => move.reason == :sizes(kind)) }
 }
 
 // Classes whose groups are alike, and have common labels that the classes take along.
@@ -783,16 +821,18 @@ test "the model agrees on samples that need every kind of move for a label" {
   set_time_limit(120s)
   moves = Set.of(upto(150).flat_map(replay_overlapping))
 
-  // One of the five kinds is never a swap.
-  expect moves.count(move => move.reason is :label(_)) == 9
-  expect moves.has(Move { reason: :sizes(:as_earlier), is_swap: true })
+  for step in LabelStep.all {
+    expect moves.has(Move { reason: :label(step), is_swap: false })
+    expect moves.has(Move { reason: :label(step), is_swap: true }) == (step != :outright)
+  }
+
+  expect moves.has(Move { reason: :sizes(:undoing), is_swap: true })
 }
 
 test "the model agrees when a label's moves are undone for the sizes" {
   patients = List.filled_by(100, at => Record { labels: [100 + at / 10], group: at / 2 })
   pairs = List.filled_by(100, at => Record { labels: [at / 2, -1], group: none })
-  expect replay(patients + pairs, [9, 1], 1)
-    .has(Move { reason: :sizes(:as_earlier), is_swap: false })
+  expect replay(patients + pairs, [9, 1], 1).has(Move { reason: :sizes(:undoing), is_swap: false })
 }
 
 // Two or three sorts of class, whose common labels cross. A sort may be of patients with two scans,
@@ -823,7 +863,7 @@ test "the model agrees on samples that need every kind of move for all the count
     replay(draw_crossing(edit rng), shares, seed)
   }))
 
-  expect moves.count(move => move.reason is :sharing | :paying_back) == 4
+  expect has_both_ways(moves, :sharing) and has_both_ways(moves, :paying_back)
 }
 
 // Gives earlier folds to some of the classes, or to a few records of each. They go by the shares,
@@ -860,10 +900,16 @@ test "an extended split is exactly the slow model's" (seed: Int) {
   _ = replay_extending(seed)
 }
 
+// Only about one extended sample in fifty makes an `:any_gap` move, and this one is known to.
+const seed_with_any_gap = 361
+
 test "the model agrees on extended samples that need every kind of move for the sizes" {
   set_time_limit(120s)
-  moves = (upto(100) + [361]).flat_map(replay_extending)
-  expect Kind.all.all(kind => moves.any(move => move.reason == :sizes(kind)))
+  chosen = replay_extending(seed_with_any_gap)
+  expect chosen.any(move => move.reason == :sizes(:any_gap))
+
+  moves = upto(100).flat_map(replay_extending) + chosen
+  expect SizeStep.all.all(kind => moves.any(move => move.reason == :sizes(kind)))
 }
 
 test "the model agrees when the sizes and a common label were both left uneven by hand" {
