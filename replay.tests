@@ -1,688 +1,22 @@
-// A slow model of the whole split, which recounts the records at each step. It's told how ties were
-// broken, and checks that each choice was one of the best. So unlike model.tests it has nothing to
-// search for, and can take inputs that are large enough to need evening out.
+// Replays whole splits in the slow model in replay/, which must reach exactly the same folds. It's
+// told how ties were broken. So unlike model.tests it has nothing to search for, and can take
+// inputs that are large enough to need evening out.
 
-import random { Rng }
+import random
 import ./stratify
 import ./groups { Dataset, Grouping }
 import ./kept
-import ./order { Turn }
+import ./order
 import ./placement
+import ./replay/evening_out {
+  LabelStep, Move, Reason, SizeStep, even_out, first_size_steps, last_resorts,
+}
+import ./replay/model { Model, Record, members_of, upto }
+import ./replay/placing { place }
+import ./replay/samples {
+  draw_crossing, draw_extension, draw_overlapping, draw_records, draw_shares,
+}
 import ./shares { Shares }
-
-data Record { labels: List<Int>, group: Int?, earlier: Int? = none }
-
-// `groups` has each group's records, and `fold_of` has none for a group that isn't placed yet.
-// `kept` is what `fold_of` was at the start, and `before_labels` is what it was before the labels
-// were evened. `closed` has the labels that closed folds have.
-type Model {
-  groups: List<List<Record>>,
-  labels: List<Int>,
-  shares: List<Int>,
-  fold_of: List<Int?>,
-  kept: List<Int?>,
-  closed: List<Int>,
-  before_labels: List<Int?> = [],
-}
-
-// The positions of each group's records, in the order that the groups first appear.
-fn members_of(records: [Record]) -> List<List<Int>> {
-  var members = List<List<Int>>()
-  for at, record in records {
-    known = members.find_where(group => records[group[0]].group == record.group)
-    if record.group is not none and known is some(group) {
-      members[group].push(at)
-    } else {
-      members.push([at])
-    }
-  }
-
-  members
-}
-
-fn Model.new(records: [Record], shares: [Int]) -> Model {
-  var groups = members_of(records).map(members => members.map(at => records[at]))
-  labels = Set.of(records.flat_map(record => record.labels)).keys()
-  kept = groups.map(group => group.filter_map(record => record.earlier).first())
-
-  // The other folds share what a closed fold doesn't hold.
-  var closed = List<Int>()
-  for group, fold in kept {
-    if fold is some(home) and shares[home] == 0 {
-      closed.append(groups[group].flat_map(record => record.labels))
-      groups[group].clear()
-    }
-  }
-
-  Model { fold_of: kept, kept, closed, groups, labels, shares }
-}
-
-fn upto(count: Int) -> List<Int> { List.filled_by(count, at => at) }
-
-// With no label, every record counts.
-fn Model.weight(self, group: Int, label: Int?) -> Int {
-  wanted = label else return @groups[group].size
-  @groups[group].count(record => record.labels.has(wanted))
-}
-
-fn Model.held(self, fold: Int?, label: Int?) -> Int {
-  var held = 0
-  for group, home in @fold_of {
-    if home == fold { held += @weight(group, label) }
-  }
-
-  held
-}
-
-// Amounts that may be fractions are multiplied by the total of the shares, so this is one record.
-fn Model.one(self) -> Int { @shares.sum() }
-
-fn Model.wanted(self, fold: Int, label: Int?) -> Int {
-  upto(@groups.size).sum(group => @weight(group, label)) * @shares[fold]
-}
-
-fn Model.lack(self, fold: Int, label: Int?) -> Int {
-  @wanted(fold, label) - @held(fold, label) * @one()
-}
-
-fn Model.is_left_out(self, fold: Int, label: Int?) -> Bool {
-  @held(fold, label) == 0 and @wanted(fold, label) >= @one()
-}
-
-fn Model.free(self) -> List<Int> { upto(@groups.size).filter(group => @kept[group] is none) }
-
-fn Model.at_start(self) -> Model { Model { ..self, fold_of: @kept } }
-
-// The split that there would be with no groups but the kept ones.
-fn Model.kept_alone(self) -> Model {
-  var alone = @at_start()
-  for group in @free() { alone.groups[group].clear() }
-
-  alone
-}
-
-fn Model.has_kept(self, label: Int) -> Bool {
-  upto(@groups.size).any(group => @kept[group] is not none and @weight(group, label) > 0)
-}
-
-// There are no groups, and each record has one label.
-fn Model.must_round(self) -> Bool {
-  @groups.all(group => group.size <= 1 and group.all(record => Set.of(record.labels).size == 1))
-}
-
-fn Model.waiting(self, label: Int?) -> List<Int> {
-  upto(@groups.size).filter(group => @fold_of[group] is none and @weight(group, label) > 0)
-}
-
-// The counts here are so small that equal fractions give equal floats, and others differ.
-fn Model.need(self, fold: Int, group: Int, label: Int?) -> (Bool, F64, Bool, Int, Int) {
-  lack = @lack(fold, label)
-  has_room = @lack(fold, none) >= @weight(group, none) * @one()
-  fits = has_room and lack >= @weight(group, label) * @one()
-  fullness = F64(@held(fold, label)) / F64(@shares[fold])
-  (fits, if fits { -fullness } else { F64(lack / @one()) }, has_room, lack, @lack(fold, none))
-}
-
-// The folds that are left out of the label, if they need every group that it has left.
-fn Model.claimants(self, label: Int?) -> List<Int> {
-  left_out = upto(@shares.size).filter(fold => @is_left_out(fold, label))
-  if @waiting(label).size <= left_out.size { left_out } else { [] }
-}
-
-fn Model.candidates(self, group: Int, label: Int?) -> List<Int> {
-  own = @claimants(label)
-  all = @labels.filter(other => @weight(group, other) > 0).flat_map(other => @claimants(other))
-  ranks = upto(@shares.size).map(fold => {
-    (own.has(fold), all.count(claimant => claimant == fold), @lack(fold, label) > 0)
-  })
-
-  upto(@shares.size).filter(fold => ranks[fold] == ranks.max())
-}
-
-// Places one label's groups in the folds `first`, and expects each choice to be allowed.
-fn Model.place_batch(edit self, batch: [Turn], first: [Size]) {
-  label = batch[0].label.map(number => @labels[number])
-  unplaced = @labels.map(other => @held(none, other)).filter(count => count > 0)
-  expect unplaced.min() == label.map(rarest => @held(none, rarest))
-  if label is some(chosen) and @has_kept(chosen) {
-    expect @labels.all(other => @has_kept(other) or @held(none, other) != @held(none, chosen))
-  }
-
-  for turn in batch {
-    waiting = @waiting(label)
-    weights = waiting.map(group => (@weight(group, label), @weight(group, none)))
-    expect waiting.has(turn.group)
-    expect weights.max() == (@weight(turn.group, label), @weight(turn.group, none))
-
-    candidates = @candidates(turn.group, label)
-    chosen = first[turn.group]
-    need = @need(chosen, turn.group, label)
-    expect candidates.has(chosen)
-    expect candidates.all(fold => @need(fold, turn.group, label) <= need)
-    @fold_of[turn.group] = chosen
-  }
-
-  expect @waiting(label).is_empty()
-}
-
-// The kinds of move, which have the names that they do in evening/sizes.stet and
-// evening/labels.stet. What each one means is worked out afresh here.
-type SizeStep = free | rounding | costly | undoing | any_gap | scarce_label | only_group
-type LabelStep = free | keeping_sizes | keeping_labels | outright | costly
-
-const first_size_steps: List<SizeStep> = [:free, :rounding, :costly]
-const last_resorts: List<SizeStep> = [:scarce_label, :only_group]
-
-fn LabelStep.spares_sizes(self) -> Bool { self is :free | :keeping_sizes }
-
-// The step for the sizes that costs a label as much, and needs as wide a gap.
-table priced_like(step: LabelStep) -> SizeStep {
-  :free   => :free
-  :keeping_sizes or :keeping_labels or :outright => :rounding
-  :costly => :costly
-}
-
-const most_sweeps = 30
-const piece_size = 4
-const most_rounds = 20
-const reach = 4
-const most_labels_to_swap = 6
-const most_groups_of_rare = 20
-
-type Reason = sizes(SizeStep) | label(LabelStep) | sharing | paying_back
-data Move { reason: Reason, is_swap: Bool }
-
-fn Model.home(self, group: Int) -> Int { @fold_of[group] else panic("it's been placed") }
-
-fn Model.squared_error(self, folds: [Int], label: Int?) -> Int {
-  folds.sum(fold => @lack(fold, label).pow(2))
-}
-
-// Whether the fold is left out of a label that has too few groups for the folds that want it.
-fn Model.may_take(self, fold: Int, label: Int) -> Bool {
-  if not @is_left_out(fold, label) { return false }
-
-  start = @at_start()
-  start.waiting(label).size < upto(@shares.size).count(other => start.is_left_out(other, label))
-}
-
-fn Model.has_one_group(self, label: Int) -> Bool {
-  upto(@groups.size).count(group => @weight(group, label) > 0) == 1 and not @closed.has(label)
-}
-
-// Whether a fold that wants a whole example may lose its last to `gainer`.
-fn Model.may_give_up(self, label: Int, gainer: Int, kind: SizeStep) -> Bool {
-  (kind is :scarce_label | :only_group and @may_take(gainer, label))
-    or (kind == :only_group and @has_one_group(label))
-}
-
-fn Model.heaviest(self, label: Int) -> Int {
-  (@free().map(group => @weight(group, label)).max() else 0) * @one()
-}
-
-// Whether a label may go from how it's spread here to how it is in `next`, which differs in the
-// folds `pair`.
-fn Model.can_pay(self, next: Model, pair: [Int], label: Int, kind: SizeStep) -> Bool {
-  loser = pair.first_where(fold => next.held(fold, label) < @held(fold, label)) else return true
-  gainer = pair.sum() - loser
-  heaviest = @heaviest(label)
-  if next.is_left_out(loser, label) { return @may_give_up(label, gainer, kind) }
-
-  match kind {
-    :free => next.squared_error(pair, label) <= @squared_error(pair, label)
-    _ if @must_round() => @lack(loser, label) < 0 and @lack(gainer, label) > 0
-    :rounding => @lack(loser, label) < 0 and @lack(gainer, label) > 0
-    :costly | :any_gap | :scarce_label | :only_group =>
-      max(next.lack(loser, label), -next.lack(gainer, label)) <= heaviest
-    :undoing => {
-      was = Model { ..self, fold_of: @before_labels }
-      next.lack(loser, label) <= max(heaviest, was.lack(loser, label))
-        and -next.lack(gainer, label) <= max(heaviest, -was.lack(gainer, label))
-    }
-  }
-}
-
-fn Model.gap(self, giver: Int, taker: Int, label: Int?) -> Int {
-  @lack(taker, label) - @lack(giver, label)
-}
-
-fn Model.rarity(self, label: Int) -> (Int, Int) {
-  (upto(@groups.size).sum(group => @weight(group, label)), @labels.find(label) else never)
-}
-
-// Whether a label that moves along with a rarer one ends no further off than the kept records left
-// it.
-fn Model.can_wait(self, next: Model, label: Int) -> Bool {
-  folds = upto(@shares.size)
-  loser = folds.first_where(fold => next.held(fold, label) < @held(fold, label)) else return true
-  gainer = folds.first_where(fold => next.held(fold, label) > @held(fold, label)) else never
-  sent =
-    @free().first_where(group => @home(group) == loser and next.home(group) == gainer) else never
-  alone = @kept_alone()
-  is_further = alone.gap(gainer, loser, label) > alone.gap(loser, gainer, none)
-  spare = if is_further { @heaviest(label) } else { 0 }
-  @labels.any(other => @weight(sent, other) > 0 and @rarity(other) < @rarity(label))
-    and not next.is_left_out(loser, label)
-    and next.lack(loser, label) <= max(alone.lack(loser, label), 0) + spare
-    and -next.lack(gainer, label) <= max(-alone.lack(gainer, label), 0) + spare
-}
-
-// Whether the kept records made `giver` the fuller, and it's had no more than its share since.
-fn Model.inherits_gap(self, giver: Int, taker: Int) -> Bool {
-  alone = @kept_alone()
-  share = @wanted(giver, none) / @one() - alone.wanted(giver, none) / @one()
-  alone.gap(giver, taker, none) > 0 and @held(giver, none) - alone.held(giver, none) <= share
-}
-
-// How many more records one fold must lack than another, for a move of one of `batch`. For
-// the last resorts, it's how far one of them must be from its share.
-fn Model.least_gap(self, batch: [Int], kind: SizeStep) -> Int {
-  sizes = @free().map(group => @groups[group].size)
-  usual = min(sizes.max() else 0, 3 * sizes.sum() / sizes.size)
-  largest = max(usual, batch.map(group => @groups[group].size).max() else 0)
-  match kind {
-    :free | :any_gap => 0
-    :scarce_label | :only_group => largest
-    :rounding | :undoing => 2 * largest
-    :costly => 2 * largest * @shares.size
-  }
-}
-
-// Moves the group to the shortest fold that can take it, outright or else for the last of its
-// `partners`.
-fn Model.offer(
-  edit self,
-  group: Int,
-  batch: [Int],
-  edit partners: List<List<Int>>,
-  kind: SizeStep,
-) -> Move? {
-  giver = @home(group)
-  for taker in upto(@shares.size).sorted_by(fold => -@lack(fold, none)) {
-    gap = @lack(taker, none) - @lack(giver, none)
-    off = if kind is :scarce_label | :only_group {
-      max(@lack(taker, none), -@lack(giver, none))
-    } else {
-      gap
-    }
-
-    is_starved = 2 * @held(taker, none) * @one() < @wanted(taker, none)
-      and @lack(taker, none) >= @weight(group, none) * @one()
-      and @labels.any(
-        label => 0 < 2 * @weight(group, label) <= @weight(group, none)
-          and @weight(group, label) == @rarity(label).0
-      )
-    if @shares[taker] == 0 or gap <= 0 { continue }
-    if off < @least_gap(batch, kind) * @one() and not (kind == :only_group and is_starved) {
-      continue
-    }
-
-    if kind == :undoing and @inherits_gap(giver, taker) { continue }
-
-    for partner in [none, partners[taker].last()] {
-      var next = copy self
-      next.fold_of[group] = taker
-      if partner is some(other) {
-        if @home(other) != taker { continue }
-        next.fold_of[other] = giver
-      }
-
-      pair = [giver, taker]
-      if next.squared_error(pair, none) < @squared_error(pair, none) and @labels.all(label => {
-        @can_pay(next, pair, label, kind) or (kind == :undoing and @can_wait(next, label))
-      }) {
-        @fold_of = next.fold_of
-        partners[taker].retain(other => partner != other)
-        return Move { reason: :sizes(kind), is_swap: partner is not none }
-      }
-    }
-  }
-
-  none
-}
-
-// `groups` are offered in exchange for one another, and are some or all of one label's `batch`.
-data Pool { groups: List<Int>, batch: List<Int> }
-
-// The whole batch, and then each smaller set of its groups that differ in nothing but size.
-fn Model.pools(self, batch: List<Int>) -> List<Pool> {
-  alike = batch.group_by(group => @labels.map(label => @weight(group, label))).values()
-  twins = alike.filter(groups => {
-    groups != batch and Set.of(groups.map(group => @weight(group, none))).size > 1
-  })
-
-  ([batch].list() + twins).map(groups => Pool { groups, batch })
-}
-
-// `batches` has the groups that were placed for each label, in the order that they're tried.
-fn Model.even_out(edit self, batches: [List<Int>]) -> List<Move> {
-  pools = batches.flat_map(batch => @pools(batch))
-  var pieces = pools.flat_map(pool => @pieces(pool)), rng = random.new(0)
-  rng.shuffle(edit pieces)
-
-  var moves = List<Move>()
-  for kind in first_size_steps { moves.append(@use_up(pools, pieces, kind)) }
-  if not @labels.all(label => @is_even(label)) or @kept_alone().groups.any(it => it.size > 0) {
-    @before_labels = @fold_of
-    moves.append(@even_labels(batches))
-    for kind in first_size_steps + [:undoing] { moves.append(@use_up(pools, pieces, kind)) }
-  }
-
-  if not @must_round() and @widest_gap() > @wide_gap() {
-    start = copy self
-    row = @plan(batches).row
-    var tried = @pursue(:sharing, start, row)
-    tried.append(@pursue(:paying_back, start, row))
-    for kind in first_size_steps { tried.append(@use_up(pools, pieces, kind)) }
-    if @counted().all(label => upto(@shares.size).all(fold => {
-      @overshoot(start, fold, label) == 0 or @lack(fold, label).abs() <= @wide_gap()
-    })) {
-      moves.append(tried)
-    } else {
-      @fold_of = start.fold_of
-    }
-  }
-
-  for resort in last_resorts {
-    if batches.any(batch => batch.any(group => @would_give_up(group, batch, resort))) {
-      for kind in [:any_gap, resort] { moves.append(@use_up(pools, pieces, kind)) }
-    }
-  }
-
-  moves
-}
-
-fn Model.would_give_up(self, group: Int, batch: [Int], resort: SizeStep) -> Bool {
-  var next = copy self, no_partners = List.filled(@shares.size, List<Int>())
-  next.offer(group, batch, edit no_partners, resort) is not none and @labels.any(label => {
-    is_let_go =
-      resort == :only_group and @has_one_group(label) and next.is_left_out(@home(group), label)
-    @weight(group, label) > 0 and (is_let_go or @may_take(next.home(group), label))
-  })
-}
-
-fn Model.use_up(edit self, pools: [Pool], pieces: [Pool], kind: SizeStep) -> List<Move> {
-  var moves = List<Move>(), sweeps = 0
-  loop {
-    made = @sweep(pools, kind)
-    if made.is_empty() { return moves }
-
-    moves.append(made + @sweep(pieces, kind))
-    sweeps += 1
-    if sweeps == most_sweeps and @groups.any(group => group.size > 1) { return moves }
-  }
-}
-
-fn Model.pieces(self, pool: Pool) -> List<Pool> {
-  count = pool.groups.size.ceil_div(piece_size)
-  pieces = upto(count).map(piece => Pool {
-    groups: upto(pool.groups.size).filter(at => at % count == piece).map(at => pool.groups[at]),
-    batch: pool.batch,
-  })
-
-  has_swaps = Set.of(pool.groups.map(group => @weight(group, none))).size > 1
-  if count > 1 and has_swaps { pieces + [pool] } else { pieces }
-}
-
-fn Model.sweep(edit self, pools: [Pool], kind: SizeStep) -> List<Move> {
-  var moves = List<Move>()
-  for pool in pools {
-    var partners = upto(@shares.size).map(fold => pool.groups.filter(group => @home(group) == fold))
-    for group in pool.groups {
-      if @offer(group, pool.batch, edit partners, kind) is some(move) { moves.push(move) }
-    }
-  }
-
-  moves
-}
-
-// The most that any fold lacks beyond one that has some to give.
-fn Model.widest_gap_of(self, label: Int?) -> Int {
-  lacks = upto(@shares.size).map(fold => @lack(fold, label))
-  givers = @free().filter(group => @weight(group, label) > 0).map(group => @home(group))
-  givers.flat_map(giver => lacks.map(lack => lack - lacks[giver])).max() else 0
-}
-
-fn Model.is_even(self, label: Int) -> Bool { @widest_gap_of(label) < 2 * @one() }
-
-// What's known before any label is evened. `ranked` has the labels, rarest first.
-data Plan { ranked: List<Int>, tangles: List<Int>, row: List<Int> }
-
-fn Model.plan(self, batches: [List<Int>]) -> Plan {
-  var row = upto(@groups.size), rng = random.new(0)
-  rng.shuffle(edit row)
-  row.retain(group => @kept[group] is none)
-  row.sort_by(group => batches.find_where(batch => batch.has(group)) else panic("it had a turn"))
-
-  ranked = @labels.sorted_by(label => @rarity(label))
-  tangles = upto(ranked.size).filter(rank => {
-    holders = row.filter(group => @weight(group, ranked[rank]) > 0)
-    next = holders.map(group => ranked[rank + 1..].find_where(label => @weight(group, label) > 0))
-    Set.of(next).size > 1
-  })
-
-  Plan { tangles: tangles.map(rank => ranked[rank]), ranked, row }
-}
-
-// The groups that are within `reach` of this place in the row. At its end, more come from before.
-fn neighbors_in(row: [Int], place: Int) -> List<Int> {
-  copy row.first_items(place + reach + 1).last_items(2 * reach + 1)
-}
-
-fn Model.even_labels(edit self, batches: [List<Int>]) -> List<Move> {
-  plan = @plan(batches)
-  first = @even_each(plan)
-  is_lacking = @labels.any(label => upto(@shares.size).any(fold => @is_left_out(fold, label)))
-  if is_lacking { first + @even_each(plan) } else { first }
-}
-
-fn Model.even_each(edit self, plan: Plan) -> List<Move> {
-  var moves = List<Move>()
-  for label in plan.ranked {
-    for _ in 0..most_rounds {
-      made = @round(label, plan)
-      moves.extend(made)
-      if not made.any(move => move.reason is :label(step) and not step.spares_sizes()) { break }
-    }
-  }
-
-  moves
-}
-
-fn Model.round(edit self, label: Int, plan: Plan) -> List<Move> {
-  var moves = List<Move>()
-  for step in LabelStep.all {
-    for place, group in plan.row {
-      if @weight(group, label) == 0 { continue }
-      if @is_even(label) { return moves }
-
-      neighbors = if step == :outright { [] } else { neighbors_in(plan.row, place) }
-      if @offer_for(label, step, group, neighbors, plan) is some(move) { moves.push(move) }
-    }
-  }
-
-  moves
-}
-
-// Moves the group to the fold that lacks most of the label and can take it, outright or else for
-// one of its `neighbors`.
-fn Model.offer_for(
-  edit self,
-  label: Int,
-  step: LabelStep,
-  group: Int,
-  neighbors: [Int],
-  plan: Plan,
-) -> Move? {
-  kind = priced_like(step)
-  rank = plan.ranked.find(label) else panic("every label is ranked")
-  spared = if step is :free | :keeping_labels or @must_round() {
-    plan.ranked[..]
-  } else {
-    plan.ranked[..rank]
-  }
-
-  tangles = if step.spares_sizes() {
-    0
-  } else {
-    plan.tangles.count(other => @weight(group, other) > 0)
-  }
-
-  least = @least_gap([group], kind) * (1 + tangles) * @one()
-
-  giver = @home(group)
-  lacks = upto(@shares.size).map(fold => @lack(fold, label))
-  outright = upto(@shares.size).map(fold => (fold, List<Int>()))
-  swaps = neighbors.map(other => (@home(other), [other].list()))
-  for (taker, returned) in (outright + swaps).sorted_by(((fold, _)) => -lacks[fold]) {
-    gap = lacks[taker] - lacks[giver]
-    if @shares[taker] == 0 or gap <= 0 or gap < least { continue }
-
-    var next = copy self
-    next.fold_of[group] = taker
-    for other in returned { next.fold_of[other] = giver }
-
-    pair = [giver, taker]
-    if next.squared_error(pair, label) < @squared_error(pair, label)
-        and (not step.spares_sizes()
-          or next.squared_error(pair, none) <= @squared_error(pair, none))
-        and @labels.all(
-          other => @can_bear(next, pair, other, kind, other != label and spared.has(other))
-        ) {
-      @fold_of = next.fold_of
-      return Move { reason: :label(step), is_swap: not returned.is_empty() }
-    }
-  }
-
-  none
-}
-
-fn Model.can_bear(
-  self,
-  next: Model,
-  pair: [Int],
-  label: Int,
-  kind: SizeStep,
-  is_spared: Bool,
-) -> Bool {
-  if pair.first_where(fold => next.is_left_out(fold, label) and not @is_left_out(fold, label))
-      is some(loser) {
-    gainer = pair.sum() - loser
-    return @may_take(gainer, label) and @shares[gainer] >= @shares[loser]
-  }
-
-  not is_spared or @can_pay(next, pair, label, kind)
-}
-
-// Every label, and none for the sizes.
-fn Model.counted(self) -> List<Int?> { @labels.map(label => some(label)) + [none] }
-
-fn Model.widest_gap(self) -> Int { @counted().map(label => @widest_gap_of(label)).max() else 0 }
-
-fn Model.unit(self) -> Int {
-  if @free().is_empty() { 1 } else { @least_gap([], :scarce_label) }
-}
-
-fn Model.wide_gap(self) -> Int { 2 * @unit() * @shares.size * @one() }
-
-// How much further off the count is than it was at the start, and than one of its groups.
-fn Model.overshoot(self, start: Model, fold: Int, label: Int?) -> Int {
-  slack = if label is some(own) { @heaviest(own) } else { @unit() * @one() }
-  (now, was) = (@lack(fold, label), start.lack(fold, label))
-  max(0, now.abs() - if now * was > 0 { max(was.abs(), slack) } else { slack })
-}
-
-fn Model.largest_overshoot(self, start: Model) -> Int {
-  folds = upto(@shares.size)
-  @counted().flat_map(label => folds.map(fold => @overshoot(start, fold, label))).max() else 0
-}
-
-fn Model.distance(self, reason: Reason, start: Model) -> Int {
-  if reason == :sharing { @widest_gap() - @wide_gap() } else { @largest_overshoot(start) }
-}
-
-// Makes the moves that are for all the counts together.
-fn Model.pursue(edit self, reason: Reason, start: Model, row: [Int]) -> List<Move> {
-  var moves = List<Move>(), places = upto(row.size), rng = random.new(0)
-  rng.shuffle(edit places)
-  for _ in 0..most_rounds {
-    before = @distance(reason, start)
-    if before <= 0 { break }
-
-    for place in places {
-      neighbors = neighbors_in(row, place)
-      if @offer_for_all(reason, start, row[place], neighbors) is some(move) { moves.push(move) }
-    }
-
-    if 2 * @distance(reason, start) > before { break }
-  }
-
-  moves
-}
-
-fn Model.is_rare(self, label: Int) -> Bool {
-  @rarity(label).0 * @one() <= most_groups_of_rare * @heaviest(label)
-}
-
-fn Model.offer_for_all(
-  edit self,
-  reason: Reason,
-  start: Model,
-  group: Int,
-  neighbors: [Int],
-) -> Move? {
-  outright = upto(@shares.size).map(fold => (fold, List<Int>()))
-  if @make_best(reason, start, group, outright) { return Move { reason, is_swap: false } }
-
-  own = @labels.filter(label => @weight(group, label) > 0)
-  if own.size > most_labels_to_swap or not own.any(label => @is_rare(label)) { return none }
-
-  swaps = neighbors.map(other => (@home(other), [other].list()))
-  if @make_best(reason, start, group, swaps) { Move { reason, is_swap: true } } else { none }
-}
-
-// Each offer is a fold, and the groups that it would give back. Takes the first of those that lower
-// the cost most, and returns whether there was one.
-fn Model.make_best(
-  edit self,
-  reason: Reason,
-  start: Model,
-  group: Int,
-  offers: [(Int, List<Int>)],
-) -> Bool {
-  giver = @home(group)
-  var best = List<Int?>(), least = 0
-  for (taker, returned) in offers {
-    if taker == giver or @shares[taker] == 0 { continue }
-
-    var next = copy self
-    next.fold_of[group] = taker
-    for other in returned { next.fold_of[other] = giver }
-
-    pair = [giver, taker]
-    changed = @counted().filter(label => (returned + [group]).any(it => @weight(it, label) > 0))
-    cost = changed.sum(
-      label => next.cost(reason, start, pair, label) - @cost(reason, start, pair, label)
-    )
-    if cost < least and changed.filter_map(label => label).all(label => {
-      @can_pay(next, pair, label, :costly)
-        or not (@is_rare(label) or pair.any(fold => next.is_left_out(fold, label)))
-    }) {
-      best = next.fold_of
-      least = cost
-    }
-  }
-
-  if least < 0 { @fold_of = best }
-  least < 0
-}
-
-fn Model.cost(self, reason: Reason, start: Model, folds: [Int], label: Int?) -> Int {
-  error = @squared_error(folds, label)
-  if reason == :sharing { return error }
-
-  error + 1_000_000 * folds.sum(fold => @overshoot(start, fold, label).pow(2))
-}
 
 // Expects the finished split to be exactly the model's, and returns the moves that evened it out.
 fn replay(records: [Record], shares: [Int], seed: Int) -> List<Move> {
@@ -704,63 +38,13 @@ fn replay(records: [Record], shares: [Int], seed: Int) -> List<Move> {
   (first, _) = placement.place_in_turn(dataset, turns, proportions, edit rng)
 
   var model = Model.new(records, shares)
-  batches = turns.chunks_by(turn => turn.label)
-  for batch in batches { model.place_batch(batch, first) }
-  expect model.waiting(none).is_empty()
-
-  largest_first = batches.reversed().map(batch => {
-    batch.map(turn => Int(turn.group)).sorted_by(group => -model.weight(group, none))
-  })
-
-  moves = model.even_out(largest_first)
+  place(edit model, turns, first)
+  moves = even_out(edit model, turns)
   for group, members in members_of(records) {
     expect members.all(record => split.fold_of[record] == model.home(group))
   }
 
   moves
-}
-
-// Up to 40 classes whose groups are alike, so that they round the same way and the sizes drift.
-// Some records may have no label or a second one, and there may be a giant group.
-fn draw_records(edit rng: Rng) -> List<Record> {
-  (most_examples, most_others) = (rng.between(1, 3), rng.below(4))
-  pattern = List.filled_by(rng.between(1, 5), _ => {
-    (rng.between(Int(rng.chance(0.9)), most_examples), rng.between(0, most_others))
-  })
-
-  classes = rng.between(1, 40)
-  shared = [0.0, 0.0, 0.05, 0.5][rng.below(4)]
-  var records = List<Record>()
-  for label in 0..classes {
-    for (examples, others) in pattern {
-      group: Int? = if examples + others > 1 { records.size } else { none }
-      for at in 0..examples + others {
-        var labels: List<Int> = if at < examples { [label] } else { [] }
-        if rng.chance(shared) { labels.push(rng.below(classes)) }
-        records.push(Record { labels, group })
-      }
-    }
-  }
-
-  if rng.chance(0.2) {
-    records.grow_by(20, Record { labels: [rng.below(classes)], group: -1 })
-  }
-
-  // Classes of one group can't leave a fold that wants them, so the others pay as much as they may.
-  if rng.chance(0.3) {
-    for label in classes..classes + rng.between(10, 40) {
-      records.grow_by(3, Record { labels: [label], group: records.size })
-    }
-  }
-
-  rng.shuffle(edit records)
-  records
-}
-
-fn draw_shares(edit rng: Rng) -> List<Int> {
-  var shares = List.filled_by(rng.between(1, 3), _ => rng.below(5))
-  shares.insert(rng.between(0, shares.size), rng.between(1, 12))
-  shares
 }
 
 fn replay_sample(seed: Int) -> List<Move> {
@@ -784,27 +68,6 @@ test "the model agrees on samples that need every kind of move, both outright an
   moves = Set.of(upto(150).flat_map(replay_sample))
   for kind in first_size_steps { expect has_both_ways(moves, :sizes(kind)) }
   for kind in last_resorts + [:any_gap] { expect moves.any(move => move.reason == :sizes(kind)) }
-}
-
-// Classes whose groups are alike, and have common labels that the classes take along.
-fn draw_overlapping(edit rng: Rng) -> List<Record> {
-  (most_examples, most_others) = (rng.between(1, 2), rng.below(2))
-  pattern = List.filled_by(rng.between(1, 4), _ => {
-    common = [-1, -2, -3].filter(_ => rng.chance(0.5))
-    (rng.between(1, most_examples), rng.between(0, most_others), common)
-  })
-
-  var records = List.filled(rng.below(20), Record { labels: [], group: none })
-  for label in 0..rng.between(1, 25) {
-    for (examples, others, common) in pattern {
-      group = records.size
-      records.grow_by(examples, Record { labels: common + [label], group })
-      records.grow_by(others, Record { labels: common, group })
-    }
-  }
-
-  rng.shuffle(edit records)
-  records
 }
 
 fn replay_overlapping(seed: Int) -> List<Move> {
@@ -835,26 +98,6 @@ test "the model agrees when a label's moves are undone for the sizes" {
   expect replay(patients + pairs, [9, 1], 1).has(Move { reason: :sizes(:undoing), is_swap: false })
 }
 
-// Two or three sorts of class, whose common labels cross. A sort may be of patients with two scans,
-// or have no labels but the common ones.
-fn draw_crossing(edit rng: Rng) -> List<Record> {
-  var records = List<Record>()
-  for _ in 0..rng.between(2, 3) {
-    (has_own, scans) = (rng.chance(0.7), 1 + Int(rng.chance(0.3)))
-    usual = [-1, -2].filter(_ => rng.chance(0.6))
-    pattern = List.filled_by(rng.between(2, 5), _ => if rng.chance(0.8) { usual } else { [-1] })
-    for _ in 0..rng.between(5, 20) {
-      own = [records.size].filter(_ => has_own)
-      for common in pattern {
-        records.grow_by(scans, Record { labels: common + own, group: records.size })
-      }
-    }
-  }
-
-  rng.shuffle(edit records)
-  records
-}
-
 test "the model agrees on samples that need every kind of move for all the counts together" {
   set_time_limit(120s)
   moves = Set.of(upto(150).flat_map(seed => {
@@ -866,32 +109,9 @@ test "the model agrees on samples that need every kind of move for all the count
   expect has_both_ways(moves, :sharing) and has_both_ways(moves, :paying_back)
 }
 
-// Gives earlier folds to some of the classes, or to a few records of each. They go by the shares,
-// or else are chosen by hand, and may then be closed.
 fn replay_extending(seed: Int) -> List<Move> {
   var rng = random.new(seed)
-  var records = if rng.chance(0.5) { draw_overlapping(edit rng) } else { draw_records(edit rng) }
-  if rng.chance(0.15) {
-    records = records.map(it => Record { labels: [it.labels.last() else 0], group: none })
-  }
-
-  shares = draw_shares(edit rng)
-  (old_classes, scattered, by_hand) = (rng.below(15), rng.below(3), rng.below(3))
-  chosen = List.filled_by(2, _ => rng.below(shares.size))
-  by_share = upto(shares.size).flat_map(fold => List.filled(shares[fold], fold))
-  for members in members_of(records) {
-    labels = records[members[0]].labels
-    if rng.below(5) >= scattered and not labels.any(label => 0 <= label < old_classes) { continue }
-
-    fold = if rng.below(2) < by_hand {
-      chosen[Int(labels.has(-1))]
-    } else {
-      by_share[rng.below(by_share.size)]
-    }
-
-    records[members[rng.below(members.size)]].earlier = fold
-  }
-
+  (records, shares) = draw_extension(edit rng)
   replay(records, shares, seed)
 }
 
