@@ -121,7 +121,7 @@ test "records that have no group move alone" {
   expect split.moved(0, split.fold_of[1]).fold_of == [1, 1, 2].map(at => split.fold_of[at])
 }
 
-// The ticket's reasons, in its order.
+// The first reason that applies, in the order that they're promised.
 fn reason_to_refuse(fold_of: [Size], shares: [Int], position: Int, fold: Int) -> BadMove? {
   if position < 0 or position >= fold_of.size { return :no_such_record(position) }
   if fold < 0 or fold >= shares.size { return :no_such_fold(fold) }
@@ -132,7 +132,8 @@ fn reason_to_refuse(fold_of: [Size], shares: [Int], position: Int, fold: Int) ->
     .map(it => BadMove.closed_fold(it))
 }
 
-// How a move was made before there was a call for it.
+// What a move should give: an extension in which every record has a fold, and the group its new
+// one.
 fn written_out(
   scans: [Scan],
   fold_of: [Size],
