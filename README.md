@@ -37,120 +37,7 @@ hernia           1 (1.3)  1 (0.7)
 ```
 demo/main.stet is a longer program, which also does cross-validation.
 
-## Adding records later
-**Don't split a dataset again when it grows.** Even with the same seed, records that you trained on would land in testing. Save each record's fold, and give it back to `extend`.
-
-```stet
-import io
-import json
-import random
-import lab/stratify
-
-data Scan { id: Text, patient: Text, findings: List<Text> }
-
-// Saves each scan's fold by its id, since its position may change.
-fn save_folds(scans: [Scan], split: stratify.Split<Text>) {
-  var folds = Map<Text, Int>()
-  for position, scan in scans { folds[scan.id] = split.fold_of[position] }
-  io.save("folds.json", json.encode(folds))
-}
-
-fn main() {
-  var scans: List<Scan> = [
-    Scan { id: "s1", patient: "Ann", findings: ["nodule"] },
-    Scan { id: "s2", patient: "Ann", findings: ["nodule"] },
-    Scan { id: "s3", patient: "Bob", findings: ["nodule"] },
-  ]
-
-  var rng = random.new(2027)
-  first = stratify.split_grouped(scans, it => it.findings, it => it.patient, [2, 1], edit rng)
-  save_folds(scans, first)
-
-  // Later, Bob comes back and there are two new patients.
-  scans.push(Scan { id: "s4", patient: "Bob", findings: ["nodule"] })
-  scans.push(Scan { id: "s5", patient: "Cy", findings: ["nodule"] })
-  scans.push(Scan { id: "s6", patient: "Di", findings: ["nodule"] })
-
-  saved = json.decode<Map<Text, Int>>(io.read("folds.json"))
-  split = stratify.extend(
-    scans,
-    it => it.findings,
-    it => it.patient,
-    it => saved.get(it.id),
-    [2, 1],
-    edit rng,
-  )
-  save_folds(scans, split)
-
-  for fold, members in split.folds {
-    Console.print("Fold {fold} has {members.map(position => scans[position].id).join(" ")}")
-  }
-}
-```
-```text
-Fold 0 has s1 s2 s5 s6
-Fold 1 has s3 s4
-```
-Pass all the records, old and new, in any order. The earlier folds may have been chosen by hand, or with other shares or labels.
-- A record that has an earlier fold stays there, and the new records of its group join it. These are the *kept* records.
-- The other groups are placed and evened out with the kept records counted as already placed, so they make up what the folds lack of the whole dataset.
-- A fold whose share is 0 is *closed*, as a published test set would be. It holds its kept records and takes no others. It wants exactly what it holds, and the other folds want their shares of the rest.
-- With no earlier folds, you get exactly what `split_grouped` gives for the same seed.
-
-Bad shares are refused first. Otherwise `extend` fails with `BadEarlierFold` at the first record that has one of these faults, and gives the first if it has both:
-
-| Failure | Why |
-|-|-|
-| `:no_such_fold(position)` | The record's earlier fold doesn't exist. |
-| `:divided_group(first, position)` | It differs from that of `first`, the first record in its group that has one. |
-
-## Moving a record by hand
-`split.moved(position, fold)` returns a new split with that record in that fold, and leaves the first as it was. **The rest of the record's group goes with it,** since a group is never divided.
-
-```stet
-import random
-import lab/stratify
-
-data Scan { patient: Text, findings: List<Text> }
-
-fn main() {
-  scans = [
-    Scan { patient: "Ann", findings: ["nodule"] },
-    Scan { patient: "Ann", findings: ["hernia"] },
-    Scan { patient: "Bob", findings: ["nodule"] },
-    Scan { patient: "Bob", findings: ["nodule"] },
-    Scan { patient: "Cy", findings: ["hernia"] },
-    Scan { patient: "Di", findings: ["nodule"] },
-  ]
-
-  var rng = random.new(2027)
-  split = stratify.split_grouped(scans, it => it.findings, it => it.patient, [1, 1], edit rng)
-
-  // Scan 0 was studied while debugging, so it belongs in training. Ann's other scan goes too.
-  corrected = split.moved(0, 0)
-
-  Console.print("From {split.folds} to {corrected.folds}")
-  Console.print(corrected.balance.table(finding => finding))
-}
-```
-```text
-From [[2, 3, 4], [0, 1, 5]] to [[0, 1, 2, 3, 4], [5]]
-actual (wanted)   fold 0   fold 1
-all records      5 (3.0)  1 (3.0)
-nodule           3 (2.0)  1 (2.0)
-hernia           2 (1.0)  0 (1.0)
-```
-It works on any split, including one that a move gave, and on records that had an earlier fold. The result is an ordinary split, whose rounds and report describe it as it now is. The wanted counts stay the same and nothing is evened out, so **none of this page's promises about balance covers it.** A move can leave a fold empty, or without a label.
-
-Moving a record to the fold that it's in changes nothing, even if that's closed. Otherwise the call fails with `BadMove` for the first of these that applies:
-
-| Failure | Why |
-|-|-|
-| `:no_such_record(position)` | There's no record at that position. |
-| `:no_such_fold(fold)` | The fold doesn't exist. |
-| `:closed_fold(fold)` | The record would leave or enter this fold, whose share is 0. If both are closed, it's the one that it would leave. |
-
-A move counts everything again, which takes about a fifth of a second for a million records, and less than extending them. For that, every split holds a copy of each record's labels, which is about 100 bytes a record if they're a few Ints.
+[EXTENDING.md](EXTENDING.md) shows how to add records to a split later, and how to move one by hand.
 
 ## Calls
 `split(records, labels_of, shares, edit rng)`, `split_grouped(records, labels_of, group_of, shares, edit rng)` and `extend(records, labels_of, group_of, earlier_fold_of, shares, edit rng)` all return a `Split`.
@@ -200,52 +87,10 @@ Otherwise, with small groups, the sizes and the labels usually end within a few 
 
 A label that only one group has can't be both trained on and tested, so as a very last resort that group moves even if the other fold wants less than one example. Ten hospitals of 1,000 scans, each with two scans of a finding of its own, give 8,000 and 2,000 at 80:20, and two findings are only in testing. The group stays if others can make up the sizes, or if no fold is a whole group from its share. It isn't the only one if a kept group has the label too, even in a closed fold.
 
-### With kept records
-With no groups and one label on each record, a label's counts are its wanted counts rounded up or down, whenever some placing of the new records allows it. Even when none does, no new example takes a fold past its wanted count rounded up. With two folds the sizes are rounded too, if that's possible within those bounds.
-
-Sizes and common labels don't drift further off with each batch, as far as the list above allows, if the batches are large. But kept records never move, so **look at the report after extending** if any of these applies:
-- **A fold already has too much.** It stays over its share, and the others stay under theirs, until enough new records arrive. New shares, a new fold, folds chosen by hand and returning groups can all cause that. The folds that lack most are filled first, so another may fall further behind meanwhile.
-- **Only kept records have a label.** A fold that lacks it stays without. A fold that wants a whole example does get one of the label's new groups, even if it's already too large.
-- **A label is being made up.** Its new groups go where it's lacking, which can put the sizes or another of their labels off by as much. If they have a rarer label too, the sizes come first, and it may stay as uneven as the kept records left it.
-- **Batches have only a few groups.** Each has to round for the sizes or for a common label, so the label can slip by a group each time while sizes that were left far off are made up. With many labels on each record, small batches also end less even than one split of them all.
-
 **Extending by a patient or a few at a time can make the sizes or a common label drift without limit,** so let new records gather into large batches if you can. Say that each diagnosis gets patients with one, two and three scans, who arrive singly in that order. After 200 diagnoses at 1:1:1 the folds have 600, 400 and 200 scans, where one split gives 400 each. And after 200 batches of five patients from two chapters, at 2:1, the test fold had 178 scans of a chapter where it wanted 266.
 
 ## How groups are placed
-Kept groups are counted in their folds first, and those of closed folds are left out of every total. From here on, a group is one that isn't kept.
-
-The label with the fewest unplaced examples goes next, and one with no kept examples wins a tie. Its groups are placed whole, beginning with those that have the most examples of it, and then the most records. Each group's fold is chosen like this:
-1. If the label has no more groups left than there are folds that want a whole example and have none, only those folds are considered.
-2. If that's so of any of the group's other labels, only the folds that lack the most of those labels are considered. Of the folds that remain, those that still want some of the label that's being placed come first.
-3. If some folds have room for both the group's examples and its records, it goes to the one that has the fewest examples for its share.
-4. Otherwise it goes to the fold that lacks the most whole examples, and of those, to one that has room for its records.
-5. A tie goes to the fold that's furthest short of examples, counting fractions, and then of records. The random numbers settle any other tie, here and in the order of labels and groups.
-
-Groups with no labels come last, and are placed in the same way with their records as the examples.
-
-That rounds each label by itself, and the errors add up, so the sizes are then evened out. A group moves to a fold that's further short of records, either outright or in exchange for a smaller group that was placed for the same label. That's the fold's smallest, or else its smallest with just the same examples. The labels that were placed last are tried first, and after each such pass all the groups are tried again in a mixed order. A move has to bring the two sizes closer, and never takes the last example of a label from a fold that wants a whole one. There are three kinds, and each is used up before the next, or if there are groups, gets up to thirty such passes:
-1. Moves that leave every label spread no worse.
-2. Moves that take examples from a fold that has too many to one that has too few, if one fold lacks two of the largest groups more than the other. A group that's over three times the average only counts as the largest for the label that it was placed for.
-3. Moves that put a label off by up to its heaviest group, if the gap is that much times the number of folds.
-
-A common label is mostly placed in rarer labels' turns, so the errors add up there too, and each label is evened next, beginning with the rarest. Its groups move to the fold that lacks most of it, outright or for a group that was placed at about the same time, until no fold lacks two more examples than another that has one to give. A move has to bring the label's two counts closer. It only takes a last example from a fold that wants a whole one if that label is scarce, and then for a fold that's left out of it and has no smaller a share. Five kinds are tried in turn, for up to twenty rounds:
-1. Moves that leave the sizes and every other label spread no worse.
-2. Moves that leave the sizes no worse, and take rarer labels from a fold that has too many to one that has too few.
-3. Moves that do that for every other label, whatever happens to the sizes.
-4. Outright moves that do that for the rarer labels.
-5. Moves that put a rarer label off by up to its heaviest group.
-
-Kinds 2 to 4 need the label's gap to be as wide as the sizes' second kind does, and kind 5 as their third. For kinds 3 to 5 it has to be that much wider again for each of the group's labels that cuts across commoner ones. If a fold is then left out of any label, all the labels are evened once more.
-
-The sizes are then evened again. If two folds are still two groups apart, a move may put a label off by up to its heaviest group, or as far as it was before the labels were evened. A label that goes along with a rarer one may also stay as far off as the kept records left it. These moves don't pay for a gap that kept records made, unless the fuller fold has also had more than its share of the new ones.
-
-If a size or a label is still far off, with a gap that's wider than the sizes' third kind needs, all the counts are evened together. The groups are offered in a mixed order, and each makes the move that most lowers the sum of the squares of all the errors. That's an outright move, or failing that a swap if it has at most six labels and one is rare. A rare label has at most twenty times the examples of its heaviest group. No move puts a rare label off by more than that group, or takes a last example from a fold that wants a whole one. The sizes and the other labels may give way further, and more moves then pay back those that are further off than before, and than one group. Each of these two phases goes on for up to twenty rounds, while each round halves what's left to mend in its worst count. The sizes are evened once more, and the outcome is dropped if it leaves any count both further off than before and further from its share than that gap.
-
-Evening labels one at a time is slow where groups have many that cut across commoner ones. It's skipped if the groups that have over three such labels have over a million of them in all, as 110,000 records with ten labels each do. The counts are then always evened together, no label is treated as rare, and only counts that are further from their shares than that wide gap are paid back.
-
-Last, if a fold is a whole group from its share and moving a scarce label would help, the sizes' third kind of move is tried for a gap of any size. Only then may a scarce label's group leave for another fold that's left out of it. If a gap that wide is still left, the same is done for a label's only group, which may leave for any fold. For a fold that has under half its share, it's enough that the group fits, if it's no more than half examples of that label.
-
-With no groups and one label on each record, the costlier kinds of move only take examples from a fold that has too many to one that has too few, and the counts are never evened together.
+[METHOD.md](METHOD.md) follows placement and evening out step by step.
 
 The time grows with the number of records and examples, times the number of folds. A million records with 1,000 labels and up to three on each take one or two seconds to split ten ways. A long tail of small classes, a tree of labels or small groups take one to five. Ten labels on each record take about ten, or fifteen if nearly all are rare, and common labels that cross among many rare ones take up to ten. Extending them takes about as long or less, though it can take twice as long if a fold was overfilled by hand.
 

@@ -238,8 +238,8 @@ fn Layout.would_leave_out(self, label: Size, lost: Size, fold: Size) -> Bool {
   tally.placed[fold] == lost and @shares.shortfall(fold, tally.total, 1) >= 0
 }
 
-// A fold that wants a whole example keeps one, except as a last resort. Then it may give the label
-// up if some fold goes without either way, or if it can't be both trained on and tested.
+// A fold that wants a whole example keeps one. The rule may let it give the label up if some fold
+// goes without either way, or if the label can't be both trained on and tested.
 fn Layout.can_give_up(
   self,
   label: Size,

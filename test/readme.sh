@@ -1,5 +1,5 @@
 #!/bin/sh
-# Runs each example in README.md, and compares what it prints with the text that follows it.
+# Runs each example in the guides, and compares what it prints with the text that follows it.
 set -eu
 
 work="$(pwd)/tmp/readme"
@@ -12,7 +12,7 @@ awk -v work="$work" '
   /^```text$/ { file = work "/example" example ".txt"; next }
   /^```$/ { file = "" }
   file { sub("^import lab/", "import "); print > file }
-' README.md
+' README.md EXTENDING.md
 
 cd "$work"
 for example in example*.stet; do
