@@ -62,10 +62,11 @@ A million records with up to three labels each take a second or two to split ten
 ## What to watch for
 With small groups, the sizes and the labels usually end within a few groups of their shares. But the method is greedy, it only moves groups singly or in pairs, and some data can't be balanced at all. **Look at `balance.sizes`, `missing()` and `largest_gap()` before you trust a test score.**
 
-### A test fold can be empty or too large
-- **Large groups with labels of their own can leave it empty.** Take eight hospitals as the groups, one with 300 scans and the others with 100, each with a finding that only it has. If 50 scans in each show that finding, an 80:20 split gives 900 and 100 scans. If 51 do, it gives 1,000 and 0. Training keeps a label's only group unless a fold is a whole group from its share, and here the largest hospital sets how much that is. Choose smaller groups, or move one by hand.
+### A fold can be empty or the wrong size
+- **Large groups with labels of their own can leave it empty.** Take eight hospitals as the groups, one with 300 scans and the others with 100, each with a finding that only it has. If 50 scans in each show that finding, an 80:20 split gives 900 and 100 scans. If 51 do, it gives 1,000 and 0. A group that's mostly examples of a label of its own only leaves training if a fold is a whole group from its share, and here that means the largest hospital. Choose smaller groups, or move one by hand.
 - **A fold that wants a whole example of a label gets one, whatever comes with it.** If each diagnosis has five patients with two scans, a 90:10 split wants to test on one scan of each and has to take two. The test fold is then twice its size.
 - **Many rare labels can make a 10% test fold take a third of the records.** Take 20,000 scans from patients with 1 to 20 each, where a patient has ten codes out of a long tail of 5,000. At 90:10 the test fold has about 7,500 scans, where it wants 2,000. Training also lacks about 270 codes that it wants a whole example of.
+- **Large groups, or several rare labels in each, can leave any fold off its share.** A group can be more than a fold wants, and it only moves if all its rare labels can spare it.
 
 ### A label can be missing or uneven
 - **A fold can lack a label** that's too rare, that too few groups have, or whose last groups were needed elsewhere for their other labels. A fold that wants less than one example isn't promised any.
