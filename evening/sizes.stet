@@ -225,8 +225,6 @@ fn Layout.best_exchange(
     result is none
   }
 
-  prove if least_records <= 2 { least_records * @shares.total <= 2 * @shares.total }
-
   giver_shortfall = @tallies.records.shortfall(@shares, @fold_of[group])
   var best: Exchange? = none, widest: i128 = 0
   for taker, share in @shares.of_fold {

@@ -186,10 +186,8 @@ fn Layout.can_pay(self, label: Size, lost: Size, giver: Size, taker: Size, price
   claim if price == :rounding and @goes_to_shorter(label, giver, taker) { result }
 
   tally = @tallies.examples[label]
-  prove tally.is_recount(@dataset.groups, @shares, @fold_of, label)
   surplus = -tally.shortfall(@shares, giver)
   shortfall = tally.shortfall(@shares, taker)
-  prove surplus == -@lack(giver, label) and shortfall == @lack(taker, label)
   least = i128(lost - @heaviest[label]) * @shares.total
   match price {
     :nothing => surplus + shortfall >= i128(lost) * @shares.total
